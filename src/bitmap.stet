@@ -1,0 +1,45 @@
+// A black-and-white picture, at one bit for each pixel.
+
+// This is the limit that Netpbm puts on a PBM's width and height.
+pub const max_side = (1 << 31) - 1
+
+pub type Side = Int where 1 <= it <= max_side
+
+// A set bit is ink, and a byte's highest bit is its leftmost pixel, as in PBM. Each row is padded
+// with blank pixels to whole words of 64, so that blank paper can be passed a word at a time.
+pub type Bitmap { pub readonly width: Side, pub readonly height: Side, bytes: List<u8> }
+
+// Returns the number of bytes that hold a row's pixels.
+pub fn row_size(width: Side) -> Size { (width + 7) / 8 }
+
+// Returns the number of bytes in a row with its padding.
+pub fn stride(width: Side) -> Size { (width + 63) / 64 * 8 }
+
+pub fn Bitmap.blank(width: Side, height: Side) -> Bitmap {
+  Bitmap { width, height, bytes: List.filled(stride(width) * height, u8(0)) }
+}
+
+// Returns a row with its padding.
+pub fn Bitmap.row(self, y: Int) -> [u8] { @bytes[y * stride(@width)..(y + 1) * stride(@width)] }
+
+// Replaces a row. Any bits after its last pixel are ignored.
+pub fn Bitmap.set_row(edit self, y: Int, pixels: [u8]) {
+  require pixels.size == row_size(@width)
+
+  start = y * stride(@width)
+  @bytes[start..start + pixels.size].copy_from(pixels)
+  @bytes[start + pixels.size - 1] &= u8(0xff) <<% (pixels.size * 8 - @width)
+}
+
+pub fn Bitmap.contains(self, x: Int, y: Int) -> Bool { 0 <= x < @width and 0 <= y < @height }
+
+// The paper around the picture is blank.
+pub fn Bitmap.is_ink(self, x: Int, y: Int) -> Bool {
+  @contains(x, y) and @bytes[y * stride(@width) + x / 8] & (u8(0x80) >> (x % 8)) != 0
+}
+
+pub fn Bitmap.set_ink(edit self, x: Int, y: Int) {
+  require @contains(x, y)
+
+  @bytes[y * stride(@width) + x / 8] |= u8(0x80) >> (x % 8)
+}

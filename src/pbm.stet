@@ -1,0 +1,87 @@
+// Reads and writes Netpbm's format for one-bit pictures.
+import ./bitmap { Bitmap, Side }
+
+pub table Problem | message: Str {
+  not_pbm         | "it isn't a PBM picture"
+  bad_size        | "its width and height have to be from 1 to 2,147,483,647"
+  truncated       | "it ends before its last pixel"
+  bad_pixel       | "it has a pixel that isn't 0 or 1"
+  trailing_data   | "there's more after its last pixel, and a file can hold only one drawing"
+}
+
+const whitespace = ascii_set(" \t\n\r\u{b}\u{c}")
+const line_ends = ascii_set("\n\r")
+const digits = ascii_set("0123456789")
+
+// Reads a raw (P4) or plain (P1) picture.
+pub fn parse(input: [u8]) -> Bitmap fails Problem {
+  is_raw = input.starts_with("P4")
+  if not is_raw and not input.starts_with("P1") { fail :not_pbm }
+
+  (width, after_width) = parse_side(input[2..])
+  (height, rest) = parse_side(after_width)
+  if is_raw { parse_raw(rest, width, height) } else { parse_plain(rest, width, height) }
+}
+
+// Returns what comes before the rows of a raw picture.
+pub fn header(width: Side, height: Side) -> Text { "P4\n{width} {height}\n" }
+
+// Returns the number at the start of the input, and what follows it.
+fn parse_side(input: [u8]) -> (Side, [u8]) fails Problem {
+  text = skip_blanks(input)
+  if text.is_empty() { fail :truncated }
+  end = text.skip(0, digits)
+  number = text[..end].parse_digits(10) else fail :bad_size
+  side = Side.of(number) else fail :bad_size
+  (side, text[end..])
+}
+
+fn parse_raw(input: [u8], width: Side, height: Side) -> Bitmap fails Problem {
+  // Just one whitespace character ends the header, as the first pixels may look like another.
+  rest = skip_comment(input)
+  separator = rest.first() else fail :truncated
+  if not whitespace.has(separator) { fail :bad_size }
+
+  rows = rest[1..]
+  row_size = bitmap.row_size(width)
+  if rows.size < row_size * height { fail :truncated }
+  if rows.skip(row_size * height, whitespace) < rows.size { fail :trailing_data }
+
+  var picture = Bitmap.blank(width, height)
+  for y in 0..height { picture.set_row(y, rows[y * row_size..(y + 1) * row_size]) }
+  picture
+}
+
+fn parse_plain(input: [u8], width: Side, height: Side) -> Bitmap fails Problem {
+  // This comes first so that a short file can't ask for a lot of memory.
+  if input.size < width * height { fail :truncated }
+
+  var picture = Bitmap.blank(width, height), rest = input
+  for y in 0..height {
+    for x in 0..width {
+      rest = skip_blanks(rest)
+      pixel = rest.first() else fail :truncated
+      if pixel is not '0' | '1' { fail :bad_pixel }
+      if pixel == '1' { picture.set_ink(x, y) }
+      rest = rest[1..]
+    }
+  }
+
+  if not skip_blanks(rest).is_empty() { fail :trailing_data }
+  picture
+}
+
+// Skips whitespace and comments.
+fn skip_blanks(input: [u8]) -> [u8] {
+  var rest = input
+  loop {
+    rest = rest[rest.skip(0, whitespace)..]
+    if not rest.starts_with("#") { return rest }
+    rest = skip_comment(rest)
+  }
+}
+
+// Skips a comment if there is one, but not the line ending after it.
+fn skip_comment(input: [u8]) -> [u8] {
+  if input.starts_with("#") { input[input.find_in_or_end(line_ends)..] } else { input }
+}
