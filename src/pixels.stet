@@ -1,0 +1,168 @@
+// Codes a picture a row at a time, predicting each pixel from those near it.
+//
+// Where nothing nearby suggests ink, one flag stands for a whole row, a word of 64 pixels or a byte
+// of 8. So blank paper costs almost no time and no space.
+import ./bitmap { Side }
+import ./prediction { Counter, Mixer }
+import ./range_coder { Channel }
+
+// Each row is kept with this many blank bytes on both sides, so that its ends need no special case.
+const margin = 8
+
+// Each kind of context has its own part of one table of counters. These are where they start.
+const row_flags = 0
+const word_flags = row_flags + 2
+const byte_flags = word_flags + 4
+const first_ink = byte_flags + 16
+const uniform_contexts = first_ink + 8
+const small_contexts = uniform_contexts + 2
+const medium_contexts = small_contexts + (1 << 7)
+const large_contexts = medium_contexts + (1 << 15)
+const large_bits = 18
+const counter_count = large_contexts + (1 << large_bits)
+
+pub type RowCoder {
+  width: Side,
+  rows: [List<u8>; 4],  // The row that's being coded, and then the three above it.
+  counters: List<Counter>,
+  mixer: Mixer<3>,
+}
+
+pub fn RowCoder.new(width: Side) -> RowCoder {
+  blank = List.filled(bitmap.stride(width) + 2 * margin, u8(0))
+  RowCoder {
+    width,
+    rows: [blank, blank, blank, blank],
+    counters: prediction.counters(counter_count),
+    mixer: Mixer<3>.new(),
+  }
+}
+
+// Returns the row that was coded last, without padding.
+pub fn RowCoder.row(self) -> [u8] { @rows[0][margin..margin + bitmap.row_size(@width)] }
+
+// Codes the next row. `source` is that row with its padding. A reader ignores what it holds.
+pub fn RowCoder.code_row(edit self, edit channel: any Channel, source: [u8]) {
+  require source.size == bitmap.stride(@width)
+
+  for i in reverse 1..4 { @rows.swap(i, i - 1) }
+  @rows[0].fill(0)
+
+  if not has_ink(@rows[1]) {
+    context = Int(has_ink(@rows[2]))
+    if not @counters[row_flags + context].code(edit channel, has_ink(source)) { return }
+  }
+
+  for at in 0..source.size by 8 { @code_word(edit channel, source, at) }
+}
+
+simd fn has_ink(row: [u8]) -> Bool {
+  var ink = u8(0)
+  for byte in row { ink |= byte }
+  ink != 0
+}
+
+// Codes the 64 pixels that start at a byte of the row.
+inline fn RowCoder.code_word(edit self, edit channel: any Channel, source: [u8], start: Int) {
+  here = margin + start
+  above = @rows[1].load_be64(here - 1) | @rows[1].load_be64(here + 1)
+  is_quiet = above == 0 and @rows[0][here - 1] == 0
+  if is_quiet {
+    context = Int(@rows[1].load_be64(here + 8) != 0) * 2 + Int(@rows[2].load_be64(here) != 0)
+    has_any = source.load_be64(start) != 0
+    if not @counters[word_flags + context].code(edit channel, has_any) { return }
+  }
+
+  var is_ink_due = is_quiet
+  for at in start..min(start + 8, bitmap.row_size(@width)) {
+    byte = @code_byte(edit channel, source[at], at, is_ink_due)
+    @rows[0][margin + at] = byte
+    if byte != 0 { is_ink_due = false }
+  }
+}
+
+// Codes 8 pixels, and returns them. `is_ink_due` says that a word's flag has promised some ink.
+inline fn RowCoder.code_byte(
+  edit self,
+  edit channel: any Channel,
+  source: u8,
+  at: Int,
+  is_ink_due: Bool,
+) -> u8 {
+  // Each of these has the byte before this one, this one, and the next two.
+  here = margin + at
+  above = [@rows[1].load_be32(here - 1), @rows[2].load_be32(here - 1), @rows[3].load_be32(here - 1)]
+  var left = u32(@rows[0][here - 1])
+  is_quiet = above[0] & 0x07ff_e000 == 0 and left & 0x07 == 0
+  if is_quiet {
+    context = if is_ink_due {
+      8 + at % 8
+    } else {
+      Int(above[0] & 0x1fff != 0) * 4 + Int(above[1] & 0x00ff_0000 != 0) * 2 + Int(left != 0)
+    }
+
+    if not @counters[byte_flags + context].code(edit channel, source != 0) { return 0 }
+  }
+
+  count = min(8, @width - at * 8)
+  var is_first_due = is_quiet
+  for i in 0..count {
+    bit = source & (u8(0x80) >> i) != 0
+    is_ink = if is_first_due {
+      @counters[first_ink + i].code(edit channel, bit)
+    } else {
+      @code_pixel(edit channel, Neighbors(left, above, i), bit)
+    }
+
+    if is_ink { is_first_due = false }
+    left = (left <<% 1) | u32(Int(is_ink))
+  }
+
+  u8.wrap(left <<% (8 - count))
+}
+
+inline fn RowCoder.code_pixel(
+  edit self,
+  edit channel: any Channel,
+  near: Neighbors,
+  bit: Bool,
+) -> Bool {
+  medium = near.medium()
+  if medium == 0 or medium == 0x7fff {
+    return @counters[uniform_contexts + (medium & 1)].code(edit channel, bit)
+  }
+
+  places = [small_contexts + near.small(), medium_contexts + medium, large_contexts + near.large()]
+  @mixer.code(edit channel, edit @counters, places, bit)
+}
+
+// The pixels around the one that's being coded. The lowest bit of `left` is the pixel before it. In
+// each row above, bit 8 is the pixel straight over it.
+data Neighbors { left: u32, up1: u32, up2: u32, up3: u32 }
+
+inline fn Neighbors.new(left: u32, above: [u32; 3], i: Int) -> Neighbors {
+  shift = 15 - i
+  Neighbors { left, up1: above[0] >> shift, up2: above[1] >> shift, up3: above[2] >> shift }
+}
+
+// Returns the pixels of a row above that are within `reach` of straight over.
+inline fn around(row: u32, reach: Int) -> Int { Int(row >> (8 - reach)) & ((2 << (2 * reach)) - 1) }
+
+// The nearest 7 pixels.
+inline fn Neighbors.small(self) -> Int {
+  Int(@left & 7) | (around(@up1, 1) << 3) | (around(@up2, 0) << 6)
+}
+
+// The nearest 15 pixels.
+inline fn Neighbors.medium(self) -> Int {
+  Int(@left & 15) | (around(@up1, 2) << 4) | (around(@up2, 2) << 9) | (around(@up3, 0) << 14)
+}
+
+// A hash of the nearest 35 pixels.
+inline fn Neighbors.large(self) -> Int {
+  all = Int(@left & 255)
+    | (around(@up1, 5) << 8)
+    | (around(@up2, 4) << 19)
+    | (around(@up3, 3) << 28)
+  Int((u64(all) *% 0x9e37_79b9_7f4a_7c15) >> (64 - large_bits))
+}

@@ -1,0 +1,62 @@
+import ./bitmap { Bitmap }
+import ./range_coder { Chance, Decoder, Encoder }
+import ./samples { Density, SmallHeight, SmallWidth }
+
+fn code_picture(edit channel: any Channel, picture: Bitmap) {
+  var coder = RowCoder(picture.width)
+  for y in 0..picture.height { coder.code_row(edit channel, picture.row(y)) }
+}
+
+fn expect_round_trip(picture: Bitmap) {
+  var encoder = Encoder()
+  code_picture(edit encoder, picture)
+  encoded = encoder.finish()
+
+  var decoder = Decoder(encoded), coder = RowCoder(picture.width)
+  var decoded = Bitmap.blank(picture.width, picture.height)
+  for y in 0..picture.height {
+    coder.code_row(edit decoder, decoded.row(y))
+    decoded.set_row(y, coder.row())
+  }
+
+  expect decoded == picture and decoder.is_at_end()
+}
+
+test "every pixel comes back" (
+  width: SmallWidth,
+  height: SmallHeight,
+  density: Density,
+  seed: u32,
+) {
+  expect_round_trip(samples.noise(width, height, density, seed))
+}
+
+test "a lone speck comes back from the edge of any byte or word" {
+  speck = each(0, 7, 8, 63, 64, 127, 128, 129)
+  expect_round_trip(samples.picture_of(130, 3, (x, y) => x == speck and y == 1))
+}
+
+type Tally { bits: Int = 0 }
+
+Tally is Channel {
+  fn code(edit self, _chance: Chance, bit: Bool) -> Bool {
+    @bits += 1
+    bit
+  }
+
+  fn has_overrun(self) -> Bool { false }
+}
+
+fn decisions(picture: Bitmap) -> Int {
+  var tally = Tally {}
+  code_picture(edit tally, picture)
+  tally.bits
+}
+
+test "a blank row takes one decision" { expect decisions(Bitmap.blank(6400, 50)) == 50 }
+
+test "blank paper beside a line takes one decision for 64 pixels" {
+  var picture = Bitmap.blank(6400, 50)
+  for y in 0..50 { picture.set_ink(100, y) }
+  expect decisions(picture) < 50 * (100 + 24)
+}
