@@ -1,0 +1,154 @@
+// Works out how deep each pixel lies in a stroke. Packing and unpacking have to agree on this to
+// the last bit, so it uses only integers.
+import arrays
+import ./strokes { Arc, Line, Pen, Stroke, fine, slope_bits }
+
+// Depths are measured in this many steps to a pixel, and are negative outside the ink.
+pub const depth_bits = 8
+const depth_unit = 1 << depth_bits
+
+// A stroke has something to say about pixels up to this far outside its edge.
+pub const reach = 3 * depth_unit / 2
+
+const unit_bits = 24
+const to_depth = unit_bits - depth_bits
+
+// A stroke that's ready to be drawn. It lies within the rows from `top` to `bottom`.
+pub type Shape { pub readonly top: Int, pub readonly bottom: Int, half_width: Int, form: Form }
+
+type Form = straight(across: Measure, along: Measure, length: Int) | round(Arc)
+
+// A distance in one direction, in units of 2^-unit_bits of a pixel.
+data Measure { per_x: Int, per_y: Int, at_origin: Int }
+
+pub fn of_stroke(stroke: Stroke) -> List<Shape> {
+  match stroke {
+    :line(line) => [of_line(line)]
+    :arc(arc) => [of_arc(arc)]
+  }
+}
+
+fn of_line(line: Line) -> Shape {
+  per_step = (1 << slope_bits) / fine
+  slope = line.rise * per_step / line.length
+  straight(line.is_steep, line.start, line.length, line.offset * per_step, slope, line.pen)
+}
+
+// `offset` is in the same units as `slope`.
+fn straight(is_steep: Bool, start: Int, length: Int, offset: Int, slope: Int, pen: Pen) -> Shape {
+  secant = ((1 << (2 * slope_bits)) + slope * slope).isqrt()
+  cosine = (1 << (unit_bits + slope_bits)) / secant
+  sine = times(cosine, slope)
+  across_origin = sine * start - times(cosine, offset)
+  along_origin = -cosine * start - times(sine, offset)
+  (across, along) = if is_steep {
+    (
+      Measure { per_x: cosine, per_y: -sine, at_origin: across_origin },
+      Measure { per_x: sine, per_y: cosine, at_origin: along_origin },
+    )
+  } else {
+    (
+      Measure { per_x: -sine, per_y: cosine, at_origin: across_origin },
+      Measure { per_x: cosine, per_y: sine, at_origin: along_origin },
+    )
+  }
+
+  (first, last) = if is_steep {
+    (start, start + length)
+  } else {
+    (offset >> slope_bits, (offset + slope * length) >> slope_bits)
+  }
+
+  form = Form.straight(across, along, length * secant * (1 << (unit_bits - slope_bits)))
+  Shape.spanning(min(first, last), max(first, last), pen, form)
+}
+
+// Multiplies by a number that has slope_bits of fraction, without a wider product.
+fn times(factor: Int, scaled: Int) -> Int {
+  fraction = scaled.floor_mod(1 << slope_bits)
+  factor * (scaled >> slope_bits) + ((factor * fraction) >> slope_bits)
+}
+
+fn of_arc(arc: Arc) -> Shape {
+  var top = Int(arc.radius), bottom = -arc.radius
+  up = strokes.bearing(arc.radius, 0, -1)
+  down = strokes.bearing(arc.radius, 0, 1)
+  for toward in [Int(arc.from), arc.from + arc.sweep, up, down] {
+    if arc.turn_to(toward) > arc.sweep { continue }
+    (dx, dy) = strokes.direction(arc.radius, toward)
+    y = dy * fine * arc.radius / ((dx * dx + dy * dy) * fine * fine).isqrt()
+    (top, bottom) = (min(top, y), max(bottom, y))
+  }
+
+  rows = ((arc.y + top).floor_div(fine), (arc.y + bottom).floor_div(fine))
+  Shape.spanning(rows.0, rows.1, arc.pen, :round(arc))
+}
+
+// Makes a shape whose center line goes from one row to another.
+fn Shape.spanning(top: Int, bottom: Int, pen: Pen, form: Form) -> Shape {
+  slack = pen / fine + 5
+  Shape { top: top - slack, bottom: bottom + slack, half_width: pen * (depth_unit / fine), form }
+}
+
+// Visits each pixel of a row that's within reach, with its x, its depth, and whether it's near one
+// of the stroke's ends. Nothing records what shape those are.
+pub inline fn Shape.each_pixel(self, y: Int, width: Int, visit: fn(Int, Int, Bool)) {
+  outer = @half_width + reach
+  tip = @half_width + depth_unit
+  match @form {
+    :straight(across, along, length) => {
+      beside = across.columns(y, -outer * (1 << to_depth), outer << to_depth, (0, width))
+      (left, right) = along.columns(y, 0, length, beside)
+      for x in left..right {
+        from_start = along.at(x, y)
+        from_end = min(from_start, length - from_start) >> to_depth
+        visit(x, @half_width - (across.at(x, y).abs() >> to_depth), from_end < tip)
+      }
+    }
+    :round(arc) => {
+      scale = depth_unit / fine
+      dy = y * depth_unit - arc.y * scale
+      for (left, right) in ring_columns(arc.x * scale, dy, arc.radius * scale, outer) {
+        for x in max(left, 0)..min(right, width) {
+          dx = x * depth_unit - arc.x * scale
+          var is_tip = false
+          if not arc.is_circle() {
+            turn = arc.turn_to(strokes.bearing(arc.radius, dx, dy))
+            if turn > arc.sweep { continue }
+            is_tip = min(turn, arc.sweep - turn) * depth_unit < tip
+          }
+
+          visit(x, @half_width - ((dx * dx + dy * dy).isqrt() - arc.radius * scale).abs(), is_tip)
+        }
+      }
+    }
+  }
+}
+
+inline fn Measure.at(self, x: Int, y: Int) -> Int { @per_x * x + @per_y * y + @at_origin }
+
+// Narrows a range of columns to those where the measure is from `low` to `high`.
+fn Measure.columns(self, y: Int, low: Int, high: Int, within: (Int, Int)) -> (Int, Int) {
+  base = @at(0, y)
+  if @per_x == 0 {
+    return if low <= base <= high { within } else { (0, 0) }
+  }
+
+  (first, last) = if @per_x > 0 { (low - base, high - base) } else { (base - high, base - low) }
+  step = @per_x.abs()
+  (max(within.0, first.ceil_div(step)), min(within.1, last.floor_div(step) + 1))
+}
+
+// Returns the two ranges of columns where a row is within `outer` of a circle.
+fn ring_columns(center_x: Int, dy: Int, radius: Int, outer: Int) -> [(Int, Int); 2] {
+  outside = half_chord(radius + outer, dy)
+  if outside == 0 { return [(0, 0), (0, 0)] }
+  inside = half_chord(radius - outer, dy)
+  column = [-outside, -inside, inside, outside]
+  edges = arrays.map(column, dx => (center_x + dx).ceil_div(depth_unit))
+  [(edges[0], edges[1]), (edges[2], edges[3])]
+}
+
+fn half_chord(radius: Int, dy: Int) -> Int {
+  if dy.abs() < radius { (radius * radius - dy * dy).isqrt() } else { 0 }
+}
