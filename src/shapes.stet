@@ -152,3 +152,35 @@ fn ring_columns(center_x: Int, dy: Int, radius: Int, outer: Int) -> [(Int, Int);
 fn half_chord(radius: Int, dy: Int) -> Int {
   if dy.abs() < radius { (radius * radius - dy * dy).isqrt() } else { 0 }
 }
+
+// Goes down a picture, and keeps track of the shapes that cross the current row.
+pub type Sweep {
+  y: Int = -1,
+  waiting: List<(Int, Shape)>,  // The next to begin is last. Each has its number.
+  active: List<(Int, Shape)> = [],
+}
+
+// Shapes are numbered in the order of their strokes.
+pub fn Sweep.new(all: [Stroke]) -> Sweep {
+  var waiting = List<(Int, Shape)>()
+  for stroke in all {
+    for shape in of_stroke(stroke) { waiting.push((waiting.size, shape)) }
+  }
+
+  waiting.sort_by_int(((_, shape)) => -shape.top)
+  Sweep { waiting }
+}
+
+// Moves to the next row, and visits the pixels of each shape there, after that shape's number.
+pub inline fn Sweep.next_row(edit self, width: Int, visit: fn(Int, Int, Int, Bool)) {
+  y = @y + 1
+  @y = y
+  while @waiting.last() is some((_, next)) and next.top <= y {
+    if @waiting.pop() is some(entry) { @active.push(entry) }
+  }
+
+  @active.retain(((_, shape)) => shape.bottom >= y)
+  for (number, shape) in @active {
+    shape.each_pixel(y, width, (x, depth, is_tip) => visit(number, x, depth, is_tip))
+  }
+}
