@@ -19,7 +19,7 @@ pub table Problem | message: Str {
 }
 
 pub fn encode(picture: Bitmap) -> List<u8> {
-  var encoder = Encoder(), coder = RowCoder(picture.width)
+  var encoder = Encoder(), coder = RowCoder(picture.width, [])
   for y in 0..picture.height { coder.code_row(edit encoder, picture.row(y)) }
   seal(picture.width, picture.height, encoder.finish())
 }
@@ -52,7 +52,7 @@ fn read_side(content: [u8], edit at: Int) -> Side? { Side.of(try leb128.read(con
 
 // Passes on each row's pixels, from the top. Only a few rows are ever in memory.
 pub fn Archive.each_row<E>(self, visit: fn(Int, [u8]) fails E) fails Problem | E {
-  var decoder = Decoder(@body), coder = RowCoder(@width)
+  var decoder = Decoder(@body), coder = RowCoder(@width, [])
   unknown = List.filled(bitmap.stride(@width), u8(0))
   for y in 0..@height {
     coder.code_row(edit decoder, unknown)

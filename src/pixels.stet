@@ -1,13 +1,14 @@
-// Codes a picture a row at a time, predicting each pixel from those near it.
+// Codes a picture a row at a time, predicting each pixel from those near it and from the
+// redrawn strokes.
 //
 // Where nothing nearby suggests ink, one flag stands for a whole row, a word of 64 pixels or a byte
 // of 8. So blank paper costs almost no time and no space.
+import arrays
 import ./bitmap { Side }
+import ./canvas { Canvas, level_bits, margin }
 import ./prediction { Counter, Mixer }
 import ./range_coder { Channel }
-
-// Each row is kept with this many blank bytes on both sides, so that its ends need no special case.
-const margin = 8
+import ./strokes { Stroke }
 
 // Each kind of context has its own part of one table of counters. These are where they start.
 const row_flags = 0
@@ -18,23 +19,30 @@ const uniform_contexts = first_ink + 8
 const small_contexts = uniform_contexts + 2
 const medium_contexts = small_contexts + (1 << 7)
 const large_contexts = medium_contexts + (1 << 15)
-const large_bits = 18
-const counter_count = large_contexts + (1 << large_bits)
+const level_contexts = large_contexts + (1 << hash_bits)
+const level_pixel_contexts = level_contexts + (1 << (level_bits + 4))
+const edge_contexts = level_pixel_contexts + (1 << (level_bits + 7))
+const counter_count = edge_contexts + (1 << hash_bits)
+const hash_bits = 18
 
 pub type RowCoder {
   width: Side,
   rows: [List<u8>; 4],  // The row that's being coded, and then the three above it.
+  canvas: Canvas,
   counters: List<Counter>,
-  mixer: Mixer<3>,
+  plain_mixer: Mixer<3>,
+  guided_mixers: List<Mixer<5>>,  // There's one for each level.
 }
 
-pub fn RowCoder.new(width: Side) -> RowCoder {
+pub fn RowCoder.new(width: Side, strokes: [Stroke]) -> RowCoder {
   blank = List.filled(bitmap.stride(width) + 2 * margin, u8(0))
   RowCoder {
     width,
     rows: [blank, blank, blank, blank],
+    canvas: Canvas(width, strokes),
     counters: prediction.counters(counter_count),
-    mixer: Mixer<3>.new(),
+    plain_mixer: Mixer<3>.new(),
+    guided_mixers: List.filled(1 << level_bits, Mixer<5>.new()),
   }
 }
 
@@ -47,8 +55,9 @@ pub fn RowCoder.code_row(edit self, edit channel: any Channel, source: [u8]) {
 
   for i in reverse 1..4 { @rows.swap(i, i - 1) }
   @rows[0].fill(0)
+  @canvas.draw_row()
 
-  if not has_ink(@rows[1]) {
+  if @canvas.rows[0].is_blank and not has_ink(@rows[1]) {
     context = Int(has_ink(@rows[2]))
     if not @counters[row_flags + context].code(edit channel, has_ink(source)) { return }
   }
@@ -66,7 +75,7 @@ simd fn has_ink(row: [u8]) -> Bool {
 inline fn RowCoder.code_word(edit self, edit channel: any Channel, source: [u8], start: Int) {
   here = margin + start
   above = @rows[1].load_be64(here - 1) | @rows[1].load_be64(here + 1)
-  is_quiet = above == 0 and @rows[0][here - 1] == 0
+  is_quiet = above | @canvas.rows[0].reached.load_be64(here) == 0 and @rows[0][here - 1] == 0
   if is_quiet {
     context = Int(@rows[1].load_be64(here + 8) != 0) * 2 + Int(@rows[2].load_be64(here) != 0)
     has_any = source.load_be64(start) != 0
@@ -93,7 +102,7 @@ inline fn RowCoder.code_byte(
   here = margin + at
   above = [@rows[1].load_be32(here - 1), @rows[2].load_be32(here - 1), @rows[3].load_be32(here - 1)]
   var left = u32(@rows[0][here - 1])
-  is_quiet = above[0] & 0x07ff_e000 == 0 and left & 0x07 == 0
+  is_quiet = above[0] & 0x07ff_e000 == 0 and left & 0x07 == 0 and @canvas.rows[0].reached[here] == 0
   if is_quiet {
     context = if is_ink_due {
       8 + at % 8
@@ -111,7 +120,7 @@ inline fn RowCoder.code_byte(
     is_ink = if is_first_due {
       @counters[first_ink + i].code(edit channel, bit)
     } else {
-      @code_pixel(edit channel, Neighbors(left, above, i), bit)
+      @code_pixel(edit channel, 8 * at + i, Neighbors(left, above, i), bit)
     }
 
     if is_ink { is_first_due = false }
@@ -124,16 +133,53 @@ inline fn RowCoder.code_byte(
 inline fn RowCoder.code_pixel(
   edit self,
   edit channel: any Channel,
+  x: Int,
   near: Neighbors,
   bit: Bool,
 ) -> Bool {
+  level = Int(@canvas.rows[0].levels[margin + x])
   medium = near.medium()
+  if level != 0 {
+    places = [
+      medium_contexts + medium,
+      large_contexts + near.large(),
+      level_contexts + (level << 4) + @misfit(x, near),
+      level_pixel_contexts + (level << 7) + near.small(),
+      edge_contexts + @edge(x, near),
+    ]
+
+    return @guided_mixers[level].code(edit channel, edit @counters, places, bit)
+  }
+
   if medium == 0 or medium == 0x7fff {
     return @counters[uniform_contexts + (medium & 1)].code(edit channel, bit)
   }
 
   places = [small_contexts + near.small(), medium_contexts + medium, large_contexts + near.large()]
-  @mixer.code(edit channel, edit @counters, places, bit)
+  @plain_mixer.code(edit channel, edit @counters, places, bit)
+}
+
+// Says how much ink the redrawing has lately missed near a pixel, and how much it has made up. That
+// shows which way the real edge has strayed.
+inline fn RowCoder.misfit(self, x: Int, near: Neighbors) -> Int {
+  ink = arrays.map([0, 1, 2], i => @canvas.rows[i].ink.load_be32(margin + (x >> 3) - 1))
+  shift = 15 - (x & 7)
+  drawn = Neighbors {
+    left: ink[0] >> (shift + 9),
+    up1: ink[1] >> shift,
+    up2: ink[2] >> shift,
+    up3: 0,
+  }.wide()
+
+  real = near.wide()
+  min((real & ~drawn).count_ones(), 3) * 4 + min((drawn & ~real).count_ones(), 3)
+}
+
+// A hash of the pixel's level, with the levels and colors of the pixels before and above it.
+inline fn RowCoder.edge(self, x: Int, near: Neighbors) -> Int {
+  before = @canvas.rows[0].levels.load_le16(margin + x - 1) & 0x3f3c
+  above = @canvas.rows[1].levels[margin + x] & 0x3c
+  hash(Int(before) | (Int(above) << 16) | (Int(near.left & 1) << 24) | (around(near.up1, 1) << 25))
 }
 
 // The pixels around the one that's being coded. The lowest bit of `left` is the pixel before it. In
@@ -158,11 +204,20 @@ inline fn Neighbors.medium(self) -> Int {
   Int(@left & 15) | (around(@up1, 2) << 4) | (around(@up2, 2) << 9) | (around(@up3, 0) << 14)
 }
 
+// The 18 pixels within four to the left, and within three across in the two rows above.
+inline fn Neighbors.wide(self) -> u32 {
+  (@left & 15) | u32(around(@up1, 3) << 4) | u32(around(@up2, 3) << 11)
+}
+
 // A hash of the nearest 35 pixels.
 inline fn Neighbors.large(self) -> Int {
   all = Int(@left & 255)
     | (around(@up1, 5) << 8)
     | (around(@up2, 4) << 19)
     | (around(@up3, 3) << 28)
-  Int((u64(all) *% 0x9e37_79b9_7f4a_7c15) >> (64 - large_bits))
+  hash(all)
+}
+
+inline fn hash(context: Int) -> Int {
+  Int((u64(context) *% 0x9e37_79b9_7f4a_7c15) >> (64 - hash_bits))
 }

@@ -1,18 +1,22 @@
 import ./bitmap { Bitmap }
 import ./range_coder { Chance, Decoder, Encoder }
 import ./samples { Density, SmallHeight, SmallWidth }
+import ./strokes { Arc, fine }
 
-fn code_picture(edit channel: any Channel, picture: Bitmap) {
-  var coder = RowCoder(picture.width)
+fn code_picture(edit channel: any Channel, picture: Bitmap, guides: [Stroke]) {
+  var coder = RowCoder(picture.width, guides)
   for y in 0..picture.height { coder.code_row(edit channel, picture.row(y)) }
 }
 
-fn expect_round_trip(picture: Bitmap) {
+fn encode(picture: Bitmap, guides: [Stroke]) -> List<u8> {
   var encoder = Encoder()
-  code_picture(edit encoder, picture)
-  encoded = encoder.finish()
+  code_picture(edit encoder, picture, guides)
+  encoder.finish()
+}
 
-  var decoder = Decoder(encoded), coder = RowCoder(picture.width)
+fn expect_round_trip(picture: Bitmap, guides: [Stroke]) {
+  encoded = encode(picture, guides)
+  var decoder = Decoder(encoded), coder = RowCoder(picture.width, guides)
   var decoded = Bitmap.blank(picture.width, picture.height)
   for y in 0..picture.height {
     coder.code_row(edit decoder, decoded.row(y))
@@ -22,18 +26,24 @@ fn expect_round_trip(picture: Bitmap) {
   expect decoded == picture and decoder.is_at_end()
 }
 
-test "every pixel comes back" (
+test "every pixel comes back, however wrong the strokes are" (
   width: SmallWidth,
   height: SmallHeight,
   density: Density,
   seed: u32,
 ) {
-  expect_round_trip(samples.noise(width, height, density, seed))
+  expect_round_trip(samples.noise(width, height, density, seed), samples.stray_strokes(seed))
 }
 
 test "a lone speck comes back from the edge of any byte or word" {
   speck = each(0, 7, 8, 63, 64, 127, 128, 129)
-  expect_round_trip(samples.picture_of(130, 3, (x, y) => x == speck and y == 1))
+  expect_round_trip(samples.picture_of(130, 3, (x, y) => x == speck and y == 1), [])
+}
+
+test "a circle takes far fewer bytes when it's been redrawn" {
+  picture = samples.drawing(300, 300, [:ring(150.25, 149.5, 140.0, 4.0)])
+  circle = Arc { x: 4808, y: 4784, radius: 140 * fine, from: 0, sweep: 8 * 141, pen: 2 * fine }
+  expect 2 * encode(picture, [:arc(circle)]).size < encode(picture, []).size
 }
 
 type Tally { bits: Int = 0 }
@@ -49,7 +59,7 @@ Tally is Channel {
 
 fn decisions(picture: Bitmap) -> Int {
   var tally = Tally {}
-  code_picture(edit tally, picture)
+  code_picture(edit tally, picture, [])
   tally.bits
 }
 

@@ -1,6 +1,7 @@
 // Pictures for the tests of several modules.
 import random
 import ./bitmap { Bitmap, Side }
+import ./strokes { Arc, Line, Stroke, fine }
 
 // These are wide enough to cross the edges of bytes and words.
 pub type SmallWidth = Int where 1 <= it <= 140
@@ -29,3 +30,42 @@ pub fn noise(width: Side, height: Side, density: Density, seed: u32) -> Bitmap {
   var rng = random.new(seed)
   picture_of(width, height, (_, _) => rng.chance(density.chance))
 }
+
+// Strokes that cross a small picture, but have nothing to do with what it shows.
+pub fn stray_strokes(seed: u32) -> List<Stroke> {
+  var rng = random.new(seed)
+  List.filled_by(rng.below(6), _ => {
+    (x, y, pen) = (rng.below(140 * fine), rng.below(12 * fine), rng.between(1, 4 * fine))
+    if rng.chance(0.5) {
+      radius = rng.between(fine, 60 * fine)
+      turn = strokes.full_turn(radius)
+      Stroke.arc(Arc { x, y, radius, from: rng.below(turn), sweep: rng.between(0, turn), pen })
+    } else {
+      (is_steep, length) = (rng.chance(0.5), rng.between(1, 150))
+      (offset, rise) = (if is_steep { x } else { y }, rng.between(-fine * length, fine * length))
+      Stroke.line(Line { is_steep, start: rng.between(-5, 5), length, offset, rise, pen })
+    }
+  })
+}
+
+// Marks on paper, given by plain geometry that shares nothing with the code under test.
+pub type Mark =
+  | bar(x0: F64, y0: F64, x1: F64, y1: F64, width: F64)
+  | ring(x: F64, y: F64, radius: F64, width: F64)
+
+pub fn drawing(width: Side, height: Side, marks: [Mark]) -> Bitmap {
+  picture_of(width, height, (x, y) => marks.any(mark => covers(mark, F64(x), F64(y))))
+}
+
+pub fn covers(mark: Mark, x: F64, y: F64) -> Bool {
+  match mark {
+    :bar(x0, y0, x1, y1, width) => {
+      (dx, dy) = (x1 - x0, y1 - y0)
+      t = (((x - x0) * dx + (y - y0) * dy) / (dx * dx + dy * dy)).clamp(0.0, 1.0)
+      norm(x - x0 - t * dx, y - y0 - t * dy) < width / 2.0
+    }
+    :ring(cx, cy, radius, width) => (norm(x - cx, y - cy) - radius).abs() < width / 2.0
+  }
+}
+
+fn norm(x: F64, y: F64) -> F64 { (x * x + y * y).sqrt() }
