@@ -2,13 +2,15 @@
 //
 //   4 bytes   "RDC1"
 //   varints   the width and the height, in LEB128
-//   the body  one range-coded stream, which has the pixels
+//   the body  one range-coded stream, which has the strokes and then the pixels
 //   4 bytes   the CRC-32 of all that came before, lowest byte first
 import crc
 import leb128
 import ./bitmap { Bitmap, Side }
+import ./description
 import ./pixels { RowCoder }
 import ./range_coder { Channel, Decoder, Encoder }
+import ./strokes { Stroke }
 
 const signature = "RDC1"
 const checksum_size = 4
@@ -18,8 +20,10 @@ pub table Problem | message: Str {
   damaged         | "it's damaged"
 }
 
-pub fn encode(picture: Bitmap) -> List<u8> {
-  var encoder = Encoder(), coder = RowCoder(picture.width, [])
+// Any strokes will do, since they only affect the size.
+pub fn encode(picture: Bitmap, strokes: [Stroke]) -> List<u8> {
+  var encoder = Encoder(), coder = RowCoder(picture.width, strokes)
+  description.write(edit encoder, strokes)
   for y in 0..picture.height { coder.code_row(edit encoder, picture.row(y)) }
   seal(picture.width, picture.height, encoder.finish())
 }
@@ -33,8 +37,13 @@ fn seal(width: Side, height: Side, body: [u8]) -> List<u8> {
   file
 }
 
-// A packed drawing whose checksum is right.
-pub type Archive { pub readonly width: Side, pub readonly height: Side, body: [u8] }
+// A packed drawing whose checksum is right, and which has been read as far as its pixels.
+pub type Archive {
+  pub readonly width: Side,
+  pub readonly height: Side,
+  pub readonly strokes: List<Stroke>,
+  decoder: Decoder,
+}
 
 pub fn open(file: [u8]) -> Archive fails Problem {
   if not file.starts_with(signature) { fail :not_packed }
@@ -45,14 +54,16 @@ pub fn open(file: [u8]) -> Archive fails Problem {
   var at = Int(signature.size)
   width = read_side(content, edit at) else fail :damaged
   height = read_side(content, edit at) else fail :damaged
-  Archive { width, height, body: content[at..] }
+  var decoder = Decoder(content[at..])
+  strokes = description.read(edit decoder) else fail :damaged
+  Archive { width, height, strokes, decoder }
 }
 
 fn read_side(content: [u8], edit at: Int) -> Side? { Side.of(try leb128.read(content, edit at)) }
 
 // Passes on each row's pixels, from the top. Only a few rows are ever in memory.
 pub fn Archive.each_row<E>(self, visit: fn(Int, [u8]) fails E) fails Problem | E {
-  var decoder = Decoder(@body), coder = RowCoder(@width, [])
+  var decoder = @decoder, coder = RowCoder(@width, @strokes)
   unknown = List.filled(bitmap.stride(@width), u8(0))
   for y in 0..@height {
     coder.code_row(edit decoder, unknown)

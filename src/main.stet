@@ -19,7 +19,7 @@ type SameFile {}
 
 fn pack(from: Path?, to: Path?) {
   picture = pbm.parse(read_input(from, to))
-  file = archive.encode(picture)
+  file = archive.encode(picture, [])
   io.save_or_print(to, add => add(file))
 }
 
