@@ -43,3 +43,34 @@ pub fn Bitmap.set_ink(edit self, x: Int, y: Int) {
 
   @bytes[y * stride(@width) + x / 8] |= u8(0x80) >> (x % 8)
 }
+
+// Visits each run of ink in a row, with its first pixel and the one after its last.
+pub inline fn Bitmap.each_run(self, y: Int, visit: fn(Int, Int)) {
+  row = @row(y)
+  var start = 0, last_pixel = u64(0)
+  for at in 0..row.size by 8 {
+    word = row.load_be64(at)
+    var changes = word ^ ((word >> 1) | (last_pixel <<% 63))
+    last_pixel = word & 1
+    while changes != 0 {
+      bit = u64(1) << (63 - changes.leading_zeros())
+      x = 8 * at + changes.leading_zeros()
+      if word & bit != 0 { start = x } else { visit(start, x) }
+      changes ^= bit
+    }
+  }
+
+  if last_pixel != 0 { visit(start, @width) }
+}
+
+// Swaps rows and columns. This takes time only for the ink.
+pub fn Bitmap.transposed(self) -> Bitmap {
+  var turned = Bitmap.blank(@height, @width)
+  for y in 0..@height {
+    @each_run(y, (start, end) => {
+      for x in start..end { turned.set_ink(y, x) }
+    })
+  }
+
+  turned
+}
