@@ -1,0 +1,87 @@
+// A stroke as it's being fitted: a line or a circle, in floating point.
+import ./fitting { Evidence, Sums }
+
+pub data Point { x: F64, y: F64 }
+
+Point is vector
+
+pub fn Point.dot(self, other: Point) -> F64 { @x * other.x + @y * other.y }
+
+pub fn Point.size(self) -> F64 { @dot(self).sqrt() }
+
+// Turns a normal into the direction of travel.
+pub fn Point.turned(self) -> Point { Point { x: -@y, y: @x } }
+
+// A place where ink meets paper. `side` is 1 on the side that the normal points to, and else -1.
+pub data Edge { at: Point, side: F64, slack: F64 }
+
+// The curve passes through `origin`, and bends away from its normal there. `bend` is half of the
+// curvature, so a line is just a circle whose bend is 0, and a fit can pass from one to the other.
+pub data Curve { origin: Point, normal: Point, bend: F64, half_width: F64 }
+
+pub fn Curve.is_straight(self) -> Bool { @bend == 0.0 }
+
+pub fn Curve.radius(self) -> F64 { 0.5 / @bend.abs() }
+
+pub fn Curve.center(self) -> Point { @origin - @normal * (0.5 / @bend) }
+
+// Returns how far a point is from the middle of the stroke, toward the normal.
+pub inline fn Curve.distance(self, point: Point) -> F64 {
+  offset = point - @origin
+  level = offset.dot(@normal) + @bend * offset.dot(offset)
+  if @is_straight() {
+    level
+  } else {
+    2.0 * level / (1.0 + (1.0 + 4.0 * @bend * level).abs().sqrt())
+  }
+}
+
+// Returns the nearest point of the curve, and the normal there.
+pub inline fn Curve.project(self, point: Point) -> (Point, Point) {
+  slope = @normal + (point - @origin) * (2.0 * @bend)
+  normal = if @is_straight() { @normal } else { slope * (1.0 / slope.size()) }
+  (point - normal * @distance(point), normal)
+}
+
+pub inline fn Curve.miss(self, edge: Edge) -> F64 { @distance(edge.at) - edge.side * @half_width }
+
+// The parameters are a shift, a turn, the half width and the bend.
+inline fn Curve.effects(self, edge: Edge) -> [F64; 4] {
+  offset = edge.at - @origin
+  [1.0, offset.dot(@normal.turned()), -edge.side, offset.dot(offset)]
+}
+
+fn Curve.changed(self, change: [F64; 4]) -> Curve {
+  [shift, turn, widening, bending] = change
+  bend = @bend + bending
+  scale = 1.0 / (1.0 + turn * turn - 4.0 * bend * shift).sqrt()
+  normal = (@normal + @normal.turned() * turn) * (1.0 / (1.0 + turn * turn).sqrt())
+  distance = 2.0 * shift * scale / (1.0 + (1.0 + 4.0 * bend * shift * scale * scale).sqrt())
+  Curve {
+    origin: @origin - normal * distance,
+    normal,
+    bend: bend * scale,
+    half_width: @half_width + widening,
+  }
+}
+
+// Returns the line that fits the edges best, unless a circle fits them much better.
+pub simd fn Curve.refitted(self, edges: [Edge]) -> Curve {
+  var sums = Sums()
+  for edge in edges { sums.add(@effects(edge), @miss(edge)) }
+  (round, round_squares) = sums.solve()
+  (straight, straight_squares) = sums.with_last_fixed(-@bend).solve()
+
+  // The stairs of a nearly level line can look like a slight bend, however many edges there are.
+  if straight_squares - round_squares > 0.7 + 0.015 * F64(edges.size) { return @changed(round) }
+  @changed([straight[0], straight[1], straight[2], -@bend])
+}
+
+// Adjusts a fitted curve to match as many pixels as it can. A line stays a line.
+pub fn Curve.polished(self, edges: [Edge]) -> Curve {
+  @changed(fitting.polish(edges.map(edge => {
+    var effects = @effects(edge)
+    if @is_straight() { effects[3] = 0.0 }
+    Evidence { miss: @miss(edge), slack: edge.slack, effects }
+  })))
+}
