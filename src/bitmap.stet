@@ -74,3 +74,18 @@ pub fn Bitmap.transposed(self) -> Bitmap {
 
   turned
 }
+
+// Returns the run of ink through a pixel as `each_run` would, though it may leave out any part
+// that's more than 64 pixels away.
+pub inline fn Bitmap.run_around(self, x: Int, y: Int) -> (Int, Int) {
+  row = @row(y)
+  (word, bit) = (x / 64 * 8, x % 64)
+  here = row.load_be64(word)
+  var before = (~(here >> (63 - bit))).trailing_zeros(), after = (~(here <<% bit)).leading_zeros()
+  if before == bit + 1 and word > 0 { before += (~row.load_be64(word - 8)).trailing_zeros() }
+  if after == 64 - bit and word + 8 < row.size {
+    after += (~row.load_be64(word + 8)).leading_zeros()
+  }
+
+  (x + 1 - before, x + after)
+}

@@ -3,7 +3,7 @@ import ./fitting { Evidence, Sums }
 
 pub data Point { x: F64, y: F64 }
 
-Point is vector
+pub Point is vector
 
 pub fn Point.dot(self, other: Point) -> F64 { @x * other.x + @y * other.y }
 
@@ -11,6 +11,9 @@ pub fn Point.size(self) -> F64 { @dot(self).sqrt() }
 
 // Turns a normal into the direction of travel.
 pub fn Point.turned(self) -> Point { Point { x: -@y, y: @x } }
+
+// Swaps x and y.
+pub fn Point.flipped(self) -> Point { Point { x: @y, y: @x } }
 
 // A place where ink meets paper. `side` is 1 on the side that the normal points to, and else -1.
 pub data Edge { at: Point, side: F64, slack: F64 }

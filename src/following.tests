@@ -1,0 +1,36 @@
+import ./samples { Mark }
+
+fn found_in(marks: [Mark]) -> List<Stretch> {
+  picture = samples.drawing(160, 160, marks)
+  find(Paper(picture))
+}
+
+fn passes(stretch: Stretch, x: F64, y: F64) -> Bool {
+  stretch.curve.distance(Point { x, y }).abs() < 0.5
+}
+
+test "a line at any angle is found once, from end to end" {
+  angle = F64(each(0..12)) * tau / 24.0
+  (dx, dy) = (70.0 * angle.cos(), 70.0 * angle.sin())
+  [line] = found_in([:bar(80.2 - dx, 80.4 - dy, 80.2 + dx, 80.4 + dy, 3.3)]) else panic("not one")
+  expect line.curve.is_straight() and line.length().is_near(140.0, 4.0)
+  expect passes(line, 80.2 - dx, 80.4 - dy) and passes(line, 80.2 + dx, 80.4 + dy)
+}
+
+test "a circle is found whole" {
+  (radius, width) = (each(12.0, 33.3, 70.0), each(1.5, 5.0))
+  [circle] = found_in([:ring(80.3, 79.6, radius, width)]) else panic("not one")
+  expect circle.is_closed() and circle.curve.radius().is_near(radius, 0.1)
+  expect (circle.curve.center() - Point { x: 80.3, y: 79.6 }).size() < 0.1
+}
+
+test "strokes are followed through their crossings" {
+  found = found_in([
+    :ring(80.0, 80.0, 50.0, 4.0),
+    :bar(5.0, 30.0, 155.0, 120.0, 3.0),
+    :bar(95.0, 5.0, 60.0, 155.0, 6.0),
+  ])
+
+  expect found.size == 3 and found.count(stretch => stretch.is_closed()) == 1
+  expect found.all(stretch => stretch.length() > 150.0)
+}
