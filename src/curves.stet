@@ -46,6 +46,17 @@ pub inline fn Curve.project(self, point: Point) -> (Point, Point) {
   (point - normal * @distance(point), normal)
 }
 
+// Returns how far across a line is, at a place along its axis.
+pub fn Curve.across_at(self, is_steep: Bool, along: F64) -> F64 {
+  (origin, normal) = if is_steep {
+    (@origin, @normal)
+  } else {
+    (@origin.flipped(), @normal.flipped())
+  }
+
+  origin.x - (along - origin.y) * normal.y / normal.x
+}
+
 pub inline fn Curve.miss(self, edge: Edge) -> F64 { @distance(edge.at) - edge.side * @half_width }
 
 // The parameters are a shift, a turn, the half width and the bend.

@@ -110,8 +110,13 @@ pub fn Stretch.edges(self, paper: Paper) -> List<Edge> {
   edges
 }
 
+pub fn Stretch.polished(self, paper: Paper) -> Stretch {
+  curve = @curve.polished(@edges(paper))
+  if is_drawable(curve) { Stretch { ..self, curve } } else { self }
+}
+
 // A fit to a few stray edges can come out as anything, including NaN, which fails these tests.
-pub fn is_drawable(curve: Curve) -> Bool {
+fn is_drawable(curve: Curve) -> Bool {
   is_thin = 0.2 < curve.half_width < F64(traces.max_run) / 2.0
   is_placed = curve.origin.size().is_finite() and curve.normal.size().is_finite()
   is_round = curve.half_width + 2.0 < curve.radius() < F64(strokes.max_radius / fine)

@@ -1,0 +1,42 @@
+import ./canvas { Canvas }
+import ./samples { Density }
+
+// Returns the share of a picture's ink that its redrawing gets wrong.
+fn misdrawn(picture: Bitmap, all: [Stroke]) -> F64 {
+  var canvas = Canvas(picture.width, all), wrong = 0, ink = 0
+  for y in 0..picture.height {
+    canvas.draw_row()
+    for i, byte in canvas.ink() {
+      wrong += (byte ^ picture.row(y)[i]).count_ones()
+      ink += picture.row(y)[i].count_ones()
+    }
+  }
+
+  F64(wrong) / F64(ink)
+}
+
+test "lines and circles are redrawn almost exactly" {
+  picture = samples.drawing(200, 200, [
+    :ring(100.4, 99.1, 71.7, 4.2),
+    :bar(5.0, 30.0, 195.0, 141.0, 3.0),
+    :bar(125.0, 5.0, 60.0, 195.0, 5.5),
+  ])
+
+  all = find_strokes(picture)
+  expect all.size == 3 and misdrawn(picture, all) < 0.02
+}
+
+test "an arc is redrawn on the right side of its circle" {
+  (dx, dy) = (each(-1.0, 1.0), each(-0.4, 2.0))
+  picture = samples.picture_of(140, 140, (x, y) => {
+    (F64(x) - 70.0) * dx + (F64(y) - 70.0) * dy > 15.0
+      and samples.covers(:ring(70.2, 69.7, 60.0, 4.0), F64(x), F64(y))
+  })
+
+  all = find_strokes(picture)
+  expect all is [:arc(_)] and misdrawn(picture, all) < 0.04
+}
+
+test "noise doesn't crash the search" (density: Density, seed: u32) {
+  _ = find_strokes(samples.noise(70, 60, density, seed))
+}
