@@ -36,13 +36,15 @@ pub fn anchor_row(stroke: Stroke) -> Int {
 
 pub fn write(edit out: any Channel, all: [Stroke]) {
   var fields = Fields()
-  for stroke in all {
+  for i, stroke in all {
+    out.turn_to(i)
     match stroke {
       :line(line) => fields.put_line(edit out, line)
       :arc(arc) => fields.put_arc(edit out, arc)
     }
   }
 
+  out.turn_to(all.size)
   fields.put(edit out, :kind, Int(Kind.end))
 }
 

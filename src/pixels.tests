@@ -54,7 +54,7 @@ Tally is Channel {
     bit
   }
 
-  fn has_overrun(self) -> Bool { false }
+  fn turn_to(edit self, _subject: Int) {}
 }
 
 fn decisions(picture: Bitmap) -> Int {

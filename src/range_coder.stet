@@ -12,8 +12,9 @@ pub trait Channel {
   // A writer records the bit and returns it. A reader ignores it, and returns the recorded one.
   code(edit self, chance: Chance, bit: Bool) -> Bool
 
-  // Whether a reader has needed more bytes than it was given.
-  has_overrun(self) -> Bool
+  // Says what the next bits are about, such as a column or a stroke, for a channel that counts
+  // costs.
+  turn_to(edit self, subject: Int)
 }
 
 // The range is topped up a byte at a time whenever it falls below this.
@@ -48,7 +49,7 @@ pub Encoder is Channel {
     bit
   }
 
-  fn has_overrun(self) -> Bool { false }
+  fn turn_to(edit self, _subject: Int) {}
 }
 
 // Writes the highest of low's four bytes, after adding any carry to the bytes before it.
@@ -93,8 +94,10 @@ pub Decoder is Channel {
     bit
   }
 
-  fn has_overrun(self) -> Bool { @position > @input.size }
+  fn turn_to(edit self, _subject: Int) {}
 }
+
+pub fn Decoder.has_overrun(self) -> Bool { @position > @input.size }
 
 // This reads zeros past the end, so that callers can ask `has_overrun` once in a while, and not
 // after every bit.
