@@ -3,6 +3,8 @@ import cli
 import io
 import system
 import ./archive
+import ./canvas { Canvas }
+import ./packing
 import ./pbm
 
 // Packs black-and-white technical drawings without loss. A file can be - for standard input or
@@ -10,16 +12,27 @@ import ./pbm
 data Options { command: Command }
 
 type Command =
-  | pack(drawing: cli.FileOrDash, packed: cli.FileOrDash)    // pack a PBM picture
-  | unpack(packed: cli.FileOrDash, drawing: cli.FileOrDash)  // restore it, as a raw PBM
+  | pack(drawing: cli.FileOrDash, packed: cli.FileOrDash, Pack)  // pack a PBM picture
+  | unpack(packed: cli.FileOrDash, drawing: cli.FileOrDash)      // restore it, as a raw PBM
+  | redraw(packed: cli.FileOrDash, drawing: cli.FileOrDash)      // draw just its strokes
+
+data Pack {
+  no_strokes: Bool,  // code the pixels alone, to compare sizes
+}
 
 Options is cli.Cli { command as "COMMAND" }
+Pack is cli.Cli { no_strokes as "--no-strokes" }
 
 type SameFile {}
 
-fn pack(from: Path?, to: Path?) {
+fn pack(from: Path?, to: Path?, options: Pack) {
   picture = pbm.parse(read_input(from, to))
-  file = archive.encode(picture, [])
+  file = if options.no_strokes {
+    packing.pack_without_strokes(picture)
+  } else {
+    packing.pack(picture)
+  }
+
   io.save_or_print(to, add => add(file))
 }
 
@@ -29,6 +42,19 @@ fn unpack(from: Path?, to: Path?) {
   io.save_or_print(to, add => {
     add(pbm.header(packed.width, packed.height))
     packed.each_row((_, row) => add(row))
+  })
+}
+
+fn redraw(from: Path?, to: Path?) {
+  file = read_input(from, to)
+  packed = archive.open(file)
+  var canvas = Canvas(packed.width, packed.strokes)
+  io.save_or_print(to, add => {
+    add(pbm.header(packed.width, packed.height))
+    for _ in 0..packed.height {
+      canvas.draw_row()
+      add(canvas.ink())
+    }
   })
 }
 
@@ -43,8 +69,9 @@ fn read_input(from: Path?, to: Path?) -> List<u8> {
 
 fn run(command: Command) {
   match command {
-    :pack(drawing, packed) => pack(drawing.path(), packed.path())
+    :pack(drawing, packed, options) => pack(drawing.path(), packed.path(), options)
     :unpack(packed, drawing) => unpack(packed.path(), drawing.path())
+    :redraw(packed, drawing) => redraw(packed.path(), drawing.path())
   }
 }
 

@@ -3,6 +3,8 @@ import server/scenarios {
   CommandResult, check_all_or_nothing, check_concurrent, read_file, read_file_bytes, run_command,
   write_file,
 }
+import ./bitmap { Bitmap }
+import ./samples
 
 // The rows of this picture are the bytes of "abcd".
 const plain = "P1\n# notes\n16 2\n01100001 01100010\n01100011 01100100\n"
@@ -21,6 +23,26 @@ test "a drawing is packed and unpacked" with scenarios {
     expect run_command("pack in.pbm a.rdc") == CommandResult {}
     expect run_command("unpack a.rdc out.pbm") == CommandResult {}
     expect read_file("out.pbm") == raw
+  })
+}
+
+fn saved_picture(path: Str) -> Bitmap {
+  pbm.parse(read_file_bytes(path) else panic("no such file"))
+}
+
+test "a redrawing has the strokes and not the specks" with scenarios {
+  var picture = samples.drawing(200, 200, [:ring(100.2, 99.7, 90.3, 4.1)])
+  picture.set_ink(100, 100)
+  rows = List.filled_by(200, y => copy picture.row(y)[..25]).flatten()
+  with_tool(() => {
+    write_file("ring.pbm", concat([pbm.header(200, 200), rows]))
+    expect run_command("pack ring.pbm a.rdc") == CommandResult {}
+    expect run_command("redraw a.rdc a.pbm") == CommandResult {}
+    expect saved_picture("a.pbm").is_ink(10, 100) and not saved_picture("a.pbm").is_ink(100, 100)
+
+    expect run_command("pack --no-strokes ring.pbm b.rdc") == CommandResult {}
+    expect run_command("redraw b.rdc b.pbm") == CommandResult {}
+    expect saved_picture("b.pbm") == Bitmap.blank(200, 200)
   })
 }
 

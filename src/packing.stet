@@ -1,0 +1,46 @@
+// Packs a drawing: proposes strokes, keeps those that pay, and checks the result.
+import parallel
+import ./archive
+import ./bitmap { Bitmap }
+import ./recovery
+import ./savings
+import ./strokes { Stroke }
+
+pub fn pack(picture: Bitmap) -> List<u8> {
+  (plain, kept) =
+    parallel.both_complete(() => archive.encode(picture, []), () => choose_strokes(picture))
+  if kept.is_empty() { return checked(picture, plain) }
+
+  // The estimates may have been wrong, so the real sizes decide.
+  guided = archive.encode(picture, kept)
+  if guided.size < plain.size { checked(picture, guided) } else { checked(picture, plain) }
+}
+
+pub fn pack_without_strokes(picture: Bitmap) -> List<u8> {
+  checked(picture, archive.encode(picture, []))
+}
+
+fn choose_strokes(picture: Bitmap) -> List<Stroke> {
+  proposed = recovery.find_strokes(picture)
+  if proposed.is_empty() { return [] }
+  savings.keep_paying(proposed, savings.estimate(picture, proposed))
+}
+
+// The original may be thrown away once it's packed, so no file leaves without being unpacked first.
+fn checked(picture: Bitmap, take file: List<u8>) -> List<u8> {
+  if not restores(file, picture) { panic("the packed file doesn't restore the drawing") }
+  file
+}
+
+fn restores(file: [u8], picture: Bitmap) -> Bool {
+  packed = archive.open(file) catch _ { return false }
+  if packed.width != picture.width or packed.height != picture.height { return false }
+  var is_same = true
+  packed.each_row((y, row) => {
+    if row != picture.row(y)[..bitmap.row_size(picture.width)] { is_same = false }
+  }) catch _ {
+    return false
+  }
+
+  is_same
+}

@@ -1,0 +1,53 @@
+import random
+import ./samples { Density, Mark }
+
+fn unpack(file: [u8]) -> Bitmap {
+  packed = archive.open(file)
+  var picture = Bitmap.blank(packed.width, packed.height)
+  packed.each_row((y, row) => picture.set_row(y, row))
+  picture
+}
+
+// Random lines and circles, some of which run off the paper, with some pixels flipped.
+fn scribble(seed: u32, flips: Density) -> Bitmap {
+  var rng = random.new(seed)
+  (width, height) = (rng.between(16, 130), rng.between(16, 130))
+  marks = List.filled_by(rng.below(6), _ => {
+    (x, y, pen) = (130.0 * rng.float(), 130.0 * rng.float(), 0.8 + 6.0 * rng.float())
+    if rng.chance(0.4) {
+      Mark.ring(x, y, 90.0 * rng.float(), pen)
+    } else {
+      Mark.bar(x, y, 200.0 * rng.float() - 40.0, 200.0 * rng.float() - 40.0, pen)
+    }
+  })
+
+  clean = samples.drawing(width, height, marks)
+  samples.picture_of(width, height, (x, y) => clean.is_ink(x, y) != rng.chance(flips.chance))
+}
+
+test "every pixel comes back, and strokes never make a file larger" (seed: u32, flips: Density) {
+  picture = scribble(seed, flips)
+  file = pack(picture)
+  expect unpack(file) == picture
+  expect file.size <= pack_without_strokes(picture).size
+}
+
+test "a circle is kept, and a dash that costs more than it saves is dropped" {
+  picture = samples.drawing(300, 300, [
+    :ring(150.2, 149.7, 140.3, 4.1),
+    :bar(150.0, 130.0, 150.0, 160.0, 3.0),
+  ])
+  expect recovery.find_strokes(picture).size == 2
+  file = pack(picture)
+  expect archive.open(file).strokes is [:arc(_)]
+  expect 2 * file.size < pack_without_strokes(picture).size
+}
+
+test "the check rejects another picture's file, and a damaged one" {
+  var picture = Bitmap.blank(9, 2)
+  file = archive.encode(picture, [])
+  expect restores(file, picture) and not restores(file[1..], picture)
+  expect not restores(file, Bitmap.blank(10, 2)) and not restores(file, Bitmap.blank(9, 3))
+  picture.set_ink(8, 1)
+  expect not restores(file, picture)
+}
