@@ -32,3 +32,19 @@ test "even a stroke that repeats takes some room" {
   line = Line { is_steep: true, start: 0, length: 1, offset: 0, rise: 0, pen: 1 }
   expect encode(List.filled(800, Stroke.line(line))).size > 100
 }
+
+test "a hatch that fills a triangle takes a bit or two for each rule" {
+  rules = List.filled_by(200, i => Rule { index: i, start: 900 - 3 * i, length: 20 + 7 * i })
+  hatch = Hatch {
+    is_steep: true,
+    start: 900,
+    offset: 77,
+    slope: 1000,
+    spacing: 9 << 20,
+    pen: 40,
+    rules,
+  }
+
+  encoded = encode([:hatch(hatch)])
+  expect encoded.size < 60 and decode(encoded) == [Stroke.hatch(hatch)]
+}

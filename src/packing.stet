@@ -23,7 +23,7 @@ pub fn pack_without_strokes(picture: Bitmap) -> List<u8> {
 fn choose_strokes(picture: Bitmap) -> List<Stroke> {
   proposed = recovery.find_strokes(picture)
   if proposed.is_empty() { return [] }
-  savings.keep_paying(proposed, savings.estimate(picture, proposed))
+  savings.keep_paying(savings.appraise(picture, proposed)).map(kept => kept.item)
 }
 
 // The original may be thrown away once it's packed, so no file leaves without being unpacked first.

@@ -1,7 +1,7 @@
 // Pictures for the tests of several modules.
 import random
 import ./bitmap { Bitmap, Side }
-import ./strokes { Arc, Line, Stroke, fine }
+import ./strokes { Arc, Hatch, Line, Rule, Stroke, fine }
 
 // These are wide enough to cross the edges of bytes and words.
 pub type SmallWidth = Int where 1 <= it <= 140
@@ -40,6 +40,23 @@ pub fn stray_strokes(seed: u32) -> List<Stroke> {
       radius = rng.between(fine, 60 * fine)
       turn = strokes.full_turn(radius)
       Stroke.arc(Arc { x, y, radius, from: rng.below(turn), sweep: rng.between(0, turn), pen })
+    } else if rng.chance(0.3) {
+      rules = List.filled_by(rng.below(9), index => Rule {
+        index,
+        start: rng.below(9),
+        length: rng.between(1, 99),
+      })
+
+      (slope, spacing) = (rng.between(-(1 << 20), 1 << 20), rng.below(9 << 20))
+      Stroke.hatch(Hatch {
+        is_steep: rng.chance(0.5),
+        start: 0,
+        offset: y,
+        slope,
+        spacing,
+        pen,
+        rules,
+      })
     } else {
       (is_steep, length) = (rng.chance(0.5), rng.between(1, 150))
       (offset, rise) = (if is_steep { x } else { y }, rng.between(-fine * length, fine * length))

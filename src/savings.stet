@@ -6,7 +6,7 @@ import ./description
 import ./pixels { RowCoder }
 import ./range_coder { Chance, Channel, certain }
 import ./shapes { Sweep }
-import ./strokes { Stroke }
+import ./strokes { Hatch, Stroke }
 
 // Costs are counted in these parts of a bit.
 pub const bit = 1 << 16
@@ -24,32 +24,63 @@ fn cost(chance: Chance, is_set: Bool) -> Int {
 
 pub data Estimate { saving: Int, description: Int }
 
-pub fn Estimate.pays(self) -> Bool { @saving > @description }
+// A stroke, or one rule of a hatch, with what it's thought to be worth.
+pub data Appraised<T> { item: T, estimate: Estimate }
 
-// Returns an estimate for each stroke.
-pub fn estimate(picture: Bitmap, all: [Stroke]) -> List<Estimate> {
+// Returns an estimate for each stroke. A hatch has lost the rules that don't pay for themselves,
+// and its estimate is for what's left.
+pub fn appraise(picture: Bitmap, all: [Stroke]) -> List<Appraised<Stroke>> {
   (without, with_all) = parallel.both_complete(
     () => pixel_costs(picture, all, []),
     () => pixel_costs(picture, all, all),
   )
-  var ledger = Ledger { totals: List.filled(all.size + 1, 0) }
+
+  var ledger = Ledger { totals: List.filled(all.size + without.size + 1, 0) }
   description.write(edit ledger, all)
-  List.filled_by(all.size, i => Estimate {
-    saving: without[i] - with_all[i],
-    description: ledger.totals[i],
-  })
-}
 
-// Returns the strokes that pay for themselves, in their order.
-pub fn keep_paying(all: [Stroke], estimates: [Estimate]) -> List<Stroke> {
-  require estimates.size == all.size
+  var appraised = List<Appraised<Stroke>>(), part = 0, subject = 0
+  for stroke in all {
+    savings = List.filled_by(stroke.part_count(), i => without[part + i] - with_all[part + i])
+    descriptions = ledger.totals[subject..]
+    appraised.push(
+      if stroke is :hatch(hatch) {
+        thinned(hatch, savings, descriptions)
+      } else {
+        Appraised {
+          item: stroke,
+          estimate: Estimate { saving: savings[0], description: descriptions[0] },
+        }
+      }
+    )
 
-  var kept = List<Stroke>()
-  for i, stroke in all {
-    if estimates[i].pays() { kept.push(stroke) }
+    part += savings.size
+    subject += if stroke is :hatch(_) { 1 + savings.size } else { 1 }
   }
 
-  kept
+  appraised
+}
+
+// `descriptions` starts with the cost of what the rules share, and then has each one's own.
+fn thinned(hatch: Hatch, savings: [Int], descriptions: [Int]) -> Appraised<Stroke> {
+  kept = keep_paying(List.filled_by(hatch.rules.size, i => {
+    Appraised {
+      item: hatch.rules[i],
+      estimate: Estimate { saving: savings[i], description: descriptions[1 + i] },
+    }
+  }))
+
+  Appraised {
+    item: :hatch(Hatch { ..hatch, rules: kept.map(rule => rule.item) }),
+    estimate: Estimate {
+      saving: kept.sum(rule => rule.estimate.saving),
+      description: descriptions[0] + kept.sum(rule => rule.estimate.description),
+    },
+  }
+}
+
+// Returns those that pay for themselves, in their order.
+pub fn keep_paying<T: Copy>(all: [Appraised<T>]) -> List<Appraised<T>> {
+  all.filter(each => each.estimate.saving > each.estimate.description)
 }
 
 // Adds up the cost of each subject.
@@ -64,7 +95,7 @@ Ledger is Channel {
   fn turn_to(edit self, subject: Int) { @subject = subject }
 }
 
-// The stroke that a pixel is deepest in. There's one for each column, and it's out of date unless
+// The part that a pixel is deepest in. There's one for each column, and it's out of date unless
 // `y` is the current row.
 data Owner { y: i32, depth: i32, number: Int }
 
@@ -81,11 +112,11 @@ PixelLedger is Channel {
   inline fn turn_to(edit self, x: Int) { @x = x }
 }
 
-// Returns what each owner's pixels cost, when the coder is guided by `guides`.
+// Returns what the pixels of each of the owners' parts cost, when the coder is guided by `guides`.
 fn pixel_costs(picture: Bitmap, owners: [Stroke], guides: [Stroke]) -> List<Int> {
   var sweep = Sweep(owners), coder = RowCoder(picture.width, guides)
   var ledger = PixelLedger {
-    totals: List.filled(owners.size, 0),
+    totals: List.filled(owners.sum(stroke => Int(stroke.part_count())), 0),
     owners: List.filled(picture.width, Owner { y: -1, depth: 0, number: 0 }),
   }
 

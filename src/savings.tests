@@ -1,6 +1,6 @@
 import ./archive
 import ./samples
-import ./strokes { Arc, Line, fine }
+import ./strokes { Arc, Line, Rule, fine }
 
 const circle =
   Stroke.arc(Arc { x: 4808, y: 4784, radius: 140 * fine, from: 0, sweep: 8 * 141, pen: 2 * fine })
@@ -13,22 +13,43 @@ fn ring() -> Bitmap {
 }
 
 test "a stroke that's in the picture pays, and one that isn't doesn't" {
-  estimates = estimate(ring(), [stray, circle])
-  expect estimates[0].saving < 0
-  expect keep_paying([stray, circle], estimates) == [circle]
+  appraised = appraise(ring(), [stray, circle])
+  expect appraised[0].estimate.saving < 0
+  expect keep_paying(appraised).map(kept => kept.item) == [circle]
 }
 
 test "an estimate is close to what the file really gains" {
   picture = ring()
-  [only] = estimate(picture, [circle]) else panic("not one")
+  only = appraise(picture, [circle])[0].estimate
   gained = archive.encode(picture, []).size - archive.encode(picture, [circle]).size
   expect ((only.saving - only.description) / (8 * bit) - gained).abs() <= gained / 8
 }
 
 test "of two copies of a stroke, one saves nothing" {
-  expect estimate(ring(), [circle, circle]).count(each => each.saving == 0) == 1
+  expect appraise(ring(), [circle, circle]).count(each => each.estimate.saving == 0) == 1
 }
 
 test "a stroke that only breaks even is dropped" {
-  expect keep_paying([circle], [Estimate { saving: 5, description: 5 }]).is_empty()
+  expect keep_paying([Appraised { item: circle, estimate: Estimate { saving: 5, description: 5 } }])
+    .is_empty()
+}
+
+test "a hatch loses a rule that isn't in the picture, and the strokes after it keep their own costs" {
+  marks = [0.0, 20.0, 60.0].map(x => samples.Mark.bar(100.0 + x, 60.0, 155.8 + x, 240.0, 3.0))
+  picture = samples.drawing(300, 300, marks + [:ring(150.25, 149.5, 140.0, 4.0)])
+  rules = List.filled_by(4, index => Rule { index, start: 59, length: 182 })
+  hatch = Hatch {
+    is_steep: true,
+    start: 60,
+    offset: 100 * fine,
+    slope: 325_059,
+    spacing: 20 << 20,
+    pen: 48,
+    rules,
+  }
+
+  kept = keep_paying(appraise(picture, [:hatch(hatch), stray, circle]))
+  expect kept.map(each => each.item)
+    == [:hatch(Hatch { ..hatch, rules: [rules[0], rules[1], rules[3]] }), circle]
+  expect 70 * bit < kept[1].estimate.description < 130 * bit
 }

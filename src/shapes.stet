@@ -1,7 +1,7 @@
 // Works out how deep each pixel lies in a stroke. Packing and unpacking have to agree on this to
 // the last bit, so it uses only integers.
 import arrays
-import ./strokes { Arc, Line, Pen, Stroke, fine, slope_bits }
+import ./strokes { Arc, Hatch, Line, Pen, Rule, Stroke, fine, slope_bits }
 
 // Depths are measured in this many steps to a pixel, and are negative outside the ink.
 pub const depth_bits = 8
@@ -21,15 +21,31 @@ type Form = straight(across: Measure, along: Measure, length: Int) | round(Arc)
 // A distance in one direction, in units of 2^-unit_bits of a pixel.
 data Measure { per_x: Int, per_y: Int, at_origin: Int }
 
-pub fn of_stroke(stroke: Stroke) -> List<Shape> {
+// Returns a shape for each of the stroke's parts.
+fn of_stroke(stroke: Stroke) -> List<Shape> {
   match stroke {
     :line(line) => [of_line(line)]
     :arc(arc) => [of_arc(arc)]
+    :hatch(hatch) => hatch.rules.map(rule => of_rule(hatch, rule))
   }
 }
 
+// A fine step, in the units of a slope.
+const per_step = (1 << slope_bits) / fine
+
+fn of_rule(hatch: Hatch, rule: Rule) -> Shape {
+  shift = rule.index * hatch.spacing + (rule.start - hatch.start) * hatch.slope
+  straight(
+    hatch.is_steep,
+    rule.start,
+    rule.length,
+    hatch.offset * per_step + shift,
+    hatch.slope,
+    hatch.pen,
+  )
+}
+
 fn of_line(line: Line) -> Shape {
-  per_step = (1 << slope_bits) / fine
   slope = line.rise * per_step / line.length
   straight(line.is_steep, line.start, line.length, line.offset * per_step, slope, line.pen)
 }
@@ -160,7 +176,7 @@ pub type Sweep {
   active: List<(Int, Shape)> = [],
 }
 
-// Shapes are numbered in the order of their strokes.
+// Shapes are numbered in the order of the strokes' parts.
 pub fn Sweep.new(all: [Stroke]) -> Sweep {
   var waiting = List<(Int, Shape)>()
   for stroke in all {

@@ -75,6 +75,31 @@ fn angle_of(arc: Arc, toward: Int) -> F64 {
   F64(dy).atan2(F64(dx))
 }
 
+test "a hatch's rule is drawn as the same line would be" {
+  rule = Rule { index: -3, start: 18, length: 40 }
+  (slope, spacing) = (1 << (slope_bits - 2), 10 << slope_bits)
+  hatch = Hatch {
+    is_steep: each(false, true),
+    start: 10,
+    offset: 50 * fine,
+    slope,
+    spacing,
+    pen: 40,
+    rules: [rule],
+  }
+
+  line = Line {
+    is_steep: hatch.is_steep,
+    start: 18,
+    length: 40,
+    offset: 22 * fine,
+    rise: 10 * fine,
+    pen: 40,
+  }
+
+  expect of_stroke(:hatch(hatch)) == [of_line(line)]
+}
+
 test "no stroke overflows, or draws outside its row" (stroke: Stroke) {
   for shape in of_stroke(stroke) {
     for y in [0, shape.top, shape.bottom, (1 << 31) - 2] {

@@ -37,7 +37,31 @@ pub data Line {
 pub data Arc { x: FinePlace, y: FinePlace, radius: Radius, from: Size, sweep: Size, pen: Pen }
   where from < full_turn(radius) and sweep <= full_turn(radius)
 
-pub type Stroke = line(Line) | arc(Arc)
+pub type Slope = Int where -(max_slope << slope_bits) <= it <= max_slope << slope_bits
+pub type Spacing = Int where -(1024 << slope_bits) <= it <= 1024 << slope_bits
+pub type RuleIndex = Int where -(1 << 22) <= it <= 1 << 22
+
+// A family of evenly spaced parallel lines. Line 0 is `offset` fine steps across at `start`, and
+// each of the others is `spacing` further across than the one before, in the units of a slope.
+pub data Hatch {
+  is_steep: Bool,
+  start: Place,
+  offset: FinePlace,
+  slope: Slope,
+  spacing: Spacing,
+  pen: Pen,
+  rules: List<Rule>,
+}
+
+// A part of one of a hatch's lines that's inked.
+pub data Rule { index: RuleIndex, start: Place, length: Length }
+
+pub type Stroke = line(Line) | arc(Arc) | hatch(Hatch)
+
+// Each rule of a hatch is a part, and any other stroke is a single one.
+pub fn Stroke.part_count(self) -> Size {
+  if self is :hatch(hatch) { hatch.rules.size } else { 1 }
+}
 
 // A bearing stands in for an angle, and needs no trigonometry. It counts pixels around the square
 // that encloses a circle, clockwise from the top right corner.
