@@ -17,6 +17,11 @@ pub data Stretch { curve: Curve, behind: Reach, ahead: Reach }
 
 pub fn Stretch.length(self) -> F64 { @behind.distance + @ahead.distance }
 
+// Returns the point that's a share of the way along a straight stretch.
+pub fn Stretch.point_at(self, share: F64) -> Point {
+  @curve.origin + @curve.normal.turned() * (share * @length() - @behind.distance)
+}
+
 // Whether it goes all the way around, apart from a gap where something may hide it.
 pub fn Stretch.is_closed(self) -> Bool {
   not @curve.is_straight() and @length() > 0.9 * tau * @curve.radius()

@@ -1,0 +1,162 @@
+// Groups parallel, evenly spaced lines of the same width into families.
+import parallel
+import ./curves { Point }
+import ./fitting { Evidence }
+import ./following { Stretch }
+import ./lattice { Lattice, Member }
+import ./paper { Paper, pixel }
+
+const min_members = 3
+
+// These are how far a line's ends, and its half width, may be from its family's, in pixels. Level
+// lines from the same pen can differ in width by a whole pixel.
+const place_tolerance = 0.9
+const width_tolerance = 0.55
+
+// A family can skip up to two lines that weren't found.
+const max_index_step = 3
+
+// More edges than this wouldn't improve a fit.
+const max_evidence = 40_000
+
+pub data Family { lattice: Lattice, members: List<Member> }
+
+// Returns the families, and the lines that are in none.
+pub fn group(paper: Paper, take lines: List<Stretch>) -> (List<Family>, List<Stretch>) {
+  // A long line gives the truest direction to start from.
+  lines.sort_by(line => -line.length())
+  grid = Grid(lines)
+  var is_grouped = List.filled(lines.size, false), gathered = List<Family>()
+  for first in 0..lines.size {
+    if is_grouped[first] { continue }
+    if gather(lines, grid, edit is_grouped, first) is some(family) { gathered.push(family) }
+  }
+
+  var families = List<Family>(), singles = List<Stretch>()
+  for i, line in lines {
+    if not is_grouped[i] { singles.push(line) }
+  }
+
+  for (family, misfits) in take parallel.map(gathered, family => refined(paper, family)) {
+    singles.extend(misfits)
+    if family.members.size >= min_members {
+      families.push(family)
+    } else {
+      singles.append(family.members.map(member => member.line))
+    }
+  }
+
+  (families, singles)
+}
+
+// Starts from a line and its nearest parallel, and spreads to their neighbors, and to theirs.
+fn gather(lines: [Stretch], grid: Grid, edit is_grouped: [Bool], first: Int) -> Family? {
+  second = try nearest_parallel(lines, grid, is_grouped, first)
+  var lattice = Lattice(lines[first], lines[second])
+  var found: List<(Int, Int)> = [(first, 0), (second, 1)], visited = 0
+  (is_grouped[first], is_grouped[second]) = (true, true)
+  while visited < found.size {
+    (number, index) = found[visited]
+    visited += 1
+    grid.each_near(lines[number], other => {
+      line = lines[other]
+      if is_grouped[other] or not is_as_wide(line, lattice.half_width()) { return }
+      other_index = lattice.index_of(line, place_tolerance) else return
+      if (other_index - index).abs() > max_index_step { return }
+      lattice.add(Member { line, index: other_index })
+      found.push((other, other_index))
+      is_grouped[other] = true
+    })
+  }
+
+  if found.size < min_members {
+    for (number, _) in found { is_grouped[number] = false }
+    return none
+  }
+
+  Family { lattice, members: found.map(((number, index)) => Member { line: lines[number], index }) }
+}
+
+fn nearest_parallel(lines: [Stretch], grid: Grid, is_grouped: [Bool], first: Int) -> Int? {
+  curve = lines[first].curve
+  var nearest: Int? = none, least = F64.infinity()
+  grid.each_near(lines[first], other => {
+    line = lines[other]
+    if is_grouped[other] or not is_as_wide(line, curve.half_width) { return }
+    (a, b) = (curve.distance(line.point_at(0.0)), curve.distance(line.point_at(1.0)))
+    gap = (a + b).abs() / 2.0
+    if (a - b).abs() < place_tolerance and 2.0 * curve.half_width < gap < least {
+      (nearest, least) = (other, gap)
+    }
+  })
+
+  nearest
+}
+
+fn is_as_wide(line: Stretch, half_width: F64) -> Bool {
+  line.curve.half_width.is_near(half_width, width_tolerance)
+}
+
+// Fits a family to its pixels, and returns it with the lines that turn out to be better off alone.
+fn refined(paper: Paper, family: Family) -> (Family, List<Stretch>) {
+  // A large family is fitted to every so many of its lines.
+  stride = 1 + pixel(2.0 * family.members.sum(member => member.line.length())) / max_evidence
+  var lattice = family.lattice, evidence = List<Evidence>()
+  for i in 0..family.members.size by stride {
+    member = family.members[i]
+    for edge in member.line.edges(paper) { evidence.push(lattice.evidence(member, edge)) }
+  }
+
+  lattice.polish(evidence)
+
+  var members = List<Member>(), misfits = List<Stretch>()
+  for member in family.members {
+    edges = member.line.edges(paper)
+    alone = edges.count(edge => member.line.curve.miss(edge).abs() > edge.slack)
+    together = edges.count(edge => lattice.evidence(member, edge).miss.abs() > edge.slack)
+
+    // A line of its own costs about as much as this many edges that are out of place.
+    if together <= 16 + alone + alone / 4 {
+      members.push(member)
+    } else {
+      misfits.push(member.line)
+    }
+  }
+
+  (Family { lattice, members }, misfits)
+}
+
+// Finds the lines near a place. Its squares are 2^square_bits pixels wide, so that's the widest
+// spacing that's sure to be found.
+type Grid { squares: Map<(Int, Int), List<u32>> }
+
+const square_bits = 7
+
+fn square_of(point: Point) -> (Int, Int) {
+  (pixel(point.x) >> square_bits, pixel(point.y) >> square_bits)
+}
+
+fn Grid.new(lines: [Stretch]) -> Grid {
+  var squares = Map<(Int, Int), List<u32>>()
+  for number, line in lines {
+    steps = 1 + (pixel(line.length()) >> (square_bits - 1))
+    for step in 0..=steps {
+      edit square = squares.get_or_insert(square_of(line.point_at(F64(step) / F64(steps))), [])
+      if square.last() != u32(number) { square.push(u32(number)) }
+    }
+  }
+
+  Grid { squares }
+}
+
+// Visits the lines that pass near a line's middle or ends, some of them more than once.
+inline fn Grid.each_near(self, line: Stretch, visit: fn(Int)) {
+  var places: List<(Int, Int)> = []
+  for share in [0.5, 0.0, 1.0] { places.push_unique(square_of(line.point_at(share))) }
+  for (x, y) in places {
+    for i in 0..9 {
+      square = @squares.get((x - 1 + i % 3, y - 1 + i / 3)) else continue
+      for number in square { visit(number) }
+    }
+  }
+}
