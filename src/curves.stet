@@ -24,6 +24,8 @@ pub data Curve { origin: Point, normal: Point, bend: F64, half_width: F64 }
 
 pub fn Curve.is_straight(self) -> Bool { @bend == 0.0 }
 
+pub fn Curve.is_steep(self) -> Bool { @normal.x.abs() >= @normal.y.abs() }
+
 pub fn Curve.radius(self) -> F64 { 0.5 / @bend.abs() }
 
 pub fn Curve.center(self) -> Point { @origin - @normal * (0.5 / @bend) }

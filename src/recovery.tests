@@ -37,6 +37,19 @@ test "an arc is redrawn on the right side of its circle" {
   expect all is [:arc(_)] and misdrawn(picture, all) < 0.04
 }
 
+test "cross-hatching in a circle is redrawn as two families and the circle" {
+  picture = samples.picture_of(240, 240, (column, row) => {
+    (x, y) = (F64(column) - 120.3, F64(row) - 119.8)
+    is_shaded =
+      (0.8 * x + 0.6 * y).floor_mod(23.7) < 2.6 or (0.9 * y - 0.436 * x).floor_mod(23.7) < 2.6
+    samples.covers(:ring(0.0, 0.0, 110.0, 5.0), x, y) or (is_shaded and x.hypot(y) < 110.0)
+  })
+
+  all = find_strokes(picture)
+  expect all.count(stroke => stroke is :hatch(_)) == 2 and all.size == 3
+  expect misdrawn(picture, all) < 0.03
+}
+
 test "noise doesn't crash the search" (density: Density, seed: u32) {
   _ = find_strokes(samples.noise(70, 60, density, seed))
 }

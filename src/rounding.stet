@@ -2,18 +2,84 @@
 // format can't hold its curve.
 import ./curves { Curve, Point }
 import ./following { Stretch }
+import ./hatching { Family }
 import ./paper { Paper }
-import ./strokes { Arc, FinePlace, Length, Line, Pen, Place, Radius, Stroke, fine, max_slope }
+import ./strokes {
+  Arc, FinePlace, Hatch, Length, Line, Pen, Place, Radius, Rule, RuleIndex, Slope, Spacing, Stroke,
+  fine, max_slope, slope_bits,
+}
 
 pub fn to_stroke(paper: Paper, stretch: Stretch) -> Stroke? {
-  first = paper.tip(stretch.curve, stretch.behind.point, -1.0)
-  last = paper.tip(stretch.curve, stretch.ahead.point, 1.0)
+  (first, last) = tips(paper, stretch)
   if stretch.curve.is_straight() { return :line(try to_line(stretch.curve, first, last)) }
   :arc(try to_arc(stretch, first, last))
 }
 
+fn tips(paper: Paper, stretch: Stretch) -> (Point, Point) {
+  (
+    paper.tip(stretch.curve, stretch.behind.point, -1.0),
+    paper.tip(stretch.curve, stretch.ahead.point, 1.0),
+  )
+}
+
+pub fn to_hatch(paper: Paper, family: Family) -> Stroke? {
+  // The hatch is anchored at its lowest index, where its description will begin.
+  lowest = (try family.members.min_by(member => member.index)).index
+  line = family.lattice.line(lowest)
+  is_steep = line.is_steep()
+  var rules = List<Rule>()
+  for member in family.members {
+    (first, last) = tips(paper, member.line)
+    (start, length) = try extent(is_steep, first, last)
+    rules.push(Rule { index: try RuleIndex.of(member.index - lowest), start, length })
+  }
+
+  rules.sort_by(rule => (rule.index, rule.start))
+  start = rules[0].start
+  across = line.across_at(is_steep, F64(start))
+  slope = line.across_at(is_steep, F64(start + 1)) - across
+  spacing = family.lattice.line(lowest + 1).across_at(is_steep, F64(start)) - across
+  :hatch(Hatch {
+    is_steep,
+    start,
+    offset: try FinePlace.of(try in_steps(across, fine)),
+    slope: try Slope.of(try in_steps(slope, 1 << slope_bits)),
+    spacing: try Spacing.of(try in_steps(spacing, 1 << slope_bits)),
+    pen: try to_pen(line.half_width),
+    rules: in_ribbons(rules, try in_steps(spacing.abs(), 1)),
+  })
+}
+
+// Reorders rules that are sorted by index and start. Where a hole splits a hatch, each side is then
+// listed by itself, so that every rule follows the one beside it, and its ends can be predicted.
+fn in_ribbons(rules: [Rule], slack: Int) -> List<Rule> {
+  var ribbons = List<List<Rule>>(), open = List<Int>()
+  for pieces in rules.chunks_by(rule => rule.index) {
+    var extended = List<Int>(), next = 0
+    for rule in pieces {
+      var ribbon = Int(ribbons.size)
+      while next < open.size and ribbons[open[next]].last() is some(beside) {
+        if beside.start > rule.start + rule.length + slack { break }
+        next += 1
+        if beside.start + beside.length + slack >= rule.start {
+          ribbon = open[next - 1]
+          break
+        }
+      }
+
+      if ribbon == ribbons.size { ribbons.push([]) }
+      ribbons[ribbon].push(rule)
+      extended.push(ribbon)
+    }
+
+    open = extended
+  }
+
+  ribbons.flatten()
+}
+
 fn to_line(curve: Curve, first: Point, last: Point) -> Line? {
-  is_steep = curve.normal.x.abs() >= curve.normal.y.abs()
+  is_steep = curve.is_steep()
   (start, length) = try extent(is_steep, first, last)
   offset = try FinePlace.of(try in_steps(curve.across_at(is_steep, F64(start)), fine))
   end = try FinePlace.of(try in_steps(curve.across_at(is_steep, F64(start + length)), fine))
@@ -58,4 +124,11 @@ fn to_pen(half_width: F64) -> Pen? { Pen.of(try in_steps(half_width, fine)) }
 
 fn in_steps(pixels: F64, steps_per_pixel: Int) -> Int? {
   (pixels * F64(steps_per_pixel)).round().to_int()
+}
+
+test "the rules on each side of a hole are listed together" {
+  rules = [(0, 0, 90), (1, 0, 30), (1, 60, 30), (2, 0, 25), (2, 65, 25)].map(
+    ((index, start, length)) => Rule { index, start, length }
+  )
+  expect in_ribbons(rules, 5) == [rules[0], rules[1], rules[3], rules[2], rules[4]]
 }
