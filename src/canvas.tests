@@ -16,8 +16,8 @@ fn sketch(width: Side, height: Int, all: [Stroke]) -> List<Text> {
 }
 
 test "a line and a circle are redrawn" {
-  line = Line { is_steep: false, start: 8, length: 7, offset: fine, rise: 4 * fine, pen: 16 }
-  circle = Arc { x: 3 * fine, y: 3 * fine, radius: 3 * fine, from: 0, sweep: 32, pen: 16 }
+  line = Line { is_steep: false, start: 8, length: 7, offset: fine, rise: 4 * fine, pen: fine / 2 }
+  circle = Arc { x: 3 * fine, y: 3 * fine, radius: 3 * fine, from: 0, sweep: 32, pen: fine / 2 }
 
   // The pixel at (15, 5) is exactly on the line's end, and is rounded to the outside.
   expect sketch(17, 8, [:line(line), :arc(circle)]) == [
@@ -33,7 +33,15 @@ test "a line and a circle are redrawn" {
 }
 
 test "levels rise toward the middle of a stroke, and are cleared after its end" {
-  line = Line { is_steep: true, start: -9, length: 19, offset: 64 * fine, rise: 0, pen: 48 }
+  line = Line {
+    is_steep: true,
+    start: -9,
+    length: 19,
+    offset: 64 * fine,
+    rise: 0,
+    pen: 3 * fine / 2,
+  }
+
   var canvas = Canvas(70, [:line(line)])
   canvas.draw_row()
   expect canvas.rows[0].levels[margin + 60..margin + 69] == [0, 3, 7, 41, 45, 41, 7, 3, 0]

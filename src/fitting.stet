@@ -63,7 +63,7 @@ pub fn Sums.solve(self) -> ([F64; 4], F64) {
   (change, squares)
 }
 
-const polishing_rounds = 8
+const polishing_rounds = 4
 
 // The width of the band, in pixels, over which an edge goes from agreeing with a model to not.
 const ramp = 0.06

@@ -13,11 +13,11 @@ const min_members = 3
 const place_tolerance = 0.9
 const width_tolerance = 0.55
 
-// A family can skip up to two lines that weren't found.
-const max_index_step = 3
+// Neighbors can be this many spacings apart, so a family can skip two lines that weren't found.
+const max_gap = 3.5
 
 // More edges than this wouldn't improve a fit.
-const max_evidence = 40_000
+const max_evidence = 200_000
 
 pub data Family { lattice: Lattice, members: List<Member> }
 
@@ -56,15 +56,19 @@ fn gather(lines: [Stretch], grid: Grid, edit is_grouped: [Bool], first: Int) -> 
   var found: List<(Int, Int)> = [(first, 0), (second, 1)], visited = 0
   (is_grouped[first], is_grouped[second]) = (true, true)
   while visited < found.size {
-    (number, index) = found[visited]
+    (number, _) = found[visited]
     visited += 1
     grid.each_near(lines[number], other => {
+      if is_grouped[other] { return }
       line = lines[other]
-      if is_grouped[other] or not is_as_wide(line, lattice.half_width()) { return }
-      other_index = lattice.index_of(line, place_tolerance) else return
-      if (other_index - index).abs() > max_index_step { return }
-      lattice.add(Member { line, index: other_index })
-      found.push((other, other_index))
+      gap = lines[number].curve.distance(line.curve.origin).abs()
+      if gap > max_gap * lattice.spacing().abs() or not is_as_wide(line, lattice.half_width()) {
+        return
+      }
+
+      index = lattice.index_of(line, place_tolerance) else return
+      lattice.add(Member { line, index })
+      found.push((other, index))
       is_grouped[other] = true
     })
   }
@@ -116,7 +120,7 @@ fn refined(paper: Paper, family: Family) -> (Family, List<Stretch>) {
     together = edges.count(edge => lattice.evidence(member, edge).miss.abs() > edge.slack)
 
     // A line of its own costs about as much as this many edges that are out of place.
-    if together <= 16 + alone + alone / 4 {
+    if together <= 16 + alone + alone / 8 {
       members.push(member)
     } else {
       misfits.push(member.line)

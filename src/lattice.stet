@@ -22,7 +22,7 @@ pub fn Lattice.new(first: Stretch, second: Stretch) -> Lattice {
 
 pub fn Lattice.half_width(self) -> F64 { @parameters[2] }
 
-fn Lattice.spacing(self) -> F64 { @parameters[3] }
+pub fn Lattice.spacing(self) -> F64 { @parameters[3] }
 
 inline fn Lattice.effects(self, point: Point, side: F64, index: Int) -> [F64; 4] {
   [1.0, (point - @frame.origin).dot(@frame.normal.turned()), -side, -F64(index)]

@@ -3,7 +3,7 @@ import ./bitmap { Bitmap }
 import ./curves { Curve, Edge, Point }
 
 // How many pixels an edge may be from where a curve puts it, and still belong to that curve.
-const tolerance = 1.2
+const tolerance = 1.1
 
 // A stroke is given up after this many steps that miss it, or this many pixels under other ink.
 const max_misses = 3

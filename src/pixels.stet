@@ -15,10 +15,10 @@ const row_flags = 0
 const word_flags = row_flags + 2
 const byte_flags = word_flags + 4
 const first_ink = byte_flags + 16
-const uniform_contexts = first_ink + 8
-const small_contexts = uniform_contexts + 2
+const small_contexts = first_ink + 8
 const medium_contexts = small_contexts + (1 << 7)
-const large_contexts = medium_contexts + (1 << 15)
+const guided_medium_contexts = medium_contexts + (1 << 15)
+const large_contexts = guided_medium_contexts + (1 << 15)
 const level_contexts = large_contexts + (1 << hash_bits)
 const level_pixel_contexts = level_contexts + (1 << (level_bits + 4))
 const edge_contexts = level_pixel_contexts + (1 << (level_bits + 7))
@@ -31,7 +31,7 @@ pub type RowCoder {
   canvas: Canvas,
   counters: List<Counter>,
   plain_mixer: Mixer<3>,
-  guided_mixers: List<Mixer<5>>,  // There's one for each level.
+  guided_mixers: [Mixer<5>; 2],  // The first is for pixels near a stroke's end.
 }
 
 pub fn RowCoder.new(width: Side, strokes: [Stroke]) -> RowCoder {
@@ -42,7 +42,7 @@ pub fn RowCoder.new(width: Side, strokes: [Stroke]) -> RowCoder {
     canvas: Canvas(width, strokes),
     counters: prediction.counters(counter_count),
     plain_mixer: Mixer<3>.new(),
-    guided_mixers: List.filled(1 << level_bits, Mixer<5>.new()),
+    guided_mixers: [Mixer<5>.new(); 2],
   }
 }
 
@@ -162,25 +162,29 @@ inline fn RowCoder.code_pixel(
   bit: Bool,
 ) -> Bool {
   level = Int(@canvas.rows[0].levels[margin + x])
-  medium = near.medium()
-  if level != 0 {
-    places = [
-      medium_contexts + medium,
-      large_contexts + near.large(),
-      level_contexts + (level << 4) + @misfit(x, near),
-      level_pixel_contexts + (level << 7) + near.small(),
-      edge_contexts + @edge(x, near),
-    ]
-
-    return @guided_mixers[level].code(edit channel, edit @counters, places, bit)
+  first = if level == 0 {
+    medium_contexts + near.medium()
+  } else {
+    level_pixel_contexts + (level << 7) + near.small()
   }
 
-  if medium == 0 or medium == 0x7fff {
-    return @counters[uniform_contexts + (medium & 1)].code(edit channel, bit)
+  // Most pixels are well inside or outside the ink, and one counter is enough for them.
+  if @counters[first].is_sure() { return @counters[first].code(edit channel, bit) }
+
+  if level == 0 {
+    places = [first, small_contexts + near.small(), large_contexts + near.large()]
+    return @plain_mixer.code(edit channel, edit @counters, places, bit)
   }
 
-  places = [small_contexts + near.small(), medium_contexts + medium, large_contexts + near.large()]
-  @plain_mixer.code(edit channel, edit @counters, places, bit)
+  places = [
+    first,
+    guided_medium_contexts + near.medium(),
+    large_contexts + near.large(),
+    level_contexts + (level << 4) + @misfit(x, near),
+    edge_contexts + @edge(x, near),
+  ]
+
+  @guided_mixers[level & 1].code(edit channel, edit @counters, places, bit)
 }
 
 // Says how much ink the redrawing has lately missed near a pixel, and how much it has made up. That

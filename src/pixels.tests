@@ -42,7 +42,7 @@ test "a lone speck comes back from the edge of any byte or word" {
 
 test "a circle takes far fewer bytes when it's been redrawn" {
   picture = samples.drawing(300, 300, [:ring(150.25, 149.5, 140.0, 4.0)])
-  circle = Arc { x: 4808, y: 4784, radius: 140 * fine, from: 0, sweep: 8 * 141, pen: 2 * fine }
+  circle = Arc { x: 9616, y: 9568, radius: 140 * fine, from: 0, sweep: 8 * 141, pen: 2 * fine }
   expect 2 * encode(picture, [:arc(circle)]).size < encode(picture, []).size
 }
 

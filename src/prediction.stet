@@ -8,6 +8,7 @@ pub type Counter { state: u32 }
 const max_count = 1023
 const count_bits = 10
 const fine_certain = 1 << 22
+const sure_below = certain / 1024
 
 // The share of its error that a counter makes up, out of 65,536, for each count.
 const rates = List.filled_by(max_count + 1, count => u16(2 * 65_536 / (2 * count + 3)))
@@ -17,6 +18,11 @@ pub fn Counter.new() -> Counter { Counter { state: 1 << 31 } }
 pub fn counters(count: Size) -> List<Counter> { List.filled(count, Counter()) }
 
 pub fn Counter.chance(self) -> Chance { max(Int(@state >> 16), 1) }
+
+// Whether it has been wrong so seldom that other opinions wouldn't be worth their time.
+pub inline fn Counter.is_sure(self) -> Bool {
+  not (sure_below <= @chance() <= certain - sure_below)
+}
 
 pub inline fn Counter.learn(edit self, bit: Bool) {
   count = Int(@state & max_count)
@@ -76,7 +82,7 @@ pub type Mixer<n> { weights: [i32; n] }
 
 const weight_bits = 16
 const max_weight = 8 << weight_bits
-const learning_shift = 17
+const learning_shift = 15
 
 pub fn Mixer.new<n>() -> Mixer<n> { Mixer { weights: [i32((1 << weight_bits) / n); n] } }
 

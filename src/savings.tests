@@ -3,10 +3,10 @@ import ./samples
 import ./strokes { Arc, Line, Rule, fine }
 
 const circle =
-  Stroke.arc(Arc { x: 4808, y: 4784, radius: 140 * fine, from: 0, sweep: 8 * 141, pen: 2 * fine })
+  Stroke.arc(Arc { x: 9616, y: 9568, radius: 140 * fine, from: 0, sweep: 8 * 141, pen: 2 * fine })
 
 const stray =
-  Stroke.line(Line { is_steep: true, start: 90, length: 99, offset: 4000, rise: 700, pen: fine })
+  Stroke.line(Line { is_steep: true, start: 90, length: 99, offset: 8000, rise: 1400, pen: fine })
 
 fn ring() -> Bitmap {
   samples.drawing(300, 300, [:ring(150.25, 149.5, 140.0, 4.0)])
@@ -44,7 +44,7 @@ test "a hatch loses a rule that isn't in the picture, and the strokes after it k
     offset: 100 * fine,
     slope: 325_059,
     spacing: 20 << 20,
-    pen: 48,
+    pen: 3 * fine / 2,
     rules,
   }
 

@@ -4,7 +4,7 @@
 // the other.
 
 // Positions that matter to an edge are recorded in this many steps to a pixel.
-pub const fine = 32
+pub const fine = 64
 
 // A slope is a number of pixels across for each one along, in units of 2^-slope_bits.
 pub const slope_bits = 20

@@ -11,12 +11,15 @@ def ruled(*arguments, data):
     return subprocess.run(command, input=data, stdout=subprocess.PIPE, check=True).stdout
 
 
-for style, times_smaller in [("clean", 6), ("scanned", 3)]:
+# Each style has how many times smaller it should be than run coding, and than with no strokes.
+for style, against_runs, against_plain in [("clean", 20, 3), ("scanned", 5, 1.5)]:
     paper = sheet.Sheet(style == "scanned", seed=1)
     paper.draw()
     drawing = sheet.to_pbm(paper.rows)
     packed = ruled("pack", data=drawing)
+    plain = ruled("pack", "--no-strokes", data=drawing)
     runs = sheet.run_coded_size(drawing)
-    print(f"{style}: {len(packed)} bytes, and {runs} as runs")
+    print(f"{style}: {len(packed)} bytes, {len(plain)} with no strokes, and {runs} as runs")
     assert ruled("unpack", data=packed) == drawing
-    assert len(packed) * times_smaller < runs
+    assert len(packed) * against_runs < runs
+    assert len(packed) * against_plain < len(plain)
