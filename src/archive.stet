@@ -46,6 +46,11 @@ pub type Archive {
 }
 
 pub fn open(file: [u8]) -> Archive fails Problem {
+  claim never panics
+  claim if succeeds {
+    file.size >= 8 and file.le32(file.size - 4) == crc.crc32(0, file[..file.size - 4])
+  }
+
   if not file.starts_with(signature) { fail :not_packed }
   if file.size < signature.size + checksum_size { fail :damaged }
   content = file[..file.size - checksum_size]

@@ -1,6 +1,6 @@
 // Writes and reads a list of strokes.
 import leb128
-import ./numbers { NumberCoder }
+import ./numbers { LearnedBits, NumberCoder }
 import ./range_coder { Channel, Decoder }
 import ./strokes {
   Arc, FinePlace, Hatch, Length, Line, Pen, Place, Radius, Rule, RuleIndex, Slope, Spacing, Stroke,
@@ -8,7 +8,7 @@ import ./strokes {
 }
 
 // Each kind of number has statistics of its own.
-table Field  | is_signed: Bool | learned_bits: Int {
+table Field  | is_signed: Bool | learned_bits: LearnedBits {
   kind       | false           | 2
   row_step   | true            | 1
   column     | true            | 3
@@ -29,7 +29,8 @@ table Field  | is_signed: Bool | learned_bits: Int {
 
 type Kind = end | flat_line | steep_line | arc | flat_hatch | steep_hatch
 
-type Fields { coders: List<NumberCoder>, last_row: Int = 0, subject: Int = 0 }
+type Fields { coders: List<NumberCoder>, last_row: Place = 0, subject: Int = 0 }
+  where coders.size == Field.all.size
 
 fn Fields.new() -> Fields {
   Fields { coders: Field.all.map(field => NumberCoder(field.learned_bits)) }

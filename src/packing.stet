@@ -7,6 +7,14 @@ import ./savings
 import ./strokes { Stroke }
 
 pub fn pack(picture: Bitmap) -> List<u8> {
+  claim restores(result, picture)
+  claim result.size <= archive.encode(picture, []).size
+
+  // The file has the chosen strokes exactly when they make it smaller.
+  spec without = archive.encode(picture, [])
+  spec with_chosen = archive.encode(picture, choose_strokes(picture))
+  claim result == if with_chosen.size < without.size { with_chosen } else { without }
+
   (plain, kept) =
     parallel.both_complete(() => archive.encode(picture, []), () => choose_strokes(picture))
   if kept.is_empty() { return checked(picture, plain) }
@@ -17,10 +25,18 @@ pub fn pack(picture: Bitmap) -> List<u8> {
 }
 
 pub fn pack_without_strokes(picture: Bitmap) -> List<u8> {
+  claim restores(result, picture) and result == archive.encode(picture, [])
+
   checked(picture, archive.encode(picture, []))
 }
 
 fn choose_strokes(picture: Bitmap) -> List<Stroke> {
+  claim every stroke in result {
+    any weighed in savings.appraise(picture, recovery.find_strokes(picture)) {
+      weighed.item == stroke and weighed.estimate.saving > weighed.estimate.description
+    }
+  }
+
   proposed = recovery.find_strokes(picture)
   if proposed.is_empty() { return [] }
   savings.keep_paying(savings.appraise(picture, proposed)).map(kept => kept.item)

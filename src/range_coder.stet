@@ -103,7 +103,7 @@ pub fn Decoder.has_overrun(self) -> Bool { @position > @input.size }
 // after every bit.
 fn Decoder.shift_in(edit self) {
   @offset = (@offset <<% 8) | u32(@input.get(@position) else 0)
-  @position += 1
+  if not @has_overrun() { @position += 1 }
 }
 
 // A reader uses exactly the bytes that the writer made.

@@ -62,6 +62,10 @@ pub fn appraise(picture: Bitmap, all: [Stroke]) -> List<Appraised<Stroke>> {
 
 // `descriptions` starts with the cost of what the rules share, and then has each one's own.
 fn thinned(hatch: Hatch, savings: [Int], descriptions: [Int]) -> Appraised<Stroke> {
+  claim result.item is :hatch(thin) and every rule in thin.rules {
+    any i in 0..hatch.rules.size { hatch.rules[i] == rule and savings[i] > descriptions[1 + i] }
+  }
+
   kept = keep_paying(List.filled_by(hatch.rules.size, i => {
     Appraised {
       item: hatch.rules[i],
@@ -80,6 +84,9 @@ fn thinned(hatch: Hatch, savings: [Int], descriptions: [Int]) -> Appraised<Strok
 
 // Returns those that pay for themselves, in their order.
 pub fn keep_paying<T: Copy>(all: [Appraised<T>]) -> List<Appraised<T>> {
+  claim every kept in result { kept.estimate.saving > kept.estimate.description }
+  claim result.size == all.count(each => each.estimate.saving > each.estimate.description)
+
   all.filter(each => each.estimate.saving > each.estimate.description)
 }
 
