@@ -43,3 +43,31 @@ test "a right checksum doesn't excuse a body of the wrong length" {
 test "no forged body crashes the reader" (width: SmallWidth, height: SmallHeight, body: List<u8>) {
   _ = decode(seal(width, height, body)) catch problem { expect problem == :damaged }
 }
+
+// Part of a scanned sheet, as the first version of this program packed it.
+const wheel: [u8] = embed "../test/golden/wheel.rdc"
+
+// If this fails, files that people have kept can't be read any more. A change to the format, the
+// redrawing or the predictions needs a new signature, and has to keep the old reader.
+test "a file from the first version still unpacks" {
+  packed = open(wheel)
+  expect packed.strokes.any(stroke => stroke is :line(_))
+  expect packed.strokes.any(stroke => stroke is :hatch(_))
+  expect packed.strokes.any(stroke => stroke is :arc(arc) and arc.is_circle())
+  expect packed.strokes.any(stroke => stroke is :arc(arc) and not arc.is_circle())
+
+  var checksum = u32(0)
+  packed.each_row((_, row) => { checksum = crc.crc32(checksum, row) })
+  expect packed.width == 800 and packed.height == 600 and checksum == 0xe7a4d202
+}
+
+test "a forged file with real strokes doesn't crash the reader" (at: u8, byte: u8) {
+  var body = copy wheel[8..wheel.size - checksum_size]
+  body[at] = byte
+  _ = decode(seal(200, 100, body)) catch problem { expect problem == :damaged }
+}
+
+test "even the most extreme strokes lose no pixels" (strokes: List<Stroke>, seed: u32) {
+  picture = samples.noise(70, 9, :half, seed)
+  expect decode(encode(picture, strokes)) == picture
+}
