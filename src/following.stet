@@ -73,16 +73,18 @@ fn seed(trace: Trace, i: Int, is_steep: Bool) -> Curve? {
 // Leaves the stretch's edges in `edges`.
 fn grow(paper: Paper, taken: Bitmap, start: Curve, edit edges: List<Edge>) -> Stretch? {
   var curve = start, enough = (F64(interval), F64(interval)), last_length = 0.0
-  for round in 1..=max_rounds {
+  var found: Stretch? = none
+  for _ in 0..max_rounds {
     stretch = survey(paper, curve, enough, edit edges, point => is_set(taken, point))
     if edges.size < 10 { return none }
     curve = curve.refitted(edges)
-    if not is_drawable(curve) { return none }
+
+    // Giving up here would mean following the same ink again from each of its other seeds.
+    if not is_drawable(curve) { break }
 
     length = stretch.length()
-    if length < last_length + 1.0 or round == max_rounds {
-      return if length >= min_length { Stretch { ..stretch, curve } } else { none }
-    }
+    found = if length >= min_length { Stretch { ..stretch, curve } } else { none }
+    if length < last_length + 1.0 { break }
 
     // A fit can be trusted for a distance that's in proportion to what it has seen.
     further = 0.75 * length + 2.0
@@ -90,7 +92,7 @@ fn grow(paper: Paper, taken: Bitmap, start: Curve, edit edges: List<Edge>) -> St
     last_length = length
   }
 
-  none
+  found
 }
 
 // Walks both ways from the origin, and replaces `edges` with what it sees.

@@ -34,3 +34,12 @@ test "strokes are followed through their crossings" {
   expect found.size == 3 and found.count(stretch => stretch.is_closed()) == 1
   expect found.all(stretch => stretch.length() > 150.0)
 }
+
+test "a long line that's slightly bowed is one arc" {
+  picture = samples.picture_of(3000, 20, (x, y) => {
+    (F64(y) - 5.0 - 0.001 * F64(x) - F64((x - 1500) * (x - 1500)) / 400_000.0).abs() < 2.2
+  })
+
+  [arc] = find(Paper(picture)) else panic("not one")
+  expect arc.length() > 2990.0 and arc.curve.radius().is_near(200_000.0, 5000.0)
+}

@@ -11,7 +11,7 @@ pub const slope_bits = 20
 pub const max_slope = 2
 
 pub const max_pen = 32 * fine
-pub const max_radius = 65_536 * fine
+pub const max_radius = (1 << 22) * fine  // A line that a scanner has bowed is a very large arc.
 const far = 1 << 32
 
 // These ranges keep the arithmetic of redrawing within 64 bits, whatever a file says.
