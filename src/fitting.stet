@@ -1,5 +1,4 @@
 // Fits a model with four parameters to the edges that were seen in a picture.
-import arrays
 
 // What one edge says of a model. The edge is `miss` away from where the model puts it, and a change
 // in each parameter adds its `effects` to that. The pixels only place an edge to within `slack`.
@@ -75,7 +74,8 @@ pub fn polish(edges: [Evidence]) -> [F64; 4] {
   var best = [0.0; 4], gain = 1.0
   var (least, step) = assess(edges, best)
   for _ in 0..polishing_rounds {
-    tried = arrays.map([0, 1, 2, 3], i => best[i] + gain * step[i])
+    var tried = best
+    for i in 0..4 { tried[i] += gain * step[i] }
     (loss, next_step) = assess(edges, tried)
     if loss < least { (best, least, step) = (tried, loss, next_step) } else { gain /= 3.0 }
   }

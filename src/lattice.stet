@@ -1,5 +1,4 @@
 // Evenly spaced parallel lines, as they're being fitted to the lines of a hatch.
-import arrays
 import ./curves { Curve, Edge, Point }
 import ./fitting { Evidence, Sums }
 import ./following { Stretch }
@@ -49,8 +48,9 @@ pub fn Lattice.add(edit self, member: Member) {
   for share in [0.211, 0.789] {
     for side in [-1.0, 1.0] {
       point = member.line.point_at(share) + @frame.normal * (side * member.line.curve.half_width)
-      effects = @effects(point, side, member.index)
-      @sums.add(arrays.map(effects, effect => effect * weight), @frame.distance(point) * weight)
+      var effects = @effects(point, side, member.index)
+      for edit effect in effects { effect *= weight }
+      @sums.add(effects, @frame.distance(point) * weight)
     }
   }
 

@@ -3,7 +3,6 @@
 //
 // Where nothing nearby suggests ink, one flag stands for a whole row, a word of 64 pixels or a byte
 // of 8. So blank paper costs almost no time and no space.
-import arrays
 import ./bitmap { Side }
 import ./canvas { Canvas, level_bits, margin }
 import ./prediction { Counter, Mixer }
@@ -124,6 +123,8 @@ inline fn RowCoder.code_byte(
   here = margin + at
   above = [@rows[1].load_be32(here - 1), @rows[2].load_be32(here - 1), @rows[3].load_be32(here - 1)]
   var left = u32(@rows[0][here - 1])
+
+  // A byte is quiet if there's no ink within three pixels before it or above it, and no stroke.
   is_quiet = above[0] & 0x07ff_e000 == 0 and left & 0x07 == 0 and @canvas.rows[0].reached[here] == 0
   if is_quiet {
     context = if is_ink_due {
@@ -190,12 +191,11 @@ inline fn RowCoder.code_pixel(
 // Says how much ink the redrawing has lately missed near a pixel, and how much it has made up. That
 // shows which way the real edge has strayed.
 inline fn RowCoder.misfit(self, x: Int, near: Neighbors) -> Int {
-  ink = arrays.map([0, 1, 2], i => @canvas.rows[i].ink.load_be32(margin + (x >> 3) - 1))
-  shift = 15 - (x & 7)
+  (at, shift) = (margin + (x >> 3) - 1, 15 - (x & 7))
   drawn = Neighbors {
-    left: ink[0] >> (shift + 9),
-    up1: ink[1] >> shift,
-    up2: ink[2] >> shift,
+    left: @canvas.rows[0].ink.load_be32(at) >> (shift + 9),
+    up1: @canvas.rows[1].ink.load_be32(at) >> shift,
+    up2: @canvas.rows[2].ink.load_be32(at) >> shift,
     up3: 0,
   }.wide()
 
@@ -205,6 +205,7 @@ inline fn RowCoder.misfit(self, x: Int, near: Neighbors) -> Int {
 
 // A hash of the pixel's level, with the levels and colors of the pixels before and above it.
 inline fn RowCoder.edge(self, x: Int, near: Neighbors) -> Int {
+  // The neighbors' levels lose their lowest two bits, so that each context is seen more often.
   before = @canvas.rows[0].levels.load_le16(margin + x - 1) & 0x3f3c
   above = @canvas.rows[1].levels[margin + x] & 0x3c
   hash(Int(before) | (Int(above) << 16) | (Int(near.left & 1) << 24) | (around(near.up1, 1) << 25))

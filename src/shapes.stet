@@ -1,6 +1,5 @@
 // Works out how deep each pixel lies in a stroke. Packing and unpacking have to agree on this to
 // the last bit, so it uses only integers.
-import arrays
 import ./strokes { Arc, Hatch, Line, Pen, Rule, Stroke, fine, slope_bits }
 
 // Depths are measured in this many steps to a pixel, and are negative outside the ink.
@@ -160,9 +159,14 @@ fn ring_columns(center_x: Int, dy: Int, radius: Int, outer: Int) -> [(Int, Int);
   outside = half_chord(radius + outer, dy)
   if outside == 0 { return [(0, 0), (0, 0)] }
   inside = half_chord(radius - outer, dy)
-  column = [-outside, -inside, inside, outside]
-  edges = arrays.map(column, dx => (center_x + dx).ceil_div(depth_unit))
-  [(edges[0], edges[1]), (edges[2], edges[3])]
+  [
+    columns_between(center_x - outside, center_x - inside),
+    columns_between(center_x + inside, center_x + outside),
+  ]
+}
+
+fn columns_between(left: Int, right: Int) -> (Int, Int) {
+  (left.ceil_div(depth_unit), right.ceil_div(depth_unit))
 }
 
 fn half_chord(radius: Int, dy: Int) -> Int {
