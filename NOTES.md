@@ -12,3 +12,11 @@
 5. A file that I pack today unpacks the same on any machine, because unpacking uses only integers.
 6. A ruled drawing comes out much smaller than run coding makes it, and blank paper takes almost no time.
 7. A command that fails leaves my files as they were.
+
+## Other rules
+- A drawing's width and height are each from 1 to 2,147,483,647, as in Netpbm.
+- A PBM that has anything but whitespace after its last pixel, such as a second picture, is refused, so that nothing is silently lost. A plain one may also end with comments.
+- An existing output file is replaced, unless it's the input.
+- A stroke's saving and description are both measured in a trial with all the proposed strokes. Its description may take a few bits more or fewer once the others are dropped.
+- Strokes are looked for in ink up to 60 pixels wide and at least 12 long, in drawings at least 16 pixels each way. A hatch has to start with three evenly spaced lines, and one whose lines are more than 128 pixels apart may be kept as separate lines. These only affect the size.
+- The checksum catches accidents, and not forgery. A forged file may unpack to some other drawing, or be refused after some rows have gone to standard output.
