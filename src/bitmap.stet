@@ -1,4 +1,5 @@
 // A black-and-white picture, at one bit for each pixel.
+import ./strip { Strip }
 
 // This is the limit that Netpbm puts on a PBM's width and height.
 pub const max_side = (1 << 31) - 1
@@ -42,6 +43,14 @@ pub fn Bitmap.set_ink(edit self, x: Int, y: Int) {
   require @contains(x, y)
 
   @bytes[y * stride(@width) + x / 8] |= u8(0x80) >> (x % 8)
+}
+
+// Flips each of a strip's pixels where the picture has ink.
+pub fn Bitmap.flip_onto(self, edit strip: Strip) {
+  for y in strip.top..strip.bottom {
+    start = strip.row_start(y)
+    for i, byte in @row(y) { strip.bytes[start + i] ^= byte }
+  }
 }
 
 // Visits each run of ink in a row, with its first pixel and the one after its last.

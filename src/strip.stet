@@ -1,0 +1,104 @@
+// A few rows of a picture, laid out for drawing on. It's small enough to stay in a core's cache as
+// it moves down the picture.
+import masks
+import ./bitmap { Side }
+
+pub const max_rows = 64
+
+// Ink is searched for in blocks of this many bytes.
+const block = 256
+
+// It holds the rows from `top` to before `bottom`. A pixel's place is its bit's number in `bytes`.
+// Rows are padded, and there's a spare one at each end, so every pixel has places all around it.
+pub type Strip {
+  pub readonly width: Side,
+  pub readonly stride: Size,
+  pub readonly top: Size = 0,
+  pub readonly bottom: Size = 0,
+  pub bytes: List<u8>,
+}
+
+// Makes a strip that can be moved over a picture of this size.
+pub fn Strip.new(width: Side, height: Side) -> Strip {
+  stride = bitmap.stride(width) + 8
+  Strip { width, stride, bytes: List.filled((min(height, max_rows) + 4) * stride + block, u8(0)) }
+}
+
+// Clears the strip and moves it to each part of some rows in turn, for as long as `visit` says to.
+pub inline fn Strip.sweep(edit self, top: Size, bottom: Size, visit: fn(edit Strip) -> Bool) {
+  for y in top..bottom by max_rows {
+    (@top, @bottom) = (y, min(y + max_rows, bottom))
+    @bytes.fill(0)
+    if not visit(edit self) { return }
+  }
+}
+
+// Returns where a row starts in `bytes`.
+pub inline fn Strip.row_start(self, y: Int) -> Int { (y - @top + 2) * @stride }
+
+pub inline fn Strip.place(self, x: Int, y: Int) -> Int { 8 * @row_start(y) + x }
+
+// Returns 1 for ink, and else 0.
+pub inline fn Strip.pixel(self, place: Int) -> u8 { (@bytes[place >> 3] >> (7 - (place & 7))) & 1 }
+
+pub inline fn Strip.flip(edit self, place: Int) { @bytes[place >> 3] ^= u8(0x80) >> (place & 7) }
+
+// Inks a row from `left` to before `right`, as far as that's within the picture.
+pub inline fn Strip.ink_run(edit self, y: Int, left: Int, right: Int) {
+  @combine(@place(0, y), max(left, 0), min(right, @width), (word, run) => word | run)
+}
+
+pub inline fn Strip.flip_run(edit self, y: Int, left: Int, right: Int) {
+  @combine(@place(0, y), left, right, (word, run) => word ^ run)
+}
+
+// One word holds 56 pixels, wherever in a byte they start.
+inline fn Strip.combine(edit self, row: Int, left: Int, right: Int, f: fn(u64, u64) -> u64) {
+  var x = left
+  while x < right {
+    run = ~(u64.max_value() >> min(right - x, 56)) >> (x & 7)
+    at = (row + x) >> 3
+    @bytes.store_be64(at, f(@bytes.load_be64(at), run))
+    x += 56
+  }
+}
+
+// Lists the place where each run of ink starts and the one after its end, in order, and returns how
+// many there are. `places` only ever grows, and the rest of it means nothing.
+pub simd fn Strip.find_runs(self, edit places: List<Int>) -> Size {
+  var starts = 0, ends = 1
+  for first in @row_start(@top)..@row_start(@bottom) by block {
+    words = @bytes[first..first + block]
+    var inked = u64(masks.bitmask_x32(k => words.load_le64(8 * k) != 0))
+    while inked != 0 {
+      at = first + 8 * masks.first_set_bit(inked)
+      inked = masks.clear_first_set_bit(inked)
+      if places.size < starts + 80 { places.grow_to(2 * starts + 80, 0) }
+      word = @bytes.load_be64(at)
+      before = (word >> 1) | (u64(@bytes[at - 1]) <<% 63)
+      after = (word <<% 1) | u64(@bytes[at + 8] >> 7)
+      starts = list_bits(edit places, starts, word & ~before, 8 * at)
+      ends = list_bits(edit places, ends, word & ~after, 8 * at + 1)
+    }
+  }
+
+  starts
+}
+
+// Writes the place of each set bit to every other item from `next` on, and returns the next free
+// one. The first two are written whether or not they're there, which saves a branch that's hard to
+// predict.
+pub inline fn list_bits(edit places: [Int], next: Int, bits: u64, first_place: Int) -> Int {
+  end = next + 2 * bits.count_ones()
+  var rest = bits, at = next
+  loop {
+    for _ in 0..2 {
+      skipped = rest.leading_zeros()
+      places[at] = first_place + skipped
+      rest &= (u64.max_value() >> 1) >> (skipped & 63)
+      at += 2
+    }
+
+    if at >= end { return end }
+  }
+}
