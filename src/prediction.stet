@@ -42,6 +42,26 @@ pub inline fn Counter.code(edit self, edit channel: any Channel, bit: Bool) -> B
   coded
 }
 
+// A counter that has seen nothing takes another's chance, as if it had seen this many bits.
+const inherited_count = 4
+
+// Codes a bit by this counter, and teaches it to one for a broader context too. This one starts
+// from the other's chance, so a context that's seldom seen costs little to learn.
+pub inline fn Counter.code_with(
+  edit self,
+  edit channel: any Channel,
+  edit broader: Counter,
+  bit: Bool,
+) -> Bool {
+  if @state & max_count == 0 {
+    @state = (broader.state & ~u32(max_count)) | min(broader.state & max_count, inherited_count)
+  }
+
+  coded = @code(edit channel, bit)
+  broader.learn(coded)
+  coded
+}
+
 // Odds are mixed as their logarithms, with this many steps to each doubling.
 const steps_per_doubling = 128
 const max_log_odds = 16 * steps_per_doubling - 1

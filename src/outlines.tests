@@ -1,0 +1,57 @@
+import ./bitmap { Bitmap }
+import ./samples { Density, SmallWidth }
+
+fn encode(picture: Bitmap) -> List<u8> {
+  var encoder = Encoder(), coder = OutlineCoder(), moving = Strip(picture.width, picture.height)
+  moving.sweep(0, picture.height, (edit strip) => {
+    picture.flip_onto(edit strip)
+    coder.write(edit encoder, strip)
+    true
+  })
+
+  encoder.finish()
+}
+
+fn expect_round_trip(picture: Bitmap) {
+  encoded = encode(picture)
+  var decoder = Decoder(encoded), coder = OutlineCoder()
+  var moving = Strip(picture.width, picture.height)
+  moving.sweep(0, picture.height, (edit strip) => {
+    expect coder.read(edit decoder, edit strip)
+    picture.flip_onto(edit strip)
+    expect strip.bytes.all(byte => byte == 0)
+    true
+  })
+
+  expect decoder.is_at_end()
+}
+
+type Height = Int where 1 <= it <= 70
+
+test "every pixel comes back" (width: SmallWidth, height: Height, density: Density, seed: u32) {
+  expect_round_trip(samples.noise(width, height, density, seed))
+}
+
+test "every picture of three rows of three comes back" {
+  for bits in 0..512 {
+    expect_round_trip(samples.picture_of(3, 3, (x, y) => (bits >> (3 * y + x)) & 1 == 1))
+  }
+}
+
+test "a slanted line soon costs almost nothing" {
+  picture = samples.picture_of(400, 1000, (x, y) => 0 <= 3 * x - y < 12)
+  expect_round_trip(picture)
+  expect encode(picture).size < 25
+}
+
+test "no input makes a reader draw off the paper" (width: SmallWidth, input: List<u8>) {
+  var decoder = Decoder(input), coder = OutlineCoder(), moving = Strip(width, 9)
+  moving.sweep(0, 9, (edit strip) => {
+    _ = coder.read(edit decoder, edit strip)
+    for y in 0..9 {
+      for x in Int(width)..8 * strip.stride { expect strip.pixel(strip.place(x, y)) == 0 }
+    }
+
+    true
+  })
+}
