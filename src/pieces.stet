@@ -1,0 +1,204 @@
+// Cuts strokes into pieces that each run closer to one axis, and redraws those a run at a time.
+// Packing and unpacking have to agree on this to the last bit, so it uses only integers.
+import ./strip { Strip }
+import ./strokes { Arc, Pen, Stroke, fine, slope_bits }
+
+// The place of an edge is measured in this many steps to a pixel.
+pub const unit_bits = 8
+pub const unit = 1 << unit_bits
+
+// The sine of 45 degrees, out of 65,536.
+const diagonal = 46_341
+
+// A piece is cut off square to its axis, which is y for a steep one. It goes along that from `from`
+// to before `to`, and lies within the rows from `top` to before `bottom`.
+pub data Piece { is_steep: Bool, from: Int, to: Int, top: Int, bottom: Int, form: Form }
+
+pub type Form = straight(Bar) | round(Bow)
+
+// At the piece's start, the bar's middle is `offset` across, and its edges are `half` to each side.
+// These are in the units of a slope.
+pub data Bar { offset: Int, slope: Int, half: Int }
+
+// Up to a quarter of a ring, on the side of its center that `side` gives as 1 or -1.
+pub data Bow { along: Int, across: Int, side: Int, inner: Int, outer: Int }
+
+pub fn of_strokes(all: [Stroke]) -> List<Piece> {
+  per_step = (1 << slope_bits) / fine
+  var pieces = List<Piece>()
+  for stroke in all {
+    match stroke {
+      :line(line) => {
+        bar = Bar(line.offset * per_step, line.rise * per_step / line.length, line.pen)
+        pieces.push(straight(line.is_steep, line.start, line.length, bar))
+      }
+      :arc(arc) => add_arc(edit pieces, arc)
+      :hatch(hatch) => {
+        first = Bar(hatch.offset * per_step, hatch.slope, hatch.pen)
+        for rule in hatch.rules {
+          shift = rule.index * hatch.spacing + (rule.start - hatch.start) * hatch.slope
+          bar = Bar { ..first, offset: first.offset + shift }
+          pieces.push(straight(hatch.is_steep, rule.start, rule.length, bar))
+        }
+      }
+    }
+  }
+
+  pieces
+}
+
+fn Bar.new(offset: Int, slope: Int, pen: Pen) -> Bar {
+  Bar { offset, slope, half: pen * ((1 << (2 * slope_bits)) + slope * slope).isqrt() / fine }
+}
+
+fn straight(is_steep: Bool, from: Int, length: Int, bar: Bar) -> Piece {
+  (to, last) = (from + length + 1, bar.offset + bar.slope * length)
+  (top, bottom) = if is_steep {
+    (from, to)
+  } else {
+    (
+      (min(bar.offset, last) - bar.half) >> slope_bits,
+      ((max(bar.offset, last) + bar.half) >> slope_bits) + 2,
+    )
+  }
+
+  Piece { is_steep, from, to, top, bottom, form: :straight(bar) }
+}
+
+// Adds a piece for each side of the enclosing square that an arc's bearings pass.
+fn add_arc(edit pieces: List<Piece>, arc: Arc) {
+  scale = unit / fine
+  (radius, pen) = (arc.radius * scale, arc.pen * scale)
+  (inner, outer) = (max(radius - pen, 0), radius + pen)
+  quarter = strokes.full_turn(arc.radius) / 4
+  (first, last) = if arc.is_circle() { (0, 4 * quarter) } else { (arc.from, arc.from + arc.sweep) }
+  for side in first / quarter..last.ceil_div(quarter) {
+    // Where the arc carries on around a corner, its pieces overlap, so that they leave no gap.
+    corner = octant(outer) + 1
+    (start, end) = (first - side * quarter, last - side * quarter)
+    (low, high) = if arc.is_circle() {
+      (-corner, corner)
+    } else {
+      (-sideways(radius, quarter - start, quarter, corner), sideways(radius, end, quarter, corner))
+    }
+
+    is_steep = side % 2 == 0
+    (along, across) = if is_steep { (arc.y, arc.x) } else { (arc.x, arc.y) }
+    bow = Bow {
+      along: along * scale,
+      across: across * scale,
+      side: if side % 4 < 2 { 1 } else { -1 },
+      inner,
+      outer,
+    }
+
+    (before, after) = if side % 4 is 0 | 3 { (low, high) } else { (-high, -low) }
+    (from, to) = ((bow.along + before).ceil_div(unit), pixel_after(bow.along + after))
+    (top, bottom) = if is_steep { (from, to) } else { bow.rows(before, after) }
+    pieces.push(Piece { is_steep, from, to, top, bottom, form: :round(bow) })
+  }
+}
+
+// Returns how far a circle goes along an axis before it runs closer to the other.
+pub fn octant(radius: Int) -> Int { (radius * diagonal) >> 16 }
+
+// Returns how far a circle's point is to one side of its center, up to `limit`. Its bearing is
+// counted from the start of a quarter, and may be past the end.
+fn sideways(radius: Int, bearing: Int, quarter: Int, limit: Int) -> Int {
+  half = quarter / 2
+  if bearing >= quarter + half { return limit }
+  across = min(half, quarter + half - bearing) * unit
+  along = min(bearing - half, half) * unit
+  min(radius * along / (across * across + along * along).isqrt(), limit)
+}
+
+// Returns the rows that a flat bow can touch, between two distances along from its center.
+fn Bow.rows(self, before: Int, after: Int) -> (Int, Int) {
+  nearest = @across + @side * half_chord(@inner, max(before.abs(), after.abs()))
+  furthest = @across + @side * half_chord(@outer, max(max(before, -after), 0))
+  (pixel_after(min(nearest, furthest)) - 1, pixel_after(max(nearest, furthest)) + 1)
+}
+
+pub inline fn half_chord(radius: Int, distance: Int) -> Int {
+  within = min(distance.abs(), radius)
+  (radius * radius - within * within).isqrt()
+}
+
+// Returns the first pixel whose center is past a place.
+pub inline fn pixel_after(place: Int) -> Int { (place >> unit_bits) + 1 }
+
+// Returns the range of a straight piece's steps in which its middle is from `low` to before `high`.
+pub inline fn Piece.steps_between(self, bar: Bar, low: Int, high: Int) -> (Int, Int) {
+  (first, last) = (low - bar.offset, high - bar.offset)
+  (start, end) = if bar.slope > 0 {
+    (first.ceil_div(bar.slope), last.ceil_div(bar.slope))
+  } else if bar.slope < 0 {
+    ((-last).floor_div(-bar.slope) + 1, (-first).floor_div(-bar.slope) + 1)
+  } else {
+    (0, if first <= 0 < last { @to - @from } else { 0 })
+  }
+
+  (@from + max(start, 0), min(@from + end, @to))
+}
+
+// Inks the part of a piece that's in a strip.
+pub simd fn Piece.draw(self, edit strip: Strip) {
+  (top, bottom) = (max(@top, strip.top), min(@bottom, strip.bottom))
+  match @form {
+    :straight(bar) if @is_steep => for y in top..bottom {
+      middle = bar.offset + bar.slope * (y - @from) + (1 << slope_bits)
+      strip.ink_run(y, (middle - bar.half) >> slope_bits, (middle + bar.half) >> slope_bits)
+    }
+    :straight(bar) => for y in top..bottom {
+      row = y << slope_bits
+      (left, right) = @steps_between(bar, row - bar.half, row + bar.half)
+      strip.ink_run(y, left, right)
+    }
+    :round(bow) if @is_steep => for y in top..bottom {
+      (left, right) = bow.runs(bow.across, y * unit - bow.along)[Int(bow.side > 0)]
+      strip.ink_run(y, left, right)
+    }
+    :round(bow) => for y in top..bottom {
+      distance = bow.side * (y * unit - bow.across)
+      if distance < 0 { continue }
+      for (left, right) in bow.runs(bow.along, distance) {
+        strip.ink_run(y, max(left, @from), min(right, @to))
+      }
+    }
+  }
+}
+
+// Returns the two runs of a whole ring, in a row that's some distance from its center.
+inline fn Bow.runs(self, center: Int, distance: Int) -> [(Int, Int); 2] {
+  (inside, outside) = (half_chord(@inner, distance), half_chord(@outer, distance))
+  [
+    (pixel_after(center - outside), pixel_after(center - inside)),
+    (pixel_after(center + inside), pixel_after(center + outside)),
+  ]
+}
+
+// Goes down part of a picture, and keeps track of the pieces that cross the current strip.
+pub type Redrawing {
+  waiting: List<read Piece>,  // The next to begin is last.
+  pub readonly active: List<read Piece> = [],
+}
+
+pub fn Redrawing.new(all: [Piece], top: Int, bottom: Int) -> Redrawing {
+  var waiting = List<read Piece>()
+  for piece in all {
+    if piece.top < bottom and piece.bottom > top { waiting.push(piece) }
+  }
+
+  waiting.sort_by_int(piece => -max(piece.top, top) / strip.max_rows)
+  Redrawing { waiting }
+}
+
+// Inks the strokes on a strip, which has to follow the last one.
+pub fn Redrawing.draw(edit self, edit strip: Strip) {
+  while @waiting.last() is some(next) and next.top < strip.bottom {
+    if @waiting.pop() is some(piece) { @active.push(piece) }
+  }
+
+  @active.retain(piece => piece.bottom > strip.top)
+  for piece in @active { piece.draw(edit strip) }
+}
