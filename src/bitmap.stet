@@ -45,6 +45,20 @@ pub fn Bitmap.set_ink(edit self, x: Int, y: Int) {
   @bytes[y * stride(@width) + x / 8] |= u8(0x80) >> (x % 8)
 }
 
+// Counts the squares of 32 pixels that have any ink, in some rows that start at a whole square.
+pub fn Bitmap.inked_tiles(self, top: Int, bottom: Int) -> Int {
+  var count = 0
+  for first in top..bottom by 32 {
+    for at in 0..stride(@width) by 4 {
+      var ink = u32(0)
+      for y in first..min(first + 32, bottom) { ink |= @row(y).load_le32(at) }
+      count += Int(ink != 0)
+    }
+  }
+
+  count
+}
+
 // Flips each of a strip's pixels where the picture has ink.
 pub fn Bitmap.flip_onto(self, edit strip: Strip) {
   for y in strip.top..strip.bottom {

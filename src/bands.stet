@@ -1,0 +1,95 @@
+// Codes a picture in bands of rows, which don't depend on each other, so that each core can take
+// one. For each strip of a band, the strokes are redrawn, the pixels along their borders are coded,
+// and then the outlines of whatever is still wrong.
+import ./bitmap { Bitmap, Side }
+import ./borders { BorderCoder }
+import ./outlines { OutlineCoder }
+import ./pieces { Piece, Redrawing }
+import ./range_coder { Decoder, Encoder }
+import ./strip { Strip, max_rows }
+
+// The rows from `top` to before `bottom`. A band starts at a whole number of strips.
+pub data Band { top: Size, bottom: Size }
+
+// A reader holds a few bands at once, so none has more pixels than this, unless it's one strip.
+const max_area = 1 << 28
+
+pub fn max_strips(width: Side) -> Int { max(max_area / max_rows / width, 1) }
+
+// Each band has to learn its chances afresh, so one isn't started for less ink than the first of
+// these. Past four bands, they have about the second. They're counts of inked tiles.
+const min_ink = 300
+const usual_ink = 4000
+
+// Divides a picture into bands that take about the same time.
+pub fn plan(picture: Bitmap) -> List<Band> {
+  inks = List.filled_by(picture.height.ceil_div(max_rows), i => {
+    picture.inked_tiles(i * max_rows, min((i + 1) * max_rows, picture.height))
+  })
+
+  total = inks.sum()
+  count = (total / min_ink).clamp(1, 4 * (1 + total / (4 * usual_ink)))
+  var all = List<Band>(), first = 0, seen = 0, shares = 1
+  for i, ink in inks {
+    has_its_share = shares < count and (2 * seen + ink) * count >= 2 * shares * total
+    if i > first and (has_its_share or i - first == max_strips(picture.width)) {
+      all.push(Band { top: first * max_rows, bottom: i * max_rows })
+      (first, shares) = (i, shares + Int(has_its_share))
+    }
+
+    seen += ink
+  }
+
+  all.push(Band { top: first * max_rows, bottom: picture.height })
+  all
+}
+
+// Returns a band's bytes, which are none at all if it's blank. It gives up once it has more than
+// `enough`, and then what it returns is of no use, and no longer than the whole would be.
+pub fn encode(picture: Bitmap, band: Band, all: [Piece], enough: Int) -> List<u8> {
+  if picture.inked_tiles(band.top, band.bottom) == 0 { return [] }
+
+  var encoder = Encoder(), redrawing = Redrawing(all, band.top, band.bottom)
+  var borders = BorderCoder(), outlines = OutlineCoder()
+  var moving = Strip(picture.width, picture.height)
+  moving.sweep(band.top, band.bottom, (edit strip) => {
+    redrawing.draw(edit strip)
+    picture.flip_onto(edit strip)
+    borders.write(edit encoder, edit strip, redrawing.active)
+    outlines.write(edit encoder, strip)
+    encoder.size() <= enough
+  })
+
+  encoder.finish()
+}
+
+// Visits each of a band's strips, unless it's blank. Returns false if its bytes are damaged.
+pub fn decode(body: [u8], width: Side, band: Band, all: [Piece], visit: fn(edit Strip)) -> Bool {
+  if body.is_empty() { return true }
+
+  var decoder = Decoder(body), redrawing = Redrawing(all, band.top, band.bottom)
+  var borders = BorderCoder(), outlines = OutlineCoder()
+  var moving = Strip(width, band.bottom - band.top), is_sound = true
+  moving.sweep(band.top, band.bottom, (edit strip) => {
+    redrawing.draw(edit strip)
+    borders.read(edit decoder, edit strip, redrawing.active)
+    is_sound = outlines.read(edit decoder, edit strip) and not decoder.has_overrun()
+    if is_sound { visit(edit strip) }
+    is_sound
+  })
+
+  is_sound and decoder.is_at_end()
+}
+
+// Whether a band's bytes decode to just what the picture has there.
+pub fn restores(body: [u8], picture: Bitmap, band: Band, all: [Piece]) -> Bool {
+  if body.is_empty() { return picture.inked_tiles(band.top, band.bottom) == 0 }
+
+  var is_same = true
+  is_sound = decode(body, picture.width, band, all, (edit strip) => {
+    picture.flip_onto(edit strip)
+    if not strip.is_blank() { is_same = false }
+  })
+
+  is_sound and is_same
+}

@@ -1,0 +1,37 @@
+import ./samples { Density, SmallWidth }
+
+type Height = Int where 1 <= it <= 70
+
+test "a band comes back, however wrong the strokes are" (
+  width: SmallWidth,
+  height: Height,
+  density: Density,
+  seed: u32,
+) {
+  picture = samples.noise(width, height, density, seed)
+  (band, all) = (Band { top: 0, bottom: height }, pieces.of_strokes(samples.stray_strokes(seed)))
+  expect restores(encode(picture, band, all, Int.max_value()), picture, band, all)
+}
+
+test "a band doesn't restore a picture that differs by one pixel" {
+  (odd_x, odd_y) = (each(0, 69), each(64, 127, 128, 139))
+  is_blank = each(false, true)
+  picture = samples.picture_of(70, 140, (x, y) => not is_blank and x + y < 150)
+  other = samples.picture_of(70, 140, (x, y) => picture.is_ink(x, y) != (x == odd_x and y == odd_y))
+  band = Band { top: 64, bottom: 140 }
+  body = encode(picture, band, [], Int.max_value())
+  expect restores(body, picture, band, []) and not restores(body, other, band, [])
+}
+
+test "a band that's given up has more than enough, and no more than the whole" (enough: u8) {
+  (picture, band) = (samples.noise(40, 300, :specks, 1), Band { top: 0, bottom: 300 })
+  whole = encode(picture, band, [], Int.max_value())
+  part = encode(picture, band, [], enough)
+  expect part == whole or enough < part.size <= whole.size
+}
+
+test "bands share the ink evenly, and cover every row" {
+  picture = samples.picture_of(32, 60_000, (x, y) => x == 0 and y >= 8800)
+  expect plan(picture).map(band => (band.top, band.bottom))
+    == [(0, 21_568), (21_568, 34_368), (34_368, 47_168), (47_168, 60_000)]
+}
