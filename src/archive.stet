@@ -1,19 +1,35 @@
 // The format of a packed drawing:
 //
-//   4 bytes   "RDC1"
+//   4 bytes   "RDC2"
 //   varints   the width and the height, in LEB128
-//   the body  one range-coded stream, which has the strokes and then the pixels
+//   a section the strokes, range-coded, or nothing if there are none
+//   for each band, from the top:
+//     a varint  the number of strips that it takes
+//     a section its pixels, range-coded
 //   4 bytes   the CRC-32 of all that came before, lowest byte first
+//
+// A section is a varint and that many bytes. The first format began with "RDC1", and between its
+// height and its checksum had one range-coded stream, of the strokes and then the pixels. It's
+// still read, but no longer written.
 import crc
 import leb128
+import parallel
+import ./bands { Band }
 import ./bitmap { Bitmap, Side }
+import ./canvas { Canvas }
 import ./description
+import ./pieces { Redrawing }
 import ./pixels { RowCoder }
-import ./range_coder { Channel, Decoder, Encoder }
+import ./range_coder { Decoder, Encoder }
+import ./strip { Strip, max_rows }
 import ./strokes { Stroke }
 
-const signature = "RDC1"
+const signature = "RDC2"
+const first_signature = "RDC1"
 const checksum_size = 4
+
+// This many bands are decoded at a time.
+const batch_size = 4
 
 pub table Problem | message: Str {
   not_packed      | "it isn't a packed drawing"
@@ -22,14 +38,39 @@ pub table Problem | message: Str {
 
 // Any strokes will do, since they only affect the size.
 pub fn encode(picture: Bitmap, strokes: [Stroke]) -> List<u8> {
-  var encoder = Encoder(), coder = RowCoder(picture.width, strokes)
-  description.write(edit encoder, strokes)
-  for y in 0..picture.height { coder.code_row(edit encoder, picture.row(y)) }
-  seal(picture.width, picture.height, encoder.finish())
+  (plan, all) = (bands.plan(picture), pieces.of_strokes(strokes))
+  sections = parallel.filled_by(plan.size + 1, i => {
+    if i < plan.size {
+      bands.encode(picture, plan[i], all, Int.max_value())
+    } else {
+      describe(strokes)
+    }
+  })
+
+  var body = List<u8>()
+  put_section(edit body, sections[plan.size])
+  for i, band in plan {
+    leb128.put(edit body, u64((band.bottom - band.top).ceil_div(max_rows)))
+    put_section(edit body, sections[i])
+  }
+
+  seal(signature, picture.width, picture.height, body)
 }
 
-fn seal(width: Side, height: Side, body: [u8]) -> List<u8> {
-  var file = copy signature.bytes
+fn describe(strokes: [Stroke]) -> List<u8> {
+  if strokes.is_empty() { return [] }
+  var encoder = Encoder()
+  description.write(edit encoder, strokes)
+  encoder.finish()
+}
+
+fn put_section(edit body: List<u8>, section: [u8]) {
+  leb128.put(edit body, u64(section.size))
+  body.extend(section)
+}
+
+fn seal(format: Str, width: Side, height: Side, body: [u8]) -> List<u8> {
+  var file = copy format.bytes
   leb128.put(edit file, u64(width))
   leb128.put(edit file, u64(height))
   file.extend(body)
@@ -42,16 +83,21 @@ pub type Archive {
   pub readonly width: Side,
   pub readonly height: Side,
   pub readonly strokes: List<Stroke>,
-  decoder: Decoder,
+  pixels: Pixels,
 }
 
+type Pixels = in_bands(List<CodedBand>) | in_first_format(Decoder)
+
+data CodedBand { band: Band, body: [u8] }
+
 pub fn open(file: [u8]) -> Archive fails Problem {
-  claim never panics
-  claim if succeeds {
+  tested claim never panics
+  tested claim if succeeds {
     file.size >= 8 and file.le32(file.size - 4) == crc.crc32(0, file[..file.size - 4])
   }
 
-  if not file.starts_with(signature) { fail :not_packed }
+  is_first_format = file.starts_with(first_signature)
+  if not is_first_format and not file.starts_with(signature) { fail :not_packed }
   if file.size < signature.size + checksum_size { fail :damaged }
   content = file[..file.size - checksum_size]
   if crc.crc32(0, content) != file.load_le32(content.size) { fail :damaged }
@@ -59,22 +105,105 @@ pub fn open(file: [u8]) -> Archive fails Problem {
   var at = Int(signature.size)
   width = read_side(content, edit at) else fail :damaged
   height = read_side(content, edit at) else fail :damaged
-  var decoder = Decoder(content[at..])
-  strokes = description.read(edit decoder) else fail :damaged
-  Archive { width, height, strokes, decoder }
+  if is_first_format {
+    var decoder = Decoder(content[at..])
+    strokes = description.read(edit decoder) else fail :damaged
+    return Archive { width, height, strokes, pixels: :in_first_format(decoder) }
+  }
+
+  section = read_section(content, edit at) else fail :damaged
+  strokes = read_strokes(section) else fail :damaged
+  coded = read_bands(content, at, width, height) else fail :damaged
+  Archive { width, height, strokes, pixels: :in_bands(coded) }
 }
 
 fn read_side(content: [u8], edit at: Int) -> Side? { Side.of(try leb128.read(content, edit at)) }
 
-// Passes on each row's pixels, from the top. Only a few rows are ever in memory.
-pub fn Archive.each_row<E>(self, visit: fn(Int, [u8]) fails E) fails Problem | E {
-  var decoder = @decoder, coder = RowCoder(@width, @strokes)
-  unknown = List.filled(bitmap.stride(@width), u8(0))
-  for y in 0..@height {
-    coder.code_row(edit decoder, unknown)
-    if decoder.has_overrun() { fail Problem.damaged }
-    visit(y, coder.row())
+fn read_section(content: [u8], edit at: Int) -> [u8]? {
+  size = try Size.of(try leb128.read(content, edit at))
+  section = try content.slice(at, at + size)
+  at += size
+  section
+}
+
+fn read_strokes(section: [u8]) -> List<Stroke>? {
+  if section.is_empty() { return [] }
+  var decoder = Decoder(section)
+  strokes = try description.read(edit decoder)
+  if decoder.is_at_end() { strokes } else { none }
+}
+
+fn read_bands(content: [u8], start: Int, width: Side, height: Side) -> List<CodedBand>? {
+  var coded = List<CodedBand>(), at = start, top: Size = 0
+  while top < height {
+    strips = try read_side(content, edit at)
+    if strips > min(bands.max_strips(width), (height - top).ceil_div(max_rows)) { return none }
+    band = Band { top, bottom: min(top + strips * max_rows, height) }
+    coded.push(CodedBand { band, body: try read_section(content, edit at) })
+    top = band.bottom
   }
 
-  if not decoder.is_at_end() { fail Problem.damaged }
+  if at == content.size { coded } else { none }
+}
+
+// Passes on each row's pixels, from the top. Only a few bands are ever in memory.
+pub fn Archive.each_row<E>(self, visit: fn(Int, [u8]) fails E) fails Problem | E {
+  match @pixels {
+    :in_first_format(start) => {
+      var decoder = start, coder = RowCoder(@width, @strokes)
+      unknown = List.filled(bitmap.stride(@width), u8(0))
+      for y in 0..@height {
+        coder.code_row(edit decoder, unknown)
+        if decoder.has_overrun() { fail Problem.damaged }
+        visit(y, coder.row())
+      }
+
+      if not decoder.is_at_end() { fail Problem.damaged }
+    }
+    :in_bands(coded) => {
+      all = pieces.of_strokes(@strokes)
+      for batch in coded.chunks(batch_size) {
+        for i, part in parallel.map(
+          batch,
+          each => bands.unpack(each.body, @width, each.band, all),
+        ) {
+          rows = part else fail Problem.damaged
+          for y in 0..rows.height {
+            visit(batch[i].band.top + y, rows.row(y)[..bitmap.row_size(@width)])
+          }
+        }
+      }
+    }
+  }
+}
+
+// Passes on each row of the strokes alone, as the file's format redraws them.
+pub fn Archive.each_redrawn_row<E>(self, visit: fn([u8]) fails E) fails E {
+  if @pixels is :in_first_format(_) {
+    var canvas = Canvas(@width, @strokes)
+    for _ in 0..@height {
+      canvas.draw_row()
+      visit(canvas.ink())
+    }
+
+    return
+  }
+
+  all = pieces.of_strokes(@strokes)
+  var redrawing = Redrawing(all, 0, @height), strip = Strip(@width, @height)
+  for top in 0..@height by max_rows {
+    strip.move_to(top, @height)
+    redrawing.draw(edit strip)
+    for y in top..strip.bottom { visit(strip.row(y)) }
+  }
+}
+
+// Whether it's in the current format, and unpacks to just this picture.
+pub fn Archive.restores(self, picture: Bitmap) -> Bool {
+  :in_bands(coded) = @pixels else return false
+  if @width != picture.width or @height != picture.height { return false }
+  all = pieces.of_strokes(@strokes)
+  parallel
+    .map(coded, each => bands.restores(each.body, picture, each.band, all))
+    .all(is_same => is_same)
 }

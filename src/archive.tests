@@ -7,6 +7,14 @@ fn decode(file: [u8]) -> Bitmap {
   picture
 }
 
+// Packs a picture as the first version did, a pixel at a time.
+fn first_encode(picture: Bitmap, strokes: [Stroke]) -> List<u8> {
+  var encoder = Encoder(), coder = RowCoder(picture.width, strokes)
+  description.write(edit encoder, strokes)
+  for y in 0..picture.height { coder.code_row(edit encoder, picture.row(y)) }
+  seal(first_signature, picture.width, picture.height, encoder.finish())
+}
+
 test "every pixel and stroke comes back" (
   width: SmallWidth,
   height: SmallHeight,
@@ -15,8 +23,9 @@ test "every pixel and stroke comes back" (
 ) {
   picture = samples.noise(width, height, density, seed)
   strokes = samples.stray_strokes(seed)
-  file = encode(picture, strokes)
-  expect decode(file) == picture and open(file).strokes == strokes
+  for file in [encode(picture, strokes), first_encode(picture, strokes)] {
+    expect decode(file) == picture and open(file).strokes == strokes
+  }
 }
 
 test "a file is refused if any bit is flipped, or if it's cut short or added to" {
@@ -34,14 +43,41 @@ test "a file is refused if any bit is flipped, or if it's cut short or added to"
 }
 
 test "a right checksum doesn't excuse a body of the wrong length" {
-  file = encode(samples.noise(20, 8, :half, 1), samples.stray_strokes(1))
-  body = file[6..file.size - checksum_size]
-  expect decode(seal(20, 8, body[..body.size - 1])) fails :damaged
-  expect decode(seal(20, 8, concat([body, [0]]))) fails :damaged
+  picture = samples.noise(20, 8, :half, 1)
+  file =
+    each(encode(picture, samples.stray_strokes(1)), first_encode(picture, samples.stray_strokes(1)))
+  (format, body) = (file[..4].utf8_lossy(), file[6..file.size - checksum_size])
+  expect decode(seal(format, 20, 8, body)) == picture
+  expect decode(seal(format, 20, 8, body[..body.size - 1])) fails :damaged
+  expect decode(seal(format, 20, 8, concat([body, [0]]))) fails :damaged
+}
+
+// Returns a file with one band and no strokes.
+fn with_band(width: Side, height: Side, strips: u8, pixels: [u8]) -> List<u8> {
+  var body: List<u8> = [0, strips]
+  put_section(edit body, pixels)
+  seal(signature, width, height, body)
+}
+
+test "nor does it excuse a band of the wrong length or height" {
+  picture = samples.noise(20, 8, :half, 1)
+  pixels = bands.encode(picture, Band { top: 0, bottom: 8 }, [], Int.max_value())
+  expect decode(with_band(20, 8, 1, pixels)) == picture
+  expect decode(with_band(20, 8, 1, pixels[..pixels.size - 1])) fails :damaged
+  expect decode(with_band(20, 8, 1, pixels + [0])) fails :damaged
+  expect open(with_band(20, 8, each(0, 2), pixels)) fails :damaged
+  expect open(with_band(20, 65, 1, pixels)) fails :damaged
+  expect open(with_band(1 << 22, 128, 2, [])) fails :damaged
 }
 
 test "no forged body crashes the reader" (width: SmallWidth, height: SmallHeight, body: List<u8>) {
-  _ = decode(seal(width, height, body)) catch problem { expect problem == :damaged }
+  for file in [
+    seal(first_signature, width, height, body),
+    seal(signature, width, height, body),
+    with_band(width, height, 1, body),
+  ] {
+    _ = decode(file) catch problem { expect problem == :damaged }
+  }
 }
 
 // Part of a scanned sheet, as the first version of this program packed it.
@@ -64,10 +100,11 @@ test "a file from the first version still unpacks" {
 test "a forged file with real strokes doesn't crash the reader" (at: u8, byte: u8) {
   var body = copy wheel[8..wheel.size - checksum_size]
   body[at] = byte
-  _ = decode(seal(200, 100, body)) catch problem { expect problem == :damaged }
+  _ = decode(seal(first_signature, 200, 100, body)) catch problem { expect problem == :damaged }
 }
 
 test "even the most extreme strokes lose no pixels" (strokes: List<Stroke>, seed: u32) {
   picture = samples.noise(70, 9, :half, seed)
   expect decode(encode(picture, strokes)) == picture
+  expect decode(first_encode(picture, strokes)) == picture
 }

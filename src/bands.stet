@@ -64,7 +64,7 @@ pub fn encode(picture: Bitmap, band: Band, all: [Piece], enough: Int) -> List<u8
 }
 
 // Visits each of a band's strips, unless it's blank. Returns false if its bytes are damaged.
-pub fn decode(body: [u8], width: Side, band: Band, all: [Piece], visit: fn(edit Strip)) -> Bool {
+fn decode(body: [u8], width: Side, band: Band, all: [Piece], visit: fn(edit Strip)) -> Bool {
   if body.is_empty() { return true }
 
   var decoder = Decoder(body), redrawing = Redrawing(all, band.top, band.bottom)
@@ -79,6 +79,16 @@ pub fn decode(body: [u8], width: Side, band: Band, all: [Piece], visit: fn(edit 
   })
 
   is_sound and decoder.is_at_end()
+}
+
+// Returns a band's rows, or none if its bytes are damaged.
+pub fn unpack(body: [u8], width: Side, band: Band, all: [Piece]) -> Bitmap? {
+  var rows = Bitmap.blank(width, band.bottom - band.top)
+  is_sound = decode(body, width, band, all, (edit strip) => {
+    for y in strip.top..strip.bottom { rows.set_row(y - band.top, strip.row(y)) }
+  })
+
+  if is_sound { rows } else { none }
 }
 
 // Whether a band's bytes decode to just what the picture has there.

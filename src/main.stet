@@ -3,7 +3,6 @@ import cli
 import io
 import system
 import ./archive
-import ./canvas { Canvas }
 import ./packing
 import ./pbm
 
@@ -48,13 +47,9 @@ fn unpack(from: Path?, to: Path?) {
 fn redraw(from: Path?, to: Path?) {
   file = read_input(from, to)
   packed = archive.open(file)
-  var canvas = Canvas(packed.width, packed.strokes)
   io.save_or_print(to, add => {
     add(pbm.header(packed.width, packed.height))
-    for _ in 0..packed.height {
-      canvas.draw_row()
-      add(canvas.ink())
-    }
+    packed.each_redrawn_row(row => add(row))
   })
 }
 

@@ -50,13 +50,5 @@ fn checked(picture: Bitmap, take file: List<u8>) -> List<u8> {
 
 fn restores(file: [u8], picture: Bitmap) -> Bool {
   packed = archive.open(file) catch _ { return false }
-  if packed.width != picture.width or packed.height != picture.height { return false }
-  var is_same = true
-  packed.each_row((y, row) => {
-    if row != picture.row(y)[..bitmap.row_size(picture.width)] { is_same = false }
-  }) catch _ {
-    return false
-  }
-
-  is_same
+  packed.restores(picture)
 }

@@ -24,14 +24,22 @@ pub fn Strip.new(width: Side, height: Side) -> Strip {
   Strip { width, stride, bytes: List.filled((min(height, max_rows) + 4) * stride + block, u8(0)) }
 }
 
-// Clears the strip and moves it to each part of some rows in turn, for as long as `visit` says to.
+// Clears the strip, and has it hold as many rows as it can from `top` to before `limit`.
+pub fn Strip.move_to(edit self, top: Size, limit: Size) {
+  (@top, @bottom) = (top, min(top + max_rows, limit))
+  @bytes.fill(0)
+}
+
+// Moves the strip to each part of some rows in turn, for as long as `visit` says to.
 pub inline fn Strip.sweep(edit self, top: Size, bottom: Size, visit: fn(edit Strip) -> Bool) {
   for y in top..bottom by max_rows {
-    (@top, @bottom) = (y, min(y + max_rows, bottom))
-    @bytes.fill(0)
+    @move_to(y, bottom)
     if not visit(edit self) { return }
   }
 }
+
+// Returns a row without its padding.
+pub fn Strip.row(self, y: Int) -> [u8] { @bytes[@row_start(y)..][..bitmap.row_size(@width)] }
 
 // Returns where a row starts in `bytes`.
 pub inline fn Strip.row_start(self, y: Int) -> Int { (y - @top + 2) * @stride }
