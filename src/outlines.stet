@@ -1,24 +1,17 @@
 // Codes rows of pixels by following the outlines of their ink. Each edge in a row is predicted from
 // the way that it came down the rows above, and from the edge on its left. So the time goes with
 // the number of edges, and blank paper takes none.
+import ./chains { Chain, born, died }
 import ./prediction { Counter }
 import ./range_coder { Channel, Decoder, Encoder, certain }
 import ./strip { Strip }
 
-// A place in a row where the color changes. It moved by `step` from the row above. `history` has
-// four bits for each of its steps, with the latest lowest.
-data Edge { x: Int, step: Int, history: u32 }
-
-// These stand in a history for the start of an edge, and for a pair that has just ended.
-const born = 0
-const died = 15
-
-// What an edge does is settled by asking these in turn. A change is to the edge's step, and an
-// event is a pair of edges that starts or ends.
+// What an edge does is settled by asking these in turn. A change is from its expected place, and
+// an event is a pair of edges that starts or ends.
 type Question = is_steady | is_slight | is_rightward | is_event
 type Answers = [Counter; 4]
 
-const near_bits = 13
+const near_bits = 11
 const far_bits = 12
 
 // A number's width in bits is asked one bit at a time. No row has a number that's wider than this.
@@ -37,11 +30,11 @@ const side_flags = death_flags + 256
 const flag_contexts = side_flags + 16
 
 pub type OutlineCoder {
-  above: List<Edge> = [],
-  here: List<Edge> = [],
+  above: List<Chain> = [],
+  here: List<Chain> = [],
   places: List<Int> = [],
-  near: List<Answers>,  // By an edge's last two steps, and a little of what's beside it.
-  far: List<Answers>,   // By a hash of more of both. These start from what `near` has learned.
+  near: List<Answers>,  // By an edge's course.
+  far: List<Answers>,   // By its last steps too. These start from what `near` has learned.
   numbers: List<[Counter; 2 * max_width]>,
   flags: List<Counter>,
 }
@@ -110,11 +103,11 @@ inline fn OutlineCoder.code_row(
       is_death = is_writing and next < x
       is_birth = is_writing and (xs.get(done + 1) else (width + 2)) < edge.x
       is_event = is_death | is_birth
-      change = x - edge.x - edge.step
+      change = x - edge.expected()
 
       room = min(u64(next - edge.x).bit_width(), 7)
-      (near, far) = contexts(edge.history, beside, room, i & 1)
-      var step = edge.step
+      (near, far) = contexts(edge, beside, room, i & 1)
+      var moved = edge.expected()
       if not @ask(edit channel, near, far, :is_steady, (not is_event) & (change == 0)) {
         var size = 1
         if not @ask(edit channel, near, far, :is_slight, (not is_event) & (change.abs() == 1)) {
@@ -136,15 +129,15 @@ inline fn OutlineCoder.code_row(
         if size == 0 {
           bound = edge.x
         } else {
-          step += size * (2 * Int(@ask(edit channel, near, far, :is_rightward, change > 0)) - 1)
+          moved += size * (2 * Int(@ask(edit channel, near, far, :is_rightward, change > 0)) - 1)
         }
       }
 
       if bound > width {
-        if not (last < edge.x + step <= width) { return false }
-        last = edge.x + step
-        beside = (edge.history <<% 4) | step_code(step, edge.step)
-        @here.push(Edge { x: last, step, history: beside })
+        if not (last < moved <= width) { return false }
+        below = edge.moved_to(moved)
+        (last, beside) = (moved, below.history)
+        @here.push(below)
         i += 1
         continue
       }
@@ -156,8 +149,8 @@ inline fn OutlineCoder.code_row(
     (left, right) = if is_writing { (xs[done], xs[done + 1]) } else { (0, 0) }
     (start, end) = @code_birth(edit channel, last, left, right, bound, beside, done & 1)
     if start <= last or end >= bound { return false }
-    @here.push(Edge { x: start, step: 0, history: born })
-    @here.push(Edge { x: end, step: 0, history: born })
+    @here.push(Chain(start))
+    @here.push(Chain(end))
     (last, beside) = (end, born)
   }
 
@@ -165,18 +158,17 @@ inline fn OutlineCoder.code_row(
   true
 }
 
-// Sums up a step in four bits: a short one exactly, and a long one by how it has changed.
-inline fn step_code(step: Int, previous: Int) -> u32 {
-  u32(if -3 <= step <= 3 { step + 4 } else { 9 + 3 * Int(step > 0) + (step - previous).sign() })
-}
-
 // `room` says how far off the next edge is, and `color` is 1 for an edge where ink ends.
-inline fn contexts(history: u32, beside: u32, room: Int, color: Int) -> (Int, Int) {
-  (latest, before) = (Int(beside & 15), Int((beside >> 4) & 15))
-  trend = if beside == born { 3 } else { 1 + (latest - before).sign() }
-  near = Int(history & 255) | (trend << 8) | (color << 10) | ((room / 2) << 11)
-  far = u64(history & 0xffff) | (u64(beside & 0xff) << 32) | (u64(room * 2 + color) << 48)
-  (near, Int((far *% 0x9e37_79b9_7f4a_7c15) >> (64 - far_bits)))
+inline fn contexts(edge: Chain, beside: u32, room: Int, color: Int) -> (Int, Int) {
+  step = (edge.expected() - edge.x).clamp(-3, 3) + 3
+  setting = min(room, 3) * 2 + color
+  near = edge.phase() | (edge.maturity() << 3) | (edge.lag() << 6) | (setting << 8)
+  far = Int(edge.history & 0xffff)
+    | (Int(beside & 15) << 16)
+    | (step << 20)
+    | ((edge.phase() >> 1) << 23)
+    | (setting << 25)
+  (near, Int((u64(far) *% 0x9e37_79b9_7f4a_7c15) >> (64 - far_bits)))
 }
 
 inline fn OutlineCoder.ask(
