@@ -146,16 +146,16 @@ fn read_bands(content: [u8], start: Int, width: Side, height: Side) -> List<Code
   if at == content.size { coded } else { none }
 }
 
-// Passes on each row's pixels, from the top. Only a few bands are ever in memory.
-pub fn Archive.each_row<E>(self, visit: fn(Int, [u8]) fails E) fails Problem | E {
+// Passes on the rows from the top, one or more at a time. Only a few bands are ever in memory.
+pub fn Archive.write_rows<E>(self, add: fn([u8]) fails E) fails Problem | E {
   match @pixels {
     :in_first_format(start) => {
       var decoder = start, coder = RowCoder(@width, @strokes)
       unknown = List.filled(bitmap.stride(@width), u8(0))
-      for y in 0..@height {
+      for _ in 0..@height {
         coder.code_row(edit decoder, unknown)
         if decoder.has_overrun() { fail Problem.damaged }
-        visit(y, coder.row())
+        add(coder.row())
       }
 
       if not decoder.is_at_end() { fail Problem.damaged }
@@ -163,14 +163,9 @@ pub fn Archive.each_row<E>(self, visit: fn(Int, [u8]) fails E) fails Problem | E
     :in_bands(coded) => {
       all = pieces.of_strokes(@strokes)
       for batch in coded.chunks(batch_size) {
-        for i, part in parallel.map(
-          batch,
-          each => bands.unpack(each.body, @width, each.band, all),
-        ) {
+        for part in parallel.map(batch, each => bands.unpack(each.body, @width, each.band, all)) {
           rows = part else fail Problem.damaged
-          for y in 0..rows.height {
-            visit(batch[i].band.top + y, rows.row(y)[..bitmap.row_size(@width)])
-          }
+          rows.write_rows(add)
         }
       }
     }

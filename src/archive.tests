@@ -1,11 +1,4 @@
-import ./samples { Density, SmallHeight, SmallWidth }
-
-fn decode(file: [u8]) -> Bitmap {
-  archive = open(file)
-  var picture = Bitmap.blank(archive.width, archive.height)
-  archive.each_row((y, row) => picture.set_row(y, row))
-  picture
-}
+import ./samples { Density, SmallHeight, SmallWidth, unpack }
 
 // Packs a picture as the first version did, a pixel at a time.
 fn first_encode(picture: Bitmap, strokes: [Stroke]) -> List<u8> {
@@ -24,7 +17,7 @@ test "every pixel and stroke comes back" (
   picture = samples.noise(width, height, density, seed)
   strokes = samples.stray_strokes(seed)
   for file in [encode(picture, strokes), first_encode(picture, strokes)] {
-    expect decode(file) == picture and open(file).strokes == strokes
+    expect unpack(file) == picture and open(file).strokes == strokes
   }
 }
 
@@ -47,9 +40,9 @@ test "a right checksum doesn't excuse a body of the wrong length" {
   file =
     each(encode(picture, samples.stray_strokes(1)), first_encode(picture, samples.stray_strokes(1)))
   (format, body) = (file[..4].utf8_lossy(), file[6..file.size - checksum_size])
-  expect decode(seal(format, 20, 8, body)) == picture
-  expect decode(seal(format, 20, 8, body[..body.size - 1])) fails :damaged
-  expect decode(seal(format, 20, 8, concat([body, [0]]))) fails :damaged
+  expect unpack(seal(format, 20, 8, body)) == picture
+  expect unpack(seal(format, 20, 8, body[..body.size - 1])) fails :damaged
+  expect unpack(seal(format, 20, 8, concat([body, [0]]))) fails :damaged
 }
 
 // Returns a file with one band and no strokes.
@@ -62,9 +55,9 @@ fn with_band(width: Side, height: Side, strips: u8, pixels: [u8]) -> List<u8> {
 test "nor does it excuse a band of the wrong length or height" {
   picture = samples.noise(20, 8, :half, 1)
   pixels = bands.encode(picture, Band { top: 0, bottom: 8 }, [], Int.max_value())
-  expect decode(with_band(20, 8, 1, pixels)) == picture
-  expect decode(with_band(20, 8, 1, pixels[..pixels.size - 1])) fails :damaged
-  expect decode(with_band(20, 8, 1, pixels + [0])) fails :damaged
+  expect unpack(with_band(20, 8, 1, pixels)) == picture
+  expect unpack(with_band(20, 8, 1, pixels[..pixels.size - 1])) fails :damaged
+  expect unpack(with_band(20, 8, 1, pixels + [0])) fails :damaged
   expect open(with_band(20, 8, each(0, 2), pixels)) fails :damaged
   expect open(with_band(20, 65, 1, pixels)) fails :damaged
   expect open(with_band(1 << 22, 128, 2, [])) fails :damaged
@@ -76,7 +69,7 @@ test "no forged body crashes the reader" (width: SmallWidth, height: SmallHeight
     seal(signature, width, height, body),
     with_band(width, height, 1, body),
   ] {
-    _ = decode(file) catch problem { expect problem == :damaged }
+    _ = unpack(file) catch problem { expect problem == :damaged }
   }
 }
 
@@ -93,18 +86,18 @@ test "a file from the first version still unpacks" {
   expect packed.strokes.any(stroke => stroke is :arc(arc) and not arc.is_circle())
 
   var checksum = u32(0)
-  packed.each_row((_, row) => { checksum = crc.crc32(checksum, row) })
+  packed.write_rows(rows => { checksum = crc.crc32(checksum, rows) })
   expect packed.width == 800 and packed.height == 600 and checksum == 0xe7a4d202
 }
 
 test "a forged file with real strokes doesn't crash the reader" (at: u8, byte: u8) {
   var body = copy wheel[8..wheel.size - checksum_size]
   body[at] = byte
-  _ = decode(seal(first_signature, 200, 100, body)) catch problem { expect problem == :damaged }
+  _ = unpack(seal(first_signature, 200, 100, body)) catch problem { expect problem == :damaged }
 }
 
 test "even the most extreme strokes lose no pixels" (strokes: List<Stroke>, seed: u32) {
   picture = samples.noise(70, 9, :half, seed)
-  expect decode(encode(picture, strokes)) == picture
-  expect decode(first_encode(picture, strokes)) == picture
+  expect unpack(encode(picture, strokes)) == picture
+  expect unpack(first_encode(picture, strokes)) == picture
 }

@@ -1,7 +1,7 @@
 // Codes a picture in bands of rows, which don't depend on each other, so that each core can take
 // one. For each strip of a band, the strokes are redrawn, the pixels along their borders are coded,
 // and then the outlines of whatever is still wrong.
-import ./bitmap { Bitmap, Side }
+import ./bitmap { Bitmap, Shelf, Side, tile_side }
 import ./borders { BorderCoder }
 import ./outlines { OutlineCoder }
 import ./pieces { Piece, Redrawing }
@@ -63,10 +63,8 @@ pub fn encode(picture: Bitmap, band: Band, all: [Piece], enough: Int) -> List<u8
   encoder.finish()
 }
 
-// Visits each of a band's strips, unless it's blank. Returns false if its bytes are damaged.
+// Visits each of a band's strips. Returns false if its bytes are damaged.
 fn decode(body: [u8], width: Side, band: Band, all: [Piece], visit: fn(edit Strip)) -> Bool {
-  if body.is_empty() { return true }
-
   var decoder = Decoder(body), redrawing = Redrawing(all, band.top, band.bottom)
   var borders = BorderCoder(), outlines = OutlineCoder()
   var moving = Strip(width, band.bottom - band.top), is_sound = true
@@ -83,12 +81,18 @@ fn decode(body: [u8], width: Side, band: Band, all: [Piece], visit: fn(edit Stri
 
 // Returns a band's rows, or none if its bytes are damaged.
 pub fn unpack(body: [u8], width: Side, band: Band, all: [Piece]) -> Bitmap? {
-  var rows = Bitmap.blank(width, band.bottom - band.top)
+  height = band.bottom - band.top
+  if body.is_empty() { return Bitmap.blank(width, height) }
+
+  var shelves = List<Shelf>()
   is_sound = decode(body, width, band, all, (edit strip) => {
-    for y in strip.top..strip.bottom { rows.set_row(y - band.top, strip.row(y)) }
+    for y in strip.top..strip.bottom by tile_side {
+      count = min(tile_side, strip.bottom - y)
+      shelves.push(Shelf(strip.bytes[strip.row_start(y)..], strip.stride, count, width))
+    }
   })
 
-  if is_sound { rows } else { none }
+  if is_sound { Bitmap(width, height, shelves) } else { none }
 }
 
 // Whether a band's bytes decode to just what the picture has there.

@@ -1,4 +1,5 @@
-// A black-and-white picture, at one bit for each pixel.
+// A black-and-white picture. It's kept in square tiles, and only those with ink take any room.
+import masks
 import ./strip { Strip }
 
 // This is the limit that Netpbm puts on a PBM's width and height.
@@ -6,109 +7,176 @@ pub const max_side = (1 << 31) - 1
 
 pub type Side = Int where 1 <= it <= max_side
 
-// A set bit is ink, and a byte's highest bit is its leftmost pixel, as in PBM. Each row is padded
-// with blank pixels to whole words of 64, so that blank paper can be passed a word at a time.
-pub type Bitmap { pub readonly width: Side, pub readonly height: Side, bytes: List<u8> }
+const tile_bits = 5
+pub const tile_side = 1 << tile_bits
+
+// A set bit is ink, and a word's highest bit is its leftmost pixel, as in PBM. The top row comes
+// last, so that a column's highest bit is its top pixel.
+pub type Tile = [u32; tile_side]
+
+// A row of tiles. The first of `tiles` is blank, and `columns` says where each of the others is.
+// `numbers` has each column's place in `tiles`, or nothing if they're all blank.
+pub type Shelf {
+  pub readonly tiles: List<Tile>,
+  pub readonly columns: List<u32>,
+  numbers: List<u32>,
+}
+
+pub type Bitmap {
+  pub readonly width: Side,
+  pub readonly height: Side,
+  pub readonly shelves: List<Shelf>,
+} where shelves.size == (height + tile_side - 1) / tile_side
 
 // Returns the number of bytes that hold a row's pixels.
 pub fn row_size(width: Side) -> Size { (width + 7) / 8 }
 
-// Returns the number of bytes in a row with its padding.
+// Returns the number of bytes in a row that's padded to whole words of 64 pixels.
 pub fn stride(width: Side) -> Size { (width + 63) / 64 * 8 }
 
-pub fn Bitmap.blank(width: Side, height: Side) -> Bitmap {
-  Bitmap { width, height, bytes: List.filled(stride(width) * height, u8(0)) }
-}
+// Rows are read and written four bytes at a time, so the last has to be followed by this many.
+pub const slack = 3
 
-// Returns a row with its padding.
-pub fn Bitmap.row(self, y: Int) -> [u8] { @bytes[y * stride(@width)..(y + 1) * stride(@width)] }
+pub fn Shelf.blank() -> Shelf { Shelf { tiles: [[0; tile_side]], columns: [], numbers: [] } }
 
-// Replaces a row. Any bits after its last pixel are ignored.
-pub fn Bitmap.set_row(edit self, y: Int, pixels: [u8]) {
-  require pixels.size == row_size(@width)
+// Takes the pixels from rows that start `step` bytes apart. Any bits after a row's last pixel are
+// ignored.
+pub simd fn Shelf.new(bytes: [u8], step: Size, count: Size, width: Side) -> Shelf {
+  across = (width + tile_side - 1) / tile_side
+  var merged = List.filled(4 * across, u8(0))
+  for y in 0..count {
+    row = bytes[y * step..][..merged.size]
+    for i in 0..merged.size { merged[i] |= row[i] }
+  }
 
-  start = y * stride(@width)
-  @bytes[start..start + pixels.size].copy_from(pixels)
-  @bytes[start + pixels.size - 1] &= u8(0xff) <<% (pixels.size * 8 - @width)
-}
+  last_mask = u32.max_value() <<% (across * tile_side - width)
+  merged.store_be32(merged.size - 4, merged.load_be32(merged.size - 4) & last_mask)
+  var numbers = List.filled(across, u32(0)), columns = List.filled(across, u32(0)), inked = 0
+  for column in 0..across {
+    has_ink = Int(merged.load_le32(4 * column) != 0)
+    columns[inked] = u32(column)
+    inked += has_ink
+    numbers[column] = u32(inked * has_ink)
+  }
 
-pub fn Bitmap.contains(self, x: Int, y: Int) -> Bool { 0 <= x < @width and 0 <= y < @height }
-
-// The paper around the picture is blank.
-pub fn Bitmap.is_ink(self, x: Int, y: Int) -> Bool {
-  @contains(x, y) and @bytes[y * stride(@width) + x / 8] & (u8(0x80) >> (x % 8)) != 0
-}
-
-pub fn Bitmap.set_ink(edit self, x: Int, y: Int) {
-  require @contains(x, y)
-
-  @bytes[y * stride(@width) + x / 8] |= u8(0x80) >> (x % 8)
-}
-
-// Counts the squares of 32 pixels that have any ink, in some rows that start at a whole square.
-pub fn Bitmap.inked_tiles(self, top: Int, bottom: Int) -> Int {
-  var count = 0
-  for first in top..bottom by 32 {
-    for at in 0..stride(@width) by 4 {
-      var ink = u32(0)
-      for y in first..min(first + 32, bottom) { ink |= @row(y).load_le32(at) }
-      count += Int(ink != 0)
+  if inked == 0 { return Shelf.blank() }
+  var tiles = List.filled(inked + 1, [u32(0); tile_side])
+  for i, column in columns[..inked] {
+    mask = if column == across - 1 { last_mask } else { u32.max_value() }
+    edit tile = tiles[i + 1]
+    for y in 0..count {
+      tile[tile_side - 1 - y] = bytes.load_be32(y * step + 4 * Int(column)) & mask
     }
   }
 
-  count
+  Shelf { tiles, columns: copy columns[..inked], numbers }
+}
+
+// Flips each pixel of some rows that start `step` bytes apart, where the shelf has ink.
+pub simd fn Shelf.flip_onto(self, edit bytes: [u8], step: Size, count: Size) {
+  for i, column in @columns {
+    tile = @tiles[i + 1]
+    for y in 0..count {
+      at = y * step + 4 * Int(column)
+      bytes.store_le32(at, bytes.load_le32(at) ^ tile[tile_side - 1 - y].swap_bytes())
+    }
+  }
+}
+
+// Returns a column's place in `tiles`. The paper on either side is blank.
+pub inline fn Shelf.number(self, column: Int) -> Int { Int(@numbers.get(column) else 0) }
+
+// Returns a row of a tile if `is_steep`, and else a column.
+pub inline fn line_of(tile: Tile, is_steep: Bool, along: Int) -> u32 {
+  within = along & (tile_side - 1)
+  if is_steep { return tile[tile_side - 1 - within] }
+  masks.bitmask_x32(k => i32.wrap(tile[k] <<% within) < 0)
+}
+
+pub fn Bitmap.new(width: Side, height: Side, take shelves: List<Shelf>) -> Bitmap {
+  require shelves.size == (height + tile_side - 1) / tile_side
+
+  Bitmap { width, height, shelves }
+}
+
+pub fn Bitmap.blank(width: Side, height: Side) -> Bitmap {
+  Bitmap(width, height, List.filled((height + tile_side - 1) / tile_side, Shelf.blank()))
+}
+
+// Takes the pixels from rows as a raw PBM has them.
+pub fn Bitmap.of_rows(width: Side, height: Side, rows: [u8]) -> Bitmap {
+  require rows.size == row_size(width) * height
+
+  step = row_size(width)
+  Bitmap(width, height, List.filled_by((height + tile_side - 1) / tile_side, i => {
+    count = min(tile_side, height - i * tile_side)
+    Shelf(concat([rows[i * tile_side * step..][..count * step], [0; slack]]), step, count, width)
+  }))
+}
+
+// Passes on the rows as a raw PBM has them, several at a time.
+pub fn Bitmap.write_rows<E>(self, add: fn([u8]) fails E) fails E {
+  step = row_size(@width)
+  var rows = List.filled(min(@height, tile_side) * step + slack, u8(0))
+  for i, shelf in @shelves {
+    count = min(tile_side, @height - i * tile_side)
+    rows.fill(0)
+    shelf.flip_onto(edit rows, step, count)
+    add(rows[..count * step])
+  }
+}
+
+// Returns a row that's padded to whole words.
+pub fn Bitmap.row(self, y: Int) -> List<u8> {
+  var row = List.filled(stride(@width), u8(0))
+  for at in 0..row.size by 4 { row.store_be32(at, @line(true, y, at / 4)) }
+  row
 }
 
 // Flips each of a strip's pixels where the picture has ink.
 pub fn Bitmap.flip_onto(self, edit strip: Strip) {
-  for y in strip.top..strip.bottom {
-    start = strip.row_start(y)
-    for i, byte in @row(y) { strip.bytes[start + i] ^= byte }
+  step = strip.stride
+  for y in strip.top..strip.bottom by tile_side {
+    (start, count) = (strip.row_start(y), min(tile_side, strip.bottom - y))
+    @shelves[y / tile_side].flip_onto(edit strip.bytes[start..], step, count)
   }
 }
 
-// Visits each run of ink in a row, with its first pixel and the one after its last.
-pub inline fn Bitmap.each_run(self, y: Int, visit: fn(Int, Int)) {
-  row = @row(y)
-  var start = 0, last_pixel = u64(0)
-  for at in 0..row.size by 8 {
-    word = row.load_be64(at)
-    var changes = word ^ ((word >> 1) | (last_pixel <<% 63))
-    last_pixel = word & 1
-    while changes != 0 {
-      bit = u64(1) << (63 - changes.leading_zeros())
-      x = 8 * at + changes.leading_zeros()
-      if word & bit != 0 { start = x } else { visit(start, x) }
-      changes ^= bit
-    }
-  }
-
-  if last_pixel != 0 { visit(start, @width) }
+// Counts the tiles that have any ink, in some rows that start at a shelf.
+pub fn Bitmap.inked_tiles(self, top: Int, bottom: Int) -> Int {
+  @shelves[top / tile_side..bottom.ceil_div(tile_side)].sum(shelf => Int(shelf.columns.size))
 }
 
-// Swaps rows and columns. This takes time only for the ink.
-pub fn Bitmap.transposed(self) -> Bitmap {
-  var turned = Bitmap.blank(@height, @width)
-  for y in 0..@height {
-    @each_run(y, (start, end) => {
-      for x in start..end { turned.set_ink(y, x) }
-    })
-  }
-
-  turned
+// Returns the pixels of a row if `is_steep`, and else of a column, in the tile that's so many
+// across. The paper around the picture is blank.
+inline fn Bitmap.line(self, is_steep: Bool, along: Int, across: Int) -> u32 {
+  (row, column) = if is_steep { (along >> tile_bits, across) } else { (across, along >> tile_bits) }
+  shelf = @shelves.get(row) else return 0
+  line_of(shelf.tiles[shelf.number(column)], is_steep, along)
 }
 
-// Returns the run of ink through a pixel as `each_run` would, though it may leave out any part
-// that's more than 64 pixels away.
-pub inline fn Bitmap.run_around(self, x: Int, y: Int) -> (Int, Int) {
-  row = @row(y)
-  (word, bit) = (x / 64 * 8, x % 64)
-  here = row.load_be64(word)
-  var before = (~(here >> (63 - bit))).trailing_zeros(), after = (~(here <<% bit)).leading_zeros()
-  if before == bit + 1 and word > 0 { before += (~row.load_be64(word - 8)).trailing_zeros() }
-  if after == 64 - bit and word + 8 < row.size {
-    after += (~row.load_be64(word + 8)).leading_zeros()
+pub inline fn Bitmap.is_ink(self, x: Int, y: Int) -> Bool {
+  (@line(true, y, x >> tile_bits) <<% (x & (tile_side - 1))) >> 31 == 1
+}
+
+// Returns the first pixel and the one after the last, of the run of ink that crosses a steep or a
+// flat stroke. It's the run through a pixel, or else through the one after it. The ends are equal
+// if there's none, and may leave out any part that's more than 47 pixels away.
+pub inline fn Bitmap.run_at(self, is_steep: Bool, along: Int, across: Int) -> (Int, Int) {
+  first = (across - tile_side / 2) >> tile_bits
+  pixels = (u64(@line(is_steep, along, first)) <<% 32) | @line(is_steep, along, first + 1)
+
+  // Both counts start from the gap between the two pixels.
+  gap = ((across - tile_side / 2) & (tile_side - 1)) + tile_side / 2 + 1
+  var before = (~(pixels >> (64 - gap))).trailing_zeros()
+  var after = (~(pixels <<% gap)).leading_zeros()
+  if before == gap {
+    before += (~@line(is_steep, along, first - 1)).trailing_zeros()
   }
 
-  (x + 1 - before, x + after)
+  if after == 64 - gap {
+    after += (~@line(is_steep, along, first + 2)).leading_zeros()
+  }
+
+  (across + 1 - before, across + 1 + after)
 }

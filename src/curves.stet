@@ -1,5 +1,5 @@
 // A stroke as it's being fitted: a line or a circle, in floating point.
-import ./fitting { Evidence, Sums }
+import ./fitting { Evidence }
 
 pub data Point { x: F64, y: F64 }
 
@@ -67,7 +67,7 @@ inline fn Curve.effects(self, edge: Edge) -> [F64; 4] {
   [1.0, offset.dot(@normal.turned()), -edge.side, offset.dot(offset)]
 }
 
-fn Curve.changed(self, change: [F64; 4]) -> Curve {
+pub inline fn Curve.changed(self, change: [F64; 4]) -> Curve {
   [shift, turn, widening, bending] = change
   bend = @bend + bending
   scale = 1.0 / (1.0 + turn * turn - 4.0 * bend * shift).sqrt()
@@ -79,18 +79,6 @@ fn Curve.changed(self, change: [F64; 4]) -> Curve {
     bend: bend * scale,
     half_width: @half_width + widening,
   }
-}
-
-// Returns the line that fits the edges best, unless a circle fits them much better.
-pub simd fn Curve.refitted(self, edges: [Edge]) -> Curve {
-  var sums = Sums()
-  for edge in edges { sums.add(@effects(edge), @miss(edge)) }
-  (round, round_squares) = sums.solve()
-  (straight, straight_squares) = sums.with_last_fixed(-@bend).solve()
-
-  // The stairs of a nearly level line can look like a slight bend, however many edges there are.
-  if straight_squares - round_squares > 0.7 + 0.015 * F64(edges.size) { return @changed(round) }
-  @changed([straight[0], straight[1], straight[2], -@bend])
 }
 
 // Adjusts a fitted curve to match as many pixels as it can. A line stays a line.

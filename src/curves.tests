@@ -1,3 +1,5 @@
+import ./moments { Moments }
+
 const guess = Curve {
   origin: Point { x: 0.4, y: 0.0 },
   normal: Point { x: 1.0, y: 0.0 },
@@ -18,10 +20,20 @@ fn line_edges() -> List<Edge> {
   edges
 }
 
+// Fits a curve to the middles of pairs of edges.
+fn fitted(edges: [Edge]) -> Curve {
+  var moments = Moments(guess)
+  for pair in edges.chunks(2) {
+    moments.add((pair[0].at + pair[1].at) * 0.5, (pair[0].at - pair[1].at).size() * pair[0].slack)
+  }
+
+  moments.fit(false)
+}
+
 fn error_at(curve: Curve, y: F64) -> F64 { curve.distance(Point { x: 0.2 + 0.137 * y, y }).abs() }
 
 test "a line is found to a small part of a pixel" {
-  line = guess.refitted(line_edges())
+  line = fitted(line_edges())
   expect line.is_straight() and line.half_width.is_near(1.635, 0.02)
   expect error_at(line, -100.0) < 0.03 and error_at(line, 100.0) < 0.03
 }
@@ -29,7 +41,7 @@ test "a line is found to a small part of a pixel" {
 test "polishing undoes the pull of a blot at one end" {
   var edges = line_edges()
   for i in 0..12 { edges[2 * i + 1].at.x += 3.0 }
-  rough = guess.refitted(line_edges()).changed([-0.1, 0.003, 0.05, 0.0])
+  rough = fitted(line_edges()).changed([-0.1, 0.003, 0.05, 0.0])
   expect error_at(rough, -100.0) > 0.3
   expect error_at(rough.polished(edges), -100.0) < 0.15
 }
@@ -37,13 +49,13 @@ test "polishing undoes the pull of a blot at one end" {
 test "a whole circle is found from a line that touches it" {
   edges = List.filled_by(200, i => {
     side = if i % 2 == 0 { 1.0 } else { -1.0 }
-    (angle, radius) = (F64(i) / 32.0, 30.0 + 2.0 * side)
+    (angle, radius) = (F64(i / 2) / 16.0, 30.0 + 2.0 * side)
     Edge { at: Point { x: radius * angle.cos() - 30.0, y: radius * angle.sin() }, side, slack: 0.5 }
   })
 
-  circle = guess.refitted(edges).refitted(edges).refitted(edges)
+  circle = fitted(edges)
   expect circle.radius().is_near(30.0, 0.01) and circle.half_width.is_near(2.0, 0.01)
   expect (circle.center() - Point { x: -30.0, y: 0.0 }).size() < 0.01
 }
 
-test "no edges leave a line as it was" { expect guess.refitted([]).polished([]) == guess }
+test "no edges leave a line as it was" { expect guess.polished([]) == guess }

@@ -22,20 +22,6 @@ pub inline fn Sums.add(edit self, effects: [F64; 4], miss: F64) {
   @squares += miss * miss
 }
 
-// Returns the sums as they'd be if the last parameter had been changed by this much, and then
-// fixed.
-pub fn Sums.with_last_fixed(self, change: F64) -> Sums {
-  var sums = copy self
-  sums.squares += change * (2.0 * @pulls[3] + change * @products[3][3])
-  for i in 0..4 {
-    sums.pulls[i] += change * @products[i][3]
-    (sums.products[i][3], sums.products[3][i]) = (0.0, 0.0)
-  }
-
-  sums.pulls[3] = 0.0
-  sums
-}
-
 // Returns the best change in each parameter, and the sum of the squared misses that it leaves. A
 // parameter that the edges say nothing about is left alone.
 pub fn Sums.solve(self) -> ([F64; 4], F64) {

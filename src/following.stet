@@ -1,16 +1,23 @@
-// Grows traces into whole lines and arcs, by fitting a curve, looking further along it, and fitting
+// Grows seeds into whole lines and arcs, by fitting a curve, looking further along it, and fitting
 // again. That carries a stroke through the places where others cross it.
 import math { tau }
+import parallel
+import ./bands { Band }
 import ./bitmap { Bitmap }
 import ./curves { Curve, Edge, Point }
-import ./paper { Paper, Reach, pixel }
+import ./moments { Moments }
+import ./paper { Reach, pixel }
 import ./strokes { fine }
-import ./traces { Trace, interval }
+import ./taken { Taken }
+import ./traces { Seed, interval }
 
 // Nothing shorter could pay for its description, even as part of a hatch.
 const min_length = 12.0
 
 const max_rounds = 40
+
+// More edges than this add little to a single stroke's fit.
+const max_edges = 1200
 
 // The part of a curve that was found in the picture.
 pub data Stretch { curve: Curve, behind: Reach, ahead: Reach }
@@ -27,119 +34,169 @@ pub fn Stretch.is_closed(self) -> Bool {
   not @curve.is_straight() and @length() > 0.9 * tau * @curve.radius()
 }
 
-pub fn find(paper: Paper) -> List<Stretch> {
-  var all = List<(Bool, Trace)>()
-  for trace in take traces.find(paper.rows) { all.push((true, trace)) }
-  for trace in take traces.find(paper.columns) { all.push((false, trace)) }
+// A stretch, and the corners of the box that it lies in.
+data Found { stretch: Stretch, low: Point, high: Point }
 
-  // The longest traces give the surest starts, so they get the first claim on the ink.
-  all.sort_by_int(((_, trace)) => -trace.centers.size)
-
-  var found = List<Stretch>(), edges = List<Edge>()
-  var taken = Bitmap.blank(paper.rows.width, paper.rows.height)
-  for (is_steep, trace) in all {
-    // It's tried from its middle first, and then wherever else it's still unexplained.
-    inner = trace.centers.size - 2
-    for i in 0..inner {
-      start = seed(trace, 1 + (i + inner / 2) % inner, is_steep) else continue
-      if is_set(taken, start.origin) { continue }
-      stretch = grow(paper, taken, start, edit edges) else continue
-      mark(edit taken, edges)
-      found.push(stretch)
+// Each band's seeds are followed on a core of their own, and as far as they lead. So a stroke that
+// crosses several bands is found by each, and only one of those is kept.
+pub fn find(picture: Bitmap) -> List<Stretch> {
+  plan = bands.plan(picture)
+  var all = List<Stretch>(), crossing = List<Found>()
+  for i, part in parallel.map(plan, band => find_from(picture, band)) {
+    for found in part {
+      is_inside = F64(plan[i].top) <= found.low.y and found.high.y < F64(plan[i].bottom)
+      if is_inside { all.push(found.stretch) } else { crossing.push(found) }
     }
   }
 
-  found
+  all + without_repeats(crossing)
 }
 
-// Returns the line through one of a trace's centers, unless the trace is crooked there, or so flat
-// that it's better followed the other way.
-fn seed(trace: Trace, i: Int, is_steep: Bool) -> Curve? {
-  [before, here, after] = trace.centers[i - 1..i + 2] else return none
-  slope = (after - before) / F64(2 * interval)
-  if slope.abs() > 1.2 or (before + after - 2.0 * here).abs() > 1.5 { return none }
+fn without_repeats(take all: List<Found>) -> List<Stretch> {
+  all.sort_by_int(found => pixel(found.low.x))
+  var is_repeat = List.filled(all.size, false), open = List<Int>()
+  for i, found in all {
+    open.retain(other => not is_repeat[other] and all[other].high.x >= found.low.x - box_slack)
+    for other in open {
+      (longer, shorter) = if found.stretch.length() > all[other].stretch.length() {
+        (i, other)
+      } else {
+        (other, i)
+      }
 
+      if all[longer].covers(all[shorter]) { is_repeat[shorter] = true }
+    }
+
+    open.push(i)
+  }
+
+  var kept = List<Stretch>()
+  for i, found in all {
+    if not is_repeat[i] { kept.push(found.stretch) }
+  }
+
+  kept
+}
+
+// Two walks along the same stroke may stop about this many pixels apart.
+const box_slack = 24.0
+
+inline fn Found.covers(self, other: Found) -> Bool {
+  (before, after) = (@low - other.low, other.high - @high)
+  [before.y, after.y, before.x, after.x].all(overhang => overhang < box_slack)
+    and [other.stretch.behind.point, other.stretch.curve.origin, other.stretch.ahead.point].all(
+      point => @stretch.curve.distance(point).abs() < 1.5
+    )
+}
+
+simd fn find_from(picture: Bitmap, band: Band) -> List<Found> {
+  seeds = traces.find(picture, band)
+  if seeds.is_empty() { return [] }
+
+  var all = List<Found>(), taken = Taken(picture.width, band)
+  for seed in seeds {
+    if taken.has(origin_of(seed)) { continue }
+    stretch = grow(picture, taken, line_through(seed)) else continue
+    var low = stretch.curve.origin, high = low
+    paper.each_point(stretch.curve, stretch.behind.point, stretch.length(), 4, point => {
+      taken.add(point)
+      if point.x < low.x { low.x = point.x }
+      if point.y < low.y { low.y = point.y }
+      if point.x > high.x { high.x = point.x }
+      if point.y > high.y { high.y = point.y }
+    })
+
+    all.push(Found { stretch, low, high })
+  }
+
+  all
+}
+
+inline fn origin_of(seed: Seed) -> Point {
+  origin = Point { x: F64(seed.center) / 2.0, y: F64(seed.along) }
+  if seed.is_steep { origin } else { origin.flipped() }
+}
+
+inline fn line_through(seed: Seed) -> Curve {
+  slope = F64(seed.shift) / F64(4 * interval)
   cosine = 1.0 / (1.0 + slope * slope).sqrt()
-  origin = Point { x: (before + here + after) / 3.0, y: F64(trace.top + i * interval) }
   normal = Point { x: cosine, y: -slope * cosine }
   Curve {
-    origin: if is_steep { origin } else { origin.flipped() },
-    normal: if is_steep { normal } else { normal.flipped() },
+    origin: origin_of(seed),
+    normal: if seed.is_steep { normal } else { normal.flipped() },
     bend: 0.0,
-    half_width: trace.run * cosine / 2.0,
+    half_width: F64(seed.width) * cosine / 2.0,
   }
 }
 
-// Leaves the stretch's edges in `edges`.
-fn grow(paper: Paper, taken: Bitmap, start: Curve, edit edges: List<Edge>) -> Stretch? {
-  var curve = start, enough = (F64(interval), F64(interval)), last_length = 0.0
-  var found: Stretch? = none
+inline fn grow(picture: Bitmap, taken: Taken, start: Curve) -> Stretch? {
+  var moments = Moments(start), curve = start
+  var ends = [Reach { distance: 0.0, point: start.origin }; 2], is_open = [true; 2]
+  var was_eager = false
+  moments.add(start.origin, start.half_width)
   for _ in 0..max_rounds {
-    stretch = survey(paper, curve, enough, edit edges, point => is_set(taken, point))
-    if edges.size < 10 { return none }
-    curve = curve.refitted(edges)
+    // A fit can be trusted for a distance that's in proportion to what it has seen, and a long
+    // stroke needn't be seen at every row.
+    length = ends[0].distance + ends[1].distance
+    steps = if length < 16.0 { 2 } else if length < 60.0 { 3 } else { 5 }
+    around = if curve.is_straight() { F64.infinity() } else { tau * curve.radius() }
 
-    // Giving up here would mean following the same ink again from each of its other seeds.
+    // An end that has stopped is tried again once the other has, as the fit is better by then.
+    is_last_try = not is_open[0] and not is_open[1]
+    seen = moments.count
+    for side in 0..2 {
+      if not is_open[side] and not is_last_try { continue }
+      var reach = ends[side]
+      (enough, limit) = (reach.distance + 0.75 * length + 4.0, around - ends[1 - side].distance)
+      is_open[side] = paper.walk(
+        picture,
+        curve,
+        edit reach,
+        (2 * side - 1) * steps,
+        enough,
+        limit,
+        (point, half_width) => {
+          if taken.has(point) { return false }
+          moments.add(point, half_width)
+          true
+        },
+      )
+      ends[side] = reach
+    }
+
+    if moments.count < 4.0 { return none }
+
+    // A short part of a circle passes for a line, and then strays from it. So before a line is
+    // given up, it's tried as an arc.
+    is_stuck = is_last_try and moments.count == seen
+    if is_stuck and (was_eager or not curve.is_straight() or length > 200.0) { break }
+    was_eager = is_stuck
+    curve = moments.fit(is_stuck)
     if not is_drawable(curve) { break }
-
-    length = stretch.length()
-    found = if length >= min_length { Stretch { ..stretch, curve } } else { none }
-    if length < last_length + 1.0 { break }
-
-    // A fit can be trusted for a distance that's in proportion to what it has seen.
-    further = 0.75 * length + 2.0
-    enough = (stretch.behind.distance + further, stretch.ahead.distance + further)
-    last_length = length
   }
 
-  found
+  stretch = Stretch { curve: moments.fit(false), behind: ends[0], ahead: ends[1] }
+  if is_drawable(stretch.curve) and stretch.length() >= min_length { stretch } else { none }
 }
 
-// Walks both ways from the origin, and replaces `edges` with what it sees.
-inline fn survey(
-  paper: Paper,
-  curve: Curve,
-  enough: (F64, F64),
-  edit edges: List<Edge>,
-  is_taken: fn(Point) -> Bool,
-) -> Stretch {
-  edges.clear()
-  around = if curve.is_straight() { F64.infinity() } else { tau * curve.radius() }
-  ahead = paper.walk(curve, 1.0, enough.1, around, edit edges, is_taken)
-  behind = paper.walk(curve, -1.0, enough.0, around - ahead.distance, edit edges, is_taken)
-  Stretch { curve, behind, ahead }
+// Visits a stretch's edges, or about `count` of them if it has more.
+pub inline fn Stretch.each_edge(self, picture: Bitmap, count: Int, visit: fn(Edge)) {
+  // An odd number of steps is less likely to keep in time with a line's stairs.
+  steps = pixel(2.0 * @length() / F64(count)) | 1
+  paper.each_edge(picture, @curve, @behind.point, @length(), steps, visit)
 }
 
-// Looks up a stretch's edges again, which takes less memory than keeping them.
-pub fn Stretch.edges(self, paper: Paper) -> List<Edge> {
+pub simd fn Stretch.polished(self, picture: Bitmap) -> Stretch {
   var edges = List<Edge>()
-  _ = survey(paper, @curve, (@behind.distance, @ahead.distance), edit edges, _ => false)
-  edges
-}
-
-pub fn Stretch.polished(self, paper: Paper) -> Stretch {
-  curve = @curve.polished(@edges(paper))
+  @each_edge(picture, max_edges, edge => edges.push(edge))
+  curve = @curve.polished(edges)
   if is_drawable(curve) { Stretch { ..self, curve } } else { self }
 }
 
 // A fit to a few stray edges can come out as anything, including NaN, which fails these tests.
-fn is_drawable(curve: Curve) -> Bool {
+inline fn is_drawable(curve: Curve) -> Bool {
   is_thin = 0.2 < curve.half_width < F64(traces.max_run) / 2.0
-  is_placed = curve.origin.size().is_finite() and curve.normal.size().is_finite()
+  is_placed = (curve.origin.dot(curve.origin) + curve.normal.dot(curve.normal)).is_finite()
   is_round = curve.half_width + 2.0 < curve.radius() < F64(strokes.max_radius / fine)
   is_thin and is_placed and (curve.is_straight() or is_round)
-}
-
-fn is_set(taken: Bitmap, point: Point) -> Bool { taken.is_ink(pixel(point.x), pixel(point.y)) }
-
-// Marks the pixels around the middle of each pair of edges.
-fn mark(edit taken: Bitmap, edges: [Edge]) {
-  for i in 0..edges.size by 2 {
-    middle = (edges[i].at + edges[i + 1].at) * 0.5
-    for y in pixel(middle.y) - 1..=pixel(middle.y) + 1 {
-      for x in pixel(middle.x) - 1..=pixel(middle.x) + 1 {
-        if taken.contains(x, y) { taken.set_ink(x, y) }
-      }
-    }
-  }
 }

@@ -2,7 +2,7 @@ import ./samples { Mark }
 
 fn found_in(marks: [Mark]) -> List<Stretch> {
   picture = samples.drawing(160, 160, marks)
-  find(Paper(picture))
+  find(picture)
 }
 
 fn passes(stretch: Stretch, x: F64, y: F64) -> Bool {
@@ -12,8 +12,11 @@ fn passes(stretch: Stretch, x: F64, y: F64) -> Bool {
 test "a line at any angle is found once, from end to end" {
   angle = F64(each(0..12)) * tau / 24.0
   (dx, dy) = (70.0 * angle.cos(), 70.0 * angle.sin())
-  [line] = found_in([:bar(80.2 - dx, 80.4 - dy, 80.2 + dx, 80.4 + dy, 3.3)]) else panic("not one")
-  expect line.curve.is_straight() and line.length().is_near(140.0, 4.0)
+  picture = samples.drawing(160, 160, [:bar(80.2 - dx, 80.4 - dy, 80.2 + dx, 80.4 + dy, 3.3)])
+  [line] = find(picture) else panic("not one")
+  span = paper.tip(picture, line.curve, line.ahead.point, 1)
+    - paper.tip(picture, line.curve, line.behind.point, -1)
+  expect line.curve.is_straight() and span.size().is_near(140.0, 4.0)
   expect passes(line, 80.2 - dx, 80.4 - dy) and passes(line, 80.2 + dx, 80.4 + dy)
 }
 
@@ -40,6 +43,13 @@ test "a long line that's slightly bowed is one arc" {
     (F64(y) - 5.0 - 0.001 * F64(x) - F64((x - 1500) * (x - 1500)) / 400_000.0).abs() < 2.2
   })
 
-  [arc] = find(Paper(picture)) else panic("not one")
+  [arc] = find(picture) else panic("not one")
   expect arc.length() > 2990.0 and arc.curve.radius().is_near(200_000.0, 5000.0)
+}
+
+test "a stroke that crosses several bands is found once" {
+  picture = samples.picture_of(64, 24_000, (x, y) => 0 <= 1000 * (x - 10) - y / 6 < 4000)
+  expect bands.plan(picture).size == 2
+  [line] = find(picture) else panic("not one")
+  expect line.length() > 23_980.0
 }

@@ -1,10 +1,11 @@
 // Groups parallel, evenly spaced lines of the same width into families.
 import parallel
+import ./bitmap { Bitmap }
 import ./curves { Point }
 import ./fitting { Evidence }
 import ./following { Stretch }
 import ./lattice { Lattice, Member }
-import ./paper { Paper, pixel }
+import ./paper { pixel }
 
 const min_members = 3
 
@@ -17,12 +18,15 @@ const width_tolerance = 0.55
 const max_gap = 3.5
 
 // More edges than this wouldn't improve a fit.
-const max_evidence = 200_000
+const max_evidence = 6000
+
+// This many of a line's edges show whether it fits its family.
+const trial_edges = 60
 
 pub data Family { lattice: Lattice, members: List<Member> }
 
 // Returns the families, and the lines that are in none.
-pub fn group(paper: Paper, take lines: List<Stretch>) -> (List<Family>, List<Stretch>) {
+pub fn group(picture: Bitmap, take lines: List<Stretch>) -> (List<Family>, List<Stretch>) {
   // A long line gives the truest direction to start from.
   lines.sort_by(line => -line.length())
   grid = Grid(lines)
@@ -37,7 +41,7 @@ pub fn group(paper: Paper, take lines: List<Stretch>) -> (List<Family>, List<Str
     if not is_grouped[i] { singles.push(line) }
   }
 
-  for (family, misfits) in take parallel.map(gathered, family => refined(paper, family)) {
+  for (family, misfits) in take parallel.map(gathered, family => refined(picture, family)) {
     singles.extend(misfits)
     if family.members.size >= min_members {
       families.push(family)
@@ -102,25 +106,29 @@ fn is_as_wide(line: Stretch, half_width: F64) -> Bool {
 }
 
 // Fits a family to its pixels, and returns it with the lines that turn out to be better off alone.
-fn refined(paper: Paper, family: Family) -> (Family, List<Stretch>) {
-  // A large family is fitted to every so many of its lines.
-  stride = 1 + pixel(2.0 * family.members.sum(member => member.line.length())) / max_evidence
+simd fn refined(picture: Bitmap, family: Family) -> (Family, List<Stretch>) {
+  length = family.members.sum(member => member.line.length())
   var lattice = family.lattice, evidence = List<Evidence>()
-  for i in 0..family.members.size by stride {
-    member = family.members[i]
-    for edge in member.line.edges(paper) { evidence.push(lattice.evidence(member, edge)) }
+  for member in family.members {
+    share = 1 + pixel(F64(max_evidence) * member.line.length() / length)
+    member.line.each_edge(picture, share, edge => evidence.push(lattice.evidence(member, edge)))
   }
 
   lattice.polish(evidence)
 
   var members = List<Member>(), misfits = List<Stretch>()
   for member in family.members {
-    edges = member.line.edges(paper)
-    alone = edges.count(edge => member.line.curve.miss(edge).abs() > edge.slack)
-    together = edges.count(edge => lattice.evidence(member, edge).miss.abs() > edge.slack)
+    var seen = 0, alone = 0, together = 0
+    member.line.each_edge(picture, trial_edges, edge => {
+      seen += 1
+      alone += Int(member.line.curve.miss(edge).abs() > edge.slack)
+      together += Int(lattice.evidence(member, edge).miss.abs() > edge.slack)
+    })
 
-    // A line of its own costs about as much as this many edges that are out of place.
-    if together <= 16 + alone + alone / 8 {
+    // A line of its own costs about as much as 16 edges that are out of place. A sample is
+    // given the benefit of the doubt.
+    allowance = 16.0 * F64(seen) / (2.0 * member.line.length()) + 6.0
+    if F64(together - alone - alone / 4) <= allowance {
       members.push(member)
     } else {
       misfits.push(member.line)

@@ -40,7 +40,7 @@ fn unpack(from: Path?, to: Path?) {
   packed = archive.open(file)
   io.save_or_print(to, add => {
     add(pbm.header(packed.width, packed.height))
-    packed.each_row((_, row) => add(row))
+    packed.write_rows(add)
   })
 }
 

@@ -31,8 +31,8 @@ fn saved_picture(path: Str) -> Bitmap {
 }
 
 test "a redrawing has the strokes and not the specks" with scenarios {
-  var picture = samples.drawing(200, 200, [:ring(100.2, 99.7, 90.3, 4.1)])
-  picture.set_ink(100, 100)
+  picture =
+    samples.drawing(200, 200, [:ring(100.2, 99.7, 90.3, 4.1), :ring(100.0, 100.0, 0.0, 1.0)])
   rows = List.filled_by(200, y => copy picture.row(y)[..25]).flatten()
   with_tool(() => {
     write_file("ring.pbm", concat([pbm.header(200, 200), rows]))

@@ -1,12 +1,5 @@
 import random
-import ./samples { Density, Mark }
-
-fn unpack(file: [u8]) -> Bitmap {
-  packed = archive.open(file)
-  var picture = Bitmap.blank(packed.width, packed.height)
-  packed.each_row((y, row) => picture.set_row(y, row))
-  picture
-}
+import ./samples { Density, Mark, unpack }
 
 // Random lines and circles, some of which run off the paper, with some pixels flipped.
 fn scribble(seed: u32, flips: Density) -> Bitmap {
@@ -44,10 +37,9 @@ test "a circle is kept, and a dash that costs more than it saves is dropped" {
 }
 
 test "the check rejects another picture's file, and a damaged one" {
-  var picture = Bitmap.blank(9, 2)
+  picture = Bitmap.blank(9, 2)
   file = archive.encode(picture, [])
   expect restores(file, picture) and not restores(file[1..], picture)
   expect not restores(file, Bitmap.blank(10, 2)) and not restores(file, Bitmap.blank(9, 3))
-  picture.set_ink(8, 1)
-  expect not restores(file, picture)
+  expect not restores(file, samples.picture_of(9, 2, (x, y) => x == 8 and y == 1))
 }

@@ -9,100 +9,164 @@ const tolerance = 1.1
 const max_misses = 3
 const max_hidden = 120.0
 
-// `columns` is the transposed picture.
-pub type Paper { pub readonly rows: read Bitmap, pub readonly columns: Bitmap }
-
-pub fn Paper.new(picture: Bitmap) -> Paper {
-  Paper { rows: picture, columns: picture.transposed() }
-}
-
 // Returns the pixel that a coordinate is in. Any that's far off the paper will do for another.
 pub inline fn pixel(place: F64) -> Int { (place + 0.5).floor().to_int_clamped(-(1 << 32), 1 << 32) }
 
-pub fn Paper.is_ink(self, point: Point) -> Bool { @rows.is_ink(pixel(point.x), pixel(point.y)) }
+// Moves along a curve in equal strides, which saves projecting onto it at each.
+data Walker { point: Point, normal: Point, stride: F64, cosine: F64, sine: F64 }
 
-// A stroke is `hidden` where other ink runs into it.
-type Section = clear(Edge, Edge) | hidden | missed
+// A negative stride goes backward.
+inline fn Walker.new(curve: Curve, from: Point, stride: F64) -> Walker {
+  (point, normal) = curve.project(from)
+  half_turn = curve.bend * stride
+  scale = 1.0 / (1.0 + half_turn * half_turn)
+  Walker { point, normal, stride, cosine: 2.0 * scale - 1.0, sine: 2.0 * half_turn * scale }
+}
 
-// Measures the run of ink that crosses a curve at a point, in whichever axis crosses it better.
-inline fn Paper.section(self, curve: Curve, point: Point, normal: Point) -> Section {
-  is_steep = normal.x.abs() >= normal.y.abs()
-  picture = if is_steep { @rows } else { @columns }
-  (at, facing) = if is_steep { (point, normal) } else { (point.flipped(), normal.flipped()) }
-  y = pixel(at.y)
-  middle = at.x - (F64(y) - at.y) * facing.y / facing.x
+inline fn Walker.advance(edit self) {
+  normal = @normal * @cosine + @normal.turned() * @sine
+  @point += (@normal + normal).turned() * (@stride / 2.0)
+  @normal = normal
+}
 
-  var x = pixel(middle)
-  if not picture.is_ink(x, y) {
-    x += if middle > F64(x) { 1 } else { -1 }
-    if not picture.is_ink(x, y) { return :missed }
+// Returns the stride that moves a line on by so many rows or columns. An arc may move by less.
+inline fn stride_for(curve: Curve, steps: Int) -> F64 {
+  if not curve.is_straight() { return F64(steps) }
+  F64(steps) / max(curve.normal.x.abs(), curve.normal.y.abs())
+}
+
+// The run of ink from `first` to `last` that crosses a curve, in the row or column `along`. `least`
+// and `most` are how far it goes past the curve's two edges. `facing` is the part of the curve's
+// normal that lies in that row or column.
+data Section {
+  is_steep: Bool,
+  along: F64,
+  first: F64,
+  last: F64,
+  least: F64,
+  most: F64,
+  facing: F64,
+}
+
+// Measures the ink where a walker is, in whichever axis crosses the curve better.
+inline fn Walker.section(self, picture: Bitmap, half_width: F64) -> Section {
+  is_steep = @normal.x.abs() >= @normal.y.abs()
+  (at, facing) = if is_steep { (@point, @normal) } else { (@point.flipped(), @normal.flipped()) }
+  (row, secant) = ((at.y + 0.5).floor(), 1.0 / facing.x)
+  middle = at.x - (row - at.y) * facing.y * secant
+  (start, end) = picture.run_at(is_steep, pixel(at.y), pixel(middle - 0.5))
+  (first, last, half) = (F64(start) - 0.5, F64(end) - 0.5, half_width * secant.abs())
+  (before, after) = (middle - half - first, last - middle - half)
+  Section {
+    is_steep,
+    along: row,
+    first,
+    last,
+    least: if before < after { before } else { after },
+    most: if before < after { after } else { before },
+    facing: facing.x,
   }
+}
 
-  (start, end) = picture.run_around(x, y)
-  (side, slack) = (facing.x.sign(), facing.x.abs() / 2.0)
-  (first, last) = (Point { x: F64(start) - 0.5, y: F64(y) }, Point { x: F64(end) - 0.5, y: F64(y) })
-  left = Edge { at: if is_steep { first } else { first.flipped() }, side: -side, slack }
-  right = Edge { at: if is_steep { last } else { last.flipped() }, side, slack }
+inline fn Section.is_blank(self) -> Bool { @first == @last }
 
-  // These are how far the ink goes past each edge of the curve.
-  (left_over, right_over) = (-side * curve.miss(left), side * curve.miss(right))
-  limit = tolerance * 2.0 * slack
-  if min(left_over, right_over) < -limit { return :missed }
-  if max(left_over, right_over) > limit { :hidden } else { :clear(left, right) }
+inline fn Section.is_missed(self) -> Bool { @is_blank() | (@least < -tolerance) }
+
+// Whether other ink runs into the stroke here.
+inline fn Section.is_hidden(self) -> Bool { @most > tolerance }
+
+inline fn Section.point_at(self, across: F64) -> Point {
+  if @is_steep { Point { x: across, y: @along } } else { Point { x: @along, y: across } }
 }
 
 // How far a walk got from the curve's origin, and the last point where it saw the stroke clearly.
 pub data Reach { distance: F64, point: Point }
 
-// Follows a stroke from the curve's origin, forward or backward as `heading` is 1 or -1, and adds
-// the edges that it sees. It stops at the first clear stretch after `enough`, and always by
-// `limit`. Ink that `is_taken` belongs to another stroke, so it can be crossed but can't be the
-// end.
-pub inline fn Paper.walk(
-  self,
+// Follows a stroke further from `reach`, so many rows or columns at a time, and backward if `steps`
+// is negative. It passes the middle and the half width of each clear section to `accept`, which
+// refuses ink that belongs to another stroke. That can be crossed, but can't be the end. Returns
+// true once it has gone far `enough`, and false if the stroke ends or it comes to `limit`.
+pub inline fn walk(
+  picture: Bitmap,
   curve: Curve,
-  heading: F64,
+  edit reach: Reach,
+  steps: Int,
   enough: F64,
   limit: F64,
-  edit edges: List<Edge>,
-  is_taken: fn(Point) -> Bool,
-) -> Reach {
-  var reach = Reach { distance: 0.0, point: curve.origin }, kept = edges.size
-  var next = curve.origin, distance = 0.0, clear_steps = 1, misses = 0
-  while distance <= min(limit, reach.distance + max_hidden) and misses < max_misses {
-    (point, normal) = curve.project(next)
-    match @section(curve, point, normal) {
-      :clear(left, right) => {
-        edges.extend([left, right])
-        clear_steps += 1
-        if clear_steps >= 2 and not is_taken(point) {
-          (reach, kept, misses) = (Reach { distance, point }, edges.size, 0)
-          if distance >= enough and clear_steps >= 4 { break }
-        }
-      }
-      :hidden => clear_steps = 0
-      :missed => (clear_steps, misses) = (0, misses + 1)
-    }
+  accept: fn(Point, F64) -> Bool,
+) -> Bool {
+  var walker = Walker(curve, reach.point, stride_for(curve, steps))
+  var distance = reach.distance, clear_steps = 1, misses = 0
+  while misses < max_misses {
+    walker.advance()
+    distance += walker.stride.abs()
+    if distance > limit or distance > reach.distance + max_hidden { break }
 
-    // This moves on by one row or column.
-    step = 1.0 / max(normal.x.abs(), normal.y.abs())
-    next = point + normal.turned() * (heading * step)
-    distance += step
+    section = walker.section(picture, curve.half_width)
+    if section.is_missed() {
+      // A long stride that lands on blank paper may have crossed the gap after a dash.
+      (clear_steps, misses) = (0, misses + if section.is_blank() { steps.abs() } else { 1 })
+    } else if section.is_hidden() {
+      clear_steps = 0
+    } else {
+      clear_steps += 1
+      middle = section.point_at((section.first + section.last) / 2.0)
+      half_width = (section.last - section.first) * section.facing.abs() / 2.0
+      if clear_steps >= 2 and accept(middle, half_width) {
+        (reach, misses) = (Reach { distance, point: middle }, 0)
+        if distance >= enough { return true }
+      }
+    }
   }
 
-  edges.truncate(kept)
-  reach
+  false
 }
 
-// Returns where a stroke ends, from the last point where it was clear. If it runs into another
-// stroke, that's taken to be a little past the middle of the other.
-pub fn Paper.tip(self, curve: Curve, from: Point, heading: F64) -> Point {
-  (point, normal) = curve.project(from)
-  ahead = normal.turned() * heading
-  var inked = 0.0
-  while inked < 4.0 * curve.half_width + 24.0 and @is_ink(point + ahead * (inked + 0.5)) {
-    inked += 0.5
+// Visits points along a curve, for some distance from one, so many rows or columns apart.
+pub inline fn each_point(curve: Curve, from: Point, length: F64, steps: Int, visit: fn(Point)) {
+  var walker = Walker(curve, from, stride_for(curve, steps))
+  for _ in 0..=pixel(length / walker.stride) {
+    visit(walker.point)
+    walker.advance()
+  }
+}
+
+// Visits both edges of a stroke wherever it's clear, for some distance from a point, so many rows
+// or columns at a time.
+pub inline fn each_edge(
+  picture: Bitmap,
+  curve: Curve,
+  from: Point,
+  length: F64,
+  steps: Int,
+  visit: fn(Edge),
+) {
+  var walker = Walker(curve, from, stride_for(curve, steps))
+  for _ in 0..=pixel(length / walker.stride) {
+    section = walker.section(picture, curve.half_width)
+    if not (section.is_missed() | section.is_hidden()) {
+      (side, slack) = (F64(1.0).copysign(section.facing), section.facing.abs() / 2.0)
+      visit(Edge { at: section.point_at(section.first), side: -side, slack })
+      visit(Edge { at: section.point_at(section.last), side, slack })
+    }
+
+    walker.advance()
+  }
+}
+
+// Returns where a stroke should end, from a point where it was clear, forward or backward as
+// `heading` is 1 or -1. That's the last place where it's all inside the ink, since what's left of a
+// rounded end is then one small mark. If it runs into another stroke, it ends well inside that.
+pub simd fn tip(picture: Bitmap, curve: Curve, from: Point, heading: Int) -> Point {
+  var walker = Walker(curve, from, stride_for(curve, heading))
+  var last_clear = walker.point, last_inked = walker.point
+  for _ in 0..pixel(4.0 * curve.half_width) + 24 {
+    walker.advance()
+    section = walker.section(picture, curve.half_width)
+    if section.is_blank() or section.least < -0.8 { break }
+    last_inked = walker.point
+    if not section.is_hidden() { last_clear = walker.point }
   }
 
-  point + ahead * min(inked + 0.5, inked / 2.0 + curve.half_width + 0.5)
+  last_inked * 0.75 + last_clear * 0.25
 }

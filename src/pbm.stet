@@ -15,7 +15,7 @@ const digits = ascii_set("0123456789")
 
 // Reads a raw (P4) or plain (P1) picture.
 pub fn parse(input: [u8]) -> Bitmap fails Problem {
-  claim never panics
+  tested claim never panics
 
   is_raw = input.starts_with("P4")
   if not is_raw and not input.starts_with("P1") { fail :not_pbm }
@@ -49,28 +49,27 @@ fn parse_raw(input: [u8], width: Side, height: Side) -> Bitmap fails Problem {
   if rows.size < row_size * height { fail :truncated }
   if rows.skip(row_size * height, whitespace) < rows.size { fail :trailing_data }
 
-  var picture = Bitmap.blank(width, height)
-  for y in 0..height { picture.set_row(y, rows[y * row_size..(y + 1) * row_size]) }
-  picture
+  Bitmap.of_rows(width, height, rows[..row_size * height])
 }
 
 fn parse_plain(input: [u8], width: Side, height: Side) -> Bitmap fails Problem {
   // This comes first so that a short file can't ask for a lot of memory.
   if input.size < width * height { fail :truncated }
 
-  var picture = Bitmap.blank(width, height), rest = input
+  row_size = bitmap.row_size(width)
+  var rows = List.filled(row_size * height, u8(0)), rest = input
   for y in 0..height {
     for x in 0..width {
       rest = skip_blanks(rest)
       pixel = rest.first() else fail :truncated
       if pixel is not '0' | '1' { fail :bad_pixel }
-      if pixel == '1' { picture.set_ink(x, y) }
+      if pixel == '1' { rows[y * row_size + x / 8] |= u8(0x80) >> (x % 8) }
       rest = rest[1..]
     }
   }
 
   if not skip_blanks(rest).is_empty() { fail :trailing_data }
-  picture
+  Bitmap.of_rows(width, height, rows)
 }
 
 // Skips whitespace and comments.

@@ -17,13 +17,13 @@ fn encode(picture: Bitmap, guides: [Stroke]) -> List<u8> {
 fn expect_round_trip(picture: Bitmap, guides: [Stroke]) {
   encoded = encode(picture, guides)
   var decoder = Decoder(encoded), coder = RowCoder(picture.width, guides)
-  var decoded = Bitmap.blank(picture.width, picture.height)
+  unknown = List.filled(bitmap.stride(picture.width), u8(0))
   for y in 0..picture.height {
-    coder.code_row(edit decoder, decoded.row(y))
-    decoded.set_row(y, coder.row())
+    coder.code_row(edit decoder, unknown)
+    expect picture.row(y).starts_with(coder.row())
   }
 
-  expect decoded == picture and decoder.is_at_end()
+  expect decoder.is_at_end()
 }
 
 test "every pixel comes back, however wrong the strokes are" (
@@ -66,7 +66,6 @@ fn decisions(picture: Bitmap) -> Int {
 test "a blank row takes one decision" { expect decisions(Bitmap.blank(6400, 50)) == 50 }
 
 test "blank paper beside a line takes one decision for 64 pixels" {
-  var picture = Bitmap.blank(6400, 50)
-  for y in 0..50 { picture.set_ink(100, y) }
+  picture = samples.picture_of(6400, 50, (x, _) => x == 100)
   expect decisions(picture) < 50 * (100 + 24)
 }

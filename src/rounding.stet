@@ -1,35 +1,36 @@
 // Rounds fitted curves to the integers that a file records. Each function returns none if the
 // format can't hold its curve.
+import ./bitmap { Bitmap }
 import ./curves { Curve, Point }
 import ./following { Stretch }
 import ./hatching { Family }
-import ./paper { Paper }
+import ./paper
 import ./strokes {
   Arc, FinePlace, Hatch, Length, Line, Pen, Place, Radius, Rule, RuleIndex, Slope, Spacing, Stroke,
   fine, max_slope, slope_bits,
 }
 
-pub fn to_stroke(paper: Paper, stretch: Stretch) -> Stroke? {
-  (first, last) = tips(paper, stretch)
+pub fn to_stroke(picture: Bitmap, stretch: Stretch) -> Stroke? {
+  (first, last) = tips(picture, stretch)
   if stretch.curve.is_straight() { return :line(try to_line(stretch.curve, first, last)) }
   :arc(try to_arc(stretch, first, last))
 }
 
-fn tips(paper: Paper, stretch: Stretch) -> (Point, Point) {
+fn tips(picture: Bitmap, stretch: Stretch) -> (Point, Point) {
   (
-    paper.tip(stretch.curve, stretch.behind.point, -1.0),
-    paper.tip(stretch.curve, stretch.ahead.point, 1.0),
+    paper.tip(picture, stretch.curve, stretch.behind.point, -1),
+    paper.tip(picture, stretch.curve, stretch.ahead.point, 1),
   )
 }
 
-pub fn to_hatch(paper: Paper, family: Family) -> Stroke? {
+pub fn to_hatch(picture: Bitmap, family: Family) -> Stroke? {
   // The hatch is anchored at its lowest index, where its description will begin.
   lowest = (try family.members.min_by(member => member.index)).index
   line = family.lattice.line(lowest)
   is_steep = line.is_steep()
   var rules = List<Rule>()
   for member in family.members {
-    (first, last) = tips(paper, member.line)
+    (first, last) = tips(picture, member.line)
     (start, length) = try extent(is_steep, first, last)
     rules.push(Rule { index: try RuleIndex.of(member.index - lowest), start, length })
   }

@@ -1,5 +1,6 @@
 // Pictures for the tests of several modules.
 import random
+import ./archive
 import ./bitmap { Bitmap, Side }
 import ./strokes { Arc, Hatch, Line, Rule, Stroke, fine }
 
@@ -16,14 +17,22 @@ pub table Density | chance: F64 {
 }
 
 pub fn picture_of(width: Side, height: Side, is_ink: fn(Int, Int) -> Bool) -> Bitmap {
-  var picture = Bitmap.blank(width, height)
+  step = bitmap.row_size(width)
+  var rows = List.filled(step * height, u8(0))
   for y in 0..height {
     for x in 0..width {
-      if is_ink(x, y) { picture.set_ink(x, y) }
+      if is_ink(x, y) { rows[y * step + x / 8] |= u8(0x80) >> (x % 8) }
     }
   }
 
-  picture
+  Bitmap.of_rows(width, height, rows)
+}
+
+pub fn unpack(file: [u8]) -> Bitmap {
+  packed = archive.open(file)
+  var rows = List<u8>()
+  packed.write_rows(part => rows.extend(part))
+  Bitmap.of_rows(packed.width, packed.height, rows)
 }
 
 pub fn noise(width: Side, height: Side, density: Density, seed: u32) -> Bitmap {

@@ -91,26 +91,32 @@ pub simd fn Strip.find_runs(self, edit places: List<Int>) -> Size {
       word = @bytes.load_be64(at)
       before = (word >> 1) | (u64(@bytes[at - 1]) <<% 63)
       after = (word <<% 1) | u64(@bytes[at + 8] >> 7)
-      starts = list_bits(edit places, starts, word & ~before, 8 * at)
-      ends = list_bits(edit places, ends, word & ~after, 8 * at + 1)
+      starts = list_bits(edit places, starts, 2, word & ~before, 8 * at)
+      ends = list_bits(edit places, ends, 2, word & ~after, 8 * at + 1)
     }
   }
 
   starts
 }
 
-// Writes the place of each set bit to every other item from `next` on, and returns the next free
-// one. The first two are written whether or not they're there, which saves a branch that's hard to
-// predict.
-pub inline fn list_bits(edit places: [Int], next: Int, bits: u64, first_place: Int) -> Int {
-  end = next + 2 * bits.count_ones()
+// Writes the place of each set bit to the items `step` apart from `next` on, and returns the next
+// free one. The first two are written whether or not they're there, which saves a branch that's
+// hard to predict.
+pub inline fn list_bits(
+  edit places: [Int],
+  next: Int,
+  step: Int,
+  bits: u64,
+  first_place: Int,
+) -> Int {
+  end = next + step * bits.count_ones()
   var rest = bits, at = next
   loop {
     for _ in 0..2 {
       skipped = rest.leading_zeros()
       places[at] = first_place + skipped
       rest &= (u64.max_value() >> 1) >> (skipped & 63)
-      at += 2
+      at += step
     }
 
     if at >= end { return end }

@@ -1,88 +1,135 @@
-// Links thin runs of ink in successive rows. Each chain is a clear stretch of some steep stroke,
-// between the places where others meet it. Flat strokes are traced in the transposed picture.
-import ./bitmap { Bitmap }
+// Links thin runs of ink in every fourth row, and in every fourth column. Each chain of them is a
+// clear stretch of some stroke, between the places where others meet it, and gives seeds from which
+// that stroke can be followed.
+import ./bands { Band }
+import ./bitmap { Bitmap, Tile, tile_side }
+import ./strip
 
 // A longer run is a solid area, or a stroke that's better traced the other way.
 pub const max_run = 60
 
-// A trace notes its center once in this many rows.
-pub const interval = 3
+pub const interval = 4
+const lines_per_tile = tile_side / interval
 
-// Three centers are the fewest that give a direction and show that it holds.
-const min_centers = 3
+// A stroke crosses the row or column `along` with a run of this width. The rest is in half pixels:
+// the run's `center`, and how much that changes from the line before to the line after.
+pub data Seed { along: u32, center: u32, width: u8, shift: i8, is_steep: Bool }
 
-// `run` is the average length of its runs.
-pub data Trace { top: Int, centers: List<F64>, run: F64 }
+// A run in the last line that was looked at, and what's known of the `count` runs in its chain.
+data Trace { center: Int, shift: Int, width: Int, count: Int, held: Seed }
 
-// A trace that reached the row above, where its run was from `start` to before `end`.
-data Chain {
-  top: Int,
-  start: Int,
-  end: Int,
-  shortest: Int,
-  longest: Int,
-  total: Int = 0,
-  centers: List<F64> = [],
+// A seed is ranked by the length of its chain, and the higher ranks are each twice as long.
+const rank_count = 10
+
+type Tracer {
+  ranks: List<List<Seed>>,
+  above: List<Trace> = [],
+  here: List<Trace> = [],
+
+  // The tiles of one row or column of them, as their places and the lines that are looked at.
+  lane: List<(Int, [u32; lines_per_tile])> = [],
+  edges: List<Int> = [],
 }
 
-pub fn find(picture: Bitmap) -> List<Trace> {
-  var traces = List<Trace>(), above = List<Chain>(), current = List<Chain>()
+// Returns a band's seeds. Those from the longest chains are the surest, and come first.
+pub simd fn find(picture: Bitmap, band: Band) -> List<Seed> {
+  var tracer = Tracer { ranks: List.filled(rank_count, List<Seed>()) }
+  first = band.top / tile_side
+  shelves = picture.shelves[first..band.bottom.ceil_div(tile_side)]
+  for i, shelf in shelves {
+    for k, column in shelf.columns { tracer.add_tile(shelf.tiles[k + 1], true, column) }
+    tracer.trace_lane(true, first + i)
+  }
 
-  // The extra row is blank, and ends the chains that reach the bottom.
-  for y in 0..=picture.height {
-    // Chains are taken from the end of the list, so the leftmost goes last.
-    swap(edit above, edit current)
-    above.reverse()
-    if y < picture.height {
-      picture.each_run(y, (start, end) => {
-        if end - start <= max_run {
-          var chain = take_chain(edit above, edit traces, y, start, end)
-          chain.add(y, start, end)
-          current.push(chain)
-        }
-      })
+  tracer.above.clear()
+  for column in 0..picture.width.ceil_div(tile_side) {
+    for i, shelf in shelves {
+      number = shelf.number(column)
+      if number != 0 { tracer.add_tile(shelf.tiles[number], false, first + i) }
     }
 
-    while above.pop() is some(chain) { finish(edit traces, chain, y) }
+    tracer.trace_lane(false, column)
   }
 
-  traces
+  tracer.ranks.reverse()
+  tracer.ranks.flatten()
 }
 
-// Returns the chain that a run continues, or a new one. Chains to the left of it are finished.
-inline fn take_chain(
-  edit above: List<Chain>,
-  edit traces: List<Trace>,
-  y: Int,
-  start: Int,
-  end: Int,
-) -> Chain {
-  while above.last() is some(next) and next.start <= start + 2 {
-    chain = above.pop() else break
-    if chain.accepts(start, end) { return chain }
-    finish(edit traces, chain, y)
+inline fn Tracer.add_tile(edit self, tile: Tile, is_steep: Bool, across: Int) {
+  var lines = [u32(0); lines_per_tile]
+  for k in 0..lines_per_tile { lines[k] = bitmap.line_of(tile, is_steep, k * interval) }
+  @lane.push((across * tile_side, lines))
+}
+
+inline fn Tracer.trace_lane(edit self, is_steep: Bool, lane_number: Int) {
+  if @lane.is_empty() { return @above.clear() }
+
+  @edges.grow_to((tile_side + 2) * (@lane.size + 1), 0)
+  for k in 0..lines_per_tile {
+    var count = 0, previous_end = -1, previous_pixel = 0
+    for (start, lines) in @lane {
+      // A run that goes on from the last tile takes back the end that it was given there.
+      joined = previous_pixel & Int(lines[k] >> 31) & Int(start == previous_end)
+      pixels = u64(lines[k]) <<% 32
+      changes = pixels ^ (pixels >> 1) ^ (u64(joined) <<% 63)
+      count = strip.list_bits(edit @edges, count - joined, 1, changes, start)
+      (previous_end, previous_pixel) = (start + tile_side, Int(lines[k] & 1))
+    }
+
+    @link(is_steep, lane_number * tile_side + k * interval, count)
   }
 
-  Chain { top: y, start, end, shortest: end - start, longest: end - start }
+  @lane.clear()
 }
 
-// A run has to touch the last one, and be about as long as all the others.
-fn Chain.accepts(self, start: Int, end: Int) -> Bool {
-  touches = start <= @end and @start <= end
-  is_aligned = (start - @start).abs() <= 2 and (end - @end).abs() <= 2
-  touches and is_aligned and max(@longest, end - start) - min(@shortest, end - start) <= 2
+// Continues the chains with a line's runs, whose ends are the first `count` of `edges`.
+inline fn Tracer.link(edit self, is_steep: Bool, along: Int, count: Int) {
+  // A stroke that shifts by more than this from one line to the next is better traced the other
+  // way, and one whose shift changes by more than the second is crooked.
+  (max_shift, max_bend) = (11, 4)
+
+  var next = 0
+  for i in 0..count by 2 {
+    (center, width) = (@edges[i] + @edges[i + 1] - 1, @edges[i + 1] - @edges[i])
+    if width > max_run { continue }
+    while next < @above.size and @above[next].center < center - max_shift { next += 1 }
+
+    var trace = Trace { center, shift: 0, width, count: 1, held: no_seed }
+    if @above.get(next) is some(last) and last.center <= center + max_shift {
+      shift = center - last.center
+      if (width - last.width).abs() <= 2 {
+        is_smooth = last.count >= 2 and (shift - last.shift).abs() <= max_bend
+        (trace.shift, trace.count) = (shift, if is_smooth { last.count + 1 } else { 2 })
+        trace.held = last.held
+        if is_smooth and (trace.count == 3 or trace.count & 3 == 0) {
+          @sow(edit trace, Seed {
+            along: u32(along - interval),
+            center: u32(last.center),
+            width: u8(last.width),
+            shift: i8(shift + last.shift),
+            is_steep,
+          })
+        }
+      }
+    }
+
+    @here.push(trace)
+  }
+
+  swap(edit @above, edit @here)
+  @here.clear()
 }
 
-fn Chain.add(edit self, y: Int, start: Int, end: Int) {
-  (@start, @end) = (start, end)
-  (@shortest, @longest) = (min(@shortest, end - start), max(@longest, end - start))
-  @total += end - start
-  if (y - @top) % interval == 0 { @centers.push(F64(start + end - 1) / 2.0) }
-}
+const no_seed = Seed { along: 0, center: 0, width: 0, shift: 0, is_steep: false }
 
-// `y` is the first row that the chain doesn't reach.
-fn finish(edit traces: List<Trace>, take chain: Chain, y: Int) {
-  if chain.centers.size < min_centers { return }
-  run = F64(chain.total) / F64(y - chain.top)
-  traces.push(Trace { top: chain.top, centers: take chain.centers, run })
+// A seed from the middle of a chain is the best, so each time that a chain doubles in length, it
+// gives up the one that it held from the time before.
+inline fn Tracer.sow(edit self, edit trace: Trace, seed: Seed) {
+  if not trace.count.is_power_of_two() { return @ranks[Int(trace.count > 3)].push(seed) }
+
+  if trace.count > 4 {
+    @ranks[min(u64(trace.count).bit_width() - 2, rank_count - 1)].push(trace.held)
+  }
+
+  trace.held = seed
 }

@@ -1,20 +1,32 @@
 import ./samples
 
-test "a slanted line makes one trace down its middle" {
-  picture = samples.picture_of(20, 10, (x, y) => y <= x < y + 3)
-  expect find(picture) == [Trace { top: 0, centers: [1.0, 4.0, 7.0, 10.0], run: 3.0 }]
+fn seeds(width: Int, height: Int, is_ink: fn(Int, Int) -> Bool) -> List<Seed> {
+  find(samples.picture_of(width, height, is_ink), Band { top: 0, bottom: height })
+}
+
+test "a slanted line gives a seed in its middle, whichever way it runs" {
+  expect seeds(50, 10, (x, y) => 28 <= x - y / 2 < 31)
+    == [Seed { along: 4, center: 62, width: 3, shift: 8, is_steep: true }]
+  expect seeds(10, 50, (x, y) => 28 <= y - x / 2 < 31)
+    == [Seed { along: 4, center: 62, width: 3, shift: 8, is_steep: false }]
 }
 
 test "lines side by side are traced apart" {
-  picture = samples.picture_of(9, 7, (x, _) => x % 3 == 0)
-  expect find(picture).map(trace => trace.centers[2]) == [0.0, 3.0, 6.0]
+  expect seeds(21, 9, (x, _) => x % 7 == 0).map(seed => seed.center) == [0, 14, 28]
 }
 
 test "a crossing cuts a trace in two" {
-  picture = samples.picture_of(20, 21, (x, y) => x == 5 or y == 10)
-  expect find(picture).map(trace => trace.top) == [0, 11]
+  expect seeds(20, 25, (x, y) => x == 5 or y == 12)
+      .filter(seed => seed.is_steep)
+      .map(seed => seed.along)
+    == [4, 20]
+}
+
+test "the first seed is from the middle of the longest trace" {
+  first = seeds(40, 128, (x, y) => (x == 5 and y < 60) or x == 30)[0]
+  expect first.center == 60 and first.along == 56
 }
 
 test "solid areas and specks aren't traced" {
-  expect find(samples.picture_of(100, 20, (x, y) => x < 70 or (x == 90 and y < 6))).is_empty()
+  expect seeds(100, 70, (x, y) => x < 70 or (x == 90 and y < 6)).is_empty()
 }
