@@ -6,7 +6,7 @@
 // redrawing. Both flip the pixels that are coded as wrong, and any that are left over are coded
 // some other way.
 import masks
-import ./pieces { Bow, Piece, half_chord, octant, pixel_after, unit, unit_bits }
+import ./pieces { Piece, half_chord, octant, pixel_after, unit, unit_bits }
 import ./prediction { Counter }
 import ./range_coder { Channel, Decoder, Encoder }
 import ./strip { Strip }
@@ -82,8 +82,7 @@ inline fn BorderCoder.code(
   }
 }
 
-// A border's number is odd for the inner or lower one. A flat bow can cross a strip twice, so its
-// left and right halves count separately.
+// A flat bow can cross a strip twice, so its left and right halves count separately.
 inline fn border_count(piece: Piece) -> Int {
   if piece.form is :round(_) and not piece.is_steep { 4 } else { 2 }
 }
@@ -99,7 +98,7 @@ inline fn steps_in(strip: Strip, piece: Piece, border: Int) -> (Int, Int) {
       piece.steps_between(bar, top * scale - half, bottom * scale - half)
     }
     :round(bow) => {
-      radius = bow_radius(bow, border)
+      radius = bow.radius(border)
       (a, b) = (bow.side * (top - bow.across), bow.side * (bottom - bow.across))
       furthest = min(octant(radius), half_chord(radius, max(min(a, b), 0)))
       nearest = half_chord(radius, max(max(a, b), 0))
@@ -122,10 +121,6 @@ inline fn steps_in(strip: Strip, piece: Piece, border: Int) -> (Int, Int) {
   }
 }
 
-inline fn bow_radius(bow: Bow, border: Int) -> Int {
-  if border & 1 == 0 { bow.outer } else { bow.inner }
-}
-
 // A border that leaves the strip is followed along the strip's margin.
 inline fn Block.follow(edit self, strip: Strip, piece: Piece, border: Int, start: Int, size: Int) {
   row = 8 * strip.stride
@@ -137,19 +132,9 @@ inline fn Block.follow(edit self, strip: Strip, piece: Piece, border: Int, start
 
   (@size, @across) = (size, across)
   match piece.form {
-    :straight(bar) => {
-      half = if border == 0 { bar.half } else { -bar.half }
-      offset = bar.offset + half + bar.slope * (start - piece.from)
-      @fill(
-        origin,
-        along,
-        i => ((offset + bar.slope * i) >> (slope_bits - unit_bits)).clamp(low, high),
-      )
-    }
-    :round(bow) => @fill(origin, along, i => {
-      distance = half_chord(bow_radius(bow, border), (start + i) * unit - bow.along)
-      (bow.across + bow.side * distance).clamp(low, high)
-    })
+    :straight(bar) =>
+      @fill(origin, along, i => piece.bar_border(bar, border, start + i).clamp(low, high))
+    :round(bow) => @fill(origin, along, i => bow.border(border, start + i).clamp(low, high))
   }
 }
 

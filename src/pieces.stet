@@ -127,6 +127,21 @@ pub inline fn half_chord(radius: Int, distance: Int) -> Int {
 // Returns the first pixel whose center is past a place.
 pub inline fn pixel_after(place: Int) -> Int { (place >> unit_bits) + 1 }
 
+// Returns where one of a straight piece's two borders is at a step. An odd number is the lower one.
+pub inline fn Piece.bar_border(self, bar: Bar, border: Int, step: Int) -> Int {
+  half = if border & 1 == 0 { bar.half } else { -bar.half }
+  (bar.offset + half + bar.slope * (step - @from)) >> (slope_bits - unit_bits)
+}
+
+// An odd number is the inner border.
+pub inline fn Bow.radius(self, border: Int) -> Int {
+  if border & 1 == 0 { @outer } else { @inner }
+}
+
+pub inline fn Bow.border(self, border: Int, step: Int) -> Int {
+  @across + @side * half_chord(@radius(border), step * unit - @along)
+}
+
 // Returns the range of a straight piece's steps in which its middle is from `low` to before `high`.
 pub inline fn Piece.steps_between(self, bar: Bar, low: Int, high: Int) -> (Int, Int) {
   (first, last) = (low - bar.offset, high - bar.offset)

@@ -1,12 +1,11 @@
-// Estimates what each stroke saves, by coding the picture with all of them and with none, and
-// charging each pixel's bits to the stroke that it's deepest in.
+// Estimates what each stroke saves and what its description costs, and keeps those that pay.
 import parallel
 import ./bitmap { Bitmap }
 import ./description
-import ./pixels { RowCoder }
+import ./pieces
 import ./range_coder { Chance, Channel, certain }
-import ./shapes { Sweep }
 import ./strokes { Hatch, Stroke }
+import ./trials
 
 // Costs are counted in these parts of a bit.
 pub const bit = 1 << 16
@@ -30,17 +29,16 @@ pub data Appraised<T> { item: T, estimate: Estimate }
 // Returns an estimate for each stroke. A hatch has lost the rules that don't pay for themselves,
 // and its estimate is for what's left.
 pub fn appraise(picture: Bitmap, all: [Stroke]) -> List<Appraised<Stroke>> {
-  (without, with_all) = parallel.both_complete(
-    () => pixel_costs(picture, all, []),
-    () => pixel_costs(picture, all, all),
+  parts = all.sum(stroke => Int(stroke.part_count()))
+  var ledger = Ledger { totals: List.filled(all.size + parts + 1, 0) }
+  (_, gains) = parallel.both_complete(
+    () => description.write(edit ledger, all),
+    () => parallel.filled_by(all.size, i => part_savings(picture, all[i..i + 1])),
   )
 
-  var ledger = Ledger { totals: List.filled(all.size + without.size + 1, 0) }
-  description.write(edit ledger, all)
-
-  var appraised = List<Appraised<Stroke>>(), part = 0, subject = 0
-  for stroke in all {
-    savings = List.filled_by(stroke.part_count(), i => without[part + i] - with_all[part + i])
+  var appraised = List<Appraised<Stroke>>(), subject = 0
+  for i, stroke in all {
+    savings = gains[i]
     descriptions = ledger.totals[subject..]
     appraised.push(
       if stroke is :hatch(hatch) {
@@ -53,11 +51,24 @@ pub fn appraise(picture: Bitmap, all: [Stroke]) -> List<Appraised<Stroke>> {
       }
     )
 
-    part += savings.size
     subject += if stroke is :hatch(_) { 1 + savings.size } else { 1 }
   }
 
   appraised
+}
+
+// Returns the saving for each of one stroke's parts.
+fn part_savings(picture: Bitmap, only: [Stroke]) -> List<Int> {
+  all = pieces.of_strokes(only)
+  match only[0] {
+    :line(_) => [bit * (trials.saving(picture, all[0], 4) + trials.end_saving(picture, all[0]))]
+    :hatch(_) =>
+      all.map(piece => bit * (trials.saving(picture, piece, 1) + trials.end_saving(picture, piece)))
+    :arc(arc) => {
+      ends = if arc.is_circle() { 0 } else { trials.bare_end }
+      [bit * (all.sum(piece => trials.saving(picture, piece, 2)) + ends)]
+    }
+  }
 }
 
 // `descriptions` starts with the cost of what the rules share, and then has each one's own.
@@ -100,44 +111,4 @@ Ledger is Channel {
   }
 
   fn turn_to(edit self, subject: Int) { @subject = subject }
-}
-
-// The part that a pixel is deepest in. There's one for each column, and it's out of date unless
-// `y` is the current row.
-data Owner { y: i32, depth: i32, number: Int }
-
-// Charges each pixel to its owner.
-type PixelLedger { totals: List<Int>, owners: List<Owner>, y: Int = 0, x: Int = 0 }
-
-PixelLedger is Channel {
-  inline fn code(edit self, chance: Chance, is_set: Bool) -> Bool {
-    owner = @owners[@x]
-    if owner.y == @y { @totals[owner.number] += cost(chance, is_set) }
-    is_set
-  }
-
-  inline fn turn_to(edit self, x: Int) { @x = x }
-}
-
-// Returns what the pixels of each of the owners' parts cost, when the coder is guided by `guides`.
-fn pixel_costs(picture: Bitmap, owners: [Stroke], guides: [Stroke]) -> List<Int> {
-  var sweep = Sweep(owners), coder = RowCoder(picture.width, guides)
-  var ledger = PixelLedger {
-    totals: List.filled(owners.sum(stroke => Int(stroke.part_count())), 0),
-    owners: List.filled(picture.width, Owner { y: -1, depth: 0, number: 0 }),
-  }
-
-  for y in 0..picture.height {
-    ledger.y = y
-    sweep.next_row(picture.width, (number, x, depth, _) => {
-      edit owner = ledger.owners[x]
-      if owner.y != y or depth > owner.depth {
-        owner = Owner { y: i32(y), depth: i32(depth), number }
-      }
-    })
-
-    coder.code_row(edit ledger, picture.row(y))
-  }
-
-  ledger.totals
 }

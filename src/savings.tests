@@ -25,10 +25,6 @@ test "an estimate is close to what the file really gains" {
   expect ((only.saving - only.description) / (8 * bit) - gained).abs() <= gained / 8
 }
 
-test "of two copies of a stroke, one saves nothing" {
-  expect appraise(ring(), [circle, circle]).count(each => each.estimate.saving == 0) == 1
-}
-
 test "a stroke that only breaks even is dropped" {
   expect keep_paying([Appraised { item: circle, estimate: Estimate { saving: 5, description: 5 } }])
     .is_empty()

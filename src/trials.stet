@@ -1,0 +1,96 @@
+// Estimates the bits that a piece of a stroke saves, by trying both coders' predictions on parts of
+// its borders. Each edge that an outline wouldn't have expected is a saving, and each that the
+// redrawing gets wrong is a cost.
+import ./bitmap { Bitmap }
+import ./chains { Chain }
+import ./pieces { Piece, pixel_after }
+import ./strokes { slope_bits }
+
+// A part that's tried has this many steps.
+const part_size = 28
+
+// These are rough costs in bits, as measured on drawings. The first two are for an edge that isn't
+// where it was expected, and the last is for a step where the stroke isn't there at all.
+const outline_miss = 3.6
+const redrawing_miss = 3.3
+const false_ink = 4.0
+
+// An outline has to stop and start again where another stroke crosses it.
+const crossing = 20.0
+
+// A stroke's end saves an outline's if it's under other ink, and else leaves a small mark over.
+const hidden_end = 20
+pub const bare_end = -25
+
+// Returns the first pixel that a piece inks at a step, and the one after the last.
+inline fn redrawn_run(piece: Piece, step: Int) -> (Int, Int) {
+  (a, b) = match piece.form {
+    :straight(bar) => (piece.bar_border(bar, 0, step), piece.bar_border(bar, 1, step))
+    :round(bow) => (bow.border(0, step), bow.border(1, step))
+  }
+
+  (pixel_after(min(a, b)), pixel_after(max(a, b)))
+}
+
+// Returns the run that's really there, and how far it goes past each end of the redrawn one.
+inline fn real_run(picture: Bitmap, piece: Piece, step: Int) -> ((Int, Int), (Int, Int)) {
+  (low, high) = redrawn_run(piece, step)
+  (start, end) = picture.run_at(piece.is_steep, step, (low + high - 2) >> 1)
+  ((start, end), (low - start, end - high))
+}
+
+// Tries up to `max_parts` parts, and leaves out the piece's ends.
+pub simd fn saving(picture: Bitmap, piece: Piece, max_parts: Int) -> Int {
+  length = piece.to - piece.from
+  parts = min(length.ceil_div(part_size), max_parts)
+  var total = 0.0, tried = 0
+  for part in 0..parts {
+    first = piece.from + max((2 * part + 1) * length / (2 * parts) - part_size / 2, 0)
+    var left = Chain(0), right = Chain(0), clear_steps = 0
+    var surprises = 0, errors = 0, crossings = 0, absences = 0
+    for step in first..min(first + part_size, piece.to) {
+      ((start, end), (before, after)) = real_run(picture, piece, step)
+      if start == end or min(before, after) < -1 {
+        (absences, clear_steps) = (absences + 1, 0)
+      } else if max(before, after) > 1 {
+        (crossings, clear_steps) = (crossings + Int(clear_steps > 2), 0)
+      } else if clear_steps == 0 {
+        (left, right, clear_steps) = (Chain(start), Chain(end), 1)
+      } else {
+        // A new outline is expected to be surprised at first, which `crossing` allows for.
+        if clear_steps >= 3 {
+          surprises += Int(left.expected() != start) + Int(right.expected() != end)
+          errors += before.abs() + after.abs()
+        } else {
+          tried -= 1
+        }
+
+        (left, right, clear_steps) = (left.moved_to(start), right.moved_to(end), clear_steps + 1)
+      }
+
+      tried += 1
+    }
+
+    total += outline_miss * F64(surprises) + crossing * F64(crossings)
+    total -= redrawing_miss * F64(errors) + false_ink * F64(absences)
+  }
+
+  ((total / F64(max(tried, 1)) + unseen_cost(piece)) * F64(length)).to_int_clamped()
+}
+
+// Returns what outlines spend on each step of even a perfect line. The stairs of one that's nearly
+// level or diagonal cost a lot each, and are too rare for a trial to count on seeing.
+fn unseen_cost(piece: Piece) -> F64 {
+  :straight(bar) = piece.form else return 0.0
+  slope = F64(bar.slope) / F64(1 << slope_bits)
+  stairs = (slope - slope.round()).abs()
+  0.02 + if stairs < 0.02 { 8.0 * stairs } else { 0.0 }
+}
+
+// Returns what the two ends of a straight piece save.
+pub simd fn end_saving(picture: Bitmap, piece: Piece) -> Int {
+  [piece.from, piece.to - 1].sum(step => {
+    (_, (before, after)) = real_run(picture, piece, step)
+    if max(before, after) > 1 { hidden_end } else { bare_end }
+  })
+}
