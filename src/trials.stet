@@ -11,16 +11,17 @@ const part_size = 28
 
 // These are rough costs in bits, as measured on drawings. The first two are for an edge that isn't
 // where it was expected, and the last is for a step where the stroke isn't there at all.
-const outline_miss = 3.6
+const outline_miss = 3.3
 const redrawing_miss = 3.3
+const repeated_miss = 1.0
 const false_ink = 4.0
 
 // An outline has to stop and start again where another stroke crosses it.
 const crossing = 20.0
 
 // A stroke's end saves an outline's if it's under other ink, and else leaves a small mark over.
-const hidden_end = 20
-pub const bare_end = -25
+const hidden_end = 5
+pub const bare_end = -40
 
 // Returns the first pixel that a piece inks at a step, and the one after the last.
 inline fn redrawn_run(piece: Piece, step: Int) -> (Int, Int) {
@@ -47,13 +48,13 @@ pub simd fn saving(picture: Bitmap, piece: Piece, max_parts: Int) -> Int {
   for part in 0..parts {
     first = piece.from + max((2 * part + 1) * length / (2 * parts) - part_size / 2, 0)
     var left = Chain(0), right = Chain(0), clear_steps = 0
-    var surprises = 0, errors = 0, crossings = 0, absences = 0
+    var surprises = 0, errors = 0, repeats = 0, crossings = 0, absences = 0, last = (0, 0)
     for step in first..min(first + part_size, piece.to) {
       ((start, end), (before, after)) = real_run(picture, piece, step)
       if start == end or min(before, after) < -1 {
         (absences, clear_steps) = (absences + 1, 0)
       } else if max(before, after) > 1 {
-        (crossings, clear_steps) = (crossings + Int(clear_steps > 2), 0)
+        (crossings, clear_steps) = (crossings + Int(clear_steps > 2 and length > 150), 0)
       } else if clear_steps == 0 {
         (left, right, clear_steps) = (Chain(start), Chain(end), 1)
       } else {
@@ -61,6 +62,7 @@ pub simd fn saving(picture: Bitmap, piece: Piece, max_parts: Int) -> Int {
         if clear_steps >= 3 {
           surprises += Int(left.expected() != start) + Int(right.expected() != end)
           errors += before.abs() + after.abs()
+          repeats += Int(before * last.0 > 0) + Int(after * last.1 > 0)
         } else {
           tried -= 1
         }
@@ -68,11 +70,11 @@ pub simd fn saving(picture: Bitmap, piece: Piece, max_parts: Int) -> Int {
         (left, right, clear_steps) = (left.moved_to(start), right.moved_to(end), clear_steps + 1)
       }
 
-      tried += 1
+      (tried, last) = (tried + 1, (before, after))
     }
 
     total += outline_miss * F64(surprises) + crossing * F64(crossings)
-    total -= redrawing_miss * F64(errors) + false_ink * F64(absences)
+    total -= redrawing_miss * F64(errors - repeats) + repeated_miss * F64(repeats) + false_ink * F64(absences)
   }
 
   ((total / F64(max(tried, 1)) + unseen_cost(piece)) * F64(length)).to_int_clamped()
@@ -84,7 +86,7 @@ fn unseen_cost(piece: Piece) -> F64 {
   :straight(bar) = piece.form else return 0.0
   slope = F64(bar.slope) / F64(1 << slope_bits)
   stairs = (slope - slope.round()).abs()
-  0.02 + if stairs < 0.02 { 8.0 * stairs } else { 0.0 }
+  0.15 + if stairs < 0.02 { 8.0 * stairs } else { 0.0 }
 }
 
 // Returns what the two ends of a straight piece save.
