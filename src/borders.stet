@@ -17,8 +17,8 @@ const max_steps = 64
 
 // Grades are closest together where a border passes through a pixel's center, since the chance
 // changes fastest there.
-const grade_limits = [1, 2, 4, 6, 9, 13, 19, 27, 37, 49, 63, 78, 94, 110]
-const grade_count = 16
+const grade_limits = [2, 5, 10, 20, 36, 56, 80, 104]
+const grade_count = 9
 
 // The grade for each place between two pixels.
 const grades = List.filled_by(unit, at => {
@@ -27,7 +27,7 @@ const grades = List.filled_by(unit, at => {
 
 // A history has two bits for each of the last few steps, which say which way the border strayed.
 const history_bits = 8
-const trend_count = 16
+const trend_count = 9
 
 // The trend for each history, when the closer pixel is before the border and when it's after.
 const trends = List.filled_by(2 << history_bits, i => u8(trend(i >> 1, i & 1)))
@@ -35,7 +35,7 @@ const trends = List.filled_by(2 << history_bits, i => u8(trend(i >> 1, i & 1)))
 fn trend(history: Int, side: Int) -> Int {
   var earlier = 0
   for age in 1..history_bits / 2 { earlier += lean(history >> (2 * age), side) }
-  (lean(history, side) + 1) * 5 + earlier.clamp(-2, 2) + 2
+  (lean(history, side) + 1) * 3 + earlier / 2 + 1
 }
 
 // Returns 1 if the latest step strayed in the way that would make this side wrong, and -1 if it

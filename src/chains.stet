@@ -51,8 +51,8 @@ pub inline fn Chain.moved_to(self, x: Int) -> Chain {
   history = (@history <<% 4) | step_code(step, x - @expected())
 
   // After a sharp turn the line starts again, and after a leap it doesn't expect another.
-  if miss.abs() > whole * 7 / 4 {
-    slope = if step.abs() > 12 { 0 } else { step * whole }
+  if miss.abs() > whole * 6 / 4 {
+    slope = if step.abs() > 5 { 0 } else { step * whole }
     return Chain { x, history, age: 1, course: center(x) + slope, slope }
   }
 

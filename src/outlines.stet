@@ -2,17 +2,10 @@
 // the way that it came down the rows above, and from the edge on its left. So the time goes with
 // the number of edges, and blank paper takes none.
 import ./chains { Chain, born, died }
+import ./hunches { Hunch, Hunches, Setting, birth_step, death_step }
 import ./prediction { Counter }
 import ./range_coder { Channel, Decoder, Encoder, certain }
 import ./strip { Strip }
-
-// What an edge does is settled by asking these in turn. A change is from its expected place, and
-// an event is a pair of edges that starts or ends.
-type Question = is_steady | is_slight | is_rightward | is_event
-type Answers = [Counter; 4]
-
-const near_bits = 11
-const far_bits = 12
 
 // A number's width in bits is asked one bit at a time. No row has a number that's wider than this.
 const max_width = 33
@@ -26,23 +19,23 @@ const number_contexts = length_numbers + 8
 // The same goes for the other flags.
 const end_flags = 0
 const death_flags = end_flags + 8
-const side_flags = death_flags + 256
-const flag_contexts = side_flags + 16
+const recalled_death_flags = death_flags + 256
+const leap_flags = recalled_death_flags + 2
+const side_flags = leap_flags + 4
+const flag_contexts = side_flags + 4
 
 pub type OutlineCoder {
   above: List<Chain> = [],
   here: List<Chain> = [],
   places: List<Int> = [],
-  near: List<Answers>,  // By an edge's course.
-  far: List<Answers>,   // By its last steps too. These start from what `near` has learned.
+  hunches: Hunches,
   numbers: List<[Counter; 2 * max_width]>,
   flags: List<Counter>,
 }
 
 pub fn OutlineCoder.new() -> OutlineCoder {
   OutlineCoder {
-    near: List.filled(1 << near_bits, [Counter(); 4]),
-    far: List.filled(1 << far_bits, [Counter(); 4]),
+    hunches: Hunches(),
     numbers: List.filled(number_contexts, [Counter(); 2 * max_width]),
     flags: prediction.counters(flag_contexts),
   }
@@ -88,58 +81,40 @@ inline fn OutlineCoder.code_row(
 ) -> Bool {
   @here.clear()
 
-  // `beside` is the history of the edge on the left, which is at `last`.
-  var i = 0, last = -1, beside = u32(died)
+  // The last edge in this row is at `last`. It has the history `beside`, and moved by
+  // `beside_step`.
+  var i = 0, last = -1, beside = u32(died), beside_step = 0
   loop {
     done = @here.size
     var bound = width + 1
-    if i < @above.size {
-      edge = @above[i]
-      has_next = i + 1 < @above.size
-      next = if has_next { @above[i + 1].x } else { width + 1 }
+    if @above.get(i) is some(found) {
+      edge = copy found
+      next = if i + 1 < @above.size { @above[i + 1].x } else { width + 1 }
+      setting = Setting {
+        color: i & 1,
+        before: edge.x - last,
+        after: next - edge.x,
+        beside,
+        beside_step,
+      }
 
       // A run ends if nothing in this row touches it, and starts if nothing above does.
       x = if is_writing { xs.get(done) else (width + 2) } else { 0 }
-      is_death = is_writing and next < x
       is_birth = is_writing and (xs.get(done + 1) else (width + 2)) < edge.x
-      is_event = is_death | is_birth
-      change = x - edge.expected()
-
-      room = min(u64(next - edge.x).bit_width(), 7)
-      (near, far) = contexts(edge, beside, room, i & 1)
-      var moved = edge.expected()
-      if not @ask(edit channel, near, far, :is_steady, (not is_event) & (change == 0)) {
-        var size = 1
-        if not @ask(edit channel, near, far, :is_slight, (not is_event) & (change.abs() == 1)) {
-          if @ask(edit channel, near, far, :is_event, is_event) {
-            context = death_flags + Int(beside & 15) * 16 + room * 2 + (i & 1)
-            if has_next and @flags[context].code(edit channel, is_death) {
-              i += 2
-              beside = died
-              continue
-            }
-
-            size = 0
-          } else {
-            context = change_numbers + Int(edge.history & 15) * 2 + (i & 1)
-            size = 1 + @code_number(edit channel, context, change.abs() - 1)
-          }
+      match @code_fate(edit channel, edge, setting, x, is_birth, next < x) {
+        :moves(to) => {
+          if not (last < to <= width) { return false }
+          below = edge.moved_to(to)
+          @here.push(below)
+          (i, last, beside, beside_step) = (i + 1, to, below.history, to - edge.x)
+          continue
         }
-
-        if size == 0 {
-          bound = edge.x
-        } else {
-          moved += size * (2 * Int(@ask(edit channel, near, far, :is_rightward, change > 0)) - 1)
+        :dies => {
+          if next > width { return false }
+          (i, beside, beside_step) = (i + 2, died, 0)
+          continue
         }
-      }
-
-      if bound > width {
-        if not (last < moved <= width) { return false }
-        below = edge.moved_to(moved)
-        (last, beside) = (moved, below.history)
-        @here.push(below)
-        i += 1
-        continue
+        :follows_a_birth => bound = edge.x
       }
     } else {
       context = end_flags + Int(beside == born) * 4 + min(done / 2, 3)
@@ -151,35 +126,58 @@ inline fn OutlineCoder.code_row(
     if start <= last or end >= bound { return false }
     @here.push(Chain(start))
     @here.push(Chain(end))
-    (last, beside) = (end, born)
+    (last, beside, beside_step) = (end, born, 0)
   }
 
   swap(edit @above, edit @here)
   true
 }
 
-// `room` says how far off the next edge is, and `color` is 1 for an edge where ink ends.
-inline fn contexts(edge: Chain, beside: u32, room: Int, color: Int) -> (Int, Int) {
-  step = (edge.expected() - edge.x).clamp(-3, 3) + 3
-  setting = min(room, 3) * 2 + color
-  near = edge.phase() | (edge.maturity() << 3) | (edge.lag() << 6) | (setting << 8)
-  far = Int(edge.history & 0xffff)
-    | (Int(beside & 15) << 16)
-    | (step << 20)
-    | ((edge.phase() >> 1) << 23)
-    | (setting << 25)
-  (near, Int((u64(far) *% 0x9e37_79b9_7f4a_7c15) >> (64 - far_bits)))
-}
+// An edge that dies takes the next one with it.
+type Fate = moves(Int) | dies | follows_a_birth
 
-inline fn OutlineCoder.ask(
+// Codes what becomes of an edge. A reader ignores the last three arguments.
+inline fn OutlineCoder.code_fate(
   edit self,
   edit channel: any Channel,
-  near: Int,
-  far: Int,
-  question: Question,
-  answer: Bool,
-) -> Bool {
-  @far[far][Int(question)].code_with(edit channel, edit @near[near][Int(question)], answer)
+  edge: Chain,
+  setting: Setting,
+  x: Int,
+  is_birth: Bool,
+  is_death: Bool,
+) -> Fate {
+  hunch = @hunches.about(edge, setting)
+  (change, is_event) = (x - edge.expected(), is_birth | is_death)
+  var to = edge.expected()
+  if not @hunches.ask(edit channel, hunch, :is_steady, (change == 0) & (not is_event)) {
+    var size = 1
+    if not @hunches.ask(edit channel, hunch, :is_slight, (change.abs() == 1) & (not is_event)) {
+      if @hunches.ask(edit channel, hunch, :is_event, is_event) {
+        dies = @flags[death_context(hunch, setting)].code(edit channel, is_death)
+        @hunches.remember(hunch, if dies { death_step } else { birth_step })
+        return if dies { :dies } else { :follows_a_birth }
+      }
+
+      size = hunch.recalled_change.abs()
+      is_recalled = hunch.recall == :leap
+        and @flags[leap_flags + hunch.repeats()].code(edit channel, change.abs() == size)
+      if not is_recalled {
+        context = change_numbers + Int(edge.history & 15) * 2 + setting.color
+        size = 1 + @code_number(edit channel, context, change.abs() - 1)
+      }
+    }
+
+    to += size * (2 * Int(@hunches.ask(edit channel, hunch, :is_rightward, change > 0)) - 1)
+  }
+
+  @hunches.remember(hunch, i8((to - edge.x).clamp(-125, 125)))
+  :moves(to)
+}
+
+inline fn death_context(hunch: Hunch, setting: Setting) -> Int {
+  if hunch.recall is :birth | :death { return recalled_death_flags + Int(hunch.recall == :death) }
+  room = min(u64(setting.after).bit_width(), 7)
+  death_flags + Int(setting.beside & 15) * 16 + room * 2 + setting.color
 }
 
 // Codes a new run that lies between two edges, by its distance from the nearer one and its length.

@@ -55,3 +55,10 @@ test "no input makes a reader draw off the paper" (width: SmallWidth, input: Lis
     true
   })
 }
+
+test "a mark that repeats costs little after the first" {
+  mark = samples.noise(16, 16, :half, 1)
+  (one, many) =
+    (encode(mark), encode(samples.picture_of(16, 2000, (x, y) => mark.is_ink(x, y % 20))))
+  expect many.size < 50 * one.size
+}

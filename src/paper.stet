@@ -163,7 +163,7 @@ pub simd fn tip(picture: Bitmap, curve: Curve, from: Point, heading: Int) -> Poi
   for _ in 0..pixel(4.0 * curve.half_width) + 24 {
     walker.advance()
     section = walker.section(picture, curve.half_width)
-    if section.is_blank() or section.least < -0.8 { break }
+    if section.is_missed() { break }
     last_inked = walker.point
     if not section.is_hidden() { last_clear = walker.point }
   }

@@ -42,26 +42,6 @@ pub inline fn Counter.code(edit self, edit channel: any Channel, bit: Bool) -> B
   coded
 }
 
-// A counter that has seen nothing takes another's chance, as if it had seen this many bits.
-const inherited_count = 4
-
-// Codes a bit by this counter, and teaches it to one for a broader context too. This one starts
-// from the other's chance, so a context that's seldom seen costs little to learn.
-pub inline fn Counter.code_with(
-  edit self,
-  edit channel: any Channel,
-  edit broader: Counter,
-  bit: Bool,
-) -> Bool {
-  if @state & max_count == 0 {
-    @state = (broader.state & ~u32(max_count)) | min(broader.state & max_count, inherited_count)
-  }
-
-  coded = @code(edit channel, bit)
-  broader.learn(coded)
-  coded
-}
-
 // Odds are mixed as their logarithms, with this many steps to each doubling.
 const steps_per_doubling = 128
 const max_log_odds = 16 * steps_per_doubling - 1
@@ -71,6 +51,10 @@ const chances = tabulate_chances()
 
 // The log odds for each chance.
 const log_odds = tabulate_log_odds()
+
+pub inline fn chance_for(odds: Int) -> Chance {
+  chances[odds.clamp(-max_log_odds, max_log_odds) + max_log_odds]
+}
 
 fn tabulate_chances() -> List<u16> {
   one = 1 << 30
@@ -120,7 +104,7 @@ pub inline fn Mixer.code<n>(
     sum += Int(opinions[i]) * @weights[i]
   }
 
-  chance = Chance(chances[(sum >> weight_bits).clamp(-max_log_odds, max_log_odds) + max_log_odds])
+  chance = chance_for(sum >> weight_bits)
   coded = channel.code(chance, bit)
 
   error = (if coded { certain } else { 0 }) - chance

@@ -11,7 +11,7 @@ const part_size = 28
 
 // These are rough costs in bits, as measured on drawings. The first two are for an edge that isn't
 // where it was expected, and the last is for a step where the stroke isn't there at all.
-const outline_miss = 3.3
+const outline_miss = 2.9
 const redrawing_miss = 3.3
 const repeated_miss = 1.0
 const false_ink = 4.0
@@ -74,19 +74,21 @@ pub simd fn saving(picture: Bitmap, piece: Piece, max_parts: Int) -> Int {
     }
 
     total += outline_miss * F64(surprises) + crossing * F64(crossings)
-    total -= redrawing_miss * F64(errors - repeats) + repeated_miss * F64(repeats) + false_ink * F64(absences)
+    total -= redrawing_miss * F64(errors - repeats)
+      + repeated_miss * F64(repeats)
+      + false_ink * F64(absences)
   }
 
   ((total / F64(max(tried, 1)) + unseen_cost(piece)) * F64(length)).to_int_clamped()
 }
 
-// Returns what outlines spend on each step of even a perfect line. The stairs of one that's nearly
-// level or diagonal cost a lot each, and are too rare for a trial to count on seeing.
+// Returns what a trial is likely to miss, for each step: crossings that fall between its parts, and
+// the stairs of a line that's nearly level or diagonal, which are rare and cost a lot each.
 fn unseen_cost(piece: Piece) -> F64 {
-  :straight(bar) = piece.form else return 0.0
+  :straight(bar) = piece.form else return 0.1
   slope = F64(bar.slope) / F64(1 << slope_bits)
   stairs = (slope - slope.round()).abs()
-  0.15 + if stairs < 0.02 { 8.0 * stairs } else { 0.0 }
+  0.25 + if stairs < 0.02 { 8.0 * stairs } else { 0.0 }
 }
 
 // Returns what the two ends of a straight piece save.
