@@ -1,8 +1,10 @@
 // The `ruled` command, which packs and unpacks black-and-white drawings.
 import cli
+import cores
 import io
 import system
 import ./archive
+import ./bitmap { Bitmap, Shelf, tile_side }
 import ./packing
 import ./pbm
 
@@ -25,7 +27,7 @@ Pack is cli.Cli { no_strokes as "--no-strokes" }
 type SameFile {}
 
 fn pack(from: Path?, to: Path?, options: Pack) {
-  picture = pbm.parse(read_input(from, to))
+  picture = read_picture(from, to)
   file = if options.no_strokes {
     packing.pack_without_strokes(picture)
   } else {
@@ -53,13 +55,64 @@ fn redraw(from: Path?, to: Path?) {
   })
 }
 
-// Reads the input, unless the output would replace it.
 fn read_input(from: Path?, to: Path?) -> List<u8> {
+  check_distinct(from, to)
+  io.reader_or_stdin(from).read_all()
+}
+
+fn check_distinct(from: Path?, to: Path?) {
   if from is some(input) and to is some(output) and io.is_same_file(input, output) {
     fail SameFile {}
   }
+}
 
-  io.reader_or_stdin(from).read_all()
+// A raw picture in a file is read on all cores, and is never all in memory as it is in the file.
+// Anything else is read whole.
+fn read_picture(from: Path?, to: Path?) -> Bitmap {
+  check_distinct(from, to)
+  opened = if from is some(path) { io.open(path) } else { io.open_stdin() }
+  file = take opened else return pbm.parse(io.read_stdin())
+  stat = file.stat()
+  if stat.kind == :file {
+    var head = List.filled(min(stat.size, head_size), u8(0))
+    size = file.read_at(0, edit head)
+    if pbm.raw_layout(head[..size]) is some(layout) { return read_raw(file, stat.size, layout) }
+  }
+
+  pbm.parse(file.into_reader().read_all())
+}
+
+// A header that's longer than this has a long comment.
+const head_size = 1024
+
+// Each core reads about this many bytes at a turn.
+const turn_size = 1 << 18
+
+fn read_raw(file: io.File, size: Size, layout: pbm.Layout) -> Bitmap {
+  if size - layout.start < layout.size() { fail pbm.Problem.truncated }
+  file.read_with(at: layout.start + layout.size(), rest => pbm.check_ending(rest))
+
+  step = bitmap.row_size(layout.width)
+  rows = max(turn_size / (tile_side * step), 1) * tile_side
+  tops = List.filled_by(layout.height.ceil_div(rows), i => i * rows)
+  parts = cores.map(tops, top => {
+    var bytes = List.filled(min(tile_side, layout.height) * step + bitmap.slack, u8(0))
+    var shelves = List<Shelf>()
+    for y in top..min(top + rows, layout.height) by tile_side {
+      count = min(tile_side, layout.height - y)
+      if file.read_at(layout.start + y * step, edit bytes[..count * step]) < count * step {
+        fail pbm.Problem.truncated
+      }
+
+      shelves.push(Shelf(bytes, step, count, layout.width))
+    }
+
+    shelves
+  })
+
+  var shelves = List<Shelf>()
+  for part in take parts { shelves.append(part) }
+  Bitmap(layout.width, layout.height, shelves)
 }
 
 fn run(command: Command) {

@@ -85,3 +85,26 @@ test "a file can be unpacked while it's being replaced" with scenarios {
     check_concurrent("pack in.pbm a.rdc", "unpack a.rdc out.pbm")
   })
 }
+
+test "a file is read in parts just as it's read whole" with scenarios {
+  // This takes more than one turn, and its rows have spare bits.
+  rows =
+    List.filled_by(1000 * 270, i => if i % 97 == 0 or i % 1000 == 999 { u8.wrap(i) } else { 0 })
+  header = "P4 #{"x".repeat(each(0, 2000))}\n7995 270\n"
+  with_tool(() => {
+    write_file("big.pbm", concat([header, rows, " \n"]))
+    expect run_command("pack --no-strokes big.pbm a.rdc") == CommandResult {}
+    expect samples.unpack(read_file_bytes("a.rdc") else []) == saved_picture("big.pbm")
+  })
+}
+
+test "a raw file that's too short or too long is refused" with scenarios {
+  with_tool(() => {
+    write_file("short.pbm", "P4 2147483647 2147483647\nab")
+    write_file("long.pbm", raw + "\n" + raw)
+    expect run_command("pack short.pbm a.rdc")
+      == refusal(1, "can't read the drawing: it ends before its last pixel")
+    expect run_command("pack long.pbm a.rdc")
+      == refusal(1, "can't read the drawing: {pbm.Problem.trailing_data.message}")
+  })
+}

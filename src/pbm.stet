@@ -19,10 +19,33 @@ pub fn parse(input: [u8]) -> Bitmap fails Problem {
 
   is_raw = input.starts_with("P4")
   if not is_raw and not input.starts_with("P1") { fail :not_pbm }
+  if not is_raw {
+    (width, height, rest) = parse_sides(input)
+    return parse_plain(rest, width, height)
+  }
 
-  (width, after_width) = parse_side(input[2..])
-  (height, rest) = parse_side(after_width)
-  if is_raw { parse_raw(rest, width, height) } else { parse_plain(rest, width, height) }
+  layout = parse_layout(input)
+  (rows, size) = (input[layout.start..], layout.size())
+  if rows.size < size { fail :truncated }
+  check_ending(rows[size..])
+  Bitmap.of_rows(layout.width, layout.height, rows[..size])
+}
+
+// A raw picture's rows begin at `start`.
+pub data Layout { width: Side, height: Side, start: Size }
+
+// Returns the number of bytes in its rows.
+pub fn Layout.size(self) -> Int { bitmap.row_size(@width) * @height }
+
+// Returns the layout of a raw picture from its first bytes, if they have all of a valid header.
+pub fn raw_layout(head: [u8]) -> Layout? {
+  if not head.starts_with("P4") { return none }
+  parse_layout(head) catch _ { none }
+}
+
+// Checks some of what follows a raw picture's last row.
+pub fn check_ending(bytes: [u8]) fails Problem {
+  if bytes.skip(0, whitespace) < bytes.size { fail :trailing_data }
 }
 
 // Returns what comes before the rows of a raw picture.
@@ -38,18 +61,24 @@ fn parse_side(input: [u8]) -> (Side, [u8]) fails Problem {
   (side, text[end..])
 }
 
-fn parse_raw(input: [u8], width: Side, height: Side) -> Bitmap fails Problem {
+// Returns the width and the height, and what follows them.
+fn parse_sides(input: [u8]) -> (Side, Side, [u8]) fails Problem {
+  require input.size >= 2
+
+  (width, after_width) = parse_side(input[2..])
+  (height, rest) = parse_side(after_width)
+  (width, height, rest)
+}
+
+fn parse_layout(input: [u8]) -> Layout fails Problem {
+  require input.size >= 2
+
   // Just one whitespace character ends the header, as the first pixels may look like another.
-  rest = skip_comment(input)
+  (width, height, after_sides) = parse_sides(input)
+  rest = skip_comment(after_sides)
   separator = rest.first() else fail :truncated
   if not whitespace.has(separator) { fail :bad_size }
-
-  rows = rest[1..]
-  row_size = bitmap.row_size(width)
-  if rows.size < row_size * height { fail :truncated }
-  if rows.skip(row_size * height, whitespace) < rows.size { fail :trailing_data }
-
-  Bitmap.of_rows(width, height, rows[..row_size * height])
+  Layout { width, height, start: input.size - rest.size + 1 }
 }
 
 fn parse_plain(input: [u8], width: Side, height: Side) -> Bitmap fails Problem {
