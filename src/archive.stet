@@ -57,6 +57,25 @@ pub fn encode(picture: Bitmap, strokes: [Stroke]) -> List<u8> {
   seal(signature, picture.width, picture.height, body)
 }
 
+// Whether coding a picture with no strokes would surely take more bytes than a file does. Each band
+// is coded only until it has passed its share of the file, so a no may be wrong.
+pub fn beats_no_strokes(file: [u8], picture: Bitmap) -> Bool {
+  tested claim if result { file.size < encode(picture, []).size }
+
+  packed = open(file) catch _ { return false }
+  :in_bands(coded) = packed.pixels else return false
+  plan = bands.plan(picture)
+  if coded.size != plan.size { return false }
+
+  // A band with few strokes may not reach its share, so the others go a little past theirs.
+  scale = 1.02 * F64(file.size) / F64(1 + coded.sum(each => Int(each.body.size)))
+  sizes = parallel.filled_by(plan.size, i => {
+    bands.encode(picture, plan[i], [], (scale * F64(coded[i].body.size)).to_int_clamped()).size
+  })
+
+  file.size < sizes.sum(size => Int(size))
+}
+
 fn describe(strokes: [Stroke]) -> List<u8> {
   if strokes.is_empty() { return [] }
   var encoder = Encoder()

@@ -1,4 +1,5 @@
 import ./samples { Density, SmallHeight, SmallWidth, unpack }
+import ./strokes { Arc, fine }
 
 // Packs a picture as the first version did, a pixel at a time.
 fn first_encode(picture: Bitmap, strokes: [Stroke]) -> List<u8> {
@@ -100,4 +101,12 @@ test "even the most extreme strokes lose no pixels" (strokes: List<Stroke>, seed
   picture = samples.noise(70, 9, :half, seed)
   expect unpack(encode(picture, strokes)) == picture
   expect unpack(first_encode(picture, strokes)) == picture
+}
+
+test "a file beats no strokes only if it's smaller" {
+  picture = samples.drawing(300, 300, [:ring(150.25, 149.5, 140.0, 4.0)])
+  circle = Arc { x: 9616, y: 9568, radius: 140 * fine, from: 0, sweep: 8 * 141, pen: 2 * fine }
+  expect beats_no_strokes(encode(picture, [:arc(circle)]), picture)
+  expect not beats_no_strokes(encode(picture, [:arc(Arc { ..circle, x: 9000 })]), picture)
+  expect not beats_no_strokes(encode(picture, []), picture)
 }

@@ -1,5 +1,4 @@
 // Packs a drawing: proposes strokes, keeps those that pay, and checks the result.
-import parallel
 import ./archive
 import ./bitmap { Bitmap }
 import ./recovery
@@ -8,19 +7,20 @@ import ./strokes { Stroke }
 
 pub fn pack(picture: Bitmap) -> List<u8> {
   claim restores(result, picture)
-  claim result.size <= archive.encode(picture, []).size
+  tested claim result.size <= archive.encode(picture, []).size
 
   // The file has the chosen strokes exactly when they make it smaller.
   spec without = archive.encode(picture, [])
   spec with_chosen = archive.encode(picture, choose_strokes(picture))
-  claim result == if with_chosen.size < without.size { with_chosen } else { without }
+  tested claim result == if with_chosen.size < without.size { with_chosen } else { without }
 
-  (plain, kept) =
-    parallel.both_complete(() => archive.encode(picture, []), () => choose_strokes(picture))
-  if kept.is_empty() { return checked(picture, plain) }
+  kept = choose_strokes(picture)
+  if kept.is_empty() { return checked(picture, archive.encode(picture, [])) }
 
   // The estimates may have been wrong, so the real sizes decide.
   guided = archive.encode(picture, kept)
+  if archive.beats_no_strokes(guided, picture) { return checked(picture, guided) }
+  plain = archive.encode(picture, [])
   if guided.size < plain.size { checked(picture, guided) } else { checked(picture, plain) }
 }
 
