@@ -81,11 +81,9 @@ pub inline fn Curve.changed(self, change: [F64; 4]) -> Curve {
   }
 }
 
-// Adjusts a fitted curve to match as many pixels as it can. A line stays a line.
-pub fn Curve.polished(self, edges: [Edge]) -> Curve {
-  @changed(fitting.polish(edges.map(edge => {
-    var effects = @effects(edge)
-    if @is_straight() { effects[3] = 0.0 }
-    Evidence { miss: @miss(edge), slack: edge.slack, effects }
-  })))
+// Adds what an edge says of the curve's parameters. A line is to stay a line.
+pub inline fn Curve.weigh(self, edge: Edge, edit evidence: Evidence) {
+  var effects = @effects(edge)
+  if @is_straight() { effects[3] = 0.0 }
+  evidence.add(@miss(edge), edge.slack, effects)
 }

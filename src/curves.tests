@@ -30,6 +30,12 @@ fn fitted(edges: [Edge]) -> Curve {
   moments.fit(false)
 }
 
+fn Curve.polished(self, edges: [Edge]) -> Curve {
+  var evidence = Evidence(edges.size)
+  for edge in edges { @weigh(edge, edit evidence) }
+  @changed(evidence.polish())
+}
+
 fn error_at(curve: Curve, y: F64) -> F64 { curve.distance(Point { x: 0.2 + 0.137 * y, y }).abs() }
 
 test "a line is found to a small part of a pixel" {

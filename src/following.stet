@@ -5,6 +5,7 @@ import parallel
 import ./bands { Band }
 import ./bitmap { Bitmap }
 import ./curves { Curve, Edge, Point }
+import ./fitting { Evidence }
 import ./moments { Moments }
 import ./paper { Reach, pixel }
 import ./strokes { fine }
@@ -186,10 +187,11 @@ pub inline fn Stretch.each_edge(self, picture: Bitmap, count: Int, visit: fn(Edg
   paper.each_edge(picture, @curve, @behind.point, @length(), steps, visit)
 }
 
+// Adjusts the curve to match as many pixels as it can.
 pub simd fn Stretch.polished(self, picture: Bitmap) -> Stretch {
-  var edges = List<Edge>()
-  @each_edge(picture, max_edges, edge => edges.push(edge))
-  curve = @curve.polished(edges)
+  var evidence = Evidence(min(2 * pixel(@length()), 2 * max_edges) + 4)
+  @each_edge(picture, max_edges, edge => @curve.weigh(edge, edit evidence))
+  curve = @curve.changed(evidence.polish())
   if is_drawable(curve) { Stretch { ..self, curve } } else { self }
 }
 

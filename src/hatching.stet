@@ -21,7 +21,7 @@ const max_gap = 3.5
 const max_evidence = 6000
 
 // This many of a line's edges show whether it fits its family.
-const trial_edges = 60
+const trial_edges = 30
 
 pub data Family { lattice: Lattice, members: List<Member> }
 
@@ -108,10 +108,10 @@ fn is_as_wide(line: Stretch, half_width: F64) -> Bool {
 // Fits a family to its pixels, and returns it with the lines that turn out to be better off alone.
 simd fn refined(picture: Bitmap, family: Family) -> (Family, List<Stretch>) {
   length = family.members.sum(member => member.line.length())
-  var lattice = family.lattice, evidence = List<Evidence>()
+  var lattice = family.lattice, evidence = Evidence(min(2 * pixel(length), max_evidence))
   for member in family.members {
     share = 1 + pixel(F64(max_evidence) * member.line.length() / length)
-    member.line.each_edge(picture, share, edge => evidence.push(lattice.evidence(member, edge)))
+    member.line.each_edge(picture, share, edge => lattice.weigh(member, edge, edit evidence))
   }
 
   lattice.polish(evidence)
@@ -122,7 +122,7 @@ simd fn refined(picture: Bitmap, family: Family) -> (Family, List<Stretch>) {
     member.line.each_edge(picture, trial_edges, edge => {
       seen += 1
       alone += Int(member.line.curve.miss(edge).abs() > edge.slack)
-      together += Int(lattice.evidence(member, edge).miss.abs() > edge.slack)
+      together += Int(lattice.edge_miss(member, edge).abs() > edge.slack)
     })
 
     // A line of its own costs about as much as 16 edges that are out of place. A sample is

@@ -4,7 +4,7 @@ import ./samples { Mark }
 fn grouped(starts: [F64], slope: F64, others: [Mark] = []) -> (List<Family>, List<Stretch>) {
   marks = starts.map(x => Mark.bar(x, 10.0, x + 100.0 * slope, 110.0, 2.7)) + others
   picture = samples.drawing(240, 120, marks)
-  group(picture, following.find(picture).map(line => line.polished(picture)))
+  group(picture, following.find(picture))
 }
 
 test "evenly spaced lines make one family, even with one missing" {

@@ -54,21 +54,26 @@ pub fn Lattice.add(edit self, member: Member) {
     }
   }
 
-  @parameters = @sums.solve().0
+  @parameters = @sums.solve()
 }
 
-// Returns what one of a member's edges says of the lattice.
-pub inline fn Lattice.evidence(self, member: Member, edge: Edge) -> Evidence {
-  side = edge.side * member.line.curve.normal.dot(@frame.normal).sign()
-  Evidence {
-    miss: @miss(edge.at, side, member.index),
-    slack: edge.slack,
-    effects: @effects(edge.at, side, member.index),
-  }
+// Returns which side of the lattice's line one of a member's edges is on.
+inline fn Lattice.side_of(self, member: Member, edge: Edge) -> F64 {
+  edge.side * F64(1.0).copysign(member.line.curve.normal.dot(@frame.normal))
 }
 
-pub fn Lattice.polish(edit self, edges: [Evidence]) {
-  for i, change in fitting.polish(edges) { @parameters[i] += change }
+pub inline fn Lattice.edge_miss(self, member: Member, edge: Edge) -> F64 {
+  @miss(edge.at, @side_of(member, edge), member.index)
+}
+
+// Adds what one of a member's edges says of the lattice.
+pub inline fn Lattice.weigh(self, member: Member, edge: Edge, edit evidence: Evidence) {
+  effects = @effects(edge.at, @side_of(member, edge), member.index)
+  evidence.add(@edge_miss(member, edge), edge.slack, effects)
+}
+
+pub fn Lattice.polish(edit self, evidence: Evidence) {
+  for i, change in evidence.polish() { @parameters[i] += change }
 }
 
 // Returns one of the lattice's lines.

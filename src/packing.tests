@@ -28,7 +28,7 @@ test "every pixel comes back, and strokes never make a file larger" (seed: u32, 
 test "a circle is kept, and a dash that costs more than it saves is dropped" {
   picture = samples.drawing(300, 300, [
     :ring(150.2, 149.7, 140.3, 4.1),
-    :bar(150.0, 130.0, 150.0, 160.0, 3.0),
+    :bar(150.0, 100.0, 150.0, 200.0, 3.0),
   ])
   expect recovery.find_strokes(picture).size == 2
   file = pack(picture)
