@@ -5,8 +5,8 @@ import ./bitmap { Bitmap, Shelf, Side, tile_side }
 import ./borders { BorderCoder }
 import ./outlines { OutlineCoder }
 import ./pieces { Piece, Redrawing }
-import ./range_coder { Decoder, Encoder }
 import ./strip { Strip, max_rows }
+import ./wide_coder { Reader, Writer }
 
 // The rows from `top` to before `bottom`. A band starts at a whole number of strips.
 pub data Band { top: Size, bottom: Size }
@@ -49,34 +49,34 @@ pub fn plan(picture: Bitmap) -> List<Band> {
 pub fn encode(picture: Bitmap, band: Band, all: [Piece], enough: Int) -> List<u8> {
   if picture.inked_tiles(band.top, band.bottom) == 0 { return [] }
 
-  var encoder = Encoder(), redrawing = Redrawing(all, band.top, band.bottom)
+  var writer = Writer(), redrawing = Redrawing(all, band.top, band.bottom)
   var borders = BorderCoder(), outlines = OutlineCoder()
   var moving = Strip(picture.width, picture.height)
   moving.sweep(band.top, band.bottom, (edit strip) => {
     redrawing.draw(edit strip)
     picture.flip_onto(edit strip)
-    borders.write(edit encoder, edit strip, redrawing.active)
-    outlines.write(edit encoder, strip)
-    encoder.size() <= enough
+    borders.write(edit writer, edit strip, redrawing.active)
+    outlines.write(edit writer, strip)
+    writer.size() <= enough
   })
 
-  encoder.finish()
+  writer.finish()
 }
 
 // Visits each of a band's strips. Returns false if its bytes are damaged.
 fn decode(body: [u8], width: Side, band: Band, all: [Piece], visit: fn(edit Strip)) -> Bool {
-  var decoder = Decoder(body), redrawing = Redrawing(all, band.top, band.bottom)
+  var reader = Reader(body), redrawing = Redrawing(all, band.top, band.bottom)
   var borders = BorderCoder(), outlines = OutlineCoder()
   var moving = Strip(width, band.bottom - band.top), is_sound = true
   moving.sweep(band.top, band.bottom, (edit strip) => {
     redrawing.draw(edit strip)
-    borders.read(edit decoder, edit strip, redrawing.active)
-    is_sound = outlines.read(edit decoder, edit strip) and not decoder.has_overrun()
+    borders.read(edit reader, edit strip, redrawing.active)
+    is_sound = outlines.read(edit reader, edit strip) and not reader.has_overrun()
     if is_sound { visit(edit strip) }
     is_sound
   })
 
-  is_sound and decoder.is_at_end()
+  is_sound and reader.is_at_end()
 }
 
 // Returns a band's rows, or none if its bytes are damaged.

@@ -1,16 +1,19 @@
 // Codes the pixels along the borders of redrawn strokes, which is where a redrawing is least sure.
 // Each step along a border passes between two pixels. The chance that either is wrong depends on
-// how near the border is to the closer one, and on which pixels before them were wrong.
+// how near the border is to the closer one, and on whether the step before had a wrong one.
 //
 // A writer's strip holds the pixels that the redrawing got wrong, and a reader's holds the
 // redrawing. Both flip the pixels that are coded as wrong, and any that are left over are coded
 // some other way.
+import hint
 import masks
 import ./pieces { Piece, half_chord, octant, pixel_after, unit, unit_bits }
 import ./prediction { Counter }
-import ./range_coder { Channel, Decoder, Encoder }
+import ./range_coder { Channel }
 import ./strip { Strip }
 import ./strokes { slope_bits }
+import ./tallies { Tally }
+import ./wide_coder { Reader, Writer }
 
 // One flag can say that this many steps are all right.
 const max_steps = 64
@@ -18,48 +21,35 @@ const max_steps = 64
 // Grades are closest together where a border passes through a pixel's center, since the chance
 // changes fastest there.
 const grade_limits = [2, 5, 10, 20, 36, 56, 80, 104]
-const grade_count = 9
 
-// The grade for each place between two pixels.
+// For each place between two pixels, this has a grade for how near it is to the closer one,
+// times 4.
 const grades = List.filled_by(unit, at => {
-  u8(grade_limits.count(limit => min(at, unit - 1 - at) >= limit))
+  u8(4 * grade_limits.count(limit => min(at, unit - 1 - at) >= limit))
 })
 
-// A history has two bits for each of the last few steps, which say which way the border strayed.
-const history_bits = 8
-const trend_count = 9
+// Some steps along one border. Step i passes between the pixel at `origin` + i * `along` + k *
+// `across` and the one that's `across` after it, where k is the whole part of its position.
+data Block { size: Steps, origin: Int, along: Int, across: Int, positions: [i32; max_steps] }
 
-// The trend for each history, when the closer pixel is before the border and when it's after.
-const trends = List.filled_by(2 << history_bits, i => u8(trend(i >> 1, i & 1)))
-
-fn trend(history: Int, side: Int) -> Int {
-  var earlier = 0
-  for age in 1..history_bits / 2 { earlier += lean(history >> (2 * age), side) }
-  (lean(history, side) + 1) * 3 + earlier / 2 + 1
-}
-
-// Returns 1 if the latest step strayed in the way that would make this side wrong, and -1 if it
-// strayed the other way.
-fn lean(history: Int, side: Int) -> Int { ((history >> side) & 1) - ((history >> (1 - side)) & 1) }
-
-// Some steps along one border. At each, `places` has the pixel before the border, and `fractions`
-// has how far past that the border is. The pixel after it is `across` further on.
-data Block { size: Int, across: Int, places: [Int; max_steps], fractions: [u8; max_steps] }
+type Steps = Int where 0 <= it <= max_steps
 
 pub type BorderCoder {
   block_flags: [Counter; 32] = [Counter(); 32],
-  wrong_flags: [Counter; grade_count * trend_count] = [Counter(); grade_count * trend_count],
-  further_flags: [Counter; 2 * grade_count] = [Counter(); 2 * grade_count],
-  recent_blocks: Int = 0,  // A bit for each, which is set if it had a wrong pixel.
+
+  // By a step's grade, whether it's on the same side as the last, and whether that was wrong.
+  wrong_flags: [Tally<3>; 256] = [Tally<3>.new(); 256],
+  further_flags: [Tally<3>; 256] = [Tally<3>.new(); 256],
+  recent_blocks: u8 = 0,  // A bit for each, which is set if it had a wrong pixel.
 }
 
 pub fn BorderCoder.new() -> BorderCoder { BorderCoder {} }
 
-pub simd fn BorderCoder.write(edit self, edit out: Encoder, edit strip: Strip, all: [read Piece]) {
+pub simd fn BorderCoder.write(edit self, edit out: Writer, edit strip: Strip, all: [read Piece]) {
   @code(edit out, true, edit strip, all)
 }
 
-pub simd fn BorderCoder.read(edit self, edit input: Decoder, edit strip: Strip, all: [read Piece]) {
+pub simd fn BorderCoder.read(edit self, edit input: Reader, edit strip: Strip, all: [read Piece]) {
   @code(edit input, false, edit strip, all)
 }
 
@@ -70,13 +60,22 @@ inline fn BorderCoder.code(
   edit strip: Strip,
   all: [read Piece],
 ) {
-  var block = Block { size: 0, across: 0, places: [0; max_steps], fractions: [0; max_steps] }
+  var block = Block { size: 0, origin: 0, along: 0, across: 0, positions: [0; max_steps] }
   for piece in all {
     for border in 0..border_count(piece) {
       (first, end) = steps_in(strip, piece, border)
       for start in first..end by max_steps {
-        block.follow(strip, piece, border, start, min(end - start, max_steps))
-        @code_block(edit channel, is_writing, edit strip, block)
+        size = min(end - start, max_steps)
+        if is_writing { block.follow(strip, piece, border, start, size) }
+        (closer, further) = if is_writing { block.wrong_pixels(strip) } else { (u64(0), u64(0)) }
+        context = Int(@recent_blocks & 7) * 4 + min(size / 16, 3)
+        has_wrong = @block_flags[context].code(edit channel, closer | further != 0)
+        @recent_blocks = (@recent_blocks <<% 1) | u8(Int(has_wrong))
+        if not has_wrong { continue }
+
+        if not is_writing { block.follow(strip, piece, border, start, size) }
+        wrong = code_steps(edit channel, edit @wrong_flags, block, closer | further)
+        @flip_wrong(edit channel, edit strip, block, wrong, closer, further)
       }
     }
   }
@@ -122,42 +121,76 @@ inline fn steps_in(strip: Strip, piece: Piece, border: Int) -> (Int, Int) {
 }
 
 // A border that leaves the strip is followed along the strip's margin.
-inline fn Block.follow(edit self, strip: Strip, piece: Piece, border: Int, start: Int, size: Int) {
+inline fn Block.follow(
+  edit self,
+  strip: Strip,
+  piece: Piece,
+  border: Int,
+  start: Int,
+  size: Steps,
+) {
   row = 8 * strip.stride
-  (origin, along, across, low, high) = if piece.is_steep {
-    (strip.place(0, start), row, 1, -unit, strip.width * unit - 1)
+  (low, high) = if piece.is_steep {
+    (-1, Int(strip.width))
   } else {
-    (strip.place(start, 0), 1, row, (strip.top - 1) * unit, strip.bottom * unit - 1)
+    (strip.top - 1, Int(strip.bottom))
   }
 
-  (@size, @across) = (size, across)
+  first = piece.border_at(border, start) >> unit_bits
+  base = first.clamp(low, high - 1)
+  (@size, @origin, @along, @across) = if piece.is_steep {
+    (size, strip.place(base, start), row, 1)
+  } else {
+    (size, strip.place(start, base), 1, row)
+  }
+
+  // No border moves this far within a block.
+  far = 1 << 9
+  (least, most) = (i32(max(low - base, -far) * unit), i32(min(high - base, far) * unit - 1))
   match piece.form {
-    :straight(bar) =>
-      @fill(origin, along, i => piece.bar_border(bar, border, start + i).clamp(low, high))
-    :round(bow) => @fill(origin, along, i => bow.border(border, start + i).clamp(low, high))
+    :straight(bar) => {
+      exact = piece.exact_border(bar, border, start) - (base << slope_bits)
+      (offset, slope) = (i32(exact.clamp(-far << slope_bits, far << slope_bits)), i32(bar.slope))
+      for i in 0..max_steps {
+        @positions[i] = min(max((offset + slope * i32(i)) >> (slope_bits - unit_bits), least), most)
+      }
+    }
+    :round(bow) => for i in 0..size {
+      @positions[i] = i32(min(max(bow.border(border, start + i) - base * unit, least), most))
+    }
   }
 }
 
-inline fn Block.fill(edit self, origin: Int, along: Int, position_at: fn(Int) -> Int) {
-  for i in 0..@size {
-    position = position_at(i)
-    @places[i] = origin + i * along + (position >> unit_bits) * @across
-    @fractions[i] = u8.wrap(position)
-  }
+inline fn Block.place(self, i: Int) -> Int {
+  @origin + i * @along + (Int(@positions[i]) >> unit_bits) * @across
 }
 
 // Returns the place of a step's closer pixel, and the way from that to the further one.
 inline fn Block.closer(self, i: Int) -> (Int, Int) {
-  side = Int(@fractions[i] >> 7)
-  (@places[i] + side * @across, @across * (1 - 2 * side))
+  shift = @across * ((@positions[i] >> (unit_bits - 1)) & 1)
+  (@place(i) + shift, @across - 2 * shift)
 }
 
 // Returns a bit for each step whose closer pixel is wrong, and the same for the further one. A
 // pixel doesn't count if the one beyond it is wrong too, since it's then part of some other mark.
-inline fn Block.wrong_pixels(self, strip: Strip) -> (u64, u64) {
+simd fn Block.wrong_pixels(self, strip: Strip) -> (u64, u64) {
+  hint.no_inline()
   var either = u64(0), closer = u64(0), further = u64(0)
-  for i in 0..@size {
-    either |= u64(strip.pixel(@places[i]) | strip.pixel(@places[i] + @across)) << i
+  (bytes, positions) = (strip.bytes[..], @positions[..@size])
+  if @across == 1 {
+    var row = @origin + @size * @along
+    for position in reverse positions {
+      row -= @along
+      at = row + (Int(position) >> unit_bits)
+      either = (either <<% 1) | u64(Int((u32(bytes.load_be16(at >> 3)) << (at & 7)) & 0xc000 != 0))
+    }
+  } else {
+    stride = strip.stride
+    for i, position in reverse positions {
+      column = @origin + i
+      at = (column >> 3) + (Int(position) >> unit_bits) * stride
+      either = (either <<% 1) | ((u64(bytes[at] | bytes[at + stride]) >> (7 - (column & 7))) & 1)
+    }
   }
 
   while either != 0 {
@@ -171,39 +204,56 @@ inline fn Block.wrong_pixels(self, strip: Strip) -> (u64, u64) {
   (closer, further)
 }
 
-inline fn BorderCoder.code_block(
-  edit self,
+// Codes which of a block's steps have a wrong pixel, and returns a bit for each.
+simd fn code_steps(
   edit channel: any Channel,
-  is_writing: Bool,
-  edit strip: Strip,
+  edit flags: [Tally<3>; 256],
   block: Block,
-) {
-  (closer, further) = if is_writing { block.wrong_pixels(strip) } else { (u64(0), u64(0)) }
-  context = (@recent_blocks & 7) * 4 + min(block.size / 16, 3)
-  has_wrong = @block_flags[context].code(edit channel, closer | further != 0)
-  @recent_blocks = (@recent_blocks & 3) * 2 + Int(has_wrong)
-  if not has_wrong { return }
-
-  var wrong = u64(0), history = 0
-  for i in 0..block.size {
-    fraction = block.fractions[i]
-    side = Int(fraction >> 7)
-    edit flag = @wrong_flags[Int(grades[fraction]) * trend_count + trends[2 * history + side]]
-    bit = Int(flag.code(edit channel, ((closer | further) >> i) & 1 == 1))
-    wrong |= u64(bit) << i
-    history = ((history << 2) | (bit << side)) & ((1 << history_bits) - 1)
+  known: u64,
+) -> u64 {
+  hint.no_inline()
+  var wrong = u64(0), rest = known, last_position = i32(0), was_wrong = 0
+  for position in block.positions[..block.size] {
+    has_turned = Int((position ^ last_position) >> (unit_bits - 2)) & 2
+    edit flag = flags[Int(grades[Int(position) & (unit - 1)]) | has_turned | was_wrong]
+    is_right = channel.code(flag.first_chance(), rest & 1 == 0)
+    was_wrong = Int(not is_right)
+    flag.count(was_wrong)
+    (wrong, rest, last_position) = ((wrong >> 1) | (u64(was_wrong) <<% 63), rest >> 1, position)
   }
 
-  while wrong != 0 {
-    i = masks.first_set_bit(wrong)
-    wrong = masks.clear_first_set_bit(wrong)
+  wrong >> ((max_steps - block.size) & 63)
+}
+
+// Codes which pixel is wrong at each step that has one, or that both are, and flips them.
+inline fn BorderCoder.flip_wrong(
+  edit self,
+  edit channel: any Channel,
+  edit strip: Strip,
+  block: Block,
+  wrong: u64,
+  closer: u64,
+  further: u64,
+) {
+  var rest = wrong
+  while rest != 0 {
+    i = masks.first_set_bit(rest)
+    rest = masks.clear_first_set_bit(rest)
     (at, way) = block.closer(i)
-    flags = 2 * Int(grades[block.fractions[i]])
-    if @further_flags[flags].code(edit channel, (further >> i) & 1 == 1) {
+    grade = Int(grades[Int(block.positions[i]) & (unit - 1)])
+    if code_flag(edit channel, edit @further_flags[grade], (further >> i) & 1 == 1) {
       strip.flip(at + way)
-      if not @further_flags[flags + 1].code(edit channel, (closer >> i) & 1 == 1) { continue }
+      if not code_flag(edit channel, edit @further_flags[grade | 1], (closer >> i) & 1 == 1) {
+        continue
+      }
     }
 
     strip.flip(at)
   }
+}
+
+inline fn code_flag(edit channel: any Channel, edit flag: Tally<3>, bit: Bool) -> Bool {
+  coded = not channel.code(flag.first_chance(), not bit)
+  flag.count(Int(coded))
+  coded
 }

@@ -8,28 +8,28 @@ import ./strokes { Arc, Line, Stroke, fine }
 // writer left over. Returns the number of those, and of bytes.
 fn left_over(picture: Bitmap, strokes: [Stroke]) -> (Int, Int) {
   all = pieces.of_strokes(strokes)
-  var encoder = Encoder(), coder = BorderCoder(), redrawing = Redrawing(all, 0, picture.height)
+  var writer = Writer(), coder = BorderCoder(), redrawing = Redrawing(all, 0, picture.height)
   var moving = Strip(picture.width, picture.height), written = List<u8>(), read = List<u8>()
   moving.sweep(0, picture.height, (edit strip) => {
     redrawing.draw(edit strip)
     picture.flip_onto(edit strip)
-    coder.write(edit encoder, edit strip, redrawing.active)
+    coder.write(edit writer, edit strip, redrawing.active)
     written.extend(strip.bytes)
     true
   })
 
-  encoded = encoder.finish()
-  var decoder = Decoder(encoded)
+  encoded = writer.finish()
+  var reader = Reader(encoded)
   (coder, redrawing) = (BorderCoder(), Redrawing(all, 0, picture.height))
   moving.sweep(0, picture.height, (edit strip) => {
     redrawing.draw(edit strip)
-    coder.read(edit decoder, edit strip, redrawing.active)
+    coder.read(edit reader, edit strip, redrawing.active)
     picture.flip_onto(edit strip)
     read.extend(strip.bytes)
     true
   })
 
-  expect read == written and decoder.is_at_end()
+  expect read == written and reader.is_at_end()
   (written.sum(byte => byte.count_ones()), encoded.size)
 }
 

@@ -4,8 +4,9 @@
 import ./chains { Chain, born, died }
 import ./hunches { Hunch, Hunches, Setting, birth_step, death_step }
 import ./prediction { Counter }
-import ./range_coder { Channel, Decoder, Encoder, certain }
+import ./range_coder { Channel, certain }
 import ./strip { Strip }
+import ./wide_coder { Reader, Writer }
 
 // A number's width in bits is asked one bit at a time. No row has a number that's wider than this.
 const max_width = 33
@@ -42,7 +43,7 @@ pub fn OutlineCoder.new() -> OutlineCoder {
 }
 
 // Writes the ink of a strip, which has to follow the last one.
-pub simd fn OutlineCoder.write(edit self, edit out: Encoder, strip: Strip) {
+pub simd fn OutlineCoder.write(edit self, edit out: Writer, strip: Strip) {
   var places = replace(edit @places, []), first = 0
   count = strip.find_runs(edit places)
   for y in strip.top..strip.bottom {
@@ -61,7 +62,7 @@ pub simd fn OutlineCoder.write(edit self, edit out: Encoder, strip: Strip) {
 }
 
 // Flips the pixels of a strip that were written as ink. Returns false if the input is damaged.
-pub simd fn OutlineCoder.read(edit self, edit input: Decoder, edit strip: Strip) -> Bool {
+pub simd fn OutlineCoder.read(edit self, edit input: Reader, edit strip: Strip) -> Bool {
   for y in strip.top..strip.bottom {
     if not @code_row(edit input, false, [], strip.width) { return false }
     for i in 0..@above.size by 2 { strip.flip_run(y, @above[i].x, @above[i + 1].x) }

@@ -2,28 +2,28 @@ import ./bitmap { Bitmap }
 import ./samples { Density, SmallWidth }
 
 fn encode(picture: Bitmap) -> List<u8> {
-  var encoder = Encoder(), coder = OutlineCoder(), moving = Strip(picture.width, picture.height)
+  var writer = Writer(), coder = OutlineCoder(), moving = Strip(picture.width, picture.height)
   moving.sweep(0, picture.height, (edit strip) => {
     picture.flip_onto(edit strip)
-    coder.write(edit encoder, strip)
+    coder.write(edit writer, strip)
     true
   })
 
-  encoder.finish()
+  writer.finish()
 }
 
 fn expect_round_trip(picture: Bitmap) {
   encoded = encode(picture)
-  var decoder = Decoder(encoded), coder = OutlineCoder()
+  var reader = Reader(encoded), coder = OutlineCoder()
   var moving = Strip(picture.width, picture.height)
   moving.sweep(0, picture.height, (edit strip) => {
-    expect coder.read(edit decoder, edit strip)
+    expect coder.read(edit reader, edit strip)
     picture.flip_onto(edit strip)
     expect strip.bytes.all(byte => byte == 0)
     true
   })
 
-  expect decoder.is_at_end()
+  expect reader.is_at_end()
 }
 
 type Height = Int where 1 <= it <= 70
@@ -45,9 +45,9 @@ test "a slanted line soon costs almost nothing" {
 }
 
 test "no input makes a reader draw off the paper" (width: SmallWidth, input: List<u8>) {
-  var decoder = Decoder(input), coder = OutlineCoder(), moving = Strip(width, 9)
+  var reader = Reader(input), coder = OutlineCoder(), moving = Strip(width, 9)
   moving.sweep(0, 9, (edit strip) => {
-    _ = coder.read(edit decoder, edit strip)
+    _ = coder.read(edit reader, edit strip)
     for y in 0..9 {
       for x in Int(width)..8 * strip.stride { expect strip.pixel(strip.place(x, y)) == 0 }
     }

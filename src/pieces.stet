@@ -1,7 +1,7 @@
 // Cuts strokes into pieces that each run closer to one axis, and redraws those a run at a time.
 // Packing and unpacking have to agree on this to the last bit, so it uses only integers.
 import ./strip { Strip }
-import ./strokes { Arc, Pen, Stroke, fine, slope_bits }
+import ./strokes { Arc, Pen, Slope, Stroke, fine, slope_bits }
 
 // The place of an edge is measured in this many steps to a pixel.
 pub const unit_bits = 8
@@ -18,7 +18,7 @@ pub type Form = straight(Bar) | round(Bow)
 
 // At the piece's start, the bar's middle is `offset` across, and its edges are `half` to each side.
 // These are in the units of a slope.
-pub data Bar { offset: Int, slope: Int, half: Int }
+pub data Bar { offset: Int, slope: Slope, half: Int }
 
 // Up to a quarter of a ring, on the side of its center that `side` gives as 1 or -1.
 pub data Bow { along: Int, across: Int, side: Int, inner: Int, outer: Int }
@@ -47,7 +47,7 @@ pub fn of_strokes(all: [Stroke]) -> List<Piece> {
   pieces
 }
 
-fn Bar.new(offset: Int, slope: Int, pen: Pen) -> Bar {
+fn Bar.new(offset: Int, slope: Slope, pen: Pen) -> Bar {
   Bar { offset, slope, half: pen * ((1 << (2 * slope_bits)) + slope * slope).isqrt() / fine }
 }
 
@@ -127,10 +127,18 @@ pub inline fn half_chord(radius: Int, distance: Int) -> Int {
 // Returns the first pixel whose center is past a place.
 pub inline fn pixel_after(place: Int) -> Int { (place >> unit_bits) + 1 }
 
-// Returns where one of a straight piece's two borders is at a step. An odd number is the lower one.
-pub inline fn Piece.bar_border(self, bar: Bar, border: Int, step: Int) -> Int {
+// Returns where one of a piece's two borders is at a step.
+pub inline fn Piece.border_at(self, border: Int, step: Int) -> Int {
+  match @form {
+    :straight(bar) => @exact_border(bar, border, step) >> (slope_bits - unit_bits)
+    :round(bow) => bow.border(border, step)
+  }
+}
+
+// The same for a straight piece, in the units of a slope. An odd number is the lower border.
+pub inline fn Piece.exact_border(self, bar: Bar, border: Int, step: Int) -> Int {
   half = if border & 1 == 0 { bar.half } else { -bar.half }
-  (bar.offset + half + bar.slope * (step - @from)) >> (slope_bits - unit_bits)
+  bar.offset + half + bar.slope * (step - @from)
 }
 
 // An odd number is the inner border.

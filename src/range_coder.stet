@@ -65,9 +65,6 @@ fn Encoder.shift_out(edit self) {
   @low = (@low & 0xff_ffff) << 8
 }
 
-// Returns the number of bytes so far.
-pub fn Encoder.size(self) -> Size { @output.size }
-
 pub fn Encoder.finish(take self) -> List<u8> {
   for _ in 0..4 { @shift_out() }
   @output

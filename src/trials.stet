@@ -25,11 +25,7 @@ pub const bare_end = -40
 
 // Returns the first pixel that a piece inks at a step, and the one after the last.
 inline fn redrawn_run(piece: Piece, step: Int) -> (Int, Int) {
-  (a, b) = match piece.form {
-    :straight(bar) => (piece.bar_border(bar, 0, step), piece.bar_border(bar, 1, step))
-    :round(bow) => (bow.border(0, step), bow.border(1, step))
-  }
-
+  (a, b) = (piece.border_at(0, step), piece.border_at(1, step))
   (pixel_after(min(a, b)), pixel_after(max(a, b)))
 }
 
