@@ -45,7 +45,7 @@ pub data Setting { color: Int, before: Int, after: Int, beside: u32, beside_step
 pub type Recall = nothing | leftward | steady | rightward | leap | birth | death
 
 pub type Hunch {
-  contexts: [u16; 4],
+  places: [Int; 4],
   key: u64,
   memory: Memory,
   pub readonly recall: Recall,
@@ -58,7 +58,7 @@ inline fn hash(context: Int) -> u64 { u64.wrap(context) *% 0x9e37_79b9_7f4a_7c15
 
 pub inline fn Hunches.about(self, edge: Chain, setting: Setting) -> Hunch {
   (history, beside, color) = (Int(edge.history), Int(setting.beside), setting.color & 1)
-  step = edge.expected() - edge.x
+  step = edge.expected()
   key = hash(
     (history & 0xffff)
       | ((beside & 0xff) << 16)
@@ -83,11 +83,11 @@ pub inline fn Hunches.about(self, edge: Chain, setting: Setting) -> Hunch {
     (recall << 6) | (Int(memory.repeats & 3) << 4) | (edge.phase() << 1) | Int(edge.maturity() >= 3)
   neighbor = (((setting.beside_step - step).clamp(-3, 3) + 3) << 5) | (color << 4) | (history & 15)
   Hunch {
-    contexts: [
-      u16(course_contexts + course),
-      u16(history_contexts + (hash(past) >> (64 - history_bits))),
-      u16(memory_contexts + recalled),
-      u16(neighbor_contexts + neighbor),
+    places: [
+      4 * (course_contexts + course),
+      4 * (history_contexts + Int(hash(past) >> (64 - history_bits))),
+      4 * (memory_contexts + recalled),
+      4 * (neighbor_contexts + neighbor),
     ],
     key,
     memory,
@@ -104,9 +104,7 @@ pub inline fn Hunches.ask(
   question: Question,
   answer: Bool,
 ) -> Bool {
-  var places = [0; 4]
-  for i in 0..4 { places[i] = 4 * Int(hunch.contexts[i]) + Int(question) }
-  votes.code(edit channel, edit @votes[..], places, answer)
+  votes.code(edit channel, edit @votes[Int(question)..], hunch.places, answer)
 }
 
 pub inline fn Hunches.remember(edit self, hunch: Hunch, step: i8) {

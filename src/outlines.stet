@@ -1,12 +1,14 @@
 // Codes rows of pixels by following the outlines of their ink. Each edge in a row is predicted from
 // the way that it came down the rows above, and from the edge on its left. So the time goes with
 // the number of edges, and blank paper takes none.
-import ./chains { Chain, born, died }
+import hint
+import ./chains { Chain, born, died, settled }
 import ./hunches { Hunch, Hunches, Setting, birth_step, death_step }
 import ./prediction { Counter }
 import ./range_coder { Channel, certain }
 import ./strip { Strip }
-import ./wide_coder { Reader, Writer }
+import ./tallies { Tally }
+import ./wide_coder { Chooser, Reader, Writer }
 
 // A number's width in bits is asked one bit at a time. No row has a number that's wider than this.
 const max_width = 33
@@ -25,11 +27,17 @@ const leap_flags = recalled_death_flags + 2
 const side_flags = leap_flags + 4
 const flag_contexts = side_flags + 4
 
+// A settled edge is one pixel to the left of where it's expected, there, one to the right, or else
+// it needs all the usual questions. These are by its phase and its lag, and whether it's been calm.
+type Glides = [Tally<5>; 64]
+const no_glide = 3
+
 pub type OutlineCoder {
   above: List<Chain> = [],
   here: List<Chain> = [],
   places: List<Int> = [],
   hunches: Hunches,
+  glides: Glides = [Tally<5>.new(); 64],
   numbers: List<[Counter; 2 * max_width]>,
   flags: List<Counter>,
 }
@@ -65,17 +73,23 @@ pub simd fn OutlineCoder.write(edit self, edit out: Writer, strip: Strip) {
 pub simd fn OutlineCoder.read(edit self, edit input: Reader, edit strip: Strip) -> Bool {
   for y in strip.top..strip.bottom {
     if not @code_row(edit input, false, [], strip.width) { return false }
-    for i in 0..@above.size by 2 { strip.flip_run(y, @above[i].x, @above[i + 1].x) }
+    var last = -1
+    for i in 0..@above.size by 2 {
+      (left, right) = (@above[i].x, @above[i + 1].x)
+      if not (last < left < right <= strip.width) { return false }
+      strip.flip_run(y, left, right)
+      last = right
+    }
   }
 
   true
 }
 
 // Codes a row's edges, which only a writer knows, and leaves them in `above`. Returns false if
-// they're out of order or off the paper.
-inline fn OutlineCoder.code_row(
+// one is off the paper.
+inline fn OutlineCoder.code_row<C: Channel + Chooser>(
   edit self,
-  edit channel: any Channel,
+  edit channel: C,
   is_writing: Bool,
   xs: [Int],
   width: Int,
@@ -86,6 +100,20 @@ inline fn OutlineCoder.code_row(
   // `beside_step`.
   var i = 0, last = -1, beside = u32(died), beside_step = 0
   loop {
+    if @above.get(i) is some(first) and first.is_settled() {
+      count = glide(
+        edit channel,
+        edit @glides,
+        @above[i..],
+        if is_writing { xs[@here.size..] } else { xs },
+        edit @here,
+      )
+      if count > 0 {
+        (i, last, beside) = (i + count, @here[@here.size - 1].x, settled)
+        beside_step = last - @above[i - 1].x
+      }
+    }
+
     done = @here.size
     var bound = width + 1
     if @above.get(i) is some(found) {
@@ -104,7 +132,7 @@ inline fn OutlineCoder.code_row(
       is_birth = is_writing and (xs.get(done + 1) else (width + 2)) < edge.x
       match @code_fate(edit channel, edge, setting, x, is_birth, next < x) {
         :moves(to) => {
-          if not (last < to <= width) { return false }
+          if not (0 <= to <= width) { return false }
           below = edge.moved_to(to)
           @here.push(below)
           (i, last, beside, beside_step) = (i + 1, to, below.history, to - edge.x)
@@ -124,7 +152,7 @@ inline fn OutlineCoder.code_row(
 
     (left, right) = if is_writing { (xs[done], xs[done + 1]) } else { (0, 0) }
     (start, end) = @code_birth(edit channel, last, left, right, bound, beside, done & 1)
-    if start <= last or end >= bound { return false }
+    if start < 0 or end > width { return false }
     @here.push(Chain(start))
     @here.push(Chain(end))
     (last, beside, beside_step) = (end, born, 0)
@@ -132,6 +160,30 @@ inline fn OutlineCoder.code_row(
 
   swap(edit @above, edit @here)
   true
+}
+
+// Codes the settled edges at the start of `above`, until one does anything else than glide on.
+// Returns how many it has added to `here`.
+simd fn glide(
+  edit channel: any Chooser,
+  edit glides: Glides,
+  above: [Chain],
+  xs: [Int],
+  edit here: List<Chain>,
+) -> Int {
+  hint.no_inline()
+  for i, edge in above {
+    if not edge.is_settled() { return i }
+    is_calm = edge.history & 0xffff == 0
+    edit tally = glides[edge.phase() + 8 * edge.lag() + 32 * Int(is_calm)]
+    known = u64.wrap((xs.get(i) else -9) -% edge.x -% edge.expected() +% 1)
+    choice = channel.choose(tally.shares, Int(min(known, no_glide)))
+    tally.count(choice)
+    if choice == no_glide { return i }
+    here.push(edge.glided(choice - 1))
+  }
+
+  above.size
 }
 
 // An edge that dies takes the next one with it.
@@ -148,11 +200,14 @@ inline fn OutlineCoder.code_fate(
   is_death: Bool,
 ) -> Fate {
   hunch = @hunches.about(edge, setting)
-  (change, is_event) = (x - edge.expected(), is_birth | is_death)
-  var to = edge.expected()
-  if not @hunches.ask(edit channel, hunch, :is_steady, (change == 0) & (not is_event)) {
+  var to = edge.x + edge.expected()
+  (change, is_event) = (x - to, is_birth | is_death)
+  (is_steady, is_slight) = ((change == 0) & (not is_event), (change.abs() == 1) & (not is_event))
+
+  // A settled edge only comes here once it's known to be neither of those.
+  if edge.is_settled() or not @hunches.ask(edit channel, hunch, :is_steady, is_steady) {
     var size = 1
-    if not @hunches.ask(edit channel, hunch, :is_slight, (change.abs() == 1) & (not is_event)) {
+    if edge.is_settled() or not @hunches.ask(edit channel, hunch, :is_slight, is_slight) {
       if @hunches.ask(edit channel, hunch, :is_event, is_event) {
         dies = @flags[death_context(hunch, setting)].code(edit channel, is_death)
         @hunches.remember(hunch, if dies { death_step } else { birth_step })

@@ -18,6 +18,7 @@ const false_ink = 4.0
 
 // An outline has to stop and start again where another stroke crosses it.
 const crossing = 20.0
+const unseen_crossings = 0.28
 
 // A stroke's end saves an outline's if it's under other ink, and else leaves a small mark over.
 const hidden_end = 5
@@ -56,7 +57,8 @@ pub simd fn saving(picture: Bitmap, piece: Piece, max_parts: Int) -> Int {
       } else {
         // A new outline is expected to be surprised at first, which `crossing` allows for.
         if clear_steps >= 3 {
-          surprises += Int(left.expected() != start) + Int(right.expected() != end)
+          surprises += Int(left.x + left.expected() != start)
+            + Int(right.x + right.expected() != end)
           errors += before.abs() + after.abs()
           repeats += Int(before * last.0 > 0) + Int(after * last.1 > 0)
         } else {
@@ -81,10 +83,10 @@ pub simd fn saving(picture: Bitmap, piece: Piece, max_parts: Int) -> Int {
 // Returns what a trial is likely to miss, for each step: crossings that fall between its parts, and
 // the stairs of a line that's nearly level or diagonal, which are rare and cost a lot each.
 fn unseen_cost(piece: Piece) -> F64 {
-  :straight(bar) = piece.form else return 0.1
+  :straight(bar) = piece.form else return unseen_crossings
   slope = F64(bar.slope) / F64(1 << slope_bits)
   stairs = (slope - slope.round()).abs()
-  0.25 + if stairs < 0.02 { 8.0 * stairs } else { 0.0 }
+  unseen_crossings + if stairs < 0.02 { 8.0 * stairs } else { 0.0 }
 }
 
 // Returns what the two ends of a straight piece save.

@@ -5,7 +5,9 @@ import ./prediction
 import ./range_coder { Channel, certain }
 
 // `evidence` grows with each bit that was in doubt, and the more there is, the less `weight` moves.
-pub type Vote { weight: i16 = 0, evidence: u16 = 0 }
+pub type Vote { weight: i16 = 0, evidence: Evidence = 0 }
+
+type Evidence = u16 where it <= max_evidence
 
 pub fn Vote.new() -> Vote { Vote {} }
 
@@ -20,7 +22,7 @@ const max_evidence = 16_383
 const rates = List.filled_by(max_evidence / 16 + 1, i => u16(1477 * 16 / (16 + i)))
 
 // A bit that was this nearly certain teaches nothing.
-const trivial_error = 40
+const trivial_error = 600
 
 // Codes a bit by the votes at the given places, and then teaches it to them all.
 pub inline fn code<n>(
@@ -39,7 +41,7 @@ pub inline fn code<n>(
     doubt = (chance * (certain - chance)) >> 24
     for place in places {
       edit vote = table[place]
-      change = (error * rates[min(vote.evidence, max_evidence) >> 4] + certain / 2) >> 16
+      change = (error * rates[vote.evidence >> 4] + certain / 2) >> 16
       vote.weight = i16((change + vote.weight).clamp(-max_weight, max_weight))
       vote.evidence = u16(min(doubt + vote.evidence, max_evidence))
     }

@@ -11,6 +11,11 @@ pub type Shares = [Share; 5]
 pub type Share = u32 where it <= certain
 pub type Choice = Int where 0 <= it < 4
 
+pub trait Chooser {
+  // A writer records the choice and returns it. A reader ignores it, and returns the recorded one.
+  choose(edit self, shares: Shares, choice: Choice) -> Choice
+}
+
 // `low` wraps around when there's a carry, and then is less than `base`, where it started.
 pub type Writer { output: List<u8> = [], low: u64 = 0, base: u64 = 0, range: u64 = u64.max_value() }
 
@@ -27,9 +32,12 @@ pub Writer is Channel {
   fn turn_to(edit self, _subject: Int) {}
 }
 
-pub inline fn Writer.choose(edit self, shares: Shares, choice: Choice) {
-  step = @range >> chance_bits
-  @narrow(step * u64(shares[choice]), step * u64(shares[choice + 1] - shares[choice]))
+pub Writer is Chooser {
+  inline fn choose(edit self, shares: Shares, choice: Choice) -> Choice {
+    step = @range >> chance_bits
+    @narrow(step * u64(shares[choice]), step * u64(shares[choice + 1] - shares[choice]))
+    choice
+  }
 }
 
 inline fn Writer.narrow(edit self, start: u64, size: u64) {
@@ -85,13 +93,15 @@ pub Reader is Channel {
   fn turn_to(edit self, _subject: Int) {}
 }
 
-pub inline fn Reader.choose(edit self, shares: Shares) -> Choice {
-  step = @range >> chance_bits
-  choice = Int(@offset >= step * u64(shares[1]))
-    + Int(@offset >= step * u64(shares[2]))
-    + Int(@offset >= step * u64(shares[3]))
-  @narrow(step * u64(shares[choice]), step * u64(shares[choice + 1] - shares[choice]))
-  choice
+pub Reader is Chooser {
+  inline fn choose(edit self, shares: Shares, _choice: Choice) -> Choice {
+    step = @range >> chance_bits
+    choice = Int(@offset >= step * u64(shares[1]))
+      + Int(@offset >= step * u64(shares[2]))
+      + Int(@offset >= step * u64(shares[3]))
+    @narrow(step * u64(shares[choice]), step * u64(shares[choice + 1] - shares[choice]))
+    choice
+  }
 }
 
 inline fn Reader.narrow(edit self, start: u64, size: u64) {

@@ -9,7 +9,7 @@ fn encode(events: [Event]) -> List<u8> {
   for event in events {
     match event {
       :bit(chance, bit) => _ = writer.code(chance, bit)
-      :choice(choice) => writer.choose(uneven, choice)
+      :choice(choice) => _ = writer.choose(uneven, choice)
     }
   }
 
@@ -22,7 +22,7 @@ fn expect_round_trip(events: [Event]) {
   for event in events {
     match event {
       :bit(chance, bit) => expect reader.code(chance, false) == bit
-      :choice(choice) => expect reader.choose(uneven) == choice
+      :choice(choice) => expect reader.choose(uneven, 0) == choice
     }
   }
 
