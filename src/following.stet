@@ -148,7 +148,7 @@ inline fn grow(picture: Bitmap, taken: Taken, start: Curve) -> Stretch? {
     for side in 0..2 {
       if not is_open[side] and not is_last_try { continue }
       var reach = ends[side]
-      (enough, limit) = (reach.distance + 0.75 * length + 4.0, around - ends[1 - side].distance)
+      (enough, limit) = (reach.distance + 1.25 * length + 6.0, around - ends[1 - side].distance)
       is_open[side] = paper.walk(
         picture,
         curve,

@@ -18,18 +18,39 @@ const width_tolerance = 0.55
 const max_gap = 3.5
 
 // More edges than this wouldn't improve a fit.
-const max_evidence = 6000
+const max_evidence = 4000
 
 // This many of a line's edges show whether it fits its family.
 const trial_edges = 30
 
 pub data Family { lattice: Lattice, members: List<Member> }
 
-// Returns the families, and the lines that are in none.
-pub fn group(picture: Bitmap, take lines: List<Stretch>) -> (List<Family>, List<Stretch>) {
+// Returns the families, and the lines that are in none. Each rough direction has its own core.
+pub fn group(picture: Bitmap, lines: [Stretch]) -> (List<Family>, List<Stretch>) {
+  var families = List<Family>(), singles = List<Stretch>()
+  parts = parallel.filled_by(4, way => {
+    group_alike(picture, lines.filter(line => direction_of(line) == way))
+  })
+
+  for (grouped, alone) in take parts {
+    families.append(grouped)
+    singles.append(alone)
+  }
+
+  (families, singles)
+}
+
+// Tells level, upright and the two kinds of slanted line apart. They part at about 21 degrees from
+// each axis, where hatching is rare.
+fn direction_of(line: Stretch) -> Int {
+  (x, y) = (line.curve.normal.x, line.curve.normal.y)
+  if min(x.abs(), y.abs()) > 0.36 { Int(x * y > 0.0) } else { 2 + Int(x.abs() > y.abs()) }
+}
+
+fn group_alike(picture: Bitmap, take lines: List<Stretch>) -> (List<Family>, List<Stretch>) {
   // A long line gives the truest direction to start from.
-  lines.sort_by(line => -line.length())
-  grid = Grid(lines)
+  lines.sort_by_int(line => -pixel(line.length()))
+  grid = Grid(picture, lines)
   var is_grouped = List.filled(lines.size, false), gathered = List<Family>()
   for first in 0..lines.size {
     if is_grouped[first] { continue }
@@ -54,7 +75,7 @@ pub fn group(picture: Bitmap, take lines: List<Stretch>) -> (List<Family>, List<
 }
 
 // Starts from a line and its nearest parallel, and spreads to their neighbors, and to theirs.
-fn gather(lines: [Stretch], grid: Grid, edit is_grouped: [Bool], first: Int) -> Family? {
+simd fn gather(lines: [Stretch], grid: Grid, edit is_grouped: [Bool], first: Int) -> Family? {
   second = try nearest_parallel(lines, grid, is_grouped, first)
   var lattice = Lattice(lines[first], lines[second])
   var found: List<(Int, Int)> = [(first, 0), (second, 1)], visited = 0
@@ -85,7 +106,7 @@ fn gather(lines: [Stretch], grid: Grid, edit is_grouped: [Bool], first: Int) -> 
   Family { lattice, members: found.map(((number, index)) => Member { line: lines[number], index }) }
 }
 
-fn nearest_parallel(lines: [Stretch], grid: Grid, is_grouped: [Bool], first: Int) -> Int? {
+inline fn nearest_parallel(lines: [Stretch], grid: Grid, is_grouped: [Bool], first: Int) -> Int? {
   curve = lines[first].curve
   var nearest: Int? = none, least = F64.infinity()
   grid.each_near(lines[first], other => {
@@ -139,36 +160,50 @@ simd fn refined(picture: Bitmap, family: Family) -> (Family, List<Stretch>) {
 }
 
 // Finds the lines near a place. Its squares are 2^square_bits pixels wide, so that's the widest
-// spacing that's sure to be found.
-type Grid { squares: Map<(Int, Int), List<u32>> }
+// spacing that's sure to be found. `numbers` has the lines in each square, a row at a time, and
+// `starts` has where each square's begin.
+type Grid { columns: Size, rows: Size, starts: List<u32>, numbers: List<u32> }
 
 const square_bits = 7
 
-fn square_of(point: Point) -> (Int, Int) {
-  (pixel(point.x) >> square_bits, pixel(point.y) >> square_bits)
-}
-
-fn Grid.new(lines: [Stretch]) -> Grid {
-  var squares = Map<(Int, Int), List<u32>>()
+fn Grid.new(picture: Bitmap, lines: [Stretch]) -> Grid {
+  // There's a spare square on each side.
+  (columns, rows) = ((picture.width >> square_bits) + 3, (picture.height >> square_bits) + 3)
+  var grid = Grid { columns, rows, starts: List.filled(columns * rows + 1, u32(0)), numbers: [] }
+  var entries = List<(Int, u32)>()
   for number, line in lines {
     steps = 1 + (pixel(line.length()) >> (square_bits - 1))
     for step in 0..=steps {
-      edit square = squares.get_or_insert(square_of(line.point_at(F64(step) / F64(steps))), [])
-      if square.last() != u32(number) { square.push(u32(number)) }
+      entry = (grid.square_of(line.point_at(F64(step) / F64(steps))), u32(number))
+      if entries.last() != entry { entries.push(entry) }
     }
   }
 
-  Grid { squares }
+  for (square, _) in entries { grid.starts[square] += 1 }
+  for i in 1..grid.starts.size { grid.starts[i] += grid.starts[i - 1] }
+  grid.numbers = List.filled(entries.size, u32(0))
+  for (square, number) in reverse entries {
+    grid.starts[square] -= 1
+    grid.numbers[grid.starts[square]] = number
+  }
+
+  grid
 }
 
-// Visits the lines that pass near a line's middle or ends, some of them more than once.
+inline fn Grid.square_of(self, point: Point) -> Int {
+  column = min(max(pixel(point.x) >> square_bits, 0), @columns - 3)
+  row = min(max(pixel(point.y) >> square_bits, 0), @rows - 3)
+  (row + 1) * @columns + column + 1
+}
+
+// Visits the lines that pass near a line's middle, or near the ends of a long one. Some of them are
+// visited more than once.
 inline fn Grid.each_near(self, line: Stretch, visit: fn(Int)) {
-  var places: List<(Int, Int)> = []
-  for share in [0.5, 0.0, 1.0] { places.push_unique(square_of(line.point_at(share))) }
-  for (x, y) in places {
-    for i in 0..9 {
-      square = @squares.get((x - 1 + i % 3, y - 1 + i / 3)) else continue
-      for number in square { visit(number) }
+  shares = [0.5, 0.0, 1.0]
+  for share in shares[..if line.length() < F64(1 << square_bits) { 1 } else { 3 }] {
+    square = @square_of(line.point_at(share))
+    for middle in [square - @columns, square, square + @columns] {
+      for number in @numbers[@starts[middle - 1]..@starts[middle + 2]] { visit(number) }
     }
   }
 }

@@ -168,9 +168,10 @@ pub inline fn Piece.steps_between(self, bar: Bar, low: Int, high: Int) -> (Int, 
 pub simd fn Piece.draw(self, edit strip: Strip) {
   (top, bottom) = (max(@top, strip.top), min(@bottom, strip.bottom))
   match @form {
-    :straight(bar) if @is_steep => for y in top..bottom {
-      middle = bar.offset + bar.slope * (y - @from) + (1 << slope_bits)
-      strip.ink_run(y, (middle - bar.half) >> slope_bits, (middle + bar.half) >> slope_bits)
+    :straight(bar) if @is_steep => {
+      // This is one pixel further on, as `pixel_after` would have it.
+      first = @exact_border(bar, 1, top) + (1 << slope_bits)
+      strip.ink_slanted(top, bottom, first, 2 * bar.half, bar.slope)
     }
     :straight(bar) => for y in top..bottom {
       row = y << slope_bits

@@ -2,6 +2,7 @@
 // it moves down the picture.
 import masks
 import ./bitmap { Side }
+import ./strokes { Slope, slope_bits }
 
 pub const max_rows = 64
 
@@ -54,6 +55,41 @@ pub inline fn Strip.flip(edit self, place: Int) { @bytes[place >> 3] ^= u8(0x80)
 // Inks a row from `left` to before `right`, as far as that's within the picture.
 pub inline fn Strip.ink_run(edit self, y: Int, left: Int, right: Int) {
   @combine(@place(0, y), max(left, 0), min(right, @width), (word, run) => word | run)
+}
+
+// Inks a run in each of some rows. The first is `size` long from `left`, and each of the others is
+// `slope` further on. Those are in the units of a slope, and the ends are rounded down.
+pub inline fn Strip.ink_slanted(
+  edit self,
+  top: Int,
+  bottom: Int,
+  left: Int,
+  size: Int,
+  slope: Slope,
+) {
+  last = left + slope * (bottom - top)
+  is_inside = min(left, last) >= 0 and (max(left, last) + size) >> slope_bits <= @width
+  if not is_inside or not (0 <= size < 55 << slope_bits) {
+    for y in top..bottom {
+      start = left + slope * (y - top)
+      @ink_run(y, start >> slope_bits, (start + size) >> slope_bits)
+    }
+
+    return
+  }
+
+  var start = left, step = @stride
+  (first_row, end_row) = (@row_start(top), @row_start(bottom))
+  edit bytes = @bytes[..]
+  for row in first_row..end_row by step {
+    // Both ends are measured from the start of a byte, and are within a word of it.
+    within = start & ((8 << slope_bits) - 1)
+    (first, end) = (within >> slope_bits, (within + size) >> slope_bits)
+    run = (u64.max_value() >> first) ^ (u64.max_value() >> end)
+    at = row + (start >> (slope_bits + 3))
+    bytes.store_le64(at, bytes.load_le64(at) | run.swap_bytes())
+    start += slope
+  }
 }
 
 pub inline fn Strip.flip_run(edit self, y: Int, left: Int, right: Int) {
