@@ -12,7 +12,10 @@ def ruled(*arguments, data):
 
 
 # Each style has how many times smaller it should be than run coding, and than with no strokes.
-for style, against_runs, against_plain in [("clean", 20, 3), ("scanned", 5, 1.5)]:
+# Last is its size in the first format, whose coder was slower and a little tighter.
+STYLES = [("clean", 20, 2.3, 9298), ("scanned", 5, 1.4, 46_879)]
+
+for style, against_runs, against_plain, first_size in STYLES:
     paper = sheet.Sheet(style == "scanned", seed=1)
     paper.draw()
     drawing = sheet.to_pbm(paper.rows)
@@ -23,3 +26,4 @@ for style, against_runs, against_plain in [("clean", 20, 3), ("scanned", 5, 1.5)
     assert ruled("unpack", data=packed) == drawing
     assert len(packed) * against_runs < runs
     assert len(packed) * against_plain < len(plain)
+    assert len(packed) < 1.1 * first_size
