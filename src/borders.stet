@@ -12,7 +12,7 @@ import ./prediction { Counter }
 import ./range_coder { Channel }
 import ./strip { Strip }
 import ./strokes { slope_bits }
-import ./tallies { Tally }
+import ./tallies { BitTally }
 import ./wide_coder { Reader, Writer }
 
 // One flag can say that this many steps are all right.
@@ -38,8 +38,8 @@ pub type BorderCoder {
   block_flags: [Counter; 32] = [Counter(); 32],
 
   // By a step's grade, whether it's on the same side as the last, and whether that was wrong.
-  wrong_flags: [Tally<3>; 256] = [Tally<3>.new(); 256],
-  further_flags: [Tally<3>; 256] = [Tally<3>.new(); 256],
+  wrong_flags: [BitTally; 256] = [BitTally(); 256],
+  further_flags: [BitTally; 256] = [BitTally(); 256],
   recent_blocks: u8 = 0,  // A bit for each, which is set if it had a wrong pixel.
 }
 
@@ -207,7 +207,7 @@ simd fn Block.wrong_pixels(self, strip: Strip) -> (u64, u64) {
 // Codes which of a block's steps have a wrong pixel, and returns a bit for each.
 simd fn code_steps(
   edit channel: any Channel,
-  edit flags: [Tally<3>; 256],
+  edit flags: [BitTally; 256],
   block: Block,
   known: u64,
 ) -> u64 {
@@ -216,9 +216,7 @@ simd fn code_steps(
   for position in block.positions[..block.size] {
     has_turned = Int((position ^ last_position) >> (unit_bits - 2)) & 2
     edit flag = flags[Int(grades[Int(position) & (unit - 1)]) | has_turned | was_wrong]
-    is_right = channel.code(flag.first_chance(), rest & 1 == 0)
-    was_wrong = Int(not is_right)
-    flag.count(was_wrong)
+    was_wrong = Int(flag.code(edit channel, rest & 1 == 1))
     (wrong, rest, last_position) = ((wrong >> 1) | (u64(was_wrong) <<% 63), rest >> 1, position)
   }
 
@@ -241,19 +239,11 @@ inline fn BorderCoder.flip_wrong(
     rest = masks.clear_first_set_bit(rest)
     (at, way) = block.closer(i)
     grade = Int(grades[Int(block.positions[i]) & (unit - 1)])
-    if code_flag(edit channel, edit @further_flags[grade], (further >> i) & 1 == 1) {
+    if @further_flags[grade].code(edit channel, (further >> i) & 1 == 1) {
       strip.flip(at + way)
-      if not code_flag(edit channel, edit @further_flags[grade | 1], (closer >> i) & 1 == 1) {
-        continue
-      }
+      if not @further_flags[grade | 1].code(edit channel, (closer >> i) & 1 == 1) { continue }
     }
 
     strip.flip(at)
   }
-}
-
-inline fn code_flag(edit channel: any Channel, edit flag: Tally<3>, bit: Bool) -> Bool {
-  coded = not channel.code(flag.first_chance(), not bit)
-  flag.count(Int(coded))
-  coded
 }

@@ -62,11 +62,6 @@ pub fn Curve.across_at(self, is_steep: Bool, along: F64) -> F64 {
 pub inline fn Curve.miss(self, edge: Edge) -> F64 { @distance(edge.at) - edge.side * @half_width }
 
 // The parameters are a shift, a turn, the half width and the bend.
-inline fn Curve.effects(self, edge: Edge) -> [F64; 4] {
-  offset = edge.at - @origin
-  [1.0, offset.dot(@normal.turned()), -edge.side, offset.dot(offset)]
-}
-
 pub inline fn Curve.changed(self, change: [F64; 4]) -> Curve {
   [shift, turn, widening, bending] = change
   bend = @bend + bending
@@ -83,7 +78,13 @@ pub inline fn Curve.changed(self, change: [F64; 4]) -> Curve {
 
 // Adds what an edge says of the curve's parameters. A line is to stay a line.
 pub inline fn Curve.weigh(self, edge: Edge, edit evidence: Evidence) {
-  var effects = @effects(edge)
-  if @is_straight() { effects[3] = 0.0 }
-  evidence.add(@miss(edge), edge.slack, effects)
+  (x, y) = (edge.at.x - @origin.x, edge.at.y - @origin.y)
+  (across, along) = (x * @normal.x + y * @normal.y, y * @normal.x - x * @normal.y)
+  square = if @is_straight() { 0.0 } else { x * x + y * y }
+
+  // This is the start of the series for `distance`, which is enough so near to the curve.
+  level = across + @bend * square
+  bent = @bend * level
+  miss = level * (1.0 - bent + 2.0 * bent * bent) - edge.side * @half_width
+  evidence.add(miss, edge.slack, along, -edge.side, square)
 }

@@ -54,12 +54,15 @@ pub fn Evidence.new(room: Size) -> Evidence {
   evidence
 }
 
-pub inline fn Evidence.add(edit self, miss: F64, slack: F64, effects: [F64; 4]) {
+// The last three arguments are the edge's effects.
+pub inline fn Evidence.add(edit self, miss: F64, slack: F64, second: F64, third: F64, fourth: F64) {
   lane = @count % lanes
   if lane == 0 { @groups.push(empty_group) }
   edit group = @groups[@count / lanes]
   (group.misses[lane], group.slacks[lane]) = (F32(miss), F32(slack))
-  for i in 0..3 { group.effects[i][lane] = F32(effects[i + 1]) }
+  group.effects[0][lane] = F32(second)
+  group.effects[1][lane] = F32(third)
+  group.effects[2][lane] = F32(fourth)
   @count += 1
 }
 

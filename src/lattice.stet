@@ -23,16 +23,14 @@ pub fn Lattice.half_width(self) -> F64 { @parameters[2] }
 
 pub fn Lattice.spacing(self) -> F64 { @parameters[3] }
 
-inline fn Lattice.effects(self, point: Point, side: F64, index: Int) -> [F64; 4] {
-  [1.0, (point - @frame.origin).dot(@frame.normal.turned()), -side, -F64(index)]
+inline fn Lattice.along(self, point: Point) -> F64 {
+  (point.y - @frame.origin.y) * @frame.normal.x - (point.x - @frame.origin.x) * @frame.normal.y
 }
 
 // Returns how far a point is from one side of a line, or from its middle if `side` is 0.
 inline fn Lattice.miss(self, point: Point, side: F64, index: Int) -> F64 {
-  effects = @effects(point, side, index)
-  var miss = @frame.distance(point)
-  for i in 0..4 { miss += effects[i] * @parameters[i] }
-  miss
+  [shift, turn, half_width, spacing] = @parameters
+  @frame.distance(point) + shift + turn * @along(point) - side * half_width - F64(index) * spacing
 }
 
 // Returns the index of the line that both ends of a stretch are within `tolerance` of.
@@ -48,7 +46,7 @@ pub fn Lattice.add(edit self, member: Member) {
   for share in [0.211, 0.789] {
     for side in [-1.0, 1.0] {
       point = member.line.point_at(share) + @frame.normal * (side * member.line.curve.half_width)
-      var effects = @effects(point, side, member.index)
+      var effects = [1.0, @along(point), -side, -F64(member.index)]
       for edit effect in effects { effect *= weight }
       @sums.add(effects, @frame.distance(point) * weight)
     }
@@ -59,7 +57,7 @@ pub fn Lattice.add(edit self, member: Member) {
 
 // Returns which side of the lattice's line one of a member's edges is on.
 inline fn Lattice.side_of(self, member: Member, edge: Edge) -> F64 {
-  edge.side * F64(1.0).copysign(member.line.curve.normal.dot(@frame.normal))
+  edge.side * if member.line.curve.normal.dot(@frame.normal) < 0.0 { -1.0 } else { 1.0 }
 }
 
 pub inline fn Lattice.edge_miss(self, member: Member, edge: Edge) -> F64 {
@@ -68,8 +66,8 @@ pub inline fn Lattice.edge_miss(self, member: Member, edge: Edge) -> F64 {
 
 // Adds what one of a member's edges says of the lattice.
 pub inline fn Lattice.weigh(self, member: Member, edge: Edge, edit evidence: Evidence) {
-  effects = @effects(edge.at, @side_of(member, edge), member.index)
-  evidence.add(@edge_miss(member, edge), edge.slack, effects)
+  side = @side_of(member, edge)
+  evidence.add(@edge_miss(member, edge), edge.slack, @along(edge.at), -side, -F64(member.index))
 }
 
 pub fn Lattice.polish(edit self, evidence: Evidence) {

@@ -7,7 +7,7 @@ import ./hunches { Hunch, Hunches, Setting, birth_step, death_step }
 import ./prediction { Counter }
 import ./range_coder { Channel, certain }
 import ./strip { Strip }
-import ./tallies { Tally }
+import ./tallies { ChoiceTally }
 import ./wide_coder { Chooser, Reader, Writer }
 
 // A number's width in bits is asked one bit at a time. No row has a number that's wider than this.
@@ -29,7 +29,7 @@ const flag_contexts = side_flags + 4
 
 // A settled edge is one pixel to the left of where it's expected, there, one to the right, or else
 // it needs all the usual questions. These are by its phase and its lag, and whether it's been calm.
-type Glides = [Tally<5>; 64]
+type Glides = [ChoiceTally; 64]
 const no_glide = 3
 
 pub type OutlineCoder {
@@ -37,7 +37,7 @@ pub type OutlineCoder {
   here: List<Chain> = [],
   places: List<Int> = [],
   hunches: Hunches,
-  glides: Glides = [Tally<5>.new(); 64],
+  glides: Glides = [ChoiceTally(); 64],
   numbers: List<[Counter; 2 * max_width]>,
   flags: List<Counter>,
 }
@@ -177,8 +177,7 @@ simd fn glide(
     is_calm = edge.history & 0xffff == 0
     edit tally = glides[edge.phase() + 8 * edge.lag() + 32 * Int(is_calm)]
     known = u64.wrap((xs.get(i) else -9) -% edge.x -% edge.expected() +% 1)
-    choice = channel.choose(tally.shares, Int(min(known, no_glide)))
-    tally.count(choice)
+    choice = tally.code(edit channel, Int(min(known, no_glide)))
     if choice == no_glide { return i }
     here.push(edge.glided(choice - 1))
   }

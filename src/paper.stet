@@ -10,7 +10,9 @@ const max_misses = 3
 const max_hidden = 120.0
 
 // Returns the pixel that a coordinate is in. Any that's far off the paper will do for another.
-pub inline fn pixel(place: F64) -> Int { (place + 0.5).floor().to_int_clamped(-(1 << 32), 1 << 32) }
+pub inline fn pixel(place: F64) -> Int {
+  (place + 0.5).floor().to_int(-(1 << 32), 1 << 32) else -(1 << 32)
+}
 
 // Moves along a curve in equal strides, which saves projecting onto it at each.
 data Walker { point: Point, normal: Point, stride: F64, cosine: F64, sine: F64 }
@@ -70,7 +72,7 @@ inline fn Walker.section(self, picture: Bitmap, half_width: F64) -> Section {
 
 inline fn Section.is_blank(self) -> Bool { @first == @last }
 
-inline fn Section.is_missed(self) -> Bool { @is_blank() | (@least < -tolerance) }
+inline fn Section.is_missed(self) -> Bool { @is_blank() or @least < -tolerance }
 
 // Whether other ink runs into the stroke here.
 inline fn Section.is_hidden(self) -> Bool { @most > tolerance }
@@ -144,8 +146,8 @@ pub inline fn each_edge(
   var walker = Walker(curve, from, stride_for(curve, steps))
   for _ in 0..=pixel(length / walker.stride) {
     section = walker.section(picture, curve.half_width)
-    if not (section.is_missed() | section.is_hidden()) {
-      (side, slack) = (F64(1.0).copysign(section.facing), section.facing.abs() / 2.0)
+    if not (section.is_missed() or section.is_hidden()) {
+      (side, slack) = (if section.facing < 0.0 { -1.0 } else { 1.0 }, section.facing.abs() / 2.0)
       visit(Edge { at: section.point_at(section.first), side: -side, slack })
       visit(Edge { at: section.point_at(section.last), side, slack })
     }
