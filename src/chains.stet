@@ -16,7 +16,7 @@ const memory = 9
 
 // An edge is settled once it has gone this far without a sharp turn. A ragged one settles as soon
 // as it's past the second age, since its steps say little.
-const max_age = 80
+const max_age = 100
 const ragged_age = 6
 
 // These are the shares of a miss, out of 256, that a least-squares line would add to its next place

@@ -17,7 +17,11 @@ const context_count = neighbor_contexts + (1 << 8)
 
 // The step that an edge took when its surroundings were last just like this, and how many times
 // running it took that step before. This is what learns letters that repeat.
-data Memory { tag: u16, step: i8, repeats: u8 }
+data Memory { tag: u16, step: i8, repeats: SmallRepeats }
+
+type SmallRepeats = u8 where it <= max_repeats
+
+pub const max_repeats = 4
 
 const memory_bits = 13
 
@@ -37,51 +41,81 @@ pub fn Hunches.new() -> Hunches {
   }
 }
 
-// An edge's surroundings. `color` is 1 if ink ends there. `before` and `after` are the distances
+// This is 1 for an edge where ink ends.
+pub type Color = Int where 0 <= it <= 1
+
+// An edge's surroundings. `before` and `after` are the distances
 // to the edges on each side, and the one before has already taken a step, which ends `beside`.
-pub data Setting { color: Int, before: Int, after: Int, beside: u32, beside_step: Int }
+pub data Setting { color: Color, before: Int, after: Int, beside: u32, beside_step: Int }
 
-// What's remembered of an edge's surroundings: nothing, a change of -1, 0 or 1, or something else.
-pub type Recall = nothing | leftward | steady | rightward | leap | birth | death
+// What's remembered of an edge's surroundings. `repeats` is 0 if nothing is, and else counts
+// from 1.
+pub type Recall { key: u64, pub readonly step: Int, pub readonly repeats: Repeats }
 
-pub type Hunch {
-  places: [Int; 4],
-  key: u64,
-  memory: Memory,
-  pub readonly recall: Recall,
-  pub readonly recalled_change: Int,
-}
-
-pub inline fn Hunch.repeats(self) -> Int { Int(@memory.repeats & 3) }
+pub type Repeats = Int where 0 <= it <= max_repeats
 
 inline fn hash(context: Int) -> u64 { u64.wrap(context) *% 0x9e37_79b9_7f4a_7c15 }
 
-pub inline fn Hunches.about(self, edge: Chain, setting: Setting) -> Hunch {
-  (history, beside, color) = (Int(edge.history), Int(setting.beside), setting.color & 1)
-  step = edge.expected()
+pub inline fn Hunches.recall(self, edge: Chain, setting: Setting) -> Recall {
   key = hash(
-    (history & 0xffff)
-      | ((beside & 0xff) << 16)
-      | (setting.after.clamp(0, 31) << 24)
-      | (setting.before.clamp(0, 31) << 29)
-      | (color << 34)
+    (Int(edge.history) & 0xffff)
+      | ((Int(setting.beside) & 0xff) << 16)
+      | (min(setting.after & 0xffff, 31) << 24)
+      | (min(setting.before & 0xffff, 31) << 29)
+      | (setting.color << 34)
   )
 
   memory = @memories[Int(key >> (64 - memory_bits))]
-  change = memory.step - step
-  kind = if memory.step >= birth_step {
-    Int(Recall.birth) + memory.step - birth_step
+  Recall {
+    key,
+    step: memory.step,
+    repeats: if memory.tag == u16.wrap(key >> 32) { memory.repeats } else { 0 },
+  }
+}
+
+pub inline fn Hunches.remember(edit self, recall: Recall, step: i8) {
+  repeats = u8(if recall.step == step { min(recall.repeats + 1, max_repeats) } else { 1 })
+  @memories[Int(recall.key >> (64 - memory_bits))] = Memory {
+    tag: u16.wrap(recall.key >> 32),
+    step,
+    repeats,
+  }
+}
+
+// What a memory says of the change from an edge's expected place.
+pub type Outcome = nothing | leftward | steady | rightward | leap | birth | death
+
+pub inline fn Recall.outcome(self, edge: Chain) -> Int {
+  change = @step - edge.expected()
+  kind = if @step >= birth_step {
+    Int(Outcome.birth) + @step - birth_step
   } else {
     min((change + 1) & 0xffff, 3) + 1
   }
 
-  recall = if memory.tag == u16.wrap(key >> 32) { kind } else { 0 }
-  room = min(u64(setting.after.clamp(0, 4)).bit_width(), 3) * 2 + color
-  course = edge.phase() | (edge.maturity() << 3) | (edge.lag() << 6) | (room << 8)
-  past = (history & 0xfff) | ((beside & 15) << 12) | ((step.clamp(-3, 3) + 3) << 16) | (room << 19)
-  recalled =
-    (recall << 6) | (Int(memory.repeats & 3) << 4) | (edge.phase() << 1) | Int(edge.maturity() >= 3)
-  neighbor = (((setting.beside_step - step).clamp(-3, 3) + 3) << 5) | (color << 4) | (history & 15)
+  if @repeats > 0 { kind } else { 0 }
+}
+
+// Where each kind of context has its votes for one edge.
+pub type Hunch { places: [Int; 4] }
+
+const rooms: [u8; 5] = [0, 2, 4, 4, 6]
+
+pub inline fn Hunch.new(edge: Chain, setting: Setting, recall: Recall) -> Hunch {
+  (history, step, phase) = (Int(edge.history), edge.expected(), edge.phase())
+  room = Int(rooms[min(setting.after & 0xffff, 4)] & 6) | setting.color
+  course = phase | (edge.maturity() << 3) | (edge.lag() << 6) | (room << 8)
+  past = (history & 0xfff)
+    | ((Int(setting.beside) & 15) << 12)
+    | (min((step + 3) & 0xffff, 7) << 16)
+    | (room << 19)
+  recalled = ((recall.outcome(edge) & 7) << 6)
+    | ((recall.repeats & 3) << 4)
+    | (phase << 1)
+    | Int(edge.maturity() >= 3)
+  neighbor = (min((setting.beside_step -% step +% 3) & 0xffff, 7) << 5)
+    | (setting.color << 4)
+    | (history & 15)
   Hunch {
     places: [
       4 * (course_contexts + course),
@@ -89,10 +123,6 @@ pub inline fn Hunches.about(self, edge: Chain, setting: Setting) -> Hunch {
       4 * (memory_contexts + recalled),
       4 * (neighbor_contexts + neighbor),
     ],
-    key,
-    memory,
-    recall: Recall.all[recall],
-    recalled_change: change,
   }
 }
 
@@ -105,11 +135,4 @@ pub inline fn Hunches.ask(
   answer: Bool,
 ) -> Bool {
   votes.code(edit channel, edit @votes[Int(question)..], hunch.places, answer)
-}
-
-pub inline fn Hunches.remember(edit self, hunch: Hunch, step: i8) {
-  tag = u16.wrap(hunch.key >> 32)
-  is_repeat = (hunch.memory.tag == tag) & (hunch.memory.step == step)
-  repeats = u8(min(hunch.repeats() + 1, 3) * Int(is_repeat))
-  @memories[Int(hunch.key >> (64 - memory_bits))] = Memory { tag, step, repeats }
 }

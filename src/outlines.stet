@@ -3,11 +3,11 @@
 // the number of edges, and blank paper takes none.
 import hint
 import ./chains { Chain, born, died, settled }
-import ./hunches { Hunch, Hunches, Setting, birth_step, death_step }
+import ./hunches { Hunch, Hunches, Outcome, Setting, birth_step, death_step, max_repeats }
 import ./prediction { Counter }
 import ./range_coder { Channel, certain }
 import ./strip { Strip }
-import ./tallies { ChoiceTally }
+import ./tallies { BitTally, ChoiceTally }
 import ./wide_coder { Chooser, Reader, Writer }
 
 // A number's width in bits is asked one bit at a time. No row has a number that's wider than this.
@@ -37,6 +37,7 @@ pub type OutlineCoder {
   here: List<Chain> = [],
   places: List<Int> = [],
   hunches: Hunches,
+  habits: [BitTally; 8] = [BitTally(); 8],
   glides: Glides = [ChoiceTally(); 64],
   numbers: List<[Counter; 2 * max_width]>,
   flags: List<Counter>,
@@ -198,24 +199,31 @@ inline fn OutlineCoder.code_fate(
   is_birth: Bool,
   is_death: Bool,
 ) -> Fate {
-  hunch = @hunches.about(edge, setting)
+  recall = @hunches.recall(edge, setting)
   var to = edge.x + edge.expected()
   (change, is_event) = (x - to, is_birth | is_death)
   (is_steady, is_slight) = ((change == 0) & (not is_event), (change.abs() == 1) & (not is_event))
 
-  // A settled edge only comes here once it's known to be neither of those.
-  if edge.is_settled() or not @hunches.ask(edit channel, hunch, :is_steady, is_steady) {
+  // An edge that has always been steady here doesn't need the votes. A settled one only comes here
+  // once it's known to be neither steady nor slight.
+  is_habit =
+    recall.repeats == max_repeats and recall.step == edge.expected() and not edge.is_settled()
+  if is_habit and @habits[edge.maturity()].code(edit channel, is_steady) { return :moves(to) }
+
+  hunch = Hunch(edge, setting, recall)
+  if is_habit or edge.is_settled() or not @hunches.ask(edit channel, hunch, :is_steady, is_steady) {
     var size = 1
     if edge.is_settled() or not @hunches.ask(edit channel, hunch, :is_slight, is_slight) {
+      outcome = recall.outcome(edge)
       if @hunches.ask(edit channel, hunch, :is_event, is_event) {
-        dies = @flags[death_context(hunch, setting)].code(edit channel, is_death)
-        @hunches.remember(hunch, if dies { death_step } else { birth_step })
+        dies = @flags[death_context(outcome, setting)].code(edit channel, is_death)
+        @hunches.remember(recall, if dies { death_step } else { birth_step })
         return if dies { :dies } else { :follows_a_birth }
       }
 
-      size = hunch.recalled_change.abs()
-      is_recalled = hunch.recall == :leap
-        and @flags[leap_flags + hunch.repeats()].code(edit channel, change.abs() == size)
+      size = (recall.step - edge.expected()).abs()
+      is_recalled = outcome == Int(Outcome.leap)
+        and @flags[leap_flags + recall.repeats - 1].code(edit channel, change.abs() == size)
       if not is_recalled {
         context = change_numbers + Int(edge.history & 15) * 2 + setting.color
         size = 1 + @code_number(edit channel, context, change.abs() - 1)
@@ -225,12 +233,12 @@ inline fn OutlineCoder.code_fate(
     to += size * (2 * Int(@hunches.ask(edit channel, hunch, :is_rightward, change > 0)) - 1)
   }
 
-  @hunches.remember(hunch, i8((to - edge.x).clamp(-125, 125)))
+  @hunches.remember(recall, i8((to - edge.x).clamp(-125, 125)))
   :moves(to)
 }
 
-inline fn death_context(hunch: Hunch, setting: Setting) -> Int {
-  if hunch.recall is :birth | :death { return recalled_death_flags + Int(hunch.recall == :death) }
+inline fn death_context(outcome: Int, setting: Setting) -> Int {
+  if outcome >= Int(Outcome.birth) { return recalled_death_flags + outcome - Int(Outcome.birth) }
   room = min(u64(setting.after).bit_width(), 7)
   death_flags + Int(setting.beside & 15) * 16 + room * 2 + setting.color
 }
