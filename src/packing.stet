@@ -1,4 +1,5 @@
 // Packs a drawing: proposes strokes, keeps those that pay, and checks the result.
+import parallel
 import ./archive
 import ./bitmap { Bitmap }
 import ./recovery
@@ -19,7 +20,12 @@ pub fn pack(picture: Bitmap) -> List<u8> {
 
   // The estimates may have been wrong, so the real sizes decide.
   guided = archive.encode(picture, kept)
-  if archive.beats_no_strokes(guided, picture) { return checked(picture, guided) }
+  (is_restored, is_smaller) = parallel.both_complete(
+    () => restores(guided, picture),
+    () => archive.beats_no_strokes(guided, picture),
+  )
+  if is_restored and is_smaller { return guided }
+
   plain = archive.encode(picture, [])
   if guided.size < plain.size { checked(picture, guided) } else { checked(picture, plain) }
 }
