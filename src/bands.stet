@@ -1,10 +1,12 @@
 // Codes a picture in bands of rows, which don't depend on each other, so that each core can take
 // one. For each strip of a band, the strokes are redrawn, the pixels along their borders are coded,
-// and then the outlines of whatever is still wrong.
+// and then the outlines of whatever is still wrong. A band of fine texture is coded pixel by pixel.
 import ./bitmap { Bitmap, Shelf, Side, tile_side }
 import ./borders { BorderCoder }
 import ./outlines { OutlineCoder }
 import ./pieces { Piece, Redrawing }
+import ./pixels { RowCoder }
+import ./range_coder { Channel, certain }
 import ./strip { Strip, max_rows }
 import ./wide_coder { Reader, Writer }
 
@@ -44,12 +46,27 @@ pub fn plan(picture: Bitmap) -> List<Band> {
   all
 }
 
+// Whether a band is mostly halftone or noise, which has no strokes and no outlines worth following.
+// Even dense hatching has fewer edges than this.
+pub fn is_texture(picture: Bitmap, band: Band) -> Bool {
+  picture.edges_per_tile(band.top, band.bottom) > 230
+}
+
+const texture_chance = certain / 16
+
 // Returns a band's bytes, which are none at all if it's blank. It gives up once it has more than
 // `enough`, and then what it returns is of no use, and no longer than the whole would be.
 pub fn encode(picture: Bitmap, band: Band, all: [Piece], enough: Int) -> List<u8> {
   if picture.inked_tiles(band.top, band.bottom) == 0 { return [] }
 
-  var writer = Writer(), redrawing = Redrawing(all, band.top, band.bottom)
+  var writer = Writer()
+  if writer.code(texture_chance, is_texture(picture, band)) {
+    var coder = RowCoder(picture.width, [])
+    for y in band.top..band.bottom { coder.code_row(edit writer, picture.row(y)) }
+    return writer.finish()
+  }
+
+  var redrawing = Redrawing(all, band.top, band.bottom)
   var borders = BorderCoder(), outlines = OutlineCoder()
   var moving = Strip(picture.width, picture.height)
   moving.sweep(band.top, band.bottom, (edit strip) => {
@@ -65,16 +82,31 @@ pub fn encode(picture: Bitmap, band: Band, all: [Piece], enough: Int) -> List<u8
 
 // Visits each of a band's strips. Returns false if its bytes are damaged.
 fn decode(body: [u8], width: Side, band: Band, all: [Piece], visit: fn(edit Strip)) -> Bool {
-  var reader = Reader(body), redrawing = Redrawing(all, band.top, band.bottom)
-  var borders = BorderCoder(), outlines = OutlineCoder()
-  var moving = Strip(width, band.bottom - band.top), is_sound = true
-  moving.sweep(band.top, band.bottom, (edit strip) => {
-    redrawing.draw(edit strip)
-    borders.read(edit reader, edit strip, redrawing.active)
-    is_sound = outlines.read(edit reader, edit strip) and not reader.has_overrun()
-    if is_sound { visit(edit strip) }
-    is_sound
-  })
+  var reader = Reader(body), moving = Strip(width, band.bottom - band.top), is_sound = true
+  if reader.code(texture_chance, false) {
+    var coder = RowCoder(width, [])
+    unknown = List.filled(bitmap.stride(width), u8(0))
+    moving.sweep(band.top, band.bottom, (edit strip) => {
+      for y in strip.top..strip.bottom {
+        coder.code_row(edit reader, unknown)
+        strip.set_row(y, coder.row())
+      }
+
+      is_sound = not reader.has_overrun()
+      if is_sound { visit(edit strip) }
+      is_sound
+    })
+  } else {
+    var redrawing = Redrawing(all, band.top, band.bottom)
+    var borders = BorderCoder(), outlines = OutlineCoder()
+    moving.sweep(band.top, band.bottom, (edit strip) => {
+      redrawing.draw(edit strip)
+      borders.read(edit reader, edit strip, redrawing.active)
+      is_sound = outlines.read(edit reader, edit strip) and not reader.has_overrun()
+      if is_sound { visit(edit strip) }
+      is_sound
+    })
+  }
 
   is_sound and reader.is_at_end()
 }

@@ -35,3 +35,11 @@ test "bands share the ink evenly, and cover every row" {
   expect plan(picture).map(band => (band.top, band.bottom))
     == [(0, 21_568), (21_568, 34_368), (34_368, 47_168), (47_168, 60_000)]
 }
+
+test "a halftone is coded pixel by pixel, and hatching isn't" {
+  band = Band { top: 0, bottom: 128 }
+  checked = samples.picture_of(128, 128, (x, y) => (x + y) % 2 == 0)
+  body = encode(checked, band, [], Int.max_value())
+  expect is_texture(checked, band) and body.size < 30 and restores(body, checked, band, [])
+  expect not is_texture(samples.picture_of(128, 128, (x, y) => (x + y) % 10 < 3), band)
+}

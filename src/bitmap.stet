@@ -147,6 +147,18 @@ pub fn Bitmap.inked_tiles(self, top: Int, bottom: Int) -> Int {
   @shelves[top / tile_side..bottom.ceil_div(tile_side)].sum(shelf => Int(shelf.columns.size))
 }
 
+// Estimates how often the color changes along the rows of an inked tile, from two rows of each.
+pub simd fn Bitmap.edges_per_tile(self, top: Int, bottom: Int) -> Int {
+  var changes = 0
+  for shelf in @shelves[top / tile_side..bottom.ceil_div(tile_side)] {
+    for tile in shelf.tiles {
+      for row in [tile[8], tile[25]] { changes += ((row ^ (row >> 1)) <<% 1).count_ones() }
+    }
+  }
+
+  changes * (tile_side / 2) / max(@inked_tiles(top, bottom), 1)
+}
+
 // Returns the pixels of a row if `is_steep`, and else of a column, in the tile that's so many
 // across. The paper around the picture is blank.
 inline fn Bitmap.line(self, is_steep: Bool, along: Int, across: Int) -> u32 {

@@ -91,6 +91,7 @@ inline fn Found.covers(self, other: Found) -> Bool {
 }
 
 simd fn find_from(picture: Bitmap, band: Band) -> List<Found> {
+  if bands.is_texture(picture, band) { return [] }
   seeds = traces.find(picture, band)
   if seeds.is_empty() { return [] }
 

@@ -42,6 +42,11 @@ pub inline fn Strip.sweep(edit self, top: Size, bottom: Size, visit: fn(edit Str
 // Returns a row without its padding.
 pub fn Strip.row(self, y: Int) -> [u8] { @bytes[@row_start(y)..][..bitmap.row_size(@width)] }
 
+pub fn Strip.set_row(edit self, y: Int, pixels: [u8]) {
+  start = @row_start(y)
+  @bytes[start..start + bitmap.row_size(@width)].copy_from(pixels)
+}
+
 // Returns where a row starts in `bytes`.
 pub inline fn Strip.row_start(self, y: Int) -> Int { (y - @top + 2) * @stride }
 
