@@ -153,7 +153,7 @@ inline fn OutlineCoder.code_row<C: Channel + Chooser>(
 
     (left, right) = if is_writing { (xs[done], xs[done + 1]) } else { (0, 0) }
     (start, end) = @code_birth(edit channel, last, left, right, bound, beside, done & 1)
-    if start < 0 or end > width { return false }
+    if start <= last or start < 0 or end > width { return false }
     @here.push(Chain(start))
     @here.push(Chain(end))
     (last, beside, beside_step) = (end, born, 0)
@@ -177,7 +177,7 @@ simd fn glide(
     if not edge.is_settled() { return i }
     is_calm = edge.history & 0xffff == 0
     edit tally = glides[edge.phase() + 8 * edge.lag() + 32 * Int(is_calm)]
-    known = u64.wrap((xs.get(i) else -9) -% edge.x -% edge.expected() +% 1)
+    known = if xs.get(i) is some(x) { u64.wrap(x - edge.x - edge.expected() + 1) } else { no_glide }
     choice = tally.code(edit channel, Int(min(known, no_glide)))
     if choice == no_glide { return i }
     here.push(edge.glided(choice - 1))

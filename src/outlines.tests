@@ -62,3 +62,11 @@ test "a mark that repeats costs little after the first" {
     (encode(mark), encode(samples.picture_of(16, 2000, (x, y) => mark.is_ink(x, y % 20))))
   expect many.size < 50 * one.size
 }
+
+test "an edge that has settled can speed off the left of the paper" {
+  // Each edge moves a little faster in every row, and then the run ends.
+  last = each(400, 420, 440)
+  expect_round_trip(samples.picture_of(2000, 442, (x, y) => {
+    y <= last and 0 <= x - (last * last - y * y) / 100 < 40
+  }))
+}
