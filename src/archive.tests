@@ -1,3 +1,4 @@
+import ./recovery
 import ./samples { Density, SmallHeight, SmallWidth, unpack }
 import ./strokes { Arc, fine }
 
@@ -89,6 +90,36 @@ test "a file from the first version still unpacks" {
   var checksum = u32(0)
   packed.write_rows(rows => { checksum = crc.crc32(checksum, rows) })
   expect packed.width == 800 and packed.height == 600 and checksum == 0xe7a4d202
+}
+
+// Some figures and lettering, once clean and once ragged, as the second format first packed them.
+const figures: [u8] = embed "../test/golden/figures.rdc"
+
+test "a file from the second version still unpacks" {
+  packed = open(figures)
+  expect packed.pixels is :in_bands(coded) and coded.size > 1
+  expect packed.strokes.any(stroke => stroke is :line(_))
+  expect packed.strokes.any(stroke => stroke is :hatch(_))
+  expect packed.strokes.any(stroke => stroke is :arc(arc) and arc.is_circle())
+  expect packed.strokes.any(stroke => stroke is :arc(arc) and not arc.is_circle())
+
+  var checksum = u32(0)
+  packed.write_rows(rows => { checksum = crc.crc32(checksum, rows) })
+  expect packed.width == 1000 and packed.height == 2200 and checksum == 0x0601c734
+}
+
+test "the first version's scan comes back from the second format, and is nearly as small" {
+  picture = unpack(wheel)
+  file = encode(picture, recovery.find_strokes(picture))
+  expect unpack(file) == picture and 100 * file.size < 115 * wheel.size
+}
+
+test "a forged band with real strokes doesn't crash the reader" (at: u8, byte: u8) {
+  packed = open(figures)
+  :in_bands([first, ..]) = packed.pixels else panic("it has bands")
+  var body = copy first.body
+  body[Int(at) % body.size] = byte
+  _ = bands.unpack(body, 300, Band { top: 0, bottom: 128 }, pieces.of_strokes(packed.strokes))
 }
 
 test "a forged file with real strokes doesn't crash the reader" (at: u8, byte: u8) {
