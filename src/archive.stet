@@ -110,8 +110,8 @@ type Pixels = in_bands(List<CodedBand>) | in_first_format(Decoder)
 data CodedBand { band: Band, body: [u8] }
 
 pub fn open(file: [u8]) -> Archive fails Problem {
-  tested claim never panics
-  tested claim if succeeds {
+  claim never panics
+  claim if succeeds {
     file.size >= 8 and file.le32(file.size - 4) == crc.crc32(0, file[..file.size - 4])
   }
 

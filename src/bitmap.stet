@@ -42,6 +42,9 @@ pub fn Shelf.blank() -> Shelf { Shelf { tiles: [[0; tile_side]], columns: [], nu
 // Takes the pixels from rows that start `step` bytes apart. Any bits after a row's last pixel are
 // ignored.
 pub simd fn Shelf.new(bytes: [u8], step: Size, count: Size, width: Side) -> Shelf {
+  require 1 <= count <= tile_side, (count - 1) * step + row_size(width) + slack <= bytes.size
+  claim never panics
+
   across = (width + tile_side - 1) / tile_side
   var merged = List.filled(4 * across, u8(0))
   for y in 0..count {
@@ -53,6 +56,8 @@ pub simd fn Shelf.new(bytes: [u8], step: Size, count: Size, width: Side) -> Shel
   merged.store_be32(merged.size - 4, merged.load_be32(merged.size - 4) & last_mask)
   var numbers = List.filled(across, u32(0)), columns = List.filled(across, u32(0)), inked = 0
   for column in 0..across {
+    invariant every k in 0..across { columns[k] < across }
+
     has_ink = Int(merged.load_le32(4 * column) != 0)
     columns[inked] = u32(column)
     inked += has_ink

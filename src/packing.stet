@@ -10,10 +10,14 @@ pub fn pack(picture: Bitmap) -> List<u8> {
   claim restores(result, picture)
   tested claim result.size <= archive.encode(picture, []).size
 
+  // This is all that's proved of that, so it rests on what `beats_no_strokes` claims.
+  claim result.size <= archive.encode(picture, []).size or archive.beats_no_strokes(result, picture)
+
   // The file has the chosen strokes exactly when they make it smaller.
   spec without = archive.encode(picture, [])
   spec with_chosen = archive.encode(picture, choose_strokes(picture))
   tested claim result == if with_chosen.size < without.size { with_chosen } else { without }
+  claim if with_chosen.size < without.size { result == with_chosen }
 
   kept = choose_strokes(picture)
   if kept.is_empty() { return checked(picture, archive.encode(picture, [])) }

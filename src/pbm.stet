@@ -15,7 +15,7 @@ const digits = ascii_set("0123456789")
 
 // Reads a raw (P4) or plain (P1) picture.
 pub fn parse(input: [u8]) -> Bitmap fails Problem {
-  tested claim never panics
+  claim never panics
 
   is_raw = input.starts_with("P4")
   if not is_raw and not input.starts_with("P1") { fail :not_pbm }
