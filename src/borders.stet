@@ -5,7 +5,6 @@
 // A writer's strip holds the pixels that the redrawing got wrong, and a reader's holds the
 // redrawing. Both flip the pixels that are coded as wrong, and any that are left over are coded
 // some other way.
-import hint
 import masks
 import ./pieces { Piece, half_chord, octant, pixel_after, unit, unit_bits }
 import ./prediction { Counter }
@@ -174,7 +173,6 @@ inline fn Block.closer(self, i: Int) -> (Int, Int) {
 // Returns a bit for each step whose closer pixel is wrong, and the same for the further one. A
 // pixel doesn't count if the one beyond it is wrong too, since it's then part of some other mark.
 simd fn Block.wrong_pixels(self, strip: Strip) -> (u64, u64) {
-  hint.no_inline()
   var either = u64(0), closer = u64(0), further = u64(0)
   (bytes, positions) = (strip.bytes[..], @positions[..@size])
   if @across == 1 {
@@ -211,7 +209,6 @@ simd fn code_steps(
   block: Block,
   known: u64,
 ) -> u64 {
-  hint.no_inline()
   var wrong = u64(0), rest = known, last_position = i32(0), was_wrong = 0
   for position in block.positions[..block.size] {
     has_turned = Int((position ^ last_position) >> (unit_bits - 2)) & 2

@@ -1,7 +1,6 @@
 // Codes rows of pixels by following the outlines of their ink. Each edge in a row is predicted from
 // the way that it came down the rows above, and from the edge on its left. So the time goes with
 // the number of edges, and blank paper takes none.
-import hint
 import ./chains { Chain, born, died, settled }
 import ./hunches { Hunch, Hunches, Outcome, Setting, birth_step, death_step, max_repeats }
 import ./prediction { Counter }
@@ -172,7 +171,6 @@ simd fn glide(
   xs: [Int],
   edit here: List<Chain>,
 ) -> Int {
-  hint.no_inline()
   for i, edge in above {
     if not edge.is_settled() { return i }
     is_calm = edge.history & 0xffff == 0

@@ -1,7 +1,6 @@
 // Learns chances by counting. It works them out again only now and then, so it's quicker than a
 // counter for a context that's seen very often. Each outcome is taken to have been seen a third of
 // a time more than it has.
-import hint
 import ./range_coder { Channel, certain }
 import ./wide_coder { Choice, Chooser, Shares }
 
@@ -27,7 +26,6 @@ pub inline fn BitTally.code(edit self, edit channel: any Channel, bit: Bool) -> 
 }
 
 fn BitTally.refresh(edit self) {
-  hint.no_inline()
   @chance = u32(1 + (certain - 2) * (3 * Int(@set) + 1) / (3 * Int(@total) + 2))
   if @total > max_total { (@set, @total) = (@set / 2, @total / 2) }
   @left = wait(@total)
@@ -51,7 +49,6 @@ pub inline fn ChoiceTally.code(edit self, edit channel: any Chooser, choice: Cho
 }
 
 fn ChoiceTally.refresh(edit self) {
-  hint.no_inline()
   total = @counts.sum(count => Int(count))
   scale = ((certain - 4) << 16) / (3 * total + 4)
   var below = 0

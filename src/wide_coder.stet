@@ -1,6 +1,5 @@
 // A range coder that works in 64 bits and moves four bytes at a time, so it seldom has to branch.
 // It can code a choice of four in one step.
-import hint
 import ./range_coder { Chance, Channel, certain, chance_bits }
 
 // The range is topped up whenever it falls below this.
@@ -51,7 +50,6 @@ inline fn Writer.narrow(edit self, start: u64, size: u64) {
 
 // Writes the top half of `low`, after adding any carry to the bytes before it.
 fn put_word(edit output: List<u8>, low: u64, has_carry: Bool) {
-  hint.no_inline()
   carry = u8(Int(has_carry))
   for edit byte in reverse output {
     byte = byte +% carry
