@@ -38,6 +38,8 @@ pub type BorderCoder {
 
   // By a step's grade, whether it's on the same side as the last, and whether that was wrong.
   wrong_flags: [BitTally; 256] = [BitTally(); 256],
+
+  // By a wrong step's grade: whether its further pixel is wrong, and then whether both are.
   further_flags: [BitTally; 256] = [BitTally(); 256],
   recent_blocks: u8 = 0,  // A bit for each, which is set if it had a wrong pixel.
 }

@@ -76,7 +76,7 @@ pub fn Canvas.draw_row(edit self) {
   for i in reverse 1..3 { @rows.swap(i, i - 1) }
   edit row = @rows[0]
   row.clear()
-  @sweep.next_row(@width, (_, x, depth, is_tip) => row.paint(x, depth, is_tip))
+  @sweep.next_row(@width, (x, depth, is_tip) => row.paint(x, depth, is_tip))
 }
 
 // Returns the current row in black and white, without padding.

@@ -76,6 +76,7 @@ pub inline fn Chain.moved_to(self, x: Column) -> Chain {
     return Chain { x, history, age: 1, lead: i32(whole / 2 + slope), slope: i32(slope) }
   }
 
+  // The steps of a smooth edge never differ by 2 from one row to the next.
   gains = gains_by_age[@age]
   is_ragged = (@age >= ragged_age) & ((step + 4 - (@history & 15)).abs() == 2)
   Chain {

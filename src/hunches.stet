@@ -16,7 +16,7 @@ const neighbor_contexts = memory_contexts + (1 << 9)
 const context_count = neighbor_contexts + (1 << 8)
 
 // The step that an edge took when its surroundings were last just like this, and how many times
-// running it took that step before. This is what learns letters that repeat.
+// running it has taken that step. This is what learns letters that repeat.
 data Memory { tag: u16, step: i8, repeats: SmallRepeats }
 
 type SmallRepeats = u8 where it <= max_repeats
@@ -44,8 +44,8 @@ pub fn Hunches.new() -> Hunches {
 // This is 1 for an edge where ink ends.
 pub type Color = Int where 0 <= it <= 1
 
-// An edge's surroundings. `before` and `after` are the distances
-// to the edges on each side, and the one before has already taken a step, which ends `beside`.
+// An edge's surroundings. `before` and `after` are the distances to the edges on each side, and
+// the one before has already taken a step, which ends `beside`.
 pub data Setting { color: Color, before: Int, after: Int, beside: u32, beside_step: Int }
 
 // What's remembered of an edge's surroundings. `repeats` is 0 if nothing is, and else counts

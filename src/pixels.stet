@@ -1,5 +1,5 @@
 // Codes a picture a row at a time, predicting each pixel from those near it and from the
-// redrawn strokes.
+// redrawn strokes. The first format coded everything this way, and the second codes only textures.
 //
 // Where nothing nearby suggests ink, one flag stands for a whole row, a word of 64 pixels or a byte
 // of 8. So blank paper costs almost no time and no space.
@@ -58,7 +58,7 @@ pub fn RowCoder.code_row(edit self, edit channel: any Channel, source: [u8]) {
 
   if @canvas.rows[0].is_blank and not has_ink(@rows[1]) {
     context = Int(has_ink(@rows[2]))
-    if not @code_flag(edit channel, row_flags + context, first_ink_in(source), 0) { return }
+    if not @counters[row_flags + context].code(edit channel, has_ink(source)) { return }
   }
 
   for at in 0..source.size by 8 { @code_word(edit channel, source, at) }
@@ -70,28 +70,6 @@ simd fn has_ink(row: [u8]) -> Bool {
   ink != 0
 }
 
-// Returns the position of the first ink in some whole words.
-inline fn first_ink_in(words: [u8]) -> Int? {
-  for at in 0..words.size by 8 {
-    word = words.load_be64(at)
-    if word != 0 { return 8 * at + word.leading_zeros() }
-  }
-
-  none
-}
-
-// Codes whether the pixels from `x` on have any ink. The cost belongs to the first that has.
-inline fn RowCoder.code_flag(
-  edit self,
-  edit channel: any Channel,
-  context: Int,
-  first: Int?,
-  x: Int,
-) -> Bool {
-  channel.turn_to(x + (first else 0))
-  @counters[context].code(edit channel, first is not none)
-}
-
 // Codes the 64 pixels that start at a byte of the row.
 inline fn RowCoder.code_word(edit self, edit channel: any Channel, source: [u8], start: Int) {
   here = margin + start
@@ -99,8 +77,9 @@ inline fn RowCoder.code_word(edit self, edit channel: any Channel, source: [u8],
   is_quiet = above | @canvas.rows[0].reached.load_be64(here) == 0 and @rows[0][here - 1] == 0
   if is_quiet {
     context = Int(@rows[1].load_be64(here + 8) != 0) * 2 + Int(@rows[2].load_be64(here) != 0)
-    first = first_ink_in(source[start..start + 8])
-    if not @code_flag(edit channel, word_flags + context, first, 8 * start) { return }
+    if not @counters[word_flags + context].code(edit channel, source.load_le64(start) != 0) {
+      return
+    }
   }
 
   var is_ink_due = is_quiet
@@ -133,14 +112,12 @@ inline fn RowCoder.code_byte(
       Int(above[0] & 0x1fff != 0) * 4 + Int(above[1] & 0x00ff_0000 != 0) * 2 + Int(left != 0)
     }
 
-    first = if source != 0 { source.leading_zeros() } else { none }
-    if not @code_flag(edit channel, byte_flags + context, first, 8 * at) { return 0 }
+    if not @counters[byte_flags + context].code(edit channel, source != 0) { return 0 }
   }
 
   count = min(8, @width - at * 8)
   var is_first_due = is_quiet
   for i in 0..count {
-    channel.turn_to(8 * at + i)
     bit = source & (u8(0x80) >> i) != 0
     is_ink = if is_first_due {
       @counters[first_ink + i].code(edit channel, bit)

@@ -12,8 +12,7 @@ pub trait Channel {
   // A writer records the bit and returns it. A reader ignores it, and returns the recorded one.
   code(edit self, chance: Chance, bit: Bool) -> Bool
 
-  // Says what the next bits are about, such as a column or a stroke, for a channel that counts
-  // costs.
+  // Says what the next bits are about, such as a stroke, for a channel that counts costs.
   turn_to(edit self, subject: Int)
 }
 

@@ -1,5 +1,5 @@
-// Works out how deep each pixel lies in a stroke. Packing and unpacking have to agree on this to
-// the last bit, so it uses only integers.
+// Works out how deep each pixel lies in a stroke, for files in the first format. This has to agree
+// with their writer to the last bit, so it uses only integers.
 import ./strokes { Arc, Hatch, Line, Pen, Rule, Stroke, fine, slope_bits }
 
 // Depths are measured in this many steps to a pixel, and are negative outside the ink.
@@ -176,31 +176,24 @@ fn half_chord(radius: Int, dy: Int) -> Int {
 // Goes down a picture, and keeps track of the shapes that cross the current row.
 pub type Sweep {
   y: Int = -1,
-  waiting: List<(Int, Shape)>,  // The next to begin is last. Each has its number.
-  active: List<(Int, Shape)> = [],
+  waiting: List<Shape>,  // The next to begin is last.
+  active: List<Shape> = [],
 }
 
-// Shapes are numbered in the order of the strokes' parts.
 pub fn Sweep.new(all: [Stroke]) -> Sweep {
-  var waiting = List<(Int, Shape)>()
-  for stroke in all {
-    for shape in of_stroke(stroke) { waiting.push((waiting.size, shape)) }
-  }
-
-  waiting.sort_by_int(((_, shape)) => -shape.top)
+  var waiting = all.flat_map(stroke => of_stroke(stroke))
+  waiting.sort_by_int(shape => -shape.top)
   Sweep { waiting }
 }
 
-// Moves to the next row, and visits the pixels of each shape there, after that shape's number.
-pub inline fn Sweep.next_row(edit self, width: Int, visit: fn(Int, Int, Int, Bool)) {
+// Moves to the next row, and visits the pixels of each shape there.
+pub inline fn Sweep.next_row(edit self, width: Int, visit: fn(Int, Int, Bool)) {
   y = @y + 1
   @y = y
-  while @waiting.last() is some((_, next)) and next.top <= y {
-    if @waiting.pop() is some(entry) { @active.push(entry) }
+  while @waiting.last() is some(next) and next.top <= y {
+    if @waiting.pop() is some(shape) { @active.push(shape) }
   }
 
-  @active.retain(((_, shape)) => shape.bottom >= y)
-  for (number, shape) in @active {
-    shape.each_pixel(y, width, (x, depth, is_tip) => visit(number, x, depth, is_tip))
-  }
+  @active.retain(shape => shape.bottom >= y)
+  for shape in @active { shape.each_pixel(y, width, visit) }
 }

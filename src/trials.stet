@@ -9,16 +9,22 @@ import ./strokes { slope_bits }
 // A part that's tried has this many steps.
 const part_size = 28
 
-// These are rough costs in bits, as measured on drawings. The first two are for an edge that isn't
-// where it was expected, and the last is for a step where the stroke isn't there at all.
+// These are rough costs in bits, as measured on drawings. The first three are for an edge that
+// isn't where it was expected, which costs less if the one before was off in the same way.
 const outline_miss = 2.9
 const redrawing_miss = 3.3
 const repeated_miss = 1.0
+
+// This is for a step where the stroke isn't there at all.
 const false_ink = 4.0
 
-// An outline has to stop and start again where another stroke crosses it.
+// An outline has to stop and start again where another stroke crosses it. The second cost is for
+// each step, and allows for the crossings that a trial doesn't see.
 const crossing = 20.0
 const unseen_crossings = 0.28
+
+// In a stroke that's no longer than this, what looks like a crossing is usually part of a letter.
+const letter_size = 150
 
 // A stroke's end saves an outline's if it's under other ink, and else leaves a small mark over.
 const hidden_end = 5
@@ -51,7 +57,7 @@ pub simd fn saving(picture: Bitmap, piece: Piece, max_parts: Int) -> Int {
       if start == end or min(before, after) < -1 {
         (absences, clear_steps) = (absences + 1, 0)
       } else if max(before, after) > 1 {
-        (crossings, clear_steps) = (crossings + Int(clear_steps > 2 and length > 150), 0)
+        (crossings, clear_steps) = (crossings + Int(clear_steps > 2 and length > letter_size), 0)
       } else if clear_steps == 0 {
         (left, right, clear_steps) = (Chain(start), Chain(end), 1)
       } else {
