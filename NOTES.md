@@ -1,6 +1,7 @@
 # Notes
 
 ## Open questions
+- Is speed worth some size? Tuning brought a second format, which is about 20 times as fast, and whose files are about 8% larger on the ticket's load. Ragged dashes and loose stipple are up to 20% larger, a clean sheet with nothing but strokes up to half, and clean lettering is smaller. Old files still unpack, but the old program can't read new ones.
 - SPEC.md names no file format for drawings. The command reads PBM, raw or plain, and writes raw PBM. Is TIFF wanted too?
 - SPEC.md promises every pixel, and not every byte. So a PBM's comments and the spare bits at the end of its rows aren't kept.
 
@@ -17,6 +18,7 @@
 - A drawing's width and height are each from 1 to 2,147,483,647, as in Netpbm.
 - A PBM that has anything but whitespace after its last pixel, such as a second picture, is refused, so that nothing is silently lost. A plain one may also end with comments.
 - An existing output file is replaced, unless it's the input.
-- A stroke's saving and description are both measured in a trial with all the proposed strokes. Its description may take a few bits more or fewer once the others are dropped.
-- Strokes are looked for in ink up to 60 pixels wide and at least 12 long, in drawings at least 16 pixels each way. A hatch has to start with three evenly spaced lines, and one whose lines are more than 128 pixels apart may be kept as separate lines. These only affect the size.
+- A stroke's saving is estimated from short trials along it, each stroke by itself. Its description is measured with all the proposed strokes, and may take a few bits more or fewer once the others are dropped.
+- Strokes are looked for in ink up to 60 pixels wide, in drawings at least 16 pixels each way. One has to be at least 80 long, or 12 in a hatch, and one that runs within about 6 pixels of another may be missed. A hatch has to start with three evenly spaced lines, and one whose lines are more than 128 pixels apart may be kept as separate lines. None are looked for in a band of rows that's mostly halftone or noise. These only affect the size.
+- `redraw` draws strokes as the file's format does. The second cuts their ends square to a row or a column.
 - The checksum catches accidents, and not forgery. A forged file may unpack to some other drawing, or be refused after some rows have gone to standard output.
