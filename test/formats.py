@@ -1,0 +1,40 @@
+#!/usr/bin/env python3
+"""Checks that files which earlier versions packed still unpack, and are redrawn as they were.
+
+If this fails, files that people have kept can't be read any more. Mend the code, and not the files.
+"""
+import os
+import pathlib
+import subprocess
+import zlib
+
+GOLDEN = pathlib.Path(__file__).resolve().parent / "golden"
+
+# NAME-1.rdc and NAME-2.rdc are one drawing, as the first release of each format packed it. After the
+# name come the CRC-32 of the original PBM, and those of the two releases' own redrawings.
+DRAWINGS = [
+    # A whole A4 sheet.
+    ("clean", 0x7457fd62, 0x0161c868, 0x18da69a5),
+    # Ragged lines, dashes and lettering, cut to odd sides.
+    ("plan", 0xfb8dc75c, 0x2c8c80d2, 0x5ebd2610),
+    # A halftone, blank paper and noise.
+    ("halftone", 0x98a1192e, 0x4baaf793, 0x4baaf793),
+    # Strokes of every kind and size, which have nothing to do with the ink.
+    ("stray", 0x61723f9b, 0xac77c290, 0xc5efb8a9),
+    # 9 by 70,001 pixels.
+    ("tall", 0x2ca9335b, 0xae5a6e05, 0xae5a6e05),
+    # 300,007 by 70 pixels.
+    ("wide", 0x89a2ebc8, 0x7b69f162, 0x7b69f162),
+]
+
+
+def checksum(command, file):
+    return zlib.crc32(subprocess.check_output([os.environ["PROGRAM"], command, file, "-"]))
+
+
+for name, original, *redrawings in DRAWINGS:
+    for version, redrawing in enumerate(redrawings, 1):
+        file = GOLDEN / f"{name}-{version}.rdc"
+        assert file.read_bytes().startswith(b"RDC%d" % version), file.name
+        assert checksum("unpack", file) == original, file.name
+        assert checksum("redraw", file) == redrawing, file.name
