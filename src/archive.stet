@@ -38,39 +38,52 @@ pub table Problem | message: Str {
 
 // Any strokes will do, since they only affect the size.
 pub fn encode(picture: Bitmap, strokes: [Stroke]) -> List<u8> {
+  // A file is at least as large as its bands are.
+  spec parts = bands.plan(picture)
+  spec drawn = pieces.of_strokes(strokes)
+  claim every band in parts { bands.encode(picture, band, drawn) returns _ }
+  claim result.size >= parts.sum(band => bands.encode(picture, band, drawn).size)
+
   (plan, all) = (bands.plan(picture), pieces.of_strokes(strokes))
   sections = parallel.filled_by(plan.size + 1, i => {
-    if i < plan.size {
-      bands.encode(picture, plan[i], all, Int.max_value())
-    } else {
-      describe(strokes)
-    }
+    if i < plan.size { bands.encode(picture, plan[i], all) } else { describe(strokes) }
   })
+
+  seal(signature, picture.width, picture.height, join(plan, sections))
+}
+
+// `sections` has one for each band, and then the strokes.
+fn join(plan: [Band], sections: [List<u8>]) -> List<u8> {
+  require sections.size == plan.size + 1
+  claim result.size >= sections[..plan.size].sum(section => section.size)
 
   var body = List<u8>()
   put_section(edit body, sections[plan.size])
   for i, band in plan {
-    leb128.put(edit body, u64((band.bottom - band.top).ceil_div(max_rows)))
+    invariant body.size >= sections[..i].sum(section => section.size)
+
+    leb128.put(edit body, u64(band.strip_count()))
     put_section(edit body, sections[i])
   }
 
-  seal(signature, picture.width, picture.height, body)
+  body
 }
 
 // Whether coding a picture with no strokes would surely take more bytes than a file does. Each band
 // is coded only until it has passed its share of the file, so a no may be wrong.
 pub fn beats_no_strokes(file: [u8], picture: Bitmap) -> Bool {
-  tested claim if result { file.size < encode(picture, []).size }
+  claim if result and encode(picture, []) returns plain { file.size < plain.size }
 
   packed = open(file) catch _ { return false }
   :in_bands(coded) = packed.pixels else return false
-  plan = bands.plan(picture)
+  (plan, no_pieces) = (bands.plan(picture), pieces.of_strokes([]))
   if coded.size != plan.size { return false }
 
   // A band with few strokes may not reach its share, so the others go a little past theirs.
-  scale = 1.02 * F64(file.size) / F64(1 + coded.sum(each => Int(each.body.size)))
+  total = 1 + coded.sum(each => Int(each.body.size))
   sizes = parallel.filled_by(plan.size, i => {
-    bands.encode(picture, plan[i], [], (scale * F64(coded[i].body.size)).to_int_clamped()).size
+    share = i128(file.size) * coded[i].body.size / total
+    bands.least_size(picture, plan[i], no_pieces, Int(share + share / 50))
   })
 
   file.size < sizes.sum(size => Int(size))

@@ -56,7 +56,7 @@ fn with_band(width: Side, height: Side, strips: u8, pixels: [u8]) -> List<u8> {
 
 test "nor does it excuse a band of the wrong length or height" {
   picture = samples.noise(20, 8, :half, 1)
-  pixels = bands.encode(picture, Band { top: 0, bottom: 8 }, [], Int.max_value())
+  pixels = bands.encode(picture, Band { top: 0, bottom: 8 }, [])
   expect unpack(with_band(20, 8, 1, pixels)) == picture
   expect unpack(with_band(20, 8, 1, pixels[..pixels.size - 1])) fails :damaged
   expect unpack(with_band(20, 8, 1, pixels + [0])) fails :damaged

@@ -13,6 +13,8 @@ import ./wide_coder { Reader, Writer }
 // The rows from `top` to before `bottom`. A band starts at a whole number of strips.
 pub data Band { top: Size, bottom: Size }
 
+pub fn Band.strip_count(self) -> Int { (@bottom - @top).ceil_div(max_rows) }
+
 // A reader holds a few bands at once, so none has more pixels than this, unless it's one strip.
 const max_area = 1 << 28
 
@@ -54,30 +56,82 @@ pub fn is_texture(picture: Bitmap, band: Band) -> Bool {
 
 const texture_chance = certain / 16
 
-// Returns a band's bytes, which are none at all if it's blank. It gives up once it has more than
-// `enough`, and then what it returns is of no use, and no longer than the whole would be.
-pub fn encode(picture: Bitmap, band: Band, all: [Piece], enough: Int) -> List<u8> {
+// Returns a band's bytes, which are none at all if it's blank.
+pub fn encode(picture: Bitmap, band: Band, all: [Piece]) -> List<u8> {
   if picture.inked_tiles(band.top, band.bottom) == 0 { return [] }
+  if is_texture(picture, band) { return encode_texture(picture, band) }
 
-  var writer = Writer()
-  if writer.code(texture_chance, is_texture(picture, band)) {
-    var coder = RowCoder(picture.width, [])
-    for y in band.top..band.bottom { coder.code_row(edit writer, picture.row(y)) }
-    return writer.finish()
+  var coder = StripWriter(picture, band, all)
+  for i in 0..band.strip_count() { coder.write(picture, band, i) }
+  coder.writer.finish()
+}
+
+// Returns a size that a band's bytes would reach, by coding it until it has more than `enough`.
+pub fn least_size(picture: Bitmap, band: Band, all: [Piece], enough: Int) -> Size {
+  claim if encode(picture, band, all) returns whole { result <= whole.size }
+
+  if picture.inked_tiles(band.top, band.bottom) == 0 { return 0 }
+  if is_texture(picture, band) { return encode_texture(picture, band).size }
+
+  var coder = StripWriter(picture, band, all)
+  for i in 0..band.strip_count() {
+    invariant if encode(picture, band, all) returns _ {
+      identical(coder, encode.given(picture, band, all).after(i).coder)
+    }
+
+    if coder.writer.size() > enough {
+      // No later strip would take any bytes back.
+      prove if encode(picture, band, all) returns _ {
+        every later in i..band.strip_count() + 1 {
+          coder.writer.size() <= encode.given(picture, band, all).after(later).coder.writer.size()
+        }
+      }
+
+      return coder.writer.size()
+    }
+
+    coder.write(picture, band, i)
   }
 
-  var redrawing = Redrawing(all, band.top, band.bottom)
-  var borders = BorderCoder(), outlines = OutlineCoder()
-  var moving = Strip(picture.width, picture.height)
-  moving.sweep(band.top, band.bottom, (edit strip) => {
-    redrawing.draw(edit strip)
-    picture.flip_onto(edit strip)
-    borders.write(edit writer, edit strip, redrawing.active)
-    outlines.write(edit writer, strip)
-    writer.size() <= enough
-  })
+  coder.writer.finish().size
+}
 
+fn encode_texture(picture: Bitmap, band: Band) -> List<u8> {
+  var writer = Writer(), coder = RowCoder(picture.width, [])
+  _ = writer.code(texture_chance, true)
+  for y in band.top..band.bottom { coder.code_row(edit writer, picture.row(y)) }
   writer.finish()
+}
+
+// Codes the strips of a band that isn't a texture.
+type StripWriter {
+  writer: Writer,
+  redrawing: Redrawing,
+  borders: BorderCoder,
+  outlines: OutlineCoder,
+  strip: Strip,
+}
+
+fn StripWriter.new(picture: Bitmap, band: Band, all: [Piece]) -> StripWriter {
+  var writer = Writer()
+  _ = writer.code(texture_chance, false)
+  StripWriter {
+    writer,
+    redrawing: Redrawing(all, band.top, band.bottom),
+    borders: BorderCoder(),
+    outlines: OutlineCoder(),
+    strip: Strip(picture.width, picture.height),
+  }
+}
+
+fn StripWriter.write(edit self, picture: Bitmap, band: Band, number: Size) {
+  claim @writer.size() >= (old @writer).size()
+
+  @strip.move_to(band.top + number * max_rows, band.bottom)
+  @redrawing.draw(edit @strip)
+  picture.flip_onto(edit @strip)
+  @borders.write(edit @writer, edit @strip, @redrawing.active)
+  @outlines.write(edit @writer, @strip)
 }
 
 // Visits each of a band's strips. Returns false if its bytes are damaged.

@@ -10,7 +10,7 @@ test "a band comes back, however wrong the strokes are" (
 ) {
   picture = samples.noise(width, height, density, seed)
   (band, all) = (Band { top: 0, bottom: height }, pieces.of_strokes(samples.stray_strokes(seed)))
-  expect restores(encode(picture, band, all, Int.max_value()), picture, band, all)
+  expect restores(encode(picture, band, all), picture, band, all)
 }
 
 test "a band doesn't restore a picture that differs by one pixel" {
@@ -19,15 +19,15 @@ test "a band doesn't restore a picture that differs by one pixel" {
   picture = samples.picture_of(70, 140, (x, y) => not is_blank and x + y < 150)
   other = samples.picture_of(70, 140, (x, y) => picture.is_ink(x, y) != (x == odd_x and y == odd_y))
   band = Band { top: 64, bottom: 140 }
-  body = encode(picture, band, [], Int.max_value())
+  body = encode(picture, band, [])
   expect restores(body, picture, band, []) and not restores(body, other, band, [])
 }
 
 test "a band that's given up has more than enough, and no more than the whole" (enough: u8) {
   (picture, band) = (samples.noise(40, 300, :specks, 1), Band { top: 0, bottom: 300 })
-  whole = encode(picture, band, [], Int.max_value())
-  part = encode(picture, band, [], enough)
-  expect part == whole or enough < part.size <= whole.size
+  (whole, part) = (encode(picture, band, []).size, least_size(picture, band, [], enough))
+  expect part == whole or enough < part <= whole
+  expect 2 * least_size(picture, band, [], 5) < whole
 }
 
 test "bands share the ink evenly, and cover every row" {
@@ -39,7 +39,7 @@ test "bands share the ink evenly, and cover every row" {
 test "a halftone is coded pixel by pixel, and hatching isn't" {
   band = Band { top: 0, bottom: 128 }
   checked = samples.picture_of(128, 128, (x, y) => (x + y) % 2 == 0)
-  body = encode(checked, band, [], Int.max_value())
+  body = encode(checked, band, [])
   expect is_texture(checked, band) and body.size < 30 and restores(body, checked, band, [])
   expect not is_texture(samples.picture_of(128, 128, (x, y) => (x + y) % 10 < 3), band)
 }

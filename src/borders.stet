@@ -47,6 +47,8 @@ pub type BorderCoder {
 pub fn BorderCoder.new() -> BorderCoder { BorderCoder {} }
 
 pub simd fn BorderCoder.write(edit self, edit out: Writer, edit strip: Strip, all: [read Piece]) {
+  claim out.size() >= (old out).size()
+
   @code(edit out, true, edit strip, all)
 }
 

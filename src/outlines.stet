@@ -52,6 +52,8 @@ pub fn OutlineCoder.new() -> OutlineCoder {
 
 // Writes the ink of a strip, which has to follow the last one.
 pub simd fn OutlineCoder.write(edit self, edit out: Writer, strip: Strip) {
+  claim out.size() >= (old out).size()
+
   var places = replace(edit @places, []), first = 0
   count = strip.find_runs(edit places)
   for y in strip.top..strip.bottom {

@@ -8,16 +8,15 @@ import ./strokes { Stroke }
 
 pub fn pack(picture: Bitmap) -> List<u8> {
   claim restores(result, picture)
-  tested claim result.size <= archive.encode(picture, []).size
 
-  // This is all that's proved of that, so it rests on what `beats_no_strokes` claims.
-  claim result.size <= archive.encode(picture, []).size or archive.beats_no_strokes(result, picture)
-
-  // The file has the chosen strokes exactly when they make it smaller.
-  spec without = archive.encode(picture, [])
-  spec with_chosen = archive.encode(picture, choose_strokes(picture))
-  tested claim result == if with_chosen.size < without.size { with_chosen } else { without }
-  claim if with_chosen.size < without.size { result == with_chosen }
+  // The file is never larger than with no strokes, and has the chosen ones exactly when they make
+  // it smaller.
+  claim if archive.encode(picture, []) returns without {
+    result.size <= without.size
+      and if archive.encode(picture, choose_strokes(picture)) returns with_chosen {
+        result == if with_chosen.size < without.size { with_chosen } else { without }
+      }
+  }
 
   kept = choose_strokes(picture)
   if kept.is_empty() { return checked(picture, archive.encode(picture, [])) }
