@@ -40,11 +40,12 @@ pub fn pack_without_strokes(picture: Bitmap) -> List<u8> {
 }
 
 fn choose_strokes(picture: Bitmap) -> List<Stroke> {
-  claim every stroke in result {
-    any weighed in savings.appraise(picture, recovery.find_strokes(picture)) {
-      weighed.item == stroke and weighed.estimate.saving > weighed.estimate.description
-    }
-  }
+  spec weighed = savings.appraise(picture, recovery.find_strokes(picture))
+
+  // No stroke is chosen that doesn't pay, and none is left out that does.
+  claim result == weighed
+    .filter(each => each.estimate.saving > each.estimate.description)
+    .map(each => each.item)
 
   proposed = recovery.find_strokes(picture)
   if proposed.is_empty() { return [] }

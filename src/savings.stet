@@ -4,7 +4,7 @@ import ./bitmap { Bitmap }
 import ./description
 import ./pieces
 import ./range_coder { Chance, Channel, certain }
-import ./strokes { Hatch, Stroke }
+import ./strokes { Hatch, Rule, Stroke }
 import ./trials
 
 // Costs are counted in these parts of a bit.
@@ -23,38 +23,59 @@ fn cost(chance: Chance, is_set: Bool) -> Int {
 
 pub data Estimate { saving: Int, description: Int }
 
-// A stroke, or one rule of a hatch, with what it's thought to be worth.
-pub data Appraised<T> { item: T, estimate: Estimate }
+// A stroke, with what it's thought to be worth.
+pub data Appraised { item: Stroke, estimate: Estimate }
 
 // Returns an estimate for each stroke. A hatch has lost the rules that don't pay for themselves,
 // and its estimate is for what's left.
-pub fn appraise(picture: Bitmap, all: [Stroke]) -> List<Appraised<Stroke>> {
-  parts = all.sum(stroke => Int(stroke.part_count()))
-  var ledger = Ledger { totals: List.filled(all.size + parts + 1, 0) }
-  (_, gains) = parallel.both_complete(
-    () => description.write(edit ledger, all),
+pub fn appraise(picture: Bitmap, all: [Stroke]) -> List<Appraised> {
+  claim result.size == all.size
+  claim every i in 0..all.size {
+    is_fair(result[i], all[i], part_savings(picture, all[i..i + 1]), description_costs(all)[i])
+  }
+
+  (descriptions, gains) = parallel.both_complete(
+    () => description_costs(all),
     () => parallel.filled_by(all.size, i => part_savings(picture, all[i..i + 1])),
   )
 
-  var appraised = List<Appraised<Stroke>>(), subject = 0
-  for i, stroke in all {
-    savings = gains[i]
-    descriptions = ledger.totals[subject..]
-    appraised.push(
-      if stroke is :hatch(hatch) {
-        thinned(hatch, savings, descriptions)
-      } else {
-        Appraised {
-          item: stroke,
-          estimate: Estimate { saving: savings[0], description: descriptions[0] },
-        }
-      }
-    )
+  List.filled_by(all.size, i => weigh(all[i], gains[i], descriptions[i]))
+}
 
-    subject += if stroke is :hatch(_) { 1 + savings.size } else { 1 }
+// What a stroke's appraisal has to be, given each part's saving and the costs of its description.
+spec fn is_fair(found: Appraised, stroke: Stroke, savings: [Int], descriptions: [Int]) -> Bool {
+  if savings.size < stroke.part_count() or descriptions.size < subject_count(stroke) {
+    return false
   }
 
-  appraised
+  :hatch(hatch) = stroke
+    else return found.item == stroke
+      and found.estimate.saving == savings[0]
+      and found.estimate.description == descriptions[0]
+
+  paying = range_list(0, hatch.rules.size).filter(i => savings[i] > descriptions[1 + i])
+  found.item is :hatch(thin)
+    and thin == Hatch { ..hatch, rules: thin.rules }
+    and thin.rules == paying.map(i => hatch.rules[i])
+    and found.estimate.saving == paying.sum(i => savings[i])
+    and found.estimate.description == descriptions[0] + paying.sum(i => descriptions[1 + i])
+}
+
+// Returns what each stroke's description costs. For a hatch, that's the cost of what its rules
+// share, and then each one's own.
+fn description_costs(all: [Stroke]) -> List<List<Int>> {
+  var ledger = Ledger { totals: List.filled(all.sum(stroke => subject_count(stroke)) + 1, 0) }
+  description.write(edit ledger, all)
+
+  var first = 0
+  all.map(stroke => {
+    first += subject_count(stroke)
+    copy ledger.totals[first - subject_count(stroke)..first]
+  })
+}
+
+fn subject_count(stroke: Stroke) -> Int {
+  if stroke is :hatch(hatch) { 1 + hatch.rules.size } else { 1 }
 }
 
 // Returns the saving for each of one stroke's parts.
@@ -74,33 +95,34 @@ fn part_savings(picture: Bitmap, only: [Stroke]) -> List<Int> {
   }
 }
 
-// `descriptions` starts with the cost of what the rules share, and then has each one's own.
-fn thinned(hatch: Hatch, savings: [Int], descriptions: [Int]) -> Appraised<Stroke> {
-  claim result.item is :hatch(thin) and every rule in thin.rules {
-    any i in 0..hatch.rules.size { hatch.rules[i] == rule and savings[i] > descriptions[1 + i] }
+fn weigh(stroke: Stroke, savings: [Int], descriptions: [Int]) -> Appraised {
+  require savings.size >= stroke.part_count(), descriptions.size >= subject_count(stroke)
+  claim is_fair(result, stroke, savings, descriptions)
+
+  :hatch(hatch) = stroke else return Appraised {
+    item: stroke,
+    estimate: Estimate { saving: savings[0], description: descriptions[0] },
   }
 
-  kept = keep_paying(List.filled_by(hatch.rules.size, i => {
-    Appraised {
-      item: hatch.rules[i],
-      estimate: Estimate { saving: savings[i], description: descriptions[1 + i] },
-    }
-  }))
+  var rules = List<Rule>(), estimate = Estimate { saving: 0, description: descriptions[0] }
+  for i, rule in hatch.rules {
+    spec paying = range_list(0, i).filter(k => savings[k] > descriptions[1 + k])
 
-  Appraised {
-    item: :hatch(Hatch { ..hatch, rules: kept.map(rule => rule.item) }),
-    estimate: Estimate {
-      saving: kept.sum(rule => rule.estimate.saving),
-      description: descriptions[0] + kept.sum(rule => rule.estimate.description),
-    },
+    invariant rules == paying.map(k => hatch.rules[k])
+    invariant estimate.saving == paying.sum(k => savings[k])
+    invariant estimate.description == descriptions[0] + paying.sum(k => descriptions[1 + k])
+
+    if savings[i] <= descriptions[1 + i] { continue }
+    rules.push(rule)
+    estimate.saving += savings[i]
+    estimate.description += descriptions[1 + i]
   }
+
+  Appraised { item: :hatch(Hatch { ..hatch, rules }), estimate }
 }
 
 // Returns those that pay for themselves, in their order.
-pub fn keep_paying<T: Copy>(all: [Appraised<T>]) -> List<Appraised<T>> {
-  claim every kept in result { kept.estimate.saving > kept.estimate.description }
-  claim result.size == all.count(each => each.estimate.saving > each.estimate.description)
-
+pub fn keep_paying(all: [Appraised]) -> List<Appraised> {
   all.filter(each => each.estimate.saving > each.estimate.description)
 }
 

@@ -49,3 +49,13 @@ test "a hatch loses a rule that isn't in the picture, and the strokes after it k
     == [:hatch(Hatch { ..hatch, rules: [rules[0], rules[1], rules[3]] }), circle]
   expect 70 * bit < kept[1].estimate.description < 130 * bit
 }
+
+test "the costs of the descriptions add up to what's written" (seed: u32) {
+  all = samples.stray_strokes(seed)
+  var encoder = range_coder.Encoder()
+  description.write(edit encoder, all)
+
+  // The rest is the end of the list, and the coder's last bytes.
+  rest = encoder.finish().size - description_costs(all).flatten().sum() / (8 * bit)
+  expect 3 <= rest <= 8
+}
