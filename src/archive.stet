@@ -15,10 +15,11 @@ import crc
 import leb128
 import parallel
 import ./bands { Band }
-import ./bitmap { Bitmap, Side }
+import ./bitmap { Bitmap, Side, tile_side }
 import ./canvas { Canvas }
+import ./checksums
 import ./description
-import ./pieces { Redrawing }
+import ./pieces { Piece, Redrawing }
 import ./pixels { RowCoder }
 import ./range_coder { Decoder, Encoder }
 import ./strip { Strip, max_rows }
@@ -192,16 +193,29 @@ pub fn Archive.write_rows<E>(self, add: fn([u8]) fails E) fails Problem | E {
 
       if not decoder.is_at_end() { fail Problem.damaged }
     }
-    :in_bands(coded) => {
-      all = pieces.of_strokes(@strokes)
-      for batch in coded.chunks(batch_size) {
-        for part in parallel.map(batch, each => bands.unpack(each.body, @width, each.band, all)) {
-          rows = part else fail Problem.damaged
-          rows.write_rows(add)
-        }
-      }
+    :in_bands(coded) => @each_band(coded, (_, rows) => rows.write_rows(add))
+  }
+}
+
+// Passes on the number and the rows of each band in turn.
+inline fn Archive.each_band<E>(self, coded: [CodedBand], visit: fn(Int, Bitmap) fails E)
+    fails Problem | E {
+  all = pieces.of_strokes(@strokes)
+  for first in 0..coded.size by batch_size {
+    batch = coded[first..min(first + batch_size, coded.size)]
+    for i, part in unpack_batch(batch, @width, all) {
+      visit(first + i, part else fail Problem.damaged)
     }
   }
+}
+
+fn unpack_batch(batch: [CodedBand], width: Side, all: [Piece]) -> List<Bitmap?> {
+  claim result.size == batch.size
+  claim every i in 0..batch.size {
+    result[i] == bands.unpack(batch[i].body, width, batch[i].band, all)
+  }
+
+  parallel.map(batch, each => bands.unpack(each.body, width, each.band, all))
 }
 
 // Passes on each row of the strokes alone, as the file's format redraws them.
@@ -225,12 +239,49 @@ pub fn Archive.each_redrawn_row<E>(self, visit: fn([u8]) fails E) fails E {
   }
 }
 
-// Whether it's in the current format, and unpacks to just this picture.
-pub fn Archive.restores(self, picture: Bitmap) -> Bool {
+// Whether it's in the current format, and unpacks to just this picture. This goes the way that
+// `write_rows` does, and the rows that come out have to have the given CRC-64.
+pub fn Archive.restores(self, picture: Bitmap, checksum: u64) -> Bool {
+  claim if result { @holds(picture) }
+
   :in_bands(coded) = @pixels else return false
   if @width != picture.width or @height != picture.height { return false }
-  all = pieces.of_strokes(@strokes)
-  parallel
-    .map(coded, each => bands.restores(each.body, picture, each.band, all))
-    .all(is_same => is_same)
+
+  var done = 0, top = 0, sum = u64(0)
+  @each_band(coded, (number, rows) => {
+    invariant 0 <= done <= coded.size and top == end_of(coded, done)
+    invariant every i in 0..done { @holds_band(coded, i, picture) }
+
+    band = coded[number].band
+    if number != done or band.top != top { fail Problem.damaged }
+    if rows.shelves != picture.shelves_of(band.top, band.bottom) { fail Problem.damaged }
+    (done, top) = (done + 1, band.bottom)
+    rows.write_rows(part => { sum = checksums.add(sum, part) })
+  }) catch _ {
+    return false
+  }
+
+  done == coded.size and top == @height and sum == checksum
+}
+
+// Whether its bands go from the top of a picture to the bottom, and each decodes to what's there.
+pub spec fn Archive.holds(self, picture: Bitmap) -> Bool {
+  @width == picture.width
+    and @height == picture.height
+    and @pixels is :in_bands(coded)
+    and end_of(coded, coded.size) == picture.height
+    and every i in 0..coded.size { @holds_band(coded, i, picture) }
+}
+
+spec fn Archive.holds_band(self, coded: [CodedBand], i: Int, picture: Bitmap) -> Bool {
+  band = coded[i].band
+  band.top == end_of(coded, i)
+    and bands.unpack(coded[i].body, @width, band, pieces.of_strokes(@strokes)) is some(rows)
+    and picture.shelves.slice(band.top / tile_side, band.bottom.ceil_div(tile_side)) is some(part)
+    and rows.shelves == part
+}
+
+// Returns the row where the first few bands end.
+spec fn end_of(coded: [CodedBand], count: Int) -> Int {
+  if count == 0 { 0 } else { coded[count - 1].band.bottom }
 }

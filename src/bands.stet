@@ -180,16 +180,3 @@ pub fn unpack(body: [u8], width: Side, band: Band, all: [Piece]) -> Bitmap? {
 
   if is_sound { Bitmap(width, height, shelves) } else { none }
 }
-
-// Whether a band's bytes decode to just what the picture has there.
-pub fn restores(body: [u8], picture: Bitmap, band: Band, all: [Piece]) -> Bool {
-  if body.is_empty() { return picture.inked_tiles(band.top, band.bottom) == 0 }
-
-  var is_same = true
-  is_sound = decode(body, picture.width, band, all, (edit strip) => {
-    picture.flip_onto(edit strip)
-    if not strip.is_blank() { is_same = false }
-  })
-
-  is_sound and is_same
-}

@@ -2,6 +2,11 @@ import ./samples { Density, SmallWidth }
 
 type Height = Int where 1 <= it <= 70
 
+fn restores(body: [u8], picture: Bitmap, band: Band, all: [Piece]) -> Bool {
+  rows = unpack(body, picture.width, band, all) else return false
+  rows.shelves == picture.shelves_of(band.top, band.bottom)
+}
+
 test "a band comes back, however wrong the strokes are" (
   width: SmallWidth,
   height: Height,

@@ -147,15 +147,20 @@ pub fn Bitmap.flip_onto(self, edit strip: Strip) {
   }
 }
 
+// Returns the shelves of some rows that start at one.
+pub fn Bitmap.shelves_of(self, top: Int, bottom: Int) -> [Shelf] {
+  @shelves[top / tile_side..bottom.ceil_div(tile_side)]
+}
+
 // Counts the tiles that have any ink, in some rows that start at a shelf.
 pub fn Bitmap.inked_tiles(self, top: Int, bottom: Int) -> Int {
-  @shelves[top / tile_side..bottom.ceil_div(tile_side)].sum(shelf => Int(shelf.columns.size))
+  @shelves_of(top, bottom).sum(shelf => Int(shelf.columns.size))
 }
 
 // Estimates how often the color changes along the rows of an inked tile, from two rows of each.
 pub simd fn Bitmap.edges_per_tile(self, top: Int, bottom: Int) -> Int {
   var changes = 0
-  for shelf in @shelves[top / tile_side..bottom.ceil_div(tile_side)] {
+  for shelf in @shelves_of(top, bottom) {
     for tile in shelf.tiles {
       for row in [tile[8], tile[25]] { changes += ((row ^ (row >> 1)) <<% 1).count_ones() }
     }

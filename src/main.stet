@@ -5,8 +5,9 @@ import io
 import system
 import ./archive
 import ./bitmap { Bitmap, Shelf, tile_side }
+import ./checksums
 import ./packing
-import ./pbm
+import ./pbm { Original }
 
 // Packs black-and-white technical drawings without loss. A file can be - for standard input or
 // output.
@@ -27,11 +28,11 @@ Pack is cli.Cli { no_strokes as "--no-strokes" }
 type SameFile {}
 
 fn pack(from: Path?, to: Path?, options: Pack) {
-  picture = read_picture(from, to)
+  original = read_picture(from, to)
   file = if options.no_strokes {
-    packing.pack_without_strokes(picture)
+    packing.pack_without_strokes(original)
   } else {
-    packing.pack(picture)
+    packing.pack(original)
   }
 
   io.save_or_print(to, add => add(file))
@@ -68,7 +69,7 @@ fn check_distinct(from: Path?, to: Path?) {
 
 // A raw picture in a file is read on all cores, and is never all in memory as it is in the file.
 // Anything else is read whole.
-fn read_picture(from: Path?, to: Path?) -> Bitmap {
+fn read_picture(from: Path?, to: Path?) -> Original {
   check_distinct(from, to)
   opened = if from is some(path) { io.open(path) } else { io.open_stdin() }
   file = take opened else return pbm.parse(io.read_stdin())
@@ -88,7 +89,7 @@ const head_size = 1024
 // Each core reads about this many bytes at a turn.
 const turn_size = 1 << 18
 
-fn read_raw(file: io.File, size: Size, layout: pbm.Layout) -> Bitmap {
+fn read_raw(file: io.File, size: Size, layout: pbm.Layout) -> Original {
   if size - layout.start < layout.size() { fail pbm.Problem.truncated }
   file.read_with(at: layout.start + layout.size(), rest => pbm.check_ending(rest))
 
@@ -97,22 +98,28 @@ fn read_raw(file: io.File, size: Size, layout: pbm.Layout) -> Bitmap {
   tops = List.filled_by(layout.height.ceil_div(rows), i => i * rows)
   parts = cores.map(tops, top => {
     var bytes = List.filled(min(tile_side, layout.height) * step + bitmap.slack, u8(0))
-    var shelves = List<Shelf>()
+    var shelves = List<Shelf>(), checksum = u64(0), end = 0
     for y in top..min(top + rows, layout.height) by tile_side {
-      count = min(tile_side, layout.height - y)
-      if file.read_at(layout.start + y * step, edit bytes[..count * step]) < count * step {
+      (start, count) = (y * step, min(tile_side, layout.height - y))
+      if file.read_at(layout.start + start, edit bytes[..count * step]) < count * step {
         fail pbm.Problem.truncated
       }
 
       shelves.push(Shelf(bytes, step, count, layout.width))
+      checksum = checksums.add_rows(checksum, layout.width, bytes[..count * step])
+      end = start + count * step
     }
 
-    shelves
+    (shelves, checksums.share(checksum, layout.size() - end))
   })
 
-  var shelves = List<Shelf>()
-  for part in take parts { shelves.append(part) }
-  Bitmap(layout.width, layout.height, shelves)
+  var shelves = List<Shelf>(), checksum = u64(0)
+  for (part, share) in take parts {
+    shelves.append(part)
+    checksum ^= share
+  }
+
+  Original { picture: Bitmap(layout.width, layout.height, shelves), checksum }
 }
 
 fn run(command: Command) {

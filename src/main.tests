@@ -27,7 +27,7 @@ test "a drawing is packed and unpacked" with scenarios {
 }
 
 fn saved_picture(path: Str) -> Bitmap {
-  pbm.parse(read_file_bytes(path) else panic("no such file"))
+  pbm.parse(read_file_bytes(path) else panic("no such file")).picture
 }
 
 test "a redrawing has the strokes and not the specks" with scenarios {

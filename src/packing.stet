@@ -2,41 +2,45 @@
 import parallel
 import ./archive
 import ./bitmap { Bitmap }
+import ./pbm { Original }
 import ./recovery
 import ./savings
 import ./strokes { Stroke }
 
-pub fn pack(picture: Bitmap) -> List<u8> {
-  claim restores(result, picture)
+pub fn pack(original: Original) -> List<u8> {
+  spec drawing = original.picture
+  claim holds(result, drawing) and restores(result, original)
 
   // The file is never larger than with no strokes, and has the chosen ones exactly when they make
   // it smaller.
-  claim if archive.encode(picture, []) returns without {
+  claim if archive.encode(drawing, []) returns without {
     result.size <= without.size
-      and if archive.encode(picture, choose_strokes(picture)) returns with_chosen {
+      and if archive.encode(drawing, choose_strokes(drawing)) returns with_chosen {
         result == if with_chosen.size < without.size { with_chosen } else { without }
       }
   }
 
+  picture = original.picture
   kept = choose_strokes(picture)
-  if kept.is_empty() { return checked(picture, archive.encode(picture, [])) }
+  if kept.is_empty() { return checked(original, archive.encode(picture, [])) }
 
   // The estimates may have been wrong, so the real sizes decide.
   guided = archive.encode(picture, kept)
   (is_restored, is_smaller) = parallel.both_complete(
-    () => restores(guided, picture),
+    () => restores(guided, original),
     () => archive.beats_no_strokes(guided, picture),
   )
   if is_restored and is_smaller { return guided }
 
   plain = archive.encode(picture, [])
-  if guided.size < plain.size { checked(picture, guided) } else { checked(picture, plain) }
+  if guided.size < plain.size { checked(original, guided) } else { checked(original, plain) }
 }
 
-pub fn pack_without_strokes(picture: Bitmap) -> List<u8> {
-  claim restores(result, picture) and result == archive.encode(picture, [])
+pub fn pack_without_strokes(original: Original) -> List<u8> {
+  claim holds(result, original.picture) and restores(result, original)
+  claim result == archive.encode(original.picture, [])
 
-  checked(picture, archive.encode(picture, []))
+  checked(original, archive.encode(original.picture, []))
 }
 
 fn choose_strokes(picture: Bitmap) -> List<Stroke> {
@@ -53,12 +57,19 @@ fn choose_strokes(picture: Bitmap) -> List<Stroke> {
 }
 
 // The original may be thrown away once it's packed, so no file leaves without being unpacked first.
-fn checked(picture: Bitmap, take file: List<u8>) -> List<u8> {
-  if not restores(file, picture) { panic("the packed file doesn't restore the drawing") }
+fn checked(original: Original, take file: List<u8>) -> List<u8> {
+  if not restores(file, original) { panic("the packed file doesn't restore the drawing") }
   file
 }
 
-fn restores(file: [u8], picture: Bitmap) -> Bool {
+fn restores(file: [u8], original: Original) -> Bool {
+  claim if result { holds(file, original.picture) }
+
   packed = archive.open(file) catch _ { return false }
-  packed.restores(picture)
+  packed.restores(original.picture, original.checksum)
+}
+
+spec fn holds(file: [u8], picture: Bitmap) -> Bool {
+  packed = archive.open(file) catch _ { return false }
+  packed.holds(picture)
 }

@@ -1,5 +1,6 @@
 import random
-import ./samples { Density, Mark, unpack }
+import ./bands
+import ./samples { Density, Mark, original, unpack }
 
 // Random lines and circles, some of which run off the paper, with some pixels flipped.
 fn scribble(seed: u32, flips: Density) -> Bitmap {
@@ -20,9 +21,9 @@ fn scribble(seed: u32, flips: Density) -> Bitmap {
 
 test "every pixel comes back, and strokes never make a file larger" (seed: u32, flips: Density) {
   picture = scribble(seed, flips)
-  file = pack(picture)
+  file = pack(original(picture))
   expect unpack(file) == picture
-  expect file.size <= pack_without_strokes(picture).size
+  expect file.size <= pack_without_strokes(original(picture)).size
 }
 
 test "a circle is kept, and a dash that costs more than it saves is dropped" {
@@ -31,15 +32,36 @@ test "a circle is kept, and a dash that costs more than it saves is dropped" {
     :bar(150.0, 100.0, 150.0, 200.0, 3.0),
   ])
   expect recovery.find_strokes(picture).size == 2
-  file = pack(picture)
+  file = pack(original(picture))
   expect archive.open(file).strokes is [:arc(_)]
-  expect 2 * file.size < pack_without_strokes(picture).size
+  expect 2 * file.size < pack_without_strokes(original(picture)).size
 }
 
 test "the check rejects another picture's file, and a damaged one" {
   picture = Bitmap.blank(9, 2)
   file = archive.encode(picture, [])
-  expect restores(file, picture) and not restores(file[1..], picture)
-  expect not restores(file, Bitmap.blank(10, 2)) and not restores(file, Bitmap.blank(9, 3))
-  expect not restores(file, samples.picture_of(9, 2, (x, y) => x == 8 and y == 1))
+  expect restores(file, original(picture)) and not restores(file[1..], original(picture))
+  other = each(
+    Bitmap.blank(10, 2),
+    Bitmap.blank(9, 3),
+    samples.picture_of(9, 2, (x, y) => x == 8 and y == 1),
+  )
+  expect not restores(file, original(other))
+}
+
+test "one wrong pixel fails the check, whether it's in the tiles or just in the input" {
+  (odd_x, odd_y) = (each(0, 69), each(0, 63, 64, 139))
+  is_blank = each(false, true)
+  picture = samples.picture_of(70, 140, (x, y) => not is_blank and x + y < 150)
+  other = samples.picture_of(70, 140, (x, y) => picture.is_ink(x, y) != (x == odd_x and y == odd_y))
+  (file, right, wrong) = (archive.encode(picture, []), original(picture), original(other))
+  expect restores(file, right)
+  expect not restores(file, Original { ..right, picture: other })
+  expect not restores(file, Original { ..right, checksum: wrong.checksum })
+}
+
+test "the check follows a file through several batches of bands" {
+  picture = samples.picture_of(8, 600_000, (x, y) => x == y / 1000 % 8)
+  expect bands.plan(picture).size > 4
+  expect unpack(pack(original(picture))) == picture
 }

@@ -1,5 +1,6 @@
 // Reads and writes Netpbm's format for one-bit pictures.
 import ./bitmap { Bitmap, Side }
+import ./checksums
 
 pub table Problem | message: Str {
   not_pbm         | "it isn't a PBM picture"
@@ -13,8 +14,19 @@ const whitespace = ascii_set(" \t\n\r\u{b}\u{c}")
 const line_ends = ascii_set("\n\r")
 const digits = ascii_set("0123456789")
 
+// A drawing as it was read. `checksum` is the CRC-64 of the rows that unpacking has to give back.
+// It's taken from the input and not from the tiles, so it shows up any slip in making those.
+pub data Original { picture: Bitmap, checksum: u64 }
+
+fn Original.of_rows(width: Side, height: Side, rows: [u8]) -> Original {
+  require rows.size == bitmap.row_size(width) * height
+
+  checksum = checksums.add_rows(0, width, rows)
+  Original { picture: Bitmap.of_rows(width, height, rows), checksum }
+}
+
 // Reads a raw (P4) or plain (P1) picture.
-pub fn parse(input: [u8]) -> Bitmap fails Problem {
+pub fn parse(input: [u8]) -> Original fails Problem {
   claim never panics
 
   is_raw = input.starts_with("P4")
@@ -28,7 +40,7 @@ pub fn parse(input: [u8]) -> Bitmap fails Problem {
   (rows, size) = (input[layout.start..], layout.size())
   if rows.size < size { fail :truncated }
   check_ending(rows[size..])
-  Bitmap.of_rows(layout.width, layout.height, rows[..size])
+  Original.of_rows(layout.width, layout.height, rows[..size])
 }
 
 // A raw picture's rows begin at `start`.
@@ -81,7 +93,7 @@ fn parse_layout(input: [u8]) -> Layout fails Problem {
   Layout { width, height, start: input.size - rest.size + 1 }
 }
 
-fn parse_plain(input: [u8], width: Side, height: Side) -> Bitmap fails Problem {
+fn parse_plain(input: [u8], width: Side, height: Side) -> Original fails Problem {
   // This comes first so that a short file can't ask for a lot of memory.
   if input.size < width * height { fail :truncated }
 
@@ -98,7 +110,7 @@ fn parse_plain(input: [u8], width: Side, height: Side) -> Bitmap fails Problem {
   }
 
   if not skip_blanks(rest).is_empty() { fail :trailing_data }
-  Bitmap.of_rows(width, height, rows)
+  Original.of_rows(width, height, rows)
 }
 
 // Skips whitespace and comments.

@@ -1,5 +1,7 @@
+import ./samples { Density, SmallHeight, SmallWidth }
+
 test "a plain picture is read pixel by pixel" {
-  picture = parse("P1\n# a comment\n3 2\n1 0 0\n011\n")
+  picture = parse("P1\n# a comment\n3 2\n1 0 0\n011\n").picture
   expect picture.width == 3 and picture.height == 2
   expect picture.row(0)[0] == 0b1000_0000 and picture.row(1)[0] == 0b0110_0000
   expect picture.is_ink(0, 0) and not picture.is_ink(1, 0) and not picture.is_ink(-1, 0)
@@ -34,4 +36,27 @@ test "what isn't one whole picture is refused" {
 test "a huge size in a short file is refused before any memory is taken" {
   expect parse("P4 2147483647 2147483647\nab") fails :truncated
   expect parse("P1 2147483647 2147483647\n01") fails :truncated
+}
+
+test "either kind is read with its own pixels, and their checksum" (
+  width: SmallWidth,
+  height: SmallHeight,
+  density: Density,
+  seed: u32,
+) {
+  picture = samples.noise(width, height, density, seed)
+  var plain = copy "P1 {width} {height}\n".bytes, raw = copy header(width, height).bytes
+  for y in 0..height {
+    for x in 0..width {
+      plain.push(if picture.is_ink(x, y) { '1' } else { '0' })
+    }
+
+    // The spare bits are all set.
+    for x in 0..width by 8 {
+      bits = List.filled_by(8, i => Int(x + i >= width or picture.is_ink(x + i, y)) << (7 - i))
+      raw.push(u8(bits.sum()))
+    }
+  }
+
+  expect parse(plain) == samples.original(picture) and parse(raw) == samples.original(picture)
 }

@@ -1,7 +1,9 @@
 // Pictures for the tests of several modules.
+import crc
 import random
 import ./archive
 import ./bitmap { Bitmap, Side }
+import ./pbm { Original }
 import ./strokes { Arc, Hatch, Line, Rule, Stroke, fine }
 
 // These are wide enough to cross the edges of bytes and words.
@@ -26,6 +28,19 @@ pub fn picture_of(width: Side, height: Side, is_ink: fn(Int, Int) -> Bool) -> Bi
   }
 
   Bitmap.of_rows(width, height, rows)
+}
+
+// Works out the checksum from the pixels, a byte at a time.
+pub fn original(picture: Bitmap) -> Original {
+  var checksum = u64(0)
+  for y in 0..picture.height {
+    for x in 0..picture.width by 8 {
+      byte = List.filled_by(8, i => Int(picture.is_ink(x + i, y)) << (7 - i)).sum()
+      checksum = crc.crc64(checksum, [u8(byte)])
+    }
+  }
+
+  Original { picture, checksum }
 }
 
 pub fn unpack(file: [u8]) -> Bitmap {

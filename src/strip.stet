@@ -112,12 +112,6 @@ inline fn Strip.combine(edit self, row: Int, left: Int, right: Int, f: fn(u64, u
   }
 }
 
-pub simd fn Strip.is_blank(self) -> Bool {
-  var ink = u8(0)
-  for byte in @bytes { ink |= byte }
-  ink == 0
-}
-
 // Lists the place where each run of ink starts and the one after its end, in order, and returns how
 // many there are. `places` only ever grows, and the rest of it means nothing.
 pub simd fn Strip.find_runs(self, edit places: List<Int>) -> Size {
