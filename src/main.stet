@@ -70,14 +70,16 @@ fn check_distinct(from: Path?, to: Path?) {
 // A raw picture in a file is read on all cores, and is never all in memory as it is in the file.
 // Anything else is read whole.
 fn read_picture(from: Path?, to: Path?) -> Original {
+  claim never panics
+
   check_distinct(from, to)
   opened = if from is some(path) { io.open(path) } else { io.open_stdin() }
   file = take opened else return pbm.parse(io.read_stdin())
-  stat = file.stat()
-  if stat.kind == :file {
-    var head = List.filled(min(stat.size, head_size), u8(0))
-    size = file.read_at(0, edit head)
-    if pbm.raw_layout(head[..size]) is some(layout) { return read_raw(file, stat.size, layout) }
+  if file.stat().kind == :file {
+    size = file.size()
+    var head = List.filled(min(size, head_size), u8(0))
+    count = file.read_at(0, edit head)
+    if pbm.raw_layout(head[..count]) is some(layout) { return read_raw(file, size, layout) }
   }
 
   pbm.parse(file.into_reader().read_all())
@@ -90,36 +92,57 @@ const head_size = 1024
 const turn_size = 1 << 18
 
 fn read_raw(file: io.File, size: Size, layout: pbm.Layout) -> Original {
+  claim never panics
+
   if size - layout.start < layout.size() { fail pbm.Problem.truncated }
   file.read_with(at: layout.start + layout.size(), rest => pbm.check_ending(rest))
 
-  step = bitmap.row_size(layout.width)
-  rows = max(turn_size / (tile_side * step), 1) * tile_side
-  tops = List.filled_by(layout.height.ceil_div(rows), i => i * rows)
-  parts = cores.map(tops, top => {
-    var bytes = List.filled(min(tile_side, layout.height) * step + bitmap.slack, u8(0))
-    var shelves = List<Shelf>(), checksum = u64(0), end = 0
-    for y in top..min(top + rows, layout.height) by tile_side {
-      (start, count) = (y * step, min(tile_side, layout.height - y))
-      if file.read_at(layout.start + start, edit bytes[..count * step]) < count * step {
-        fail pbm.Problem.truncated
-      }
+  count = layout.height.ceil_div(tile_side)
+  per_turn = max(turn_size / (tile_side * bitmap.row_size(layout.width)), 1)
+  firsts = List.filled_by(count.ceil_div(per_turn), i => i * per_turn)
+  parts = cores.map(firsts, first => read_part(file, layout, first, min(first + per_turn, count)))
 
-      shelves.push(Shelf(bytes, step, count, layout.width))
-      checksum = checksums.add_rows(checksum, layout.width, bytes[..count * step])
-      end = start + count * step
-    }
+  // Each part ends where the next begins.
+  prove every i in 0..firsts.size {
+    min(firsts[i] + per_turn, count) == (firsts.get(i + 1) else count)
+  }
 
-    (shelves, checksums.share(checksum, layout.size() - end))
-  })
+  prove every i in 0..firsts.size {
+    parts[i].0.size == min(firsts[i] + per_turn, count) - firsts[i]
+  }
 
   var shelves = List<Shelf>(), checksum = u64(0)
-  for (part, share) in take parts {
+  for i, (part, share) in take parts {
+    invariant shelves.size == (firsts.get(i) else count)
+
     shelves.append(part)
     checksum ^= share
   }
 
   Original { picture: Bitmap(layout.width, layout.height, shelves), checksum }
+}
+
+// Returns the shelves from `first` to before `end`, and their share of the checksum.
+fn read_part(file: io.File, layout: pbm.Layout, first: Int, end: Int) -> (List<Shelf>, u64) {
+  require 0 <= first <= end <= layout.height.ceil_div(tile_side), Size.of(layout.size()) is not none
+  claim if succeeds { result.0.size == end - first }
+  claim never panics
+
+  step = bitmap.row_size(layout.width)
+  var bytes = List.filled(min(tile_side, layout.height) * step + bitmap.slack, u8(0))
+  var shelves = List<Shelf>(), checksum = u64(0)
+  for i in first..end {
+    count = min(tile_side, layout.height - i * tile_side)
+    if file.read_at(layout.start + i * tile_side * step, edit bytes[..count * step])
+        < count * step {
+      fail pbm.Problem.truncated
+    }
+
+    shelves.push(Shelf(bytes, step, count, layout.width))
+    checksum = checksums.add_rows(checksum, layout.width, bytes[..count * step])
+  }
+
+  (shelves, checksums.share(checksum, max(layout.height - end * tile_side, 0) * step))
 }
 
 fn run(command: Command) {
