@@ -24,6 +24,7 @@ import ./pixels { RowCoder }
 import ./range_coder { Decoder, Encoder }
 import ./strip { Strip, max_rows }
 import ./strokes { Stroke }
+import ./wide_coder
 
 const signature = "RDC2"
 const first_signature = "RDC1"
@@ -150,6 +151,21 @@ pub fn open(file: [u8]) -> Archive fails Problem {
   Archive { width, height, strokes, pixels: :in_bands(coded) }
 }
 
+// Returns more bytes than it could take to unpack or redraw a file, whatever follows its header.
+pub fn most_memory(file: [u8]) -> Int {
+  claim never panics
+
+  var at = Int(signature.size)
+  width = read_side(file, edit at) else return 0
+  height = read_side(file, edit at) else return 0
+  strokes = if file.starts_with(signature) { read_section(file, edit at) else file } else { file }
+
+  // In each band of a batch, every pixel of a row may be an edge, and every tile may have ink. A
+  // byte has room for at most 20 of a hatch's rules.
+  bands = 1024 * width + 64 * height + min(width * height / 2, 1 << 28)
+  (1 << 25) + bands + 8192 * min(strokes.size, 1 << 40)
+}
+
 fn read_side(content: [u8], edit at: Int) -> Side? { Side.of(try leb128.read(content, edit at)) }
 
 fn read_section(content: [u8], edit at: Int) -> [u8]? {
@@ -172,7 +188,9 @@ fn read_bands(content: [u8], start: Int, width: Side, height: Side) -> List<Code
     strips = try read_side(content, edit at)
     if strips > min(bands.max_strips(width), (height - top).ceil_div(max_rows)) { return none }
     band = Band { top, bottom: min(top + strips * max_rows, height) }
-    coded.push(CodedBand { band, body: try read_section(content, edit at) })
+    body = try read_section(content, edit at)
+    if body.size % wide_coder.word_size != 0 { return none }
+    coded.push(CodedBand { band, body })
     top = band.bottom
   }
 

@@ -1,6 +1,6 @@
 import ./recovery
 import ./samples { Density, SmallHeight, SmallWidth, unpack }
-import ./strokes { Arc, fine }
+import ./strokes { Arc, Hatch, Rule, fine }
 
 // Packs a picture as the first version did, a pixel at a time.
 fn first_encode(picture: Bitmap, strokes: [Stroke]) -> List<u8> {
@@ -140,4 +140,19 @@ test "a file beats no strokes only if it's smaller" {
   expect beats_no_strokes(encode(picture, [:arc(circle)]), picture)
   expect not beats_no_strokes(encode(picture, [:arc(Arc { ..circle, x: 9000 })]), picture)
   expect not beats_no_strokes(encode(picture, []), picture)
+}
+
+test "a band that isn't whole words is refused before any memory is taken for it" {
+  expect open(with_band(bitmap.max_side, 64, 1, [0x55])) fails :damaged
+}
+
+test "an office's sheets are known to fit in memory" {
+  expect most_memory(each(figures, wheel)) < 1 << 26
+  expect most_memory(with_band(20_000, 28_000, 1, [])) < 1 << 29
+}
+
+test "even the cheapest rules take more than a twentieth of a byte" {
+  rules = List.filled(50_000, Rule { index: 0, start: 0, length: 1 })
+  hatch = Hatch { is_steep: true, start: 0, offset: 0, slope: 0, spacing: 0, pen: 1, rules }
+  expect 20 * describe([:hatch(hatch)]).size > rules.size
 }

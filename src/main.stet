@@ -2,8 +2,10 @@
 import cli
 import cores
 import io
+import runtime
 import system
-import ./archive
+import tasks
+import ./archive { Archive }
 import ./bitmap { Bitmap, Shelf, tile_side }
 import ./checksums
 import ./packing
@@ -40,6 +42,7 @@ fn pack(from: Path?, to: Path?, options: Pack) {
 
 fn unpack(from: Path?, to: Path?) {
   file = read_input(from, to)
+  rehearse(file, packed => packed.write_rows(_ => {}))
   packed = archive.open(file)
   io.save_or_print(to, add => {
     add(pbm.header(packed.width, packed.height))
@@ -49,11 +52,24 @@ fn unpack(from: Path?, to: Path?) {
 
 fn redraw(from: Path?, to: Path?) {
   file = read_input(from, to)
+  rehearse(file, packed => packed.each_redrawn_row(_ => {}))
   packed = archive.open(file)
   io.save_or_print(to, add => {
     add(pbm.header(packed.width, packed.height))
     packed.each_redrawn_row(row => add(row))
   })
+}
+
+// A few bytes can describe an enormous picture. So if a file might not fit in memory, the work is
+// first tried where it can be stopped. That's on one core, and the real work may be on four.
+fn rehearse(file: [u8], work: concurrent fn(Archive) fails archive.Problem) {
+  memory = runtime.read(:memory_limit) else return
+  if archive.most_memory(file) <= memory / 2 { return }
+  tasks.isolated_yielding(
+    tasks.Limits { memory: memory / 5 },
+    forever,
+    () => work(archive.open(file)),
+  )
 }
 
 fn read_input(from: Path?, to: Path?) -> List<u8> {
@@ -163,6 +179,7 @@ fn main() -> u8 {
     return match failure {
       pbm.Problem(problem) => report_error(1, "can't read the drawing: {problem.message}")
       archive.Problem(problem) => report_error(1, "can't unpack the file: {problem.message}")
+      tasks.StopReport(report) => report_error(1, "can't unpack the file: {report}")
       SameFile(_) => report_error(2, "the output would replace the input")
       io.Error(error) => report_error(2, "{error}")
     }

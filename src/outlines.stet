@@ -75,6 +75,7 @@ pub simd fn OutlineCoder.write(edit self, edit out: Writer, strip: Strip) {
 pub simd fn OutlineCoder.read(edit self, edit input: Reader, edit strip: Strip) -> Bool {
   for y in strip.top..strip.bottom {
     if not @code_row(edit input, false, [], strip.width) { return false }
+    if input.has_overrun() { return false }
     var last = -1
     for i in 0..@above.size by 2 {
       (left, right) = (@above[i].x, @above[i + 1].x)
@@ -88,7 +89,7 @@ pub simd fn OutlineCoder.read(edit self, edit input: Reader, edit strip: Strip) 
 }
 
 // Codes a row's edges, which only a writer knows, and leaves them in `above`. Returns false if
-// one is off the paper.
+// one is off the paper, or there are more than it has room for.
 inline fn OutlineCoder.code_row<C: Channel + Chooser>(
   edit self,
   edit channel: C,
@@ -155,6 +156,9 @@ inline fn OutlineCoder.code_row<C: Channel + Chooser>(
     (left, right) = if is_writing { (xs[done], xs[done + 1]) } else { (0, 0) }
     (start, end) = @code_birth(edit channel, last, left, right, bound, beside, done & 1)
     if start <= last or start < 0 or end > width { return false }
+
+    // Edges that move back could make room for new ones again and again.
+    if done >= width { return false }
     @here.push(Chain(start))
     @here.push(Chain(end))
     (last, beside, beside_step) = (end, born, 0)

@@ -2,6 +2,9 @@
 // It can code a choice of four in one step.
 import ./range_coder { Chance, Channel, certain, chance_bits }
 
+// A writer always makes a whole number of words.
+pub const word_size = 4
+
 // The range is topped up whenever it falls below this.
 const min_range = 1 << 32
 

@@ -1,0 +1,79 @@
+#!/usr/bin/env python3
+"""Gives the built program forged files with right checksums. It has to refuse them or unpack them.
+
+    PROGRAM=./ruled python3 test/forged.py [ROUNDS]
+"""
+import os
+import pathlib
+import random
+import subprocess
+import sys
+import zlib
+from concurrent.futures import ThreadPoolExecutor
+
+MAX_SIDE = 2**31 - 1
+DAMAGED = "ruled: can't unpack the file: it's damaged"
+TOO_LARGE = "ruled: can't unpack the file: the work ran out of memory"
+
+
+def varint(n):
+    return bytes([n]) if n < 128 else bytes([n & 127 | 128]) + varint(n >> 7)
+
+
+def seal(content):
+    return content + zlib.crc32(content).to_bytes(4, "little")
+
+
+def one_band(width, height, body):
+    strips = -(-height // 64)
+    return seal(b"RDC2" + b"".join(map(varint, [width, height, 0, strips, len(body)])) + body)
+
+
+def run(command, file, output="-"):
+    """Returns the exit code and the last complaint. The program is told that it has 512 MB."""
+    done = subprocess.run([os.environ["PROGRAM"], command, "-", output], input=file, timeout=120,
+                          stdout=subprocess.DEVNULL, stderr=subprocess.PIPE, check=False,
+                          env={**os.environ, "STET_MEMORY": "512M"})
+    return done.returncode, done.stderr.decode().rstrip("\n").rpartition("\n")[2]
+
+
+def check_enormous():
+    with open("kept", "w") as file:
+        file.write("precious")
+    for command, file, complaint in [
+        ("unpack", bytes.fromhex("52444332ffffffff074000010155621b4a07"), DAMAGED),
+        ("unpack", one_band(MAX_SIDE, 64, b"UUUU"), TOO_LARGE),  # a strip
+        ("unpack", one_band(MAX_SIDE, 64, bytes(4)), TOO_LARGE),  # a texture
+        ("unpack", one_band(MAX_SIDE, 64, b""), TOO_LARGE),  # blank rows
+        ("unpack", one_band(1, 2**28, b""), TOO_LARGE),  # blank shelves
+        ("redraw", one_band(MAX_SIDE, 64, b""), TOO_LARGE),
+        ("unpack", seal(b"RDC1" + varint(MAX_SIDE) + varint(64) + b"\xff" * 8), TOO_LARGE),
+    ]:
+        assert run(command, file, "kept") == (1, complaint), (command, file.hex())
+        assert os.listdir() == ["kept"] and open("kept").read() == "precious"
+
+
+def check_changed(path, seed):
+    """Changes a few bytes of a whole sheet, after its width and height."""
+    choose = random.Random(seed)
+    content = bytearray(path.read_bytes()[:-4])
+    start = [i for i in range(4, 14) if content[i] < 128][1] + 1
+    for _ in range(choose.choice([1, 1, 3])):
+        at = choose.randrange(start, choose.choice([len(content), min(start + 300, len(content))]))
+        size = min(choose.choice([1, 1, 8, 500]), len(content) - at)
+        content[at:at + size] = choose.choice([choose.randbytes(size), bytes(size), b"\xff" * size])
+    for command in ("unpack", "redraw"):
+        outcome = run(command, seal(bytes(content)))
+        assert outcome in [(0, ""), (1, DAMAGED)], (outcome, command, path.name, seed)
+
+
+if __name__ == "__main__":
+    os.environ["PROGRAM"] = os.path.abspath(os.environ["PROGRAM"])
+    paths = sorted((pathlib.Path(__file__).resolve().parent / "golden").glob("*.rdc"))
+    rounds = int(sys.argv[1]) if len(sys.argv) > 1 else 20
+    os.mkdir("enormous")
+    os.chdir("enormous")
+    check_enormous()
+    with ThreadPoolExecutor(4) as pool:
+        for job in [pool.submit(check_changed, path, i) for path in paths for i in range(rounds)]:
+            job.result()
