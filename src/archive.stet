@@ -238,6 +238,8 @@ fn unpack_batch(batch: [CodedBand], width: Side, all: [Piece]) -> List<Bitmap?> 
 
 // Passes on each row of the strokes alone, as the file's format redraws them.
 pub fn Archive.each_redrawn_row<E>(self, visit: fn([u8]) fails E) fails E {
+  claim never panics
+
   if @pixels is :in_first_format(_) {
     var canvas = Canvas(@width, @strokes)
     for _ in 0..@height {

@@ -7,11 +7,11 @@ import ./outlines { OutlineCoder }
 import ./pieces { Piece, Redrawing }
 import ./pixels { RowCoder }
 import ./range_coder { Channel, certain }
-import ./strip { Strip, max_rows }
+import ./strip { Row, Strip, max_rows }
 import ./wide_coder { Reader, Writer }
 
 // The rows from `top` to before `bottom`. A band starts at a whole number of strips.
-pub data Band { top: Size, bottom: Size }
+pub data Band { top: Row, bottom: Row } where top < bottom
 
 pub fn Band.strip_count(self) -> Int { (@bottom - @top).ceil_div(max_rows) }
 

@@ -30,6 +30,14 @@ pub data Row {
   is_blank: Bool = true,
 }
 
+// Whether it has room for a row that's this wide.
+pub fn Row.fits(self, width: Side) -> Bool {
+  stride = bitmap.stride(width)
+  @levels.size == 8 * stride + 2 * margin
+    and @reached.size == stride + 2 * margin
+    and @ink.size == stride + 2 * margin
+}
+
 fn Row.new(width: Side) -> Row {
   stride = bitmap.stride(width)
   Row {
@@ -39,9 +47,13 @@ fn Row.new(width: Side) -> Row {
   }
 }
 
-fn Row.clear(edit self) {
+fn Row.clear(edit self, width: Side) {
+  proved require @fits(width)
+  claim @fits(width)
+  claim never panics
+
   if @is_blank { return }
-  for at in 0..@reached.size - 2 * margin by 8 {
+  for at in 0..bitmap.stride(width) by 8 {
     if @reached.load_le64(margin + at) == 0 { continue }
     @levels[margin + 8 * at..][..64].fill(0)
     @reached.store_le64(margin + at, 0)
@@ -63,19 +75,25 @@ inline fn Row.paint(edit self, x: Int, depth: Int, is_tip: Bool) {
 }
 
 pub type Canvas {
-  width: Side,
+  pub readonly width: Side,
   sweep: Sweep,
   pub readonly rows: [Row; 3],  // The current row, and then the two above it.
 }
+  claim @rows[0].fits(@width) and @rows[1].fits(@width) and @rows[2].fits(@width)
 
 pub fn Canvas.new(width: Side, strokes: [Stroke]) -> Canvas {
+  claim result.width == width
+  claim never panics
+
   Canvas { width, sweep: Sweep(strokes), rows: [Row(width), Row(width), Row(width)] }
 }
 
 pub fn Canvas.draw_row(edit self) {
+  claim never panics
+
   for i in reverse 1..3 { @rows.swap(i, i - 1) }
   edit row = @rows[0]
-  row.clear()
+  row.clear(@width)
   @sweep.next_row(@width, (x, depth, is_tip) => row.paint(x, depth, is_tip))
 }
 

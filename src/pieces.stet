@@ -1,7 +1,7 @@
 // Cuts strokes into pieces that each run closer to one axis, and redraws those a run at a time.
 // Packing and unpacking have to agree on this to the last bit, so it uses only integers.
-import ./strip { Strip }
-import ./strokes { Arc, Pen, Slope, Stroke, fine, slope_bits }
+import ./strip { Row, Strip }
+import ./strokes { Arc, Length, Pen, Place, Slope, Stroke, fine, slope_bits }
 
 // The place of an edge is measured in this many steps to a pixel.
 pub const unit_bits = 8
@@ -12,18 +12,28 @@ const diagonal = 46_341
 
 // A piece is cut off square to its axis, which is y for a steep one. It goes along that from `from`
 // to before `to`, and lies within the rows from `top` to before `bottom`.
-pub data Piece { is_steep: Bool, from: Int, to: Int, top: Int, bottom: Int, form: Form }
+pub data Piece { is_steep: Bool, from: Pixel, to: Pixel, top: Pixel, bottom: Pixel, form: Form }
+
+// These ranges hold for any strokes, and keep the arithmetic within 64 bits.
+pub type Pixel = Int where -(1 << 37) <= it <= 1 << 37
+type Offset = Int where -(1 << 55) <= it <= 1 << 55
+type Half = Int where 0 <= it <= 1 << 27
+type Center = Int where -(1 << 40) <= it <= 1 << 40
+type Sign = Int where -1 <= it <= 1
+pub type Radius = Int where 0 <= it <= 1 << 31
 
 pub type Form = straight(Bar) | round(Bow)
 
 // At the piece's start, the bar's middle is `offset` across, and its edges are `half` to each side.
 // These are in the units of a slope.
-pub data Bar { offset: Int, slope: Slope, half: Int }
+pub data Bar { offset: Offset, slope: Slope, half: Half }
 
 // Up to a quarter of a ring, on the side of its center that `side` gives as 1 or -1.
-pub data Bow { along: Int, across: Int, side: Int, inner: Int, outer: Int }
+pub data Bow { along: Center, across: Center, side: Sign, inner: Radius, outer: Radius }
 
 pub fn of_strokes(all: [Stroke]) -> List<Piece> {
+  claim never panics
+
   per_step = (1 << slope_bits) / fine
   var pieces = List<Piece>()
   for stroke in all {
@@ -47,11 +57,15 @@ pub fn of_strokes(all: [Stroke]) -> List<Piece> {
   pieces
 }
 
-fn Bar.new(offset: Int, slope: Slope, pen: Pen) -> Bar {
+fn Bar.new(offset: Offset, slope: Slope, pen: Pen) -> Bar {
+  claim never panics
+
   Bar { offset, slope, half: pen * ((1 << (2 * slope_bits)) + slope * slope).isqrt() / fine }
 }
 
-fn straight(is_steep: Bool, from: Int, length: Int, bar: Bar) -> Piece {
+fn straight(is_steep: Bool, from: Place, length: Length, bar: Bar) -> Piece {
+  claim never panics
+
   (to, last) = (from + length + 1, bar.offset + bar.slope * length)
   (top, bottom) = if is_steep {
     (from, to)
@@ -67,6 +81,8 @@ fn straight(is_steep: Bool, from: Int, length: Int, bar: Bar) -> Piece {
 
 // Adds a piece for each side of the enclosing square that an arc's bearings pass.
 fn add_arc(edit pieces: List<Piece>, arc: Arc) {
+  claim never panics
+
   scale = unit / fine
   (radius, pen) = (arc.radius * scale, arc.pen * scale)
   (inner, outer) = (max(radius - pen, 0), radius + pen)
@@ -100,16 +116,23 @@ fn add_arc(edit pieces: List<Piece>, arc: Arc) {
 }
 
 // Returns how far a circle goes along an axis before it runs closer to the other.
-pub fn octant(radius: Int) -> Int { (radius * diagonal) >> 16 }
+pub fn octant(radius: Radius) -> Int { (radius * diagonal) >> 16 }
 
 // Returns how far a circle's point is to one side of its center, up to `limit`. Its bearing is
 // counted from the start of a quarter, and may be past the end.
-fn sideways(radius: Int, bearing: Int, quarter: Int, limit: Int) -> Int {
+fn sideways(radius: Radius, bearing: Int, quarter: Int, limit: Radius) -> Int {
+  require 4 <= quarter <= 10_000_000, 0 <= bearing <= 1 << 28
+  claim -radius <= result <= limit
+  claim never panics
+
   half = quarter / 2
   if bearing >= quarter + half { return limit }
   across = min(half, quarter + half - bearing) * unit
   along = min(bearing - half, half) * unit
-  min(radius * along / (across * across + along * along).isqrt(), limit)
+  distance = (across * across + along * along).isqrt()
+  prove along >= -distance
+  prove radius * along >= -radius * distance
+  min(radius * along / distance, limit)
 }
 
 // Returns the rows that a flat bow can touch, between two distances along from its center.
@@ -119,7 +142,7 @@ fn Bow.rows(self, before: Int, after: Int) -> (Int, Int) {
   (pixel_after(min(nearest, furthest)) - 1, pixel_after(max(nearest, furthest)) + 1)
 }
 
-pub inline fn half_chord(radius: Int, distance: Int) -> Int {
+pub inline fn half_chord(radius: Radius, distance: Int) -> Radius {
   within = min(distance.abs(), radius)
   (radius * radius - within * within).isqrt()
 }
@@ -166,7 +189,10 @@ pub inline fn Piece.steps_between(self, bar: Bar, low: Int, high: Int) -> (Int, 
 
 // Inks the part of a piece that's in a strip.
 pub simd fn Piece.draw(self, edit strip: Strip) {
+  claim never panics
+
   (top, bottom) = (max(@top, strip.top), min(@bottom, strip.bottom))
+  if top >= bottom { return }
   match @form {
     :straight(bar) if @is_steep => {
       // This is one pixel further on, as `pixel_after` would have it.
@@ -207,7 +233,9 @@ pub type Redrawing {
   pub readonly active: List<read Piece> = [],
 }
 
-pub fn Redrawing.new(all: [Piece], top: Int, bottom: Int) -> Redrawing {
+pub fn Redrawing.new(all: [Piece], top: Row, bottom: Row) -> Redrawing {
+  claim never panics
+
   var waiting = List<read Piece>()
   for piece in all {
     if piece.top < bottom and piece.bottom > top { waiting.push(piece) }
@@ -219,6 +247,8 @@ pub fn Redrawing.new(all: [Piece], top: Int, bottom: Int) -> Redrawing {
 
 // Inks the strokes on a strip, which has to follow the last one.
 pub fn Redrawing.draw(edit self, edit strip: Strip) {
+  claim never panics
+
   while @waiting.last() is some(next) and next.top < strip.bottom {
     if @waiting.pop() is some(piece) { @active.push(piece) }
   }

@@ -92,7 +92,7 @@ test "no stroke overflows, in any row that a picture can have" (stroke: Stroke) 
   var moving = Strip(side, 1)
   for piece in of_strokes([stroke]) {
     for y in [0, piece.top, piece.bottom - 1, (1 << 31) - 2] {
-      if y < 0 or y >= 1 << 31 { continue }
+      if y < 0 or y >= (1 << 31) - 1 { continue }
       moving.sweep(y, y + 1, (edit strip) => {
         piece.draw(edit strip)
         true

@@ -1,6 +1,7 @@
 // Works out how deep each pixel lies in a stroke, for files in the first format. This has to agree
 // with their writer to the last bit, so it uses only integers.
-import ./strokes { Arc, Hatch, Line, Pen, Rule, Stroke, fine, slope_bits }
+import ./bitmap { Side }
+import ./strokes { Arc, Hatch, Length, Line, Pen, Place, Rule, Slope, Stroke, fine, slope_bits }
 
 // Depths are measured in this many steps to a pixel, and are negative outside the ink.
 pub const depth_bits = 8
@@ -13,12 +14,24 @@ const unit_bits = 24
 const to_depth = unit_bits - depth_bits
 
 // A stroke that's ready to be drawn. It lies within the rows from `top` to `bottom`.
-pub type Shape { pub readonly top: Int, pub readonly bottom: Int, half_width: Int, form: Form }
+pub type Shape {
+  pub readonly top: Scaled,
+  pub readonly bottom: Scaled,
+  half_width: HalfWidth,
+  form: Form,
+}
 
-type Form = straight(across: Measure, along: Measure, length: Int) | round(Arc)
+type Form = straight(across: Measure, along: Measure, length: Span) | round(Arc)
 
 // A distance in one direction, in units of 2^-unit_bits of a pixel.
-data Measure { per_x: Int, per_y: Int, at_origin: Int }
+data Measure { per_x: Rate, per_y: Rate, at_origin: Scaled }
+
+// These ranges hold for any strokes, and keep the arithmetic within 64 bits.
+type Rate = Int where -(1 << 26) <= it <= 1 << 26
+type Scaled = Int where -(1 << 62) <= it <= 1 << 62
+type Span = Int where 0 <= it <= 1 << 60
+type Offset = Int where -(1 << 55) <= it <= 1 << 55
+type HalfWidth = Int where 0 <= it <= 32 * depth_unit
 
 // Returns a shape for each of the stroke's parts.
 fn of_stroke(stroke: Stroke) -> List<Shape> {
@@ -50,7 +63,16 @@ fn of_line(line: Line) -> Shape {
 }
 
 // `offset` is in the same units as `slope`.
-fn straight(is_steep: Bool, start: Int, length: Int, offset: Int, slope: Int, pen: Pen) -> Shape {
+fn straight(
+  is_steep: Bool,
+  start: Place,
+  length: Length,
+  offset: Offset,
+  slope: Slope,
+  pen: Pen,
+) -> Shape {
+  claim never panics
+
   secant = ((1 << (2 * slope_bits)) + slope * slope).isqrt()
   cosine = (1 << (unit_bits + slope_bits)) / secant
   sine = times(cosine, slope)
@@ -79,12 +101,14 @@ fn straight(is_steep: Bool, start: Int, length: Int, offset: Int, slope: Int, pe
 }
 
 // Multiplies by a number that has slope_bits of fraction, without a wider product.
-fn times(factor: Int, scaled: Int) -> Int {
+inline fn times(factor: Rate, scaled: Offset) -> Int {
   fraction = scaled.floor_mod(1 << slope_bits)
   factor * (scaled >> slope_bits) + ((factor * fraction) >> slope_bits)
 }
 
 fn of_arc(arc: Arc) -> Shape {
+  claim never panics
+
   var top = Int(arc.radius), bottom = -arc.radius
   up = strokes.bearing(arc.radius, 0, -1)
   down = strokes.bearing(arc.radius, 0, 1)
@@ -108,6 +132,8 @@ fn Shape.spanning(top: Int, bottom: Int, pen: Pen, form: Form) -> Shape {
 // Visits each pixel of a row that's within reach, with its x, its depth, and whether it's near one
 // of the stroke's ends. Nothing records what shape those are.
 pub inline fn Shape.each_pixel(self, y: Int, width: Int, visit: fn(Int, Int, Bool)) {
+  proved require 0 <= y <= bitmap.max_side
+
   outer = @half_width + reach
   tip = @half_width + depth_unit
   match @form {
@@ -126,6 +152,8 @@ pub inline fn Shape.each_pixel(self, y: Int, width: Int, visit: fn(Int, Int, Boo
       for (left, right) in ring_columns(arc.x * scale, dy, arc.radius * scale, outer) {
         for x in max(left, 0)..min(right, width) {
           dx = x * depth_unit - arc.x * scale
+          prove dx.abs() <= 3 << 29 and dy.abs() <= 3 << 29
+
           var is_tip = false
           if not arc.is_circle() {
             turn = arc.turn_to(strokes.bearing(arc.radius, dx, dy))
@@ -133,17 +161,30 @@ pub inline fn Shape.each_pixel(self, y: Int, width: Int, visit: fn(Int, Int, Boo
             is_tip = min(turn, arc.sweep - turn) * depth_unit < tip
           }
 
-          visit(x, @half_width - ((dx * dx + dy * dy).isqrt() - arc.radius * scale).abs(), is_tip)
+          visit(x, @half_width - (distance(dx, dy) - arc.radius * scale).abs(), is_tip)
         }
       }
     }
   }
 }
 
+// A pixel that an arc reaches is never further than this from its center.
+type FromCenter = Int where -(3 << 29) <= it <= 3 << 29
+
+fn distance(dx: FromCenter, dy: FromCenter) -> Size {
+  claim never panics
+
+  (dx * dx + dy * dy).isqrt()
+}
+
 inline fn Measure.at(self, x: Int, y: Int) -> Int { @per_x * x + @per_y * y + @at_origin }
 
 // Narrows a range of columns to those where the measure is from `low` to `high`.
 fn Measure.columns(self, y: Int, low: Int, high: Int, within: (Int, Int)) -> (Int, Int) {
+  proved require 0 <= y <= bitmap.max_side and low.abs() <= 1 << 60 and high.abs() <= 1 << 60
+  claim result.0 >= result.1 or (within.0 <= result.0 and result.1 <= within.1)
+  claim never panics
+
   base = @at(0, y)
   if @per_x == 0 {
     return if low <= base <= high { within } else { (0, 0) }
@@ -156,6 +197,18 @@ fn Measure.columns(self, y: Int, low: Int, high: Int, within: (Int, Int)) -> (In
 
 // Returns the two ranges of columns where a row is within `outer` of a circle.
 fn ring_columns(center_x: Int, dy: Int, radius: Int, outer: Int) -> [(Int, Int); 2] {
+  proved require center_x.abs() <= 1 << 41 and dy.abs() <= 1 << 41
+  proved require 0 <= radius <= 1 << 30 and 0 <= outer <= 1 << 14
+  claim every (left, right) in result {
+    if left < right {
+      dy.abs() <= radius + outer
+        and left * depth_unit >= center_x - radius - outer
+        and (right - 1) * depth_unit <= center_x + radius + outer
+    }
+  }
+
+  claim never panics
+
   outside = half_chord(radius + outer, dy)
   if outside == 0 { return [(0, 0), (0, 0)] }
   inside = half_chord(radius - outer, dy)
@@ -170,25 +223,33 @@ fn columns_between(left: Int, right: Int) -> (Int, Int) {
 }
 
 fn half_chord(radius: Int, dy: Int) -> Int {
+  proved require radius.abs() <= 1 << 31 and dy.abs() <= 1 << 41
+  claim 0 <= result <= max(radius, 0) and (result == 0 or dy.abs() < radius)
+  claim never panics
+
   if dy.abs() < radius { (radius * radius - dy * dy).isqrt() } else { 0 }
 }
 
+type LastRow = Int where -1 <= it <= bitmap.max_side
+
 // Goes down a picture, and keeps track of the shapes that cross the current row.
 pub type Sweep {
-  y: Int = -1,
+  y: LastRow = -1,
   waiting: List<Shape>,  // The next to begin is last.
   active: List<Shape> = [],
 }
 
 pub fn Sweep.new(all: [Stroke]) -> Sweep {
+  claim never panics
+
   var waiting = all.flat_map(stroke => of_stroke(stroke))
   waiting.sort_by_int(shape => -shape.top)
   Sweep { waiting }
 }
 
 // Moves to the next row, and visits the pixels of each shape there.
-pub inline fn Sweep.next_row(edit self, width: Int, visit: fn(Int, Int, Bool)) {
-  y = @y + 1
+pub inline fn Sweep.next_row(edit self, width: Side, visit: fn(Int, Int, Bool)) {
+  y = min(@y + 1, bitmap.max_side)
   @y = y
   while @waiting.last() is some(next) and next.top <= y {
     if @waiting.pop() is some(shape) { @active.push(shape) }

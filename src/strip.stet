@@ -9,30 +9,49 @@ pub const max_rows = 64
 // Ink is searched for in blocks of this many bytes.
 const block = 256
 
+type Stride = Int where 16 <= it <= 1 << 29
+
 // It holds the rows from `top` to before `bottom`. A pixel's place is its bit's number in `bytes`.
 // Rows are padded, and there's a spare one at each end, so every pixel has places all around it.
 pub type Strip {
   pub readonly width: Side,
-  pub readonly stride: Size,
-  pub readonly top: Size = 0,
-  pub readonly bottom: Size = 0,
+  pub readonly stride: Stride,
+  pub readonly top: Row = 0,
+  pub readonly bottom: Row = 0,
   pub bytes: List<u8>,
+}
+  where stride == bitmap.stride(width) + 8
+    and 0 <= bottom - top <= max_rows
+    and (bottom - top + 4) * stride + block <= bytes.size
+
+// A row of a picture, or the one after its last.
+pub type Row = Int where 0 <= it <= bitmap.max_side
+
+// Whether it has room for any strip of a part of a picture that's this high.
+pub fn Strip.fits(self, height: Int) -> Bool {
+  (height.clamp(0, max_rows) + 4) * @stride + block <= @bytes.size
 }
 
 // Makes a strip that can be moved over a picture of this size.
 pub fn Strip.new(width: Side, height: Side) -> Strip {
+  claim result.width == width and result.fits(height)
+  claim never panics
+
   stride = bitmap.stride(width) + 8
   Strip { width, stride, bytes: List.filled((min(height, max_rows) + 4) * stride + block, u8(0)) }
 }
 
 // Clears the strip, and has it hold as many rows as it can from `top` to before `limit`.
-pub fn Strip.move_to(edit self, top: Size, limit: Size) {
+pub fn Strip.move_to(edit self, top: Row, limit: Row) {
+  require top <= limit, @fits(limit - top)
+  claim never panics
+
   (@top, @bottom) = (top, min(top + max_rows, limit))
   @bytes.fill(0)
 }
 
 // Moves the strip to each part of some rows in turn, for as long as `visit` says to.
-pub inline fn Strip.sweep(edit self, top: Size, bottom: Size, visit: fn(edit Strip) -> Bool) {
+pub inline fn Strip.sweep(edit self, top: Row, bottom: Row, visit: fn(edit Strip) -> Bool) {
   for y in top..bottom by max_rows {
     @move_to(y, bottom)
     if not visit(edit self) { return }
@@ -72,6 +91,10 @@ pub inline fn Strip.ink_slanted(
   size: Int,
   slope: Slope,
 ) {
+  proved require @top <= top < bottom <= @bottom
+  proved require left.abs() <= 1 << 61 and 0 <= size <= 1 << 61
+  claim never panics
+
   last = left + slope * (bottom - top)
   is_inside = min(left, last) >= 0 and (max(left, last) + size) >> slope_bits <= @width
   if not is_inside or not (0 <= size < 55 << slope_bits) {
@@ -83,17 +106,21 @@ pub inline fn Strip.ink_slanted(
     return
   }
 
-  var start = left, step = @stride
-  (first_row, end_row) = (@row_start(top), @row_start(bottom))
+  var start = left, row = @row_start(top)
+  step = @stride
   edit bytes = @bytes[..]
-  for row in first_row..end_row by step {
+  for y in top..bottom {
+    invariant start == left + slope * (y - top) and row == (y - @top + 2) * step
+
+    prove min(left, last) <= start <= max(left, last)
+
     // Both ends are measured from the start of a byte, and are within a word of it.
     within = start & ((8 << slope_bits) - 1)
     (first, end) = (within >> slope_bits, (within + size) >> slope_bits)
     run = (u64.max_value() >> first) ^ (u64.max_value() >> end)
     at = row + (start >> (slope_bits + 3))
     bytes.store_le64(at, bytes.load_le64(at) | run.swap_bytes())
-    start += slope
+    (start, row) = (start + slope, row + step)
   }
 }
 

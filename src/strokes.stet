@@ -71,6 +71,10 @@ fn half_side(radius: Radius) -> Int { radius / fine + 1 }
 
 // Returns the bearing of a point from the center.
 pub fn bearing(radius: Radius, dx: Int, dy: Int) -> Int {
+  require dx.abs() <= 1 << 39, dy.abs() <= 1 << 39
+  claim result.abs() <= 1 << 30
+  claim never panics
+
   half = half_side(radius)
   if dx == 0 and dy == 0 { return 0 }
   if dx.abs() > dy.abs() {
