@@ -32,8 +32,10 @@ const gains_by_age = List.filled_by(max_age + 1, age => {
   }
 })
 
-// An edge can be just after a row's last pixel. A line is never far from its edge, and never steep.
-pub type Column = Int where -(1 << 32) <= it <= 1 << 32
+// An edge can be just after a row's last pixel. A forged file can move one off the paper, where
+// it's refused at the end of the row. So a chain's numbers wrap around, which no real edge makes
+// them do.
+pub type Column = Int where -(1 << 31) <= it < 1 << 31
 type Age = u32 where it <= max_age
 
 pub type Chain {
@@ -83,8 +85,8 @@ pub inline fn Chain.moved_to(self, x: Column) -> Chain {
     x,
     history: (@history <<% 4) | step_code(step, step - @expected()),
     age: if is_ragged { max_age } else { u32(min(max(Int(@age), 1) + 1, max_age)) },
-    lead: i32(whole / 2 - miss + @slope + ((miss * gains.course) >> 8)),
-    slope: i32(((miss * gains.slope) >> 8) + @slope),
+    lead: i32.wrap(whole / 2 - miss + @slope + ((miss * gains.course) >> 8)),
+    slope: i32.wrap(((miss * gains.slope) >> 8) + @slope),
   }
 }
 
@@ -95,11 +97,11 @@ pub inline fn Chain.glided(self, change: Int) -> Chain {
 
   miss = change * whole + whole / 2 - (@lead & (whole - 1))
   Chain {
-    x: @x + @expected() + change,
+    x: i32.wrap(@x + @expected() + change),
     history: (@history <<% 1) | u32(change & 1),
     age: max_age,
-    lead: i32(whole / 2 - miss + @slope + ((miss * gains_by_age[max_age].course) >> 8)),
-    slope: i32(((miss * gains_by_age[max_age].slope) >> 8) + @slope),
+    lead: i32.wrap(whole / 2 - miss + @slope + ((miss * gains_by_age[max_age].course) >> 8)),
+    slope: i32.wrap(((miss * gains_by_age[max_age].slope) >> 8) + @slope),
   }
 }
 

@@ -40,7 +40,7 @@ pub type OutlineCoder {
   glides: Glides = [ChoiceTally(); 64],
   numbers: List<[Counter; 2 * max_width]>,
   flags: List<Counter>,
-}
+} where numbers.size == number_contexts and flags.size == flag_contexts
 
 pub fn OutlineCoder.new() -> OutlineCoder {
   OutlineCoder {
@@ -73,12 +73,14 @@ pub simd fn OutlineCoder.write(edit self, edit out: Writer, strip: Strip) {
 
 // Flips the pixels of a strip that were written as ink. Returns false if the input is damaged.
 pub simd fn OutlineCoder.read(edit self, edit input: Reader, edit strip: Strip) -> Bool {
+  claim never panics
+
   for y in strip.top..strip.bottom {
     if not @code_row(edit input, false, [], strip.width) { return false }
     if input.has_overrun() { return false }
     var last = -1
-    for i in 0..@above.size by 2 {
-      (left, right) = (@above[i].x, @above[i + 1].x)
+    for i in 1..@above.size by 2 {
+      (left, right) = (@above[i - 1].x, @above[i].x)
       if not (last < left < right <= strip.width) { return false }
       strip.flip_run(y, left, right)
       last = right
@@ -243,7 +245,7 @@ inline fn OutlineCoder.code_fate(
 
 inline fn death_context(outcome: Int, setting: Setting) -> Int {
   if outcome >= Int(Outcome.birth) { return recalled_death_flags + outcome - Int(Outcome.birth) }
-  room = min(u64(setting.after).bit_width(), 7)
+  room = min(u64(max(setting.after, 0)).bit_width(), 7)
   death_flags + Int(setting.beside & 15) * 16 + room * 2 + setting.color
 }
 
@@ -287,6 +289,8 @@ inline fn OutlineCoder.code_number(
   context: Int,
   n: Int,
 ) -> Int {
+  claim 1 <= result < 1 << max_width
+
   edit counters = @numbers[context]
   var width = 0
   while width < max_width - 1 and counters[width].code(edit channel, n >> width > 1) { width += 1 }
@@ -294,6 +298,8 @@ inline fn OutlineCoder.code_number(
 
   var value = 2 + Int(counters[max_width + width].code(edit channel, (n >> (width - 1)) & 1 == 1))
   for i in reverse 0..width - 1 {
+    invariant 2 <= value < 2 << (width - i)
+
     value = 2 * value + Int(channel.code(certain / 2, (n >> i) & 1 == 1))
   }
 

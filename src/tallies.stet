@@ -6,30 +6,34 @@ import ./wide_coder { Choice, Chooser, Shares }
 
 // Past this, the counts are halved, so that a tally can follow a change.
 const max_total = 6000
+const max_wait = 255
 
 // Returns how many more outcomes to count before the chances are worked out again.
-inline fn wait(total: Int) -> u32 { u32(min(total / 4 + 1, 255)) }
+inline fn wait(total: Int) -> u32 { u32(min(total / 4 + 1, max_wait)) }
 
 type SmallChance = u32 where 0 < it < certain
 
 // `total` includes the bits that are `left` to wait for.
 pub type BitTally { chance: SmallChance = certain / 2, set: u32 = 0, total: u32 = 1, left: u32 = 1 }
+  claim 1 <= @left and @set + @left <= @total <= max_total + max_wait
 
 pub fn BitTally.new() -> BitTally { BitTally {} }
 
 pub inline fn BitTally.code(edit self, edit channel: any Channel, bit: Bool) -> Bool {
   coded = channel.code(Int(@chance), bit)
-  @set += u32(Int(coded))
-  @left -= 1
-  if @left == 0 { @refresh() }
+  (set, left) = (@set + u32(Int(coded)), @left - 1)
+  if left == 0 { self = BitTally.of(set, @total) } else { (@set, @left) = (set, left) }
   coded
 }
 
-fn BitTally.refresh(edit self) {
-  @chance = u32(1 + (certain - 2) * (3 * Int(@set) + 1) / (3 * Int(@total) + 2))
-  if @total > max_total { (@set, @total) = (@set / 2, @total / 2) }
-  @left = wait(@total)
-  @total += @left
+fn BitTally.of(set: u32, total: u32) -> BitTally {
+  proved require set <= total <= max_total + max_wait
+  claim never panics
+
+  chance = u32(1 + (certain - 2) * (3 * Int(set) + 1) / (3 * Int(total) + 2))
+  shift = Int(total > max_total)
+  left = wait(total >> shift)
+  BitTally { chance, set: set >> shift, total: (total >> shift) + left, left }
 }
 
 pub type ChoiceTally {
@@ -37,6 +41,9 @@ pub type ChoiceTally {
   counts: [u32; 4] = [0; 4],
   left: u32 = 1,
 }
+  claim 1 <= @left and total_of(@counts) + @left <= 3 * max_total
+
+fn total_of(counts: [u32; 4]) -> Int { Int(counts[0]) + counts[1] + counts[2] + counts[3] }
 
 pub fn ChoiceTally.new() -> ChoiceTally { ChoiceTally {} }
 
@@ -44,22 +51,24 @@ pub inline fn ChoiceTally.code(edit self, edit channel: any Chooser, choice: Cho
   coded = channel.choose(@shares, choice)
   @counts[coded] += 1
   @left -= 1
-  if @left == 0 { @refresh() }
+  if @left == 0 { self = ChoiceTally.of(@counts) }
   coded
 }
 
-fn ChoiceTally.refresh(edit self) {
-  total = @counts.sum(count => Int(count))
-  scale = ((certain - 4) << 16) / (3 * total + 4)
-  var below = 0
-  for i in 1..4 {
-    below += 3 * Int(@counts[i - 1]) + 1
-    @shares[i] = u32(i + ((below * scale) >> 16))
-  }
+fn ChoiceTally.of(counts: [u32; 4]) -> ChoiceTally {
+  proved require total_of(counts) <= 3 * max_total
+  claim never panics
 
-  @left = wait(total)
-  if total > max_total {
-    for edit count in @counts { count /= 2 }
+  total = total_of(counts)
+  scale = ((certain - 4) << 16) / (3 * total + 4)
+  [a, b, c, d] = counts
+  first = (3 * Int(a) + 1) * scale
+  second = first + (3 * Int(b) + 1) * scale
+  third = second + (3 * Int(c) + 1) * scale
+  ChoiceTally {
+    shares: [0, u32(1 + (first >> 16)), u32(2 + (second >> 16)), u32(3 + (third >> 16)), certain],
+    counts: if total > max_total { [a / 2, b / 2, c / 2, d / 2] } else { counts },
+    left: wait(total),
   }
 }
 

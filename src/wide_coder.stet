@@ -9,7 +9,7 @@ pub const word_size = 4
 const min_range = 1 << 32
 
 // Choice i takes the part of `certain` from item i to item i + 1, which can't be empty.
-pub type Shares = [Share; 5]
+pub type Shares = [Share; 5] where it[0] == 0 and it[0] < it[1] < it[2] < it[3] < it[4]
 pub type Share = u32 where it <= certain
 pub type Choice = Int where 0 <= it < 4
 
@@ -73,7 +73,9 @@ pub fn Writer.finish(take self) -> List<u8> {
 }
 
 // `offset` is how far the recorded number lies above the bottom of the range.
-pub type Reader { input: [u8], position: Size = 8, offset: u64, range: u64 = u64.max_value() }
+pub type Reader { input: [u8], position: Position = 8, offset: u64, range: u64 = u64.max_value() }
+
+type Position = Int where 0 <= it <= 1 << 57
 
 pub fn Reader.new(input: [u8]) -> Reader {
   Reader { input, offset: (word_at(input, 0) << 32) | word_at(input, 4) }
@@ -109,7 +111,7 @@ inline fn Reader.narrow(edit self, start: u64, size: u64) {
   (@offset, @range) = (@offset - start, size)
   if size < min_range {
     (@offset, @range) = ((@offset <<% 32) | word_at(@input, @position), size << 32)
-    @position += 4
+    @position = min(@position, @input.size + 4) + 4
   }
 }
 
