@@ -29,8 +29,10 @@ const grades = List.filled_by(unit, at => {
 
 // Some steps along one border. Step i passes between the pixel at `origin` + i * `along` + k *
 // `across` and the one that's `across` after it, where k is the whole part of its position.
-data Block { size: Steps, origin: Int, along: Int, across: Int, positions: [i32; max_steps] }
+data Block { size: Steps, origin: Origin, along: Way, across: Way, positions: [i32; max_steps] }
 
+type Origin = Int where 0 <= it <= 1 << 40
+type Way = Int where 0 <= it <= 1 << 32
 type Steps = Int where 0 <= it <= max_steps
 
 pub type BorderCoder {
@@ -53,6 +55,8 @@ pub simd fn BorderCoder.write(edit self, edit out: Writer, edit strip: Strip, al
 }
 
 pub simd fn BorderCoder.read(edit self, edit input: Reader, edit strip: Strip, all: [read Piece]) {
+  claim never panics
+
   @code(edit input, false, edit strip, all)
 }
 
@@ -91,6 +95,8 @@ inline fn border_count(piece: Piece) -> Int {
 
 // Returns the range of steps in which a border is within a strip.
 inline fn steps_in(strip: Strip, piece: Piece, border: Int) -> (Int, Int) {
+  claim if result.0 < result.1 { has_steps(strip, piece, result.0, result.1) }
+
   (top, bottom) = (strip.top * unit - unit / 2, strip.bottom * unit - unit / 2)
   (first, end) = match piece.form {
     :straight(_) if piece.is_steep => (piece.from, piece.to)
@@ -132,6 +138,10 @@ inline fn Block.follow(
   start: Int,
   size: Steps,
 ) {
+  proved require size > 0 and has_steps(strip, piece, start, start + size)
+  claim @size == size and @lies_in(strip)
+  claim never panics
+
   row = 8 * strip.stride
   (low, high) = if piece.is_steep {
     (-1, Int(strip.width))
@@ -155,12 +165,35 @@ inline fn Block.follow(
       exact = piece.exact_border(bar, border, start) - (base << slope_bits)
       (offset, slope) = (i32(exact.clamp(-far << slope_bits, far << slope_bits)), i32(bar.slope))
       for i in 0..max_steps {
+        invariant every k in 0..i { least <= @positions[k] <= most }
+
         @positions[i] = min(max((offset + slope * i32(i)) >> (slope_bits - unit_bits), least), most)
       }
     }
     :round(bow) => for i in 0..size {
+      invariant every k in 0..i { least <= @positions[k] <= most }
+
       @positions[i] = i32(min(max(bow.border(border, start + i) - base * unit, least), most))
     }
+  }
+
+  prove every i in 0..size { low <= base + (Int(@positions[i]) >> unit_bits) < high }
+  prove @lies_in(strip) by { cases piece.is_steep }
+}
+
+// Whether a strip has the rows or the columns for some steps along a piece.
+spec fn has_steps(strip: Strip, piece: Piece, first: Int, end: Int) -> Bool {
+  if piece.is_steep {
+    strip.top <= first and end <= strip.bottom
+  } else {
+    0 <= first and end <= strip.width
+  }
+}
+
+// Whether a strip has both pixels of each step.
+spec fn Block.lies_in(self, strip: Strip) -> Bool {
+  every i in 0..@size {
+    0 <= @place(i) and @place(i) + @across < 8 * strip.bytes.size
   }
 }
 
@@ -213,6 +246,9 @@ simd fn code_steps(
   block: Block,
   known: u64,
 ) -> u64 {
+  proved require block.size > 0
+  claim block.size == max_steps or result >> block.size == 0
+
   var wrong = u64(0), rest = known, last_position = i32(0), was_wrong = 0
   for position in block.positions[..block.size] {
     has_turned = Int((position ^ last_position) >> (unit_bits - 2)) & 2
@@ -234,8 +270,12 @@ inline fn BorderCoder.flip_wrong(
   closer: u64,
   further: u64,
 ) {
+  proved require block.lies_in(strip) and (block.size == max_steps or wrong >> block.size == 0)
+
   var rest = wrong
   while rest != 0 {
+    invariant block.size == max_steps or rest >> block.size == 0
+
     i = masks.first_set_bit(rest)
     rest = masks.clear_first_set_bit(rest)
     (at, way) = block.closer(i)
