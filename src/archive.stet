@@ -199,6 +199,8 @@ fn read_bands(content: [u8], start: Int, width: Side, height: Side) -> List<Code
 
 // Passes on the rows from the top, one or more at a time. Only a few bands are ever in memory.
 pub fn Archive.write_rows<E>(self, add: fn([u8]) fails E) fails Problem | E {
+  claim never panics
+
   match @pixels {
     :in_first_format(start) => {
       var decoder = start, coder = RowCoder(@width, @strokes)

@@ -134,49 +134,63 @@ fn StripWriter.write(edit self, picture: Bitmap, band: Band, number: Size) {
   @outlines.write(edit @writer, @strip)
 }
 
-// Visits each of a band's strips. Returns false if its bytes are damaged.
-fn decode(body: [u8], width: Side, band: Band, all: [Piece], visit: fn(edit Strip)) -> Bool {
-  var reader = Reader(body), moving = Strip(width, band.bottom - band.top), is_sound = true
-  if reader.code(texture_chance, false) {
+// Returns a band's rows, or none if its bytes are damaged.
+pub fn unpack(body: [u8], width: Side, band: Band, all: [Piece]) -> Bitmap? {
+  claim never panics
+
+  if body.is_empty() { return Bitmap.blank(width, band.bottom - band.top) }
+
+  var reader = Reader(body)
+  rows = if reader.code(texture_chance, false) {
     var coder = RowCoder(width, [])
     unknown = List.filled(bitmap.stride(width), u8(0))
-    moving.sweep(band.top, band.bottom, (edit strip) => {
+    from_strips(width, band, (edit strip) => {
       for y in strip.top..strip.bottom {
         coder.code_row(edit reader, unknown)
         strip.set_row(y, coder.row())
       }
 
-      is_sound = not reader.has_overrun()
-      if is_sound { visit(edit strip) }
-      is_sound
+      not reader.has_overrun()
     })
   } else {
     var redrawing = Redrawing(all, band.top, band.bottom)
     var borders = BorderCoder(), outlines = OutlineCoder()
-    moving.sweep(band.top, band.bottom, (edit strip) => {
+    from_strips(width, band, (edit strip) => {
       redrawing.draw(edit strip)
       borders.read(edit reader, edit strip, redrawing.active)
-      is_sound = outlines.read(edit reader, edit strip) and not reader.has_overrun()
-      if is_sound { visit(edit strip) }
-      is_sound
+      outlines.read(edit reader, edit strip)
     })
   }
 
-  is_sound and reader.is_at_end()
+  if reader.is_at_end() { rows } else { none }
 }
 
-// Returns a band's rows, or none if its bytes are damaged.
-pub fn unpack(body: [u8], width: Side, band: Band, all: [Piece]) -> Bitmap? {
+// Has each of a band's strips filled in turn, unless `fill` gives up.
+inline fn from_strips(width: Side, band: Band, fill: fn(edit Strip) -> Bool) -> Bitmap? {
   height = band.bottom - band.top
-  if body.is_empty() { return Bitmap.blank(width, height) }
+  var strip = Strip(width, height), shelves = List<Shelf>()
+  for i in 0..band.strip_count() {
+    invariant shelves.size == min(i * max_rows, height).ceil_div(tile_side)
 
-  var shelves = List<Shelf>()
-  is_sound = decode(body, width, band, all, (edit strip) => {
-    for y in strip.top..strip.bottom by tile_side {
-      count = min(tile_side, strip.bottom - y)
-      shelves.push(Shelf(strip.bytes[strip.row_start(y)..], strip.stride, count, width))
-    }
-  })
+    strip.move_to(band.top + i * max_rows, band.bottom)
+    if not fill(edit strip) { return none }
+    add_shelves(edit shelves, strip)
+  }
 
-  if is_sound { Bitmap(width, height, shelves) } else { none }
+  Bitmap(width, height, shelves)
+}
+
+fn add_shelves(edit shelves: List<Shelf>, strip: Strip) {
+  claim shelves.size == (old shelves).size + (strip.bottom - strip.top).ceil_div(tile_side)
+  claim if (old shelves).all(shelf => shelf.fits(strip.width)) {
+    shelves.all(shelf => shelf.fits(strip.width))
+  }
+
+  claim never panics
+
+  for i in 0..(strip.bottom - strip.top).ceil_div(tile_side) {
+    y = strip.top + i * tile_side
+    count = min(tile_side, strip.bottom - y)
+    shelves.push(Shelf(strip.bytes[strip.row_start(y)..], strip.stride, count, strip.width))
+  }
 }

@@ -21,12 +21,20 @@ pub type Shelf {
   pub readonly columns: List<u32>,
   numbers: List<u32>,
 }
+  claim @tiles.size == @columns.size + 1 and @columns.all(column => column < @numbers.size)
+
+// Returns a number of columns that has all of its tiles.
+pub fn Shelf.across(self) -> Size { @numbers.size }
+
+// Whether all of its tiles are within a picture that's this wide.
+pub fn Shelf.fits(self, width: Side) -> Bool { @across() <= (width + tile_side - 1) / tile_side }
 
 pub type Bitmap {
   pub readonly width: Side,
   pub readonly height: Side,
   pub readonly shelves: List<Shelf>,
 } where shelves.size == (height + tile_side - 1) / tile_side
+  claim @shelves.all(shelf => shelf.fits(@width))
 
 // Returns the number of bytes that hold a row's pixels.
 pub fn row_size(width: Side) -> Size { (width + 7) / 8 }
@@ -43,6 +51,7 @@ pub fn Shelf.blank() -> Shelf { Shelf { tiles: [[0; tile_side]], columns: [], nu
 // ignored.
 pub simd fn Shelf.new(bytes: [u8], step: Size, count: Size, width: Side) -> Shelf {
   require 1 <= count <= tile_side, (count - 1) * step + row_size(width) + slack <= bytes.size
+  claim result.fits(width)
   claim never panics
 
   across = (width + tile_side - 1) / tile_side
@@ -79,6 +88,9 @@ pub simd fn Shelf.new(bytes: [u8], step: Size, count: Size, width: Side) -> Shel
 
 // Flips each pixel of some rows that start `step` bytes apart, where the shelf has ink.
 pub simd fn Shelf.flip_onto(self, edit bytes: [u8], step: Size, count: Size) {
+  require 1 <= count <= tile_side, (count - 1) * step + 4 * @across() <= bytes.size
+  claim never panics
+
   for i, column in @columns {
     tile = @tiles[i + 1]
     for y in 0..count {
@@ -100,6 +112,7 @@ pub inline fn line_of(tile: Tile, is_steep: Bool, along: Int) -> u32 {
 
 pub fn Bitmap.new(width: Side, height: Side, take shelves: List<Shelf>) -> Bitmap {
   require shelves.size == (height + tile_side - 1) / tile_side
+  proved require shelves.all(shelf => shelf.fits(width))
 
   Bitmap { width, height, shelves }
 }
@@ -121,6 +134,8 @@ pub fn Bitmap.of_rows(width: Side, height: Side, rows: [u8]) -> Bitmap {
 
 // Passes on the rows as a raw PBM has them, several at a time.
 pub fn Bitmap.write_rows<E>(self, add: fn([u8]) fails E) fails E {
+  claim never panics
+
   step = row_size(@width)
   var rows = List.filled(min(@height, tile_side) * step + slack, u8(0))
   for i, shelf in @shelves {

@@ -10,7 +10,7 @@ fn left_over(picture: Bitmap, strokes: [Stroke]) -> (Int, Int) {
   all = pieces.of_strokes(strokes)
   var writer = Writer(), coder = BorderCoder(), redrawing = Redrawing(all, 0, picture.height)
   var moving = Strip(picture.width, picture.height), written = List<u8>(), read = List<u8>()
-  moving.sweep(0, picture.height, (edit strip) => {
+  samples.sweep(edit moving, 0, picture.height, (edit strip) => {
     redrawing.draw(edit strip)
     picture.flip_onto(edit strip)
     coder.write(edit writer, edit strip, redrawing.active)
@@ -21,7 +21,7 @@ fn left_over(picture: Bitmap, strokes: [Stroke]) -> (Int, Int) {
   encoded = writer.finish()
   var reader = Reader(encoded)
   (coder, redrawing) = (BorderCoder(), Redrawing(all, 0, picture.height))
-  moving.sweep(0, picture.height, (edit strip) => {
+  samples.sweep(edit moving, 0, picture.height, (edit strip) => {
     redrawing.draw(edit strip)
     coder.read(edit reader, edit strip, redrawing.active)
     picture.flip_onto(edit strip)

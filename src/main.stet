@@ -128,8 +128,10 @@ fn read_raw(file: io.File, size: Size, layout: pbm.Layout) -> Original {
   }
 
   var shelves = List<Shelf>(), checksum = u64(0)
+  prove every i in 0..firsts.size { parts[i].0.all(shelf => shelf.fits(layout.width)) }
   for i, (part, share) in take parts {
     invariant shelves.size == (firsts.get(i) else count)
+    invariant shelves.all(shelf => shelf.fits(layout.width))
 
     shelves.append(part)
     checksum ^= share
@@ -141,7 +143,10 @@ fn read_raw(file: io.File, size: Size, layout: pbm.Layout) -> Original {
 // Returns the shelves from `first` to before `end`, and their share of the checksum.
 fn read_part(file: io.File, layout: pbm.Layout, first: Int, end: Int) -> (List<Shelf>, u64) {
   require 0 <= first <= end <= layout.height.ceil_div(tile_side), Size.of(layout.size()) is not none
-  claim if succeeds { result.0.size == end - first }
+  claim if succeeds {
+    result.0.size == end - first and result.0.all(shelf => shelf.fits(layout.width))
+  }
+
   claim never panics
 
   step = bitmap.row_size(layout.width)

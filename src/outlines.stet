@@ -105,6 +105,8 @@ inline fn OutlineCoder.code_row<C: Channel + Chooser>(
   // `beside_step`.
   var i = 0, last = -1, beside = u32(died), beside_step = 0
   loop {
+    decreases max(@above.size - i, 0) + max(width - @here.size, 0)
+
     if @above.get(i) is some(first) and first.is_settled() {
       count = glide(
         edit channel,

@@ -3,7 +3,7 @@ import ./samples { Density, SmallWidth }
 
 fn encode(picture: Bitmap) -> List<u8> {
   var writer = Writer(), coder = OutlineCoder(), moving = Strip(picture.width, picture.height)
-  moving.sweep(0, picture.height, (edit strip) => {
+  samples.sweep(edit moving, 0, picture.height, (edit strip) => {
     picture.flip_onto(edit strip)
     coder.write(edit writer, strip)
     true
@@ -16,7 +16,7 @@ fn expect_round_trip(picture: Bitmap) {
   encoded = encode(picture)
   var reader = Reader(encoded), coder = OutlineCoder()
   var moving = Strip(picture.width, picture.height)
-  moving.sweep(0, picture.height, (edit strip) => {
+  samples.sweep(edit moving, 0, picture.height, (edit strip) => {
     expect coder.read(edit reader, edit strip)
     picture.flip_onto(edit strip)
     expect strip.bytes.all(byte => byte == 0)
@@ -46,7 +46,7 @@ test "a slanted line soon costs almost nothing" {
 
 test "no input makes a reader draw off the paper" (width: SmallWidth, input: List<u8>) {
   var reader = Reader(input), coder = OutlineCoder(), moving = Strip(width, 9)
-  moving.sweep(0, 9, (edit strip) => {
+  samples.sweep(edit moving, 0, 9, (edit strip) => {
     _ = coder.read(edit reader, edit strip)
     for y in 0..9 {
       for x in Int(width)..8 * strip.stride { expect strip.pixel(strip.place(x, y)) == 0 }

@@ -1,5 +1,6 @@
 import math { tau }
 import ./strokes { Hatch, Line, Rule }
+import ./samples
 
 // This takes two strips.
 const side = 72
@@ -12,7 +13,7 @@ type Thin = Pen where it <= 5 * fine
 fn each_pixel(stroke: Stroke, visit: fn(Int, Int, Bool)) {
   all = of_strokes([stroke])
   var redrawing = Redrawing(all, 0, side), moving = Strip(side, side)
-  moving.sweep(0, side, (edit strip) => {
+  samples.sweep(edit moving, 0, side, (edit strip) => {
     redrawing.draw(edit strip)
     for y in strip.top..strip.bottom {
       for x in 0..side { visit(x, y, strip.pixel(strip.place(x, y)) == 1) }
@@ -93,7 +94,7 @@ test "no stroke overflows, in any row that a picture can have" (stroke: Stroke) 
   for piece in of_strokes([stroke]) {
     for y in [0, piece.top, piece.bottom - 1, (1 << 31) - 2] {
       if y < 0 or y >= (1 << 31) - 1 { continue }
-      moving.sweep(y, y + 1, (edit strip) => {
+      samples.sweep(edit moving, y, y + 1, (edit strip) => {
         piece.draw(edit strip)
         true
       })

@@ -25,15 +25,20 @@ const counter_count = edge_contexts + (1 << hash_bits)
 const hash_bits = 18
 
 pub type RowCoder {
-  width: Side,
+  pub readonly width: Side,
   rows: [List<u8>; 4],  // The row that's being coded, and then the three above it.
   canvas: Canvas,
   counters: List<Counter>,
   plain_mixer: Mixer<3>,
   guided_mixers: [Mixer<5>; 2],  // The first is for pixels near a stroke's end.
 }
+  claim @canvas.width == @width and @counters.size == counter_count
+  claim every i in 0..4 { @rows[i].size == bitmap.stride(@width) + 2 * margin }
 
 pub fn RowCoder.new(width: Side, strokes: [Stroke]) -> RowCoder {
+  claim result.width == width
+  claim never panics
+
   blank = List.filled(bitmap.stride(width) + 2 * margin, u8(0))
   RowCoder {
     width,
@@ -71,7 +76,12 @@ simd fn has_ink(row: [u8]) -> Bool {
 }
 
 // Codes the 64 pixels that start at a byte of the row.
-inline fn RowCoder.code_word(edit self, edit channel: any Channel, source: [u8], start: Int) {
+fn RowCoder.code_word(edit self, edit channel: any Channel, source: [u8], start: Int) {
+  proved require 0 <= start
+    and start + 8 <= bitmap.stride(@width)
+    and source.size == bitmap.stride(@width)
+  claim never panics
+
   here = margin + start
   above = @rows[1].load_be64(here - 1) | @rows[1].load_be64(here + 1)
   is_quiet = above | @canvas.rows[0].reached.load_be64(here) == 0 and @rows[0][here - 1] == 0
@@ -98,6 +108,9 @@ inline fn RowCoder.code_byte(
   at: Int,
   is_ink_due: Bool,
 ) -> u8 {
+  proved require 0 <= at < bitmap.row_size(@width)
+  claim never panics
+
   // Each of these has the byte before this one, this one, and the next two.
   here = margin + at
   above = [@rows[1].load_be32(here - 1), @rows[2].load_be32(here - 1), @rows[3].load_be32(here - 1)]
@@ -139,6 +152,9 @@ inline fn RowCoder.code_pixel(
   near: Neighbors,
   bit: Bool,
 ) -> Bool {
+  proved require 0 <= x < @width
+  claim never panics
+
   level = Int(@canvas.rows[0].levels[margin + x])
   first = if level == 0 {
     medium_contexts + near.medium()
@@ -168,6 +184,10 @@ inline fn RowCoder.code_pixel(
 // Says how much ink the redrawing has lately missed near a pixel, and how much it has made up. That
 // shows which way the real edge has strayed.
 inline fn RowCoder.misfit(self, x: Int, near: Neighbors) -> Int {
+  proved require 0 <= x < @width
+  claim 0 <= result < 16
+  claim never panics
+
   (at, shift) = (margin + (x >> 3) - 1, 15 - (x & 7))
   drawn = Neighbors {
     left: @canvas.rows[0].ink.load_be32(at) >> (shift + 9),
@@ -225,5 +245,7 @@ inline fn Neighbors.large(self) -> Int {
 }
 
 inline fn hash(context: Int) -> Int {
-  Int((u64(context) *% 0x9e37_79b9_7f4a_7c15) >> (64 - hash_bits))
+  claim 0 <= result < 1 << hash_bits
+
+  Int((u64.wrap(context) *% 0x9e37_79b9_7f4a_7c15) >> (64 - hash_bits))
 }

@@ -98,8 +98,12 @@ pub inline fn Mixer.code<n>(
   places: [Int; n],
   bit: Bool,
 ) -> Bool {
+  proved require every i in 0..n { 0 <= places[i] < table.size }
+
   var opinions = [i16(0); n], sum = 0
   for i in 0..n {
+    prove 0 <= places[i] < table.size
+
     opinions[i] = log_odds[table[places[i]].chance()]
     sum += Int(opinions[i]) * @weights[i]
   }
@@ -109,6 +113,8 @@ pub inline fn Mixer.code<n>(
 
   error = (if coded { certain } else { 0 }) - chance
   for i in 0..n {
+    prove 0 <= places[i] < table.size
+
     change = (error * opinions[i] + (1 << (learning_shift - 1))) >> learning_shift
     @weights[i] = i32((change + @weights[i]).clamp(-max_weight, max_weight))
     table[places[i]].learn(coded)

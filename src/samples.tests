@@ -4,6 +4,7 @@ import random
 import ./archive
 import ./bitmap { Bitmap, Side }
 import ./pbm { Original }
+import ./strip { Row, Strip, max_rows }
 import ./strokes { Arc, Hatch, Line, Rule, Stroke, fine }
 
 // These are wide enough to cross the edges of bytes and words.
@@ -48,6 +49,14 @@ pub fn unpack(file: [u8]) -> Bitmap {
   var rows = List<u8>()
   packed.write_rows(part => rows.extend(part))
   Bitmap.of_rows(packed.width, packed.height, rows)
+}
+
+// Moves a strip to each part of some rows in turn, for as long as `visit` says to.
+pub fn sweep(edit strip: Strip, top: Row, bottom: Row, visit: fn(edit Strip) -> Bool) {
+  for y in top..bottom by max_rows {
+    strip.move_to(y, bottom)
+    if not visit(edit strip) { return }
+  }
 }
 
 pub fn noise(width: Side, height: Side, density: Density, seed: u32) -> Bitmap {

@@ -50,18 +50,13 @@ pub fn Strip.move_to(edit self, top: Row, limit: Row) {
   @bytes.fill(0)
 }
 
-// Moves the strip to each part of some rows in turn, for as long as `visit` says to.
-pub inline fn Strip.sweep(edit self, top: Row, bottom: Row, visit: fn(edit Strip) -> Bool) {
-  for y in top..bottom by max_rows {
-    @move_to(y, bottom)
-    if not visit(edit self) { return }
-  }
-}
-
 // Returns a row without its padding.
 pub fn Strip.row(self, y: Int) -> [u8] { @bytes[@row_start(y)..][..bitmap.row_size(@width)] }
 
 pub fn Strip.set_row(edit self, y: Int, pixels: [u8]) {
+  require @top <= y < @bottom, pixels.size == bitmap.row_size(@width)
+  claim never panics
+
   start = @row_start(y)
   @bytes[start..start + bitmap.row_size(@width)].copy_from(pixels)
 }

@@ -8,7 +8,7 @@ test "the runs that are found are the ink, and flipping them clears it" (
 ) {
   picture = samples.noise(width, height, density, seed)
   var moving = Strip(width, height), places = List<Int>()
-  moving.sweep(0, height, (edit strip) => {
+  samples.sweep(edit moving, 0, height, (edit strip) => {
     picture.flip_onto(edit strip)
     var expected = List<Int>()
     for y in 0..height {
@@ -32,7 +32,7 @@ test "the runs that are found are the ink, and flipping them clears it" (
 
 test "a run is inked only within the picture" (width: SmallWidth, left: i8, length: u8) {
   var moving = Strip(width, 1)
-  moving.sweep(70, 71, (edit strip) => {
+  samples.sweep(edit moving, 70, 71, (edit strip) => {
     strip.ink_run(70, left, Int(left) + length)
     for place in 0..8 * strip.bytes.size {
       x = place - strip.place(0, 70)
