@@ -140,7 +140,7 @@ pub fn Bitmap.write_rows<E>(self, add: fn([u8]) fails E) fails E {
   var rows = List.filled(min(@height, tile_side) * step + slack, u8(0))
   for i, shelf in @shelves {
     count = min(tile_side, @height - i * tile_side)
-    rows.fill(0)
+    if i > 0 and not @shelves[i - 1].columns.is_empty() { rows.fill(0) }
     shelf.flip_onto(edit rows, step, count)
     add(rows[..count * step])
   }

@@ -41,6 +41,8 @@ fn pack(from: Path?, to: Path?, options: Pack) {
 }
 
 fn unpack(from: Path?, to: Path?) {
+  claim never panics
+
   file = read_input(from, to)
   rehearse(file, packed => packed.write_rows(_ => {}))
   packed = archive.open(file)
@@ -51,6 +53,8 @@ fn unpack(from: Path?, to: Path?) {
 }
 
 fn redraw(from: Path?, to: Path?) {
+  claim never panics
+
   file = read_input(from, to)
   rehearse(file, packed => packed.each_redrawn_row(_ => {}))
   packed = archive.open(file)
