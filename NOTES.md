@@ -1,7 +1,7 @@
 # Notes
 
 ## Open questions
-- Is speed worth some size? Tuning brought a second format, which is about 20 times as fast, and whose files are about 8% larger on the ticket's load. Ragged dashes and loose stipple are up to 20% larger, a clean sheet with nothing but strokes up to half, and clean lettering is smaller. Old files still unpack, but the old program can't read new ones.
+- Is speed worth some size? Tuning brought a second format, which is about 20 times as fast, and whose files are about 8% larger on a mixed load. Some sheets grew much more. Clean hatching and long one-pixel lines take about twice the room that they did (one sheet of hatching took 2.6 times), and one-pixel circles 4.6 times. Ragged dashes are up to a quarter larger, and clean lettering is half the size. These are measurements, and not limits. The format pays several bits for each pixel that a redrawing has wrong, and much slower fitting won back only a tenth or a fifth, so winning back the rest would take a third format. Old files still unpack, but the old program can't read new ones.
 - SPEC.md names no file format for drawings. The command reads PBM, raw or plain, and writes raw PBM. Is TIFF wanted too?
 - SPEC.md promises every pixel, and not every byte. So a PBM's comments and the spare bits at the end of its rows aren't kept.
 
