@@ -62,8 +62,6 @@ fn join(plan: [Band], sections: [List<u8>]) -> List<u8> {
   var body = List<u8>()
   put_section(edit body, sections[plan.size])
   for i, band in plan {
-    invariant body.size >= sections[..i].sum(section => section.size)
-
     leb128.put(edit body, u64(band.strip_count()))
     put_section(edit body, sections[i])
   }

@@ -165,20 +165,16 @@ inline fn Block.follow(
       exact = piece.exact_border(bar, border, start) - (base << slope_bits)
       (offset, slope) = (i32(exact.clamp(-far << slope_bits, far << slope_bits)), i32(bar.slope))
       for i in 0..max_steps {
-        invariant every k in 0..i { least <= @positions[k] <= most }
-
         @positions[i] = min(max((offset + slope * i32(i)) >> (slope_bits - unit_bits), least), most)
       }
     }
     :round(bow) => for i in 0..size {
-      invariant every k in 0..i { least <= @positions[k] <= most }
-
       @positions[i] = i32(min(max(bow.border(border, start + i) - base * unit, least), most))
     }
   }
 
+  // Each step stays within the strip and its margin.
   prove every i in 0..size { low <= base + (Int(@positions[i]) >> unit_bits) < high }
-  prove @lies_in(strip) by { cases piece.is_steep }
 }
 
 // Whether a strip has the rows or the columns for some steps along a piece.

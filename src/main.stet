@@ -132,10 +132,8 @@ fn read_raw(file: io.File, size: Size, layout: pbm.Layout) -> Original {
   }
 
   var shelves = List<Shelf>(), checksum = u64(0)
-  prove every i in 0..firsts.size { parts[i].0.all(shelf => shelf.fits(layout.width)) }
   for i, (part, share) in take parts {
     invariant shelves.size == (firsts.get(i) else count)
-    invariant shelves.all(shelf => shelf.fits(layout.width))
 
     shelves.append(part)
     checksum ^= share

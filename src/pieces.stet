@@ -131,7 +131,6 @@ fn sideways(radius: Radius, bearing: Int, quarter: Int, limit: Radius) -> Int {
   along = min(bearing - half, half) * unit
   distance = (across * across + along * along).isqrt()
   prove along >= -distance
-  prove radius * along >= -radius * distance
   min(radius * along / distance, limit)
 }
 

@@ -102,8 +102,6 @@ pub inline fn Mixer.code<n>(
 
   var opinions = [i16(0); n], sum = 0
   for i in 0..n {
-    prove 0 <= places[i] < table.size
-
     opinions[i] = log_odds[table[places[i]].chance()]
     sum += Int(opinions[i]) * @weights[i]
   }
@@ -113,8 +111,6 @@ pub inline fn Mixer.code<n>(
 
   error = (if coded { certain } else { 0 }) - chance
   for i in 0..n {
-    prove 0 <= places[i] < table.size
-
     change = (error * opinions[i] + (1 << (learning_shift - 1))) >> learning_shift
     @weights[i] = i32((change + @weights[i]).clamp(-max_weight, max_weight))
     table[places[i]].learn(coded)

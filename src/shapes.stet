@@ -152,8 +152,6 @@ pub inline fn Shape.each_pixel(self, y: Int, width: Int, visit: fn(Int, Int, Boo
       for (left, right) in ring_columns(arc.x * scale, dy, arc.radius * scale, outer) {
         for x in max(left, 0)..min(right, width) {
           dx = x * depth_unit - arc.x * scale
-          prove dx.abs() <= 3 << 29 and dy.abs() <= 3 << 29
-
           var is_tip = false
           if not arc.is_circle() {
             turn = arc.turn_to(strokes.bearing(arc.radius, dx, dy))

@@ -67,6 +67,8 @@ pub fn Writer.size(self) -> Size { @output.size }
 
 // The last word is rounded up, so that it's in the range when a reader takes zeros to follow it.
 pub fn Writer.finish(take self) -> List<u8> {
+  claim result.size == (old self).size() + word_size
+
   last = @low +% (min_range - 1)
   put_word(edit @output, last, last < @base)
   @output
