@@ -1,7 +1,8 @@
 # Notes
 
 ## Open questions
-- Is speed worth some size? Tuning brought a second format, which is about 20 times as fast, and whose files are about 8% larger on a mixed load. Some sheets grew much more. Clean hatching and long one-pixel lines take about twice the room that they did (one sheet of hatching took 2.6 times), and one-pixel circles 4.6 times. Ragged dashes are up to a quarter larger, and clean lettering is half the size. These are measurements, and not limits. The format pays several bits for each pixel that a redrawing has wrong, and much slower fitting won back only a tenth or a fifth, so winning back the rest would take a third format. Old files still unpack, but the old program can't read new ones.
+- Is speed worth some size? Tuning brought a second format, which is about 20 times as fast, and whose files are about 8% larger on a mixed load. Some sheets grew much more. Clean hatching and long one-pixel lines take about twice the room that they did (one sheet of hatching took 2.6 times), and one-pixel circles 4.6 times. Ragged dashes are up to a quarter larger, and clean lettering is half the size. These are measurements, and not limits. The format pays several bits for each pixel that a redrawing has wrong, and much slower fitting won back only a tenth or a fifth, so the rest would probably take a third format. Old files still unpack, but the old program can't read new ones.
+- Should there be a limit on a drawing's size? There's only Netpbm's, so a file of a few bytes can honestly describe gigabytes of blank paper, and `unpack` writes them all.
 - SPEC.md names no file format for drawings. The command reads PBM, raw or plain, and writes raw PBM. Is TIFF wanted too?
 - SPEC.md promises every pixel, and not every byte. So a PBM's comments and the spare bits at the end of its rows aren't kept.
 
@@ -17,6 +18,7 @@
 ## Other rules
 - A drawing's width and height are each from 1 to 2,147,483,647, as in Netpbm.
 - A PBM that has anything but whitespace after its last pixel, such as a second picture, is refused, so that nothing is silently lost. A plain one may also end with comments.
+- `unpack` and `redraw` refuse a file, with exit code 1, if its header allows it to need over half of the memory and a trial on one core takes over a fifth. The runtime's own report comes before the message. The memory is the machine's or the container's, unless `STET_MEMORY` gives another amount, as in `STET_MEMORY=64G`. A file that passes the trial takes that much longer.
 - An existing output file is replaced, unless it's the input.
 - A stroke's saving is estimated from short trials along it, each stroke by itself. Its description is measured with all the proposed strokes, and may take a few bits more or fewer once the others are dropped.
 - Strokes are looked for in ink up to 60 pixels wide, in drawings at least 16 pixels each way. One has to be at least 80 long, or 12 in a hatch, and one that runs within about 6 pixels of another may be missed. A hatch has to start with three evenly spaced lines, and one whose lines are more than 128 pixels apart may be kept as separate lines. None are looked for in a band of rows that's mostly halftone or noise. These only affect the size.

@@ -10,7 +10,7 @@ Build it with `stet build -o ruled`. It reads PBM pictures, raw or plain.
     ./ruled redraw sheet.rdc strokes.pbm             # just the strokes that were kept
     ./ruled pack --no-strokes sheet.pbm - | wc -c    # - is standard input or output
 
-It exits with 1 if its input isn't a valid drawing or packed file, and with 2 for a wrong command line or a file that it can't read or write.
+It exits with 1 if its input isn't a valid drawing or packed file, or needs too much memory to unpack, and with 2 for a wrong command line or a file that it can't read or write.
 
 ## Sizes and speed
 
@@ -21,31 +21,49 @@ These sheets are at 600 dots an inch, and come from test/sheet.py. No real scans
 | A4, clean | 210 KB | 24 KB | 10 KB | 13 ms | 8 ms |
 | A4, askew with ragged edges | 279 KB | 72 KB | 50 KB | 23 ms | 9 ms |
 | A0, askew with ragged edges | | 699 KB | 613 KB | 0.19 s | 0.07 s |
-| A0, blank | | 23 bytes | 23 bytes | 6 ms | 0.03 s |
+| A0, blank | | 23 bytes | 23 bytes | 9 ms | 0.03 s |
 
-Packing the A0 sheet takes 38 MB of memory, and unpacking it 13 MB. A plain PBM, or one from a pipe, is also held whole while it's read.
+Packing the A0 sheet takes 40 MB of memory, and unpacking it 13 MB. A plain PBM, or one from a pipe, is also held whole while it's read.
 
 Files are written in the second format. On a mixed load it packs and unpacks about 20 times as fast as the first, and its files are about 8% larger. Files in the first format still unpack. `python3 slow/load.py FOLDER ./ruled` makes that load and times it.
 
+Some kinds of sheet grew much more than that. These are A4, from test/families.py, and their sizes are in bytes.
+
+| Sheet | Runs | No strokes | Packed | In the first format |
+|-|-:|-:|-:|-:|
+| Long one-pixel lines | 175,508 | 13,565 | 1,866 | 985 |
+| Round patches of hatching | 376,372 | 33,093 | 6,601 | 3,249 |
+| One-pixel circles | 175,307 | 21,745 | 7,671 | 1,661 |
+| Level and upright rules | 42,971 | 1,517 | 511 | 512 |
+| Ragged dashes | 91,816 | 21,381 | 21,381 | 17,265 |
+| Loose stipple | 112,155 | 46,393 | 46,393 | 41,413 |
+| Clean lettering | 147,325 | 14,953 | 14,953 | 30,428 |
+
 ## What's proved
 
-- A file has the chosen strokes whenever they make it smaller.
-- A file is no larger than the same coder makes with no strokes, or else a trial with no strokes was stopped for having already taken more bytes. That such a trial would have ended no smaller is only tested.
-- A stroke is chosen only if its estimated saving exceeds its description, and thinning a hatch applies the same rule to each of its lines. How good the estimates are, and that every hatch is thinned, is only tested.
+- A file is never larger than the same coder makes with no strokes, and has the chosen strokes exactly when they make it smaller. This supposes that coding the drawing each way would finish.
+- A proposed stroke is chosen exactly when its estimated saving exceeds its description, and every hatch keeps just the lines that pass the same rule. How good the estimates are, and that the description's cost is measured rightly, is only tested.
 - A file whose checksum is wrong is refused.
-- No input can crash the parsing of a PBM that's in memory, or the reading of a packed file's header, strokes and list of bands, short of running out of memory. Reading a raw PBM from a file in parts is only tested.
+- No input can crash the reading of a PBM, whether it's raw or plain, or in a file or a pipe. That the right pixels are read isn't part of this.
+- No file can crash `unpack` or `redraw`, in either format, even if it's forged and has a right checksum.
+
+No proof covers running out of memory or time. That the rest of `pack` can't crash is only tested.
 
 ## What's checked on every run
 
-Every pixel comes back: `pack` decodes its own result and compares it with the drawing, and stops without writing if they differ. It's proved that this check can't be skipped. That it always passes is only tested.
+Every pixel comes back. `pack` unpacks its own result with the code that `unpack` uses, and stops without writing unless two things hold. The bands have to cover the drawing from top to bottom, and decode to exactly the pixels that are in memory. And the rows that would be written have to have the same CRC-64 as the input's rows, which was taken as they were read.
+
+It's proved that packing can't return a file that fails either part. That the check always passes is only tested. It can't see a slip in parsing a PBM's header or a plain one's digits, in choosing which bytes of a file to read, or in writing the output's header, so those are only tested too.
+
+A packed file whose header allows it to need much memory is first tried under a limit, and refused if it goes over. The estimate that picks those files isn't proved.
 
 ## What's only tested
 
-- A PBM is read with the right pixels, and decoded pixels are written as the right PBM.
-- Redrawing and decoding pixels don't crash, even on a forged file with a right checksum.
 - The integer redrawing agrees with plain geometry, and lines, arcs and hatches are found.
-- Files are much smaller than run coding makes them, and blank paper is skipped quickly.
-- A file in each format still unpacks.
+- Files are much smaller than run coding makes them, on nine families of sheets, and none of those grows unnoticed (test/sizes.py). Blank paper is skipped quickly (test/largest.py).
+- Old files still unpack, and are redrawn as they were. Seven files pin each format, with whole sheets, halftones, odd shapes and stray strokes (test/formats.py and src/archive.tests).
+- Unpacking uses only integers. A script looks for floating point in the source of each module that it uses (test/integers.py).
+- A forged file that describes an enormous picture is refused, and leaves the output as it was (test/forged.py).
 - A command that fails, or is killed, leaves the old output file or the new one.
 
 ## Where things are
@@ -53,7 +71,7 @@ Every pixel comes back: `pack` decodes its own result and compares it with the d
 | In src/ | |
 |-|-|
 | main, packing | The command, and the steps of packing |
-| bitmap, pbm | Pictures |
+| bitmap, pbm, checksums | Pictures |
 | traces, following, paper, taken, moments, curves, fitting | Finding lines and arcs |
 | hatching, lattice | Grouping lines into families |
 | recovery, rounding, trials, savings | Turning those into strokes, and keeping the ones that pay |
