@@ -30,7 +30,7 @@ test "a stroke that only breaks even is dropped" {
     .is_empty()
 }
 
-test "a hatch loses a rule that isn't in the picture, and the strokes after it keep their own costs" {
+test "a hatch loses a rule that isn't in the picture, and later strokes keep their own costs" {
   marks = [0.0, 20.0, 60.0].map(x => samples.Mark.bar(100.0 + x, 60.0, 155.8 + x, 240.0, 3.0))
   picture = samples.drawing(300, 300, marks + [:ring(150.25, 149.5, 140.0, 4.0)])
   rules = List.filled_by(4, index => Rule { index, start: 59, length: 182 })

@@ -10,8 +10,8 @@ import zlib
 
 GOLDEN = pathlib.Path(__file__).resolve().parent / "golden"
 
-# NAME-1.rdc and NAME-2.rdc are one drawing, as the first release of each format packed it. After the
-# name come the CRC-32 of the original PBM, and those of the two releases' own redrawings.
+# NAME-1.rdc and NAME-2.rdc are one drawing, as the first release of each format packed it. After
+# the name come the CRC-32 of the original PBM, and those of the two releases' own redrawings.
 DRAWINGS = [
     # A whole A4 sheet.
     ("clean", 0x7457fd62, 0x0161c868, 0x18da69a5),
