@@ -61,7 +61,15 @@ test "an arc is drawn where plain geometry puts it" (
   radius = 12 * fine + size * 17
   turn = strokes.full_turn(radius)
   sweep = if is_circle { turn } else { Int(extent) % turn }
-  arc = Arc { x, y, radius, from: Int(start) % turn, sweep, pen }
+  expect_like_arc(Arc { x, y, radius, from: Int(start) % turn, sweep, pen })
+}
+
+test "a small, thick arc whose end is cut along a row that grazes its inner edge" {
+  expect_like_arc(Arc { x: 0, y: 0, radius: 1397, from: 81, sweep: 8, pen: 245 })
+}
+
+fn expect_like_arc(arc: Arc) {
+  (x, y, radius, sweep, pen) = (arc.x, arc.y, arc.radius, arc.sweep, arc.pen)
   first = angle_of(arc, arc.from)
   angle = (angle_of(arc, arc.from + sweep) - first).floor_mod(tau)
   expect_like(:arc(arc), (px, py) => {
@@ -72,7 +80,13 @@ test "an arc is drawn where plain geometry puts it" (
 
     // An end is cut square to an axis and not to the arc, so it can be out by the stroke's width.
     is_at_end = inside.abs() < 2.0 * F64(pen) / F64(fine) + 2.0
-    (depth, if is_circle { 1.0 } else if is_at_end { 0.0 } else { inside })
+
+    // The cut nearest to a diagonal is at the outer edge. It goes further than that around the
+    // inner edge of a small, thick arc, which it may only graze.
+    cut = F64(radius + pen) / F64(fine) * (tau / 8.0).sin() + 0.01
+    overshoot = (min(cut / dx.hypot(dy), 1.0).asin() - tau / 8.0) * dx.hypot(dy)
+    is_cut = is_at_end or -overshoot < inside < 0.0
+    (depth, if arc.is_circle() { 1.0 } else if is_cut { 0.0 } else { inside })
   })
 }
 
