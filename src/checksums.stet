@@ -26,11 +26,11 @@ pub fn add_rows(checksum: u64, width: Side, rows: [u8]) -> u64 {
 // after them. The shares can be joined in any order, by an exclusive or.
 pub fn share(checksum: u64, after: Size) -> u64 { table.combine(checksum, 0, after) }
 
-simd fn is_blank(bytes: [u8]) -> Bool {
-  for block in bytes.chunks(1024) {
-    var ink = u8(0)
-    for byte in block { ink |= byte }
-    if ink != 0 { return false }
+const blank = List.filled(4096, u8(0))
+
+fn is_blank(bytes: [u8]) -> Bool {
+  for block in bytes.chunks(blank.size) {
+    if block != blank[..block.size] { return false }
   }
 
   true
