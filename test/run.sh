@@ -17,3 +17,10 @@ head -c 12 packed.rdc | "$PROGRAM" unpack - - > out 2> err || code=$?
 test "$code" = 1
 test ! -s out
 grep -q "it's damaged" err
+
+# The input isn't replaced just because the shell opened it.
+cp packed.rdc only.rdc
+code=0
+"$PROGRAM" redraw - only.rdc < only.rdc 2> err || code=$?
+cmp packed.rdc only.rdc
+test "$code" = 2
