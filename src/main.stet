@@ -81,10 +81,12 @@ fn read_input(from: Path?, to: Path?) -> List<u8> {
   io.reader_or_stdin(from).read_all()
 }
 
+// The shell may have led a standard stream to the other file. But a terminal or a socket can be
+// both the input and the output, since writing to it changes nothing that's to be read.
 fn check_distinct(from: Path?, to: Path?) {
-  if from is some(input) and to is some(output) and io.is_same_file(input, output) {
-    fail SameFile {}
-  }
+  input = io.stat(from else "/dev/stdin") else return
+  output = io.stat(to else "/dev/stdout") else return
+  if input.is_same_file(output) and input.kind is not :char_device | :socket { fail SameFile {} }
 }
 
 // A raw picture in a file is read on all cores, and is never all in memory as it is in the file.

@@ -23,7 +23,7 @@ def run(command, content, source, target, output):
     for name, start in [("a", content), ("b", b"")]:
         pathlib.Path(f"files/{name}").write_bytes(start)
         os.symlink(name, f"files/{name}.soft")
-        os.link(f"files/{name}", f"files/{name}.hard")
+    os.link("files/a", "files/a.hard")
     words = [part for pair in zip(source, target) for part in pair]
     line = " ".join(['"$PROGRAM"', command, *map(str.format, words, ["a", output] * 2)])
     done = subprocess.run(line, shell=True, cwd="files", capture_output=True, check=False)
