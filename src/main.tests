@@ -3,6 +3,7 @@ import server/scenarios {
   CommandResult, check_all_or_nothing, check_concurrent, read_file, read_file_bytes, run_command,
   write_file,
 }
+import sim
 import ./bitmap { Bitmap }
 import ./samples
 
@@ -106,5 +107,33 @@ test "a raw file that's too short or too long is refused" with scenarios {
       == refusal(1, "can't read the drawing: it ends before its last pixel")
     expect run_command("pack long.pbm a.rdc")
       == refusal(1, "can't read the drawing: {pbm.Problem.trailing_data.message}")
+  })
+}
+
+test "a drawing that's overwritten while it's read isn't packed as a mixture" with scenarios {
+  // The longer comment has the file read whole, and not in parts.
+  header = "P4 #{"x".repeat(each(0, 2000))}\n8 64\n"
+  (before, after) = (header + "a".repeat(64), header + "b".repeat(64))
+  last_operation = 40
+  operation = each(1..=last_operation)
+  with_tool(() => {
+    write_file("live.pbm", before)
+    _ = tasks.sleep(1s)  // A change within a tick of the last one has the same time.
+    (outcome, overwritten) = sim.pause_at_file_operation(
+      operation,
+      1m,
+      () => run_command("pack live.pbm a.rdc"),
+      _ => write_file("live.pbm", after),
+    )
+
+    if operation == last_operation { expect overwritten is none }  // So none was left out.
+
+    if read_file_bytes("a.rdc") is some(file) {
+      expect outcome == CommandResult {}
+      expect [before, after].any(text => pbm.parse(text).picture == samples.unpack(file))
+    } else {
+      expect overwritten is not none
+      expect outcome == refusal(2, "\"live.pbm\": it has changed since it was read")
+    }
   })
 }
