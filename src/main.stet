@@ -89,22 +89,24 @@ fn check_distinct(from: Path?, to: Path?) {
   if input.is_same_file(output) and input.kind is not :char_device | :socket { fail SameFile {} }
 }
 
-// A raw picture in a file is read on all cores, and is never all in memory as it is in the file.
-// Anything else is read whole.
 fn read_picture(from: Path?, to: Path?) -> Original {
   claim never panics
 
   check_distinct(from, to)
   opened = if from is some(path) { io.open(path) } else { io.open_stdin() }
   file = take opened else return pbm.parse(io.read_stdin())
-  if file.stat().kind == :file {
-    size = file.size()
-    var head = List.filled(min(size, head_size), u8(0))
-    count = file.read_at(0, edit head)
-    if pbm.raw_layout(head[..count]) is some(layout) { return read_raw(file, size, layout) }
-  }
+  if file.stat().kind != :file { return pbm.parse(file.into_reader().read_all()) }
+  file.fail_if_changed(() => read_regular(file))
+}
 
-  pbm.parse(file.into_reader().read_all())
+// A raw picture is read on all cores, and is never all in memory as it is in the file. Anything
+// else is read whole.
+fn read_regular(file: io.File) -> Original {
+  size = file.size()
+  var head = List.filled(min(size, head_size), u8(0))
+  count = file.read_at(0, edit head)
+  layout = pbm.raw_layout(head[..count]) else return pbm.parse(file.read_all())
+  read_raw(file, size, layout)
 }
 
 // A header that's longer than this has a long comment.
