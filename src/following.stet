@@ -38,19 +38,31 @@ pub fn Stretch.is_closed(self) -> Bool {
 // A stretch, and the corners of the box that it lies in.
 data Found { stretch: Stretch, low: Point, high: Point }
 
-// Each band's seeds are followed on a core of their own, and as far as they lead. So a stroke that
-// crosses several bands is found by each, and only one of those is kept.
+// A stroke is followed from end to end in each region that it crosses. So their number mustn't grow
+// with the picture, or the time for long strokes would grow with its square.
+const max_regions = 4
+
+// A region is some neighboring bands, whose seeds are followed on a core of their own. A stroke
+// that crosses several regions is found by each, and only one of those is kept.
 pub fn find(picture: Bitmap) -> List<Stretch> {
   plan = bands.plan(picture)
+  count = min(plan.size, max_regions)
+  regions =
+    List.filled_by(count, i => copy plan[i * plan.size / count..(i + 1) * plan.size / count])
   var all = List<Stretch>(), crossing = List<Found>()
-  for i, part in parallel.map(plan, band => find_from(picture, band)) {
+  for i, part in parallel.map(regions, region => find_from(picture, region)) {
+    rows = rows_of(regions[i])
     for found in part {
-      is_inside = F64(plan[i].top) <= found.low.y and found.high.y < F64(plan[i].bottom)
+      is_inside = F64(rows.top) <= found.low.y and found.high.y < F64(rows.bottom)
       if is_inside { all.push(found.stretch) } else { crossing.push(found) }
     }
   }
 
   all + without_repeats(crossing)
+}
+
+fn rows_of(region: [Band]) -> Band {
+  Band { top: region[0].top, bottom: region[region.size - 1].bottom }
 }
 
 fn without_repeats(take all: List<Found>) -> List<Stretch> {
@@ -90,12 +102,21 @@ inline fn Found.covers(self, other: Found) -> Bool {
     )
 }
 
-simd fn find_from(picture: Bitmap, band: Band) -> List<Found> {
-  if bands.is_texture(picture, band) { return [] }
-  seeds = traces.find(picture, band)
-  if seeds.is_empty() { return [] }
+fn find_from(picture: Bitmap, region: [Band]) -> List<Found> {
+  rows = rows_of(region)
+  if picture.inked_tiles(rows.top, rows.bottom) == 0 { return [] }
 
-  var all = List<Found>(), taken = Taken(picture.width, band)
+  var all = List<Found>(), taken = Taken(picture.width, rows)
+  for band in region {
+    if bands.is_texture(picture, band) { continue }
+    all.append(follow(picture, edit taken, traces.find(picture, band)))
+  }
+
+  all
+}
+
+simd fn follow(picture: Bitmap, edit taken: Taken, seeds: [Seed]) -> List<Found> {
+  var all = List<Found>()
   for seed in seeds {
     if taken.has(origin_of(seed)) { continue }
     stretch = grow(picture, taken, line_through(seed)) else continue

@@ -53,3 +53,12 @@ test "a stroke that crosses several bands is found once" {
   [line] = find(picture) else panic("not one")
   expect line.length() > 23_980.0
 }
+
+test "so is one that crosses more bands than there are regions" {
+  // Each tile has one upright line.
+  rows = List.filled_by(16 * 130_000, i => if i % 4 == 1 { u8(0x38) } else { 0 })
+  picture = Bitmap.of_rows(128, 130_000, rows)
+  expect bands.plan(picture).size > max_regions
+  found = find(picture)
+  expect found.size == 4 and found.all(line => line.length() > 129_980.0)
+}

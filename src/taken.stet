@@ -1,4 +1,4 @@
-// Notes roughly where the strokes that have been found run, within one band of a picture.
+// Notes roughly where the strokes that have been found run, within some rows of a picture.
 import ./bands { Band }
 import ./bitmap { Side }
 import ./curves { Point }
@@ -29,7 +29,7 @@ inline fn Taken.find(self, point: Point, lead: F64) -> (Int, Int)? {
   (row * @stride + (column >> 3), column & 7)
 }
 
-// Nothing outside the band is ever taken.
+// Nothing outside its rows is ever taken.
 pub inline fn Taken.has(self, point: Point) -> Bool {
   (at, bit) = @find(point, 0.0) else return false
   (@bytes[at] >> bit) & 1 == 1
