@@ -1,4 +1,5 @@
 import ./archive
+import ./recovery
 import ./samples
 import ./strokes { Arc, Line, Rule, fine }
 
@@ -58,4 +59,17 @@ test "the costs of the descriptions add up to what's written" (seed: u32) {
   // The rest is the end of the list, and the coder's last bytes.
   rest = encoder.finish().size - description_costs(all).flatten().sum() / (8 * bit)
   expect 3 <= rest <= 8
+}
+
+// Returns what each stroke that's kept saves, less what it takes in the list that's written.
+fn net_savings(picture: Bitmap) -> List<Int> {
+  kept = keep_paying(appraise(picture, recovery.find_strokes(picture))).map(each => each.item)
+  written = description_costs(kept)
+  List.filled_by(kept.size, i => part_savings(picture, kept[i..i + 1]).sum() - written[i].sum())
+}
+
+test "a stroke isn't kept for being cheap to describe after one that's dropped" {
+  marks =
+    [10.0, 23.0, 41.0, 65.0, 96.0, 133.0].map(x => samples.Mark.bar(x, 10.0, x + 37.74, 112.0, 3.0))
+  expect net_savings(samples.drawing(200, 130, marks)).filter(net => net <= 0) == []
 }
