@@ -1,3 +1,4 @@
+import random
 import ./archive
 import ./recovery
 import ./samples
@@ -72,4 +73,24 @@ test "a stroke isn't kept for being cheap to describe after one that's dropped" 
   marks =
     [10.0, 23.0, 41.0, 65.0, 96.0, 133.0].map(x => samples.Mark.bar(x, 10.0, x + 37.74, 112.0, 3.0))
   expect net_savings(samples.drawing(200, 130, marks)).filter(net => net <= 0) == []
+}
+
+// Groups of like lines, evenly spaced or not, that are about as short as a line can be and pay.
+fn short_lines(seed: u32) -> Bitmap {
+  var rng = random.new(seed)
+  marks = List.filled_by(rng.between(1, 3), _ => {
+    (length, slope, width) =
+      (60.0 + 120.0 * rng.float(), rng.float() - 0.5, 2.0 + 2.0 * rng.float())
+    (top, spacing, jitter) = (10.0 * rng.float(), 12.0 + 20.0 * rng.float(), F64(8 * rng.below(2)))
+    List.filled_by(rng.between(2, 6), i => {
+      x = 40.0 + spacing * F64(i) + jitter * rng.float()
+      samples.Mark.bar(x, top, x + slope * length, top + length, width)
+    })
+  })
+
+  samples.drawing(200, 200, marks.flatten())
+}
+
+test "every stroke that's kept saves more than it takes in the file" (seed: u32) {
+  expect net_savings(short_lines(seed)).filter(net => net <= 0) == []
 }
