@@ -14,13 +14,13 @@ const min_chance = certain / 64
 // A number is coded as its width in bits, and then the bits below its highest. The first
 // `learned_bits` of those are predicted too, and the rest are taken to be even.
 pub type NumberCoder { learned_bits: LearnedBits, widths: List<Counter>, leading: List<Counter> }
-  where widths.size == 1 << width_bits and leading.size == 1 << (width_bits + max_learned_bits)
+  where widths.size == 1 << width_bits and leading.size == widths.size << learned_bits
 
 pub fn NumberCoder.new(learned_bits: LearnedBits) -> NumberCoder {
   NumberCoder {
     learned_bits,
     widths: prediction.counters(1 << width_bits),
-    leading: prediction.counters(1 << (width_bits + max_learned_bits)),
+    leading: prediction.counters((1 << width_bits) << learned_bits),
   }
 }
 
@@ -46,7 +46,7 @@ pub fn NumberCoder.code(edit self, edit channel: any Channel, n: Int) -> Int {
 
     i = width - 2 - step
     bit = if value < 1 << @learned_bits {
-      code_bit(edit channel, edit @leading[(width << max_learned_bits) + value], n >> i)
+      code_bit(edit channel, edit @leading[(value << width_bits) + width], n >> i)
     } else {
       Int(channel.code(certain / 2, (n >> i) & 1 == 1))
     }
