@@ -21,7 +21,8 @@
 - `unpack` and `redraw` refuse a file, with exit code 1, if its header allows it to need over half of the memory and a trial on one core takes over a fifth. The runtime's own report comes before the message. The memory is the machine's or the container's, unless `STET_MEMORY` gives another amount, as in `STET_MEMORY=64G`. A file that passes the trial takes that much longer.
 - `pack` refuses a drawing, with exit code 2, if its file's size or time changes while it's being read.
 - An existing output file is replaced, unless it's the input. That's refused with exit code 2, even through a link or a redirection. It can't be seen through a pipe, as in `cat a | ruled redraw - a`.
-- A stroke's saving is estimated from short trials along it, each stroke by itself. Its description is measured with all the proposed strokes, and may take a few bits more or fewer once the others are dropped.
+- A stroke's saving is estimated from short trials along it, each stroke by itself. Its description is what it takes in the file, after the strokes that were kept before it. So like strokes that would only pay together are all dropped.
+- A hatch counts as one stroke. Before it's judged, it loses each line that wouldn't pay even if all the proposed lines were kept.
 - Strokes are looked for in ink up to 60 pixels wide, in drawings at least 16 pixels each way. One has to be at least 80 long, or 12 in a hatch, and one that runs within about 6 pixels of another may be missed. A hatch has to start with three evenly spaced lines, and one whose lines are more than 128 pixels apart may be kept as separate lines. None are looked for in a band of rows that's mostly halftone or noise. These only affect the size.
 - `redraw` draws strokes as the file's format does. The second cuts their ends square to a row or a column.
 - The checksum catches accidents, and not forgery. A forged file may unpack to some other drawing, or be refused after some rows have gone to standard output.

@@ -42,7 +42,7 @@ Some kinds of sheet grew much more than that. These are A4, from test/families.p
 ## What's proved
 
 - A file is never larger than the same coder makes with no strokes, and has the chosen strokes exactly when they make it smaller. This supposes that coding the drawing each way would finish.
-- A proposed stroke is chosen exactly when its estimated saving exceeds its description, and every hatch keeps just the lines that pass the same rule. How good the estimates are, and that the description's cost is measured rightly, is only tested.
+- A proposed stroke is chosen exactly when its estimated saving exceeds the price of describing it after the strokes that were chosen before it. A hatch counts as one stroke. How good the estimates are, and that the price is what the file really spends, is only tested.
 - A file whose checksum is wrong is refused.
 - No input can crash the reading of a PBM, whether it's raw or plain, or in a file or a pipe. That the right pixels are read isn't part of this.
 - No file can crash `unpack` or `redraw`, in either format, even if it's forged and has a right checksum.

@@ -29,10 +29,11 @@ table Field  | is_signed: Bool | learned_bits: LearnedBits {
 
 type Kind = end | flat_line | steep_line | arc | flat_hatch | steep_hatch
 
-type Fields { coders: List<NumberCoder>, last_row: Place = 0, subject: Int = 0 }
+// What has been learned from the strokes so far, which decides what the next one costs.
+pub type Fields { coders: List<NumberCoder>, last_row: Place = 0, subject: Int = 0 }
   where coders.size == Field.all.size
 
-fn Fields.new() -> Fields {
+pub fn Fields.new() -> Fields {
   Fields { coders: Field.all.map(field => NumberCoder(field.learned_bits)) }
 }
 
@@ -49,15 +50,7 @@ pub fn anchor_row(stroke: Stroke) -> Int {
 // followed by one for each of its rules, and a last one for the end of the list.
 pub fn write(edit out: any Channel, all: [Stroke]) {
   var fields = Fields()
-  for stroke in all {
-    fields.next_subject(edit out)
-    match stroke {
-      :line(line) => fields.put_line(edit out, line)
-      :arc(arc) => fields.put_arc(edit out, arc)
-      :hatch(hatch) => fields.put_hatch(edit out, hatch)
-    }
-  }
-
+  for stroke in all { fields.put_stroke(edit out, stroke) }
   fields.next_subject(edit out)
   fields.put(edit out, :kind, Int(Kind.end))
 }
@@ -73,6 +66,15 @@ pub fn read(edit input: Decoder) -> List<Stroke>? {
       :arc => :arc(try fields.get_arc(edit input))
       :flat_hatch | :steep_hatch => :hatch(try fields.get_hatch(edit input, kind == :steep_hatch))
     })
+  }
+}
+
+pub fn Fields.put_stroke(edit self, edit out: any Channel, stroke: Stroke) {
+  @next_subject(edit out)
+  match stroke {
+    :line(line) => @put_line(edit out, line)
+    :arc(arc) => @put_arc(edit out, arc)
+    :hatch(hatch) => @put_hatch(edit out, hatch)
   }
 }
 

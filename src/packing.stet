@@ -47,9 +47,7 @@ fn choose_strokes(picture: Bitmap) -> List<Stroke> {
   spec weighed = savings.appraise(picture, recovery.find_strokes(picture))
 
   // No stroke is chosen that doesn't pay, and none is left out that does.
-  claim result == weighed
-    .filter(each => each.estimate.saving > each.estimate.description)
-    .map(each => each.item)
+  claim result == savings.paying(weighed).map(each => each.item)
 
   proposed = recovery.find_strokes(picture)
   if proposed.is_empty() { return [] }

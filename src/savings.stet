@@ -1,7 +1,7 @@
 // Estimates what each stroke saves and what its description costs, and keeps those that pay.
 import parallel
 import ./bitmap { Bitmap }
-import ./description
+import ./description { Fields }
 import ./pieces
 import ./range_coder { Chance, Channel, certain }
 import ./strokes { Hatch, Rule, Stroke }
@@ -21,13 +21,11 @@ fn cost(chance: Chance, is_set: Bool) -> Int {
   costs[if is_set { chance } else { certain - chance }]
 }
 
-pub data Estimate { saving: Int, description: Int }
+// A stroke, with what it's thought to save.
+pub data Appraised { item: Stroke, saving: Int }
 
-// A stroke, with what it's thought to be worth.
-pub data Appraised { item: Stroke, estimate: Estimate }
-
-// Returns an estimate for each stroke. A hatch has lost the rules that don't pay for themselves,
-// and its estimate is for what's left.
+// Returns an estimate for each stroke. A hatch has lost the rules that wouldn't pay even if all the
+// proposed ones were kept, and its estimate is for what's left.
 pub fn appraise(picture: Bitmap, all: [Stroke]) -> List<Appraised> {
   claim result.size == all.size
   claim every i in 0..all.size {
@@ -48,17 +46,13 @@ spec fn is_fair(found: Appraised, stroke: Stroke, savings: [Int], descriptions: 
     return false
   }
 
-  :hatch(hatch) = stroke
-    else return found.item == stroke
-      and found.estimate.saving == savings[0]
-      and found.estimate.description == descriptions[0]
+  :hatch(hatch) = stroke else return found.item == stroke and found.saving == savings[0]
 
-  paying = range_list(0, hatch.rules.size).filter(i => savings[i] > descriptions[1 + i])
+  passed = range_list(0, hatch.rules.size).filter(i => savings[i] > descriptions[1 + i])
   found.item is :hatch(thin)
     and thin == Hatch { ..hatch, rules: thin.rules }
-    and thin.rules == paying.map(i => hatch.rules[i])
-    and found.estimate.saving == paying.sum(i => savings[i])
-    and found.estimate.description == descriptions[0] + paying.sum(i => descriptions[1 + i])
+    and thin.rules == passed.map(i => hatch.rules[i])
+    and found.saving == passed.sum(i => savings[i])
 }
 
 // Returns what each stroke's description costs. For a hatch, that's the cost of what its rules
@@ -99,31 +93,76 @@ fn weigh(stroke: Stroke, savings: [Int], descriptions: [Int]) -> Appraised {
   require savings.size >= stroke.part_count(), descriptions.size >= subject_count(stroke)
   claim is_fair(result, stroke, savings, descriptions)
 
-  :hatch(hatch) = stroke else return Appraised {
-    item: stroke,
-    estimate: Estimate { saving: savings[0], description: descriptions[0] },
-  }
+  :hatch(hatch) = stroke else return Appraised { item: stroke, saving: savings[0] }
 
-  var rules = List<Rule>(), estimate = Estimate { saving: 0, description: descriptions[0] }
+  var rules = List<Rule>(), saving = 0
   for i, rule in hatch.rules {
-    spec paying = range_list(0, i).filter(k => savings[k] > descriptions[1 + k])
+    spec passed = range_list(0, i).filter(k => savings[k] > descriptions[1 + k])
 
-    invariant rules == paying.map(k => hatch.rules[k])
-    invariant estimate.saving == paying.sum(k => savings[k])
-    invariant estimate.description == descriptions[0] + paying.sum(k => descriptions[1 + k])
+    invariant rules == passed.map(k => hatch.rules[k])
+    invariant saving == passed.sum(k => savings[k])
 
     if savings[i] <= descriptions[1 + i] { continue }
     rules.push(rule)
-    estimate.saving += savings[i]
-    estimate.description += descriptions[1 + i]
+    saving += savings[i]
   }
 
-  Appraised { item: :hatch(Hatch { ..hatch, rules }), estimate }
+  Appraised { item: :hatch(Hatch { ..hatch, rules }), saving }
 }
 
-// Returns those that pay for themselves, in their order.
+// Returns those that pay for themselves, in their order. A description is cheaper after others like
+// it, so each is priced where it would stand in the file, after just those that were kept.
 pub fn keep_paying(all: [Appraised]) -> List<Appraised> {
-  all.filter(each => each.estimate.saving > each.estimate.description)
+  claim result == paying(all)
+  claim every i in 0..result.size { pays_after(result[..i], result[i]) }
+
+  var kept = List<Appraised>(), fields = Fields()
+  for i, each in all {
+    invariant kept == paying(all[..i]) and identical(fields, learned_from(kept))
+    invariant every k in 0..kept.size { pays_after(kept[..k], kept[k]) }
+
+    (price, after) = describe(fields, each.item)
+    if each.saving <= price { continue }
+    kept.push(each)
+    fields = after
+  }
+
+  kept
+}
+
+// Whether a stroke saves more than its description takes, when it's written after some others.
+pub spec fn pays_after(earlier: [Appraised], each: Appraised) -> Bool {
+  each.saving > describe(learned_from(earlier), each.item).0
+}
+
+spec fn learned_from(written: [Appraised]) -> Fields {
+  last = written.last() else return Fields()
+  describe(learned_from(written[..written.size - 1]), last.item).1
+}
+
+pub spec fn paying(all: [Appraised]) -> [Appraised] {
+  last = all.last() else return []
+  earlier = paying(all[..all.size - 1])
+  if pays_after(earlier, last) { earlier + [last] } else { earlier }
+}
+
+// Returns what a stroke's description would cost next, and what would have been learned by then.
+fn describe(before: Fields, stroke: Stroke) -> (Int, Fields) {
+  var fields = copy before, meter = Meter {}
+  fields.put_stroke(edit meter, stroke)
+  (meter.total, fields)
+}
+
+// Adds up the cost of all that's coded.
+type Meter { total: Int = 0 }
+
+Meter is Channel {
+  fn code(edit self, chance: Chance, is_set: Bool) -> Bool {
+    @total += cost(chance, is_set)
+    is_set
+  }
+
+  fn turn_to(edit self, _subject: Int) {}
 }
 
 // Adds up the cost of each subject.

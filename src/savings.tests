@@ -16,20 +16,21 @@ fn ring() -> Bitmap {
 
 test "a stroke that's in the picture pays, and one that isn't doesn't" {
   appraised = appraise(ring(), [stray, circle])
-  expect appraised[0].estimate.saving < 0
+  expect appraised[0].saving < 0
   expect keep_paying(appraised).map(kept => kept.item) == [circle]
 }
 
 test "an estimate is close to what the file really gains" {
   picture = ring()
-  only = appraise(picture, [circle])[0].estimate
+  net = appraise(picture, [circle])[0].saving - description_costs([circle])[0].sum()
   gained = archive.encode(picture, []).size - archive.encode(picture, [circle]).size
-  expect ((only.saving - only.description) / (8 * bit) - gained).abs() <= gained / 8
+  expect (net / (8 * bit) - gained).abs() <= gained / 8
 }
 
 test "a stroke that only breaks even is dropped" {
-  expect keep_paying([Appraised { item: circle, estimate: Estimate { saving: 5, description: 5 } }])
-    .is_empty()
+  price = description_costs([circle])[0].sum()
+  expect keep_paying([Appraised { item: circle, saving: price }]).is_empty()
+  expect keep_paying([Appraised { item: circle, saving: price + 1 }]).size == 1
 }
 
 test "a hatch loses a rule that isn't in the picture, and later strokes keep their own costs" {
@@ -49,7 +50,7 @@ test "a hatch loses a rule that isn't in the picture, and later strokes keep the
   kept = keep_paying(appraise(picture, [:hatch(hatch), stray, circle]))
   expect kept.map(each => each.item)
     == [:hatch(Hatch { ..hatch, rules: [rules[0], rules[1], rules[3]] }), circle]
-  expect 70 * bit < kept[1].estimate.description < 130 * bit
+  expect 70 * bit < description_costs(kept.map(each => each.item))[1].sum() < 130 * bit
 }
 
 test "the costs of the descriptions add up to what's written" (seed: u32) {
@@ -60,6 +61,16 @@ test "the costs of the descriptions add up to what's written" (seed: u32) {
   // The rest is the end of the list, and the coder's last bytes.
   rest = encoder.finish().size - description_costs(all).flatten().sum() / (8 * bit)
   expect 3 <= rest <= 8
+}
+
+test "a stroke's price is what it takes in the whole list" (seed: u32) {
+  all = samples.stray_strokes(seed)
+  var fields = Fields()
+  for i, written in description_costs(all) {
+    (price, after) = describe(fields, all[i])
+    expect price == written.sum()
+    fields = after
+  }
 }
 
 // Returns what each stroke that's kept saves, less what it takes in the list that's written.
