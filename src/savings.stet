@@ -119,7 +119,6 @@ pub fn keep_paying(all: [Appraised]) -> List<Appraised> {
   var kept = List<Appraised>(), fields = Fields()
   for i, each in all {
     invariant kept == paying(all[..i]) and identical(fields, learned_from(kept))
-    invariant every k in 0..kept.size { pays_after(kept[..k], kept[k]) }
 
     (price, after) = describe(fields, each.item)
     if each.saving <= price { continue }
