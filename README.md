@@ -20,7 +20,7 @@ These sheets are at 600 dots an inch, and come from test/sheet.py. No real scans
 |-|-:|-:|-:|-:|-:|
 | A4, clean | 210 KB | 24 KB | 10 KB | 13 ms | 8 ms |
 | A4, askew with ragged edges | 279 KB | 72 KB | 50 KB | 23 ms | 9 ms |
-| A0, askew with ragged edges | | 699 KB | 613 KB | 0.19 s | 0.07 s |
+| A0, askew with ragged edges | | 699 KB | 612 KB | 0.19 s | 0.07 s |
 | A0, blank | | 23 bytes | 23 bytes | 9 ms | 0.03 s |
 
 Packing the A0 sheet takes 40 MB of memory, and unpacking it 13 MB. A plain PBM, or one from a pipe, is also held whole while it's read.
@@ -42,7 +42,7 @@ Some kinds of sheet grew much more than that. These are A4, from test/families.p
 ## What's proved
 
 - A file is never larger than the same coder makes with no strokes, and has the chosen strokes exactly when they make it smaller. This supposes that coding the drawing each way would finish.
-- A proposed stroke is chosen exactly when its estimated saving exceeds the price of describing it after the strokes that were chosen before it. A hatch counts as one stroke. How good the estimates are, and that the price is what the file really spends, is only tested.
+- A proposed stroke is chosen exactly when its estimated saving exceeds the price of describing it after the strokes that were chosen before it. A hatch counts as one stroke, after it has lost just the lines that wouldn't pay even if every proposed line were kept. How good the estimates are, and that the price is what the file really spends, is only tested.
 - A file whose checksum is wrong is refused.
 - No input can crash the reading of a PBM, whether it's raw or plain, or in a file or a pipe. That the right pixels are read isn't part of this.
 - No file can crash `unpack` or `redraw`, in either format, even if it's forged and has a right checksum.
@@ -61,9 +61,11 @@ A packed file whose header allows it to need much memory is first tried under a 
 
 - The integer redrawing agrees with plain geometry, and lines, arcs and hatches are found.
 - Files are much smaller than run coding makes them, on nine families of sheets, and none of those grows unnoticed (test/sizes.py). Blank paper is skipped quickly (test/largest.py).
+- The time grows about as fast as the drawing does, for seven patterns of rules (test/growth.py).
 - Old files still unpack, and are redrawn as they were. Seven files pin each format, with whole sheets, halftones, odd shapes and stray strokes (test/formats.py and src/archive.tests).
 - Unpacking uses only integers. A script looks for floating point in the source of each module that it uses (test/integers.py).
 - A forged file that describes an enormous picture is refused, and leaves the output as it was (test/forged.py).
+- No command writes to its input, even through a link or a redirection (test/same_file.py). A drawing that's overwritten while it's read is refused, if its size or time shows that.
 - A command that fails, or is killed, leaves the old output file or the new one.
 
 ## Where things are

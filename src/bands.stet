@@ -49,7 +49,7 @@ pub fn plan(picture: Bitmap) -> List<Band> {
 }
 
 // Whether a band is mostly halftone or noise, which has no strokes and no outlines worth following.
-// Even dense hatching has fewer edges than this.
+// Hatching has fewer edges than this, unless its lines are under 9 pixels apart along a row.
 pub fn is_texture(picture: Bitmap, band: Band) -> Bool {
   picture.edges_per_tile(band.top, band.bottom) > 230
 }

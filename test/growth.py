@@ -1,5 +1,5 @@
 #!/usr/bin/env python3
-"""Checks that the time to pack and unpack a drawing grows only about as fast as the drawing does."""
+"""Checks that the time to pack and unpack grows only about as fast as the drawing does."""
 import os
 import resource
 import subprocess
