@@ -1,12 +1,7 @@
 # Notes
 
 ## Open questions
-- Is speed worth some size? Tuning brought a second format, which is about 20 times as fast, and whose files are about 8% larger on a mixed load. Some sheets grew much more. Clean hatching and long one-pixel lines take about twice the room that they did (one sheet of hatching took 2.6 times), and one-pixel circles 4.6 times. Ragged dashes are up to a quarter larger, and clean lettering is half the size. These are measurements, and not limits. The format pays several bits for each pixel that a redrawing has wrong, and much slower fitting won back only a tenth or a fifth, so the rest would probably take a third format. Old files still unpack, but the old program can't read new ones.
-- Should there be a limit on a drawing's size? There's only Netpbm's, so a file of 215 bytes can honestly describe 3 GB of blank paper, and `unpack` writes them all. And the rule about memory below can refuse a valid file: with `STET_MEMORY=64M` it refused a drawing of 400,000 by 5,000 pixels that unpacks in 31 MB.
-- Is each line of a hatch a stroke that has to pay for itself? Here the hatch as a whole has to. On the made-up sheets, up to 8% of the lines in the chosen hatches cost more than they save, by 20 bits at most. A stricter rule could drop a whole hatch, since its first lines cost the most.
-- Do your drawings have hatching that's finer than 9 pixels along a row (0.4 mm at 600 dots an inch, and 0.8 mm at 300)? A band that's mostly that is taken for a halftone, and gets no strokes. One sheet of it was only 1.8 times smaller than run coding. Moving the threshold made that 3.2 times, but made noise a third larger and still finer hatching a fifth.
-- SPEC.md names no file format for drawings. The command reads PBM, raw or plain, and writes raw PBM. Is TIFF wanted too?
-- SPEC.md promises every pixel, and not every byte. So a PBM's comments and the spare bits at the end of its rows aren't kept.
+None.
 
 ## Rules that must always hold
 1. Every pixel of my drawing comes back exactly, including specks and lettering that no stroke explains.
@@ -18,14 +13,15 @@
 7. A command that fails leaves my files as they were.
 
 ## Other rules
-- A drawing's width and height are each from 1 to 2,147,483,647, as in Netpbm.
+- A drawing's width and height are each from 1 to 2,147,483,647, as in Netpbm. There's no other limit, so a small file may describe a huge blank sheet.
+- A PBM's comments, and the spare bits at the end of its rows, aren't kept.
 - A PBM that has anything but whitespace after its last pixel, such as a second picture, is refused, so that nothing is silently lost. A plain one may also end with comments.
 - `unpack` and `redraw` refuse a file, with exit code 1, if its header allows it to need over half of the memory and a trial on one core takes over a fifth. The runtime's own report comes before the message. The memory is the machine's or the container's, unless `STET_MEMORY` gives another amount, as in `STET_MEMORY=64G`. A file that passes the trial takes that much longer.
 - `pack` refuses a drawing, with exit code 2, if its file's size or time changes while it's being read.
 - An existing output file is replaced, unless it's the input. That's refused with exit code 2, even through a link or a redirection. It can't be seen through a pipe, as in `cat a | ruled redraw - a`.
 - A command that's killed may leave a hidden file ending in `.saving~` beside the output. The next run with that output removes it.
 - A stroke's saving is estimated from short trials along it, each stroke by itself. Its description is what it takes in the file, after the strokes that were kept before it. So like strokes that would only pay together are all dropped.
-- A hatch counts as one stroke. Before it's judged, it loses each line that wouldn't pay even if all the proposed lines were kept.
+- A hatch pays as a whole, and its lines needn't each pay. Before it's judged, it loses each line that wouldn't pay even if all the proposed lines were kept.
 - Strokes are looked for in ink up to 60 pixels wide, in drawings at least 16 pixels each way. One has to be at least 80 long, or 12 in a hatch, and one that runs within about 6 pixels of another may be missed. A hatch has to start with three evenly spaced lines, and one whose lines are more than 128 pixels apart may be kept as separate lines. None are looked for in a band of rows that's mostly halftone, noise or very fine hatching. These only affect the size.
 - `redraw` draws strokes as the file's format does. The second cuts their ends square to a row or a column.
 - The checksum catches accidents, and not forgery. A forged file may unpack to some other drawing, or be refused after some rows have gone to standard output.
