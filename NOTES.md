@@ -11,12 +11,14 @@ None.
 5. A file that I pack today unpacks the same on any machine, because unpacking uses only integers.
 6. A ruled drawing comes out much smaller than run coding makes it, and blank paper takes almost no time.
 7. A command that fails leaves my files as they were.
+8. A file that `pack` wrote unpacks with the same memory. A valid file is refused for memory only if the work would take over half of it.
 
 ## Other rules
 - A drawing's width and height are each from 1 to 2,147,483,647, as in Netpbm. There's no other limit, so a small file may describe a huge blank sheet.
 - A PBM's comments, and the spare bits at the end of its rows, aren't kept.
 - A PBM that has anything but whitespace after its last pixel, such as a second picture, is refused, so that nothing is silently lost. A plain one may also end with comments.
-- `unpack` and `redraw` refuse a file, with exit code 1, if its header allows it to need over half of the memory and a trial on one core takes over a fifth. The runtime's own report comes before the message. The memory is the machine's or the container's, unless `STET_MEMORY` gives another amount, as in `STET_MEMORY=64G`. A file that passes the trial takes that much longer.
+- `unpack` and `redraw` refuse a file, with exit code 1, if its header allows it to need over half of the memory and a trial asks for over two thirds, counting the file itself. The runtime's own report comes before the message. The memory is the machine's or the container's, unless `STET_MEMORY` gives another amount, as in `STET_MEMORY=64G`. A file that passes the trial is then unpacked on one core.
+- `pack` makes the same two trials of its file, and if either fails, it exits with 1 and writes nothing. `STET_MEMORY` doesn't limit the packing itself.
 - `pack` refuses a drawing, with exit code 2, if its file's size or time changes while it's being read.
 - An existing output file is replaced, unless it's the input. That's refused with exit code 2, even through a link or a redirection. It can't be seen through a pipe, as in `cat a | ruled redraw - a`.
 - A command that's killed may leave a hidden file ending in `.saving~` beside the output. The next run with that output removes it.

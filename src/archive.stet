@@ -195,8 +195,10 @@ fn read_bands(content: [u8], start: Int, width: Side, height: Side) -> List<Code
   if at == content.size { coded } else { none }
 }
 
-// Passes on the rows from the top, one or more at a time. Only a few bands are ever in memory.
-pub fn Archive.write_rows<E>(self, add: fn([u8]) fails E) fails Problem | E {
+// Passes on the rows from the top, one or more at a time. Only a few bands are ever in memory, or
+// if `is_frugal`, only one.
+pub fn Archive.write_rows<E>(self, add: fn([u8]) fails E, is_frugal: Bool = false)
+    fails Problem | E {
   claim never panics
 
   match @pixels {
@@ -211,16 +213,21 @@ pub fn Archive.write_rows<E>(self, add: fn([u8]) fails E) fails Problem | E {
 
       if not decoder.is_at_end() { fail Problem.damaged }
     }
-    :in_bands(coded) => @each_band(coded, (_, rows) => rows.write_rows(add))
+    :in_bands(coded) => @each_band(coded, is_frugal, (_, rows) => rows.write_rows(add))
   }
 }
 
 // Passes on the number and the rows of each band in turn.
-inline fn Archive.each_band<E>(self, coded: [CodedBand], visit: fn(Int, Bitmap) fails E)
-    fails Problem | E {
+inline fn Archive.each_band<E>(
+  self,
+  coded: [CodedBand],
+  is_frugal: Bool,
+  visit: fn(Int, Bitmap) fails E,
+) fails Problem | E {
   all = pieces.of_strokes(@strokes)
-  for first in 0..coded.size by batch_size {
-    batch = coded[first..min(first + batch_size, coded.size)]
+  at_once = if is_frugal { 1 } else { batch_size }
+  for first in 0..coded.size by at_once {
+    batch = coded[first..min(first + at_once, coded.size)]
     for i, part in unpack_batch(batch, @width, all) {
       visit(first + i, part else fail Problem.damaged)
     }
@@ -268,7 +275,7 @@ pub fn Archive.restores(self, picture: Bitmap, checksum: u64) -> Bool {
   if @width != picture.width or @height != picture.height { return false }
 
   var done = 0, top = 0, sum = u64(0)
-  @each_band(coded, (number, rows) => {
+  @each_band(coded, false, (number, rows) => {
     invariant 0 <= done <= coded.size and top == end_of(coded, done)
     invariant every i in 0..done { @holds_band(coded, i, picture) }
 

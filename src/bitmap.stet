@@ -86,16 +86,17 @@ pub simd fn Shelf.new(bytes: [u8], step: Size, count: Size, width: Side) -> Shel
   Shelf { tiles, columns: copy columns[..inked], numbers }
 }
 
-// Flips each pixel of some rows that start `step` bytes apart, where the shelf has ink.
-pub simd fn Shelf.flip_onto(self, edit bytes: [u8], step: Size, count: Size) {
-  require 1 <= count <= tile_side, (count - 1) * step + 4 * @across() <= bytes.size
+// Flips each pixel of some rows that start `step` bytes apart, where the shelf has ink in its
+// rows from `first` on.
+pub simd fn Shelf.flip_onto(self, edit bytes: [u8], step: Size, first: Size, count: Size) {
+  require 1 <= count <= tile_side - first, (count - 1) * step + 4 * @across() <= bytes.size
   claim never panics
 
   for i, column in @columns {
     tile = @tiles[i + 1]
     for y in 0..count {
       at = y * step + 4 * Int(column)
-      bytes.store_le32(at, bytes.load_le32(at) ^ tile[tile_side - 1 - y].swap_bytes())
+      bytes.store_le32(at, bytes.load_le32(at) ^ tile[tile_side - 1 - first - y].swap_bytes())
     }
   }
 }
@@ -132,17 +133,22 @@ pub fn Bitmap.of_rows(width: Side, height: Side, rows: [u8]) -> Bitmap {
   }))
 }
 
-// Passes on the rows as a raw PBM has them, several at a time.
+// Passes on the rows as a raw PBM has them, a shelf at a time, or a few if they're very long.
 pub fn Bitmap.write_rows<E>(self, add: fn([u8]) fails E) fails E {
   claim never panics
 
   step = row_size(@width)
-  var rows = List.filled(min(@height, tile_side) * step + slack, u8(0))
+  at_once = if step < 1 << 15 { tile_side } else { 4 }
+  var rows = List.filled(min(@height, at_once) * step + slack, u8(0)), is_clear = false
   for i, shelf in @shelves {
-    count = min(tile_side, @height - i * tile_side)
-    if i > 0 and not @shelves[i - 1].columns.is_empty() { rows.fill(0) }
-    shelf.flip_onto(edit rows, step, count)
-    add(rows[..count * step])
+    size = min(tile_side, @height - i * tile_side)
+    for first in 0..size by at_once {
+      count = min(at_once, size - first)
+      if not is_clear { rows.fill(0) }
+      shelf.flip_onto(edit rows, step, first, count)
+      is_clear = shelf.columns.is_empty()
+      add(rows[..count * step])
+    }
   }
 }
 
@@ -158,7 +164,7 @@ pub fn Bitmap.flip_onto(self, edit strip: Strip) {
   step = strip.stride
   for y in strip.top..strip.bottom by tile_side {
     (start, count) = (strip.row_start(y), min(tile_side, strip.bottom - y))
-    @shelves[y / tile_side].flip_onto(edit strip.bytes[start..], step, count)
+    @shelves[y / tile_side].flip_onto(edit strip.bytes[start..], step, 0, count)
   }
 }
 

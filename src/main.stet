@@ -28,27 +28,40 @@ Options is cli.Cli { command as "COMMAND" }
 Pack is cli.Cli { no_strokes as "--no-strokes" }
 
 type SameFile {}
+type TooLargeToUnpack {}
 
 fn pack(from: Path?, to: Path?, options: Pack) {
-  original = read_picture(from, to)
-  file = if options.no_strokes {
-    packing.pack_without_strokes(original)
-  } else {
-    packing.pack(original)
+  // The original may be thrown away, so no file is written that the other commands would refuse.
+  claim before io.save_or_print(_, _) {
+    rehearse_unpacking returned _ and rehearse_redrawing returned _
+  }
+
+  file = read_and_pack(from, to, options)
+  {
+    rehearse_unpacking(file)
+    rehearse_redrawing(file)
+  } catch tasks.StopReport { reason: :memory, .. } {
+    fail TooLargeToUnpack {}
   }
 
   io.save_or_print(to, add => add(file))
+}
+
+// The drawing is gone once this returns, so it takes no memory from a rehearsal.
+fn read_and_pack(from: Path?, to: Path?, options: Pack) -> List<u8> {
+  original = read_picture(from, to)
+  if options.no_strokes { packing.pack_without_strokes(original) } else { packing.pack(original) }
 }
 
 fn unpack(from: Path?, to: Path?) {
   claim never panics
 
   file = read_input(from, to)
-  rehearse(file, packed => packed.write_rows(_ => {}))
+  rehearse_unpacking(file)
   packed = archive.open(file)
   io.save_or_print(to, add => {
     add(pbm.header(packed.width, packed.height))
-    packed.write_rows(add)
+    packed.write_rows(add, is_frugal: might_not_fit(file))
   })
 }
 
@@ -56,7 +69,7 @@ fn redraw(from: Path?, to: Path?) {
   claim never panics
 
   file = read_input(from, to)
-  rehearse(file, packed => packed.each_redrawn_row(_ => {}))
+  rehearse_redrawing(file)
   packed = archive.open(file)
   io.save_or_print(to, add => {
     add(pbm.header(packed.width, packed.height))
@@ -64,13 +77,26 @@ fn redraw(from: Path?, to: Path?) {
   })
 }
 
+fn rehearse_unpacking(file: [u8]) {
+  rehearse(file, packed => packed.write_rows(_ => {}, is_frugal: true))
+}
+
+fn rehearse_redrawing(file: [u8]) {
+  rehearse(file, packed => packed.each_redrawn_row(_ => {}))
+}
+
+fn might_not_fit(file: [u8]) -> Bool {
+  runtime.read(:memory_limit) is some(memory) and archive.most_memory(file) > memory / 2
+}
+
 // A few bytes can describe an enormous picture. So if a file might not fit in memory, the work is
-// first tried where it can be stopped. That's on one core, and the real work may be on four.
+// first tried where it can be stopped. The limit is well over half, since it also counts the room
+// that a list has asked for and never uses.
 fn rehearse(file: [u8], work: concurrent fn(Archive) fails archive.Problem) {
   memory = runtime.read(:memory_limit) else return
-  if archive.most_memory(file) <= memory / 2 { return }
+  if not might_not_fit(file) { return }
   tasks.isolated_yielding(
-    tasks.Limits { memory: memory / 5 },
+    tasks.Limits { memory: max(memory / 3 * 2 - file.size, 1) },
     forever,
     () => work(archive.open(file)),
   )
@@ -191,6 +217,8 @@ fn main() -> u8 {
       pbm.Problem(problem) => report_error(1, "can't read the drawing: {problem.message}")
       archive.Problem(problem) => report_error(1, "can't unpack the file: {problem.message}")
       tasks.StopReport(report) => report_error(1, "can't unpack the file: {report}")
+      TooLargeToUnpack(_) =>
+        report_error(1, "can't pack the drawing: there wouldn't be enough memory to unpack it")
       SameFile(_) => report_error(2, "the output would replace the input")
       io.Error(error) => report_error(2, "{error}")
     }
