@@ -18,9 +18,9 @@ def ruled(*arguments, data):
 FAMILIES = [
     ("clean", 20, 2.3, 9298, 1.1),
     ("scanned", 5, 1.4, 46_879, 1.1),
-    ("plotted", 90, 7, 985, 1.95),
-    ("patches", 55, 4.8, 3249, 2.1),
-    ("circles", 22, 2.7, 1661, 4.75),
+    ("plotted", 90, 7, 985, 4 / 3),
+    ("patches", 55, 4.8, 3249, 4 / 3),
+    ("circles", 22, 2.7, 1661, 4 / 3),
     ("tables", 80, 2.8, 512, 1.03),
     ("dashes", 4, None, 17_265, 1.27),
     ("stipple", 2.3, None, 41_413, 1.15),
