@@ -11,22 +11,27 @@ from sheet import HEIGHT, WIDTH
 INK = ord("1")
 
 
-def plotted(paper):
-    """60 long lines, one pixel wide, as Bresenham's method draws them."""
+def stamp(paper, x, y, brush):
+    for row in paper.rows[y:y + brush]:
+        row[x:x + brush] = b"1" * len(row[x:x + brush])
+
+
+def plotted(paper, brush=1):
+    """60 long lines, as Bresenham's method draws them with a square brush."""
     for _ in range(60):
         ends = [[paper.random.randrange(side) for _ in range(2)] for side in (WIDTH, HEIGHT)]
         steps = max(max(abs(b - a) for a, b in ends), 1)
         for i in range(steps + 1):
             x, y = (a + (2 * i * (b - a) + steps) // (2 * steps) for a, b in ends)
-            paper.rows[y][x] = INK
+            stamp(paper, x, y, brush)
 
 
-def patches(paper):
+def patches(paper, radii=(300, 480), pens=(1, 4), spacings=(9, 40)):
     """25 round patches of hatching, whose lines have square ends."""
     for i in range(25):
         cx, cy = 500 + 990 * (i % 5), 700 + 1400 * (i // 5)
-        radius, angle = paper.random.randint(300, 480), paper.random.uniform(0, pi)
-        pen, spacing = paper.random.randint(1, 4), paper.random.uniform(9, 40)
+        radius, angle = paper.random.randint(*radii), paper.random.uniform(0, pi)
+        pen, spacing = paper.random.randint(*pens), paper.random.uniform(*spacings)
         ux, uy = cos(angle), sin(angle)
         for dy in range(-radius - 3, radius + 4):
             for dx in range(-radius - 3, radius + 4):
@@ -36,16 +41,25 @@ def patches(paper):
                     paper.rows[cy + dy][cx + dx] = INK
 
 
-def circles(paper):
-    """40 circles, one pixel wide, as the midpoint method draws them."""
+def circles(paper, radii=(40, 1500), brush=1):
+    """40 circles, as the midpoint method draws them with a square brush."""
     for _ in range(40):
-        radius = paper.random.randint(40, 1500)
+        radius = paper.random.randint(*radii)
         cx, cy = (paper.random.randrange(radius, side - radius) for side in (WIDTH, HEIGHT))
         for u in range(int(radius * 0.7072) + 1):
             v = round((radius * radius - u * u) ** 0.5)
             for dx, dy in [(u, v), (v, u)]:
                 for x, y in [(dx, dy), (-dx, dy), (dx, -dy), (-dx, -dy)]:
-                    paper.rows[cy + y][cx + x] = INK
+                    stamp(paper, cx + x, cy + y, brush)
+
+
+def compass(paper, pen=2.5):
+    """30 arcs and 30 lines, drawn with a round pen."""
+    between = paper.random.uniform
+    for _ in range(30):
+        x, y = between(0, WIDTH), between(0, HEIGHT)
+        paper.arc(x, y, between(40, 900), pen, between(0, 6), min(between(1, 12), 2 * pi))
+        paper.line(x, y, x + between(-900, 900), y + between(-900, 900), pen)
 
 
 def tables(paper):
@@ -82,10 +96,10 @@ def lettering(paper):
         paper.label(300, y, 70)
 
 
-def draw(name, seed):
+def draw(name, seed, **options):
     """Returns a PBM. The names "clean" and "scanned" are test/sheet.py's own."""
     paper = sheet.Sheet(name in ("scanned", "dashes"), seed)
-    globals().get(name, sheet.Sheet.draw)(paper)
+    globals().get(name, sheet.Sheet.draw)(paper, **options)
     return sheet.to_pbm(paper.rows)
 
 
