@@ -19,7 +19,7 @@ pub type Pixel = Int where -(1 << 37) <= it <= 1 << 37
 type Offset = Int where -(1 << 55) <= it <= 1 << 55
 type Half = Int where 0 <= it <= 1 << 27
 type Center = Int where -(1 << 40) <= it <= 1 << 40
-type Sign = Int where -1 <= it <= 1
+pub type Sign = Int where -1 <= it <= 1
 pub type Radius = Int where 0 <= it <= 1 << 31
 
 pub type Form = straight(Bar) | round(Bow)
@@ -226,32 +226,37 @@ inline fn Bow.runs(self, center: Int, distance: Int) -> [(Int, Int); 2] {
   ]
 }
 
-// Goes down part of a picture, and keeps track of the pieces that cross the current strip.
+// Goes down part of a picture, and keeps track of the pieces that cross the current strip, or come
+// within `margin` rows of it.
 pub type Redrawing {
   waiting: List<read Piece>,  // The next to begin is last.
   pub readonly active: List<read Piece> = [],
+  margin: Margin,
 }
 
-pub fn Redrawing.new(all: [Piece], top: Row, bottom: Row) -> Redrawing {
+type Margin = Int where 0 <= it <= strip.max_rows
+
+pub fn Redrawing.new(all: [Piece], top: Row, bottom: Row, margin: Margin = 0) -> Redrawing {
   claim never panics
 
   var waiting = List<read Piece>()
   for piece in all {
-    if piece.top < bottom and piece.bottom > top { waiting.push(piece) }
+    if piece.top - margin < bottom and piece.bottom + margin > top { waiting.push(piece) }
   }
 
-  waiting.sort_by_int(piece => -max(piece.top, top) / strip.max_rows)
-  Redrawing { waiting }
+  waiting.sort_by_int(piece => -max(piece.top - margin, top) / strip.max_rows)
+  Redrawing { waiting, margin }
 }
 
 // Inks the strokes on a strip, which has to follow the last one.
 pub fn Redrawing.draw(edit self, edit strip: Strip) {
   claim never panics
 
-  while @waiting.last() is some(next) and next.top < strip.bottom {
+  while @waiting.last() is some(next) and next.top - @margin < strip.bottom {
     if @waiting.pop() is some(piece) { @active.push(piece) }
   }
 
-  @active.retain(piece => piece.bottom > strip.top)
+  above = strip.top - @margin
+  @active.retain(piece => piece.bottom > above)
   for piece in @active { piece.draw(edit strip) }
 }

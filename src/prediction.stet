@@ -118,3 +118,13 @@ pub inline fn Mixer.code<n>(
 
   coded
 }
+
+// Mixes some numbers into one, whose highest bits can pick a context.
+pub inline fn hash<n>(numbers: [Int; n]) -> u64 {
+  var mixed = u64(0)
+  for number in numbers {
+    mixed = ((mixed ^ (mixed >> 32)) +% u64.wrap(number) +% 1) *% 0x9e37_79b9_7f4a_7c15
+  }
+
+  mixed
+}

@@ -4,8 +4,11 @@ import random
 import ./archive
 import ./bitmap { Bitmap, Side }
 import ./pbm { Original }
+import ./pieces { Piece, Redrawing }
 import ./strip { Row, Strip, max_rows }
 import ./strokes { Arc, Hatch, Line, Rule, Stroke, fine }
+import ./tips
+import ./wide_coder { Reader, Writer }
 
 // These are wide enough to cross the edges of bytes and words.
 pub type SmallWidth = Int where 1 <= it <= 140
@@ -57,6 +60,42 @@ pub fn sweep(edit strip: Strip, top: Row, bottom: Row, visit: fn(edit Strip) -> 
     strip.move_to(y, bottom)
     if not visit(edit strip) { return }
   }
+}
+
+// Has a writer and then a reader correct each strip of a redrawing, and checks that they end up
+// with the same pixels. Returns the number that are still wrong, and the number of bytes.
+pub fn correct(
+  picture: Bitmap,
+  strokes: [Stroke],
+  write: fn(edit Writer, edit Strip, Strip, [read Piece]),
+  read: fn(edit Reader, edit Strip, [read Piece]),
+) -> (Int, Int) {
+  (all, height) = (pieces.of_strokes(strokes), picture.height)
+  var moving = Strip(picture.width, height), real = Strip(picture.width, height)
+  var writer = Writer(), redrawing = Redrawing(all, 0, height, tips.reach)
+  var written = List<u8>(), restored = List<u8>(), wrong = 0
+  sweep(edit moving, 0, height, (edit guess) => {
+    real.move_to(guess.top, height)
+    picture.flip_onto(edit real)
+    redrawing.draw(edit guess)
+    write(edit writer, edit guess, real, redrawing.active)
+    written.extend(guess.bytes)
+    for i, byte in guess.bytes { wrong += (byte ^ real.bytes[i]).count_ones() }
+    true
+  })
+
+  encoded = writer.finish()
+  var reader = Reader(encoded)
+  redrawing = Redrawing(all, 0, height, tips.reach)
+  sweep(edit moving, 0, height, (edit guess) => {
+    redrawing.draw(edit guess)
+    read(edit reader, edit guess, redrawing.active)
+    restored.extend(guess.bytes)
+    true
+  })
+
+  expect restored == written and reader.is_at_end()
+  (wrong, encoded.size)
 }
 
 pub fn noise(width: Side, height: Side, density: Density, seed: u32) -> Bitmap {
