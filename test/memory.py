@@ -25,13 +25,15 @@ DRAWINGS = [
 
 
 def ruled(megabytes, *arguments):
-    """Returns the exit code and the last complaint. The output is untouched unless it succeeds."""
+    """Returns the exit code and any complaint. The output is untouched unless it succeeds."""
     with open("output", "w") as file:
         file.write("precious")
     done = subprocess.run([os.environ["PROGRAM"], *arguments, "output"], stderr=subprocess.PIPE,
                           env={**os.environ, "STET_MEMORY": f"{megabytes}M"}, check=False)
     assert done.returncode == 0 or open("output").read() == "precious"
-    return done.returncode, done.stderr.decode().rstrip("\n").rpartition("\n")[2]
+    # The runtime has reports of its own. In a test build, it also remarks on a long trial.
+    lines = done.stderr.decode().splitlines()
+    return done.returncode, "\n".join(line for line in lines if line.startswith("ruled:"))
 
 
 faults, refusals = [], 0
