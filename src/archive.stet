@@ -1,6 +1,6 @@
 // The format of a packed drawing:
 //
-//   4 bytes   "RDC2"
+//   4 bytes   "RDC3"
 //   varints   the width and the height, in LEB128
 //   a section the strokes, range-coded, or nothing if there are none
 //   for each band, from the top:
@@ -8,13 +8,14 @@
 //     a section its pixels, range-coded
 //   4 bytes   the CRC-32 of all that came before, lowest byte first
 //
-// A section is a varint and that many bytes. The first format began with "RDC1", and between its
-// height and its checksum had one range-coded stream, of the strokes and then the pixels. It's
-// still read, but no longer written.
+// A section is a varint and that many bytes. The second format began with "RDC2", and coded a band
+// another way. The first began with "RDC1", and between its height and its checksum had one
+// range-coded stream, of the strokes and then the pixels. Both are still read, but no longer
+// written.
 import crc
 import leb128
 import parallel
-import ./bands { Band }
+import ./bands { Band, Format }
 import ./bitmap { Bitmap, Side, tile_side }
 import ./canvas { Canvas }
 import ./checksums
@@ -26,7 +27,8 @@ import ./strip { Strip, max_rows }
 import ./strokes { Stroke }
 import ./wide_coder
 
-const signature = "RDC2"
+const signature = "RDC3"
+const second_signature = "RDC2"
 const first_signature = "RDC1"
 const checksum_size = 4
 
@@ -76,14 +78,14 @@ pub fn beats_no_strokes(file: [u8], picture: Bitmap) -> Bool {
 
   packed = open(file) catch _ { return false }
   :in_bands(coded) = packed.pixels else return false
-  (plan, no_pieces) = (bands.plan(picture), pieces.of_strokes([]))
+  plan = bands.plan(picture)
   if coded.size != plan.size { return false }
 
   // A band with few strokes may not reach its share, so the others go a little past theirs.
   total = 1 + coded.sum(each => Int(each.body.size))
   sizes = parallel.filled_by(plan.size, i => {
     share = i128(file.size) * coded[i].body.size / total
-    bands.least_size(picture, plan[i], no_pieces, Int(share + share / 50))
+    bands.least_size(picture, plan[i], Int(share + share / 50))
   })
 
   file.size < sizes.sum(size => Int(size))
@@ -120,7 +122,7 @@ pub type Archive {
 
 type Pixels = in_bands(List<CodedBand>) | in_first_format(Decoder)
 
-data CodedBand { band: Band, body: [u8] }
+data CodedBand { format: Format, band: Band, body: [u8] }
 
 pub fn open(file: [u8]) -> Archive fails Problem {
   claim never panics
@@ -128,8 +130,7 @@ pub fn open(file: [u8]) -> Archive fails Problem {
     file.size >= 8 and file.le32(file.size - 4) == crc.crc32(0, file[..file.size - 4])
   }
 
-  is_first_format = file.starts_with(first_signature)
-  if not is_first_format and not file.starts_with(signature) { fail :not_packed }
+  if not file.starts_with(first_signature) and format_of(file) is none { fail :not_packed }
   if file.size < signature.size + checksum_size { fail :damaged }
   content = file[..file.size - checksum_size]
   if crc.crc32(0, content) != file.load_le32(content.size) { fail :damaged }
@@ -137,7 +138,7 @@ pub fn open(file: [u8]) -> Archive fails Problem {
   var at = Int(signature.size)
   width = read_side(content, edit at) else fail :damaged
   height = read_side(content, edit at) else fail :damaged
-  if is_first_format {
+  format = format_of(file) else {
     var decoder = Decoder(content[at..])
     strokes = description.read(edit decoder) else fail :damaged
     return Archive { width, height, strokes, pixels: :in_first_format(decoder) }
@@ -145,7 +146,7 @@ pub fn open(file: [u8]) -> Archive fails Problem {
 
   section = read_section(content, edit at) else fail :damaged
   strokes = read_strokes(section) else fail :damaged
-  coded = read_bands(content, at, width, height) else fail :damaged
+  coded = read_bands(content, format, at, width, height) else fail :damaged
   Archive { width, height, strokes, pixels: :in_bands(coded) }
 }
 
@@ -156,12 +157,18 @@ pub fn most_memory(file: [u8]) -> Int {
   var at = Int(signature.size)
   width = read_side(file, edit at) else return 0
   height = read_side(file, edit at) else return 0
-  strokes = if file.starts_with(signature) { read_section(file, edit at) else file } else { file }
+  strokes = if format_of(file) is not none { read_section(file, edit at) else file } else { file }
 
   // In each band of a batch, every pixel of a row may be an edge, and every tile may have ink. A
   // byte has room for at most 20 of a hatch's rules.
   bands = 1024 * width + 64 * height + min(width * height / 2, 1 << 28)
   (1 << 25) + bands + 8192 * min(strokes.size, 1 << 40)
+}
+
+// Returns a file's format, if it's one that has bands.
+fn format_of(file: [u8]) -> Format? {
+  if file.starts_with(signature) { return :third }
+  if file.starts_with(second_signature) { :second } else { none }
 }
 
 fn read_side(content: [u8], edit at: Int) -> Side? { Side.of(try leb128.read(content, edit at)) }
@@ -180,7 +187,13 @@ fn read_strokes(section: [u8]) -> List<Stroke>? {
   if decoder.is_at_end() { strokes } else { none }
 }
 
-fn read_bands(content: [u8], start: Int, width: Side, height: Side) -> List<CodedBand>? {
+fn read_bands(
+  content: [u8],
+  format: Format,
+  start: Int,
+  width: Side,
+  height: Side,
+) -> List<CodedBand>? {
   var coded = List<CodedBand>(), at = start, top: Size = 0
   while top < height {
     strips = try read_side(content, edit at)
@@ -188,7 +201,7 @@ fn read_bands(content: [u8], start: Int, width: Side, height: Side) -> List<Code
     band = Band { top, bottom: min(top + strips * max_rows, height) }
     body = try read_section(content, edit at)
     if body.size % wide_coder.word_size != 0 { return none }
-    coded.push(CodedBand { band, body })
+    coded.push(CodedBand { format, band, body })
     top = band.bottom
   }
 
@@ -237,10 +250,10 @@ inline fn Archive.each_band<E>(
 fn unpack_batch(batch: [CodedBand], width: Side, all: [Piece]) -> List<Bitmap?> {
   claim result.size == batch.size
   claim every i in 0..batch.size {
-    result[i] == bands.unpack(batch[i].body, width, batch[i].band, all)
+    result[i] == bands.unpack(batch[i].body, batch[i].format, width, batch[i].band, all)
   }
 
-  parallel.map(batch, each => bands.unpack(each.body, width, each.band, all))
+  parallel.map(batch, each => bands.unpack(each.body, each.format, width, each.band, all))
 }
 
 // Passes on each row of the strokes alone, as the file's format redraws them.
@@ -266,7 +279,7 @@ pub fn Archive.each_redrawn_row<E>(self, visit: fn([u8]) fails E) fails E {
   }
 }
 
-// Whether it's in the current format, and unpacks to just this picture. This goes the way that
+// Whether it's in bands, and unpacks to just this picture. This goes the way that
 // `write_rows` does, and the rows that come out have to have the given CRC-64.
 pub fn Archive.restores(self, picture: Bitmap, checksum: u64) -> Bool {
   claim if result { @holds(picture) }
@@ -303,7 +316,8 @@ pub spec fn Archive.holds(self, picture: Bitmap) -> Bool {
 spec fn Archive.holds_band(self, coded: [CodedBand], i: Int, picture: Bitmap) -> Bool {
   band = coded[i].band
   band.top == end_of(coded, i)
-    and bands.unpack(coded[i].body, @width, band, pieces.of_strokes(@strokes)) is some(rows)
+    and bands.unpack(coded[i].body, coded[i].format, @width, band, pieces.of_strokes(@strokes))
+      is some(rows)
     and picture.shelves.slice(band.top / tile_side, band.bottom.ceil_div(tile_side)) is some(part)
     and rows.shelves == part
 }

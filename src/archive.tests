@@ -68,6 +68,7 @@ test "nor does it excuse a band of the wrong length or height" {
 test "no forged body crashes the reader" (width: SmallWidth, height: SmallHeight, body: List<u8>) {
   for file in [
     seal(first_signature, width, height, body),
+    seal(second_signature, width, height, body),
     seal(signature, width, height, body),
     with_band(width, height, 1, body),
   ] {
@@ -108,18 +109,24 @@ test "a file from the second version still unpacks" {
   expect packed.width == 1000 and packed.height == 2200 and checksum == 0x0601c734
 }
 
-test "the first version's scan comes back from the second format, and is nearly as small" {
+test "the first version's scan comes back from the third format, and is nearly as small" {
   picture = unpack(wheel)
   file = encode(picture, recovery.find_strokes(picture))
   expect unpack(file) == picture and 100 * file.size < 115 * wheel.size
 }
 
-test "a forged band with real strokes doesn't crash the reader" (at: u8, byte: u8) {
+test "a forged band with real strokes doesn't crash the reader" (format: Format, at: u8, byte: u8) {
   packed = open(figures)
   :in_bands([first, ..]) = packed.pixels else panic("it has bands")
   var body = copy first.body
   body[Int(at) % body.size] = byte
-  _ = bands.unpack(body, 300, Band { top: 0, bottom: 128 }, pieces.of_strokes(packed.strokes))
+  _ = bands.unpack(
+    body,
+    format,
+    300,
+    Band { top: 0, bottom: 128 },
+    pieces.of_strokes(packed.strokes),
+  )
 }
 
 test "a forged file with real strokes doesn't crash the reader" (at: u8, byte: u8) {

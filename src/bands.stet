@@ -1,13 +1,16 @@
 // Codes a picture in bands of rows, which don't depend on each other, so that each core can take
-// one. For each strip of a band, the strokes are redrawn, the pixels along their borders are coded,
-// and then the outlines of whatever is still wrong. A band of fine texture is coded pixel by pixel.
+// one. For each strip of a band, the strokes are redrawn, the pixels along their edges and at
+// their tips are coded, and then the outlines of whatever is still wrong. A band of fine texture is
+// coded pixel by pixel.
 import ./bitmap { Bitmap, Shelf, Side, tile_side }
 import ./borders { BorderCoder }
+import ./edges { EdgeCoder }
 import ./outlines { OutlineCoder }
 import ./pieces { Piece, Redrawing }
 import ./pixels { RowCoder }
 import ./range_coder { Channel, certain }
 import ./strip { Row, Strip, max_rows }
+import ./tips { TipCoder }
 import ./wide_coder { Reader, Writer }
 
 // The rows from `top` to before `bottom`. A band starts at a whole number of strips.
@@ -59,31 +62,34 @@ const texture_chance = certain / 16
 // Returns a band's bytes, which are none at all if it's blank.
 pub fn encode(picture: Bitmap, band: Band, all: [Piece]) -> List<u8> {
   if picture.inked_tiles(band.top, band.bottom) == 0 { return [] }
-  if is_texture(picture, band) { return encode_texture(picture, band) }
+  encode_with(picture, band, all, not all.is_empty() and not is_texture(picture, band))
+}
 
-  var coder = StripWriter(picture, band, all)
+fn encode_with(picture: Bitmap, band: Band, all: [Piece], is_guided: Bool) -> List<u8> {
+  var coder = StripWriter(picture, band, all, is_guided)
   for i in 0..band.strip_count() { coder.write(picture, band, i) }
   coder.writer.finish()
 }
 
-// Returns a size that a band's bytes would reach, by coding it until it has more than `enough`.
-pub fn least_size(picture: Bitmap, band: Band, all: [Piece], enough: Int) -> Size {
-  claim if encode(picture, band, all) returns whole { result <= whole.size }
+// Returns a size that a band's bytes would reach with no pieces, by coding it until it has more
+// than `enough`.
+pub fn least_size(picture: Bitmap, band: Band, enough: Int) -> Size {
+  claim if encode(picture, band, []) returns whole { result <= whole.size }
 
   if picture.inked_tiles(band.top, band.bottom) == 0 { return 0 }
-  if is_texture(picture, band) { return encode_texture(picture, band).size }
 
-  var coder = StripWriter(picture, band, all)
+  var coder = StripWriter(picture, band, [], false)
   for i in 0..band.strip_count() {
-    invariant if encode(picture, band, all) returns _ {
-      identical(coder, encode.given(picture, band, all).after(i).coder)
+    invariant if encode_with(picture, band, [], false) returns _ {
+      identical(coder, encode_with.given(picture, band, [], false).after(i).coder)
     }
 
     if coder.writer.size() > enough {
       // No later strip would take any bytes back.
-      prove if encode(picture, band, all) returns _ {
+      prove if encode_with(picture, band, [], false) returns _ {
         every later in i..band.strip_count() + 1 {
-          coder.writer.size() <= encode.given(picture, band, all).after(later).coder.writer.size()
+          coder.writer.size()
+            <= encode_with.given(picture, band, [], false).after(later).coder.writer.size()
         }
       }
 
@@ -96,30 +102,34 @@ pub fn least_size(picture: Bitmap, band: Band, all: [Piece], enough: Int) -> Siz
   coder.writer.finish().size
 }
 
-fn encode_texture(picture: Bitmap, band: Band) -> List<u8> {
-  var writer = Writer(), coder = RowCoder(picture.width, [])
-  _ = writer.code(texture_chance, true)
-  for y in band.top..band.bottom { coder.code_row(edit writer, picture.row(y)) }
-  writer.finish()
+// Codes what the strokes leave unexplained.
+type RestCoder = outlines(OutlineCoder) | pixels(RowCoder)
+
+fn RestCoder.new(width: Side, is_fine: Bool) -> RestCoder {
+  if is_fine { :pixels(RowCoder(width, [])) } else { :outlines(OutlineCoder()) }
 }
 
-// Codes the strips of a band that isn't a texture.
-type StripWriter {
-  writer: Writer,
-  redrawing: Redrawing,
-  borders: BorderCoder,
-  outlines: OutlineCoder,
-  strip: Strip,
+// Redraws the strokes, and corrects their edges and their tips.
+type Guide { redrawing: Redrawing, edges: EdgeCoder, tips: TipCoder }
+
+fn Guide.new(all: [Piece], band: Band) -> Guide {
+  Guide {
+    redrawing: Redrawing(all, band.top, band.bottom, tips.reach),
+    edges: EdgeCoder(),
+    tips: TipCoder(),
+  }
 }
 
-fn StripWriter.new(picture: Bitmap, band: Band, all: [Piece]) -> StripWriter {
+// A guided writer has a second strip, for what the reader will have guessed.
+type StripWriter { writer: Writer, guided: (Guide, Strip)?, rest: RestCoder, strip: Strip }
+
+fn StripWriter.new(picture: Bitmap, band: Band, all: [Piece], is_guided: Bool) -> StripWriter {
   var writer = Writer()
-  _ = writer.code(texture_chance, false)
+  is_fine = writer.code(texture_chance, is_texture(picture, band))
   StripWriter {
     writer,
-    redrawing: Redrawing(all, band.top, band.bottom),
-    borders: BorderCoder(),
-    outlines: OutlineCoder(),
+    guided: if is_guided { (Guide(all, band), Strip(picture.width, picture.height)) } else { none },
+    rest: RestCoder(picture.width, is_fine),
     strip: Strip(picture.width, picture.height),
   }
 }
@@ -128,41 +138,72 @@ fn StripWriter.write(edit self, picture: Bitmap, band: Band, number: Size) {
   claim @writer.size() >= (old @writer).size()
 
   @strip.move_to(band.top + number * max_rows, band.bottom)
-  @redrawing.draw(edit @strip)
   picture.flip_onto(edit @strip)
-  @borders.write(edit @writer, edit @strip, @redrawing.active)
-  @outlines.write(edit @writer, @strip)
+  if edit @guided is some((guide, guess)) {
+    guess.move_to(@strip.top, band.bottom)
+    guide.redrawing.draw(edit guess)
+    guide.edges.write(edit @writer, edit guess, @strip, guide.redrawing.active)
+    guide.tips.write(edit @writer, edit guess, @strip, guide.redrawing.active)
+    @strip.flip_by(guess)
+  }
+
+  match edit @rest {
+    :outlines(coder) => coder.write(edit @writer, @strip)
+    :pixels(coder) => for y in @strip.top..@strip.bottom {
+      coder.code_row(edit @writer, @strip.padded_row(y))
+    }
+  }
 }
 
+// The formats that have bands. The second codes borders another way, and has no tips.
+pub type Format = second | third
+
 // Returns a band's rows, or none if its bytes are damaged.
-pub fn unpack(body: [u8], width: Side, band: Band, all: [Piece]) -> Bitmap? {
+pub fn unpack(body: [u8], format: Format, width: Side, band: Band, all: [Piece]) -> Bitmap? {
   claim never panics
 
   if body.is_empty() { return Bitmap.blank(width, band.bottom - band.top) }
 
   var reader = Reader(body)
-  rows = if reader.code(texture_chance, false) {
-    var coder = RowCoder(width, [])
-    unknown = List.filled(bitmap.stride(width), u8(0))
-    from_strips(width, band, (edit strip) => {
-      for y in strip.top..strip.bottom {
-        coder.code_row(edit reader, unknown)
-        strip.set_row(y, coder.row())
-      }
-
-      not reader.has_overrun()
-    })
-  } else {
-    var redrawing = Redrawing(all, band.top, band.bottom)
-    var borders = BorderCoder(), outlines = OutlineCoder()
+  is_fine = reader.code(texture_chance, false)
+  is_guided = not all.is_empty() and not is_fine
+  var rest = RestCoder(width, is_fine)
+  rows = if not is_guided {
+    from_strips(width, band, (edit strip) => rest.read(edit reader, edit strip))
+  } else if format == :second {
+    var redrawing = Redrawing(all, band.top, band.bottom), borders = BorderCoder()
     from_strips(width, band, (edit strip) => {
       redrawing.draw(edit strip)
       borders.read(edit reader, edit strip, redrawing.active)
-      outlines.read(edit reader, edit strip)
+      rest.read(edit reader, edit strip)
+    })
+  } else {
+    var guide = Guide(all, band)
+    from_strips(width, band, (edit strip) => {
+      guide.redrawing.draw(edit strip)
+      guide.edges.read(edit reader, edit strip, guide.redrawing.active)
+      guide.tips.read(edit reader, edit strip, guide.redrawing.active)
+      rest.read(edit reader, edit strip)
     })
   }
 
   if reader.is_at_end() { rows } else { none }
+}
+
+// Flips the pixels of a strip that were written as ink. Returns false if the input is damaged.
+fn RestCoder.read(edit self, edit input: Reader, edit strip: Strip) -> Bool {
+  match edit self {
+    :outlines(coder) => coder.read(edit input, edit strip)
+    :pixels(coder) => {
+      unknown = List.filled(bitmap.stride(strip.width), u8(0))
+      for y in strip.top..strip.bottom {
+        coder.code_row(edit input, unknown)
+        strip.flip_row(y, coder.row())
+      }
+
+      not input.has_overrun()
+    }
+  }
 }
 
 // Has each of a band's strips filled in turn, unless `fill` gives up.

@@ -3,7 +3,7 @@ import ./samples { Density, SmallWidth }
 type Height = Int where 1 <= it <= 70
 
 fn restores(body: [u8], picture: Bitmap, band: Band, all: [Piece]) -> Bool {
-  rows = unpack(body, picture.width, band, all) else return false
+  rows = unpack(body, :third, picture.width, band, all) else return false
   rows.shelves == picture.shelves_of(band.top, band.bottom)
 }
 
@@ -30,9 +30,9 @@ test "a band doesn't restore a picture that differs by one pixel" {
 
 test "a band that's given up has more than enough, and no more than the whole" (enough: u8) {
   (picture, band) = (samples.noise(40, 300, :specks, 1), Band { top: 0, bottom: 300 })
-  (whole, part) = (encode(picture, band, []).size, least_size(picture, band, [], enough))
+  (whole, part) = (encode(picture, band, []).size, least_size(picture, band, enough))
   expect part == whole or enough < part <= whole
-  expect 2 * least_size(picture, band, [], 5) < whole
+  expect 2 * least_size(picture, band, 5) < whole
 }
 
 test "bands share the ink evenly, and cover every row" {

@@ -1,4 +1,5 @@
 // Codes the pixels along the borders of redrawn strokes, which is where a redrawing is least sure.
+// This is for the second format, whose writer is only kept for tests.
 // Each step along a border passes between two pixels. The chance that either is wrong depends on
 // how near the border is to the closer one, and on whether the step before had a wrong one.
 //

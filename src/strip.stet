@@ -53,12 +53,22 @@ pub fn Strip.move_to(edit self, top: Row, limit: Row) {
 // Returns a row without its padding.
 pub fn Strip.row(self, y: Int) -> [u8] { @bytes[@row_start(y)..][..bitmap.row_size(@width)] }
 
-pub fn Strip.set_row(edit self, y: Int, pixels: [u8]) {
+// Returns a row that's padded to whole words.
+pub fn Strip.padded_row(self, y: Int) -> [u8] { @bytes[@row_start(y)..][..bitmap.stride(@width)] }
+
+// Flips each pixel where another strip of the same size has ink.
+pub simd fn Strip.flip_by(edit self, other: Strip) {
+  require other.bytes.size == @bytes.size
+
+  for i, byte in other.bytes { @bytes[i] ^= byte }
+}
+
+pub simd fn Strip.flip_row(edit self, y: Int, pixels: [u8]) {
   require @top <= y < @bottom, pixels.size == bitmap.row_size(@width)
   claim never panics
 
   start = @row_start(y)
-  @bytes[start..start + bitmap.row_size(@width)].copy_from(pixels)
+  for i, byte in pixels { @bytes[start + i] ^= byte }
 }
 
 // Returns where a row starts in `bytes`.

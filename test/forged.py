@@ -24,9 +24,9 @@ def seal(content):
     return content + zlib.crc32(content).to_bytes(4, "little")
 
 
-def one_band(width, height, body):
+def one_band(signature, width, height, body):
     strips = -(-height // 64)
-    return seal(b"RDC2" + b"".join(map(varint, [width, height, 0, strips, len(body)])) + body)
+    return seal(signature + b"".join(map(varint, [width, height, 0, strips, len(body)])) + body)
 
 
 def run(command, file, output="-"):
@@ -37,16 +37,16 @@ def run(command, file, output="-"):
     return done.returncode, done.stderr.decode().rstrip("\n").rpartition("\n")[2]
 
 
-def check_enormous():
+def check_enormous(signature):
     with open("kept", "w") as file:
         file.write("precious")
     for command, file, complaint in [
         ("unpack", bytes.fromhex("52444332ffffffff074000010155621b4a07"), DAMAGED),
-        ("unpack", one_band(MAX_SIDE, 64, b"UUUU"), TOO_LARGE),  # a strip
-        ("unpack", one_band(MAX_SIDE, 64, bytes(4)), TOO_LARGE),  # a texture
-        ("unpack", one_band(MAX_SIDE, 64, b""), TOO_LARGE),  # blank rows
-        ("unpack", one_band(1, 2**28, b""), TOO_LARGE),  # blank shelves
-        ("redraw", one_band(MAX_SIDE, 64, b""), TOO_LARGE),
+        ("unpack", one_band(signature, MAX_SIDE, 64, b"UUUU"), TOO_LARGE),  # a strip
+        ("unpack", one_band(signature, MAX_SIDE, 64, bytes(4)), TOO_LARGE),  # a texture
+        ("unpack", one_band(signature, MAX_SIDE, 64, b""), TOO_LARGE),  # blank rows
+        ("unpack", one_band(signature, 1, 2**28, b""), TOO_LARGE),  # blank shelves
+        ("redraw", one_band(signature, MAX_SIDE, 64, b""), TOO_LARGE),
         ("unpack", seal(b"RDC1" + varint(MAX_SIDE) + varint(64) + b"\xff" * 8), TOO_LARGE),
     ]:
         assert run(command, file, "kept") == (1, complaint), (command, file.hex())
@@ -73,7 +73,8 @@ if __name__ == "__main__":
     rounds = int(sys.argv[1]) if len(sys.argv) > 1 else 20
     os.mkdir("enormous")
     os.chdir("enormous")
-    check_enormous()
+    check_enormous(b"RDC2")
+    check_enormous(b"RDC3")
     with ThreadPoolExecutor(4) as pool:
         for job in [pool.submit(check_changed, path, i) for path in paths for i in range(rounds)]:
             job.result()
