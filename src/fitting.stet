@@ -68,21 +68,27 @@ pub inline fn Evidence.add(edit self, miss: F64, slack: F64, second: F64, third:
 
 const polishing_rounds = 2
 
-// The width of the band, in pixels, over which an edge goes from agreeing with a model to not.
-const ramp = F32(0.1)
+// A ramp is the width of the band, in pixels, over which an edge goes from agreeing with a model to
+// not. A wide one finds the way, and narrower ones then use the few edges that tell the most.
+const ramps: [F32; 4] = [0.1, 0.02, 0.004, 0.001]
 
 // Returns the change that puts the most edges within their slack, starting from a least-squares
 // fit. Least squares alone is pulled aside by every edge that another stroke has touched. Here an
 // edge that agrees doesn't pull at all, and the others all pull equally.
 pub simd fn Evidence.polish(self) -> [F64; 4] {
-  var sums = Sums { products: @products() }, best = [0.0; 4], gain = 1.0
-  var (least, pulls) = @assess(best)
-  for _ in 0..polishing_rounds {
-    sums.pulls = pulls
-    var tried = sums.solve()
-    for i in 0..4 { tried[i] = best[i] + gain * tried[i] }
-    (loss, next_pulls) = @assess(tried)
-    if loss < least { (best, least, pulls) = (tried, loss, next_pulls) } else { gain /= 3.0 }
+  var sums = Sums { products: @products() }, best = [0.0; 4]
+  for ramp in ramps {
+    // A ramp that hardly any edges are on has nothing to add.
+    if ramp < ramps[0] and F64(ramp) * F64(@count) < 4.0 { break }
+
+    var (least, pulls) = @assess(best, ramp), gain = 1.0
+    for _ in 0..polishing_rounds {
+      sums.pulls = pulls
+      var tried = sums.solve()
+      for i in 0..4 { tried[i] = best[i] + gain * tried[i] }
+      (loss, next_pulls) = @assess(tried, ramp)
+      if loss < least { (best, least, pulls) = (tried, loss, next_pulls) } else { gain /= 3.0 }
+    }
   }
 
   best
@@ -113,7 +119,7 @@ inline fn Evidence.products(self) -> [[F64; 4]; 4] {
 }
 
 // Returns how badly the edges disagree after a change, and how hard they pull on each parameter.
-inline fn Evidence.assess(self, change: [F64; 4]) -> (F64, [F64; 4]) {
+inline fn Evidence.assess(self, change: [F64; 4], ramp: F32) -> (F64, [F64; 4]) {
   (a, b, c, d) = (F32(change[0]), F32(change[1]), F32(change[2]), F32(change[3]))
   var losses = [F32(0); lanes], pulls = [[F32(0); lanes]; 4]
   for group in @groups {

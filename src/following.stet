@@ -18,7 +18,7 @@ const min_length = 12.0
 const max_rounds = 40
 
 // More edges than this add little to a single stroke's fit.
-const max_edges = 1200
+const max_edges = 4000
 
 // The part of a curve that was found in the picture.
 pub data Stretch { curve: Curve, behind: Reach, ahead: Reach }
@@ -28,6 +28,12 @@ pub fn Stretch.length(self) -> F64 { @behind.distance + @ahead.distance }
 // Returns the point that's a share of the way along a straight stretch.
 pub fn Stretch.point_at(self, share: F64) -> Point {
   @curve.origin + @curve.normal.turned() * (share * @length() - @behind.distance)
+}
+
+// Returns what's left of a straight stretch after a share of it.
+pub fn Stretch.after(self, share: F64) -> Stretch {
+  distance = @behind.distance - share * @length()
+  Stretch { ..self, behind: Reach { distance, point: @point_at(share) } }
 }
 
 // Whether it goes all the way around, apart from a gap where something may hide it.

@@ -18,7 +18,7 @@ const width_tolerance = 0.55
 const max_gap = 3.5
 
 // More edges than this wouldn't improve a fit.
-const max_evidence = 4000
+const max_evidence = 40_000
 
 // This many of a line's edges show whether it fits its family.
 const trial_edges = 30
@@ -132,7 +132,11 @@ simd fn refined(picture: Bitmap, family: Family) -> (Family, List<Stretch>) {
   var lattice = family.lattice, evidence = Evidence(min(2 * pixel(length), max_evidence))
   for member in family.members {
     share = 1 + pixel(F64(max_evidence) * member.line.length() / length)
-    member.line.each_edge(picture, share, edge => lattice.weigh(member, edge, edit evidence))
+
+    // The lines may all have their stairs in the same places, so each is sampled in different ones.
+    lead = 2.0 * (0.618 * F64(member.index)).floor_mod(1.0) / F64(share + 2)
+    member.line.after(lead)
+      .each_edge(picture, share, edge => lattice.weigh(member, edge, edit evidence))
   }
 
   lattice.polish(evidence)

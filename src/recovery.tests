@@ -53,3 +53,11 @@ test "cross-hatching in a circle is redrawn as two families and the circle" {
 test "noise doesn't crash the search" (density: Density, seed: u32) {
   _ = find_strokes(samples.noise(70, 60, density, seed))
 }
+
+test "a clean hatch's slope is right to a hundredth of a pixel, even if its stairs are all alike" {
+  (slope, spacing) = each((0.577, 12.3), (0.0035, 12.0))
+  picture =
+    samples.picture_of(600, 600, (x, y) => (F64(x) - slope * F64(y)).floor_mod(spacing) < 2.57)
+  [:hatch(hatch)] = find_strokes(picture) else panic("not one hatch")
+  expect (600.0 * F64(hatch.slope) / F64(1 << strokes.slope_bits)).is_near(600.0 * slope, 0.01)
+}
