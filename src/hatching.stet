@@ -25,29 +25,8 @@ const trial_edges = 30
 
 pub data Family { lattice: Lattice, members: List<Member> }
 
-// Returns the families, and the lines that are in none. Each rough direction has its own core.
-pub fn group(picture: Bitmap, lines: [Stretch]) -> (List<Family>, List<Stretch>) {
-  var families = List<Family>(), singles = List<Stretch>()
-  parts = parallel.filled_by(4, way => {
-    group_alike(picture, lines.filter(line => direction_of(line) == way))
-  })
-
-  for (grouped, alone) in take parts {
-    families.append(grouped)
-    singles.append(alone)
-  }
-
-  (families, singles)
-}
-
-// Tells level, upright and the two kinds of slanted line apart. They part at about 21 degrees from
-// each axis, where hatching is rare.
-fn direction_of(line: Stretch) -> Int {
-  (x, y) = (line.curve.normal.x, line.curve.normal.y)
-  if min(x.abs(), y.abs()) > 0.36 { Int(x * y > 0.0) } else { 2 + Int(x.abs() > y.abs()) }
-}
-
-fn group_alike(picture: Bitmap, take lines: List<Stretch>) -> (List<Family>, List<Stretch>) {
+// Returns the families, and the lines that are in none.
+pub fn group(picture: Bitmap, take lines: List<Stretch>) -> (List<Family>, List<Stretch>) {
   // A long line gives the truest direction to start from.
   lines.sort_by_int(line => -pixel(line.length()))
   grid = Grid(picture, lines)

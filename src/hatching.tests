@@ -31,3 +31,9 @@ test "two lines, or uneven ones, aren't a family" {
   expect grouped([10.0, 25.0], 0.37).0.is_empty()
   expect grouped([10.0, 25.0, 47.0, 82.0], 0.37).0.is_empty()
 }
+
+test "a family stays together at any angle" {
+  slope = F64(each(370..400)) / 1000.0
+  (families, singles) = grouped(List.filled_by(9, i => 10.2 + 15.3 * F64(i)), slope)
+  expect families.size == 1 and singles.is_empty()
+}
