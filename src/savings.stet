@@ -76,15 +76,11 @@ fn subject_count(stroke: Stroke) -> Int {
 fn part_savings(picture: Bitmap, only: [Stroke]) -> List<Int> {
   all = pieces.of_strokes(only)
   match only[0] {
-    :line(_) => [bit * (trials.saving(picture, all[0], 4) + trials.end_saving(picture, all[0]))]
-    :hatch(_) => all.map(piece => {
-      // Most rules plainly pay, and only the others get a longer trial.
-      (glance, ends) = (trials.saving(picture, piece, 1), trials.end_saving(picture, piece))
-      bit * (ends + if glance + ends > 30 { glance } else { trials.saving(picture, piece, 4) })
-    })
+    :line(_) | :hatch(_) =>
+      all.map(piece => bit * (trials.saving(picture, piece) + trials.end_saving(picture, piece)))
     :arc(arc) => {
       ends = if arc.is_circle() { 0 } else { trials.bare_end }
-      [bit * (all.sum(piece => trials.saving(picture, piece, 2)) + ends)]
+      [bit * (all.sum(piece => trials.saving(picture, piece)) + ends)]
     }
   }
 }

@@ -6,14 +6,16 @@ import ./chains { Chain }
 import ./pieces { Piece, pixel_after }
 import ./strokes { slope_bits }
 
-// A part that's tried has this many steps.
+// A part that's tried has this many steps. With only a few parts, a lucky one could have a long
+// rule kept that doesn't pay.
 const part_size = 28
+const max_parts = 16
 
 // These are rough costs in bits, as measured on drawings. The first three are for an edge that
 // isn't where it was expected, which costs less if the one before was off in the same way.
-const outline_miss = 2.9
-const redrawing_miss = 3.3
-const repeated_miss = 1.0
+const outline_miss = 4.0
+const redrawing_miss = 4.6
+const repeated_miss = 2.4
 
 // This is for a step where the stroke isn't there at all.
 const false_ink = 4.0
@@ -21,14 +23,14 @@ const false_ink = 4.0
 // An outline has to stop and start again where another stroke crosses it. The second cost is for
 // each step, and allows for the crossings that a trial doesn't see.
 const crossing = 20.0
-const unseen_crossings = 0.28
+const unseen_crossings = 0.15
 
 // In a stroke that's no longer than this, what looks like a crossing is usually part of a letter.
 const letter_size = 150
 
-// A stroke's end saves an outline's if it's under other ink, and else leaves a small mark over.
+// A stroke's end saves an outline's if it's under other ink, and else has a tip to be coded.
 const hidden_end = 5
-pub const bare_end = -40
+pub const bare_end = -8
 
 // Returns the first pixel that a piece inks at a step, and the one after the last.
 inline fn redrawn_run(piece: Piece, step: Int) -> (Int, Int) {
@@ -43,8 +45,8 @@ inline fn real_run(picture: Bitmap, piece: Piece, step: Int) -> ((Int, Int), (In
   ((start, end), (low - start, end - high))
 }
 
-// Tries up to `max_parts` parts, and leaves out the piece's ends.
-pub simd fn saving(picture: Bitmap, piece: Piece, max_parts: Int) -> Int {
+// Returns what a piece saves, apart from its ends.
+pub simd fn saving(picture: Bitmap, piece: Piece) -> Int {
   length = piece.to - piece.from
   parts = min(length.ceil_div(part_size), max_parts)
   var total = 0.0, tried = 0
