@@ -61,3 +61,19 @@ test "a clean hatch's slope is right to a hundredth of a pixel, even if its stai
   [:hatch(hatch)] = find_strokes(picture) else panic("not one hatch")
   expect (600.0 * F64(hatch.slope) / F64(1 << strokes.slope_bits)).is_near(600.0 * slope, 0.01)
 }
+
+test "hatching that fills the sheet is found at any angle, down to 5 pixels apart" (
+  turn: u16,
+  gap: u8,
+  weight: u8,
+) {
+  angle = F64(turn) * 0.618
+  (cosine, sine) = (angle.cos(), angle.sin())
+  (spacing, width) = (5.0 + F64(gap % 16) / 4.0, 1.0 + F64(weight % 16) / 7.0)
+  picture = samples.picture_of(192, 192, (x, y) => {
+    (F64(x) * cosine + F64(y) * sine + 0.3).floor_mod(spacing) < width
+  })
+
+  all = find_strokes(picture)
+  expect all.any(stroke => stroke is :hatch(_)) and misdrawn(picture, all) < 0.1
+}
