@@ -1,7 +1,7 @@
 // Codes a picture in bands of rows, which don't depend on each other, so that each core can take
-// one. For each strip of a band, the strokes are redrawn, the pixels along their edges and at
-// their tips are coded, and then the outlines of whatever is still wrong. A band of fine texture is
-// coded pixel by pixel.
+// one. For each strip of a band, the strokes are redrawn, the pixels along their edges and at their
+// tips are coded, and then the outlines of whatever is still wrong. In a band of fine texture,
+// what's still wrong is coded pixel by pixel, and the strokes are left out unless they help.
 import ./bitmap { Bitmap, Shelf, Side, tile_side }
 import ./borders { BorderCoder }
 import ./edges { EdgeCoder }
@@ -51,8 +51,8 @@ pub fn plan(picture: Bitmap) -> List<Band> {
   all
 }
 
-// Whether a band is mostly halftone or noise, which has no strokes and no outlines worth following.
-// Hatching has fewer edges than this, unless its lines are under 9 pixels apart along a row.
+// Whether a band is mostly halftone, noise, or hatching whose lines are under 9 pixels apart along
+// a row. What strokes don't explain of it has no outlines worth following.
 pub fn is_texture(picture: Bitmap, band: Band) -> Bool {
   picture.edges_per_tile(band.top, band.bottom) > 230
 }
@@ -62,7 +62,14 @@ const texture_chance = certain / 16
 // Returns a band's bytes, which are none at all if it's blank.
 pub fn encode(picture: Bitmap, band: Band, all: [Piece]) -> List<u8> {
   if picture.inked_tiles(band.top, band.bottom) == 0 { return [] }
-  encode_with(picture, band, all, not all.is_empty() and not is_texture(picture, band))
+  if all.is_empty() { return encode_with(picture, band, [], false) }
+
+  guided = encode_with(picture, band, all, true)
+  if not is_texture(picture, band) { return guided }
+
+  // Strokes explain fine hatching, but only get in the way of a halftone.
+  plain = encode_with(picture, band, all, false)
+  if guided.size < plain.size { guided } else { plain }
 }
 
 fn encode_with(picture: Bitmap, band: Band, all: [Piece], is_guided: Bool) -> List<u8> {
@@ -126,6 +133,7 @@ type StripWriter { writer: Writer, guided: (Guide, Strip)?, rest: RestCoder, str
 fn StripWriter.new(picture: Bitmap, band: Band, all: [Piece], is_guided: Bool) -> StripWriter {
   var writer = Writer()
   is_fine = writer.code(texture_chance, is_texture(picture, band))
+  if is_fine and not all.is_empty() { _ = writer.code(certain / 2, is_guided) }
   StripWriter {
     writer,
     guided: if is_guided { (Guide(all, band), Strip(picture.width, picture.height)) } else { none },
@@ -155,7 +163,8 @@ fn StripWriter.write(edit self, picture: Bitmap, band: Band, number: Size) {
   }
 }
 
-// The formats that have bands. The second codes borders another way, and has no tips.
+// The formats that have bands. The second codes borders another way, has no tips, and never uses
+// strokes in a texture.
 pub type Format = second | third
 
 // Returns a band's rows, or none if its bytes are damaged.
@@ -166,7 +175,8 @@ pub fn unpack(body: [u8], format: Format, width: Side, band: Band, all: [Piece])
 
   var reader = Reader(body)
   is_fine = reader.code(texture_chance, false)
-  is_guided = not all.is_empty() and not is_fine
+  is_guided =
+    not all.is_empty() and (not is_fine or (format == :third and reader.code(certain / 2, false)))
   var rest = RestCoder(width, is_fine)
   rows = if not is_guided {
     from_strips(width, band, (edit strip) => rest.read(edit reader, edit strip))

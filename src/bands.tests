@@ -1,4 +1,5 @@
 import ./samples { Density, SmallWidth }
+import ./strokes { Hatch, Rule }
 
 type Height = Int where 1 <= it <= 70
 
@@ -47,4 +48,30 @@ test "a halftone is coded pixel by pixel, and hatching isn't" {
   body = encode(checked, band, [])
   expect is_texture(checked, band) and body.size < 30 and restores(body, checked, band, [])
   expect not is_texture(samples.picture_of(128, 128, (x, y) => (x + y) % 10 < 3), band)
+}
+
+test "a band of fine hatching and noise uses its strokes, unless they're no help" {
+  (band, grain) = (Band { top: 0, bottom: 128 }, samples.noise(200, 128, :half, 1))
+  picture = samples.picture_of(200, 128, (x, y) => {
+    if x >= 190 { grain.is_ink(x, y) } else { (1000 * x - 317 * y).floor_mod(6130) < 2000 }
+  })
+
+  rules = List.filled_by(32, i => Rule { index: i - 7, start: 0, length: 127 })
+  hatch = Hatch {
+    is_steep: true,
+    start: 0,
+    offset: 64,
+    slope: 332_399,
+    spacing: 6_427_771,
+    pen: 61,
+    rules,
+  }
+
+  right = pieces.of_strokes([:hatch(hatch)])
+  wrong = pieces.of_strokes([:hatch(Hatch { ..hatch, spacing: 5_000_000 })])
+  (helped, unhelped) = (encode(picture, band, right), encode(picture, band, wrong))
+  plain = encode(picture, band, [])
+  expect is_texture(picture, band) and helped.size < plain.size
+  expect unhelped.size <= plain.size + wide_coder.word_size
+  expect restores(helped, picture, band, right) and restores(unhelped, picture, band, wrong)
 }

@@ -114,7 +114,6 @@ fn find_from(picture: Bitmap, region: [Band]) -> List<Found> {
 
   var all = List<Found>(), taken = Taken(picture.width, rows)
   for band in region {
-    if bands.is_texture(picture, band) { continue }
     all.append(follow(picture, edit taken, traces.find(picture, band)))
   }
 
@@ -127,7 +126,7 @@ simd fn follow(picture: Bitmap, edit taken: Taken, seeds: [Seed]) -> List<Found>
     if taken.has(origin_of(seed)) { continue }
     stretch = grow(picture, taken, line_through(seed)) else continue
     var low = stretch.curve.origin, high = low
-    paper.each_point(stretch.curve, stretch.behind.point, stretch.length(), 4, point => {
+    paper.each_point(stretch.curve, stretch.behind.point, stretch.length(), 2, point => {
       taken.add(point)
       if point.x < low.x { low.x = point.x }
       if point.y < low.y { low.y = point.y }

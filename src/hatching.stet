@@ -10,8 +10,8 @@ import ./paper { pixel }
 const min_members = 3
 
 // These are how far a line's ends, and its half width, may be from its family's, in pixels. Level
-// lines from the same pen can differ in width by a whole pixel.
-const place_tolerance = 0.9
+// lines from the same pen can differ in width, and in spacing, by a whole pixel.
+const place_tolerance = 1.1
 const width_tolerance = 0.55
 
 // Neighbors can be this many spacings apart, so a family can skip two lines that weren't found.

@@ -56,7 +56,14 @@ inline fn Walker.section(self, picture: Bitmap, half_width: F64) -> Section {
   (at, facing) = if is_steep { (@point, @normal) } else { (@point.flipped(), @normal.flipped()) }
   (row, secant) = ((at.y + 0.5).floor(), 1.0 / facing.x)
   middle = at.x - (row - at.y) * facing.y * secant
-  (start, end) = picture.run_at(is_steep, pixel(at.y), pixel(middle - 0.5))
+  var (start, end) = picture.run_at(is_steep, pixel(at.y), pixel(middle - 0.5))
+
+  // A thin line that's nearly level can take a stair to either side, before a fit knows its slope.
+  if start == end {
+    aside = if F64(pixel(middle)) > middle { 1.0 } else { -1.0 }
+    (start, end) = picture.run_at(is_steep, pixel(at.y), pixel(middle - 0.5 + aside))
+  }
+
   (first, last, half) = (F64(start) - 0.5, F64(end) - 0.5, half_width * secant.abs())
   (before, after) = (middle - half - first, last - middle - half)
   Section {

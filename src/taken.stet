@@ -3,14 +3,15 @@ import ./bands { Band }
 import ./bitmap { Side }
 import ./curves { Point }
 
-// It has a bit for each square of this many pixels each way.
-const cell = 4.0
+// It has a bit for each square of this many pixels each way. A larger one would take in the next
+// line of a fine hatch.
+const cell = 2.0
 
 // There's a spare cell on every side.
 pub type Taken { top: F64, columns: Size, rows: Size, stride: Size, bytes: List<u8> }
 
 pub fn Taken.new(width: Side, band: Band) -> Taken {
-  (columns, rows) = (width / 4 + 3, (band.bottom - band.top) / 4 + 3)
+  (columns, rows) = (width / 2 + 3, (band.bottom - band.top) / 2 + 3)
   stride = columns / 8 + 2
   Taken {
     top: F64(band.top),
@@ -43,12 +44,12 @@ pub inline fn Taken.add(edit self, point: Point) {
   }
 }
 
-test "what's within two pixels of a point is taken, and nothing over six away" (x: u8, y: u8) {
+test "what's within a pixel of a point is taken, and nothing over three away" (x: u8, y: u8) {
   var taken = Taken(256, Band { top: 64, bottom: 320 })
   point = Point { x: F64(x), y: F64(y) + 64.0 }
   taken.add(point)
   for (dx, dy) in [(-1.0, -1.0), (-1.0, 1.0), (1.0, -1.0), (1.0, 1.0), (0.0, 1.0), (-1.0, 0.0)] {
     way = Point { x: dx, y: dy }
-    expect taken.has(point + way * 1.9) and not taken.has(point + way * 6.1)
+    expect taken.has(point + way * 0.9) and not taken.has(point + way * 3.1)
   }
 }

@@ -18,6 +18,10 @@ pub data Seed { along: u32, center: u32, width: u8, shift: i8, is_steep: Bool }
 // A run in the last line that was looked at, and what's known of the `count` runs in its chain.
 data Trace { center: Int, shift: Int, width: Int, count: Int, held: Seed }
 
+// Lines that are 5 pixels apart change color at most 13 times across a tile. One that's busier than
+// this is halftone or noise.
+const max_changes = 14
+
 // A seed is ranked by the length of its chain, and the higher ranks are each twice as long.
 const rank_count = 10
 
@@ -38,7 +42,7 @@ pub simd fn find(picture: Bitmap, band: Band) -> List<Seed> {
   shelves = picture.shelves[first..band.bottom.ceil_div(tile_side)]
   for i, shelf in shelves {
     for k, column in shelf.columns { tracer.add_tile(shelf.tiles[k + 1], true, column) }
-    tracer.trace_lane(true, first + i)
+    tracer.trace_lane(picture, true, first + i)
   }
 
   tracer.above.clear()
@@ -48,9 +52,11 @@ pub simd fn find(picture: Bitmap, band: Band) -> List<Seed> {
       if number != 0 { tracer.add_tile(shelf.tiles[number], false, first + i) }
     }
 
-    tracer.trace_lane(false, column)
+    tracer.trace_lane(picture, false, column)
   }
 
+  // Halftones and noise are full of chains that have fewer than 8 runs.
+  if bands.is_texture(picture, band) { tracer.ranks.remove_range(0, 2) }
   tracer.ranks.reverse()
   tracer.ranks.flatten()
 }
@@ -58,10 +64,12 @@ pub simd fn find(picture: Bitmap, band: Band) -> List<Seed> {
 inline fn Tracer.add_tile(edit self, tile: Tile, is_steep: Bool, across: Int) {
   var lines = [u32(0); lines_per_tile]
   for k in 0..lines_per_tile { lines[k] = bitmap.line_of(tile, is_steep, k * interval) }
+  changes = lines.sum(line => ((line ^ (line >> 1)) <<% 1).count_ones())
+  if changes > max_changes * lines_per_tile { return }
   @lane.push((across * tile_side, lines))
 }
 
-inline fn Tracer.trace_lane(edit self, is_steep: Bool, lane_number: Int) {
+inline fn Tracer.trace_lane(edit self, picture: Bitmap, is_steep: Bool, lane_number: Int) {
   if @lane.is_empty() { return @above.clear() }
 
   @edges.grow_to((tile_side + 2) * (@lane.size + 1), 0)
@@ -76,14 +84,14 @@ inline fn Tracer.trace_lane(edit self, is_steep: Bool, lane_number: Int) {
       (previous_end, previous_pixel) = (start + tile_side, Int(lines[k] & 1))
     }
 
-    @link(is_steep, lane_number * tile_side + k * interval, count)
+    @link(picture, is_steep, lane_number * tile_side + k * interval, count)
   }
 
   @lane.clear()
 }
 
 // Continues the chains with a line's runs, whose ends are the first `count` of `edges`.
-inline fn Tracer.link(edit self, is_steep: Bool, along: Int, count: Int) {
+inline fn Tracer.link(edit self, picture: Bitmap, is_steep: Bool, along: Int, count: Int) {
   // A stroke that shifts by more than this from one line to the next is better traced the other
   // way, and one whose shift changes by more than the second is crooked.
   (max_shift, max_bend) = (11, 4)
@@ -93,6 +101,12 @@ inline fn Tracer.link(edit self, is_steep: Bool, along: Int, count: Int) {
     (center, width) = (@edges[i] + @edges[i + 1] - 1, @edges[i + 1] - @edges[i])
     if width > max_run { continue }
     while next < @above.size and @above[next].center < center - max_shift { next += 1 }
+
+    // In fine hatching, a run can be as near to the last one of the next line as to its own.
+    while @above.get(next + 1) is some(rival) and rival.center <= center + max_shift {
+      if is_joined(picture, is_steep, along, @above[next].center, center) { break }
+      next += 1
+    }
 
     var trace = Trace { center, shift: 0, width, count: 1, held: no_seed }
     if @above.get(next) is some(last) and last.center <= center + max_shift {
@@ -118,6 +132,13 @@ inline fn Tracer.link(edit self, is_steep: Bool, along: Int, count: Int) {
 
   swap(edit @above, edit @here)
   @here.clear()
+}
+
+// Whether a stroke runs between two centers, which are in the line `along` and the one before it.
+inline fn is_joined(picture: Bitmap, is_steep: Bool, along: Int, before: Int, center: Int) -> Bool {
+  middle = (before + center) / 2
+  (start, end) = picture.run_at(is_steep, along - interval / 2, (middle - 1) >> 1)
+  start < end and (start + end - 1 - middle).abs() <= 2
 }
 
 const no_seed = Seed { along: 0, center: 0, width: 0, shift: 0, is_steep: false }

@@ -30,3 +30,9 @@ test "the first seed is from the middle of the longest trace" {
 test "solid areas and specks aren't traced" {
   expect seeds(100, 70, (x, y) => x < 70 or (x == 90 and y < 6)).is_empty()
 }
+
+test "fine diagonal lines are each traced along themselves" {
+  // At the paper's edge, a run may have only the next line's to join.
+  found = seeds(40, 40, (x, y) => (x - y).floor_mod(7) < 2).filter(seed => 12 < seed.center < 66)
+  expect not found.is_empty() and found.all(seed => seed.shift == 16)
+}
