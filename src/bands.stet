@@ -112,7 +112,13 @@ pub fn least_size(picture: Bitmap, band: Band, enough: Int) -> Size {
 // Codes what the strokes leave unexplained.
 type RestCoder = outlines(OutlineCoder) | pixels(RowCoder)
 
+spec fn RestCoder.fits(self, width: Side) -> Bool {
+  if self is :pixels(coder) { coder.width == width } else { true }
+}
+
 fn RestCoder.new(width: Side, is_fine: Bool) -> RestCoder {
+  claim result.fits(width)
+
   if is_fine { :pixels(RowCoder(width, [])) } else { :outlines(OutlineCoder()) }
 }
 
@@ -201,7 +207,11 @@ pub fn unpack(body: [u8], format: Format, width: Side, band: Band, all: [Piece])
 }
 
 // Flips the pixels of a strip that were written as ink. Returns false if the input is damaged.
-fn RestCoder.read(edit self, edit input: Reader, edit strip: Strip) -> Bool {
+inline fn RestCoder.read(edit self, edit input: Reader, edit strip: Strip) -> Bool {
+  proved require @fits(strip.width)
+  claim @fits(strip.width)
+  claim never panics
+
   match edit self {
     :outlines(coder) => coder.read(edit input, edit strip)
     :pixels(coder) => {

@@ -121,10 +121,10 @@ pub spec fn has_steps(strip: Strip, piece: Piece, first: Int, end: Int) -> Bool 
   }
 }
 
-// Whether a strip has both pixels of each step.
+// Whether a strip has both pixels of each step, and the one beyond each.
 pub spec fn Block.lies_in(self, strip: Strip) -> Bool {
   every i in 0..@size {
-    0 <= @place(i) and @place(i) + @across < 8 * strip.bytes.size
+    0 <= @place(i) - @across and @place(i) + 2 * @across < 8 * strip.bytes.size
   }
 }
 

@@ -3,7 +3,7 @@
 // or its pen's other strokes usually end in the same one.
 //
 // As along the edges, the writer and the reader each flip the pixels that are coded as wrong.
-import ./pieces { Piece, Pixel, Sign, pixel_after, unit }
+import ./pieces { Piece, Sign, pixel_after, unit }
 import ./prediction { Counter, Mixer, hash }
 import ./range_coder { Channel }
 import ./strip { Strip }
@@ -74,14 +74,15 @@ pub simd fn TipCoder.read(edit self, edit input: Reader, edit guess: Strip, all:
 // images, so they're alike when they're measured in those directions.
 data Tip {
   piece: Piece,
-  end: Pixel,
+  end: End,
   middle: Int,
   heading: Sign,
   side: Sign,
   slope: Steepness,
-  width: Int,
+  width: Size,
 }
 
+type End = Int where -(1 << 38) <= it <= 1 << 38
 type Steepness = Int where 0 <= it <= max_slope * unit
 
 inline fn Tip.new(piece: Piece, heading: Sign) -> Tip {
@@ -196,7 +197,7 @@ inline fn TipCoder.code(
       2 * outward,
       2 * sideways,
     ] {
-      near = 2 * near + Int(strip.pixel(cell.at - back))
+      near = ((near << 1) & 0x7f) | Int(strip.pixel(cell.at - back))
     }
 
     // These are measured along the stroke and square to it, in halves of a pixel.
