@@ -18,9 +18,9 @@ DRAWINGS = [
     ("blank", 6_000_000, 40, 3, 35, lambda y, n: bytes(n)),
     ("speck", 3_000_000, 70, 8, 27, lambda y, n: bytes(n - 1) + bytes([y == 69])),
     ("roll", 8, 2_000_000, 16, 3, lambda y, n: bytes([y % 100_000 == 0])),
-    ("comb", 200_000, 600, 34, 8, lambda y, n: b"\x80\0" * (n // 2)),
+    ("comb", 200_000, 200, 18, 4, lambda y, n: b"\x80\0" * (n // 2)),
     ("dashes", 16_000, 2000, 7, 3, lambda y, n: bytes([224 * (y % 130 < 100), 0]) * (n // 2)),
-    ("noise", 200_000, 200, 27, 10, lambda y, n: noise.randbytes(n)),
+    ("noise", 200_000, 70, 16, 6, lambda y, n: noise.randbytes(n)),
 ]
 
 
