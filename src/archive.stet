@@ -15,12 +15,12 @@
 import crc
 import leb128
 import parallel
-import ./bands { Band, Format }
+import ./bands { Band, Format, Sketch }
 import ./bitmap { Bitmap, Side, tile_side }
 import ./canvas { Canvas }
 import ./checksums
 import ./description
-import ./pieces { Piece, Redrawing }
+import ./pieces { Redrawing }
 import ./pixels { RowCoder }
 import ./range_coder { Decoder, Encoder }
 import ./strip { Strip, max_rows }
@@ -44,13 +44,13 @@ pub table Problem | message: Str {
 pub fn encode(picture: Bitmap, strokes: [Stroke]) -> List<u8> {
   // A file is at least as large as its bands are.
   spec parts = bands.plan(picture)
-  spec drawn = pieces.of_strokes(strokes)
+  spec drawn = Sketch(strokes)
   claim every band in parts { bands.encode(picture, band, drawn) returns _ }
   claim result.size >= parts.sum(band => bands.encode(picture, band, drawn).size)
 
-  (plan, all) = (bands.plan(picture), pieces.of_strokes(strokes))
+  (plan, sketch) = (bands.plan(picture), Sketch(strokes))
   sections = parallel.filled_by(plan.size + 1, i => {
-    if i < plan.size { bands.encode(picture, plan[i], all) } else { describe(strokes) }
+    if i < plan.size { bands.encode(picture, plan[i], sketch) } else { describe(strokes) }
   })
 
   seal(signature, picture.width, picture.height, join(plan, sections))
@@ -160,9 +160,11 @@ pub fn most_memory(file: [u8]) -> Int {
   strokes = if format_of(file) is not none { read_section(file, edit at) else file } else { file }
 
   // In each band of a batch, every pixel of a row may be an edge, and every tile may have ink. A
-  // byte has room for at most 20 of a hatch's rules.
+  // byte has room for at most 20 of a hatch's rules, and in the third format each band may have a
+  // shape for each.
   bands = 1024 * width + 64 * height + min(width * height / 2, 1 << 28)
-  (1 << 25) + bands + 8192 * min(strokes.size, 1 << 40)
+  per_byte = if file.starts_with(signature) { 32_768 } else { 8192 }
+  (1 << 25) + bands + per_byte * min(strokes.size, 1 << 40)
 }
 
 // Returns a file's format, if it's one that has bands.
@@ -237,23 +239,23 @@ inline fn Archive.each_band<E>(
   is_frugal: Bool,
   visit: fn(Int, Bitmap) fails E,
 ) fails Problem | E {
-  all = pieces.of_strokes(@strokes)
+  sketch = Sketch(@strokes)
   at_once = if is_frugal { 1 } else { batch_size }
   for first in 0..coded.size by at_once {
     batch = coded[first..min(first + at_once, coded.size)]
-    for i, part in unpack_batch(batch, @width, all) {
+    for i, part in unpack_batch(batch, @width, sketch) {
       visit(first + i, part else fail Problem.damaged)
     }
   }
 }
 
-fn unpack_batch(batch: [CodedBand], width: Side, all: [Piece]) -> List<Bitmap?> {
+fn unpack_batch(batch: [CodedBand], width: Side, sketch: Sketch) -> List<Bitmap?> {
   claim result.size == batch.size
   claim every i in 0..batch.size {
-    result[i] == bands.unpack(batch[i].body, batch[i].format, width, batch[i].band, all)
+    result[i] == bands.unpack(batch[i].body, batch[i].format, width, batch[i].band, sketch)
   }
 
-  parallel.map(batch, each => bands.unpack(each.body, each.format, width, each.band, all))
+  parallel.map(batch, each => bands.unpack(each.body, each.format, width, each.band, sketch))
 }
 
 // Passes on each row of the strokes alone, as the file's format redraws them.
@@ -316,8 +318,7 @@ pub spec fn Archive.holds(self, picture: Bitmap) -> Bool {
 spec fn Archive.holds_band(self, coded: [CodedBand], i: Int, picture: Bitmap) -> Bool {
   band = coded[i].band
   band.top == end_of(coded, i)
-    and bands.unpack(coded[i].body, coded[i].format, @width, band, pieces.of_strokes(@strokes))
-      is some(rows)
+    and bands.unpack(coded[i].body, coded[i].format, @width, band, Sketch(@strokes)) is some(rows)
     and picture.shelves.slice(band.top / tile_side, band.bottom.ceil_div(tile_side)) is some(part)
     and rows.shelves == part
 }

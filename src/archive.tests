@@ -56,7 +56,7 @@ fn with_band(width: Side, height: Side, strips: u8, pixels: [u8]) -> List<u8> {
 
 test "nor does it excuse a band of the wrong length or height" {
   picture = samples.noise(20, 8, :half, 1)
-  pixels = bands.encode(picture, Band { top: 0, bottom: 8 }, [])
+  pixels = bands.encode(picture, Band { top: 0, bottom: 8 }, Sketch([]))
   expect unpack(with_band(20, 8, 1, pixels)) == picture
   expect unpack(with_band(20, 8, 1, pixels[..pixels.size - 1])) fails :damaged
   expect unpack(with_band(20, 8, 1, pixels + [0])) fails :damaged
@@ -120,13 +120,7 @@ test "a forged band with real strokes doesn't crash the reader" (format: Format,
   :in_bands([first, ..]) = packed.pixels else panic("it has bands")
   var body = copy first.body
   body[Int(at) % body.size] = byte
-  _ = bands.unpack(
-    body,
-    format,
-    300,
-    Band { top: 0, bottom: 128 },
-    pieces.of_strokes(packed.strokes),
-  )
+  _ = bands.unpack(body, format, 300, Band { top: 0, bottom: 128 }, Sketch(packed.strokes))
 }
 
 test "a forged file with real strokes doesn't crash the reader" (at: u8, byte: u8) {

@@ -1,7 +1,7 @@
 // Codes a picture in bands of rows, which don't depend on each other, so that each core can take
 // one. For each strip of a band, the strokes are redrawn, the pixels along their edges and at their
 // tips are coded, and then the outlines of whatever is still wrong. In a band of fine texture,
-// what's still wrong is coded pixel by pixel, and the strokes are left out unless they help.
+// that's coded pixel by pixel. Some bands are smaller by another method, and then use that.
 import ./bitmap { Bitmap, Shelf, Side, tile_side }
 import ./borders { BorderCoder }
 import ./edges { EdgeCoder }
@@ -10,6 +10,7 @@ import ./pieces { Piece, Redrawing }
 import ./pixels { RowCoder }
 import ./range_coder { Channel, certain }
 import ./strip { Row, Strip, max_rows }
+import ./strokes { Stroke }
 import ./tips { TipCoder }
 import ./wide_coder { Reader, Writer }
 
@@ -59,44 +60,71 @@ pub fn is_texture(picture: Bitmap, band: Band) -> Bool {
 
 const texture_chance = certain / 16
 
-// Returns a band's bytes, which are none at all if it's blank.
-pub fn encode(picture: Bitmap, band: Band, all: [Piece]) -> List<u8> {
-  if picture.inked_tiles(band.top, band.bottom) == 0 { return [] }
-  if all.is_empty() { return encode_with(picture, band, [], false) }
+// A drawing's strokes, and the pieces that they're redrawn in.
+pub type Sketch { strokes: List<Stroke>, pieces: List<Piece> }
 
-  guided = encode_with(picture, band, all, true)
-  if not is_texture(picture, band) { return guided }
+pub fn Sketch.new(strokes: [Stroke]) -> Sketch {
+  Sketch { strokes: copy strokes, pieces: pieces.of_strokes(strokes) }
+}
+
+// How a band uses the strokes. A guided one corrects their redrawing, and then codes the rest. A
+// shaded one codes every pixel with the strokes as context, as the first format did, which is slow.
+type Method = plain | guided | shaded
+
+// Returns a band's bytes, which are none at all if it's blank.
+pub fn encode(picture: Bitmap, band: Band, sketch: Sketch) -> List<u8> {
+  if picture.inked_tiles(band.top, band.bottom) == 0 { return [] }
+  if sketch.pieces.is_empty() {
+    return encode_by(picture, band, sketch, :plain).writer.finish()
+  }
+
+  coder = encode_by(picture, band, sketch, :guided)
+  var others = List<Method>()
 
   // Strokes explain fine hatching, but only get in the way of a halftone.
-  plain = encode_with(picture, band, all, false)
-  if guided.size < plain.size { guided } else { plain }
+  if is_texture(picture, band) { others.push(:plain) }
+
+  // Pinholes in the strokes, or close lines that cross them, leave very many small marks.
+  if coder.blemishes * max_blemish_share > coder.redrawn { others.push(:shaded) }
+
+  var best = coder.writer.finish()
+  for method in others {
+    body = encode_by(picture, band, sketch, method).writer.finish()
+    if body.size <= best.size { best = body }
+  }
+
+  best
 }
 
-fn encode_with(picture: Bitmap, band: Band, all: [Piece], is_guided: Bool) -> List<u8> {
-  var coder = StripWriter(picture, band, all, is_guided)
+// Shading is tried if more than one redrawn pixel in this many has a wrong one left on or by it.
+const max_blemish_share = 128
+
+fn encode_by(picture: Bitmap, band: Band, sketch: Sketch, method: Method) -> StripWriter {
+  var coder = StripWriter(picture, band, sketch, method)
   for i in 0..band.strip_count() { coder.write(picture, band, i) }
-  coder.writer.finish()
+  coder
 }
 
-// Returns a size that a band's bytes would reach with no pieces, by coding it until it has more
+// Returns a size that a band's bytes would reach with no strokes, by coding it until it has more
 // than `enough`.
 pub fn least_size(picture: Bitmap, band: Band, enough: Int) -> Size {
-  claim if encode(picture, band, []) returns whole { result <= whole.size }
+  claim if encode(picture, band, Sketch([])) returns whole { result <= whole.size }
 
   if picture.inked_tiles(band.top, band.bottom) == 0 { return 0 }
 
-  var coder = StripWriter(picture, band, [], false)
+  sketch = Sketch([])
+  var coder = StripWriter(picture, band, sketch, :plain)
   for i in 0..band.strip_count() {
-    invariant if encode_with(picture, band, [], false) returns _ {
-      identical(coder, encode_with.given(picture, band, [], false).after(i).coder)
+    invariant if encode_by(picture, band, sketch, :plain) returns _ {
+      identical(coder, encode_by.given(picture, band, sketch, :plain).after(i).coder)
     }
 
     if coder.writer.size() > enough {
       // No later strip would take any bytes back.
-      prove if encode_with(picture, band, [], false) returns _ {
+      prove if encode_by(picture, band, sketch, :plain) returns _ {
         every later in i..band.strip_count() + 1 {
           coder.writer.size()
-            <= encode_with.given(picture, band, [], false).after(later).coder.writer.size()
+            <= encode_by.given(picture, band, sketch, :plain).after(later).coder.writer.size()
         }
       }
 
@@ -116,10 +144,10 @@ spec fn RestCoder.fits(self, width: Side) -> Bool {
   if self is :pixels(coder) { coder.width == width } else { true }
 }
 
-fn RestCoder.new(width: Side, is_fine: Bool) -> RestCoder {
+fn RestCoder.new(width: Side, band: Band, is_fine: Bool, shading: [Stroke]) -> RestCoder {
   claim result.fits(width)
 
-  if is_fine { :pixels(RowCoder(width, [])) } else { :outlines(OutlineCoder()) }
+  if is_fine { :pixels(RowCoder(width, shading, band.top)) } else { :outlines(OutlineCoder()) }
 }
 
 // Redraws the strokes, and corrects their edges and their tips.
@@ -133,19 +161,50 @@ fn Guide.new(all: [Piece], band: Band) -> Guide {
   }
 }
 
-// A guided writer has a second strip, for what the reader will have guessed.
-type StripWriter { writer: Writer, guided: (Guide, Strip)?, rest: RestCoder, strip: Strip }
+// A guided writer has a second strip, for what the reader will have guessed. It counts that strip's
+// ink, and the pixels on or by it that are left wrong.
+type StripWriter {
+  writer: Writer,
+  guided: (Guide, Strip)?,
+  rest: RestCoder,
+  strip: Strip,
+  redrawn: Int = 0,
+  blemishes: Int = 0,
+}
 
-fn StripWriter.new(picture: Bitmap, band: Band, all: [Piece], is_guided: Bool) -> StripWriter {
+fn StripWriter.new(picture: Bitmap, band: Band, sketch: Sketch, method: Method) -> StripWriter {
   var writer = Writer()
-  is_fine = writer.code(texture_chance, is_texture(picture, band))
-  if is_fine and not all.is_empty() { _ = writer.code(certain / 2, is_guided) }
+  is_fine = writer.code(texture_chance, method == :shaded or is_texture(picture, band))
+  _ = code_method(edit writer, :third, sketch, is_fine, method)
   StripWriter {
     writer,
-    guided: if is_guided { (Guide(all, band), Strip(picture.width, picture.height)) } else { none },
-    rest: RestCoder(picture.width, is_fine),
+    guided: if method == :guided {
+      (Guide(sketch.pieces, band), Strip(picture.width, picture.height))
+    } else {
+      none
+    },
+    rest: RestCoder(
+      picture.width,
+      band,
+      is_fine,
+      if method == :shaded { sketch.strokes } else { [] },
+    ),
     strip: Strip(picture.width, picture.height),
   }
+}
+
+// Codes a band's method, where there's a choice, and returns it. A reader ignores `method`.
+inline fn code_method(
+  edit channel: any Channel,
+  format: Format,
+  sketch: Sketch,
+  is_fine: Bool,
+  method: Method,
+) -> Method {
+  if sketch.pieces.is_empty() { return :plain }
+  if not is_fine { return :guided }
+  if format == :second or channel.code(certain / 2, method == :plain) { return :plain }
+  if channel.code(certain / 2, method == :shaded) { :shaded } else { :guided }
 }
 
 fn StripWriter.write(edit self, picture: Bitmap, band: Band, number: Size) {
@@ -159,6 +218,8 @@ fn StripWriter.write(edit self, picture: Bitmap, band: Band, number: Size) {
     guide.edges.write(edit @writer, edit guess, @strip, guide.redrawing.active)
     guide.tips.write(edit @writer, edit guess, @strip, guide.redrawing.active)
     @strip.flip_by(guess)
+    @redrawn += guess.count_near(guess)
+    @blemishes += @strip.count_near(guess)
   }
 
   match edit @rest {
@@ -174,27 +235,26 @@ fn StripWriter.write(edit self, picture: Bitmap, band: Band, number: Size) {
 pub type Format = second | third
 
 // Returns a band's rows, or none if its bytes are damaged.
-pub fn unpack(body: [u8], format: Format, width: Side, band: Band, all: [Piece]) -> Bitmap? {
+pub fn unpack(body: [u8], format: Format, width: Side, band: Band, sketch: Sketch) -> Bitmap? {
   claim never panics
 
   if body.is_empty() { return Bitmap.blank(width, band.bottom - band.top) }
 
   var reader = Reader(body)
   is_fine = reader.code(texture_chance, false)
-  is_guided =
-    not all.is_empty() and (not is_fine or (format == :third and reader.code(certain / 2, false)))
-  var rest = RestCoder(width, is_fine)
-  rows = if not is_guided {
+  method = code_method(edit reader, format, sketch, is_fine, :plain)
+  var rest = RestCoder(width, band, is_fine, if method == :shaded { sketch.strokes } else { [] })
+  rows = if method != :guided {
     from_strips(width, band, (edit strip) => rest.read(edit reader, edit strip))
   } else if format == :second {
-    var redrawing = Redrawing(all, band.top, band.bottom), borders = BorderCoder()
+    var redrawing = Redrawing(sketch.pieces, band.top, band.bottom), borders = BorderCoder()
     from_strips(width, band, (edit strip) => {
       redrawing.draw(edit strip)
       borders.read(edit reader, edit strip, redrawing.active)
       rest.read(edit reader, edit strip)
     })
   } else {
-    var guide = Guide(all, band)
+    var guide = Guide(sketch.pieces, band)
     from_strips(width, band, (edit strip) => {
       guide.redrawing.draw(edit strip)
       guide.edges.read(edit reader, edit strip, guide.redrawing.active)

@@ -2,6 +2,7 @@
 // it is inside or outside the nearest edge, since that's what tells how sure to be of it.
 import ./bitmap { Side }
 import ./shapes { Sweep, reach }
+import ./strip
 import ./strokes { Stroke }
 
 // Each row has this many spare items on both sides, so that its ends need no special case.
@@ -81,11 +82,11 @@ pub type Canvas {
 }
   claim @rows[0].fits(@width) and @rows[1].fits(@width) and @rows[2].fits(@width)
 
-pub fn Canvas.new(width: Side, strokes: [Stroke]) -> Canvas {
+pub fn Canvas.new(width: Side, strokes: [Stroke], top: strip.Row = 0) -> Canvas {
   claim result.width == width
   claim never panics
 
-  Canvas { width, sweep: Sweep(strokes), rows: [Row(width), Row(width), Row(width)] }
+  Canvas { width, sweep: Sweep(strokes, top), rows: [Row(width), Row(width), Row(width)] }
 }
 
 pub fn Canvas.draw_row(edit self) {

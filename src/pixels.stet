@@ -1,5 +1,5 @@
 // Codes a picture a row at a time, predicting each pixel from those near it and from the
-// redrawn strokes. The first format coded everything this way, and the second codes only textures.
+// redrawn strokes. The first format coded everything this way, and the others code only some bands.
 //
 // Where nothing nearby suggests ink, one flag stands for a whole row, a word of 64 pixels or a byte
 // of 8. So blank paper costs almost no time and no space.
@@ -7,6 +7,7 @@ import ./bitmap { Side }
 import ./canvas { Canvas, level_bits, margin }
 import ./prediction { Counter, Mixer }
 import ./range_coder { Channel }
+import ./strip { Row }
 import ./strokes { Stroke }
 
 // Each kind of context has its own part of one table of counters. These are where they start.
@@ -35,7 +36,8 @@ pub type RowCoder {
   claim @canvas.width == @width and @counters.size == counter_count
   claim every i in 0..4 { @rows[i].size == bitmap.stride(@width) + 2 * margin }
 
-pub fn RowCoder.new(width: Side, strokes: [Stroke]) -> RowCoder {
+// The first row that it codes is `top`.
+pub fn RowCoder.new(width: Side, strokes: [Stroke], top: Row = 0) -> RowCoder {
   claim result.width == width
   claim never panics
 
@@ -43,7 +45,7 @@ pub fn RowCoder.new(width: Side, strokes: [Stroke]) -> RowCoder {
   RowCoder {
     width,
     rows: [blank, blank, blank, blank],
-    canvas: Canvas(width, strokes),
+    canvas: Canvas(width, strokes, top),
     counters: prediction.counters(counter_count),
     plain_mixer: Mixer<3>.new(),
     guided_mixers: [Mixer<5>.new(); 2],

@@ -1,6 +1,7 @@
-// Works out how deep each pixel lies in a stroke, for files in the first format. This has to agree
-// with their writer to the last bit, so it uses only integers.
+// Works out how deep each pixel lies in a stroke, for the first format and for shaded bands. This
+// has to agree with their writer to the last bit, so it uses only integers.
 import ./bitmap { Side }
+import ./strip { Row }
 import ./strokes { Arc, Hatch, Length, Line, Pen, Place, Rule, Slope, Stroke, fine, slope_bits }
 
 // Depths are measured in this many steps to a pixel, and are negative outside the ink.
@@ -232,17 +233,17 @@ type LastRow = Int where -1 <= it <= bitmap.max_side
 
 // Goes down a picture, and keeps track of the shapes that cross the current row.
 pub type Sweep {
-  y: LastRow = -1,
+  y: LastRow,
   waiting: List<Shape>,  // The next to begin is last.
   active: List<Shape> = [],
 }
 
-pub fn Sweep.new(all: [Stroke]) -> Sweep {
+pub fn Sweep.new(all: [Stroke], top: Row = 0) -> Sweep {
   claim never panics
 
   var waiting = all.flat_map(stroke => of_stroke(stroke))
   waiting.sort_by_int(shape => -shape.top)
-  Sweep { waiting }
+  Sweep { y: top - 1, waiting }
 }
 
 // Moves to the next row, and visits the pixels of each shape there.

@@ -63,6 +63,21 @@ pub simd fn Strip.flip_by(edit self, other: Strip) {
   for i, byte in other.bytes { @bytes[i] ^= byte }
 }
 
+// Counts the pixels of ink that are on another strip's, or straight above or below it.
+pub simd fn Strip.count_near(self, other: Strip) -> Int {
+  require other.bytes.size == @bytes.size
+
+  var count = 0
+  for at in @row_start(@top)..@row_start(@bottom) by 8 {
+    near = other.bytes.load_le64(at - @stride)
+      | other.bytes.load_le64(at)
+      | other.bytes.load_le64(at + @stride)
+    count += (@bytes.load_le64(at) & near).count_ones()
+  }
+
+  count
+}
+
 pub simd fn Strip.flip_row(edit self, y: Int, pixels: [u8]) {
   require @top <= y < @bottom, pixels.size == bitmap.row_size(@width)
   claim never panics

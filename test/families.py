@@ -41,13 +41,15 @@ def patches(paper, radii=(300, 480), pens=(1, 4), spacings=(9, 40)):
                     paper.rows[cy + dy][cx + dx] = INK
 
 
-def circles(paper, radii=(40, 1500), brush=1):
-    """40 circles, as the midpoint method draws them with a square brush."""
+def circles(paper, radii=(40, 1500), brush=1, rings=1):
+    """40 circles, as the midpoint method draws them with a square brush. One that's thickened with
+    more rings has pinholes between them."""
     for _ in range(40):
         radius = paper.random.randint(*radii)
         cx, cy = (paper.random.randrange(radius, side - radius) for side in (WIDTH, HEIGHT))
-        for u in range(int(radius * 0.7072) + 1):
-            v = round((radius * radius - u * u) ** 0.5)
+        for r, u in ((radius - k, u) for k in range(rings)
+                     for u in range(int((radius - k) * 0.7072) + 1)):
+            v = round((r * r - u * u) ** 0.5)
             for dx, dy in [(u, v), (v, u)]:
                 for x, y in [(dx, dy), (-dx, dy), (dx, -dy), (-dx, -dy)]:
                     stamp(paper, cx + x, cy + y, brush)

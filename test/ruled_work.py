@@ -20,6 +20,8 @@ SHEETS = [
     ("compass", {"pen": 9}, 1203),
     ("patches", {"radii": (60, 200), "pens": (1, 2)}, 1207),
     ("patches", {"radii": (150, 300), "pens": (4, 10), "spacings": (16, 60)}, 1865),
+    ("circles", {"rings": 2}, 10256),
+    ("circles", {"rings": 3}, 15239),
 ]
 
 
