@@ -10,21 +10,23 @@ import zlib
 
 GOLDEN = pathlib.Path(__file__).resolve().parent / "golden"
 
-# NAME-1.rdc and NAME-2.rdc are one drawing, as the first release of each format packed it. After
-# the name come the CRC-32 of the original PBM, and those of the two releases' own redrawings.
+# NAME-1.rdc to NAME-3.rdc are one drawing, as the first release of each format packed it. After
+# the name come the CRC-32 of the original PBM, and those of each release's own redrawing.
 DRAWINGS = [
     # A whole A4 sheet.
-    ("clean", 0x7457fd62, 0x0161c868, 0x18da69a5),
+    ("clean", 0x7457fd62, 0x0161c868, 0x18da69a5, 0x25100eb0),
     # Ragged lines, dashes and lettering, cut to odd sides.
-    ("plan", 0xfb8dc75c, 0x2c8c80d2, 0x5ebd2610),
+    ("plan", 0xfb8dc75c, 0x2c8c80d2, 0x5ebd2610, 0x12b3b21c),
     # A halftone, blank paper and noise.
-    ("halftone", 0x98a1192e, 0x4baaf793, 0x4baaf793),
+    ("halftone", 0x98a1192e, 0x4baaf793, 0x4baaf793, 0x4baaf793),
     # Strokes of every kind and size, which have nothing to do with the ink.
-    ("stray", 0x61723f9b, 0xac77c290, 0xc5efb8a9),
+    ("stray", 0x61723f9b, 0xac77c290, 0xc5efb8a9, 0xc5efb8a9),
     # 9 by 70,001 pixels.
-    ("tall", 0x2ca9335b, 0xae5a6e05, 0xae5a6e05),
+    ("tall", 0x2ca9335b, 0xae5a6e05, 0xae5a6e05, 0xae5a6e05),
     # 300,007 by 70 pixels.
-    ("wide", 0x89a2ebc8, 0x7b69f162, 0x7b69f162),
+    ("wide", 0x89a2ebc8, 0x7b69f162, 0x7b69f162, 0x7b69f162),
+    # Fine hatching, a halftone and plotted circles, with a band made to take each method.
+    ("fine", 0xf7e0548e, None, None, 0xb50b8aa1),
 ]
 
 
@@ -34,6 +36,8 @@ def checksum(command, file):
 
 for name, original, *redrawings in DRAWINGS:
     for version, redrawing in enumerate(redrawings, 1):
+        if redrawing is None:
+            continue
         file = GOLDEN / f"{name}-{version}.rdc"
         assert file.read_bytes().startswith(b"RDC%d" % version), file.name
         assert checksum("unpack", file) == original, file.name

@@ -27,5 +27,5 @@ for module in modules:
             modules.append(name)
 
 # The search has to reach the coders, and to see floats where there are some.
-assert {"votes", "shapes", "pieces"} <= set(modules)
+assert {"votes", "shapes", "pieces", "tracks", "tips"} <= set(modules)
 assert FLOATS.search(code_of("trials"))
