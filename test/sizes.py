@@ -13,18 +13,18 @@ def ruled(*arguments, data):
 
 
 # Each family has how many times smaller it should be than run coding, and than with no strokes if
-# they help it. Then come its size in the first format, whose coder was slower and mostly tighter,
-# and how many times that it may take now. README.md and NOTES.md quote these.
+# they help it. Then come its size in the first format, whose coder was much slower, and how many
+# times that it may take now. README.md quotes these.
 FAMILIES = [
-    ("clean", 20, 2.3, 9298, 1.1),
-    ("scanned", 5, 1.4, 46_879, 1.1),
-    ("plotted", 90, 7, 985, 4 / 3),
-    ("patches", 55, 4.8, 3249, 4 / 3),
-    ("circles", 22, 2.7, 1661, 4 / 3),
-    ("tables", 80, 2.8, 512, 1.03),
-    ("dashes", 4, None, 17_265, 1.27),
-    ("stipple", 2.3, None, 41_413, 1.15),
-    ("lettering", 9.5, None, 30_428, 0.51),
+    ("clean", 22.5, 2.6, 9298, 1.0),
+    ("scanned", 5.6, 1.46, 46_879, 1.06),
+    ("plotted", 195, 15, 985, 0.9),
+    ("patches", 150, 13, 3249, 0.77),
+    ("circles", 115, 14, 1661, 0.92),
+    ("tables", 84, 3, 512, 0.99),
+    ("dashes", 4.6, 1.08, 17_265, 1.15),
+    ("stipple", 2.3, None, 41_413, 1.14),
+    ("lettering", 9.5, None, 30_428, 0.5),
 ]
 
 for name, against_runs, against_plain, first_size, growth in FAMILIES:
