@@ -1,7 +1,7 @@
 # Notes
 
 ## Open questions
-None.
+- Does memory that's asked for and never used count as taken? The trial of a file can only count what's asked for, so it allows two thirds of the memory and not half. That covered every file that was tried in the second and third formats. But the first format's reader asks for about 4.4 bytes for each pixel of width, and may use a sixth of that. So a first-format drawing that's over 2 million pixels wide can be refused while it would use under half. A larger `STET_MEMORY` unpacks it.
 
 ## Rules that must always hold
 1. Every pixel of my drawing comes back exactly, including specks and lettering that no stroke explains.
@@ -24,6 +24,6 @@ None.
 - A command that's killed may leave a hidden file ending in `.saving~` beside the output. The next run with that output removes it.
 - A stroke's saving is estimated from short trials along it, each stroke by itself. Its description is what it takes in the file, after the strokes that were kept before it. So like strokes that would only pay together are all dropped.
 - A hatch pays as a whole, and its lines needn't each pay. Before it's judged, it loses each line that wouldn't pay even if all the proposed lines were kept.
-- Strokes are looked for in ink up to 60 pixels wide, in drawings at least 16 pixels each way. One has to be at least 80 long, or 12 in a hatch, and one that runs within about 6 pixels of another may be missed. A hatch has to start with three evenly spaced lines, and one whose lines are more than 128 pixels apart may be kept as separate lines. None are looked for in a band of rows that's mostly halftone, noise or very fine hatching. These only affect the size.
-- `redraw` draws strokes as the file's format does. The second cuts their ends square to a row or a column.
+- Strokes are looked for in ink up to 60 pixels wide, in drawings at least 16 pixels each way. One has to be at least 80 long, or 12 in a hatch, and one that runs less than 5 pixels from another may be missed. A hatch has to start with three evenly spaced lines, and one whose lines are more than 128 pixels apart may be kept as separate lines. These only affect the size.
+- `redraw` draws strokes as the file's format does. The second and third cut their ends square to a row or a column.
 - The checksum catches accidents, and not forgery. A forged file may unpack to some other drawing, or be refused after some rows have gone to standard output.

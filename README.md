@@ -1,6 +1,6 @@
 # ruled
 
-Packs black-and-white technical drawings without loss. It traces thin runs of ink, fits lines and arcs to them, and groups evenly spaced lines into hatches. Then it redraws those in integers, and range-codes the real pixels with the redrawing and their neighbors as context: first the pixels along each stroke's borders, and then the outlines of whatever the redrawing still has wrong. A sheet is divided into bands, so that all cores can work on it.
+Packs black-and-white technical drawings without loss. It traces thin runs of ink, fits lines and arcs to them, and groups evenly spaced lines into hatches. Then it redraws those in integers, and range-codes the real pixels with the redrawing and their neighbors as context: first the pixels along each stroke's edges and at its ends, and then the outlines of whatever the redrawing still has wrong. A sheet is divided into bands, so that all cores can work on it.
 
 Build it with `stet build -o ruled`. It reads PBM pictures, raw or plain.
 
@@ -10,7 +10,7 @@ Build it with `stet build -o ruled`. It reads PBM pictures, raw or plain.
     ./ruled redraw sheet.rdc strokes.pbm             # just the strokes that were kept
     ./ruled pack --no-strokes sheet.pbm - | wc -c    # - is standard input or output
 
-It exits with 1 if its input isn't a valid drawing or packed file, or needs too much memory to unpack, and with 2 for a wrong command line or a file that it can't read or write.
+It exits with 1 if its input isn't a valid drawing or packed file, or would need too much memory to unpack or redraw, and with 2 for a wrong command line or a file that it can't read or write.
 
 ## Sizes and speed
 
@@ -18,34 +18,39 @@ These sheets are at 600 dots an inch, and come from test/sheet.py. No real scans
 
 | Sheet | Runs | No strokes | Packed | To pack | To unpack |
 |-|-:|-:|-:|-:|-:|
-| A4, clean | 210 KB | 24 KB | 10 KB | 13 ms | 8 ms |
-| A4, askew with ragged edges | 279 KB | 72 KB | 50 KB | 23 ms | 9 ms |
-| A0, askew with ragged edges | | 699 KB | 612 KB | 0.19 s | 0.07 s |
-| A0, blank | | 23 bytes | 23 bytes | 9 ms | 0.03 s |
+| A4, clean | 210 KB | 24 KB | 9 KB | 23 ms | 11 ms |
+| A4, askew with ragged edges | 279 KB | 72 KB | 49 KB | 32 ms | 14 ms |
+| A0, askew with ragged edges | | 699 KB | 589 KB | 0.4 s | 0.15 s |
+| A0, blank | | 23 bytes | 23 bytes | 7 ms | 0.02 s |
 
-Packing the A0 sheet takes 40 MB of memory, and unpacking it 13 MB. A plain PBM, or one from a pipe, is also held whole while it's read.
+Packing the A0 sheet takes about 50 MB of memory, and unpacking it 18 MB. A plain PBM, or one from a pipe, is also held whole while it's read.
 
-Files are written in the second format. On a mixed load it packs and unpacks about 20 times as fast as the first, and its files are about 8% larger. Files in the first format still unpack. `python3 slow/load.py FOLDER ./ruled` makes that load and times it.
+Files are written in the third format. On a mixed load it takes about twice as long as the second to pack and to unpack, and its files are 3.6% smaller. Files in the first and second formats still unpack. `python3 slow/load.py FOLDER ./ruled` makes that load and times it.
 
-Some kinds of sheet grew much more than that. These are A4, from test/families.py, and their sizes are in bytes.
+Ruled work gains much more than that. These sheets are A4, from test/families.py and test/fine_work.py, and their sizes are in bytes.
 
-| Sheet | Runs | No strokes | Packed | In the first format |
+| Sheet | No strokes | Packed | In the second format | In the first |
 |-|-:|-:|-:|-:|
-| Long one-pixel lines | 175,508 | 13,565 | 1,866 | 985 |
-| Round patches of hatching | 376,372 | 33,093 | 6,601 | 3,249 |
-| One-pixel circles | 175,307 | 21,745 | 7,671 | 1,661 |
-| Level and upright rules | 42,971 | 1,517 | 511 | 512 |
-| Ragged dashes | 91,816 | 21,381 | 21,381 | 17,265 |
-| Loose stipple | 112,155 | 46,393 | 46,393 | 41,413 |
-| Clean lettering | 147,325 | 14,953 | 14,953 | 30,428 |
+| Long one-pixel lines | 13,565 | 831 | 1,866 | 985 |
+| Round patches of hatching | 33,093 | 2,366 | 6,601 | 3,249 |
+| One-pixel circles | 21,745 | 1,429 | 7,671 | 1,661 |
+| Hatching 5.5 pixels apart | 34,069 | 472 | 34,069 | 1,782 |
+| Hatching 7.2 pixels apart | 26,589 | 494 | 26,589 | 837 |
+| Level and upright rules | 1,517 | 491 | 511 | 512 |
+| Ragged dashes | 21,381 | 19,423 | 21,381 | 17,265 |
+| Loose stipple | 46,393 | 46,393 | 46,393 | 41,413 |
+| Clean lettering | 14,953 | 14,953 | 14,953 | 30,428 |
+
+Hatching is looked for at any angle if its lines are at least 5 pixels apart, measured square to them from middle to middle. That's 0.4 mm at 300 dots an inch. Finer hatching may be taken for a halftone, and get no strokes. In a band of rows that's mostly fine hatching or halftone, a line has to run clear of others for 32 pixels somewhere, so fine cross-hatching is found only in part.
 
 ## What's proved
 
 - A file is never larger than the same coder makes with no strokes, and has the chosen strokes exactly when they make it smaller. This supposes that coding the drawing each way would finish.
 - A proposed stroke is chosen exactly when its estimated saving exceeds the price of describing it after the strokes that were chosen before it. A hatch counts as one stroke, after it has lost just the lines that wouldn't pay even if every proposed line were kept. How good the estimates are, and that the price is what the file really spends, is only tested.
 - A file whose checksum is wrong is refused.
+- `pack` writes nothing until it has passed the two checks of memory that `unpack` and `redraw` make. That they then give the same answer is only tested.
 - No input can crash the reading of a PBM, whether it's raw or plain, or in a file or a pipe. That the right pixels are read isn't part of this.
-- No file can crash `unpack` or `redraw`, in either format, even if it's forged and has a right checksum.
+- No file can crash `unpack` or `redraw`, in any format, even if it's forged and has a right checksum.
 
 No proof covers running out of memory or time. That the rest of `pack` can't crash is only tested.
 
@@ -55,12 +60,14 @@ Every pixel comes back. `pack` unpacks its own result with the code that `unpack
 
 It's proved that packing can't return a file that fails either part. That the check always passes is only tested. It can't see a slip in parsing a PBM's header or a plain one's digits, in choosing which bytes of a file to read, or in writing the output's header, so those are only tested too.
 
-A packed file whose header allows it to need much memory is first tried under a limit, and refused if it goes over. The estimate that picks those files isn't proved.
+A packed file whose header allows it to need much memory is first tried under a limit, and refused if it goes over. `pack` tries its own file in the same way. The estimate that picks those files isn't proved.
 
 ## What's only tested
 
 - The integer redrawing agrees with plain geometry, and lines, arcs and hatches are found.
 - Files are much smaller than run coding makes them, on nine families of sheets, and none of those grows unnoticed (test/sizes.py). Blank paper is skipped quickly (test/largest.py).
+- Ruled work with other angles, radii and pens is at most a third larger than in the first format (test/ruled_work.py). Fine hatching is found, and halftones and noise are no larger than in the second (test/fine_work.py).
+- With little memory, `pack` refuses just the drawings that `unpack` or `redraw` would, and they refuse none that takes half of it or less. That's tried on seven shapes of drawing (test/memory.py).
 - The time grows about as fast as the drawing does, for seven patterns of rules (test/growth.py).
 - Old files still unpack, and are redrawn as they were. Seven files pin each format, with whole sheets, halftones, odd shapes and stray strokes (test/formats.py and src/archive.tests).
 - Unpacking uses only integers. A script looks for floating point in the source of each module that it uses (test/integers.py).
@@ -79,9 +86,10 @@ A packed file whose header allows it to need much memory is first tried under a 
 | recovery, rounding, trials, savings | Turning those into strokes, and keeping the ones that pay |
 | archive, bands, description, numbers, strokes | The file format |
 | pieces, strip | Redrawing |
-| borders | Coding the pixels along strokes |
+| blocks, edges, tracks, tips | Coding the pixels along strokes and at their ends |
+| borders | The same, in the second format |
 | outlines, chains, hunches | Coding the rest |
 | prediction, votes, tallies, range_coder, wide_coder | Learning chances, and range coding |
-| pixels, canvas, shapes | The first format's pixels, and bands of halftone or noise |
+| pixels, canvas, shapes | The first format's pixels, and bands of halftone, noise or specks |
 
-The last six rows of that table define the formats. The code that finds strokes uses floating point, and can change without affecting old files.
+The last seven rows of that table define the formats. The code that finds strokes uses floating point, and can change without affecting old files.
