@@ -41,7 +41,7 @@ Ruled work gains much more than that. These sheets are A4, from test/families.py
 | Loose stipple | 46,393 | 46,393 | 46,393 | 41,413 |
 | Clean lettering | 14,953 | 14,953 | 14,953 | 30,428 |
 
-Hatching is looked for at any angle if its lines are at least 5 pixels apart, measured square to them from middle to middle. That's 0.4 mm at 300 dots an inch. Finer hatching may be taken for a halftone, and get no strokes. In a band of rows that's mostly fine hatching or halftone, a line has to run clear of others for 32 pixels somewhere, so fine cross-hatching is found only in part.
+Hatching is looked for at any angle if its lines are at least 5 pixels apart, measured square to them from middle to middle. That's 0.4 mm at 300 dots an inch. Finer hatching may be taken for a halftone, and get no strokes. In a band of rows that's mostly fine hatching or halftone, a line has to run clear of others for 32 pixels somewhere, so fine cross-hatching is found only in part. Hatching whose pixels repeat exactly, as at 45 degrees, takes a few hundred bytes, which can be two or three times what the first format took.
 
 ## What's proved
 
@@ -66,7 +66,7 @@ A packed file whose header allows it to need much memory is first tried under a 
 
 - The integer redrawing agrees with plain geometry, and lines, arcs and hatches are found.
 - Files are much smaller than run coding makes them, on nine families of sheets, and none of those grows unnoticed (test/sizes.py). Blank paper is skipped quickly (test/largest.py).
-- Ruled work with other angles, radii and pens is at most a third larger than in the first format (test/ruled_work.py). Fine hatching is found, and halftones and noise are no larger than in the second (test/fine_work.py).
+- Fourteen sheets of ruled work with other angles, radii and pens are each at most a third larger than in the first format (test/ruled_work.py). Fine hatching is found, and halftones and noise are no larger than in the second (test/fine_work.py).
 - With little memory, `pack` refuses just the drawings that `unpack` or `redraw` would, and they refuse none that takes half of it or less. That's tried on seven shapes of drawing (test/memory.py).
 - The time grows about as fast as the drawing does, for seven patterns of rules (test/growth.py).
 - Old files still unpack, and are redrawn as they were. Seven files pin each format, with whole sheets, halftones, odd shapes and stray strokes (test/formats.py and src/archive.tests).
