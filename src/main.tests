@@ -1,4 +1,5 @@
 // These tests run the real main on a simulated machine.
+import codec
 import server/scenarios {
   CommandResult, check_all_or_nothing, check_concurrent, read_file, read_file_bytes, run_command,
   write_file,
@@ -135,5 +136,44 @@ test "a drawing that's overwritten while it's read isn't packed as a mixture" wi
       expect overwritten is not none
       expect outcome == refusal(2, "\"live.pbm\": it has changed since it was read")
     }
+  })
+}
+
+// The rows of some fine hatching that's 48 by 32, and of a broken ring with a speck that's 40
+// by 40.
+const hatching = [
+  "61061c30430643061861430c430c3861061c061c304306180e1861430c380c3861061c301c304306",
+  "18611861430c38613061061c304330430618614361430c38610661061c304306430e1861430c430c",
+  "3061061c061c304306180e1861430c380c3061061c301c30430e18611861430c38613061061c3043",
+  "30430e18614361430c30610661061c304306430e1861430c430c3061061c061c30430e180e186143",
+  "0c300c3061061c301c30430e18611861430c30613061061c304330430e186143",
+]
+
+const ring = [
+  "00000000000000000000000000000000007f00000007007000001c001c0000300006000040000100",
+  "000000000001000000400200000020060000003004000000100c0000001808000000080800000008",
+  "10000000041000000004100000000410000400041000000004100000000410000000041000000004",
+  "1000000004080000000808000000080c000000180400000010060000003002000000200100000040",
+  "000000000000400001000030000600001c001c00000700700000007f000000000000000000000000",
+]
+
+test "a small hatch and a small ring come back" with scenarios {
+  (width, height, digits) = each((48, 32, hatching.join("")), (40, 40, ring.join("")))
+  rows = codec.from_hex(digits) else panic("they're hexadecimal")
+  pixels = rows.map(byte => Int(byte).to_radix(2, 8)).join("")
+  with_tool(() => {
+    write_file("small.pbm", "P1\n{width} {height}\n{pixels}\n")
+    expect run_command("pack small.pbm a.rdc") == CommandResult {}
+    expect run_command("unpack a.rdc out.pbm") == CommandResult {}
+    expect read_file_bytes("out.pbm") == concat([pbm.header(width, height), rows])
+  })
+}
+
+test "a file in the second format unpacks, unless it's damaged" with scenarios {
+  with_tool(() => {
+    write_file("second.rdc", "RDC2\u{7}\u{3}\u{0}\u{1}\u{4}#5u8\u{15}h4H")
+    write_file("damaged.rdc", "RDC2\u{7}\u{3}\u{0}\u{1}\u{4}#5u9\u{15}h4H")
+    expect run_command("unpack second.rdc -") == CommandResult { stdout: "P4\n7 3\n$\u{0}\u{2}" }
+    expect run_command("unpack damaged.rdc -") == refusal(1, "can't unpack the file: it's damaged")
   })
 }
