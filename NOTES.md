@@ -1,7 +1,7 @@
 # Notes
 
 ## Open questions
-- Does memory that's asked for and never used count as taken? The trial of a file can only count what's asked for, so it allows two thirds of the memory and not half. That covered every file that was tried in the second and third formats. But the first format's reader asks for about 4.4 bytes for each pixel of width, and may use a sixth of that. So a first-format drawing that's over 2 million pixels wide can be refused while it would use under half. A larger `STET_MEMORY` unpacks it.
+- Is a huge blank page one "that memory can't hold"? Blank paper takes almost no room here, but packing looks at every row, and a megabyte of Group 4 can describe days of that. So a TIFF's page is refused for memory, even if it's blank, when at a bit a pixel it's larger than both the memory and 4 GiB. Any other page is judged by what packing it really takes.
 
 ## Rules that must always hold
 1. Every pixel of my drawing comes back exactly, including specks and lettering that no stroke explains.
@@ -12,13 +12,23 @@
 6. A ruled drawing comes out much smaller than run coding makes it, and blank paper takes almost no time.
 7. A command that fails leaves my files as they were.
 8. A file that `pack` wrote unpacks with the same memory. A valid file is refused for memory only if the work would take over half of it.
+9. A TIFF that `pack` accepts comes back with the same pages in the same order, each with the same pixels, resolution and orientation.
+10. No TIFF, however broken, crashes or hangs `pack`. No pixel is guessed, and one bad page refuses the whole file.
+
+Rules 1 to 8 hold for files of many pages too.
 
 ## Other rules
 - A drawing's width and height are each from 1 to 2,147,483,647, as in Netpbm. There's no other limit, so a small file may describe a huge blank sheet.
 - A PBM's comments, and the spare bits at the end of its rows, aren't kept.
 - A PBM that has anything but whitespace after its last pixel, such as a second picture, is refused, so that nothing is silently lost. A plain one may also end with comments.
-- `unpack` and `redraw` refuse a file, with exit code 1, if its header allows it to need over half of the memory and a trial asks for over two thirds, counting the file itself. The runtime's own report comes before the message. The memory is the machine's or the container's, unless `STET_MEMORY` gives another amount, as in `STET_MEMORY=64G`. A file that passes the trial is then unpacked on one core.
-- `pack` makes the same two trials of its file, and if either fails, it exits with 1 and writes nothing. `STET_MEMORY` doesn't limit the packing itself.
+- A TIFF's page is also "damaged" if it doesn't say whether zero is white, or how long its strips are, or if a tag that's needed has two values or one that means nothing. So is a PackBits run that goes on into the next row, and an empty Group 4 run anywhere but at either end of a row. A strip has to be wholly in the file, and whatever follows its last row is ignored.
+- A TIFF's page with a palette is "unsupported", as is one that uses Group 4's uncompressed mode.
+- A page with no orientation has orientation 1. Any other 16-bit value is carried along unread. Fractions are kept as they were written, and only `info` reduces them.
+- A TIFF's page that might need over half of the memory is packed on one core, and refused if that asks for over two thirds, counting the files.
+- A TIFF that's written is at most 4,294,967,295 bytes, and none of it is written until that's known.
+- `--page` and `info` refuse a file whose checksum is wrong, whichever page the damage is in. `info` decodes no pixels.
+- `unpack` and `redraw` refuse a file, with exit code 1, if the header of a page that's asked for allows it to need over half of the memory and a trial asks for over two thirds, counting the file itself. The runtime's own report comes before the message. The memory is the machine's or the container's, unless `STET_MEMORY` gives another amount, as in `STET_MEMORY=64G`. A page that passes the trial is then unpacked on one core.
+- `pack` makes the same two trials of its file, and if either fails, it exits with 1 and writes nothing. `STET_MEMORY` doesn't limit the packing of a PBM.
 - `pack` refuses a drawing, with exit code 2, if its file's size or time changes while it's being read.
 - An existing output file is replaced, unless it's the input. That's refused with exit code 2, even through a link or a redirection. It can't be seen through a pipe, as in `cat a | ruled redraw - a`.
 - A command that's killed may leave a hidden file ending in `.saving~` beside the output. The next run with that output removes it.

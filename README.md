@@ -10,7 +10,7 @@ Build it with `stet build -o ruled`. It reads PBM pictures, raw or plain.
     ./ruled redraw sheet.rdc strokes.pbm             # just the strokes that were kept
     ./ruled pack --no-strokes sheet.pbm - | wc -c    # - is standard input or output
 
-It exits with 1 if its input isn't a valid drawing or packed file, or would need too much memory to unpack or redraw, and with 2 for a wrong command line or a file that it can't read or write.
+It exits with 1 if its input isn't a valid drawing or packed file, or would need too much memory to unpack or redraw, and with 2 for a wrong command line or a file that it can't read or write. A drawing in the first format that's over 2 million pixels wide may need a larger `STET_MEMORY` than it will use, as in `STET_MEMORY=64G`.
 
 ## Sizes and speed
 
