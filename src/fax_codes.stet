@@ -3,7 +3,7 @@
 // No code has more bits than this.
 pub const max_code_size = 13
 
-pub type CodeSize = u8 where it <= max_code_size
+pub type CodeSize = u8 where 1 <= it <= max_code_size
 
 pub data Code { bits: u16, size: CodeSize }
 
@@ -13,6 +13,9 @@ pub const max_shift = 3
 pub const vertical = codes_of("0000010 000010 010 1 011 000011 0000011")
 pub const horizontal = code_of("001")
 pub const pass = code_of("0001")
+
+// This switches to uncompressed pixels, in a strip that's allowed to.
+pub const uncompressed = code_of("0000001111")
 
 // Two of these end a strip.
 pub const end_of_line = code_of("000000000001")
@@ -75,6 +78,50 @@ pub inline fn of_run(is_black: Bool, length: Int) -> Code {
 
   i = if length < run_step { length } else { run_step - 1 + length / run_step }
   if is_black { black[i] } else { white[i] }
+}
+
+// Whether the highest bits of a word are this code.
+pub inline fn Code.begins(self, ahead: u64) -> Bool {
+  ahead >> (64 - max_code_size) >> (max_code_size - @size) == @bits
+}
+
+// What a code stands for, and the number of its bits.
+pub data Run { length: u16, size: CodeSize }
+pub data Mode { step: Step, size: CodeSize }
+pub type Step = vertical(i8) | horizontal | pass
+
+// Each of these tables has an entry for every way that the next bits could go.
+const mode_bits = 7
+const modes = List.filled_by(1 << mode_bits, i => find_mode(u64(i) << (64 - mode_bits)))
+const white_runs = runs_by_bits(white)
+const black_runs = runs_by_bits(black)
+
+fn find_mode(ahead: u64) -> Mode? {
+  if pass.begins(ahead) { return Mode { step: :pass, size: pass.size } }
+  if horizontal.begins(ahead) { return Mode { step: :horizontal, size: horizontal.size } }
+  i = try vertical.find_where(code => code.begins(ahead))
+  Mode { step: :vertical(i8(i - max_shift)), size: vertical[i].size }
+}
+
+fn runs_by_bits(codes: [Code]) -> List<Run?> {
+  var runs = List<Run?>()
+  runs.grow_to(1 << max_code_size, none)
+  for i, code in codes {
+    length = if i < run_step { i } else { (i - run_step + 1) * run_step }
+    spare = max_code_size - Int(code.size)
+    runs[Int(code.bits) << spare..][..1 << spare].fill(Run { length: u16(length), size: code.size })
+  }
+
+  runs
+}
+
+// Returns the mode that the highest bits of a word stand for, if any.
+pub inline fn mode_at(ahead: u64) -> Mode? { modes[Int(ahead >> (64 - mode_bits))] }
+
+// The same for a run, or a part of one.
+pub inline fn run_at(is_black: Bool, ahead: u64) -> Run? {
+  i = Int(ahead >> (64 - max_code_size))
+  if is_black { black_runs[i] } else { white_runs[i] }
 }
 
 test "no code for a run begins another, and only eight zeros begin none" {

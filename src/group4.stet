@@ -2,7 +2,9 @@
 // above. Rows are as a raw PBM has them, and their spare bits are ignored.
 import cursor/bits
 import ./bitmap { Side }
-import ./fax_codes { Code, max_multiple, max_shift, run_step }
+import ./fax_codes { Code, CodeSize, max_multiple, max_shift, run_step }
+
+pub type Problem = wrong_code | wrong_length | too_few_rows | uncompressed_mode
 
 // Returns the first pixel from `start` on that isn't of a color, or `limit` if that comes first.
 inline fn run_end(row: [u8], is_black: Bool, start: Int, limit: Int) -> Int {
@@ -122,4 +124,101 @@ fn Output.put_run(edit self, is_black: Bool, length: Size) {
   }
 
   @put(fax_codes.of_run(is_black, left))
+}
+
+// Reads one strip. If `is_reversed`, each byte's lowest bit comes first.
+pub type Decoder { strip: [u8], is_reversed: Bool, position: Int = 0 }
+  where 0 <= position <= 8 * strip.size
+
+pub fn Decoder.new(strip: [u8], is_reversed: Bool) -> Decoder { Decoder { strip, is_reversed } }
+
+// Returns the next bits, from the highest. Those past the end are zeros.
+inline fn Decoder.ahead(self) -> u64 {
+  word = word_at(@strip, @position >> 3)
+  ordered = if @is_reversed { word.reverse_bits().swap_bytes() } else { word }
+  ordered <<% (@position & 7)
+}
+
+inline fn Decoder.skip(edit self, size: CodeSize) fails Problem {
+  if @position + size > 8 * @strip.size { fail :too_few_rows }
+  @position += size
+}
+
+// Says why the next bits aren't a mode's code.
+fn Decoder.problem(self) -> Problem {
+  if fax_codes.uncompressed.begins(@ahead()) { return :uncompressed_mode }
+  is_over = 8 * @strip.size - @position < 8 or fax_codes.end_of_line.begins(@ahead())
+  if is_over { :too_few_rows } else { :wrong_code }
+}
+
+// Reads the next row. The one above a strip's first is blank.
+pub fn Decoder.read_row(edit self, above: [u8], edit row: [u8], width: Side) fails Problem {
+  require above.size == row.size == bitmap.row_size(width)
+  claim never panics
+  claim terminates
+
+  row.fill(0)
+  var x = -1, is_black = false
+  while x < width {
+    decreases 8 * @strip.size - @position
+
+    mode = fax_codes.mode_at(@ahead()) else fail @problem()
+    @skip(mode.size)
+    start = max(x, 0)
+    match mode.step {
+      :pass => {
+        end = run_end(above, not is_black, next_change(above, is_black, x, width), width)
+        if end == width { fail :wrong_code }
+        if is_black { ink(edit row, start, end) }
+        x = end
+      }
+      :vertical(shift) => {
+        change = next_change(above, is_black, x, width) + shift
+        if change <= x { fail :wrong_code }
+        if change > width { fail :wrong_length }
+        if is_black { ink(edit row, start, change) }
+        (x, is_black) = (change, not is_black)
+      }
+      :horizontal => {
+        change = @read_run(is_black, start, width)
+        end = @read_run(not is_black, change, width)
+
+        // Readers disagree on whether an empty run is a change for the row below.
+        if change == x or change == end < width { fail :wrong_code }
+        if is_black { ink(edit row, start, change) } else { ink(edit row, change, end) }
+        x = end
+      }
+    }
+  }
+}
+
+// Returns where the run ends.
+inline fn Decoder.read_run(edit self, is_black: Bool, start: Int, width: Side) -> Int
+    fails Problem {
+  require 0 <= start <= width
+  claim if succeeds { start <= result <= width }
+
+  var end = start
+  loop {
+    run = fax_codes.run_at(is_black, @ahead()) else fail :wrong_code
+    @skip(run.size)
+    end += run.length
+    if end > width { fail :wrong_length }
+    if run.length < run_step { return end }
+  }
+}
+
+inline fn ink(edit row: [u8], start: Int, end: Int) {
+  require 0 <= start <= end <= 8 * row.size
+
+  if start == end { return }
+  (first, last) = (start >> 3, (end - 1) >> 3)
+  (head, tail) = (u8(0xff) >> (start & 7), u8(0xff) <<% (7 - ((end - 1) & 7)))
+  if first == last {
+    row[first] |= head & tail
+  } else {
+    row[first] |= head
+    row[first + 1..last].fill(0xff)
+    row[last] |= tail
+  }
 }
