@@ -1,0 +1,107 @@
+import ./tiff_samples {
+  Draft, Entry, draft, file_of, long, rational, resolution, short, three_pages,
+}
+
+fn small() -> Draft { draft(8, 1, [[0x55]]) }
+
+fn tags_with(entries: [Entry]) -> Tags {
+  file = file_of([small().setting(entries)], each(false, true))
+  pages(file)[0].tags
+}
+
+// Returns what's wrong with a file whose second page has these entries.
+fn problem_with(entries: [Entry]) -> Problem? {
+  file = file_of([small(), small().setting(entries), small()], each(false, true))
+  _ = pages(file) catch refusal {
+    expect refusal.page == 2
+    return refusal.problem
+  }
+
+  none
+}
+
+test "another program's pages are found" {
+  all = pages(three_pages)
+  expect all.map(page => (page.width, page.height)) == [(5403, 216), (403, 301), (701, 500)]
+  expect all.map(page => page.tags.orientation) == [1, 6, 1]
+  expect all[1].tags.resolution == resolution((118, 1), (237, 2), :centimeter)
+  expect all[2].tags.resolution is none
+}
+
+test "a resolution is exact, and in inches unless it says otherwise" {
+  both: List<Entry> = [rational(282, 600, 2), rational(283, 4_294_967_295, 7)]
+  expect tags_with(both).resolution == resolution((600, 2), (4_294_967_295, 7), :inch)
+  expect tags_with(both + [short(296, 1)]).resolution?.unit == :relative
+  expect tags_with([short(282, 72), long(283, 96)]).resolution
+    == resolution((72, 1), (96, 1), :inch)
+}
+
+test "a page has no resolution if a fraction is missing or has a zero" {
+  good = rational(282, 300, 1)
+  other = each(short(296, 3), rational(283, 0, 1), rational(283, 300, 0), short(296, 9))
+  expect tags_with([good, other]) == Tags {}
+}
+
+test "gray, color, tiles and other compressions are unsupported" {
+  expect problem_with([each(short(258, 8), short(277, 3), short(262, 3))]) == :gray_or_color
+  expect problem_with([short(322, 16), short(323, 16)]) == :tiles
+  expect problem_with([short(259, each(0, 2, 3, 5, 8))]) == :other_compression
+  expect pages(each("II+\u{0}", "MM\u{0}+")) fails Refusal { page: none, problem: :big_tiff }
+}
+
+test "a side has to be one that a drawing can have" {
+  tag = each(u16(256), 257)
+  expect problem_with([long(tag, 0)]) == :zero_side
+  expect problem_with([long(tag, 1 << 31)]) == :long_side
+  expect problem_with([long(tag, (1 << 31) - 1)]) is none
+}
+
+test "nothing that's needed is guessed" {
+  expect problem_with([
+    each(
+      short(266, 3),
+      short(278, 0),
+      long(274, 1 << 16),
+      rational(256, 8, 1),
+      Entry { tag: 256, kind: 11, values: [8] },
+      Entry { tag: 256, kind: 3, values: [8, 9] },
+      Entry { tag: 262, kind: 3, values: [] },
+    ),
+  ]) == :bad_field
+  expect problem_with([short(262, 0), short(262, 1)]) == :bad_field
+  expect problem_with([rational(282, 1, 1), rational(283, 1, 1), short(296, 4)]) == :bad_field
+  unsure = Draft { ..small(), entries: [long(256, 8), long(257, 1)] }
+  expect pages(file_of([unsure])) fails Refusal { page: 1, problem: :missing_field }
+}
+
+test "a tag that's dropped may point anywhere, and one that's needed may not" {
+  // This makes the last entry a thousand rationals.
+  tag = each(u16(270), 283)
+  var file = file_of([small().setting([rational(282, 1, 1), rational(tag, 1, 1)])])
+  file.store_le32(file.size - 12, 1000)
+  if tag == 270 {
+    expect pages(file).size == 1
+  } else {
+    expect pages(file) fails Refusal { page: 1, problem: :outside_file }
+  }
+}
+
+test "a file with no pages, or whose pages loop or leave it, is damaged" {
+  expect pages(file_of([])) fails Refusal { page: none, problem: :no_pages }
+  expect pages("II*\u{0}") fails Refusal { page: none, problem: :outside_file }
+
+  var file = file_of([small(), small()])
+  expect pages(file[..file.size - 1]) fails Refusal { page: 2, problem: :outside_file }
+  file.store_le32(file.size - 4, file.load_le32(4))
+  expect pages(file) fails Refusal { page: 3, problem: :looping }
+  file.store_le32(file.size - 4, u32(file.size))
+  expect pages(file) fails Refusal { page: 3, problem: :outside_file }
+}
+
+test "so is one whose pages share most of a directory" {
+  // The second page begins two bytes before the first one's second entry, and has all the rest.
+  page = small().setting([long(273, 8), long(279, 1)])
+  var file = file_of([Draft { ..page, entries: [long(999, 5 << 16)] + page.entries }])
+  file.store_le32(file.size - 4, file.load_le32(4) + 12)
+  expect pages(file) fails Refusal { page: 2, problem: :looping }
+}
