@@ -20,6 +20,7 @@ pub table Compression | number: u16 {
 
 // A page whose strips haven't been looked at yet.
 pub data Page {
+  file: [u8],
   width: Side,
   height: Side,
   tags: Tags,
@@ -30,6 +31,12 @@ pub data Page {
   rows_per_strip: Side,
   offsets: Values,
   sizes: Values,
+}
+
+pub fn Page.strip(self, number: u32) -> [u8] fails Problem {
+  if number >= min(@offsets.count, @sizes.count) { fail :too_few_rows }
+  start = Int(@offsets.integer(number))
+  @file.slice(start, start + @sizes.integer(number)) else fail :outside_file
 }
 
 pub fn is_tiff(head: [u8]) -> Bool {
@@ -59,7 +66,7 @@ pub fn pages(bytes: [u8]) -> List<Page> fails Refusal {
     {
       directory = Directory.at(file, at)
       if not seen.add(at) or directory.size > room { fail Problem.looping }
-      all.push(page_of(directory))
+      all.push(page_of(bytes, directory))
       (at, room) = (directory.next, room - directory.size)
     } catch problem {
       fail Refusal { page: number, problem }
@@ -69,7 +76,7 @@ pub fn pages(bytes: [u8]) -> List<Page> fails Refusal {
   all
 }
 
-fn page_of(directory: Directory) -> Page fails Problem {
+fn page_of(file: [u8], directory: Directory) -> Page fails Problem {
   if not is_bilevel(directory) { fail :gray_or_color }
   if directory.has(:tile_width) or directory.has(:tile_offsets) { fail :tiles }
   method = directory.integer_or(:compression, 1)
@@ -81,6 +88,7 @@ fn page_of(directory: Directory) -> Page fails Problem {
   fill_order = directory.integer_or(:fill_order, 1)
   if fill_order is not 1 | 2 { fail :bad_field }
   Page {
+    file,
     width: Side.of(width) else fail :long_side,
     height: Side.of(height) else fail :long_side,
     tags: Tags {
