@@ -124,17 +124,22 @@ type Pixels = in_bands(List<CodedBand>) | in_first_format(Decoder)
 
 data CodedBand { format: Format, band: Band, body: [u8] }
 
+// Checks a file's signature and checksum, and reads nothing else.
+pub fn check(file: [u8]) fails Problem {
+  if not file.starts_with(first_signature) and format_of(file) is none { fail :not_packed }
+  if file.size < signature.size + checksum_size { fail :damaged }
+  content = file[..file.size - checksum_size]
+  if crc.crc32(0, content) != file.load_le32(content.size) { fail :damaged }
+}
+
 pub fn open(file: [u8]) -> Archive fails Problem {
   claim never panics
   claim if succeeds {
     file.size >= 8 and file.le32(file.size - 4) == crc.crc32(0, file[..file.size - 4])
   }
 
-  if not file.starts_with(first_signature) and format_of(file) is none { fail :not_packed }
-  if file.size < signature.size + checksum_size { fail :damaged }
+  check(file)
   content = file[..file.size - checksum_size]
-  if crc.crc32(0, content) != file.load_le32(content.size) { fail :damaged }
-
   var at = Int(signature.size)
   width = read_side(content, edit at) else fail :damaged
   height = read_side(content, edit at) else fail :damaged

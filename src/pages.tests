@@ -1,0 +1,67 @@
+import ./bitmap { Bitmap }
+import ./tiff_samples { resolution }
+
+test "every page comes back in order, with its tags" (
+  first: (Tags, List<u8>),
+  others: List<(Tags, List<u8>)>,
+) {
+  all = [first] + others
+  given = all.map(each => Page { tags: each.0, drawing: each.1 })
+  file = bind(given)
+  expect open(file) == given
+  expect file.size <= given.sum(page => page.drawing.size + 40)
+}
+
+test "a packed PBM is one page with no resolution, if its checksum is right" {
+  file = archive.encode(Bitmap.blank(9, 2), [])
+  expect open(file) == [Page { tags: Tags {}, drawing: file }]
+  expect open(file[..file.size - 1]) fails :damaged
+  expect open("P4 8 1\na") fails :not_packed
+}
+
+fn two_pages(first: [u8], second: [u8]) -> List<u8> {
+  sideways = Tags { orientation: 6, resolution: resolution((300, 1), (237, 2), :centimeter) }
+  bind([Page { tags: sideways, drawing: first }, Page { tags: Tags {}, drawing: second }])
+}
+
+test "a file is refused if any bit is flipped, or if it's cut short or added to" {
+  file = two_pages("one", "two")
+  for at in 0..file.size {
+    expect open(file[..at]) fails _
+    for bit in 0..8 {
+      var flipped = copy file
+      flipped[at] ^= u8(1) << bit
+      expect open(flipped) fails _
+    }
+  }
+
+  expect open(file + [0]) fails :damaged
+}
+
+test "the checksum notices drawings that have changed places" {
+  (a, b) = (archive.encode(Bitmap.blank(9, 2), []), archive.encode(Bitmap.blank(2, 9), []))
+  (right, swapped) = (two_pages(a, b), two_pages(b, a))
+  expect open(concat([swapped[..swapped.size - 4], right[right.size - 4..]])) fails :damaged
+}
+
+fn sealed(take content: List<u8>) -> List<u8> {
+  content.put_le32(crc.crc32c(0, content))
+  content
+}
+
+test "a right checksum doesn't excuse no pages, a part of one, or a meaningless resolution" {
+  file = two_pages("one", "two")
+  var content = copy file[..file.size - 4]
+  expect open(sealed(copy content[..each(4, 5, content.size - 1)])) fails :damaged
+
+  (at, byte) = each((6, u8(4)), (11, u8(0)))
+  content[at] = byte
+  expect open(sealed(content)) fails :damaged
+}
+
+test "the check rejects another order, and other tags" {
+  (a, b) =
+    (Page { tags: Tags {}, drawing: "a" }, Page { tags: Tags { orientation: 3 }, drawing: "a" })
+  file = bind([a, b])
+  expect not reads_as(file, [b, a]) and not reads_as(file, [a, a]) and not reads_as(file, [a])
+}
