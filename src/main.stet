@@ -9,6 +9,7 @@ import ./archive { Archive }
 import ./bitmap { Bitmap, Shelf, tile_side }
 import ./checksums
 import ./packing
+import ./pages { Page }
 import ./pbm { Original }
 
 // Packs black-and-white technical drawings without loss. A file can be - for standard input or
@@ -17,18 +18,26 @@ data Options { command: Command }
 
 type Command =
   | pack(drawing: cli.FileOrDash, packed: cli.FileOrDash, Pack)  // pack a PBM picture
-  | unpack(packed: cli.FileOrDash, drawing: cli.FileOrDash)      // restore it, as a raw PBM
-  | redraw(packed: cli.FileOrDash, drawing: cli.FileOrDash)      // draw just its strokes
+  | unpack(packed: cli.FileOrDash, drawing: cli.FileOrDash, Output)  // restore it, as a raw PBM
+  | redraw(packed: cli.FileOrDash, drawing: cli.FileOrDash, Output)  // draw just its strokes
+  | info(packed: cli.FileOrDash)  // list its pages, with their sizes and resolutions
 
 data Pack {
   no_strokes: Bool,  // code the pixels alone, to compare sizes
 }
 
+data Output {
+  page: Int?,  // write this page alone, counting from 1
+}
+
 Options is cli.Cli { command as "COMMAND" }
 Pack is cli.Cli { no_strokes as "--no-strokes" }
+Output is cli.Cli { page as "--page N" }
 
 type SameFile {}
 type TooLargeToUnpack {}
+type NoSuchPage { number: Int, count: Size }
+type SeveralPages { count: Size }
 
 fn pack(from: Path?, to: Path?, options: Pack) {
   // The original may be thrown away, so no file is written that the other commands would refuse.
@@ -37,9 +46,10 @@ fn pack(from: Path?, to: Path?, options: Pack) {
   }
 
   file = read_and_pack(from, to, options)
+  all = pages.open(file)
   {
-    rehearse_unpacking(file)
-    rehearse_redrawing(file)
+    rehearse_unpacking(all, file.size)
+    rehearse_redrawing(all, file.size)
   } catch tasks.StopReport { reason: :memory, .. } {
     fail TooLargeToUnpack {}
   }
@@ -53,53 +63,89 @@ fn read_and_pack(from: Path?, to: Path?, options: Pack) -> List<u8> {
   if options.no_strokes { packing.pack_without_strokes(original) } else { packing.pack(original) }
 }
 
-fn unpack(from: Path?, to: Path?) {
+// What's written of each page.
+type View = pixels | strokes
+
+fn write_pages(view: View, from: Path?, to: Path?, options: Output) {
   claim never panics
 
   file = read_input(from, to)
-  rehearse_unpacking(file)
-  packed = archive.open(file)
+  chosen = choose(pages.open(file), options.page)
+  [page] = chosen else fail SeveralPages { count: chosen.size }
+  match view {
+    :pixels => rehearse_unpacking(chosen, file.size)
+    :strokes => rehearse_redrawing(chosen, file.size)
+  }
+
+  packed = archive.open(page.drawing)
   io.save_or_print(to, add => {
     add(pbm.header(packed.width, packed.height))
-    packed.write_rows(add, is_frugal: might_not_fit(file))
+    write_rows(view, page, packed, add)
   })
 }
 
-fn redraw(from: Path?, to: Path?) {
+fn choose(take all: List<Page>, wanted: Int?) -> List<Page> {
+  claim succeeds == (wanted is not some(number) or 1 <= number <= (old all).size)
+  claim if succeeds {
+    result == if wanted is some(number) { [(old all)[number - 1]] } else { old all }
+  }
+
+  number = wanted else return all
+  if not (1 <= number <= all.size) { fail NoSuchPage { number, count: all.size } }
+  [all[number - 1]]
+}
+
+fn write_rows<E>(view: View, page: Page, packed: Archive, add: fn([u8]) fails E) {
+  match view {
+    :pixels => packed.write_rows(add, is_frugal: might_not_fit(page.drawing))
+    :strokes => packed.each_redrawn_row(add)
+  }
+}
+
+fn list_pages(from: Path?) {
   claim never panics
 
-  file = read_input(from, to)
-  rehearse_redrawing(file)
-  packed = archive.open(file)
-  io.save_or_print(to, add => {
-    add(pbm.header(packed.width, packed.height))
-    packed.each_redrawn_row(row => add(row))
-  })
+  file = read_input(from, none)
+  all = pages.open(file)
+
+  // Even a drawing's strokes may not fit in memory.
+  rehearse(all, file.size, _ => {})
+  var listing = ""
+  for i, page in all {
+    packed = archive.open(page.drawing)
+    listing.add("{i + 1} {packed.width} {packed.height}")
+    if page.tags.resolution is some(resolution) { listing.add(" {resolution.listed()}") }
+    listing.add("\n")
+  }
+
+  io.save_or_print(none, add => add(listing))
 }
 
-fn rehearse_unpacking(file: [u8]) {
-  rehearse(file, packed => packed.write_rows(_ => {}, is_frugal: true))
+fn rehearse_unpacking(all: [Page], file_size: Size) {
+  rehearse(all, file_size, packed => packed.write_rows(_ => {}, is_frugal: true))
 }
 
-fn rehearse_redrawing(file: [u8]) {
-  rehearse(file, packed => packed.each_redrawn_row(_ => {}))
+fn rehearse_redrawing(all: [Page], file_size: Size) {
+  rehearse(all, file_size, packed => packed.each_redrawn_row(_ => {}))
 }
 
-fn might_not_fit(file: [u8]) -> Bool {
-  runtime.read(:memory_limit) is some(memory) and archive.most_memory(file) > memory / 2
+fn might_not_fit(drawing: [u8]) -> Bool {
+  runtime.read(:memory_limit) is some(memory) and archive.most_memory(drawing) > memory / 2
 }
 
-// A few bytes can describe an enormous picture. So if a file might not fit in memory, the work is
+// A few bytes can describe an enormous picture. So if a page might not fit in memory, the work is
 // first tried where it can be stopped. The limit is well over half, since it also counts the room
 // that a list has asked for and never uses.
-fn rehearse(file: [u8], work: concurrent fn(Archive) fails archive.Problem) {
+fn rehearse(all: [Page], file_size: Size, work: concurrent fn(Archive) fails archive.Problem) {
   memory = runtime.read(:memory_limit) else return
-  if not might_not_fit(file) { return }
-  tasks.isolated_yielding(
-    tasks.Limits { memory: max(memory / 3 * 2 - file.size, 1) },
-    forever,
-    () => work(archive.open(file)),
-  )
+  for page in all {
+    if not might_not_fit(page.drawing) { continue }
+    tasks.isolated_yielding(
+      tasks.Limits { memory: max(memory / 3 * 2 - file_size, 1) },
+      forever,
+      () => work(archive.open(page.drawing)),
+    )
+  }
 }
 
 fn read_input(from: Path?, to: Path?) -> List<u8> {
@@ -201,8 +247,11 @@ fn read_part(file: io.File, layout: pbm.Layout, first: Int, end: Int) -> (List<S
 fn run(command: Command) {
   match command {
     :pack(drawing, packed, options) => pack(drawing.path(), packed.path(), options)
-    :unpack(packed, drawing) => unpack(packed.path(), drawing.path())
-    :redraw(packed, drawing) => redraw(packed.path(), drawing.path())
+    :unpack(packed, drawing, options) =>
+      write_pages(:pixels, packed.path(), drawing.path(), options)
+    :redraw(packed, drawing, options) =>
+      write_pages(:strokes, packed.path(), drawing.path(), options)
+    :info(packed) => list_pages(packed.path())
   }
 }
 
@@ -219,6 +268,12 @@ fn main() -> u8 {
       tasks.StopReport(report) => report_error(1, "can't unpack the file: {report}")
       TooLargeToUnpack(_) =>
         report_error(1, "can't pack the drawing: there wouldn't be enough memory to unpack it")
+      NoSuchPage(asked) => report_error(
+        2,
+        "there's no page {asked.number}: the file has {asked.count.with_noun("page", "pages")}",
+      )
+      SeveralPages(file) =>
+        report_error(2, "a PBM can't hold the file's {file.count} pages: choose one with --page")
       SameFile(_) => report_error(2, "the output would replace the input")
       io.Error(error) => report_error(2, "{error}")
     }

@@ -7,6 +7,8 @@ import server/scenarios {
 import sim
 import ./bitmap { Bitmap }
 import ./samples
+import ./tags { Tags }
+import ./tiff_samples { resolution }
 
 // The rows of this picture are the bytes of "abcd".
 const plain = "P1\n# notes\n16 2\n01100001 01100010\n01100011 01100100\n"
@@ -175,5 +177,57 @@ test "a file in the second format unpacks, unless it's damaged" with scenarios {
     write_file("damaged.rdc", "RDC2\u{7}\u{3}\u{0}\u{1}\u{4}#5u9\u{15}h4H")
     expect run_command("unpack second.rdc -") == CommandResult { stdout: "P4\n7 3\n$\u{0}\u{2}" }
     expect run_command("unpack damaged.rdc -") == refusal(1, "can't unpack the file: it's damaged")
+  })
+}
+
+fn packed_drawing(text: Str) -> List<u8> { packing.pack(pbm.parse(text)) }
+
+// Writes a file of three pages, whose second is `second`, and whose last is the picture "abcd".
+fn write_three_pages(path: Str, second: [u8]) {
+  (first, last) = (packed_drawing("P4 8 1\nz"), packed_drawing(raw))
+  write_file(path, pages.bind([
+    Page { tags: Tags { resolution: resolution((600, 2), (1, 3), :inch) }, drawing: first },
+    Page { tags: Tags { orientation: 6 }, drawing: second },
+    Page { tags: Tags { resolution: resolution((2, 1), (1, 1), :relative) }, drawing: last },
+  ]))
+}
+
+test "the pages of a new file or an old one are listed" with scenarios {
+  with_tool(() => {
+    write_three_pages("a.rdc", packed_drawing("P1 1 2 01"))
+    expect run_command("info a.rdc")
+      == CommandResult { stdout: "1 8 1 300 1/3 inch\n2 1 2\n3 16 2 2 1 none\n" }
+    expect run_command("info -", input: "RDC2\u{7}\u{3}\u{0}\u{1}\u{4}#5u8\u{15}h4H")
+      == CommandResult { stdout: "1 7 3\n" }
+  })
+}
+
+test "a page is written without opening the others, but a listing needs them all" with scenarios {
+  with_tool(() => {
+    write_three_pages("a.rdc", "RDC3 and then rubbish")
+    expect run_command("unpack --page 1 a.rdc -") == CommandResult { stdout: "P4\n8 1\nz" }
+    expect run_command("unpack a.rdc - --page 3") == CommandResult { stdout: raw }
+    expect run_command("redraw --page 1 a.rdc -") == CommandResult { stdout: "P4\n8 1\n\u{0}" }
+    for command in ["unpack --page 2 a.rdc -", "info a.rdc"] {
+      expect run_command(command) == refusal(1, "can't unpack the file: it's damaged")
+    }
+  })
+}
+
+test "nothing is written for a page that isn't there, or a PBM of several" with scenarios {
+  (command, output) = (each("unpack", "redraw"), each("-", "out"))
+  with_tool(() => {
+    write_three_pages("a.rdc", packed_drawing(raw))
+    write_file("one.rdc", packed_drawing(raw))
+    for number in [-1, 0, 4] {
+      expect run_command("{command} --page {number} a.rdc {output}")
+        == refusal(2, "there's no page {number}: the file has 3 pages")
+    }
+
+    expect run_command("{command} --page 2 one.rdc {output}")
+      == refusal(2, "there's no page 2: the file has 1 page")
+    expect run_command("{command} a.rdc {output}")
+      == refusal(2, "a PBM can't hold the file's 3 pages: choose one with --page")
+    expect read_file("out") is none
   })
 }

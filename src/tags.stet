@@ -24,3 +24,16 @@ pub data Tags { orientation: u16 = 1, resolution: Resolution? = none }
 pub fn fraction(numerator: u32, denominator: u32) -> Fraction? {
   Fraction { numerator: try Term.of(numerator), denominator: try Term.of(denominator) }
 }
+
+// Returns it as `ruled info` shows it, as in "11811/100 118 cm".
+pub fn Resolution.listed(self) -> Text { "{@across.listed()} {@down.listed()} {@unit.word}" }
+
+fn Fraction.listed(self) -> Text {
+  common = Int(@numerator).gcd(@denominator)
+  (above, below) = (@numerator / common, @denominator / common)
+  if below == 1 { "{above}" } else { "{above}/{below}" }
+}
+
+expect fraction(600, 2)?.listed() == "300"
+expect fraction(23_622, 200)?.listed() == "11811/100"
+expect fraction(1, 4_294_967_295)?.listed() == "1/4294967295"

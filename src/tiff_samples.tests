@@ -46,7 +46,12 @@ pub fn file_of(drafts: [Draft], is_big_endian: Bool = false) -> List<u8> {
     entries = Draft { entries: [offsets, sizes], strips: [] }.setting(page.entries).entries
     var directory = number(entries.size, 2, is_big_endian)
     for entry in entries {
-      size = match entry.kind { 1 => 1; 3 => 2; else => 4 }
+      size = match entry.kind {
+        1 => 1
+        3 => 2
+        else => 4
+      }
+
       values = entry.values.flat_map(value => number(value, size, is_big_endian))
       count = if entry.kind == 5 { entry.values.size / 2 } else { entry.values.size }
       directory += number(entry.tag, 2, is_big_endian) + number(entry.kind, 2, is_big_endian)
