@@ -11,13 +11,15 @@ import ./checksums
 import ./packing
 import ./pages { Page }
 import ./pbm { Original }
+import ./tiff
+import ./tiff_packing
 
 // Packs black-and-white technical drawings without loss. A file can be - for standard input or
 // output.
 data Options { command: Command }
 
 type Command =
-  | pack(drawing: cli.FileOrDash, packed: cli.FileOrDash, Pack)  // pack a PBM picture
+  | pack(drawing: cli.FileOrDash, packed: cli.FileOrDash, Pack)  // pack a PBM, or all of a TIFF
   | unpack(packed: cli.FileOrDash, drawing: cli.FileOrDash, Output)  // restore it, as a raw PBM
   | redraw(packed: cli.FileOrDash, drawing: cli.FileOrDash, Output)  // draw just its strokes
   | info(packed: cli.FileOrDash)  // list its pages, with their sizes and resolutions
@@ -35,7 +37,8 @@ Pack is cli.Cli { no_strokes as "--no-strokes" }
 Output is cli.Cli { page as "--page N" }
 
 type SameFile {}
-type TooLargeToUnpack {}
+type Stopped { page: Int, report: tasks.StopReport }
+type TooLargeToUnpack { page: Int? }
 type NoSuchPage { number: Int, count: Size }
 type SeveralPages { count: Size }
 
@@ -50,8 +53,9 @@ fn pack(from: Path?, to: Path?, options: Pack) {
   {
     rehearse_unpacking(all, file.size)
     rehearse_redrawing(all, file.size)
-  } catch tasks.StopReport { reason: :memory, .. } {
-    fail TooLargeToUnpack {}
+  } catch Stopped(stopped) {
+    if stopped.report.reason != :memory { fail stopped }
+    fail TooLargeToUnpack { page: if pages.is_bound(file) { stopped.page } else { none } }
   }
 
   io.save_or_print(to, add => add(file))
@@ -59,8 +63,14 @@ fn pack(from: Path?, to: Path?, options: Pack) {
 
 // The drawing is gone once this returns, so it takes no memory from a rehearsal.
 fn read_and_pack(from: Path?, to: Path?, options: Pack) -> List<u8> {
-  original = read_picture(from, to)
-  if options.no_strokes { packing.pack_without_strokes(original) } else { packing.pack(original) }
+  match take read_picture(from, to) {
+    :pbm(original) => if options.no_strokes {
+      packing.pack_without_strokes(original)
+    } else {
+      packing.pack(original)
+    }
+    :tiff(file) => tiff_packing.pack(file, options.no_strokes)
+  }
 }
 
 // What's written of each page.
@@ -138,13 +148,15 @@ fn might_not_fit(drawing: [u8]) -> Bool {
 // that a list has asked for and never uses.
 fn rehearse(all: [Page], file_size: Size, work: concurrent fn(Archive) fails archive.Problem) {
   memory = runtime.read(:memory_limit) else return
-  for page in all {
+  for i, page in all {
     if not might_not_fit(page.drawing) { continue }
     tasks.isolated_yielding(
       tasks.Limits { memory: max(memory / 3 * 2 - file_size, 1) },
       forever,
       () => work(archive.open(page.drawing)),
-    )
+    ) catch tasks.StopReport(report) {
+      fail Stopped { page: i + 1, report }
+    }
   }
 }
 
@@ -161,24 +173,34 @@ fn check_distinct(from: Path?, to: Path?) {
   if input.is_same_file(output) and input.kind is not :char_device | :socket { fail SameFile {} }
 }
 
-fn read_picture(from: Path?, to: Path?) -> Original {
+// A TIFF's pages are only decoded as they're packed.
+type Input = pbm(Original) | tiff(List<u8>)
+
+fn Input.of(take bytes: List<u8>) -> Input {
+  if tiff.is_tiff(bytes) { :tiff(bytes) } else { :pbm(pbm.parse(bytes)) }
+}
+
+fn read_picture(from: Path?, to: Path?) -> Input {
   claim never panics
 
   check_distinct(from, to)
   opened = if from is some(path) { io.open(path) } else { io.open_stdin() }
-  file = take opened else return pbm.parse(io.read_stdin())
-  if file.stat().kind != :file { return pbm.parse(file.into_reader().read_all()) }
+  file = take opened else return Input.of(io.read_stdin())
+  if file.stat().kind != :file { return Input.of(file.into_reader().read_all()) }
   file.fail_if_changed(() => read_regular(file))
 }
 
 // A raw picture is read on all cores, and is never all in memory as it is in the file. Anything
 // else is read whole.
-fn read_regular(file: io.File) -> Original {
+fn read_regular(file: io.File) -> Input {
   size = file.size()
   var head = List.filled(min(size, head_size), u8(0))
   count = file.read_at(0, edit head)
-  layout = pbm.raw_layout(head[..count]) else return pbm.parse(file.read_all())
-  read_raw(file, size, layout)
+
+  // A BigTIFF's first bytes are enough to refuse it, and the rest may not fit in memory.
+  if tiff.is_big_tiff(head[..count]) { return :tiff(head) }
+  layout = pbm.raw_layout(head[..count]) else return Input.of(file.read_all())
+  :pbm(read_raw(file, size, layout))
 }
 
 // A header that's longer than this has a long comment.
@@ -264,10 +286,13 @@ fn main() -> u8 {
   run(options.command) catch failure {
     return match failure {
       pbm.Problem(problem) => report_error(1, "can't read the drawing: {problem.message}")
+      tiff.Refusal(refusal) => report_error(1, "can't read the TIFF: {refusal.message()}")
       archive.Problem(problem) => report_error(1, "can't unpack the file: {problem.message}")
-      tasks.StopReport(report) => report_error(1, "can't unpack the file: {report}")
-      TooLargeToUnpack(_) =>
-        report_error(1, "can't pack the drawing: there wouldn't be enough memory to unpack it")
+      Stopped(stopped) => report_error(1, "can't unpack the file: {stopped.report}")
+      TooLargeToUnpack(large) => {
+        subject = if large.page is some(number) { "page {number}" } else { "the drawing" }
+        report_error(1, "can't pack {subject}: there wouldn't be enough memory to unpack it")
+      }
       NoSuchPage(asked) => report_error(
         2,
         "there's no page {asked.number}: the file has {asked.count.with_noun("page", "pages")}",

@@ -8,7 +8,7 @@ import sim
 import ./bitmap { Bitmap }
 import ./samples
 import ./tags { Tags }
-import ./tiff_samples { resolution }
+import ./tiff_samples { Draft, draft, file_of, rational, resolution, short, three_pages }
 
 // The rows of this picture are the bytes of "abcd".
 const plain = "P1\n# notes\n16 2\n01100001 01100010\n01100011 01100100\n"
@@ -229,5 +229,51 @@ test "nothing is written for a page that isn't there, or a PBM of several" with 
     expect run_command("{command} a.rdc {output}")
       == refusal(2, "a PBM can't hold the file's 3 pages: choose one with --page")
     expect read_file("out") is none
+  })
+}
+
+test "another program's TIFF is packed, from a file or a pipe" with scenarios {
+  with_tool(() => {
+    write_file("case", three_pages)
+    expect run_command("pack --no-strokes case a.rdc") == CommandResult {}
+    expect run_command("info a.rdc")
+      == CommandResult { stdout: "1 5403 216 300 300 inch\n2 403 301 118 237/2 cm\n3 701 500\n" }
+    expect run_command("pack - b.rdc", input: file_of([draft(16, 2, [copy "abcd".bytes])]))
+      == CommandResult {}
+    expect run_command("unpack b.rdc -") == CommandResult { stdout: raw }
+  })
+}
+
+// This has four rows.
+fn faxed_page(height: u32) -> Draft {
+  draft(21, height, [[0x39, 0x73, 0x6a, 0x3d, 0x07, 0x00, 0x10, 0x01]]).setting([short(259, 4)])
+}
+
+test "one bad page refuses the whole file, and is named" with scenarios {
+  (second, message) = each(
+    (faxed_page(5), "page 2 is damaged: it has too few rows"),
+    (
+      draft(2, 1, [[0x41, 0x22]]).setting([short(258, 8)]),
+      "page 2 is unsupported: it's gray or in color",
+    ),
+  )
+  with_tool(() => {
+    write_file("bad.tif", file_of([faxed_page(4), second]))
+    write_file("out", "precious")
+    for output in ["-", "out"] {
+      expect run_command("pack bad.tif {output}") == refusal(1, "can't read the TIFF: {message}")
+    }
+
+    expect read_file("out") == "precious"
+  })
+}
+
+test "a file that begins as a TIFF is refused as one" with scenarios {
+  with_tool(() => {
+    write_file("big.tif", "II+\u{0}\u{8}\u{0}\u{0}\u{0}")
+    expect run_command("pack big.tif -")
+      == refusal(1, "can't read the TIFF: the file is unsupported: it's a BigTIFF")
+    expect run_command("pack - -", input: file_of([]))
+      == refusal(1, "can't read the TIFF: the file is damaged: it has no pages")
   })
 }

@@ -68,12 +68,14 @@ fn put_tags(edit file: List<u8>, kept: Tags) {
   file.put_le32(resolution.down.denominator)
 }
 
+pub fn is_bound(file: [u8]) -> Bool { file.starts_with(signature) }
+
 // Returns the pages of any packed file, without opening their drawings. A packed PBM is one page.
 pub fn open(file: [u8]) -> List<Page> fails Problem {
   claim never panics
   claim if succeeds { result.size > 0 and has_right_checksum(file) }
 
-  if not file.starts_with(signature) {
+  if not is_bound(file) {
     archive.check(file)
     return [Page { tags: Tags {}, drawing: file }]
   }

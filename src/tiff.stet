@@ -7,7 +7,7 @@ import ./tiff_fields { Directory, Numbers, Problem, Values }
 pub data Refusal { page: Int?, problem: Problem }
 
 pub fn Refusal.message(self) -> Text {
-  subject = if @page is some(number) { "page {number}" } else { "it" }
+  subject = if @page is some(number) { "page {number}" } else { "the file" }
   "{subject} {@problem.message}"
 }
 
@@ -43,7 +43,9 @@ pub fn is_tiff(head: [u8]) -> Bool {
   head.starts_with("II*\u{0}") or head.starts_with("MM\u{0}*") or is_big_tiff(head)
 }
 
-fn is_big_tiff(head: [u8]) -> Bool { head.starts_with("II+\u{0}") or head.starts_with("MM\u{0}+") }
+pub fn is_big_tiff(head: [u8]) -> Bool {
+  head.starts_with("II+\u{0}") or head.starts_with("MM\u{0}+")
+}
 
 pub fn pages(bytes: [u8]) -> List<Page> fails Refusal {
   claim never panics

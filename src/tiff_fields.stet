@@ -46,6 +46,7 @@ pub table Problem   | message: Str {
   wrong_code        | "is damaged: it has a wrong code"
   wrong_length      | "is damaged: it has a row of the wrong length"
   too_few_rows      | "is damaged: it has too few rows"
+  too_large         | "needs more memory than there is"
   long_side         | "can't be held in memory: a side over 2,147,483,647 is unsupported"
 }
 
