@@ -8,11 +8,13 @@ import tasks
 import ./archive { Archive }
 import ./bitmap { Bitmap, Shelf, tile_side }
 import ./checksums
+import ./group4
 import ./packing
 import ./pages { Page }
 import ./pbm { Original }
 import ./tiff
 import ./tiff_packing
+import ./tiff_writer
 
 // Packs black-and-white technical drawings without loss. A file can be - for standard input or
 // output.
@@ -20,7 +22,7 @@ data Options { command: Command }
 
 type Command =
   | pack(drawing: cli.FileOrDash, packed: cli.FileOrDash, Pack)  // pack a PBM, or all of a TIFF
-  | unpack(packed: cli.FileOrDash, drawing: cli.FileOrDash, Output)  // restore it, as a raw PBM
+  | unpack(packed: cli.FileOrDash, drawing: cli.FileOrDash, Output)  // restore it, as a PBM or TIFF
   | redraw(packed: cli.FileOrDash, drawing: cli.FileOrDash, Output)  // draw just its strokes
   | info(packed: cli.FileOrDash)  // list its pages, with their sizes and resolutions
 
@@ -30,11 +32,12 @@ data Pack {
 
 data Output {
   page: Int?,  // write this page alone, counting from 1
+  tiff: Bool,  // write a TIFF, as for a name that ends in .tif or .tiff
 }
 
 Options is cli.Cli { command as "COMMAND" }
 Pack is cli.Cli { no_strokes as "--no-strokes" }
-Output is cli.Cli { page as "--page N" }
+Output is cli.Cli { page as "--page N", tiff as "--tiff" }
 
 type SameFile {}
 type Stopped { page: Int, report: tasks.StopReport }
@@ -76,22 +79,59 @@ fn read_and_pack(from: Path?, to: Path?, options: Pack) -> List<u8> {
 // What's written of each page.
 type View = pixels | strokes
 
-fn write_pages(view: View, from: Path?, to: Path?, options: Output) {
+fn write_pages(view: View, from: Path?, to: Path?, wanted: Int?, is_tiff: Bool) {
   claim never panics
 
   file = read_input(from, to)
-  chosen = choose(pages.open(file), options.page)
-  [page] = chosen else fail SeveralPages { count: chosen.size }
+  chosen = choose(pages.open(file), wanted)
+  if not is_tiff and chosen.size > 1 { fail SeveralPages { count: chosen.size } }
   match view {
     :pixels => rehearse_unpacking(chosen, file.size)
     :strokes => rehearse_redrawing(chosen, file.size)
   }
 
+  if is_tiff { write_tiff(view, chosen, to) } else { write_pbm(view, chosen[0], to) }
+}
+
+fn Output.is_tiff(self, name: Str) -> Bool {
+  lower = name.lower_ascii()
+  @tiff or lower.ends_with(".tif") or lower.ends_with(".tiff")
+}
+
+fn write_pbm(view: View, page: Page, to: Path?) {
   packed = archive.open(page.drawing)
   io.save_or_print(to, add => {
     add(pbm.header(packed.width, packed.height))
     write_rows(view, page, packed, add)
   })
+}
+
+// At most this much of a TIFF is kept in memory until it's written, and at most an eighth of the
+// memory, which a rehearsal leaves free.
+const max_kept = 1 << 28
+
+fn write_tiff(view: View, chosen: [Page], to: Path?) {
+  memory = runtime.read(:memory_limit) else Int.max_value()
+  var layout = tiff_writer.Layout((memory / 8).clamp(0, max_kept))
+  for page in chosen {
+    packed = archive.open(page.drawing)
+    layout.add_page(
+      packed.width,
+      packed.height,
+      page.tags,
+      add => write_strip(view, page, packed, add),
+    )
+  }
+
+  io.save_or_print(to, add => layout.write(add, (i, add_piece) => {
+    write_strip(view, chosen[i], archive.open(chosen[i].drawing), add_piece)
+  }))
+}
+
+fn write_strip<E>(view: View, page: Page, packed: Archive, add: fn([u8]) fails E) {
+  var encoder = group4.Encoder(packed.width)
+  write_rows(view, page, packed, rows => encoder.add_rows(rows, add))
+  add(encoder.finish())
 }
 
 fn choose(take all: List<Page>, wanted: Int?) -> List<Page> {
@@ -269,10 +309,20 @@ fn read_part(file: io.File, layout: pbm.Layout, first: Int, end: Int) -> (List<S
 fn run(command: Command) {
   match command {
     :pack(drawing, packed, options) => pack(drawing.path(), packed.path(), options)
-    :unpack(packed, drawing, options) =>
-      write_pages(:pixels, packed.path(), drawing.path(), options)
-    :redraw(packed, drawing, options) =>
-      write_pages(:strokes, packed.path(), drawing.path(), options)
+    :unpack(packed, drawing, options) => write_pages(
+      :pixels,
+      packed.path(),
+      drawing.path(),
+      options.page,
+      options.is_tiff(drawing.text()),
+    )
+    :redraw(packed, drawing, options) => write_pages(
+      :strokes,
+      packed.path(),
+      drawing.path(),
+      options.page,
+      options.is_tiff(drawing.text()),
+    )
     :info(packed) => list_pages(packed.path())
   }
 }
@@ -293,6 +343,7 @@ fn main() -> u8 {
         subject = if large.page is some(number) { "page {number}" } else { "the drawing" }
         report_error(1, "can't pack {subject}: there wouldn't be enough memory to unpack it")
       }
+      tiff_writer.TooLarge(_) => report_error(1, "can't write the TIFF: it would pass 4 GB")
       NoSuchPage(asked) => report_error(
         2,
         "there's no page {asked.number}: the file has {asked.count.with_noun("page", "pages")}",

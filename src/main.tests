@@ -9,6 +9,7 @@ import ./bitmap { Bitmap }
 import ./samples
 import ./tags { Tags }
 import ./tiff_samples { Draft, draft, file_of, rational, resolution, short, three_pages }
+import ./tiff_strips
 
 // The rows of this picture are the bytes of "abcd".
 const plain = "P1\n# notes\n16 2\n01100001 01100010\n01100011 01100100\n"
@@ -275,5 +276,83 @@ test "a file that begins as a TIFF is refused as one" with scenarios {
       == refusal(1, "can't read the TIFF: the file is unsupported: it's a BigTIFF")
     expect run_command("pack - -", input: file_of([]))
       == refusal(1, "can't read the TIFF: the file is damaged: it has no pages")
+  })
+}
+
+test "a TIFF comes back with the same pages" with scenarios {
+  case = file_of(
+    [
+      faxed_page(4).setting([rational(282, 600, 2), rational(283, 300, 1)]),
+      draft(7, 3, [[0x54, 0x32], [0x06]]).setting([
+        short(262, 1),
+        short(274, 3),
+        short(278, 2),
+        rational(282, 11_811, 100),
+        rational(283, 118, 1),
+        short(296, 3),
+      ]),
+      draft(16, 3, [[0x52, 0x3b, 0x6f]])
+        .setting([short(259, 4), rational(282, 300, 1), rational(283, 0, 1), short(296, 2)]),
+    ],
+    true,
+  )
+  with_tool(() => {
+    write_file("case.tif", case)
+    for command in ["pack case.tif a.rdc", "unpack a.rdc back.TIF", "pack back.TIF b.rdc"] {
+      expect run_command(command) == CommandResult {}
+    }
+
+    expect read_file_bytes("a.rdc") == read_file_bytes("b.rdc")
+    expect run_command("info b.rdc")
+      == CommandResult { stdout: "1 21 4 300 300 inch\n2 7 3 11811/100 118 cm\n3 16 3\n" }
+    expect run_command("unpack --page 1 b.rdc -").stdout.bytes
+      == concat(["P4\n21 4\n", [7, 0, 0, 7, 8, 0, 0, 8, 0, 0, 0x1e, 0]])
+    expect run_command("unpack b.rdc -")
+      == refusal(2, "a PBM can't hold the file's 3 pages: choose one with --page")
+
+    expect run_command("unpack --page 2 b.rdc two.tiff") == CommandResult {}
+    expect saved_pages("two.tiff") == [
+      (
+        Tags { orientation: 3, resolution: resolution((11_811, 100), (118, 1), :centimeter) },
+        Bitmap.of_rows(7, 3, [0xaa, 0xcc, 0xf8]),
+      ),
+    ]
+  })
+}
+
+fn saved_pages(path: Str) -> List<(Tags, Bitmap)> {
+  file = read_file_bytes(path) else panic("no such file")
+  tiff.pages(file).map(page => (page.tags, tiff_strips.decode(page).picture))
+}
+
+test "the option or the output's name chooses a TIFF, for an old file too" with scenarios {
+  with_tool(() => {
+    write_file("old.tif", "RDC2\u{7}\u{3}\u{0}\u{1}\u{4}#5u8\u{15}h4H")
+    for (option, name) in [("--tiff", "a.pbm"), ("", "a.tif"), ("", "a.TiFf")] {
+      expect run_command("unpack {option} old.tif {name}") == CommandResult {}
+      expect saved_pages(name) == [(Tags {}, Bitmap.of_rows(7, 3, [0x24, 0, 2]))]
+      expect run_command("redraw {option} old.tif {name}") == CommandResult {}
+      expect saved_pages(name) == [(Tags {}, Bitmap.blank(7, 3))]
+    }
+
+    for name in ["motif", "a.tif.pbm"] {
+      expect run_command("unpack old.tif {name}") == CommandResult {}
+      expect read_file(name) == "P4\n7 3\n$\u{0}\u{2}"
+    }
+  })
+}
+
+test "none of a TIFF is written if a later page is damaged" with scenarios {
+  with_tool(() => {
+    write_three_pages("a.rdc", "RDC3 and then rubbish")
+    expect run_command("unpack --tiff a.rdc -") == refusal(1, "can't unpack the file: it's damaged")
+  })
+}
+
+test "whatever fails, a TIFF is the old file or the new one" with scenarios {
+  with_tool(() => {
+    write_three_pages("a.rdc", packed_drawing(raw))
+    expect run_command("unpack --page 1 a.rdc out.tif") == CommandResult {}
+    check_all_or_nothing("unpack a.rdc out.tif")
   })
 }
