@@ -106,13 +106,10 @@ fn write_pbm(view: View, page: Page, to: Path?) {
   })
 }
 
-// At most this much of a TIFF is kept in memory until it's written, and at most an eighth of the
-// memory, which a rehearsal leaves free.
-const max_kept = 1 << 28
-
 fn write_tiff(view: View, chosen: [Page], to: Path?) {
+  // The strips that are kept take a part of the memory that a rehearsal leaves free.
   memory = runtime.read(:memory_limit) else Int.max_value()
-  var layout = tiff_writer.Layout((memory / 8).clamp(0, max_kept))
+  var layout = tiff_writer.Layout(memory / 8)
   for page in chosen {
     packed = archive.open(page.drawing)
     layout.add_page(

@@ -11,7 +11,7 @@ import ./tiff_fields { Field, Kind, entry_size, header_size }
 pub type TooLarge {}
 
 // `size` is that of the file so far, and `room` is how many more bytes of strips may be kept.
-pub type Layout { pages: List<Page> = [], size: u32 = header_size, room: Size, max_size: u32 }
+pub type Layout { pages: List<Page> = [], size: u32 = header_size, room: Int, max_size: u32 }
 
 // Its directory is at `start`.
 data Page {
@@ -24,7 +24,7 @@ data Page {
   strip: List<u8>?,
 } where start + head_size(tags) == strip_start
 
-pub fn Layout.new(room: Size, max_size: u32 = u32.max_value()) -> Layout {
+pub fn Layout.new(room: Int, max_size: u32 = u32.max_value()) -> Layout {
   Layout { room, max_size }
 }
 
