@@ -29,11 +29,23 @@ def one_band(signature, width, height, body):
     return seal(signature + b"".join(map(varint, [width, height, 0, strips, len(body)])) + body)
 
 
+def bind(*drawings):
+    """Returns a file of several pages, which ends with a CRC-32C."""
+    content = b"RDCP" + b"".join(b"\1" + bytes(18) + len(drawing).to_bytes(8, "little") + drawing
+                                 for drawing in drawings)
+    checksum = 0xffffffff
+    for byte in content:
+        checksum ^= byte
+        for _ in range(8):
+            checksum = checksum >> 1 ^ 0x82f63b78 * (checksum & 1)
+    return content + (checksum ^ 0xffffffff).to_bytes(4, "little")
+
+
 def run(command, file, output="-"):
     """Returns the exit code and the last complaint. The program is told that it has 512 MB."""
-    done = subprocess.run([os.environ["PROGRAM"], command, "-", output], input=file, timeout=120,
-                          stdout=subprocess.DEVNULL, stderr=subprocess.PIPE, check=False,
-                          env={**os.environ, "STET_MEMORY": "512M"})
+    done = subprocess.run([os.environ["PROGRAM"], *command.split(), "-", output], input=file,
+                          timeout=120, stdout=subprocess.DEVNULL, stderr=subprocess.PIPE,
+                          check=False, env={**os.environ, "STET_MEMORY": "512M"})
     return done.returncode, done.stderr.decode().rstrip("\n").rpartition("\n")[2]
 
 
@@ -50,6 +62,11 @@ def check_enormous(signature):
         ("unpack", seal(b"RDC1" + varint(MAX_SIDE) + varint(64) + b"\xff" * 8), TOO_LARGE),
     ]:
         assert run(command, file, "kept") == (1, complaint), (command, file.hex())
+
+        # It's the same as one page of several, and the others can still be had.
+        pages = bind(one_band(signature, 8, 1, b""), file)
+        assert run(f"{command} --tiff", pages, "kept") == (1, complaint), (command, file.hex())
+        assert run(f"{command} --page 1", pages) == (0, "")
         assert os.listdir() == ["kept"] and open("kept").read() == "precious"
 
 
@@ -62,7 +79,7 @@ def check_changed(path, seed):
         at = choose.randrange(start, choose.choice([len(content), min(start + 300, len(content))]))
         size = min(choose.choice([1, 1, 8, 500]), len(content) - at)
         content[at:at + size] = choose.choice([choose.randbytes(size), bytes(size), b"\xff" * size])
-    for command in ("unpack", "redraw"):
+    for command in ("unpack", "redraw", "unpack --tiff"):
         outcome = run(command, seal(bytes(content)))
         assert outcome in [(0, ""), (1, DAMAGED)], (outcome, command, path.name, seed)
 

@@ -6,7 +6,7 @@ import re
 SOURCE = pathlib.Path(__file__).resolve().parent.parent / "src"
 
 # Read what a library computes with before you add it here. `random` is only used by a test.
-INTEGER_LIBRARIES = {"crc", "leb128", "masks", "parallel", "random"}
+INTEGER_LIBRARIES = {"crc", "cursor/bits", "leb128", "masks", "parallel", "random"}
 FLOATS = re.compile(r"\bF(32|64)\b|float|to_f32|\b\d+\.\d|\b\d+e-?\d")
 
 
@@ -16,8 +16,8 @@ def code_of(module):
     return re.sub(r'^test ".*?^}$', "", text, flags=re.MULTILINE | re.DOTALL)
 
 
-# The list grows as it's read, until it has all that the format's module leads to.
-modules = ["archive"]
+# The list grows as it's read, until it has all that the formats' modules lead to.
+modules = ["archive", "pages", "group4", "tiff_writer"]
 for module in modules:
     code = code_of(module)
     assert not FLOATS.search(code), f"{module} uses floating point: {FLOATS.search(code)[0]}"

@@ -57,3 +57,6 @@ for command, content, result in [
         assert outcome == (0, b""), (line, outcome)
         written = "b.hard" if target[0].endswith(".hard") else "b"
         assert pathlib.Path(f"files/{written}").read_bytes() == result, line
+
+line, outcome = run("info", packed, ("{}", ""), ("", ">> {}"), "a")
+assert outcome == (2, b"ruled: the output would replace the input\n"), (line, outcome)

@@ -1,0 +1,70 @@
+#!/usr/bin/env python3
+"""Gives the built program TIFFs that are enormous or broken. It has to refuse them or pack them.
+
+    PROGRAM=./ruled python3 test/broken_tiffs.py [ROUNDS]
+"""
+import os
+import pathlib
+import random
+import re
+import subprocess
+import sys
+from concurrent.futures import ThreadPoolExecutor
+
+import tiffs
+
+MAX_SIDE = 2**31 - 1
+SAMPLE = (pathlib.Path(__file__).resolve().parent / "golden" / "three-pages.tif").read_bytes()
+SMALL = tiffs.page(8, 1, b"a")
+
+
+def run(*arguments, file):
+    """Returns the exit code, the output and the last complaint. The program has 64 MB."""
+    done = subprocess.run([os.environ["PROGRAM"], *arguments, "-", "-"], input=file, timeout=120,
+                          capture_output=True, env={**os.environ, "STET_MEMORY": "64M"}, check=False)
+    return done.returncode, done.stdout, done.stderr.decode().rstrip("\n").rpartition("\n")[2]
+
+
+def check_enormous():
+    for page in [
+        tiffs.black(102_400, 100_000),  # tiles
+        tiffs.repeated_row(MAX_SIDE, 1),  # a row
+        tiffs.page(1, 1 << 30, b"\xff" * 8192, compression=4, strips=1 << 14),  # blank shelves
+        tiffs.repeated_row(1 << 20, 1 << 22),  # half a terabyte of blank paper
+        tiffs.repeated_row(4_000_000, 2, "001000111010" * 2_000_000, 3_999_999),  # edges
+        tiffs.page(2**32 - 1, 2**32 - 1, b"\xff", compression=4),
+    ]:
+        code, output, complaint = run("pack", file=tiffs.file_of([SMALL, page]))
+        assert (code, output) == (1, b"") and re.search("page 2.*memory", complaint), complaint
+
+    # This can be packed, but redrawing it takes 68 rows.
+    assert run("pack", file=tiffs.file_of([SMALL, tiffs.repeated_row(6_000_000, 64)])) == (
+        1, b"", "ruled: can't pack page 2: there wouldn't be enough memory to unpack it")
+
+    # Blank paper takes no room, though its rows are twice the memory.
+    code, packed, _ = run("pack", file=tiffs.file_of([tiffs.repeated_row(32_000, 32_000)]))
+    assert code == 0 and run("unpack", "--tiff", file=packed)[0] == 0
+
+
+def check_changed(seed):
+    """Changes a few bytes of another program's TIFF, mostly in its directories."""
+    choose = random.Random(seed)
+    file = bytearray(SAMPLE)
+    directories = [match.start() for match in re.finditer(b"\1\0\0[\3\4]\0\0\0\1", SAMPLE)]
+    for _ in range(choose.choice([1, 1, 3])):
+        at = choose.choice([choose.randrange(4, len(file)), *(
+            min(start + choose.randrange(-2, 190), len(file) - 1) for start in directories)])
+        file[at] = choose.choice([0, 1, 255, choose.randrange(256), file[at] ^ 1])
+    code, packed, complaint = run("pack", file=file)
+    if code != 0:
+        assert (code, packed) == (1, b""), (code, complaint, seed)
+        assert re.search("damaged|unsupported|memory", complaint), (complaint, seed)
+        return
+    code, back, complaint = run("unpack", "--tiff", file=packed)
+    assert code == 0 and run("pack", file=back)[:2] == (0, packed), (complaint, seed)
+
+
+if __name__ == "__main__":
+    check_enormous()
+    with ThreadPoolExecutor(4) as pool:
+        list(pool.map(check_changed, range(int(sys.argv[1]) if len(sys.argv) > 1 else 200)))
