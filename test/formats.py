@@ -30,8 +30,8 @@ DRAWINGS = [
 ]
 
 
-def checksum(command, file):
-    return zlib.crc32(subprocess.check_output([os.environ["PROGRAM"], command, file, "-"]))
+def checksum(*arguments):
+    return zlib.crc32(subprocess.check_output([os.environ["PROGRAM"], *arguments, "-"]))
 
 
 for name, original, *redrawings in DRAWINGS:
@@ -42,3 +42,12 @@ for name, original, *redrawings in DRAWINGS:
         assert file.read_bytes().startswith(b"RDC%d" % version), file.name
         assert checksum("unpack", file) == original, file.name
         assert checksum("redraw", file) == redrawing, file.name
+
+# This is three-pages.tif, as the first release that read TIFFs packed it. The last checksum covers
+# the pages' tags.
+file = GOLDEN / "three-pages.rdc"
+assert subprocess.check_output([os.environ["PROGRAM"], "info", file]) == (
+    b"1 5403 216 300 300 inch\n2 403 301 118 237/2 cm\n3 701 500\n")
+for number, original in enumerate([0xea0ff1a7, 0x8174dfec, 0x536c0b05], 1):
+    assert checksum("unpack", file, f"--page={number}") == original, number
+assert checksum("unpack", file, "--tiff") == 0x7d86ec2e
