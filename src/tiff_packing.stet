@@ -16,8 +16,16 @@ pub fn pack(take file: List<u8>, no_strokes: Bool) -> List<u8> {
 
 // The TIFF is gone once this returns, so it's never in memory with two copies of the result.
 fn pack_pages(take file: List<u8>, no_strokes: Bool) -> List<(Tags, List<u8>)> {
+  // No page is lost, and the tags stay in their order.
+  claim if succeeds and tiff.pages(old file) returns given {
+    result.size == given.size and every i in 0..given.size { result[i].0 == given[i].tags }
+  }
+
   var packed = List<(Tags, List<u8>)>(), held = Int(file.size)
-  for i, page in tiff.pages(file) {
+  all = tiff.pages(file)
+  for i, page in all {
+    invariant packed.size == i and every k in 0..i { packed[k].0 == all[k].tags }
+
     drawing = pack_page(page, no_strokes, held) catch failure {
       fail match failure {
         Problem(problem) => Refusal { page: i + 1, problem }
