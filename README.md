@@ -2,7 +2,7 @@
 
 Packs black-and-white technical drawings without loss. It traces thin runs of ink, fits lines and arcs to them, and groups evenly spaced lines into hatches. Then it redraws those in integers, and range-codes the real pixels with the redrawing and their neighbors as context: first the pixels along each stroke's edges and at its ends, and then the outlines of whatever the redrawing still has wrong. A sheet is divided into bands, so that all cores can work on it.
 
-Build it with `stet build -o ruled`. It reads PBM pictures, raw or plain.
+Build it with `stet build -o ruled`. It reads PBM pictures, raw or plain, and TIFF files with all their pages.
 
     python3 test/sheet.py scanned 1 > sheet.pbm      # a made-up patent sheet to try
     ./ruled pack sheet.pbm sheet.rdc
@@ -10,7 +10,20 @@ Build it with `stet build -o ruled`. It reads PBM pictures, raw or plain.
     ./ruled redraw sheet.rdc strokes.pbm             # just the strokes that were kept
     ./ruled pack --no-strokes sheet.pbm - | wc -c    # - is standard input or output
 
-It exits with 1 if its input isn't a valid drawing or packed file, or would need too much memory to unpack or redraw, and with 2 for a wrong command line or a file that it can't read or write. A drawing in the first format that's over 2 million pixels wide may need a larger `STET_MEMORY` than it will use, as in `STET_MEMORY=64G`.
+    ./ruled pack case.tif case.rdc
+    ./ruled info case.rdc                            # a line for each page: 2 2480 3508 11811/100 118 cm
+    ./ruled unpack case.rdc restored.tif             # for another name, add --tiff
+    ./ruled unpack --page 2 case.rdc second.pbm      # without decoding the others
+
+It exits with 1 if its input isn't a valid drawing or packed file, or would need too much memory, or if a TIFF that it writes would pass 4 GB. It exits with 2 for a wrong command line, a page that isn't there, a PBM of several pages, or a file that it can't read or write. A drawing in the first format that's over 2 million pixels wide may need a larger `STET_MEMORY` than it will use, as in `STET_MEMORY=64G`.
+
+## TIFF files
+
+`pack` knows a TIFF by its first bytes. It reads either byte order, and pages of one bit a pixel: in any number of strips, in either fill order, with zero as white or black, and uncompressed, PackBits or Group 4. One bad page refuses the whole file. The message names the page, and says "unsupported" (gray, color, tiles, other compressions or BigTIFF), "damaged" or "memory".
+
+Each page keeps its pixels, its orientation and its resolution. **All other tags are dropped,** such as descriptions, dates and page names. The orientation never turns the pixels. The resolution is two exact fractions and a unit, which is inches if it isn't given. If either fraction is missing or has a zero, the page has none.
+
+`unpack` and `redraw` write a TIFF if given `--tiff`, or if the output's name ends in .tif or .tiff, in capitals or not. That works for any packed file. It's little-endian Group 4, with zero as white and one strip a page. Otherwise they write a PBM, which holds one page. `info` lists each page's number, width and height, and any resolution across and down, with `inch`, `cm` or `none`.
 
 ## Sizes and speed
 
@@ -25,7 +38,9 @@ These sheets are at 600 dots an inch, and come from test/sheet.py. No real scans
 
 Packing the A0 sheet takes about 50 MB of memory, and unpacking it 18 MB. A plain PBM, or one from a pipe, is also held whole while it's read.
 
-Files are written in the third format. On a mixed load it takes about twice as long as the second to pack and to unpack, and its files are 3.6% smaller. Files in the first and second formats still unpack. `python3 slow/load.py FOLDER ./ruled` makes that load and times it.
+A TIFF packs to what its pages do as PBMs, plus 27 bytes a page and 8 more. A hundred A4 sheets take about as long each way as they do separately, and sheets that are all noise or fine hatching take up to 1.8 times as long. Pages are worked on one at a time. Besides one page, memory holds the input, the output, and a few hundred bytes for each page. A TIFF that's being written is only held up to an eighth of the memory, and its pages beyond that take twice as long.
+
+Drawings are written in the third format. On a mixed load it takes about twice as long as the second to pack and to unpack, and its files are 3.6% smaller. Files in the first and second formats still unpack. `python3 slow/load.py FOLDER ./ruled` makes that load and times it.
 
 Ruled work gains much more than that. These sheets are A4, from test/families.py and test/fine_work.py, and their sizes are in bytes.
 
@@ -45,12 +60,16 @@ Hatching is looked for at any angle if its lines are at least 5 pixels apart, me
 
 ## What's proved
 
-- A file is never larger than the same coder makes with no strokes, and has the chosen strokes exactly when they make it smaller. This supposes that coding the drawing each way would finish.
+- A drawing or a page is never larger than the same coder makes with no strokes, and has the chosen strokes exactly when they make it smaller. This supposes that coding the drawing each way would finish.
 - A proposed stroke is chosen exactly when its estimated saving exceeds the price of describing it after the strokes that were chosen before it. A hatch counts as one stroke, after it has lost just the lines that wouldn't pay even if every proposed line were kept. How good the estimates are, and that the price is what the file really spends, is only tested.
+- A packed TIFF is exactly 27 bytes a page, and 8 more, larger than its packed pages. That those are what their PBMs pack to is only tested.
+- A packed page is made for each page that's found in a TIFF, and their tags are in the same order.
 - A file whose checksum is wrong is refused.
+- `--page` picks the page with that number, and refuses just the numbers that the file doesn't have.
 - `pack` writes nothing until it has passed the two checks of memory that `unpack` and `redraw` make. That they then give the same answer is only tested.
 - No input can crash the reading of a PBM, whether it's raw or plain, or in a file or a pipe. That the right pixels are read isn't part of this.
-- No file can crash `unpack` or `redraw`, in any format, even if it's forged and has a right checksum.
+- No bytes can crash the finding of a TIFF's pages or the decoding of their pixels, and both always end. That the right pixels and tags are read is only tested.
+- No file can crash `unpack`, `redraw` or `info`, in any format, even if it's forged and has a right checksum.
 
 No proof covers running out of memory or time. That the rest of `pack` can't crash is only tested.
 
@@ -60,7 +79,9 @@ Every pixel comes back. `pack` unpacks its own result with the code that `unpack
 
 It's proved that packing can't return a file that fails either part. That the check always passes is only tested. It can't see a slip in parsing a PBM's header or a plain one's digits, in choosing which bytes of a file to read, or in writing the output's header, so those are only tested too.
 
-A packed file whose header allows it to need much memory is first tried under a limit, and refused if it goes over. `pack` tries its own file in the same way. The estimate that picks those files isn't proved.
+Each page of a TIFF gets the same check, against its rows as they were decoded. The whole file is then read back, and has to have the same packed pages and tags in the same order. Neither check can see a slip in reading or writing the TIFF itself.
+
+A packed file whose header allows it to need much memory is first tried under a limit, and refused if it goes over. `pack` tries its own file in the same way. A TIFF's page that may need much memory is also packed under a limit. The estimates that pick those files and pages aren't proved.
 
 ## What's only tested
 
@@ -69,7 +90,9 @@ A packed file whose header allows it to need much memory is first tried under a 
 - Fourteen sheets of ruled work with other angles, radii and pens are each at most a third larger than in the first format (test/ruled_work.py). Fine hatching is found, and halftones and noise are no larger than in the second (test/fine_work.py).
 - With little memory, `pack` refuses just the drawings that `unpack` or `redraw` would, and they refuse none that takes half of it or less. That's tried on seven shapes of drawing (test/memory.py).
 - The time grows about as fast as the drawing does, for seven patterns of rules (test/growth.py).
-- Old files still unpack, and are redrawn as they were. Seven files pin each format, with whole sheets, halftones, odd shapes and stray strokes (test/formats.py and src/archive.tests).
+- TIFFs that libtiff writes are read exactly, and it reads back the same pages, whose Group 4 is the same as its own (test/libtiff.py, which is skipped if libtiff isn't installed).
+- Broken and enormous TIFFs are refused (test/broken_tiffs.py). A hundred sheets take at most twice the processor time that they do separately, and little memory (test/many_pages.py). Nothing is written of a TIFF that would pass 4 GB (slow/four_gigabytes.py).
+- Old files still unpack, and are redrawn as they were. Seven files pin each format, with whole sheets, halftones, odd shapes and stray strokes, and one pins a packed TIFF (test/formats.py and src/archive.tests).
 - Unpacking uses only integers. A script looks for floating point in the source of each module that it uses (test/integers.py).
 - A forged file that describes an enormous picture is refused, and leaves the output as it was (test/forged.py).
 - No command writes to its input, even through a link or a redirection (test/same_file.py). A drawing that's overwritten while it's read is refused, if its size or time shows that.
@@ -79,12 +102,13 @@ A packed file whose header allows it to need much memory is first tried under a 
 
 | In src/ | |
 |-|-|
-| main, packing | The command, and the steps of packing |
+| main, packing, tiff_packing | The command, and the steps of packing |
 | bitmap, pbm, checksums | Pictures |
+| tiff, tiff_fields, tiff_strips, tiff_writer, group4, fax_codes | Reading and writing TIFF |
 | traces, following, paper, taken, moments, curves, fitting | Finding lines and arcs |
 | hatching, lattice | Grouping lines into families |
 | recovery, rounding, trials, savings | Turning those into strokes, and keeping the ones that pay |
-| archive, bands, description, numbers, strokes | The file format |
+| pages, tags, archive, bands, description, numbers, strokes | The file format |
 | pieces, strip | Redrawing |
 | blocks, edges, tracks, tips | Coding the pixels along strokes and at their ends |
 | borders | The same, in the second format |
