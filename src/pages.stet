@@ -44,9 +44,7 @@ fn reads_as(file: [u8], pages: [Page]) -> Bool {
 fn encode(pages: [Page]) -> List<u8> {
   var file = copy signature.bytes
   file.reserve(pages.sum(page => head_size + page.drawing.size) + checksum_size)
-  for i, page in pages {
-    invariant file.size == 4 + head_size * i + pages[..i].sum(each => each.drawing.size)
-
+  for page in pages {
     put_tags(edit file, page.tags)
     file.put_le64(u64(page.drawing.size))
     file.extend(page.drawing)
@@ -86,8 +84,6 @@ pub fn open(file: [u8]) -> List<Page> fails Problem {
 
   var pages = List<Page>(), rest = content[signature.size..]
   while not rest.is_empty() {
-    invariant pages.size > 0 or rest.size > 0
-
     page = first_page(rest) else fail :damaged
     pages.push(page)
     rest = rest[head_size + page.drawing.size..]

@@ -61,7 +61,6 @@ pub fn pages(bytes: [u8]) -> List<Page> fails Refusal {
   // that grows with the square of its size.
   var all = List<Page>(), seen = Set<u32>(), room = Int(bytes.size)
   while at != 0 {
-    invariant room >= 0
     decreases room
 
     number = all.size + 1

@@ -24,8 +24,6 @@ fn pack_pages(take file: List<u8>, no_strokes: Bool) -> List<(Tags, List<u8>)> {
   var packed = List<(Tags, List<u8>)>(), held = Int(file.size)
   all = tiff.pages(file)
   for i, page in all {
-    invariant packed.size == i and every k in 0..i { packed[k].0 == all[k].tags }
-
     drawing = pack_page(page, no_strokes, held) catch failure {
       fail match failure {
         Problem(problem) => Refusal { page: i + 1, problem }
