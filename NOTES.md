@@ -24,7 +24,8 @@ Rules 1 to 8 hold for files of many pages too.
 - A TIFF's page is also "damaged" if it doesn't say whether zero is white, or how long its strips are, or if a tag that's needed has two values or one that means nothing. So is a PackBits run that goes on into the next row, and an empty Group 4 run anywhere but at either end of a row. A strip has to be wholly in the file, and whatever follows its last row is ignored.
 - A TIFF's page with a palette is "unsupported", as is one that uses Group 4's uncompressed mode.
 - A page with no orientation has orientation 1. Any other 16-bit value is carried along unread. Fractions are kept as they were written, and only `info` reduces them.
-- A TIFF's page that might need over half of the memory is packed on one core, and refused if that asks for over two thirds, counting the files.
+- A TIFF's page that might need over half of the memory that the files leave free is packed on one core, and refused if that asks for over two thirds of it.
+- Pages and strips may share their data, so a small TIFF can take as long to pack as the large one that it stands for. Directories that overlap are "damaged" once they add up to more than the file.
 - A TIFF that's written is at most 4,294,967,295 bytes, and none of it is written until that's known.
 - `--page` and `info` refuse a file whose checksum is wrong, whichever page the damage is in. `info` decodes no pixels.
 - `unpack` and `redraw` refuse a file, with exit code 1, if the header of a page that's asked for allows it to need over half of the memory and a trial asks for over two thirds, counting the file itself. The runtime's own report comes before the message. The memory is the machine's or the container's, unless `STET_MEMORY` gives another amount, as in `STET_MEMORY=64G`. A page that passes the trial is then unpacked on one core.
