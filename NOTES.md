@@ -1,7 +1,8 @@
 # Notes
 
 ## Open questions
-- Is a huge blank page one "that memory can't hold"? Blank paper takes almost no room here, but packing looks at every row, and a megabyte of Group 4 can describe days of that. So a TIFF's page is refused for memory, even if it's blank, when at a bit a pixel it's larger than both the memory and 4 GiB. Any other page is judged by what packing it really takes.
+- May `--append` decode an old page when memory is short? The ticket says that old pages aren't decoded, but rule 8 outranks it: the longer file leaves each page less room, and may have been packed with more memory. So an old page whose header allows it to need over half of the memory gets the same trials as a new one, which can take over a tenth of the time of packing it. No other old page is decoded.
+- Is a link that leads to nothing a PACKED that "doesn't exist"? `--append` takes it to be one, and creates the file that it names, as `pack` does.
 
 ## Rules that must always hold
 1. Every pixel of my drawing comes back exactly, including specks and lettering that no stroke explains.
@@ -14,8 +15,9 @@
 8. A file that `pack` wrote unpacks with the same memory. A valid file is refused for memory only if the work would take over half of it.
 9. A TIFF that `pack` accepts comes back with the same pages in the same order, each with the same pixels, resolution and orientation.
 10. No TIFF, however broken, crashes or hangs `pack`. No pixel is guessed, and one bad page refuses the whole file.
+11. After an append, the file has all its old pages and then all the new ones, in order, each with its own pixels, resolution and orientation.
 
-Rules 1 to 8 hold for files of many pages too.
+Rules 1 to 8 hold for files of many pages too, and for those that were appended to.
 
 ## Other rules
 - A drawing's width and height are each from 1 to 2,147,483,647, as in Netpbm. There's no other limit, so a small file may describe a huge blank sheet.
@@ -25,13 +27,16 @@ Rules 1 to 8 hold for files of many pages too.
 - A TIFF's page with a palette is "unsupported", as is one that uses Group 4's uncompressed mode.
 - A page with no orientation has orientation 1. Any other 16-bit value is carried along unread. Fractions are kept as they were written, and only `info` reduces them.
 - A TIFF's page that might need over half of the memory that the files leave free is packed on one core, and refused if that asks for over two thirds of it.
+- A TIFF's page is refused for memory, even if it's blank, when at a bit a pixel it's larger than both the memory and 4 GiB. Any other page is judged by what packing it really takes.
 - Pages and strips may share their data, so a small TIFF can take as long to pack as the large one that it stands for. Directories that overlap are "damaged" once they add up to more than the file.
 - A TIFF that's written is at most 4,294,967,295 bytes, and none of it is written until that's known.
 - `--page` and `info` refuse a file whose checksum is wrong, whichever page the damage is in. `info` decodes no pixels.
 - `unpack` and `redraw` refuse a file, with exit code 1, if the header of a page that's asked for allows it to need over half of the memory and a trial asks for over two thirds, counting the file itself. The runtime's own report comes before the message. The memory is the machine's or the container's, unless `STET_MEMORY` gives another amount, as in `STET_MEMORY=64G`. A page that passes the trial is then unpacked on one core.
 - `pack` makes the same two trials of its file, and if either fails, it exits with 1 and writes nothing. `STET_MEMORY` doesn't limit the packing of a PBM.
 - `pack` refuses a drawing, with exit code 2, if its file's size or time changes while it's being read.
-- An existing output file is replaced, unless it's the input. That's refused with exit code 2, even through a link or a redirection. It can't be seen through a pipe, as in `cat a | ruled redraw - a`.
+- An existing output file is replaced, or with `--append` added to, unless it's the input. That's refused with exit code 2, even through a link or a redirection. It can't be seen through a pipe, as in `cat a | ruled redraw - a`.
+- `--append` refuses an empty file, or one whose checksum is wrong, with exit code 1. A forged page under a right checksum may be carried along unread.
+- `--append` replaces the whole file, as `pack` does, so another hard link to it keeps just the old pages.
 - A command that's killed may leave a hidden file ending in `.saving~` beside the output. The next run with that output removes it.
 - A stroke's saving is estimated from short trials along it, each stroke by itself. Its description is what it takes in the file, after the strokes that were kept before it. So like strokes that would only pay together are all dropped.
 - A hatch pays as a whole, and its lines needn't each pay. Before it's judged, it loses each line that wouldn't pay even if all the proposed lines were kept.
