@@ -1,4 +1,5 @@
-// The format of a packed TIFF. Its numbers have their lowest byte first.
+// The format of a packed TIFF, or of a file that has been appended to. Its numbers have their
+// lowest byte first.
 //
 //   4 bytes   "RDCP"
 //   for each page, of which there's at least one:
@@ -20,7 +21,7 @@ const tags_size = 19
 const head_size = tags_size + 8
 const checksum_size = 4
 
-// `drawing` is what the page would pack to as a PBM.
+// `drawing` is what the page would pack to as a PBM, in the format that it was packed in.
 pub data Page { tags: Tags, drawing: [u8] }
 
 // The original may be thrown away, so the file is read back before it's returned.
@@ -34,6 +35,11 @@ pub fn bind(pages: [Page]) -> List<u8> {
   file = encode(pages)
   if not reads_as(file, pages) { panic("the packed file doesn't restore the pages") }
   file
+}
+
+// Returns one file with the pages of two. Their drawings are copied, and never opened.
+pub fn join(earlier: [u8], later: [u8]) -> List<u8> fails Problem {
+  bind(open(earlier) + open(later))
 }
 
 fn reads_as(file: [u8], pages: [Page]) -> Bool {

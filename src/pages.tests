@@ -65,3 +65,36 @@ test "the check rejects another order, and other tags" {
   file = bind([a, b])
   expect not reads_as(file, [b, a]) and not reads_as(file, [a, a]) and not reads_as(file, [a])
 }
+
+test "a joined file has the pages of one file, and then those of the other" (
+  first: (Tags, List<u8>),
+  others: List<(Tags, List<u8>)>,
+  last: (Tags, List<u8>),
+  place: u8,
+) {
+  all = [first] + others + [last]
+  given = all.map(each => Page { tags: each.0, drawing: each.1 })
+  cut = 1 + Int(place) % (given.size - 1)
+  file = join(bind(given[..cut]), bind(given[cut..]))
+  expect open(file) == given
+  expect file.size <= given.sum(page => page.drawing.size + 40)
+}
+
+test "a packed PBM is joined at either end, and takes no tags from the other pages" {
+  (single, several) = (archive.encode(Bitmap.blank(9, 2), []), two_pages("one", "two"))
+  page = Page { tags: Tags {}, drawing: single }
+  expect open(join(single, several)) == [page] + open(several)
+  expect open(join(several, single)) == open(several) + [page]
+  expect open(join(single, single)) == [page, page]
+}
+
+test "joining never gives damage a right checksum" {
+  single = archive.encode(Bitmap.blank(9, 2), [])
+  file = each(single, two_pages("one", "two"))
+  for at in 0..file.size {
+    var flipped = copy file
+    flipped[at] ^= 1
+    expect join(flipped, single) fails _
+    expect join(file[..at], single) fails _
+  }
+}
