@@ -124,9 +124,13 @@ type Pixels = in_bands(List<CodedBand>) | in_first_format(Decoder)
 
 data CodedBand { format: Format, band: Band, body: [u8] }
 
+pub fn has_signature(file: [u8]) -> Bool {
+  file.starts_with(first_signature) or format_of(file) is not none
+}
+
 // Checks a file's signature and checksum, and reads nothing else.
 pub fn check(file: [u8]) fails Problem {
-  if not file.starts_with(first_signature) and format_of(file) is none { fail :not_packed }
+  if not has_signature(file) { fail :not_packed }
   if file.size < signature.size + checksum_size { fail :damaged }
   content = file[..file.size - checksum_size]
   if crc.crc32(0, content) != file.load_le32(content.size) { fail :damaged }

@@ -27,6 +27,7 @@ type Command =
   | info(packed: cli.FileOrDash)  // list its pages, with their sizes and resolutions
 
 data Pack {
+  append: Bool,      // add the pages after those that the packed file already has
   no_strokes: Bool,  // code the pixels alone, to compare sizes
 }
 
@@ -36,7 +37,7 @@ data Output {
 }
 
 Options is cli.Cli { command as "COMMAND" }
-Pack is cli.Cli { no_strokes as "--no-strokes" }
+Pack is cli.Cli { append as "--append", no_strokes as "--no-strokes" }
 Output is cli.Cli { page as "--page N", tiff as "--tiff" }
 
 type SameFile {}
@@ -44,6 +45,7 @@ type Stopped { page: Int, report: tasks.StopReport }
 type TooLargeToUnpack { page: Int? }
 type NoSuchPage { number: Int, count: Size }
 type SeveralPages { count: Size }
+type CantAppend = not_ordinary | bad_file(archive.Problem) | too_large(page: Int)
 
 fn pack(from: Path?, to: Path?, options: Pack) {
   // The original may be thrown away, so no file is written that the other commands would refuse.
@@ -52,16 +54,49 @@ fn pack(from: Path?, to: Path?, options: Pack) {
   }
 
   file = read_and_pack(from, to, options)
-  all = pages.open(file)
-  {
-    rehearse_unpacking(all, file.size)
-    rehearse_redrawing(all, file.size)
-  } catch Stopped(stopped) {
-    if stopped.report.reason != :memory { fail stopped }
-    fail TooLargeToUnpack { page: if pages.is_bound(file) { stopped.page } else { none } }
+  if find_too_large(file) is some(page) {
+    fail TooLargeToUnpack { page: if pages.is_bound(file) { page } else { none } }
   }
 
   io.save_or_print(to, add => add(file))
+}
+
+fn append(from: Path?, to: Path?, options: Pack) {
+  path = to else fail CantAppend.not_ordinary
+  if not has_ordinary_file(path) { return pack(from, to, options) }
+
+  file = read_and_join(from, path, options) catch archive.Problem(problem) {
+    fail CantAppend.bad_file(problem)
+  }
+
+  // The old pages are included, since a longer file leaves them less memory.
+  if find_too_large(file) is some(page) { fail CantAppend.too_large(page) }
+
+  // Unlike `save_or_print`, this never writes to a stream, which could have the old bytes in front.
+  io.save_with(path, add => add(file))
+}
+
+// Returns false if nothing is there, and fails if something else is.
+fn has_ordinary_file(path: Path) -> Bool {
+  // A loop of links is invalid.
+  there = io.stat(path) catch io.Error { reason: :invalid, .. } { fail CantAppend.not_ordinary }
+  found = there else return false
+  is_dash = io.stat("/dev/stdout") is some(output) and output.is_same_file(found)
+  if found.kind != :file or is_dash { fail CantAppend.not_ordinary }
+  true
+}
+
+// The old pages are read last, so they take no memory from packing the new ones.
+fn read_and_join(from: Path?, to: Path, options: Pack) -> List<u8> {
+  check_distinct(from, to)
+
+  // A file that was named by mistake may not fit in memory.
+  var head = List.filled(head_size, u8(0))
+  count = io.open(to).read_at(0, edit head)
+  if not pages.has_signature(head[..count]) { fail archive.Problem.not_packed }
+
+  added = read_and_pack(from, to, options)
+  pages.join(io.read(to), added)
 }
 
 // The drawing is gone once this returns, so it takes no memory from a rehearsal.
@@ -166,6 +201,20 @@ fn list_pages(from: Path?) {
   }
 
   io.save_or_print(none, add => add(listing))
+}
+
+// Returns the number of a page that `unpack` or `redraw` would refuse for memory, if there is one.
+fn find_too_large(file: [u8]) -> Int? {
+  all = pages.open(file)
+  {
+    rehearse_unpacking(all, file.size)
+    rehearse_redrawing(all, file.size)
+  } catch Stopped(stopped) {
+    if stopped.report.reason != :memory { fail stopped }
+    return stopped.page
+  }
+
+  none
 }
 
 fn rehearse_unpacking(all: [Page], file_size: Size) {
@@ -305,6 +354,8 @@ fn read_part(file: io.File, layout: pbm.Layout, first: Int, end: Int) -> (List<S
 
 fn run(command: Command) {
   match command {
+    :pack(drawing, packed, options) if options.append =>
+      append(drawing.path(), packed.path(), options)
     :pack(drawing, packed, options) => pack(drawing.path(), packed.path(), options)
     :unpack(packed, drawing, options) => write_pages(
       :pixels,
@@ -340,6 +391,12 @@ fn main() -> u8 {
         subject = if large.page is some(number) { "page {number}" } else { "the drawing" }
         report_error(1, "can't pack {subject}: there wouldn't be enough memory to unpack it")
       }
+      CantAppend(:not_ordinary) => report_error(2, "--append needs an ordinary file to add to")
+      CantAppend(:bad_file(problem)) => report_error(1, "can't add to the file: {problem.message}")
+      CantAppend(:too_large(page)) => report_error(
+        1,
+        "can't add to the file: there wouldn't be enough memory to unpack its page {page}",
+      )
       tiff_writer.TooLarge(_) => report_error(1, "can't write the TIFF: it would pass 4 GB")
       NoSuchPage(asked) => report_error(
         2,

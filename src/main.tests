@@ -356,3 +356,112 @@ test "whatever fails, a TIFF is the old file or the new one" with scenarios {
     check_all_or_nothing("unpack a.rdc out.tif")
   })
 }
+
+const second_format = "RDC2\u{7}\u{3}\u{0}\u{1}\u{4}#5u8\u{15}h4H"
+
+test "a TIFF and then a pipe are appended to an old file" with scenarios {
+  more = file_of([
+    draft(7, 2, [[0x62, 0x1c]])
+      .setting([short(274, 6), rational(282, 600, 1), rational(283, 600, 2), short(296, 2)]),
+    draft(14, 4, [[0x01, 0x00, 0x7f, 0x7c, 0x01, 0x00, 0x21, 0x04]])
+      .setting([rational(282, 118, 1), rational(283, 11_811, 100), short(296, 3)]),
+  ])
+  sheet = "P1\n15 3\n010000100011000\n001001000100100\n000110000011001\n"
+  with_tool(() => {
+    write_file("case.rdc", second_format)
+    write_file("more.tif", more)
+    expect run_command("pack --append more.tif case.rdc") == CommandResult {}
+    expect run_command("pack --append --no-strokes - case.rdc", input: sheet) == CommandResult {}
+    expect run_command("info case.rdc")
+      == CommandResult { stdout: "1 7 3\n2 7 2 600 300 inch\n3 14 4 118 11811/100 cm\n4 15 3\n" }
+    expect run_command("unpack --page 1 case.rdc -")
+      == CommandResult { stdout: "P4\n7 3\n$\u{0}\u{2}" }
+    expect run_command("unpack --page 3 case.rdc -")
+      == CommandResult { stdout: "P4\n14 4\n\u{1}\u{0}\u{7f}|\u{1}\u{0}!\u{4}" }
+
+    expect run_command("unpack case.rdc all.tif") == CommandResult {}
+    expect saved_pages("all.tif")
+      == [(Tags {}, Bitmap.of_rows(7, 3, [0x24, 0, 2]))]
+        + saved_pages("more.tif")
+        + [(Tags {}, Bitmap.of_rows(15, 3, "B0$H\u{18}2"))]
+  })
+}
+
+test "appending to no file is just packing" with scenarios {
+  drawing = each("in.pbm", "in.tif")
+  with_tool(() => {
+    write_file("in.tif", file_of([faxed_page(4)]))
+    expect run_command("pack --append {drawing} new.rdc") == CommandResult {}
+    expect run_command("pack {drawing} plain.rdc") == CommandResult {}
+    expect read_file_bytes("new.rdc") == read_file_bytes("plain.rdc")
+  })
+}
+
+test "a page is appended again, and only it goes without strokes" with scenarios {
+  picture = samples.drawing(200, 200, [:ring(100.2, 99.7, 90.3, 4.1)])
+  rows = List.filled_by(200, y => copy picture.row(y)[..25]).flatten()
+  with_tool(() => {
+    write_file("ring.pbm", concat([pbm.header(200, 200), rows]))
+    for option in ["", "--no-strokes", ""] {
+      expect run_command("pack --append {option} ring.pbm a.rdc") == CommandResult {}
+    }
+
+    expect run_command("unpack a.rdc pixels.tif") == CommandResult {}
+    expect saved_pages("pixels.tif") == List.filled(3, (Tags {}, picture))
+    expect run_command("redraw a.rdc strokes.tif") == CommandResult {}
+    expect saved_pages("strokes.tif").map(page => page.1.is_ink(10, 100)) == [true, false, true]
+  })
+}
+
+test "nothing is appended to a file that isn't packed, or is damaged" with scenarios {
+  several = pages.bind([Page { tags: Tags {}, drawing: second_format }])
+  (content, message) = each(
+    (copy three_pages, "it isn't a packed drawing"),
+    (List<u8>(), "it isn't a packed drawing"),
+    (second_format.bytes.replace("u8", "u9"), "it's damaged"),
+    (several.replace("u8", "u9"), "it's damaged"),
+    (copy several[..several.size - 1], "it's damaged"),
+  )
+  with_tool(() => {
+    write_file("case", content)
+    expect run_command("pack --append in.pbm case")
+      == refusal(1, "can't add to the file: {message}")
+    expect read_file_bytes("case") == content
+  })
+}
+
+test "an append that's refused leaves the case as it was" with scenarios {
+  with_tool(() => {
+    write_file("case.rdc", second_format)
+    write_file("bad.tif", file_of([faxed_page(4), faxed_page(5)]))
+    expect run_command("pack --append bad.tif case.rdc")
+      == refusal(1, "can't read the TIFF: page 2 is damaged: it has too few rows")
+    expect run_command("pack --append x case.rdc") == refusal(2, "\"x\": no such file or folder")
+    for name in ["case.rdc", "in.pbm"] {
+      expect run_command("pack --append {name} ./{name}")
+        == refusal(2, "the output would replace the input")
+    }
+
+    for name in ["-", "."] {
+      expect run_command("pack --append in.pbm {name}")
+        == refusal(2, "--append needs an ordinary file to add to")
+    }
+
+    expect read_file("case.rdc") == second_format and read_file("in.pbm") == plain
+  })
+}
+
+test "whatever fails, a case has all of the new pages or none" with scenarios {
+  with_tool(() => {
+    write_three_pages("a.rdc", second_format)
+    write_file("more.tif", file_of([faxed_page(4), faxed_page(3)]))
+    check_all_or_nothing("pack --append more.tif a.rdc")
+  })
+}
+
+test "a case can be unpacked while it's appended to" with scenarios {
+  with_tool(() => {
+    write_three_pages("a.rdc", second_format)
+    check_concurrent("pack --append in.pbm a.rdc", "unpack a.rdc out.tif")
+  })
+}

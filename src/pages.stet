@@ -74,6 +74,9 @@ fn put_tags(edit file: List<u8>, kept: Tags) {
 
 pub fn is_bound(file: [u8]) -> Bool { file.starts_with(signature) }
 
+// Whether a file's first bytes are those of a packed file, in any format.
+pub fn has_signature(file: [u8]) -> Bool { is_bound(file) or archive.has_signature(file) }
+
 // Returns the pages of any packed file, without opening their drawings. A packed PBM is one page.
 pub fn open(file: [u8]) -> List<Page> fails Problem {
   claim never panics
