@@ -1,6 +1,6 @@
 #!/usr/bin/env python3
 """Takes a hundred A4 sheets through the built program as one TIFF, and compares that with packing
-them separately."""
+them separately, and with adding one more."""
 import os
 import pathlib
 import resource
@@ -35,6 +35,14 @@ apart = 5 * sum(ruled("pack", f"{i % 4}.pbm", f"{i % 4}.rdc") for i in range(COU
 together = ruled("pack", "case.tif", "case.rdc")
 print(f"pack: {together:.2f} s together, and {apart:.2f} s apart")
 assert together < 2 * apart
+
+pathlib.Path("longer.rdc").write_bytes(read("case.rdc"))
+adding = ruled("pack", "--append", "1.pbm", "longer.rdc")
+print(f"append: {adding:.2f} s")
+assert adding < together / 10
+for number in (2, COUNT + 1):
+    ruled("unpack", "--page", str(number), "longer.rdc", "back.pbm")
+    assert read("back.pbm") == sheets[1]
 
 apart = 5 * sum(ruled("unpack", f"{i % 4}.rdc", "back.pbm") for i in range(COUNT // 5))
 together = ruled("unpack", "case.rdc", "back.tif")
