@@ -62,6 +62,17 @@ fn pack(from: Path?, to: Path?, options: Pack) {
 }
 
 fn append(from: Path?, to: Path?, options: Pack) {
+  // A case is only replaced by itself and the new pages, and once the other commands would take it.
+  claim before replace_case(_, written) {
+    last read_and_join returned joined
+      and written == joined
+      and find_too_large(written) returned none
+  }
+
+  claim before io.save_with(_, _) {
+    rehearse_unpacking returned _ and rehearse_redrawing returned _
+  }
+
   path = to else fail CantAppend.not_ordinary
   if not has_ordinary_file(path) { return pack(from, to, options) }
 
@@ -71,10 +82,11 @@ fn append(from: Path?, to: Path?, options: Pack) {
 
   // The old pages are included, since a longer file leaves them less memory.
   if find_too_large(file) is some(page) { fail CantAppend.too_large(page) }
-
-  // Unlike `save_or_print`, this never writes to a stream, which could have the old bytes in front.
-  io.save_with(path, add => add(file))
+  replace_case(path, file)
 }
+
+// Unlike `save_or_print`, this never writes to a stream, which could have the old bytes in front.
+fn replace_case(path: Path, file: [u8]) { io.save_with(path, add => add(file)) }
 
 // Returns false if nothing is there, and fails if something else is.
 fn has_ordinary_file(path: Path) -> Bool {
@@ -88,6 +100,14 @@ fn has_ordinary_file(path: Path) -> Bool {
 
 // The old pages are read last, so they take no memory from packing the new ones.
 fn read_and_join(from: Path?, to: Path, options: Pack) -> List<u8> {
+  // What was in the file comes first, and then all that was packed.
+  claim if succeeds {
+    last io.read returned earlier
+      and last read_and_pack returned later
+      and pages.join(earlier, later) returns joined
+      and result == joined
+  }
+
   check_distinct(from, to)
 
   // A file that was named by mistake may not fit in memory.

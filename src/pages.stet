@@ -39,6 +39,15 @@ pub fn bind(pages: [Page]) -> List<u8> {
 
 // Returns one file with the pages of two. Their drawings are copied, and never opened.
 pub fn join(earlier: [u8], later: [u8]) -> List<u8> fails Problem {
+  // Any two files that open are joined, and nothing else is, so damage never gets a right checksum.
+  claim succeeds == (open(earlier) returns _ and open(later) returns _)
+  claim if open(earlier) returns first and open(later) returns second {
+    succeeds
+      and open(result) returns all
+      and all == first + second
+      and result.size <= 40 * all.size + all.sum(page => page.drawing.size)
+  }
+
   bind(open(earlier) + open(later))
 }
 
