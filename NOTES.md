@@ -36,7 +36,7 @@ Rules 1 to 8 hold for files of many pages too, and for those that were appended 
 - `pack` refuses a drawing, with exit code 2, if its file's size or time changes while it's being read.
 - An existing output file is replaced, or with `--append` added to, unless it's the input. That's refused with exit code 2, even through a link or a redirection. It can't be seen through a pipe, as in `cat a | ruled redraw - a`.
 - `--append` refuses an empty file, or one whose checksum is wrong, with exit code 1. A forged page under a right checksum may be carried along unread.
-- `--append` replaces the whole file, as `pack` does, so another hard link to it keeps just the old pages.
+- `--append` replaces the whole file, as `pack` does, so another hard link to it keeps just the old pages. It takes any name for standard output as `-`, and also exits with 2 for a file that's named by a descriptor, such as /dev/fd/3.
 - A command that's killed may leave a hidden file ending in `.saving~` beside the output. The next run with that output removes it.
 - A stroke's saving is estimated from short trials along it, each stroke by itself. Its description is what it takes in the file, after the strokes that were kept before it. So like strokes that would only pay together are all dropped.
 - A hatch pays as a whole, and its lines needn't each pay. Before it's judged, it loses each line that wouldn't pay even if all the proposed lines were kept.

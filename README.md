@@ -11,6 +11,7 @@ Build it with `stet build -o ruled`. It reads PBM pictures, raw or plain, and TI
     ./ruled pack --no-strokes sheet.pbm - | wc -c    # - is standard input or output
 
     ./ruled pack case.tif case.rdc
+    ./ruled pack --append sheet.pbm case.rdc         # add a sheet, or all of a TIFF
     ./ruled info case.rdc                            # a line for each page: 2 2480 3508 11811/100 118 cm
     ./ruled unpack case.rdc restored.tif             # for another name, add --tiff
     ./ruled unpack --page 2 case.rdc second.pbm      # without decoding the others
@@ -24,6 +25,16 @@ It exits with 1 if its input isn't a valid drawing or packed file, or would need
 Each page keeps its pixels, its orientation and its resolution. **All other tags are dropped,** such as descriptions, dates and page names. The orientation never turns the pixels. The resolution is two exact fractions and a unit, which is inches if it isn't given. If either fraction is missing or has a zero, the page has none.
 
 `unpack` and `redraw` write a TIFF if given `--tiff`, or if the output's name ends in .tif or .tiff, in capitals or not. That works for any packed file. It's little-endian Group 4, with zero as white and one strip a page. Otherwise they write a PBM, which holds one page. `info` lists each page's number, width and height, and any resolution across and down, with `inch`, `cm` or `none`.
+
+## Adding to a case
+
+`pack --append DRAWING PACKED` puts the drawing's pages after those that PACKED has, in whatever format. The old pages are copied as they are, with their strokes, resolution and orientation, so `--no-strokes` only affects the new ones. A page that's already there is added again, and a PBM's page has no resolution.
+
+If PACKED doesn't exist, it's written just as without `--append`. If it isn't a packed file, or is damaged, the command exits with 1. If it's standard output, or anything else but an ordinary file or a link to one, it exits with 2.
+
+**Run only one append to a file at a time.** There's no lock, so if two overlap, both may succeed and the pages of one be lost. Reading the file meanwhile is safe. An append that's killed, or whose disk fails, leaves all of the new pages or none, so look at `info` before you repeat it.
+
+The result is 27 bytes a page, and 8 more, larger than its packed pages. Adding an A4 sheet to a hundred takes about a fiftieth of the time that packing the hundred does. The file is written afresh, which takes twice its size in memory, and room for a second copy on the disk. Old pages are only decoded if they might need over half of the memory, to see that they'll still unpack. For the A4 sheets below, that's with less than about 256 MB, and an append may then take a quarter as long as packing them all.
 
 ## Sizes and speed
 
@@ -64,9 +75,10 @@ Hatching is looked for at any angle if its lines are at least 5 pixels apart, me
 - A proposed stroke is chosen exactly when its estimated saving exceeds the price of describing it after the strokes that were chosen before it. A hatch counts as one stroke, after it has lost just the lines that wouldn't pay even if every proposed line were kept. How good the estimates are, and that the price is what the file really spends, is only tested.
 - A packed TIFF is exactly 27 bytes a page, and 8 more, larger than its packed pages. That those are what their PBMs pack to is only tested.
 - A packed page is made for each page that's found in a TIFF, and their tags are in the same order.
+- An append saves nothing but the pages that it read from the file, and then all those that it packed, in order and with their tags. That rests on reading the result back, which is done on every run. It's at most 40 bytes a page larger than those pages, and a file whose checksum is wrong is never added to. That the right file is found, read and replaced is only tested.
 - A file whose checksum is wrong is refused.
 - `--page` picks the page with that number, and refuses just the numbers that the file doesn't have.
-- `pack` writes nothing until it has passed the two checks of memory that `unpack` and `redraw` make. That they then give the same answer is only tested.
+- `pack`, with `--append` or without, writes nothing until it has passed the two checks of memory that `unpack` and `redraw` make. That they then give the same answer is only tested.
 - No input can crash the reading of a PBM, whether it's raw or plain, or in a file or a pipe. That the right pixels are read isn't part of this.
 - No bytes can crash the finding of a TIFF's pages or the decoding of their pixels, and both always end. That the right pixels and tags are read is only tested.
 - No file can crash `unpack`, `redraw` or `info`, in any format, even if it's forged and has a right checksum.
@@ -79,7 +91,7 @@ Every pixel comes back. `pack` unpacks its own result with the code that `unpack
 
 It's proved that packing can't return a file that fails either part. That the check always passes is only tested. It can't see a slip in parsing a PBM's header or a plain one's digits, in choosing which bytes of a file to read, or in writing the output's header, so those are only tested too.
 
-Each page of a TIFF gets the same check, against its rows as they were decoded. The whole file is then read back, and has to have the same packed pages and tags in the same order. Neither check can see a slip in reading or writing the TIFF itself.
+Each page of a TIFF gets the same check, against its rows as they were decoded. The whole file is then read back, and has to have the same packed pages and tags in the same order. Neither check can see a slip in reading or writing the TIFF itself. The result of an append is read back in the same way.
 
 A packed file whose header allows it to need much memory is first tried under a limit, and refused if it goes over. `pack` tries its own file in the same way. A TIFF's page that may need much memory is also packed under a limit. The estimates that pick those files and pages aren't proved.
 
@@ -92,6 +104,7 @@ A packed file whose header allows it to need much memory is first tried under a 
 - The time grows about as fast as the drawing does, for seven patterns of rules (test/growth.py).
 - TIFFs that libtiff writes are read exactly, and it reads back the same pages, whose Group 4 is the same as its own (test/libtiff.py, which is skipped if libtiff isn't installed).
 - Broken and enormous TIFFs are refused (test/broken_tiffs.py). A hundred sheets take at most twice the processor time that they do separately, and little memory (test/many_pages.py). Nothing is written of a TIFF that would pass 4 GB (slow/four_gigabytes.py).
+- Pages of every format keep their pixels, strokes and tags through an append, which refuses pipes and devices, and a result that wouldn't unpack with the same memory (test/append.py). Adding a sheet to a hundred takes under a tenth of the processor time that packing them does (test/many_pages.py).
 - Old files still unpack, and are redrawn as they were. Seven files pin each format, with whole sheets, halftones, odd shapes and stray strokes, and one pins a packed TIFF (test/formats.py and src/archive.tests).
 - Unpacking uses only integers. A script looks for floating point in the source of each module that it uses (test/integers.py).
 - A forged file that describes an enormous picture is refused, and leaves the output as it was (test/forged.py).
