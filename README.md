@@ -71,25 +71,31 @@ Hatching is looked for at any angle if its lines are at least 5 pixels apart, me
 
 ## What's proved
 
-- A drawing or a page is never larger than the same coder makes with no strokes, and has the chosen strokes exactly when they make it smaller. This supposes that coding the drawing each way would finish.
-- A proposed stroke is chosen exactly when its estimated saving exceeds the price of describing it after the strokes that were chosen before it. A hatch counts as one stroke, after it has lost just the lines that wouldn't pay even if every proposed line were kept. How good the estimates are, and that the price is what the file really spends, is only tested.
-- A packed TIFF is exactly 27 bytes a page, and 8 more, larger than its packed pages. That those are what their PBMs pack to is only tested.
-- A packed page is made for each page that's found in a TIFF, and their tags are in the same order.
-- An append saves nothing but the pages that it read from the file, and then all those that it packed, in order and with their tags. That rests on reading the result back, which is done on every run. It's at most 40 bytes a page larger than those pages, and a file whose checksum is wrong is never added to. That the right file is found, read and replaced is only tested.
-- A file whose checksum is wrong is refused.
-- `--page` picks the page with that number, and refuses just the numbers that the file doesn't have.
-- `pack`, with `--append` or without, writes nothing until it has passed the two checks of memory that `unpack` and `redraw` make. That they then give the same answer is only tested.
-- No input can crash the reading of a PBM, whether it's raw or plain, or in a file or a pipe. That the right pixels are read isn't part of this.
-- No bytes can crash the finding of a TIFF's pages or the decoding of their pixels, and both always end. That the right pixels and tags are read is only tested.
-- No file can crash `unpack`, `redraw` or `info`, in any format, even if it's forged and has a right checksum.
+Each rule is proved of the step that does the job. That the command hands each step the right data and options, and reads and writes the right files, is only tested. No proof covers running out of memory or time. That every pixel comes back is checked on every run, as the next section says.
 
-No proof covers running out of memory or time. That the rest of `pack` can't crash is only tested.
+Sizes
+- A packed drawing or page is never larger than the same coder makes with no strokes, provided that coding it each way would finish. It has the chosen strokes exactly when they make it smaller.
+- A stroke that was found is chosen exactly when its estimated saving exceeds the price of describing it, after those already chosen. A hatch counts as one stroke, and first loses any lines that wouldn't pay even if every stroke were kept. How good the estimates are, and that the price is what the file really spends, is only tested.
+- A packed TIFF is exactly 27 bytes a page, and 8 more, larger than its packed pages. An append's result is at most 40 bytes a page larger than its packed pages. That a page packs to the same bytes as its PBM is only tested.
+
+Pages
+- Packing a TIFF makes as many pages as were found in it, with their resolutions and orientations in the same order. That every page is found, and that its pixels stay with its tags, is only tested.
+- An append saves just the file's old pages and then all the new ones, in order, each with its resolution and orientation. The proof relies on reading the result back, which is done on every run.
+- `--page` picks the page with that number, and refuses just the numbers that the file doesn't have.
+
+Refusals
+- A packed file whose checksum is wrong is refused, and is never added to.
+- `pack`, with `--append` or without, writes nothing until the memory checks of `unpack` and `redraw` have been run and passed. That those commands then accept the file, given the same memory, is only tested.
+
+Crashes
+- No input can crash the reading of a PBM or a TIFF, and finding and decoding a TIFF's pages always ends. That the right pixels and tags are read, and that the rest of `pack` can't crash, is only tested.
+- No file can crash `unpack`, `redraw` or `info`, in any format, even if it's forged and has a right checksum.
 
 ## What's checked on every run
 
 Every pixel comes back. `pack` unpacks its own result with the code that `unpack` uses, and stops without writing unless two things hold. The bands have to cover the drawing from top to bottom, and decode to exactly the pixels that are in memory. And the rows that would be written have to have the same CRC-64 as the input's rows, which was taken as they were read.
 
-It's proved that packing can't return a file that fails either part. That the check always passes is only tested. It can't see a slip in parsing a PBM's header or a plain one's digits, in choosing which bytes of a file to read, or in writing the output's header, so those are only tested too.
+It's proved that packing returns only a file that has passed this check, and that passing means the first of those two things. The comparison of CRCs is only tested, as is the fact that no drawing fails the check. The check can't see a slip in parsing a PBM's header or a plain one's digits, in choosing which bytes of a file to read, or in writing the output's header, so those are only tested too.
 
 Each page of a TIFF gets the same check, against its rows as they were decoded. The whole file is then read back, and has to have the same packed pages and tags in the same order. Neither check can see a slip in reading or writing the TIFF itself. The result of an append is read back in the same way.
 
