@@ -22,10 +22,12 @@ def output(*arguments, **options):
 
 
 def shell(line, megabytes=4096):
-    """Returns the exit code and the last complaint."""
+    """Returns the exit code and any complaint."""
     done = subprocess.run(f'STET_MEMORY={megabytes}M "$PROGRAM" {line}', shell=True, timeout=120,
                           capture_output=True, check=False)
-    return done.returncode, done.stderr.decode().rstrip("\n").rpartition("\n")[2]
+    # The runtime has reports of its own. In a test build, it also remarks on a long trial.
+    lines = done.stderr.decode().splitlines()
+    return done.returncode, "\n".join(line for line in lines if line.startswith("ruled:"))
 
 
 def pages_of(path):
