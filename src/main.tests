@@ -8,7 +8,7 @@ import sim
 import ./bitmap { Bitmap }
 import ./samples
 import ./tags { Tags }
-import ./tiff_samples { Draft, draft, file_of, rational, resolution, short, three_pages }
+import ./tiff_samples { Draft, Entry, draft, file_of, rational, resolution, short, three_pages }
 import ./tiff_strips
 
 // The rows of this picture are the bytes of "abcd".
@@ -463,5 +463,38 @@ test "a case can be unpacked while it's appended to" with scenarios {
   with_tool(() => {
     write_three_pages("a.rdc", second_format)
     check_concurrent("pack --append in.pbm a.rdc", "unpack a.rdc out.tif")
+  })
+}
+
+test "a drawing that follows a TIFF is refused, and isn't lost" with scenarios {
+  first = file_of([draft(16, 3, [[0x7f, 0x01, 0x41, 0x01, 0x7f, 0x7f]])])
+  after = each(
+    file_of([draft(8, 2, [[0x18, 0x24]]), draft(24, 1, [[1, 2, 4]])], true),
+    copy "\u{0}\u{0}\r\nP1\n3 2\n101\n010\n".bytes,
+  )
+  refused =
+    refusal(1, "can't read the TIFF: the file has more after its last page, like a second drawing")
+  with_tool(() => {
+    write_file("case.rdc", second_format)
+    write_file("joined.tif", first + after)
+    expect run_command("pack --append - case.rdc", input: first + after) == refused
+    expect run_command("pack joined.tif -") == refused
+    expect read_file("case.rdc") == second_format
+  })
+}
+
+test "a TIFF's pixels, tags or last words may look like another drawing" with scenarios {
+  rows = "P4\n8 1\n\u{18}II*\u{0}"
+  name = Entry { tag: 305, kind: 2, values: "P4 scanner\u{0}".bytes.map(byte => u32(byte)) }
+  with_tool(() => {
+    write_file("case.rdc", second_format)
+    write_file("named.tif", file_of([draft(8, 2, [[0x3c, 0x42]]).setting([name])]))
+    expect run_command("pack --append named.tif case.rdc") == CommandResult {}
+    expect run_command("info case.rdc") == CommandResult { stdout: "1 7 3\n2 8 2\n" }
+
+    noted = file_of([draft(32, 3, [copy rows.bytes])])
+    write_file("noted.tif", concat([noted, "\u{0}\u{0}scanned on P4 paper\n"]))
+    expect run_command("pack noted.tif noted.rdc") == CommandResult {}
+    expect run_command("unpack noted.rdc -") == CommandResult { stdout: "P4\n32 3\n{rows}" }
   })
 }

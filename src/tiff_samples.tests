@@ -47,7 +47,7 @@ pub fn file_of(drafts: [Draft], is_big_endian: Bool = false) -> List<u8> {
     var directory = number(entries.size, 2, is_big_endian)
     for entry in entries {
       size = match entry.kind {
-        1 => 1
+        1 | 2 => 1
         3 => 2
         else => 4
       }
