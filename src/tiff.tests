@@ -1,3 +1,4 @@
+import random
 import ./tiff_samples {
   Draft, Entry, draft, file_of, long, rational, resolution, short, three_pages,
 }
@@ -104,4 +105,109 @@ test "so is one whose pages share most of a directory" {
   var file = file_of([Draft { ..page, entries: [long(999, 5 << 16)] + page.entries }])
   file.store_le32(file.size - 4, file.load_le32(4) + 12)
   expect pages(file) fails Refusal { page: 2, problem: :looping }
+}
+
+// Each type of value that TIFF or BigTIFF has, with its size.
+const types = [
+  (1, 1),
+  (2, 1),
+  (3, 2),
+  (4, 4),
+  (5, 8),
+  (6, 1),
+  (7, 1),
+  (8, 2),
+  (9, 4),
+  (10, 8),
+  (11, 4),
+  (12, 8),
+  (13, 4),
+  (16, 8),
+  (17, 8),
+  (18, 8),
+]
+
+fn words(numbers: [Int]) -> List<u8> { numbers.flat_map(n => copy u32(n).le_bytes()[..]) }
+
+fn entry_of(tag: Int, kind: Int, count: Int, value: Int) -> List<u8> {
+  words([tag + (kind << 16), count, value])
+}
+
+// Returns a TIFF whose directories, strips and values are in any order, and which ends with the
+// last of them. Each page has two strips, and may need only one. Its pixels, and the tag that's
+// dropped, begin as a drawing does.
+fn scattered(seed: u32) -> List<u8> {
+  var rng = random.new(seed)
+  (page_count, parts_per_page) = (rng.between(1, 3), 6)
+  var places = List.filled_by(page_count * parts_per_page, i => 8 + 100 * i)
+  rng.shuffle(edit places)
+  decoy = ["P4 ", "II*\u{0}"][rng.below(2)].repeat(25).into_bytes()
+  var parts = List<List<u8>>()
+  for page in 0..page_count {
+    at = places[page * parts_per_page..]
+    (kind, size) = types[rng.below(types.size)]
+    (count, length) = (rng.between(5, 9), rng.between(1, 9))
+    directory = concat([
+      [7, 0],
+      entry_of(256, 4, 1, 8),
+      entry_of(257, 4, 1, rng.between(1, 2)),
+      entry_of(262, 4, 1, 0),
+      entry_of(273, 4, 2, at[1]),
+      entry_of(278, 4, 1, 1),
+      entry_of(279, 4, 2, at[2]),
+      entry_of(rng.between(400, 65_535), kind, count, at[3]),
+      words([at.get(parts_per_page) else 0]),
+    ])
+    parts += [directory, words(at[4..6]), words([length, length]), copy decoy[..count * size]]
+    parts += List.filled(2, copy decoy[..length])
+  }
+
+  var file = concat(["II*\u{0}", words([places[0]])])
+  for i, part in parts {
+    file.grow_to(places[i] + part.size, 0)
+    file[places[i]..][..part.size].copy_from(part)
+  }
+
+  file
+}
+
+fn has_more_after(file: [u8]) -> Bool {
+  _ = pages(file) catch refusal {
+    expect refusal.page is none and refusal.message().contains("more after")
+    return true
+  }
+
+  false
+}
+
+test "a TIFF is refused just when a drawing follows it, whichever of its parts is last" (
+  seed: u32,
+) {
+  file = scattered(seed)
+  for gap in ["", "\u{0}", " \t\r\n\u{0}\u{b}\u{c}\u{0}"] {
+    for start in ["II*\u{0}", "MM\u{0}*", "II+\u{0}", "MM\u{0}+", "P1\n", "P4 ", "P4\r", "P1\t"] {
+      expect has_more_after(concat([file, gap, start]))
+    }
+
+    for start in ["", "II*", "MM*\u{0}", "P4", "P4#\n", "P1\u{0}", "P5\n", "on P4 paper"] {
+      expect not has_more_after(concat([file, gap, start]))
+    }
+  }
+}
+
+test "a dropped tag that leads out of the file doesn't hide a drawing" {
+  // This changes the last entry's count or its offset.
+  var file = file_of([small().setting([rational(270, 1, 1)])])
+  file.store_le32(file.size - each(12, 8), u32.max_value())
+  expect not has_more_after(file) and has_more_after(file + file)
+}
+
+test "nor does a spare strip that does" {
+  file = file_of([
+    small().setting([
+      Entry { tag: 273, kind: 4, values: [8, 8] },
+      Entry { tag: 279, kind: 4, values: [1, 1000] },
+    ]),
+  ])
+  expect not has_more_after(file) and has_more_after(file + file)
 }

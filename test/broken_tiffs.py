@@ -46,6 +46,17 @@ def check_enormous():
     assert code == 0 and run("unpack", "--tiff", file=packed)[0] == 0
 
 
+def check_shared_strips():
+    """Looking at each of these pages' spare strips would take hours."""
+    file = bytearray(tiffs.file_of([tiffs.page(8, 1, b"a", strips=2_000_000)]))
+    directory = file[int.from_bytes(file[4:8], "little"):]
+    for _ in range(20_000):
+        file[-4:] = len(file).to_bytes(4, "little")
+        file += directory
+    code, output, complaint = run("pack", file=file + SAMPLE)
+    assert (code, output) == (1, b"") and "more after" in complaint, complaint
+
+
 def check_changed(seed):
     """Changes a few bytes of another program's TIFF, mostly in its directories."""
     choose = random.Random(seed)
@@ -66,5 +77,6 @@ def check_changed(seed):
 
 if __name__ == "__main__":
     check_enormous()
+    check_shared_strips()
     with ThreadPoolExecutor(4) as pool:
         list(pool.map(check_changed, range(int(sys.argv[1]) if len(sys.argv) > 1 else 200)))
