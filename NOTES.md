@@ -16,6 +16,7 @@
 9. A TIFF that `pack` accepts comes back with the same pages in the same order, each with the same pixels, resolution and orientation.
 10. No TIFF, however broken, crashes or hangs `pack`. No pixel is guessed, and one bad page refuses the whole file.
 11. After an append, the file has all its old pages and then all the new ones, in order, each with its own pixels, resolution and orientation.
+12. A TIFF is refused if another drawing begins right after its last used byte, apart from zero bytes and whitespace.
 
 Rules 1 to 8 hold for files of many pages too, and for those that were appended to.
 
@@ -24,6 +25,7 @@ Rules 1 to 8 hold for files of many pages too, and for those that were appended 
 - A PBM's comments, and the spare bits at the end of its rows, aren't kept.
 - A PBM that has anything but whitespace after its last pixel, such as a second picture, is refused, so that nothing is silently lost. A plain one may also end with comments.
 - A TIFF's page is also "damaged" if it doesn't say whether zero is white, or how long its strips are, or if a tag that's needed has two values or one that means nothing. So is a PackBits run that goes on into the next row, and an empty Group 4 run anywhere but at either end of a row. A strip has to be wholly in the file, and whatever follows its last row is ignored.
+- In finding where a TIFF ends, a tag's value or a strip doesn't count unless it's wholly in the file, and nor does a value of an unknown type. Strips that a page lists and doesn't need do count, until the pages have listed more strips than the file has bytes.
 - A TIFF's page with a palette is "unsupported", as is one that uses Group 4's uncompressed mode.
 - A page with no orientation has orientation 1. Any other 16-bit value is carried along unread. Fractions are kept as they were written, and only `info` reduces them.
 - A TIFF's page that might need over half of the memory that the files leave free is packed on one core, and refused if that asks for over two thirds of it.

@@ -22,6 +22,8 @@ It exits with 1 if its input isn't a valid drawing or packed file, or would need
 
 `pack` knows a TIFF by its first bytes. It reads either byte order, and pages of one bit a pixel: in any number of strips, in either fill order, with zero as white or black, and uncompressed, PackBits or Group 4. One bad page refuses the whole file. The message names the page, and says "unsupported" (gray, color, tiles, other compressions or BigTIFF), "damaged" or "memory".
 
+A TIFF that's followed by another drawing is refused too, as having "more after" its last page. Since a TIFF may have unused bytes, `pack` looks in just one place: past the last byte that the pages' directories, strips and tag values use, and past any zero bytes and whitespace. It refuses the file if what's left begins with a TIFF's or BigTIFF's four bytes, or with `P1` or `P4` and whitespace. **Any other ending is dropped without warning, even if a drawing comes later in it,** as when the first TIFF ends with unused text or with an Exif directory.
+
 Each page keeps its pixels, its orientation and its resolution. **All other tags are dropped,** such as descriptions, dates and page names. The orientation never turns the pixels. The resolution is two exact fractions and a unit, which is inches if it isn't given. If either fraction is missing or has a zero, the page has none.
 
 `unpack` and `redraw` write a TIFF if given `--tiff`, or if the output's name ends in .tif or .tiff, in capitals or not. That works for any packed file. It's little-endian Group 4, with zero as white and one strip a page. Otherwise they write a PBM, which holds one page. `info` lists each page's number, width and height, and any resolution across and down, with `inch`, `cm` or `none`.

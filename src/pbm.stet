@@ -25,6 +25,9 @@ fn Original.of_rows(width: Side, height: Side, rows: [u8]) -> Original {
   Original { picture: Bitmap.of_rows(width, height, rows), checksum }
 }
 
+// Whether some bytes begin with a picture's signature, and then whitespace.
+pub fn is_pbm(head: [u8]) -> Bool { head is ['P', '1' | '4', next, ..] and whitespace.has(next) }
+
 // Reads a raw (P4) or plain (P1) picture.
 pub fn parse(input: [u8]) -> Original fails Problem {
   claim never panics

@@ -1,5 +1,6 @@
 // Finds the pages of a TIFF, and what each says about itself.
 import ./bitmap { Side }
+import ./pbm
 import ./tags { Resolution, Tags, Unit }
 import ./tiff_fields { Directory, Numbers, Problem, Values }
 
@@ -34,9 +35,14 @@ pub data Page {
 }
 
 pub fn Page.strip(self, number: u32) -> [u8] fails Problem {
+  (start, size) = @place_of_strip(number)
+  @file.slice(start, start + size) else fail :outside_file
+}
+
+// Returns where a strip is said to start, and its size.
+fn Page.place_of_strip(self, number: u32) -> (Int, Int) fails Problem {
   if number >= min(@offsets.count, @sizes.count) { fail :too_few_rows }
-  start = Int(@offsets.integer(number))
-  @file.slice(start, start + @sizes.integer(number)) else fail :outside_file
+  (Int(@offsets.integer(number)), Int(@sizes.integer(number)))
 }
 
 pub fn is_tiff(head: [u8]) -> Bool {
@@ -60,6 +66,7 @@ pub fn pages(bytes: [u8]) -> List<Page> fails Refusal {
   // Directories that take more room than the file has must overlap. Reading those could take a time
   // that grows with the square of its size.
   var all = List<Page>(), seen = Set<u32>(), room = Int(bytes.size)
+  var end: Size = 0
   while at != 0 {
     decreases room
 
@@ -68,13 +75,43 @@ pub fn pages(bytes: [u8]) -> List<Page> fails Refusal {
       directory = Directory.at(file, at)
       if not seen.add(at) or directory.size > room { fail Problem.looping }
       all.push(page_of(bytes, directory))
-      (at, room) = (directory.next, room - directory.size)
+      (at, room, end) = (directory.next, room - directory.size, max(end, directory.end))
     } catch problem {
       fail Refusal { page: number, problem }
     }
   }
 
+  // A TIFF may have unused bytes, but a drawing that follows it would be lost.
+  if begins_with_drawing(bytes[max(end, end_of_strips(all, bytes.size))..]) {
+    fail Refusal { page: none, problem: :trailing_drawing }
+  }
+
   all
+}
+
+// Returns the place after the last byte of any strip that's wholly in the file.
+fn end_of_strips(all: [Page], file_size: Size) -> Size {
+  var end: Size = 0, room = Int(file_size)
+  for page in all {
+    // Lists that take more room than the file has must overlap. Past that, the strips that a page
+    // doesn't need are left out, or the time could grow with the square of the file's size.
+    listed = min(page.offsets.count, page.sizes.count)
+    room = max(room - listed, -1)
+    needed = page.height.ceil_div(page.rows_per_strip)
+    for number in 0..if room < 0 { min(listed, needed) } else { listed } {
+      (start, size) = page.place_of_strip(u32(number)) catch _ { continue }
+      if size > 0 and start + size <= file_size { end = max(end, start + size) }
+    }
+  }
+
+  end
+}
+
+const padding = ascii_set("\u{0} \t\n\r\u{b}\u{c}")
+
+fn begins_with_drawing(rest: [u8]) -> Bool {
+  head = rest[rest.skip(0, padding)..]
+  is_tiff(head) or pbm.is_pbm(head)
 }
 
 fn page_of(file: [u8], directory: Directory) -> Page fails Problem {

@@ -29,6 +29,15 @@ pub table Kind | number: u16 | size: u8 {
   rational     | 5           | 8
 }
 
+// Returns the size of a value of any type, or 0 for a type that neither TIFF nor BigTIFF has.
+table value_size(kind: u16) -> u8 {
+  1 or 2 or 6 or 7                => 1
+  3 or 8                          => 2
+  4 or 9 or 11 or 13              => 4
+  5 or 10 or 12 or 16 or 17 or 18 => 8
+  else                            => 0
+}
+
 pub const header_size = 8
 pub const entry_size = 12
 
@@ -37,6 +46,7 @@ pub table Problem   | message: Str {
   gray_or_color     | "is unsupported: it's gray or in color"
   tiles             | "is unsupported: it's in tiles"
   other_compression | "is unsupported: it's compressed, and not by PackBits or plain Group 4"
+  trailing_drawing  | "has more after its last page, like a second drawing"
   no_pages          | "is damaged: it has no pages"
   looping           | "is damaged: it loops back to an earlier page, or overlaps one"
   zero_side         | "is damaged: it has a side of zero"
@@ -80,28 +90,35 @@ pub fn Values.integer(self, i: u32) -> u32 fails Problem {
 }
 
 // `entries` has the place of each known field's entry. `next` is the place of the next directory,
-// or 0 after the last.
+// or 0 after the last. `end` is the place after the last byte of the directory and of all its
+// values, known or not, apart from any that run out of the file.
 pub type Directory {
   file: Numbers,
   entries: Map<Field, Size>,
   pub readonly size: u32,
   pub readonly next: u32,
+  pub readonly end: Size,
 } where size > 0
 
 pub fn Directory.at(file: Numbers, start: u32) -> Directory fails Problem {
   count = Int(file.short(start))
   first = Int(start) + 2
   next = file.long(first + count * entry_size)
-  var entries = Map<Field, Size>()
+  size = u32(6 + count * entry_size)
+  var entries = Map<Field, Size>(), end: Size = Int(start) + size
   for i in 0..count {
     at = first + i * entry_size
+    length = Int(file.long(at + 4)) * value_size(file.short(at + 2))
+    after = file.long(at + 8) + length
+    if length > 4 and after <= file.bytes.size { end = max(end, after) }
+
     number = file.short(at)
     field = Field.all.first_where(each => each.number == number) else continue
     earlier = entries.get_or_insert(field, at)
     if file.part(earlier, entry_size) != file.part(at, entry_size) { fail :bad_field }
   }
 
-  Directory { file, entries, size: u32(6 + count * entry_size), next }
+  Directory { file, entries, size, next, end }
 }
 
 pub fn Directory.has(self, field: Field) -> Bool { @entries.has(field) }
