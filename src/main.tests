@@ -8,7 +8,9 @@ import sim
 import ./bitmap { Bitmap }
 import ./samples
 import ./tags { Tags }
-import ./tiff_samples { Draft, Entry, draft, file_of, rational, resolution, short, three_pages }
+import ./tiff_samples {
+  Draft, Entry, draft, file_of, long, rational, resolution, short, three_pages,
+}
 import ./tiff_strips
 
 // The rows of this picture are the bytes of "abcd".
@@ -496,5 +498,25 @@ test "a TIFF's pixels, tags or last words may look like another drawing" with sc
     write_file("noted.tif", concat([noted, "\u{0}\u{0}scanned on P4 paper\n"]))
     expect run_command("pack noted.tif noted.rdc") == CommandResult {}
     expect run_command("unpack noted.rdc -") == CommandResult { stdout: "P4\n32 3\n{rows}" }
+  })
+}
+
+test "a picture in a child directory is refused, and isn't lost" with scenarios {
+  // The third page's directory is taken out of the chain, and made the second one's child.
+  chain: List<Draft> = [
+    draft(8, 2, [[0x7f, 0x41]]),
+    draft(8, 2, [[0x18, 0x24]]).setting([long(330, 0)]),
+  ]
+  var file = file_of(chain + [draft(16, 1, [[0x55, 0x2a]])])
+  link = file_of(chain).size - 4
+  file.store_le32(link - 4, file.load_le32(link))
+  file.store_le32(link, 0)
+  refused = refusal(1, "can't read the TIFF: page 2 is unsupported: it has a child directory")
+  with_tool(() => {
+    write_file("case.rdc", second_format)
+    write_file("child.tif", file)
+    expect run_command("pack --append child.tif case.rdc") == refused
+    expect run_command("pack child.tif -") == refused
+    expect read_file("case.rdc") == second_format
   })
 }
