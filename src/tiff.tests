@@ -50,6 +50,21 @@ test "gray, color, tiles and other compressions are unsupported" {
   expect pages(each("II+\u{0}", "MM\u{0}+")) fails Refusal { page: none, problem: :big_tiff }
 }
 
+test "a page with tag 330 is unsupported, whatever the tag holds" (
+  first: Entry,
+  more: List<Entry>,
+) {
+  children = ([first] + more).map(entry => Entry { ..entry, tag: 330 })
+  expect (problem_with(children)?.message else "").starts_with("is unsupported")
+}
+
+test "any other tag that isn't known is dropped" {
+  for tag in u16(0)..=u16.max_value() {
+    if tag == 330 or tiff_fields.Field.all.any(field => field.number == tag) { continue }
+    expect pages(file_of([small().setting([long(tag, 8)])])).size == 1
+  }
+}
+
 test "a side has to be one that a drawing can have" {
   tag = each(u16(256), 257)
   expect problem_with([long(tag, 0)]) == :zero_side
