@@ -16,7 +16,7 @@
 9. A TIFF that `pack` accepts comes back with the same pages in the same order, each with the same pixels, resolution and orientation.
 10. No TIFF, however broken, crashes or hangs `pack`. No pixel is guessed, and one bad page refuses the whole file.
 11. After an append, the file has all its old pages and then all the new ones, in order, each with its own pixels, resolution and orientation.
-12. A TIFF is refused if another drawing begins right after its last used byte, apart from zero bytes and whitespace.
+12. A TIFF is refused if another drawing begins right after its last used byte, apart from zero bytes and whitespace. So is one with a page that has tag 330, whatever the tag holds.
 
 Rules 1 to 8 hold for files of many pages too, and for those that were appended to.
 

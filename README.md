@@ -20,7 +20,7 @@ It exits with 1 if its input isn't a valid drawing or packed file, or would need
 
 ## TIFF files
 
-`pack` knows a TIFF by its first bytes. It reads either byte order, and pages of one bit a pixel: in any number of strips, in either fill order, with zero as white or black, and uncompressed, PackBits or Group 4. One bad page refuses the whole file. The message names the page, and says "unsupported" (gray, color, tiles, other compressions or BigTIFF), "damaged" or "memory".
+`pack` knows a TIFF by its first bytes. It reads either byte order, and pages of one bit a pixel: in any number of strips, in either fill order, with zero as white or black, and uncompressed, PackBits or Group 4. One bad page refuses the whole file. The message names the page, and says "unsupported" (gray, color, tiles, other compressions, child directories or BigTIFF), "damaged" or "memory". A page has a child directory if it has tag 330, which can lead to another picture, so it's refused even if that's only a thumbnail.
 
 A TIFF that's followed by another drawing is refused too, as having "more after" its last page. Since a TIFF may have unused bytes, `pack` looks in just one place: past the last byte that the pages' directories, strips and tag values use, and past any zero bytes and whitespace. It refuses the file if what's left begins with a TIFF's or BigTIFF's four bytes, or with `P1` or `P4` and whitespace. **Any other ending is dropped without warning, even if a drawing comes later in it,** as when the first TIFF ends with unused text or with an Exif directory.
 

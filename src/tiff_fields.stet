@@ -21,6 +21,9 @@ pub table Field     | number: u16 {
   tile_offsets      | 324
 }
 
+// This tag leads to directories that aren't in the chain, whose pictures would be lost.
+const children_tag = 330
+
 // The types of value that they have. A rational is two longs.
 pub table Kind | number: u16 | size: u8 {
   byte         | 1           | 1
@@ -46,6 +49,7 @@ pub table Problem   | message: Str {
   gray_or_color     | "is unsupported: it's gray or in color"
   tiles             | "is unsupported: it's in tiles"
   other_compression | "is unsupported: it's compressed, and not by PackBits or plain Group 4"
+  child_directory   | "is unsupported: it has a child directory"
   trailing_drawing  | "has more after its last page, like a second drawing"
   no_pages          | "is damaged: it has no pages"
   looping           | "is damaged: it loops back to an earlier page, or overlaps one"
@@ -113,6 +117,7 @@ pub fn Directory.at(file: Numbers, start: u32) -> Directory fails Problem {
     if length > 4 and after <= file.bytes.size { end = max(end, after) }
 
     number = file.short(at)
+    if number == children_tag { fail :child_directory }
     field = Field.all.first_where(each => each.number == number) else continue
     earlier = entries.get_or_insert(field, at)
     if file.part(earlier, entry_size) != file.part(at, entry_size) { fail :bad_field }
