@@ -24,3 +24,11 @@ code=0
 "$PROGRAM" redraw - only.rdc < only.rdc 2> err || code=$?
 cmp packed.rdc only.rdc
 test "$code" = 2
+
+# Nor is a case spoiled by a complaint.
+for command in 'info' 'pack --append raw.pbm'; do
+  code=0
+  "$PROGRAM" $command only.rdc >> only.rdc 2>&1 || code=$?
+  cmp packed.rdc only.rdc
+  test "$code" = 2
+done
