@@ -1,5 +1,6 @@
 #!/usr/bin/env python3
-"""Checks that no command writes to its input, however the command line leads to the two."""
+"""Checks that no command writes to its input, or complains into it or into the case that it adds
+to, however the command line leads to them."""
 import itertools
 import os
 import pathlib
@@ -14,6 +15,7 @@ DRAWING = b"P4\n16 2\nabcd"
 NAMES = [("{}", ""), ("./{}", ""), ("{}.soft", ""), ("{}.hard", "")]
 INPUTS = NAMES + [("-", "< {}"), ("-", "<> {}"), ("-", "< {}.hard"), ("/dev/stdin", "< {}")]
 OUTPUTS = NAMES + [("-", ">> {}"), ("-", "1<> {}"), ("-", ">> {}.soft"), ("/dev/stdout", ">> {}")]
+ERRORS = ["2>> {}", "2<> {}", "2>> {}.soft", "2>> {}.hard", ">> {} 2>&1"]
 
 
 def run(command, content, source, target, output):
@@ -60,3 +62,49 @@ for command, content, result in [
 
 line, outcome = run("info", packed, ("{}", ""), ("", ">> {}"), "a")
 assert outcome == (2, b"ruled: the output would replace the input\n"), (line, outcome)
+
+
+def complain(template, content, way, errors):
+    """Leads one operand to the file "a", and has the usual files beside it. Returns the exit code,
+    the output and the files that changed."""
+    shutil.rmtree("files")
+    os.mkdir("files")
+    before = {"a": content, "log": b"", "sheet": DRAWING, "case": packed}
+    for name, start in before.items():
+        pathlib.Path(f"files/{name}").write_bytes(start)
+    os.symlink("a", "files/a.soft")
+    os.link("files/a", "files/a.hard")
+    os.symlink("loop", "files/loop")
+    line = f'"$PROGRAM" {template.format(way[0])} {way[1]} {errors}'.replace("{}", "a")
+    done = subprocess.run(line, shell=True, cwd="files", capture_output=True, check=False)
+    after = {path.name: path.read_bytes() for path in pathlib.Path("files").glob("*")
+             if not path.suffix and path.name != "loop"}
+    return line, (done.returncode, done.stdout, dict(after.items() - before.items()))
+
+
+# Some of these would succeed, and the others would each fail in a way of their own.
+for template, content, ways in [
+    *((f"{command} {{}} {output}", content, INPUTS)
+      for command in ("pack", "pack --append", "unpack", "redraw --page 2")
+      for output in ("-", "new", "case") for content in (DRAWING, packed)),
+    ("info {}", packed, INPUTS),
+    ("info {}", b"", INPUTS),
+    *((f"pack --append {drawing} {{}}", content, OUTPUTS)
+      for drawing in ("sheet", "missing", "loop") for content in (DRAWING, packed)),
+]:
+    for way, errors in itertools.product(ways, ERRORS):
+        line, outcome = complain(template, content, way, errors)
+        assert outcome == (2, b"", {}), (line, outcome)
+
+# Any other file takes complaints, even if it's an output, or a standard input that isn't read.
+DAMAGED = b"ruled: can't unpack the file: it's damaged\n"
+for template, errors in [("info {}", "2> log"), ("info {}", "> log 2>&1"),
+                         ("info {}", "< log 2>> log"), ("unpack {} log", "2> log")]:
+    line, outcome = complain(template, packed[:-1], NAMES[0], errors)
+    assert outcome == (1, b"", {"log": DAMAGED}), (line, outcome)
+
+# Only an ordinary file can be spoiled, and there needn't be a standard error at all.
+line, outcome = complain("info {}", packed, ("-", "< /dev/null"), "2> /dev/null")
+assert outcome == (1, b"", {}), (line, outcome)
+line, outcome = complain("info {}", packed, NAMES[0], "2>&-")
+assert outcome == (0, b"1 16 2\n", {}), (line, outcome)
