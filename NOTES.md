@@ -17,6 +17,7 @@
 10. No TIFF, however broken, crashes or hangs `pack`. No pixel is guessed, and one bad page refuses the whole file.
 11. After an append, the file has all its old pages and then all the new ones, in order, each with its own pixels, resolution and orientation.
 12. A TIFF is refused if another drawing begins right after its last used byte, apart from zero bytes and whitespace. So is one with a page that has tag 330, whatever the tag holds.
+13. Once its command line has been read, a command prints no complaint into its input, or into the case that it appends to.
 
 Rules 1 to 8 hold for files of many pages too, and for those that were appended to.
 
@@ -38,7 +39,7 @@ Rules 1 to 8 hold for files of many pages too, and for those that were appended 
 - `pack` refuses a drawing, with exit code 2, if its file's size or time changes while it's being read.
 - An existing output file is replaced, or with `--append` added to, unless it's the input. That's refused with exit code 2, even through a link or a redirection. It can't be seen through a pipe, as in `cat a | ruled redraw - a`.
 - `--append` refuses an empty file, or one whose checksum is wrong, with exit code 1. A forged page under a right checksum may be carried along unread.
-- `--append` replaces the whole file, as `pack` does, so another hard link to it keeps just the old pages. It takes any name for standard output as `-`, and also exits with 2 for a file that's named by a descriptor, such as /dev/fd/3.
+- `--append` replaces the whole file, as `pack` does, so another hard link to it keeps just the old pages. It takes any name for standard output as `-`, and also exits with 2 for a file that's named by a descriptor, such as /dev/fd/3. If the case is `-`, and standard output and standard error lead to one ordinary file, the refusal is silent.
 - A command that's killed may leave a hidden file ending in `.saving~` beside the output. The next run with that output removes it.
 - A stroke's saving is estimated from short trials along it, each stroke by itself. Its description is what it takes in the file, after the strokes that were kept before it. So like strokes that would only pay together are all dropped.
 - A hatch pays as a whole, and its lines needn't each pay. Before it's judged, it loses each line that wouldn't pay even if all the proposed lines were kept.

@@ -18,6 +18,8 @@ Build it with `stet build -o ruled`. It reads PBM pictures, raw or plain, and TI
 
 It exits with 1 if its input isn't a valid drawing or packed file, or would need too much memory, or if a TIFF that it writes would pass 4 GB. It exits with 2 for a wrong command line, a page that isn't there, a PBM of several pages, or a file that it can't read or write. A drawing in the first format that's over 2 million pixels wide may need a larger `STET_MEMORY` than it will use, as in `STET_MEMORY=64G`.
 
+If standard error leads to an ordinary file that's the command's input, or the case that it appends to, it exits with 2, prints nothing and changes nothing. That goes for links and standard input too. **It can't know about any other file, or any at all on a wrong command line,** so a message may still land in one of those, and spoil it.
+
 ## TIFF files
 
 `pack` knows a TIFF by its first bytes. It reads either byte order, and pages of one bit a pixel: in any number of strips, in either fill order, with zero as white or black, and uncompressed, PackBits or Group 4. One bad page refuses the whole file. The message names the page, and says "unsupported" (gray, color, tiles, other compressions, child directories or BigTIFF), "damaged" or "memory". A page has a child directory if it has tag 330, which can lead to another picture, so it's refused even if that's only a thumbnail.

@@ -395,12 +395,39 @@ fn run(command: Command) {
   }
 }
 
+// Whether standard error leads to an ordinary file that's the command's input, or the case that it
+// adds to.
+fn would_spoil_by_complaining(command: Command) -> Bool {
+  match command {
+    :pack(drawing, packed, options) if options.append => {
+      (input, case) = (drawing.path() else "/dev/stdin", packed.path() else "/dev/stdout")
+      takes_errors(input) or takes_errors(case)
+    }
+    :pack(input, _, _) | :unpack(input, _, _) | :redraw(input, _, _) | :info(input) =>
+      takes_errors(input.path() else "/dev/stdin")
+  }
+}
+
+// This can't fail, as there may be nowhere to say so. The command meets any bad name again.
+fn takes_errors(path: Path) -> Bool {
+  (file, errors) = (io.stat(path), io.stat("/dev/stderr")) catch _ { return false }
+  file is some(found)
+    and found.kind == :file
+    and errors is some(other)
+    and found.is_same_file(other)
+}
+
 fn report_error(exit_code: u8, message: Str) -> u8 {
   io.report(exit_code, "ruled: {system.unquoted_line(message)}")
 }
 
 fn main() -> u8 {
+  // The runtime may report on a command too, so it isn't even begun.
+  claim before run(command) { would_spoil_by_complaining(command) returned false }
+  claim before report_error(_, _) { would_spoil_by_complaining returned false }
+
   options = cli.read<Options>("ruled") catch e { return cli.report(e) }
+  if would_spoil_by_complaining(options.command) { return 2 }
   run(options.command) catch failure {
     return match failure {
       pbm.Problem(problem) => report_error(1, "can't read the drawing: {problem.message}")
