@@ -1,0 +1,50 @@
+#!/usr/bin/env python3
+"""Checks that patterns which run coding does well on still come out much smaller. The sheets are A4
+at 300 dots an inch."""
+import functools
+import os
+import subprocess
+from math import cos, radians, sin
+
+import sheet
+
+WIDTH, HEIGHT = 2480, 3508
+too_large = []
+
+
+def ruled(command, data):
+    return subprocess.check_output([os.environ["PROGRAM"], command, "-", "-"], input=data)
+
+
+def check(name, row, share):
+    """`row` returns the bytes of a row."""
+    drawing = b"P4\n%d %d\n" % (WIDTH, HEIGHT) + b"".join(map(row, range(HEIGHT)))
+    packed, runs = ruled("pack", drawing), sheet.run_coded_size(drawing)
+    print(f"{name}: {len(packed)} bytes, and {runs} as runs")
+    assert ruled("unpack", packed) == drawing
+    if len(packed) > share * runs:
+        too_large.append(name)
+
+
+def to_row(pixels):
+    """The pixels start 300 from the left."""
+    bits = "".join(["1" if is_ink else "0" for is_ink in pixels]).ljust(WIDTH - 300, "0")
+    return int(bits, 2).to_bytes(WIDTH // 8, "big")
+
+
+def squared(spacing, degrees):
+    c, s = cos(radians(degrees)), sin(radians(degrees))
+
+    @functools.cache
+    def row(y):
+        return to_row([(x * c + y * s) % spacing < 2 or (y * c - x * s) % spacing < 2
+                       for x in range(300, 2102)])
+
+    return lambda y: row(y if degrees else y % spacing) if 300 <= y < 3182 else to_row([])
+
+
+for spacing in range(6, 15):
+    for degrees in (0, 0.3):
+        check(f"squares of {spacing} at {degrees} degrees", squared(spacing, degrees), 1 / 4)
+
+assert not too_large, f"{len(too_large)} are too large: {too_large}"
