@@ -94,3 +94,18 @@ test "one-pixel lines that are nearly upright are followed past their stairs" {
     samples.picture_of(192, 192, (x, y) => (F64(x) + 0.0171 * F64(y) + 0.3).floor_mod(6.0) < 1.0)
   expect misdrawn(picture, find_strokes(picture)) < 0.1
 }
+
+test "both families of a fine grid are found, wherever it lies" (
+  gap: u8,
+  left: u8,
+  top: u8,
+  turn: u8,
+) {
+  (spacing, slope) = (F64(6 + gap % 9), [0.0, 0.0052, -0.0052][turn % 3])
+  picture = samples.picture_of(448, 448, (column, row) => {
+    (x, y) = (F64(column + left % 16), F64(row + top % 16))
+    (x + slope * y).floor_mod(spacing) < 2.0 or (y - slope * x).floor_mod(spacing) < 2.0
+  })
+
+  expect misdrawn(picture, find_strokes(picture)) < 0.03
+}
