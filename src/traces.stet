@@ -1,6 +1,6 @@
 // Links thin runs of ink in every fourth row, and in every fourth column. Each chain of them is a
-// clear stretch of some stroke, between the places where others meet it, and gives seeds from which
-// that stroke can be followed.
+// stretch of some stroke, between the places where others meet it or under the lines of a grid, and
+// gives seeds from which that stroke can be followed.
 import ./bands { Band }
 import ./bitmap { Bitmap, Tile, tile_side }
 import ./strip
@@ -16,7 +16,13 @@ const lines_per_tile = tile_side / interval
 pub data Seed { along: u32, center: u32, width: u8, shift: i8, is_steep: Bool }
 
 // A run in the last line that was looked at, and what's known of the `count` runs in its chain.
-data Trace { center: Int, shift: Int, width: Int, count: Int, held: Seed }
+// If other ink hid the run, `center` is a guess.
+data Trace { center: Int, shift: Int, width: Int, count: Int, held: Seed, is_hidden: Bool = false }
+
+// A run that's at least this long, and covers this many chains, is taken for a line that crosses
+// them. In a fine grid those come so often that no chain could grow between them.
+const min_crossing = 12
+const min_crossed = 3
 
 // Lines that are 5 pixels apart change color at most 13 times across a tile. One that's busier than
 // this is halftone or noise.
@@ -99,7 +105,11 @@ inline fn Tracer.link(edit self, picture: Bitmap, is_steep: Bool, along: Int, co
   var next = 0
   for i in 0..count by 2 {
     (center, width) = (@edges[i] + @edges[i + 1] - 1, @edges[i + 1] - @edges[i])
-    if width > max_run { continue }
+    if width >= min_crossing {
+      while next < @above.size and @above[next].center < 2 * @edges[i] { next += 1 }
+      if @pass_under(edit next, 2 * @edges[i + 1]) or width > max_run { continue }
+    }
+
     while next < @above.size and @above[next].center < center - max_shift { next += 1 }
 
     // In fine hatching, a run can be as near to the last one of the next line as to its own.
@@ -117,8 +127,8 @@ inline fn Tracer.link(edit self, picture: Bitmap, is_steep: Bool, along: Int, co
         trace.held = last.held
         if is_smooth and (trace.count == 3 or trace.count & 3 == 0) {
           @sow(edit trace, Seed {
-            along: u32(along - interval),
-            center: u32(last.center),
+            along: u32(if last.is_hidden { along } else { along - interval }),
+            center: u32(if last.is_hidden { center } else { last.center }),
             width: u8(last.width),
             shift: i8(shift + last.shift),
             is_steep,
@@ -132,6 +142,22 @@ inline fn Tracer.link(edit self, picture: Bitmap, is_steep: Bool, along: Int, co
 
   swap(edit @above, edit @here)
   @here.clear()
+}
+
+// Carries the chains from `next` on under a run that stops at `end`, in half pixels, unless there
+// are too few. One that's hidden twice running is given up.
+inline fn Tracer.pass_under(edit self, edit next: Int, end: Int) -> Bool {
+  var after = next
+  while after < @above.size and @above[after].center < end { after += 1 }
+  if after - next < min_crossed { return false }
+
+  for last in @above[next..after] {
+    if last.is_hidden { continue }
+    @here.push(Trace { ..last, center: last.center + last.shift, is_hidden: true })
+  }
+
+  next = after
+  true
 }
 
 // Whether a stroke runs between two centers, which are in the line `along` and the one before it.

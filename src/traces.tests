@@ -22,6 +22,11 @@ test "a crossing cuts a trace in two" {
     == [4, 20]
 }
 
+test "but a grid's lines are traced through theirs, and seeded where they're clear" {
+  found = seeds(20, 25, (x, y) => x % 8 == 1 or y % 8 == 4).filter(seed => seed.is_steep)
+  expect found.map(seed => (seed.along, seed.center)) == [(16, 2), (16, 18), (16, 34)]
+}
+
 test "the first seed is from the middle of the longest trace" {
   first = seeds(40, 128, (x, y) => (x == 5 and y < 60) or x == 30)[0]
   expect first.center == 60 and first.along == 56
