@@ -123,7 +123,7 @@ fn find_from(picture: Bitmap, region: [Band]) -> List<Found> {
 simd fn follow(picture: Bitmap, edit taken: Taken, seeds: [Seed]) -> List<Found> {
   var all = List<Found>()
   for seed in seeds {
-    if taken.has(origin_of(seed)) { continue }
+    if taken.has(origin_of(seed)) and runs_on_taken(taken, line_through(seed)) { continue }
     stretch = grow(picture, taken, line_through(seed)) else continue
     var low = stretch.curve.origin, high = low
     paper.each_point(stretch.curve, stretch.behind.point, stretch.length(), 2, point => {
@@ -138,6 +138,11 @@ simd fn follow(picture: Bitmap, edit taken: Taken, seeds: [Seed]) -> List<Found>
   }
 
   all
+}
+
+// A stroke that only crosses a seed leaves it free on one side. In a grid, one may cross them all.
+inline fn runs_on_taken(taken: Taken, line: Curve) -> Bool {
+  [-2.0, 2.0].all(distance => taken.has(line.origin + line.normal.turned() * distance))
 }
 
 inline fn origin_of(seed: Seed) -> Point {

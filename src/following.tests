@@ -38,6 +38,13 @@ test "strokes are followed through their crossings" {
   expect found.all(stretch => stretch.length() > 150.0)
 }
 
+test "each line of a fine grid is followed nearly from side to side" {
+  (spacing, top) = (each(6, 8, 10), each(1, 2))
+  picture =
+    samples.picture_of(240, 240, (x, y) => (x + 3) % spacing < 2 or (y + top + 1) % spacing < 2)
+  expect find(picture).count(line => line.length() > 200.0) == 2 * 240 / spacing
+}
+
 test "a long line that's slightly bowed is one arc" {
   picture = samples.picture_of(3000, 20, (x, y) => {
     (F64(y) - 5.0 - 0.001 * F64(x) - F64((x - 1500) * (x - 1500)) / 400_000.0).abs() < 2.2

@@ -9,6 +9,10 @@ const tolerance = 1.1
 const max_misses = 3
 const max_hidden = 120.0
 
+// A walk that has passed this many crossings without a sight of its stroke may be keeping time with
+// a grid. It then goes a row or a column at a time.
+const max_crossings = 4
+
 // Returns the pixel that a coordinate is in. Any that's far off the paper will do for another.
 pub inline fn pixel(place: F64) -> Int {
   (place + 0.5).floor().to_int(-(1 << 32), 1 << 32) else -(1 << 32)
@@ -105,7 +109,7 @@ pub inline fn walk(
   accept: fn(Point, F64) -> Bool,
 ) -> Bool {
   var walker = Walker(curve, reach.point, stride_for(curve, steps))
-  var distance = reach.distance, clear_steps = 1, misses = 0
+  var distance = reach.distance, clear_steps = 1, misses = 0, crossings = 0, pace = steps
   while misses < max_misses {
     walker.advance()
     distance += walker.stride.abs()
@@ -114,15 +118,19 @@ pub inline fn walk(
     section = walker.section(picture, curve.half_width)
     if section.is_missed() {
       // A long stride that lands on blank paper may have crossed the gap after a dash.
-      (clear_steps, misses) = (0, misses + if section.is_blank() { steps.abs() } else { 1 })
+      (clear_steps, misses) = (0, misses + if section.is_blank() { pace.abs() } else { 1 })
     } else if section.is_hidden() {
-      clear_steps = 0
+      (clear_steps, crossings) = (0, crossings + Int(clear_steps > 0))
+      if crossings == max_crossings {
+        pace = steps.sign()
+        walker = Walker(curve, walker.point, stride_for(curve, pace))
+      }
     } else {
       clear_steps += 1
       middle = section.point_at((section.first + section.last) / 2.0)
       half_width = (section.last - section.first) * section.facing.abs() / 2.0
       if clear_steps >= 2 and accept(middle, half_width) {
-        (reach, misses) = (Reach { distance, point: middle }, 0)
+        (reach, misses, crossings) = (Reach { distance, point: middle }, 0, 0)
         if distance >= enough { return true }
       }
     }
