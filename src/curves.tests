@@ -27,7 +27,7 @@ fn fitted(edges: [Edge]) -> Curve {
     moments.add((pair[0].at + pair[1].at) * 0.5, (pair[0].at - pair[1].at).size() * pair[0].slack)
   }
 
-  moments.fit(false)
+  moments.fit(:neither)
 }
 
 fn Curve.polished(self, edges: [Edge]) -> Curve {

@@ -6,7 +6,7 @@ import ./bands { Band }
 import ./bitmap { Bitmap }
 import ./curves { Curve, Edge, Point }
 import ./fitting { Evidence }
-import ./moments { Moments }
+import ./moments { Leaning, Moments }
 import ./paper { Reach, pixel }
 import ./strokes { fine }
 import ./taken { Taken }
@@ -165,7 +165,7 @@ inline fn line_through(seed: Seed) -> Curve {
 inline fn grow(picture: Bitmap, taken: Taken, start: Curve) -> Stretch? {
   var moments = Moments(start), curve = start
   var ends = [Reach { distance: 0.0, point: start.origin }; 2], is_open = [true; 2]
-  var was_eager = false
+  var leaning = Leaning.neither
   moments.add(start.origin, start.half_width)
   for _ in 0..max_rounds {
     // A fit can be trusted for a distance that's in proportion to what it has seen, and a long
@@ -199,17 +199,26 @@ inline fn grow(picture: Bitmap, taken: Taken, start: Curve) -> Stretch? {
 
     if moments.count < 4.0 { return none }
 
-    // A short part of a circle passes for a line, and then strays from it. So before a line is
-    // given up, it's tried as an arc.
     is_stuck = is_last_try and moments.count == seen
-    if is_stuck and (was_eager or not curve.is_straight() or length > 200.0) { break }
-    was_eager = is_stuck
-    curve = moments.fit(is_stuck)
+    leaning = if is_stuck and leaning == :neither { second_guess(curve, length) } else { :neither }
+    if is_stuck and leaning == :neither { break }
+    curve = moments.fit(leaning)
     if not is_drawable(curve) { break }
   }
 
-  stretch = Stretch { curve: moments.fit(false), behind: ends[0], ahead: ends[1] }
+  stretch = Stretch { curve: moments.fit(:neither), behind: ends[0], ahead: ends[1] }
   if is_drawable(stretch.curve) and stretch.length() >= min_length { stretch } else { none }
+}
+
+// A short part of a circle passes for a line, and a line with one stair for an arc that bulges by
+// under a pixel. Either then strays from its stroke, so before it's given up it's tried as the
+// other.
+inline fn second_guess(curve: Curve, length: F64) -> Leaning {
+  if curve.is_straight() {
+    return if length <= 200.0 { :to_arc } else { :neither }
+  }
+
+  if curve.bend.abs() * length * length / 4.0 < 1.0 { :to_line } else { :neither }
 }
 
 // Visits a stretch's edges, or about `count` of them if it has more.

@@ -69,3 +69,11 @@ test "so is one that crosses more bands than there are regions" {
   found = find(picture)
   expect found.size == 4 and found.all(line => line.length() > 129_980.0)
 }
+
+test "a nearly level line isn't given up as an arc after its first stair" {
+  top = 8.0 + F64(each(0..20)) / 20.0
+  picture =
+    samples.picture_of(700, 24, (x, y) => 0.0 <= F64(y) - top - 0.0052 * F64(x) < 2.0 or x % 10 < 2)
+  [line] = find(picture).filter(found => found.length() > 40.0) else panic("not one")
+  expect line.curve.is_straight() and line.length() > 690.0
+}

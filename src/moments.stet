@@ -29,9 +29,11 @@ pub inline fn Moments.add(edit self, point: Point, half_width: F64) {
   @half_widths += half_width
 }
 
+pub type Leaning = neither | to_arc | to_line
+
 // Returns the line that fits best, unless a circle fits better by more than chance would explain.
-// If `is_eager`, any gain at all will do.
-pub inline fn Moments.fit(self, is_eager: Bool) -> Curve {
+// With a leaning to an arc any gain at all will do, and with one to a line none will.
+pub inline fn Moments.fit(self, leaning: Leaning) -> Curve {
   share = 1.0 / @count
   [u, q, v] = @sums
   (uu, uq, uv) = (@by_u[0] - u * u * share, @by_u[1] - u * q * share, @by_u[2] - u * v * share)
@@ -41,7 +43,12 @@ pub inline fn Moments.fit(self, is_eager: Bool) -> Curve {
   (qq, qv) = (@by_q[1] - q * q * share - uq * q_per_u, @by_q[2] - q * v * share - uq * v_per_u)
 
   // The stairs of a nearly level line can look like a slight bend, however many points there are.
-  least_gain = if is_eager { 0.01 } else { 0.35 + 0.015 * @count }
+  least_gain = match leaning {
+    :neither => 0.35 + 0.015 * @count
+    :to_arc => 0.01
+    :to_line => F64.infinity()
+  }
+
   bend = if qq > 0.0 and qv * qv > least_gain * qq { -qv / qq } else { 0.0 }
   turn = -v_per_u - bend * q_per_u
   shift = -(v + turn * u + bend * q) * share
