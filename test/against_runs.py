@@ -43,8 +43,25 @@ def squared(spacing, degrees):
     return lambda y: row(y if degrees else y % spacing) if 300 <= y < 3182 else to_row([])
 
 
+def dashed(apart, pen, length, gap, period=2, left=0, top=0):
+    """Each row of dashes is shifted from the last, so that they repeat after `period` rows."""
+    pitch = length + gap
+
+    @functools.cache
+    def row(phase):
+        return to_row([(x + left + phase * pitch / period) % pitch < length
+                       for x in range(300, 2200)])
+
+    return lambda y: (row((y + top) // apart % period)
+                      if 300 <= y < 3200 and (y + top) % apart < pen else to_row([]))
+
+
 for spacing in range(6, 15):
     for degrees in (0, 0.3):
         check(f"squares of {spacing} at {degrees} degrees", squared(spacing, degrees), 1 / 4)
+
+MM = 300 / 25.4
+check("dashes at whole pixels", dashed(24, 2, 36, 12), 1 / 2)
+check("dashes at exact millimeters", dashed(2 * MM, 2, 3 * MM, MM), 1 / 2)
 
 assert not too_large, f"{len(too_large)} are too large: {too_large}"
