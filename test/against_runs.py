@@ -3,6 +3,7 @@
 at 300 dots an inch."""
 import functools
 import os
+import random
 import subprocess
 from math import cos, radians, sin
 
@@ -63,5 +64,17 @@ for spacing in range(6, 15):
 MM = 300 / 25.4
 check("dashes at whole pixels", dashed(24, 2, 36, 12), 1 / 2)
 check("dashes at exact millimeters", dashed(2 * MM, 2, 3 * MM, MM), 1 / 2)
+
+# Any other dashes within README.md's limits have to beat it too, at whole pixels or not. Short ones
+# that are a pixel thick may only come level with it, as runs take each dash once for each row.
+choose = random.Random(1)
+for length in (12, 12, 12, 13, 14, 15, 17, 20, 25, 33, 50, 79, 80, 120):
+    for fraction in (lambda: 0, lambda: round(choose.random(), 2)):
+        shading = dict(apart=choose.randint(8, 60) + fraction(), pen=choose.randint(1, 4),
+                       length=length + fraction(), gap=choose.randint(5, 30) + fraction(),
+                       period=choose.randint(1, 3), left=choose.randrange(9),
+                       top=choose.randrange(9))
+        is_slight = shading["pen"] == 1 and length < 20
+        check(f"dashes {shading}", dashed(**shading), 1.1 if is_slight else 0.75)
 
 assert not too_large, f"{len(too_large)} are too large: {too_large}"
