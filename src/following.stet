@@ -12,8 +12,9 @@ import ./strokes { fine }
 import ./taken { Taken }
 import ./traces { Seed, interval }
 
-// Nothing shorter could pay for its description, even as part of a hatch.
-const min_length = 12.0
+// Nothing shorter could pay for its description, even as part of a hatch. It's what a walk sees
+// of a dash that's 12 pixels long.
+const min_length = 10.0
 
 const max_rounds = 40
 

@@ -1,6 +1,7 @@
 // Recovers the strokes of a drawing. They're only proposals, and a bad one can do no harm.
 import parallel
 import ./bitmap { Bitmap }
+import ./dashes
 import ./description
 import ./following { Stretch }
 import ./hatching
@@ -27,6 +28,7 @@ pub fn find_strokes(picture: Bitmap) -> List<Stroke> {
       rounding.to_stroke(picture, singles[i - families.size].polished(picture))
     })
     .filter_map(stroke => stroke)
+    .flat_map(stroke => dashes.regrouped(stroke))
   all.sort_by_int(stroke => description.anchor_row(stroke))
   all
 }

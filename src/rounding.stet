@@ -53,7 +53,7 @@ pub fn to_hatch(picture: Bitmap, family: Family) -> Stroke? {
 
 // Reorders rules that are sorted by index and start. Where a hole splits a hatch, each side is then
 // listed by itself, so that every rule follows the one beside it, and its ends can be predicted.
-fn in_ribbons(rules: [Rule], slack: Int) -> List<Rule> {
+pub fn in_ribbons(rules: [Rule], slack: Int) -> List<Rule> {
   var ribbons = List<List<Rule>>(), open = List<Int>()
   for pieces in rules.chunks_by(rule => rule.index) {
     var extended = List<Int>(), next = 0

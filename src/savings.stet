@@ -68,6 +68,13 @@ fn description_costs(all: [Stroke]) -> List<List<Int>> {
   })
 }
 
+// Returns what it costs to describe some strokes, if the file has no others.
+pub fn total_cost(all: [Stroke]) -> Int {
+  var meter = Meter {}
+  description.write(edit meter, all)
+  meter.total
+}
+
 fn subject_count(stroke: Stroke) -> Int {
   if stroke is :hatch(hatch) { 1 + hatch.rules.size } else { 1 }
 }

@@ -27,6 +27,13 @@ test "an estimate is close to what the file really gains" {
   expect (net / (8 * bit) - gained).abs() <= gained / 8
 }
 
+test "a dash's end costs nothing if it's just as it's redrawn, and has a tip if it isn't" {
+  dash = Line { is_steep: false, start: 10, length: 35, offset: 9 * fine + 32, rise: 0, pen: fine }
+  (end, is_square) = each((46, true), (47, false), (45, false))
+  picture = samples.picture_of(60, 20, (x, y) => 10 <= x < end and 9 <= y < 11)
+  expect (appraise(picture, [:line(dash)])[0].saving > 0) == is_square
+}
+
 test "a stroke that only breaks even is dropped" {
   price = description_costs([circle])[0].sum()
   expect keep_paying([Appraised { item: circle, saving: price }]).is_empty()

@@ -85,7 +85,7 @@ const tile_size = tile_side * tile_side / 8
 fn most_to_decode(width: Side, height: Side) -> i128 { i128(width + 256) * (height + 64) / 4 }
 
 // This is well over what any drawing that was tried has taken. Short, close dashes take the most,
-// which is about 3 bytes a pixel.
+// which is about 5 bytes a pixel.
 fn most_to_pack(picture: Bitmap) -> i128 {
   (width, height) = (i128(picture.width), i128(picture.height))
   ink = i128(picture.inked_tiles(0, picture.height)) * tile_side * tile_side

@@ -28,8 +28,10 @@ const unseen_crossings = 0.15
 // In a stroke that's no longer than this, what looks like a crossing is usually part of a letter.
 const letter_size = 150
 
-// A stroke's end saves an outline's if it's under other ink, and else has a tip to be coded.
+// A stroke's end saves an outline's if it's under other ink, or is cut off just as the redrawing
+// is. Any other has a tip to be coded.
 const hidden_end = 5
+const square_end = 1
 pub const bare_end = -8
 
 // Returns the first pixel that a piece inks at a step, and the one after the last.
@@ -99,8 +101,10 @@ fn unseen_cost(piece: Piece) -> F64 {
 
 // Returns what the two ends of a straight piece save.
 pub simd fn end_saving(picture: Bitmap, piece: Piece) -> Int {
-  [piece.from, piece.to - 1].sum(step => {
+  [(piece.from, piece.from - 1), (piece.to - 1, piece.to)].sum(((step, beyond)) => {
     (_, (before, after)) = real_run(picture, piece, step)
-    if max(before, after) > 1 { hidden_end } else { bare_end }
+    if max(before, after) > 1 { return hidden_end }
+    ((start, end), _) = real_run(picture, piece, beyond)
+    if before == 0 and after == 0 and start == end { square_end } else { bare_end }
   })
 }
