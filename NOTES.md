@@ -1,8 +1,8 @@
 # Notes
 
 ## Open questions
-- May `--append` decode an old page when memory is short? The ticket says that old pages aren't decoded, but rule 8 outranks it: the longer file leaves each page less room, and may have been packed with more memory. So an old page whose header allows it to need over half of the memory gets the same trials as a new one, which can take over a tenth of the time of packing it. No other old page is decoded.
-- Is a link that leads to nothing a PACKED that "doesn't exist"? `--append` takes it to be one, and creates the file that it names, as `pack` does.
+- Is `pack --append sheet - >> case 2>&1` a wrong command line? The ticket names links and standard input, but not standard output. It's taken as an append to that case, so it exits with 2 and prints nothing. The price is that `> log 2>&1` gets no message either.
+- Where does a TIFF end if a dropped tag's value, or a spare strip, runs out of the file? Such a one isn't counted, so it can't hide a drawing that follows. A file that's cut off in a value which begins like a drawing is then refused.
 
 ## Rules that must always hold
 1. Every pixel of my drawing comes back exactly, including specks and lettering that no stroke explains.
@@ -10,7 +10,7 @@
 3. A stroke is kept only when its estimated saving exceeds its description.
 4. A damaged file is refused. It never turns into a wrong drawing, and never crashes the command.
 5. A file that I pack today unpacks the same on any machine, because unpacking uses only integers.
-6. A ruled drawing comes out much smaller than run coding makes it, and blank paper takes almost no time.
+6. A ruled drawing comes out much smaller than run coding makes it, and blank paper takes almost no time. That includes fine squared paper, and dashed shading within README.md's limits.
 7. A command that fails leaves my files as they were.
 8. A file that `pack` wrote unpacks with the same memory. A valid file is refused for memory only if the work would take over half of it.
 9. A TIFF that `pack` accepts comes back with the same pages in the same order, each with the same pixels, resolution and orientation.
@@ -26,7 +26,7 @@ Rules 1 to 8 hold for files of many pages too, and for those that were appended 
 - A PBM's comments, and the spare bits at the end of its rows, aren't kept.
 - A PBM that has anything but whitespace after its last pixel, such as a second picture, is refused, so that nothing is silently lost. A plain one may also end with comments.
 - A TIFF's page is also "damaged" if it doesn't say whether zero is white, or how long its strips are, or if a tag that's needed has two values or one that means nothing. So is a PackBits run that goes on into the next row, and an empty Group 4 run anywhere but at either end of a row. A strip has to be wholly in the file, and whatever follows its last row is ignored.
-- In finding where a TIFF ends, a tag's value or a strip doesn't count unless it's wholly in the file, and nor does a value of an unknown type. Strips that a page lists and doesn't need do count, until the pages have listed more strips than the file has bytes.
+- In finding where a TIFF ends, a value of an unknown type doesn't count. Strips that a page lists and doesn't need do count, until the pages have listed more strips than the file has bytes.
 - A TIFF's page with a palette is "unsupported", as is one that uses Group 4's uncompressed mode.
 - A page with no orientation has orientation 1. Any other 16-bit value is carried along unread. Fractions are kept as they were written, and only `info` reduces them.
 - A TIFF's page that might need over half of the memory that the files leave free is packed on one core, and refused if that asks for over two thirds of it.
@@ -39,7 +39,9 @@ Rules 1 to 8 hold for files of many pages too, and for those that were appended 
 - `pack` refuses a drawing, with exit code 2, if its file's size or time changes while it's being read.
 - An existing output file is replaced, or with `--append` added to, unless it's the input. That's refused with exit code 2, even through a link or a redirection. It can't be seen through a pipe, as in `cat a | ruled redraw - a`.
 - `--append` refuses an empty file, or one whose checksum is wrong, with exit code 1. A forged page under a right checksum may be carried along unread.
-- `--append` replaces the whole file, as `pack` does, so another hard link to it keeps just the old pages. It takes any name for standard output as `-`, and also exits with 2 for a file that's named by a descriptor, such as /dev/fd/3. If the case is `-`, and standard output and standard error lead to one ordinary file, the refusal is silent.
+- `--append` decodes an old page only if its header allows it to need over half of the memory. It then gets the same trials as a new one, for the sake of rule 8, however long that takes.
+- `--append` takes a link that leads to nothing as a PACKED that doesn't exist, and creates the file that it names, as `pack` does.
+- `--append` replaces the whole file, as `pack` does, so another hard link to it keeps just the old pages. It takes any name for standard output as `-`, and also exits with 2 for a file that's named by a descriptor, such as /dev/fd/3.
 - A command that's killed may leave a hidden file ending in `.saving~` beside the output. The next run with that output removes it.
 - A stroke's saving is estimated from short trials along it, each stroke by itself. Its description is what it takes in the file, after the strokes that were kept before it. So like strokes that would only pay together are all dropped.
 - A hatch pays as a whole, and its lines needn't each pay. Before it's judged, it loses each line that wouldn't pay even if all the proposed lines were kept.

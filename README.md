@@ -38,7 +38,7 @@ If PACKED doesn't exist, it's written just as without `--append`. If it isn't a 
 
 **Run only one append to a file at a time.** There's no lock, so if two overlap, both may succeed and the pages of one be lost. Reading the file meanwhile is safe. An append that's killed, or whose disk fails, leaves all of the new pages or none, so look at `info` before you repeat it.
 
-The result is 27 bytes a page, and 8 more, larger than its packed pages. Adding an A4 sheet to a hundred takes about a fiftieth of the time that packing the hundred does. The file is written afresh, which takes twice its size in memory, and room for a second copy on the disk. Old pages are only decoded if they might need over half of the memory, to see that they'll still unpack. For the A4 sheets below, that's with less than about 256 MB, and an append may then take a quarter as long as packing them all.
+The result is 27 bytes a page, and 8 more, larger than its packed pages. Adding an A4 sheet to a hundred takes about a fiftieth of the time that packing the hundred does. The file is written afresh, which takes twice its size in memory, and room for a second copy on the disk. Old pages are only decoded if they might need over half of the memory, to see that they'll still unpack. For the A4 sheets below, that's with less than about 256 MB, and **an append can then take most of the time of packing the case.** With `STET_MEMORY=128M`, it has taken 40 to 60%.
 
 ## Sizes and speed
 
@@ -62,16 +62,28 @@ Ruled work gains much more than that. These sheets are A4, from test/families.py
 | Sheet | No strokes | Packed | In the second format | In the first |
 |-|-:|-:|-:|-:|
 | Long one-pixel lines | 13,565 | 831 | 1,866 | 985 |
-| Round patches of hatching | 33,093 | 2,366 | 6,601 | 3,249 |
+| Round patches of hatching | 33,093 | 2,359 | 6,601 | 3,249 |
 | One-pixel circles | 21,745 | 1,429 | 7,671 | 1,661 |
 | Hatching 5.5 pixels apart | 34,069 | 472 | 34,069 | 1,782 |
 | Hatching 7.2 pixels apart | 26,589 | 494 | 26,589 | 837 |
 | Level and upright rules | 1,517 | 491 | 511 | 512 |
-| Ragged dashes | 21,381 | 19,423 | 21,381 | 17,265 |
+| Ragged dashes | 21,381 | 19,382 | 21,381 | 17,265 |
 | Loose stipple | 46,393 | 46,393 | 46,393 | 41,413 |
 | Clean lettering | 14,953 | 14,953 | 14,953 | 30,428 |
 
-Hatching is looked for at any angle if its lines are at least 5 pixels apart, measured square to them from middle to middle. That's 0.4 mm at 300 dots an inch. Finer hatching may be taken for a halftone, and get no strokes. In a band of rows that's mostly fine hatching or halftone, a line has to run clear of others for 32 pixels somewhere, so fine cross-hatching is found only in part. Hatching whose pixels repeat exactly, as at 45 degrees, takes a few hundred bytes, which can be two or three times what the first format took.
+Hatching is looked for at any angle if its lines are at least 5 pixels apart, measured square to them from middle to middle. That's 0.4 mm at 300 dots an inch. Finer hatching may be taken for a halftone, and get no strokes. In a band of rows that's mostly fine hatching or halftone, a line has to run for 32 pixels somewhere with nothing crossing it but nearly level or upright lines. So squared paper is found, but fine cross-hatching at a slant only in part. Hatching whose pixels repeat exactly, as at 45 degrees, takes a few hundred bytes, which can be two or three times what the first format took.
+
+Run coding is at its best on squared paper and level dashes. These sheets are A4 at 300 dots an inch, from test/against_runs.py.
+
+| Sheet | Runs | Packed |
+|-|-:|-:|
+| Squares of 12 pixels | 7,561 | 115 |
+| Squares of 10 pixels, 0.3 degrees askew | 20,260 | 1,658 |
+| Squares of 6 pixels, 0.3 degrees askew | 24,229 | 4,763 |
+| Shading for a liquid, with dashes of 36 pixels | 2,036 | 661 |
+| The same at exact millimeters | 4,249 | 955 |
+
+**Level dashes under 12 pixels long may take more than run coding does.** So may those with gaps under 5 pixels, or whose rows don't line up again after three or fewer. Dashes that are one pixel thick and under 20 long may only come about level with it.
 
 ## What's proved
 
@@ -90,6 +102,7 @@ Pages
 Refusals
 - A packed file whose checksum is wrong is refused, and is never added to.
 - `pack`, with `--append` or without, writes nothing until the memory checks of `unpack` and `redraw` have been run and passed. That those commands then accept the file, given the same memory, is only tested.
+- Once the command line has been read, no work is begun and no complaint is made until standard error has passed a check. That the check finds just the input and the case is only tested.
 
 Crashes
 - No input can crash the reading of a PBM or a TIFF, and finding and decoding a TIFF's pages always ends. That the right pixels and tags are read, and that the rest of `pack` can't crash, is only tested.
@@ -110,15 +123,17 @@ A packed file whose header allows it to need much memory is first tried under a 
 - The integer redrawing agrees with plain geometry, and lines, arcs and hatches are found.
 - Files are much smaller than run coding makes them, on nine families of sheets, and none of those grows unnoticed (test/sizes.py). Blank paper is skipped quickly (test/largest.py).
 - Fourteen sheets of ruled work with other angles, radii and pens are each at most a third larger than in the first format (test/ruled_work.py). Fine hatching is found, and halftones and noise are no larger than in the second (test/fine_work.py).
+- Squared paper with lines 6 to 14 pixels apart, level or 0.3 degrees askew, takes at most a quarter of what run coding does, and the two shadings for a liquid at most half. Twenty-eight other shadings are tried too (test/against_runs.py).
 - With little memory, `pack` refuses just the drawings that `unpack` or `redraw` would, and they refuse none that takes half of it or less. That's tried on seven shapes of drawing (test/memory.py).
 - The time grows about as fast as the drawing does, for seven patterns of rules (test/growth.py).
 - TIFFs that libtiff writes are read exactly, and it reads back the same pages, whose Group 4 is the same as its own (test/libtiff.py, which is skipped if libtiff isn't installed).
+- A TIFF is refused if a drawing follows it, whichever of its parts comes last, or if a page has a child directory (src/tiff.tests).
 - Broken and enormous TIFFs are refused (test/broken_tiffs.py). A hundred sheets take at most twice the processor time that they do separately, and little memory (test/many_pages.py). Nothing is written of a TIFF that would pass 4 GB (slow/four_gigabytes.py).
 - Pages of every format keep their pixels, strokes and tags through an append, which refuses pipes and devices, and a result that wouldn't unpack with the same memory (test/append.py). Adding a sheet to a hundred takes under a tenth of the processor time that packing them does (test/many_pages.py).
 - Old files still unpack, and are redrawn as they were. Seven files pin each format, with whole sheets, halftones, odd shapes and stray strokes, and one pins a packed TIFF (test/formats.py and src/archive.tests).
 - Unpacking uses only integers. A script looks for floating point in the source of each module that it uses (test/integers.py).
 - A forged file that describes an enormous picture is refused, and leaves the output as it was (test/forged.py).
-- No command writes to its input, even through a link or a redirection (test/same_file.py). A drawing that's overwritten while it's read is refused, if its size or time shows that.
+- No command writes to its input, or complains into it or into its case, even through a link or a redirection (test/same_file.py). A drawing that's overwritten while it's read is refused, if its size or time shows that.
 - A command that fails, or is killed, leaves the old output file or the new one.
 
 ## Where things are
@@ -129,7 +144,7 @@ A packed file whose header allows it to need much memory is first tried under a 
 | bitmap, pbm, checksums | Pictures |
 | tiff, tiff_fields, tiff_strips, tiff_writer, group4, fax_codes | Reading and writing TIFF |
 | traces, following, paper, taken, moments, curves, fitting | Finding lines and arcs |
-| hatching, lattice | Grouping lines into families |
+| hatching, lattice, dashes | Grouping lines into families |
 | recovery, rounding, trials, savings | Turning those into strokes, and keeping the ones that pay |
 | pages, tags, archive, bands, description, numbers, strokes | The file format |
 | pieces, strip | Redrawing |
