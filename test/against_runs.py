@@ -2,29 +2,21 @@
 """Checks that patterns which run coding does well on still come out much smaller. The sheets are A4
 at 300 dots an inch."""
 import functools
-import os
 import random
-import subprocess
 from math import cos, radians, sin
 
 import sheet
+from program import check_sizes
 
 WIDTH, HEIGHT = 2480, 3508
-too_large = []
+MM = 300 / 25.4
 
 
-def ruled(command, data):
-    return subprocess.check_output([os.environ["PROGRAM"], command, "-", "-"], input=data)
-
-
-def check(name, row, share):
-    """`row` returns the bytes of a row."""
+def against_runs(name, row, share):
+    """Returns a sheet that may take a share of what run coding does. `row` gives a row's bytes."""
     drawing = b"P4\n%d %d\n" % (WIDTH, HEIGHT) + b"".join(map(row, range(HEIGHT)))
-    packed, runs = ruled("pack", drawing), sheet.run_coded_size(drawing)
-    print(f"{name}: {len(packed)} bytes, and {runs} as runs")
-    assert ruled("unpack", packed) == drawing
-    if len(packed) > share * runs:
-        too_large.append(name)
+    runs = sheet.run_coded_size(drawing)
+    return f"{name}, which take {runs} as runs", drawing, share * runs
 
 
 def to_row(pixels):
@@ -57,24 +49,27 @@ def dashed(apart, pen, length, gap, period=2, left=0, top=0):
                       if 300 <= y < 3200 and (y + top) % apart < pen else to_row([]))
 
 
-for spacing in range(6, 15):
-    for degrees in (0, 0.3):
-        check(f"squares of {spacing} at {degrees} degrees", squared(spacing, degrees), 1 / 4)
+def sheets():
+    for spacing in range(6, 15):
+        for degrees in (0, 0.3):
+            yield against_runs(f"squares of {spacing} at {degrees} degrees",
+                               squared(spacing, degrees), 1 / 4)
 
-MM = 300 / 25.4
-check("dashes at whole pixels", dashed(24, 2, 36, 12), 1 / 2)
-check("dashes at exact millimeters", dashed(2 * MM, 2, 3 * MM, MM), 1 / 2)
+    yield against_runs("dashes at whole pixels", dashed(24, 2, 36, 12), 1 / 2)
+    yield against_runs("dashes at exact millimeters", dashed(2 * MM, 2, 3 * MM, MM), 1 / 2)
 
-# Any other dashes within README.md's limits have to beat it too, at whole pixels or not. Short ones
-# that are a pixel thick may only come level with it, as runs take each dash once for each row.
-choose = random.Random(1)
-for length in (12, 12, 12, 13, 14, 15, 17, 20, 25, 33, 50, 79, 80, 120):
-    for fraction in (lambda: 0, lambda: round(choose.random(), 2)):
-        shading = dict(apart=choose.randint(8, 60) + fraction(), pen=choose.randint(1, 4),
-                       length=length + fraction(), gap=choose.randint(5, 30) + fraction(),
-                       period=choose.randint(1, 3), left=choose.randrange(9),
-                       top=choose.randrange(9))
-        is_slight = shading["pen"] == 1 and length < 20
-        check(f"dashes {shading}", dashed(**shading), 1.1 if is_slight else 0.75)
+    # Any other dashes within README.md's limits have to beat it too, at whole pixels or not. Short
+    # ones that are a pixel thick may only come level with it, as runs take each dash once for each
+    # row.
+    choose = random.Random(1)
+    for length in (12, 12, 12, 13, 14, 15, 17, 20, 25, 33, 50, 79, 80, 120):
+        for fraction in (lambda: 0, lambda: round(choose.random(), 2)):
+            shading = dict(apart=choose.randint(8, 60) + fraction(), pen=choose.randint(1, 4),
+                           length=length + fraction(), gap=choose.randint(5, 30) + fraction(),
+                           period=choose.randint(1, 3), left=choose.randrange(9),
+                           top=choose.randrange(9))
+            is_slight = shading["pen"] == 1 and length < 20
+            yield against_runs(f"dashes {shading}", dashed(**shading), 1.1 if is_slight else 0.75)
 
-assert not too_large, f"{len(too_large)} are too large: {too_large}"
+
+check_sizes(sheets())

@@ -3,26 +3,24 @@
 
     PROGRAM=./ruled python3 test/broken_tiffs.py [ROUNDS]
 """
-import os
-import pathlib
 import random
 import re
-import subprocess
 import sys
 from concurrent.futures import ThreadPoolExecutor
 
 import tiffs
+from program import GOLDEN, run
 
 MAX_SIDE = 2**31 - 1
-SAMPLE = (pathlib.Path(__file__).resolve().parent / "golden" / "three-pages.tif").read_bytes()
+SAMPLE = (GOLDEN / "three-pages.tif").read_bytes()
 SMALL = tiffs.page(8, 1, b"a")
 
 
-def run(*arguments, file):
-    """Returns the exit code, the output and the last complaint. The program has 64 MB."""
-    done = subprocess.run([os.environ["PROGRAM"], *arguments, "-", "-"], input=file, timeout=120,
-                          capture_output=True, env={**os.environ, "STET_MEMORY": "64M"}, check=False)
-    return done.returncode, done.stdout, done.stderr.decode().rstrip("\n").rpartition("\n")[2]
+def pipe(*arguments, file):
+    """Returns the exit code, the output and any complaint."""
+    done = run(*arguments, "-", "-", input=file, megabytes=64)
+    assert done.code == 0 or done.ends_with_complaint(), done.errors
+    return done.code, done.output, done.complaint
 
 
 def check_enormous():
@@ -34,16 +32,16 @@ def check_enormous():
         tiffs.repeated_row(4_000_000, 2, "001000111010" * 2_000_000, 3_999_999),  # edges
         tiffs.page(2**32 - 1, 2**32 - 1, b"\xff", compression=4),
     ]:
-        code, output, complaint = run("pack", file=tiffs.file_of([SMALL, page]))
+        code, output, complaint = pipe("pack", file=tiffs.file_of([SMALL, page]))
         assert (code, output) == (1, b"") and re.search("page 2.*memory", complaint), complaint
 
     # This can be packed, but redrawing it takes 68 rows.
-    assert run("pack", file=tiffs.file_of([SMALL, tiffs.repeated_row(6_000_000, 64)])) == (
+    assert pipe("pack", file=tiffs.file_of([SMALL, tiffs.repeated_row(6_000_000, 64)])) == (
         1, b"", "ruled: can't pack page 2: there wouldn't be enough memory to unpack it")
 
     # Blank paper takes no room, though its rows are twice the memory.
-    code, packed, _ = run("pack", file=tiffs.file_of([tiffs.repeated_row(32_000, 32_000)]))
-    assert code == 0 and run("unpack", "--tiff", file=packed)[0] == 0
+    code, packed, _ = pipe("pack", file=tiffs.file_of([tiffs.repeated_row(32_000, 32_000)]))
+    assert code == 0 and pipe("unpack", "--tiff", file=packed)[0] == 0
 
 
 def check_shared_strips():
@@ -53,7 +51,7 @@ def check_shared_strips():
     for _ in range(20_000):
         file[-4:] = len(file).to_bytes(4, "little")
         file += directory
-    code, output, complaint = run("pack", file=file + SAMPLE)
+    code, output, complaint = pipe("pack", file=file + SAMPLE)
     assert (code, output) == (1, b"") and "more after" in complaint, complaint
 
 
@@ -66,13 +64,13 @@ def check_changed(seed):
         at = choose.choice([choose.randrange(4, len(file)), *(
             min(start + choose.randrange(-2, 190), len(file) - 1) for start in directories)])
         file[at] = choose.choice([0, 1, 255, choose.randrange(256), file[at] ^ 1])
-    code, packed, complaint = run("pack", file=file)
+    code, packed, complaint = pipe("pack", file=file)
     if code != 0:
         assert (code, packed) == (1, b""), (code, complaint, seed)
         assert re.search("damaged|unsupported|memory", complaint), (complaint, seed)
         return
-    code, back, complaint = run("unpack", "--tiff", file=packed)
-    assert code == 0 and run("pack", file=back)[:2] == (0, packed), (complaint, seed)
+    code, back, complaint = pipe("unpack", "--tiff", file=packed)
+    assert code == 0 and pipe("pack", file=back)[:2] == (0, packed), (complaint, seed)
 
 
 if __name__ == "__main__":

@@ -1,9 +1,9 @@
 #!/usr/bin/env python3
 """Checks that fine hatching gets strokes, and that halftones and noise don't grow for it."""
-import os
 import random
-import subprocess
 from math import cos, hypot, sin
+
+from program import check_sizes
 
 
 def to_pbm(width, height, is_ink):
@@ -12,26 +12,13 @@ def to_pbm(width, height, is_ink):
     return b"P4\n%d %d\n" % (width, height) + pixels
 
 
-def ruled(command, data):
-    return subprocess.check_output([os.environ["PROGRAM"], command, "-", "-"], input=data)
+def hatchings():
+    """These are A4 at 300 dots an inch, and may be a third larger than in the first format."""
+    for period, first_size in [(6300, 1782), (8300, 837)]:
+        yield f"period {period}", to_pbm(2480, 3508, lambda x, y: (
+            300 <= x < 2200 and 300 <= y < 3200 and (1000 * x + 577 * y) % period < 2300
+        )), first_size * 4 // 3
 
-
-too_large = []
-
-
-def check(name, drawing, limit):
-    packed = ruled("pack", drawing)
-    print(f"{name}: {len(packed)} bytes, of at most {limit}")
-    assert ruled("unpack", packed) == drawing
-    if len(packed) > limit:
-        too_large.append(name)
-
-
-# These are A4 at 300 dots an inch, and may be a third larger than in the first format.
-for period, first_size in [(6300, 1782), (8300, 837)]:
-    check(f"period {period}", to_pbm(2480, 3508, lambda x, y: (
-        300 <= x < 2200 and 300 <= y < 3200 and (1000 * x + 577 * y) % period < 2300
-    )), first_size * 4 // 3)
 
 SIDE = 1024
 chance = random.Random(1)
@@ -74,11 +61,14 @@ TEXTURES = [
     ("slanted screen", lambda x, y: cos(0.74 * x + 0.27 * y) < 2 * tone(x, y) - 1, 9930, 3864),
 ]
 
-for name, is_ink, alone, among_rules in TEXTURES:
-    rows = [[is_ink(x, y) for x in range(SIDE)] for y in range(SIDE)]
-    check(name, to_pbm(SIDE, SIDE, lambda x, y: rows[y][x]), alone)
-    check(f"{name} among rules", to_pbm(SIDE, SIDE, lambda x, y: (
-        rows[y][x] if 200 <= x < 800 and 300 <= y < 700 else is_ruled(x, y)
-    )), among_rules)
 
-assert not too_large, f"{len(too_large)} are too large: {too_large}"
+def textures():
+    for name, is_ink, alone, among_rules in TEXTURES:
+        rows = [[is_ink(x, y) for x in range(SIDE)] for y in range(SIDE)]
+        yield name, to_pbm(SIDE, SIDE, lambda x, y: rows[y][x]), alone
+        yield f"{name} among rules", to_pbm(SIDE, SIDE, lambda x, y: (
+            rows[y][x] if 200 <= x < 800 and 300 <= y < 700 else is_ruled(x, y)
+        )), among_rules
+
+
+check_sizes([*hatchings(), *textures()])

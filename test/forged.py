@@ -4,12 +4,13 @@
     PROGRAM=./ruled python3 test/forged.py [ROUNDS]
 """
 import os
-import pathlib
 import random
 import subprocess
 import sys
 import zlib
 from concurrent.futures import ThreadPoolExecutor
+
+from program import GOLDEN, run
 
 MAX_SIDE = 2**31 - 1
 DAMAGED = "ruled: can't unpack the file: it's damaged"
@@ -41,12 +42,10 @@ def bind(*drawings):
     return content + (checksum ^ 0xffffffff).to_bytes(4, "little")
 
 
-def run(command, file, output="-"):
-    """Returns the exit code and the last complaint. The program is told that it has 512 MB."""
-    done = subprocess.run([os.environ["PROGRAM"], *command.split(), "-", output], input=file,
-                          timeout=120, stdout=subprocess.DEVNULL, stderr=subprocess.PIPE,
-                          check=False, env={**os.environ, "STET_MEMORY": "512M"})
-    return done.returncode, done.stderr.decode().rstrip("\n").rpartition("\n")[2]
+def attempt(command, file, output="-"):
+    done = run(*command.split(), "-", output, input=file, stdout=subprocess.DEVNULL, megabytes=512)
+    assert done.ends_with_complaint(), done.errors
+    return done.code, done.complaint
 
 
 def check_enormous(signature):
@@ -61,12 +60,12 @@ def check_enormous(signature):
         ("redraw", one_band(signature, MAX_SIDE, 64, b""), TOO_LARGE),
         ("unpack", seal(b"RDC1" + varint(MAX_SIDE) + varint(64) + b"\xff" * 8), TOO_LARGE),
     ]:
-        assert run(command, file, "kept") == (1, complaint), (command, file.hex())
+        assert attempt(command, file, "kept") == (1, complaint), (command, file.hex())
 
         # It's the same as one page of several, and the others can still be had.
         pages = bind(one_band(signature, 8, 1, b""), file)
-        assert run(f"{command} --tiff", pages, "kept") == (1, complaint), (command, file.hex())
-        assert run(f"{command} --page 1", pages) == (0, "")
+        assert attempt(f"{command} --tiff", pages, "kept") == (1, complaint), (command, file.hex())
+        assert attempt(f"{command} --page 1", pages) == (0, "")
         assert os.listdir() == ["kept"] and open("kept").read() == "precious"
 
 
@@ -80,13 +79,12 @@ def check_changed(path, seed):
         size = min(choose.choice([1, 1, 8, 500]), len(content) - at)
         content[at:at + size] = choose.choice([choose.randbytes(size), bytes(size), b"\xff" * size])
     for command in ("unpack", "redraw", "unpack --tiff"):
-        outcome = run(command, seal(bytes(content)))
+        outcome = attempt(command, seal(bytes(content)))
         assert outcome in [(0, ""), (1, DAMAGED)], (outcome, command, path.name, seed)
 
 
 if __name__ == "__main__":
-    os.environ["PROGRAM"] = os.path.abspath(os.environ["PROGRAM"])
-    paths = sorted((pathlib.Path(__file__).resolve().parent / "golden").glob("*.rdc"))
+    paths = sorted(GOLDEN.glob("*.rdc"))
     rounds = int(sys.argv[1]) if len(sys.argv) > 1 else 20
     os.mkdir("enormous")
     os.chdir("enormous")

@@ -3,12 +3,9 @@
 
 If this fails, files that people have kept can't be read any more. Mend the code, and not the files.
 """
-import os
-import pathlib
-import subprocess
 import zlib
 
-GOLDEN = pathlib.Path(__file__).resolve().parent / "golden"
+from program import GOLDEN, ruled
 
 # NAME-1.rdc to NAME-3.rdc are one drawing, as the first release of each format packed it. After
 # the name come the CRC-32 of the original PBM, and those of each release's own redrawing.
@@ -31,7 +28,7 @@ DRAWINGS = [
 
 
 def checksum(*arguments):
-    return zlib.crc32(subprocess.check_output([os.environ["PROGRAM"], *arguments, "-"]))
+    return zlib.crc32(ruled(*arguments, "-"))
 
 
 for name, original, *redrawings in DRAWINGS:
@@ -46,8 +43,7 @@ for name, original, *redrawings in DRAWINGS:
 # This is three-pages.tif, as the first release that read TIFFs packed it. The last checksum covers
 # the pages' tags.
 file = GOLDEN / "three-pages.rdc"
-assert subprocess.check_output([os.environ["PROGRAM"], "info", file]) == (
-    b"1 5403 216 300 300 inch\n2 403 301 118 237/2 cm\n3 701 500\n")
+assert ruled("info", file) == b"1 5403 216 300 300 inch\n2 403 301 118 237/2 cm\n3 701 500\n"
 for number, original in enumerate([0xea0ff1a7, 0x8174dfec, 0x536c0b05], 1):
     assert checksum("unpack", file, f"--page={number}") == original, number
 assert checksum("unpack", file, "--tiff") == 0x7d86ec2e

@@ -1,8 +1,8 @@
 #!/usr/bin/env python3
 """Checks that the time to pack and unpack grows only about as fast as the drawing does."""
-import os
-import resource
 import subprocess
+
+from program import ProcessorTime, ruled
 
 SHORT, LONG, TIMES = 1024, 12_288, 16
 
@@ -33,11 +33,10 @@ def seconds(row, width, height):
     with open("drawing.pbm", "wb") as file:
         file.write(b"P4\n%d %d\n" % (width, height))
         file.writelines(row(width, y) for y in range(height))
-    before = sum(resource.getrusage(resource.RUSAGE_CHILDREN)[:2])
-    packed = subprocess.check_output([os.environ["PROGRAM"], "pack", "drawing.pbm", "-"])
-    subprocess.run([os.environ["PROGRAM"], "unpack", "-", "-"], input=packed,
-                   stdout=subprocess.DEVNULL, check=True)
-    return sum(resource.getrusage(resource.RUSAGE_CHILDREN)[:2]) - before
+    with ProcessorTime() as time:
+        packed = ruled("pack", "drawing.pbm", "-")
+        ruled("unpack", "-", "-", input=packed, stdout=subprocess.DEVNULL)
+    return time.total
 
 
 # The times are compared with each other, so that a slow machine passes too.

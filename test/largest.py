@@ -2,24 +2,23 @@
 """Takes A0 sheets at 600 dots an inch through the built program, and prints how long they took."""
 import filecmp
 import os
-import resource
-import subprocess
 
 import sheet
+from program import ProcessorTime, ruled
 
 
 def round_trip(name, drawing):
-    """Returns the packed size, and the processor time for both ways."""
+    """Returns the packed size, and the processor time for both ways. That leaves out the kernel's,
+    since blank rows are as slow to read and write as any."""
     with open("drawing.pbm", "wb") as file:
         file.write(drawing)
-    before = resource.getrusage(resource.RUSAGE_CHILDREN).ru_utime
-    for arguments in (["pack", "drawing.pbm", "packed"], ["unpack", "packed", "restored.pbm"]):
-        subprocess.run([os.environ["PROGRAM"], *arguments], check=True)
-    seconds = resource.getrusage(resource.RUSAGE_CHILDREN).ru_utime - before
+    with ProcessorTime() as time:
+        ruled("pack", "drawing.pbm", "packed")
+        ruled("unpack", "packed", "restored.pbm")
     assert filecmp.cmp("drawing.pbm", "restored.pbm", shallow=False)
     size = os.path.getsize("packed")
-    print(f"{name}: {size} bytes, {seconds:.2f} s")
-    return size, seconds
+    print(f"{name}: {size} bytes, {time.user:.2f} s")
+    return size, time.user
 
 
 paper = sheet.Sheet(is_scanned=True, seed=2)

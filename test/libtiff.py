@@ -6,9 +6,10 @@ import ctypes.util
 import os
 import pathlib
 import random
-import subprocess
 import sys
 from ctypes import byref, c_char_p, c_double, c_float, c_ssize_t, c_uint16, c_uint32, c_void_p
+
+from program import ruled
 
 NAME = ctypes.util.find_library("tiff")
 if not NAME:
@@ -85,7 +86,7 @@ for _ in range(6):
     given = [random_page() for _ in range(50)]
     write(b"given.tif", given, is_plain=False)
     write(b"plain.tif", given, is_plain=True)
-    for arguments in (["pack", "given.tif", "packed"], ["unpack", "packed", "back.tif"]):
-        subprocess.run([os.environ["PROGRAM"], *arguments], check=True)
+    ruled("pack", "given.tif", "packed")
+    ruled("unpack", "packed", "back.tif")
     assert read(b"back.tif") == (given, read(b"plain.tif")[1])
     assert not complaints, complaints

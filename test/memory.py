@@ -3,7 +3,8 @@
 import filecmp
 import os
 import random
-import subprocess
+
+from program import run
 
 TOO_LARGE = (1, "ruled: can't unpack the file: the work ran out of memory")
 NOT_PACKED = (1, "ruled: can't pack the drawing: there wouldn't be enough memory to unpack it")
@@ -24,16 +25,13 @@ DRAWINGS = [
 ]
 
 
-def ruled(megabytes, *arguments):
+def write_output(megabytes, *arguments):
     """Returns the exit code and any complaint. The output is untouched unless it succeeds."""
     with open("output", "w") as file:
         file.write("precious")
-    done = subprocess.run([os.environ["PROGRAM"], *arguments, "output"], stderr=subprocess.PIPE,
-                          env={**os.environ, "STET_MEMORY": f"{megabytes}M"}, check=False)
-    assert done.returncode == 0 or open("output").read() == "precious"
-    # The runtime has reports of its own. In a test build, it also remarks on a long trial.
-    lines = done.stderr.decode().splitlines()
-    return done.returncode, "\n".join(line for line in lines if line.startswith("ruled:"))
+    done = run(*arguments, "output", megabytes=megabytes)
+    assert done.code == 0 or open("output").read() == "precious"
+    return done.code, done.complaint
 
 
 faults, refusals = [], 0
@@ -41,19 +39,19 @@ for name, width, height, to_unpack, to_redraw, row in DRAWINGS:
     with open("drawing.pbm", "wb") as file:
         file.write(b"P4\n%d %d\n" % (width, height))
         file.writelines(row(y, width // 8) for y in range(height))
-    assert ruled(4096, "pack", "drawing.pbm") == DONE
+    assert write_output(4096, "pack", "drawing.pbm") == DONE
     os.replace("output", "packed")
 
     for memory in sorted({16, 24, 32, 96, max(2 * to_unpack, 16), max(2 * to_redraw, 16)}):
-        unpacked = ruled(memory, "unpack", "packed")
+        unpacked = write_output(memory, "unpack", "packed")
         assert unpacked != DONE or filecmp.cmp("drawing.pbm", "output", shallow=False)
-        redrawn = ruled(memory, "redraw", "packed")
+        redrawn = write_output(memory, "redraw", "packed")
         for command, outcome, need in [("unpack", unpacked, to_unpack),
                                        ("redraw", redrawn, to_redraw)]:
             if outcome != DONE and not (outcome == TOO_LARGE and 2 * need > memory):
                 faults.append(f"{name}: {command} takes {need} MB, and was refused with {memory}")
 
-        packed = ruled(memory, "pack", "drawing.pbm")
+        packed = write_output(memory, "pack", "drawing.pbm")
         assert packed != DONE or filecmp.cmp("packed", "output", shallow=False)
         refusals += packed == NOT_PACKED
         if packed != (DONE if unpacked == redrawn == DONE else NOT_PACKED):

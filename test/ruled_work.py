@@ -1,10 +1,8 @@
 #!/usr/bin/env python3
 """Checks that ruled work stays small whatever its angles, radii and pens. Each sheet may be at most
 a third larger than the first release made it."""
-import os
-import subprocess
-
 import families
+from program import check_sizes
 
 # A family, its options, and its size in the first format. Each has a seed of its own.
 SHEETS = [
@@ -24,18 +22,5 @@ SHEETS = [
     ("circles", {"rings": 3}, 15239),
 ]
 
-
-def ruled(command, data):
-    return subprocess.check_output([os.environ["PROGRAM"], command, "-", "-"], input=data)
-
-
-too_large = []
-for seed, (name, options, first_size) in enumerate(SHEETS, 2):
-    drawing = families.draw(name, seed, **options)
-    packed = ruled("pack", drawing)
-    print(f"{name} {options}: {len(packed)} bytes, and {first_size} in the first format")
-    assert ruled("unpack", packed) == drawing
-    if 3 * len(packed) > 4 * first_size:
-        too_large.append((name, options))
-
-assert not too_large, f"{len(too_large)} of {len(SHEETS)} are too large: {too_large}"
+check_sizes((f"{name} {options}", families.draw(name, seed, **options), first_size * 4 // 3)
+            for seed, (name, options, first_size) in enumerate(SHEETS, 2))

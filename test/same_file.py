@@ -6,10 +6,11 @@ import os
 import pathlib
 import shutil
 import socket
-import subprocess
 
-PROGRAM = os.environ["PROGRAM"]
+from program import ruled, shell
+
 DRAWING = b"P4\n16 2\nabcd"
+REFUSED = (2, "ruled: the output would replace the input\n")
 
 # Each way to lead to a file is an operand and a redirection.
 NAMES = [("{}", ""), ("./{}", ""), ("{}.soft", ""), ("{}.hard", "")]
@@ -18,7 +19,7 @@ OUTPUTS = NAMES + [("-", ">> {}"), ("-", "1<> {}"), ("-", ">> {}.soft"), ("/dev/
 ERRORS = ["2>> {}", "2<> {}", "2>> {}.soft", "2>> {}.hard", ">> {} 2>&1"]
 
 
-def run(command, content, source, target, output):
+def redirect(command, content, source, target, output):
     """Starts with `content` in the file "a", and nothing in "b"."""
     shutil.rmtree("files", ignore_errors=True)
     os.mkdir("files")
@@ -27,10 +28,10 @@ def run(command, content, source, target, output):
         os.symlink(name, f"files/{name}.soft")
     os.link("files/a", "files/a.hard")
     words = [part for pair in zip(source, target) for part in pair]
-    line = " ".join(['"$PROGRAM"', command, *map(str.format, words, ["a", output] * 2)])
-    done = subprocess.run(line, shell=True, cwd="files", capture_output=True, check=False)
+    line = " ".join([command, *map(str.format, words, ["a", output] * 2)])
+    done = shell(line, cwd="files")
     assert pathlib.Path("files/a").read_bytes() == content, line
-    return line, (done.returncode, done.stderr)
+    return line, (done.code, done.errors)
 
 
 def through_socket(command, content):
@@ -40,7 +41,7 @@ def through_socket(command, content):
         with theirs:
             ours.sendall(content)
             ours.shutdown(socket.SHUT_WR)
-            subprocess.run([PROGRAM, command, "-", "-"], stdin=theirs, stdout=theirs, check=True)
+            ruled(command, "-", "-", stdin=theirs, stdout=theirs)
         return ours.makefile("rb").read()
 
 
@@ -52,16 +53,16 @@ for command, content, result in [
 ]:
     assert through_socket(command, content) == result
     for source, target in itertools.product(INPUTS, OUTPUTS):
-        line, outcome = run(command, content, source, target, "a")
-        assert outcome == (2, b"ruled: the output would replace the input\n"), (line, outcome)
+        line, outcome = redirect(command, content, source, target, "a")
+        assert outcome == REFUSED, (line, outcome)
 
-        line, outcome = run(command, content, source, target, "b")
-        assert outcome == (0, b""), (line, outcome)
+        line, outcome = redirect(command, content, source, target, "b")
+        assert outcome == (0, ""), (line, outcome)
         written = "b.hard" if target[0].endswith(".hard") else "b"
         assert pathlib.Path(f"files/{written}").read_bytes() == result, line
 
-line, outcome = run("info", packed, ("{}", ""), ("", ">> {}"), "a")
-assert outcome == (2, b"ruled: the output would replace the input\n"), (line, outcome)
+line, outcome = redirect("info", packed, ("{}", ""), ("", ">> {}"), "a")
+assert outcome == REFUSED, (line, outcome)
 
 
 def complain(template, content, way, errors):
@@ -75,11 +76,11 @@ def complain(template, content, way, errors):
     os.symlink("a", "files/a.soft")
     os.link("files/a", "files/a.hard")
     os.symlink("loop", "files/loop")
-    line = f'"$PROGRAM" {template.format(way[0])} {way[1]} {errors}'.replace("{}", "a")
-    done = subprocess.run(line, shell=True, cwd="files", capture_output=True, check=False)
+    line = f"{template.format(way[0])} {way[1]} {errors}".replace("{}", "a")
+    done = shell(line, cwd="files")
     after = {path.name: path.read_bytes() for path in pathlib.Path("files").glob("*")
              if not path.suffix and path.name != "loop"}
-    return line, (done.returncode, done.stdout, dict(after.items() - before.items()))
+    return line, (done.code, done.output, dict(after.items() - before.items()))
 
 
 # Some of these would succeed, and the others would each fail in a way of their own.

@@ -1,16 +1,8 @@
 #!/usr/bin/env python3
 """Packs whole sheets with the built program, and checks their sizes and that they come back."""
-import os
-import subprocess
-
 import families
 import sheet
-
-
-def ruled(*arguments, data):
-    command = [os.environ["PROGRAM"], *arguments, "-", "-"]
-    return subprocess.run(command, input=data, stdout=subprocess.PIPE, check=True).stdout
-
+from program import packed_size, ruled
 
 # Each family has how many times smaller it should be than run coding, and than with no strokes if
 # they help it. Then come its size in the first format, whose coder was much slower, and how many
@@ -29,12 +21,11 @@ FAMILIES = [
 
 for name, against_runs, against_plain, first_size, growth in FAMILIES:
     drawing = families.draw(name, seed=1)
-    packed = ruled("pack", data=drawing)
-    plain = ruled("pack", "--no-strokes", data=drawing)
+    packed = packed_size(drawing)
+    plain = len(ruled("pack", "--no-strokes", "-", "-", input=drawing))
     runs = sheet.run_coded_size(drawing)
-    print(f"{name}: {len(packed)} bytes, {len(plain)} with no strokes, and {runs} as runs")
-    assert ruled("unpack", data=packed) == drawing
-    assert len(packed) * against_runs < runs
-    assert len(packed) <= len(plain)
-    assert not against_plain or len(packed) * against_plain < len(plain)
-    assert len(packed) < growth * first_size
+    print(f"{name}: {packed} bytes, {plain} with no strokes, and {runs} as runs")
+    assert packed * against_runs < runs
+    assert packed <= plain
+    assert not against_plain or packed * against_plain < plain
+    assert packed < growth * first_size
