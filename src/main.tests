@@ -6,7 +6,7 @@ import server/scenarios {
 }
 import sim
 import ./bitmap { Bitmap }
-import ./samples
+import ./samples { Mark }
 import ./tags { Tags }
 import ./tiff_samples {
   Draft, Entry, draft, file_of, long, rational, resolution, short, three_pages,
@@ -16,6 +16,9 @@ import ./tiff_strips
 // The rows of this picture are the bytes of "abcd".
 const plain = "P1\n# notes\n16 2\n01100001 01100010\n01100011 01100100\n"
 const raw = "P4\n16 2\nabcd"
+
+// A drawing of 7 by 3, as the second format packed it.
+const second_format = "RDC2\u{7}\u{3}\u{0}\u{1}\u{4}#5u8\u{15}h4H"
 
 fn with_tool(scene: fn()) {
   scenarios.run(main, autostart: false, files: [("in.pbm", plain)], scene)
@@ -37,12 +40,18 @@ fn saved_picture(path: Str) -> Bitmap {
   pbm.parse(read_file_bytes(path) else panic("no such file")).picture
 }
 
-test "a redrawing has the strokes and not the specks" with scenarios {
-  picture =
-    samples.drawing(200, 200, [:ring(100.2, 99.7, 90.3, 4.1), :ring(100.0, 100.0, 0.0, 1.0)])
+// Writes ring.pbm, which has a ring through the pixel at 10 and 100, and returns its picture.
+fn write_ring(take marks: List<Mark> = []) -> Bitmap {
+  marks.push(:ring(100.2, 99.7, 90.3, 4.1))
+  picture = samples.drawing(200, 200, marks)
   rows = List.filled_by(200, y => copy picture.row(y)[..25]).flatten()
+  write_file("ring.pbm", concat([pbm.header(200, 200), rows]))
+  picture
+}
+
+test "a redrawing has the strokes and not the specks" with scenarios {
   with_tool(() => {
-    write_file("ring.pbm", concat([pbm.header(200, 200), rows]))
+    _ = write_ring([:ring(100.0, 100.0, 0.0, 1.0)])
     expect run_command("pack ring.pbm a.rdc") == CommandResult {}
     expect run_command("redraw a.rdc a.pbm") == CommandResult {}
     expect saved_picture("a.pbm").is_ink(10, 100) and not saved_picture("a.pbm").is_ink(100, 100)
@@ -176,8 +185,8 @@ test "a small hatch and a small ring come back" with scenarios {
 
 test "a file in the second format unpacks, unless it's damaged" with scenarios {
   with_tool(() => {
-    write_file("second.rdc", "RDC2\u{7}\u{3}\u{0}\u{1}\u{4}#5u8\u{15}h4H")
-    write_file("damaged.rdc", "RDC2\u{7}\u{3}\u{0}\u{1}\u{4}#5u9\u{15}h4H")
+    write_file("second.rdc", second_format)
+    write_file("damaged.rdc", second_format.replace("u8", "u9"))
     expect run_command("unpack second.rdc -") == CommandResult { stdout: "P4\n7 3\n$\u{0}\u{2}" }
     expect run_command("unpack damaged.rdc -") == refusal(1, "can't unpack the file: it's damaged")
   })
@@ -200,8 +209,7 @@ test "the pages of a new file or an old one are listed" with scenarios {
     write_three_pages("a.rdc", packed_drawing("P1 1 2 01"))
     expect run_command("info a.rdc")
       == CommandResult { stdout: "1 8 1 300 1/3 inch\n2 1 2\n3 16 2 2 1 none\n" }
-    expect run_command("info -", input: "RDC2\u{7}\u{3}\u{0}\u{1}\u{4}#5u8\u{15}h4H")
-      == CommandResult { stdout: "1 7 3\n" }
+    expect run_command("info -", input: second_format) == CommandResult { stdout: "1 7 3\n" }
   })
 }
 
@@ -329,7 +337,7 @@ fn saved_pages(path: Str) -> List<(Tags, Bitmap)> {
 
 test "the option or the output's name chooses a TIFF, for an old file too" with scenarios {
   with_tool(() => {
-    write_file("old.tif", "RDC2\u{7}\u{3}\u{0}\u{1}\u{4}#5u8\u{15}h4H")
+    write_file("old.tif", second_format)
     for (option, name) in [("--tiff", "a.pbm"), ("", "a.tif"), ("", "a.TiFf")] {
       expect run_command("unpack {option} old.tif {name}") == CommandResult {}
       expect saved_pages(name) == [(Tags {}, Bitmap.of_rows(7, 3, [0x24, 0, 2]))]
@@ -358,8 +366,6 @@ test "whatever fails, a TIFF is the old file or the new one" with scenarios {
     check_all_or_nothing("unpack a.rdc out.tif")
   })
 }
-
-const second_format = "RDC2\u{7}\u{3}\u{0}\u{1}\u{4}#5u8\u{15}h4H"
 
 test "a TIFF and then a pipe are appended to an old file" with scenarios {
   more = file_of([
@@ -400,10 +406,8 @@ test "appending to no file is just packing" with scenarios {
 }
 
 test "a page is appended again, and only it goes without strokes" with scenarios {
-  picture = samples.drawing(200, 200, [:ring(100.2, 99.7, 90.3, 4.1)])
-  rows = List.filled_by(200, y => copy picture.row(y)[..25]).flatten()
   with_tool(() => {
-    write_file("ring.pbm", concat([pbm.header(200, 200), rows]))
+    picture = write_ring()
     for option in ["", "--no-strokes", ""] {
       expect run_command("pack --append {option} ring.pbm a.rdc") == CommandResult {}
     }
