@@ -152,6 +152,13 @@ test "an office's sheets are known to fit in memory" {
   expect most_memory(with_band(20_000, 28_000, 1, [])) < 1 << 29
 }
 
+test "the memory that a byte of strokes may take depends on the format" {
+  // The body has a section of three bytes, and the whole file has fourteen.
+  (format, strokes) =
+    each(("RDC3", 3 * 32_768), ("RDC2", 3 * 8192), ("RDC1", 14 * 8192), ("JUNK", 14 * 8192))
+  expect most_memory(seal(format, 2, 1, [3, 0, 0, 0])) == (1 << 25) + 2 * 1024 + 64 + 1 + strokes
+}
+
 test "even the cheapest rules take more than a twentieth of a byte" {
   rules = List.filled(50_000, Rule { index: 0, start: 0, length: 1 })
   hatch = Hatch { is_steep: true, start: 0, offset: 0, slope: 0, spacing: 0, pen: 1, rules }

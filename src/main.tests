@@ -8,6 +8,7 @@ import sim
 import ./bitmap { Bitmap }
 import ./samples { Mark }
 import ./tags { Tags }
+import ./tiff_fields
 import ./tiff_samples {
   Draft, Entry, draft, file_of, long, rational, resolution, short, three_pages,
 }
@@ -122,6 +123,8 @@ test "a raw file that's too short or too long is refused" with scenarios {
       == refusal(1, "can't read the drawing: it ends before its last pixel")
     expect run_command("pack long.pbm a.rdc")
       == refusal(1, "can't read the drawing: {pbm.Problem.trailing_data.message}")
+    expect run_command("pack - -", input: "P4\n8 1\nz\nP4\n8 1\na")
+      == refusal(1, "can't read the drawing: {pbm.Problem.trailing_data.message}")
   })
 }
 
@@ -188,6 +191,10 @@ test "a file in the second format unpacks, unless it's damaged" with scenarios {
     write_file("second.rdc", second_format)
     write_file("damaged.rdc", second_format.replace("u8", "u9"))
     expect run_command("unpack second.rdc -") == CommandResult { stdout: "P4\n7 3\n$\u{0}\u{2}" }
+    expect run_command("redraw second.rdc -")
+      == CommandResult { stdout: "P4\n7 3\n\u{0}\u{0}\u{0}" }
+    expect run_command("unpack --page 2 second.rdc -")
+      == refusal(2, "there's no page 2: the file has 1 page")
     expect run_command("unpack damaged.rdc -") == refusal(1, "can't unpack the file: it's damaged")
   })
 }
@@ -423,6 +430,7 @@ test "nothing is appended to a file that isn't packed, or is damaged" with scena
   several = pages.bind([Page { tags: Tags {}, drawing: second_format }])
   (content, message) = each(
     (copy three_pages, "it isn't a packed drawing"),
+    (copy "Figures 1 to 4 are due.\n".bytes, "it isn't a packed drawing"),
     (List<u8>(), "it isn't a packed drawing"),
     (second_format.bytes.replace("u8", "u9"), "it's damaged"),
     (several.replace("u8", "u9"), "it's damaged"),
@@ -522,5 +530,27 @@ test "a picture in a child directory is refused, and isn't lost" with scenarios 
     expect run_command("pack --append child.tif case.rdc") == refused
     expect run_command("pack child.tif -") == refused
     expect read_file("case.rdc") == second_format
+  })
+}
+
+test "a tag that runs out of a TIFF doesn't hide the drawing after it" with scenarios {
+  // The name is the last entry, and its count is changed.
+  name = Entry { tag: 305, kind: 2, values: "scanner".bytes.map(byte => u32(byte)) }
+  var file = file_of([draft(8, 2, [[0x18, 0x24]]).setting([name])])
+  file.store_le32(file.size - 12, 0x7000)
+  with_tool(() => {
+    write_file("long-tag.tif", concat([file, "\nP1\n2 1\n10\n"]))
+    expect run_command("pack long-tag.tif -")
+      == refusal(1, "can't read the TIFF: the file {tiff_fields.Problem.trailing_drawing.message}")
+  })
+}
+
+test "a big-endian TIFF in the other fill order comes back as a PBM" with scenarios {
+  page = draft(24, 3, [copy "y9Y\u{3}\u{3}\u{3}".bytes, copy "s3S".bytes])
+    .setting([short(262, 1), short(266, 2), long(278, 2)])
+  with_tool(() => {
+    write_file("reversed.tif", file_of([page], true))
+    expect run_command("pack reversed.tif reversed.rdc") == CommandResult {}
+    expect run_command("unpack reversed.rdc -") == CommandResult { stdout: "P4\n24 3\nace???135" }
   })
 }

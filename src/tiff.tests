@@ -58,6 +58,12 @@ test "a page with tag 330 is unsupported, whatever the tag holds" (
   expect (problem_with(children)?.message else "").starts_with("is unsupported")
 }
 
+test "of a child directory and a tag with two values, the one that's listed first is named" {
+  (child, twice) = (long(330, 8), [short(262, 0), short(262, 1)])
+  expect problem_with([child, twice[0], twice[1]]) == :child_directory
+  expect problem_with([twice[0], twice[1], child]) == :bad_field
+}
+
 test "any other tag that isn't known is dropped" {
   for tag in u16(0)..=u16.max_value() {
     if tag == 330 or tiff_fields.Field.all.any(field => field.number == tag) { continue }
@@ -100,6 +106,12 @@ test "a tag that's dropped may point anywhere, and one that's needed may not" {
   } else {
     expect pages(file) fails Refusal { page: 1, problem: :outside_file }
   }
+}
+
+test "a needed tag whose type isn't read is unclear, even if it also leads out of the file" {
+  var file = file_of([small().setting([Entry { tag: 274, kind: each(2, 9, 16, 99), values: [1] }])])
+  file.store_le32(file.size - 12, 1000)
+  expect pages(file) fails Refusal { page: 1, problem: :bad_field }
 }
 
 test "a file with no pages, or whose pages loop or leave it, is damaged" {
