@@ -2,13 +2,12 @@
 import cli
 import cores
 import io
-import runtime
 import system
-import tasks
 import ./archive { Archive }
 import ./bitmap { Bitmap, Shelf, tile_side }
 import ./checksums
 import ./group4
+import ./memory { Stopped }
 import ./packing
 import ./pages { Page }
 import ./pbm { Original }
@@ -41,7 +40,6 @@ Pack is cli.Cli { append as "--append", no_strokes as "--no-strokes" }
 Output is cli.Cli { page as "--page N", tiff as "--tiff" }
 
 type SameFile {}
-type Stopped { page: Int, report: tasks.StopReport }
 type TooLargeToUnpack { page: Int? }
 type NoSuchPage { number: Int, count: Size }
 type SeveralPages { count: Size }
@@ -50,11 +48,11 @@ type CantAppend = not_ordinary | bad_file(archive.Problem) | too_large(page: Int
 fn pack(from: Path?, to: Path?, options: Pack) {
   // The original may be thrown away, so no file is written that the other commands would refuse.
   claim before io.save_or_print(_, _) {
-    rehearse_unpacking returned _ and rehearse_redrawing returned _
+    memory.rehearse_unpacking returned _ and memory.rehearse_redrawing returned _
   }
 
   file = read_and_pack(from, to, options)
-  if find_too_large(file) is some(page) {
+  if memory.find_too_large(file) is some(page) {
     fail TooLargeToUnpack { page: if pages.is_bound(file) { page } else { none } }
   }
 
@@ -66,11 +64,11 @@ fn append(from: Path?, to: Path?, options: Pack) {
   claim before replace_case(_, written) {
     last read_and_join returned joined
       and written == joined
-      and find_too_large(written) returned none
+      and memory.find_too_large(written) returned none
   }
 
   claim before io.save_with(_, _) {
-    rehearse_unpacking returned _ and rehearse_redrawing returned _
+    memory.rehearse_unpacking returned _ and memory.rehearse_redrawing returned _
   }
 
   path = to else fail CantAppend.not_ordinary
@@ -81,7 +79,7 @@ fn append(from: Path?, to: Path?, options: Pack) {
   }
 
   // The old pages are included, since a longer file leaves them less memory.
-  if find_too_large(file) is some(page) { fail CantAppend.too_large(page) }
+  if memory.find_too_large(file) is some(page) { fail CantAppend.too_large(page) }
   replace_case(path, file)
 }
 
@@ -141,8 +139,8 @@ fn write_pages(view: View, from: Path?, to: Path?, wanted: Int?, is_tiff: Bool) 
   chosen = choose(pages.open(file), wanted)
   if not is_tiff and chosen.size > 1 { fail SeveralPages { count: chosen.size } }
   match view {
-    :pixels => rehearse_unpacking(chosen, file.size)
-    :strokes => rehearse_redrawing(chosen, file.size)
+    :pixels => memory.rehearse_unpacking(chosen, file.size)
+    :strokes => memory.rehearse_redrawing(chosen, file.size)
   }
 
   if is_tiff { write_tiff(view, chosen, to) } else { write_pbm(view, chosen[0], to) }
@@ -162,9 +160,7 @@ fn write_pbm(view: View, page: Page, to: Path?) {
 }
 
 fn write_tiff(view: View, chosen: [Page], to: Path?) {
-  // The strips that are kept take a part of the memory that a rehearsal leaves free.
-  memory = runtime.read(:memory_limit) else Int.max_value()
-  var layout = tiff_writer.Layout(memory / 8)
+  var layout = tiff_writer.Layout(memory.room_for_strips())
   for page in chosen {
     packed = archive.open(page.drawing)
     layout.add_page(
@@ -199,7 +195,7 @@ fn choose(take all: List<Page>, wanted: Int?) -> List<Page> {
 
 fn write_rows<E>(view: View, page: Page, packed: Archive, add: fn([u8]) fails E) {
   match view {
-    :pixels => packed.write_rows(add, is_frugal: might_not_fit(page.drawing))
+    :pixels => packed.write_rows(add, is_frugal: memory.might_not_fit(page))
     :strokes => packed.each_redrawn_row(add)
   }
 }
@@ -209,9 +205,8 @@ fn list_pages(from: Path?) {
 
   file = read_input(from, none)
   all = pages.open(file)
+  memory.rehearse_opening(all, file.size)
 
-  // Even a drawing's strokes may not fit in memory.
-  rehearse(all, file.size, _ => {})
   var listing = ""
   for i, page in all {
     packed = archive.open(page.drawing)
@@ -221,49 +216,6 @@ fn list_pages(from: Path?) {
   }
 
   io.save_or_print(none, add => add(listing))
-}
-
-// Returns the number of a page that `unpack` or `redraw` would refuse for memory, if there is one.
-fn find_too_large(file: [u8]) -> Int? {
-  all = pages.open(file)
-  {
-    rehearse_unpacking(all, file.size)
-    rehearse_redrawing(all, file.size)
-  } catch Stopped(stopped) {
-    if stopped.report.reason != :memory { fail stopped }
-    return stopped.page
-  }
-
-  none
-}
-
-fn rehearse_unpacking(all: [Page], file_size: Size) {
-  rehearse(all, file_size, packed => packed.write_rows(_ => {}, is_frugal: true))
-}
-
-fn rehearse_redrawing(all: [Page], file_size: Size) {
-  rehearse(all, file_size, packed => packed.each_redrawn_row(_ => {}))
-}
-
-fn might_not_fit(drawing: [u8]) -> Bool {
-  runtime.read(:memory_limit) is some(memory) and archive.most_memory(drawing) > memory / 2
-}
-
-// A few bytes can describe an enormous picture. So if a page might not fit in memory, the work is
-// first tried where it can be stopped. The limit is well over half, since it also counts the room
-// that a list has asked for and never uses.
-fn rehearse(all: [Page], file_size: Size, work: concurrent fn(Archive) fails archive.Problem) {
-  memory = runtime.read(:memory_limit) else return
-  for i, page in all {
-    if not might_not_fit(page.drawing) { continue }
-    tasks.isolated_yielding(
-      tasks.Limits { memory: max(memory / 3 * 2 - file_size, 1) },
-      forever,
-      () => work(archive.open(page.drawing)),
-    ) catch tasks.StopReport(report) {
-      fail Stopped { page: i + 1, report }
-    }
-  }
 }
 
 fn read_input(from: Path?, to: Path?) -> List<u8> {

@@ -5,6 +5,7 @@ import server/scenarios {
   write_file,
 }
 import sim
+import tasks
 import ./bitmap { Bitmap }
 import ./samples { Mark }
 import ./tags { Tags }

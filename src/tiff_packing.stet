@@ -1,7 +1,7 @@
 // Packs a TIFF a page at a time, each just as it would be packed as a PBM.
-import runtime
 import tasks
 import ./bitmap { Bitmap, Side, tile_side }
+import ./memory
 import ./packing
 import ./pages
 import ./tags { Tags }
@@ -44,14 +44,12 @@ fn pack_pages(take file: List<u8>, no_strokes: Bool) -> List<(Tags, List<u8>)> {
 
 // `held` is the memory that the files take.
 fn pack_page(page: Page, no_strokes: Bool, held: Int) -> List<u8> {
-  if runtime.read(:memory_limit) is some(memory) and is_hopeless(page.width, page.height, memory) {
-    fail Problem.too_large
-  }
+  if memory.is_too_large_to_try(page.width, page.height) { fail Problem.too_large }
 
-  within_memory(most_to_decode(page.width, page.height), held, () => {
+  memory.pack_within_limit(most_to_decode(page.width, page.height), held, () => {
     original = tiff_strips.decode(page)
     picture = original.picture
-    within_memory(
+    memory.pack_within_limit(
       most_to_pack(picture),
       held + tile_size * picture.inked_tiles(0, page.height),
       () => {
@@ -59,23 +57,6 @@ fn pack_page(page: Page, no_strokes: Bool, held: Int) -> List<u8> {
       },
     )
   })
-}
-
-// Blank rows take no memory, but each is looked at, and a tiny file can have days' worth of them.
-fn is_hopeless(width: Side, height: Side, memory: Int) -> Bool {
-  bitmap.row_size(width) * height > max(memory, 1 << 32)
-}
-
-// Work that might not fit is done where it can be stopped, which is on one core.
-fn within_memory<E: Copy>(
-  most: i128,
-  held: Int,
-  work: concurrent fn() -> List<u8> fails E,
-) -> List<u8> {
-  memory = runtime.read(:memory_limit) else return work()
-  free = memory - held
-  if most <= free / 2 { return work() }
-  tasks.isolated(tasks.Limits { memory: max(free / 3 * 2, 1) }, f: work)
 }
 
 // The bytes that a tile with ink takes.

@@ -15,12 +15,6 @@ test "each page is packed just as its PBM would be, and keeps its tags" {
   }
 }
 
-test "only a page that's larger than both the memory and 4 GiB is refused untried" {
-  expect not is_hopeless(1 << 18, 1 << 17, 1 << 24) and is_hopeless(1 << 18, (1 << 17) + 1, 1 << 24)
-  expect not is_hopeless(1 << 18, 1 << 18, 1 << 33)
-  expect is_hopeless(bitmap.max_side, bitmap.max_side, 1 << 40)
-}
-
 test "an office's sheets are packed on all cores" {
   expect most_to_decode(20_000, 28_000) < 1 << 28
   expect most_to_pack(Bitmap.blank(4960, 7016)) < 1 << 25
