@@ -15,6 +15,8 @@ import ./tiff
 import ./tiff_packing
 import ./tiff_writer
 
+part command/same_file
+
 // Packs black-and-white technical drawings without loss. A file can be - for standard input or
 // output.
 data Options { command: Command }
@@ -39,7 +41,6 @@ Options is cli.Cli { command as "COMMAND" }
 Pack is cli.Cli { append as "--append", no_strokes as "--no-strokes" }
 Output is cli.Cli { page as "--page N", tiff as "--tiff" }
 
-type SameFile {}
 type TooLargeToUnpack { page: Int? }
 type NoSuchPage { number: Int, count: Size }
 type SeveralPages { count: Size }
@@ -91,7 +92,7 @@ fn has_ordinary_file(path: Path) -> Bool {
   // A loop of links is invalid.
   there = io.stat(path) catch io.Error { reason: :invalid, .. } { fail CantAppend.not_ordinary }
   found = there else return false
-  is_dash = io.stat("/dev/stdout") is some(output) and output.is_same_file(found)
+  is_dash = common_file(path, output_path(none)) is not none
   if found.kind != :file or is_dash { fail CantAppend.not_ordinary }
   true
 }
@@ -223,14 +224,6 @@ fn read_input(from: Path?, to: Path?) -> List<u8> {
   io.reader_or_stdin(from).read_all()
 }
 
-// The shell may have led a standard stream to the other file. But a terminal or a socket can be
-// both the input and the output, since writing to it changes nothing that's to be read.
-fn check_distinct(from: Path?, to: Path?) {
-  input = io.stat(from else "/dev/stdin") else return
-  output = io.stat(to else "/dev/stdout") else return
-  if input.is_same_file(output) and input.kind is not :char_device | :socket { fail SameFile {} }
-}
-
 // A TIFF's pages are only decoded as they're packed.
 type Input = pbm(Original) | tiff(List<u8>)
 
@@ -351,22 +344,11 @@ fn run(command: Command) {
 // adds to.
 fn would_spoil_by_complaining(command: Command) -> Bool {
   match command {
-    :pack(drawing, packed, options) if options.append => {
-      (input, case) = (drawing.path() else "/dev/stdin", packed.path() else "/dev/stdout")
-      takes_errors(input) or takes_errors(case)
-    }
+    :pack(drawing, packed, options) if options.append =>
+      takes_errors(input_path(drawing.path())) or takes_errors(output_path(packed.path()))
     :pack(input, _, _) | :unpack(input, _, _) | :redraw(input, _, _) | :info(input) =>
-      takes_errors(input.path() else "/dev/stdin")
+      takes_errors(input_path(input.path()))
   }
-}
-
-// This can't fail, as there may be nowhere to say so. The command meets any bad name again.
-fn takes_errors(path: Path) -> Bool {
-  (file, errors) = (io.stat(path), io.stat("/dev/stderr")) catch _ { return false }
-  file is some(found)
-    and found.kind == :file
-    and errors is some(other)
-    and found.is_same_file(other)
 }
 
 fn report_error(exit_code: u8, message: Str) -> u8 {
