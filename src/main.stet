@@ -5,14 +5,12 @@ import system
 import ./archive { Archive }
 import ./group4
 import ./memory { Stopped }
-import ./packing
 import ./pages { Page }
 import ./pbm
 import ./tiff
-import ./tiff_packing
 import ./tiff_writer
 
-part command/reading, command/same_file
+part command/append, command/pack, command/reading, command/same_file
 
 // Packs black-and-white technical drawings without loss. A file can be - for standard input or
 // output.
@@ -38,94 +36,8 @@ Options is cli.Cli { command as "COMMAND" }
 Pack is cli.Cli { append as "--append", no_strokes as "--no-strokes" }
 Output is cli.Cli { page as "--page N", tiff as "--tiff" }
 
-type TooLargeToUnpack { page: Int? }
 type NoSuchPage { number: Int, count: Size }
 type SeveralPages { count: Size }
-type CantAppend = not_ordinary | bad_file(archive.Problem) | too_large(page: Int)
-
-fn pack(from: Path?, to: Path?, options: Pack) {
-  // The original may be thrown away, so no file is written that the other commands would refuse.
-  claim before io.save_or_print(_, _) {
-    memory.rehearse_unpacking returned _ and memory.rehearse_redrawing returned _
-  }
-
-  file = read_and_pack(from, to, options)
-  if memory.find_too_large(file) is some(page) {
-    fail TooLargeToUnpack { page: if pages.is_bound(file) { page } else { none } }
-  }
-
-  io.save_or_print(to, add => add(file))
-}
-
-fn append(from: Path?, to: Path?, options: Pack) {
-  // A case is only replaced by itself and the new pages, and once the other commands would take it.
-  claim before replace_case(_, written) {
-    last read_and_join returned joined
-      and written == joined
-      and memory.find_too_large(written) returned none
-  }
-
-  claim before io.save_with(_, _) {
-    memory.rehearse_unpacking returned _ and memory.rehearse_redrawing returned _
-  }
-
-  path = to else fail CantAppend.not_ordinary
-  if not has_ordinary_file(path) { return pack(from, to, options) }
-
-  file = read_and_join(from, path, options) catch archive.Problem(problem) {
-    fail CantAppend.bad_file(problem)
-  }
-
-  // The old pages are included, since a longer file leaves them less memory.
-  if memory.find_too_large(file) is some(page) { fail CantAppend.too_large(page) }
-  replace_case(path, file)
-}
-
-// Unlike `save_or_print`, this never writes to a stream, which could have the old bytes in front.
-fn replace_case(path: Path, file: [u8]) { io.save_with(path, add => add(file)) }
-
-// Returns false if nothing is there, and fails if something else is.
-fn has_ordinary_file(path: Path) -> Bool {
-  // A loop of links is invalid.
-  there = io.stat(path) catch io.Error { reason: :invalid, .. } { fail CantAppend.not_ordinary }
-  found = there else return false
-  is_dash = common_file(path, output_path(none)) is not none
-  if found.kind != :file or is_dash { fail CantAppend.not_ordinary }
-  true
-}
-
-// The old pages are read last, so they take no memory from packing the new ones.
-fn read_and_join(from: Path?, to: Path, options: Pack) -> List<u8> {
-  // What was in the file comes first, and then all that was packed.
-  claim if succeeds {
-    last io.read returned earlier
-      and last read_and_pack returned later
-      and pages.join(earlier, later) returns joined
-      and result == joined
-  }
-
-  check_distinct(from, to)
-
-  // A file that was named by mistake may not fit in memory.
-  var head = List.filled(head_size, u8(0))
-  count = io.open(to).read_at(0, edit head)
-  if not pages.has_signature(head[..count]) { fail archive.Problem.not_packed }
-
-  added = read_and_pack(from, to, options)
-  pages.join(io.read(to), added)
-}
-
-// The drawing is gone once this returns, so it takes no memory from a rehearsal.
-fn read_and_pack(from: Path?, to: Path?, options: Pack) -> List<u8> {
-  match take read_picture(from, to) {
-    :pbm(original) => if options.no_strokes {
-      packing.pack_without_strokes(original)
-    } else {
-      packing.pack(original)
-    }
-    :tiff(file) => tiff_packing.pack(file, options.no_strokes)
-  }
-}
 
 // What's written of each page.
 type View = pixels | strokes
