@@ -10,7 +10,7 @@ pub table Problem | message: Str {
   trailing_data   | "there's more after its last pixel, and a file can hold only one drawing"
 }
 
-const whitespace = ascii_set(" \t\n\r\u{b}\u{c}")
+pub const whitespace = ascii_set(" \t\n\r\u{b}\u{c}")
 const line_ends = ascii_set("\n\r")
 const digits = ascii_set("0123456789")
 

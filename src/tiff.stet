@@ -1,7 +1,7 @@
 // Finds the pages of a TIFF, and what each says about itself.
 import ./bitmap { Side }
-import ./pbm
 import ./tags { Resolution, Tags, Unit }
+import ./tiff_ending
 import ./tiff_fields { Directory, Numbers, Problem, Values }
 
 // Pages are counted from 1. There's none for a problem with the whole file.
@@ -40,10 +40,14 @@ pub fn Page.strip(self, number: u32) -> [u8] fails Problem {
 }
 
 // Returns where a strip is said to start, and its size.
-fn Page.place_of_strip(self, number: u32) -> (Int, Int) fails Problem {
-  if number >= min(@offsets.count, @sizes.count) { fail :too_few_rows }
+pub fn Page.place_of_strip(self, number: u32) -> (Int, Int) fails Problem {
+  if number >= @listed_strips() { fail :too_few_rows }
   (Int(@offsets.integer(number)), Int(@sizes.integer(number)))
 }
+
+// A page may list more strips than its rows need.
+pub fn Page.listed_strips(self) -> u32 { min(@offsets.count, @sizes.count) }
+pub fn Page.needed_strips(self) -> Int { @height.ceil_div(@rows_per_strip) }
 
 pub fn is_tiff(head: [u8]) -> Bool {
   head.starts_with("II*\u{0}") or head.starts_with("MM\u{0}*") or is_big_tiff(head)
@@ -75,43 +79,18 @@ pub fn pages(bytes: [u8]) -> List<Page> fails Refusal {
       directory = Directory.at(file, at)
       if not seen.add(at) or directory.size > room { fail Problem.looping }
       all.push(page_of(bytes, directory))
-      (at, room, end) = (directory.next, room - directory.size, max(end, directory.end))
+      (at, room, end) = (directory.next, room - directory.size, max(end, directory.end()))
     } catch problem {
       fail Refusal { page: number, problem }
     }
   }
 
-  // A TIFF may have unused bytes, but a drawing that follows it would be lost.
-  if begins_with_drawing(bytes[max(end, end_of_strips(all, bytes.size))..]) {
+  // A drawing that follows the TIFF would be lost.
+  if tiff_ending.has_drawing_after(bytes, end, all) {
     fail Refusal { page: none, problem: :trailing_drawing }
   }
 
   all
-}
-
-// Returns the place after the last byte of any strip that's wholly in the file.
-fn end_of_strips(all: [Page], file_size: Size) -> Size {
-  var end: Size = 0, room = Int(file_size)
-  for page in all {
-    // Lists that take more room than the file has must overlap. Past that, the strips that a page
-    // doesn't need are left out, or the time could grow with the square of the file's size.
-    listed = min(page.offsets.count, page.sizes.count)
-    room = max(room - listed, -1)
-    needed = page.height.ceil_div(page.rows_per_strip)
-    for number in 0..if room < 0 { min(listed, needed) } else { listed } {
-      (start, size) = page.place_of_strip(u32(number)) catch _ { continue }
-      if size > 0 and start + size <= file_size { end = max(end, start + size) }
-    }
-  }
-
-  end
-}
-
-const padding = ascii_set("\u{0} \t\n\r\u{b}\u{c}")
-
-fn begins_with_drawing(rest: [u8]) -> Bool {
-  head = rest[rest.skip(0, padding)..]
-  is_tiff(head) or pbm.is_pbm(head)
 }
 
 fn page_of(file: [u8], directory: Directory) -> Page fails Problem {

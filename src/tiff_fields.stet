@@ -19,30 +19,40 @@ pub table Field     | number: u16 {
   resolution_unit   | 296
   tile_width        | 322
   tile_offsets      | 324
+  child_directories | 330
 }
 
-// This tag leads to directories that aren't in the chain, whose pictures would be lost.
-const children_tag = 330
+fn Field.numbered(number: u16) -> Field? { Field.all.first_where(field => field.number == number) }
 
-// The types of value that they have. A rational is two longs.
-pub table Kind | number: u16 | size: u8 {
-  byte         | 1           | 1
-  short        | 3           | 2
-  long         | 4           | 4
-  rational     | 5           | 8
+// Each type of value that TIFF or BigTIFF has. Those that aren't read still take room in the file.
+// A rational is two longs.
+pub table Kind    | number: u16 | size: u8 | is_read: Bool {
+  byte            | 1           | 1        | true
+  ascii           | 2           | 1        | false
+  short           | 3           | 2        | true
+  long            | 4           | 4        | true
+  rational        | 5           | 8        | true
+  signed_byte     | 6           | 1        | false
+  undefined       | 7           | 1        | false
+  signed_short    | 8           | 2        | false
+  signed_long     | 9           | 4        | false
+  signed_rational | 10          | 8        | false
+  single          | 11          | 4        | false
+  double          | 12          | 8        | false
+  directory       | 13          | 4        | false
+  long8           | 16          | 8        | false
+  signed_long8    | 17          | 8        | false
+  directory8      | 18          | 8        | false
 }
 
-// Returns the size of a value of any type, or 0 for a type that neither TIFF nor BigTIFF has.
-table value_size(kind: u16) -> u8 {
-  1 or 2 or 6 or 7                => 1
-  3 or 8                          => 2
-  4 or 9 or 11 or 13              => 4
-  5 or 10 or 12 or 16 or 17 or 18 => 8
-  else                            => 0
-}
+fn Kind.numbered(number: u16) -> Kind? { Kind.all.first_where(kind => kind.number == number) }
 
 pub const header_size = 8
+
+// An entry has a field's number, the kind and the count of its values, and then their offset. If
+// they take no more room than an offset does, they're there in its place.
 pub const entry_size = 12
+const offset_size = 4
 
 pub table Problem   | message: Str {
   big_tiff          | "is unsupported: it's a BigTIFF"
@@ -89,53 +99,74 @@ pub fn Values.integer(self, i: u32) -> u32 fails Problem {
     :byte => u32(@numbers.bytes.get(i) else fail :outside_file)
     :short => u32(@numbers.short(2 * Int(i)))
     :long => @numbers.long(4 * Int(i))
-    :rational => fail :bad_field
+    else => fail :bad_field
   }
 }
 
-// `entries` has the place of each known field's entry. `next` is the place of the next directory,
-// or 0 after the last. `end` is the place after the last byte of the directory and of all its
-// values, known or not, apart from any that run out of the file.
+// `entries` has the bytes of all its entries, and `places` has where each known field's is among
+// them. `next` is the place of the next directory, or 0 after the last.
 pub type Directory {
   file: Numbers,
-  entries: Map<Field, Size>,
+  start: u32,
+  entries: Numbers,
+  places: Map<Field, Size>,
   pub readonly size: u32,
   pub readonly next: u32,
-  pub readonly end: Size,
 } where size > 0
 
 pub fn Directory.at(file: Numbers, start: u32) -> Directory fails Problem {
-  count = Int(file.short(start))
-  first = Int(start) + 2
-  next = file.long(first + count * entry_size)
-  size = u32(6 + count * entry_size)
-  var entries = Map<Field, Size>(), end: Size = Int(start) + size
-  for i in 0..count {
-    at = first + i * entry_size
-    length = Int(file.long(at + 4)) * value_size(file.short(at + 2))
-    after = file.long(at + 8) + length
-    if length > 4 and after <= file.bytes.size { end = max(end, after) }
-
-    number = file.short(at)
-    if number == children_tag { fail :child_directory }
-    field = Field.all.first_where(each => each.number == number) else continue
-    earlier = entries.get_or_insert(field, at)
-    if file.part(earlier, entry_size) != file.part(at, entry_size) { fail :bad_field }
-  }
-
-  Directory { file, entries, size, next, end }
+  // The entries come after their count, and before the next directory's offset.
+  (first, length) = (Int(start) + 2, Int(file.short(start)) * entry_size)
+  (entries, next) = (file.part(first, length), file.long(first + length))
+  size = u32(2 + length + offset_size)
+  Directory { file, start, entries, places: index_fields(entries), size, next }
 }
 
-pub fn Directory.has(self, field: Field) -> Bool { @entries.has(field) }
+fn index_fields(entries: Numbers) -> Map<Field, Size> fails Problem {
+  var places = Map<Field, Size>()
+  for at in 0..entries.bytes.size by entry_size {
+    field = Field.numbered(entries.short(at)) else continue
+    earliest = places.get_or_insert(field, at)
+    check_entry(field, entries.part(at, entry_size), entries.part(earliest, entry_size))
+  }
+
+  places
+}
+
+// Refuses an entry whose page can't be kept, whether or not its field is ever asked for.
+fn check_entry(field: Field, entry: Numbers, earliest: Numbers) fails Problem {
+  // Child directories aren't in the chain, so their pictures would be lost.
+  if field == :child_directories { fail :child_directory }
+  if entry != earliest { fail :bad_field }
+}
+
+// Returns the place after the last byte of the directory and of all its values, known or not, apart
+// from any that run out of the file.
+pub fn Directory.end(self) -> Size fails Problem {
+  var end: Size = Int(@start) + @size
+  for at in 0..@entries.bytes.size by entry_size {
+    entry = @entries.part(at, entry_size)
+    kind = Kind.numbered(entry.short(2)) else continue
+    size = Int(entry.long(4)) * kind.size
+    after = entry.long(8) + size
+    if size > offset_size and after <= @file.bytes.size { end = max(end, after) }
+  }
+
+  end
+}
+
+pub fn Directory.has(self, field: Field) -> Bool { @places.has(field) }
 
 // Only a field that's asked for is looked at, so the others may be broken.
 pub fn Directory.values(self, field: Field) -> Values fails Problem {
-  at = @entries.get(field) else fail :missing_field
-  entry = @file.part(at, entry_size)
-  (number, count) = (entry.short(2), entry.long(4))
-  kind = Kind.all.first_where(each => each.number == number) else fail :bad_field
+  at = @places.get(field) else fail :missing_field
+  entry = @entries.part(at, entry_size)
+  kind = Kind.numbered(entry.short(2)) else fail :bad_field
+  if not kind.is_read { fail :bad_field }
+
+  count = entry.long(4)
   size = Int(count) * kind.size
-  numbers = if size <= 4 { entry.part(8, size) } else { @file.part(entry.long(8), size) }
+  numbers = if size <= offset_size { entry.part(8, size) } else { @file.part(entry.long(8), size) }
   Values { kind, count, numbers }
 }
 
