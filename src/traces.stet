@@ -15,9 +15,28 @@ const lines_per_tile = tile_side / interval
 // the run's `center`, and how much that changes from the line before to the line after.
 pub data Seed { along: u32, center: u32, width: u8, shift: i8, is_steep: Bool }
 
+// The row or the column that's being looked at. A steep stroke crosses rows.
+data Scan { along: Int, is_steep: Bool }
+
+// The ink in a scan, from `start` to before `end`.
+data Run { start: Int, end: Int }
+
+inline fn Run.width(self) -> Int { @end - @start }
+
+// This is in half pixels.
+inline fn Run.center(self) -> Int { @start + @end - 1 }
+
 // A run in the last line that was looked at, and what's known of the `count` runs in its chain.
 // If other ink hid the run, `center` is a guess.
 data Trace { center: Int, shift: Int, width: Int, count: Int, held: Seed, is_hidden: Bool = false }
+
+// A stroke that shifts by more half pixels than this from one line to the next is better traced the
+// other way, and one whose shift changes by more than the second is crooked.
+const max_shift = 11
+const max_bend = 4
+
+// A run whose width differs from the last by more pixels than this isn't of the same stroke.
+const max_width_change = 2
 
 // A run that's at least this long, and covers this many chains, is taken for a line that crosses
 // them. In a fine grid those come so often that no chain could grow between them.
@@ -90,51 +109,24 @@ inline fn Tracer.trace_lane(edit self, picture: Bitmap, is_steep: Bool, lane_num
       (previous_end, previous_pixel) = (start + tile_side, Int(lines[k] & 1))
     }
 
-    @link(picture, is_steep, lane_number * tile_side + k * interval, count)
+    @link(picture, Scan { along: lane_number * tile_side + k * interval, is_steep }, count)
   }
 
   @lane.clear()
 }
 
 // Continues the chains with a line's runs, whose ends are the first `count` of `edges`.
-inline fn Tracer.link(edit self, picture: Bitmap, is_steep: Bool, along: Int, count: Int) {
-  // A stroke that shifts by more than this from one line to the next is better traced the other
-  // way, and one whose shift changes by more than the second is crooked.
-  (max_shift, max_bend) = (11, 4)
-
+inline fn Tracer.link(edit self, picture: Bitmap, scan: Scan, count: Int) {
+  // The runs and the chains are both in order, so no later run can join a chain before this one.
   var next = 0
   for i in 0..count by 2 {
-    (center, width) = (@edges[i] + @edges[i + 1] - 1, @edges[i + 1] - @edges[i])
-    if width >= min_crossing {
-      while next < @above.size and @above[next].center < 2 * @edges[i] { next += 1 }
-      if @pass_under(edit next, 2 * @edges[i + 1]) or width > max_run { continue }
-    }
+    run = Run { start: @edges[i], end: @edges[i + 1] }
+    if @pass_under(edit next, run) or run.width() > max_run { continue }
 
-    while next < @above.size and @above[next].center < center - max_shift { next += 1 }
-
-    // In fine hatching, a run can be as near to the last one of the next line as to its own.
-    while @above.get(next + 1) is some(rival) and rival.center <= center + max_shift {
-      if is_joined(picture, is_steep, along, @above[next].center, center) { break }
-      next += 1
-    }
-
-    var trace = Trace { center, shift: 0, width, count: 1, held: no_seed }
-    if @above.get(next) is some(last) and last.center <= center + max_shift {
-      shift = center - last.center
-      if (width - last.width).abs() <= 2 {
-        is_smooth = last.count >= 2 and (shift - last.shift).abs() <= max_bend
-        (trace.shift, trace.count) = (shift, if is_smooth { last.count + 1 } else { 2 })
-        trace.held = last.held
-        if is_smooth and (trace.count == 3 or trace.count & 3 == 0) {
-          @sow(edit trace, Seed {
-            along: u32(if last.is_hidden { along } else { along - interval }),
-            center: u32(if last.is_hidden { center } else { last.center }),
-            width: u8(last.width),
-            shift: i8(shift + last.shift),
-            is_steep,
-          })
-        }
-      }
+    var trace = Trace(run)
+    if @pick_chain(edit next, picture, scan, run) is some(last) {
+      trace = last.extended(run)
+      if trace.gives_seed() { @sow(edit trace, seed_between(last, trace, scan)) }
     }
 
     @here.push(trace)
@@ -144,11 +136,14 @@ inline fn Tracer.link(edit self, picture: Bitmap, is_steep: Bool, along: Int, co
   @here.clear()
 }
 
-// Carries the chains from `next` on under a run that stops at `end`, in half pixels, unless there
-// are too few. One that's hidden twice running is given up.
-inline fn Tracer.pass_under(edit self, edit next: Int, end: Int) -> Bool {
+// Returns whether a run is a line that crosses the chains, and if so carries them on under it. One
+// that's hidden twice running is given up.
+inline fn Tracer.pass_under(edit self, edit next: Int, run: Run) -> Bool {
+  if run.width() < min_crossing { return false }
+
+  @skip_to(edit next, 2 * run.start)
   var after = next
-  while after < @above.size and @above[after].center < end { after += 1 }
+  @skip_to(edit after, 2 * run.end)
   if after - next < min_crossed { return false }
 
   for last in @above[next..after] {
@@ -160,14 +155,65 @@ inline fn Tracer.pass_under(edit self, edit next: Int, end: Int) -> Bool {
   true
 }
 
-// Whether a stroke runs between two centers, which are in the line `along` and the one before it.
-inline fn is_joined(picture: Bitmap, is_steep: Bool, along: Int, before: Int, center: Int) -> Bool {
+// Moves on to the first chain that isn't before a place, in half pixels.
+inline fn Tracer.skip_to(self, edit next: Int, place: Int) {
+  while next < @above.size and @above[next].center < place { next += 1 }
+}
+
+// Returns the chain that a run continues, if there is one.
+inline fn Tracer.pick_chain(self, edit next: Int, picture: Bitmap, scan: Scan, run: Run) -> Trace? {
+  center = run.center()
+  @skip_to(edit next, center - max_shift)
+
+  // In fine hatching, a run can be as near to the last one of the next line as to its own.
+  while @above.get(next + 1) is some(rival) and rival.center <= center + max_shift {
+    if is_joined(picture, scan, @above[next].center, center) { break }
+    next += 1
+  }
+
+  last = try @above.get(next)
+  if last.center <= center + max_shift and (run.width() - last.width).abs() <= max_width_change {
+    last
+  } else {
+    none
+  }
+}
+
+// Whether a stroke runs between two centers, which are in a scan and in the one before it.
+inline fn is_joined(picture: Bitmap, scan: Scan, before: Int, center: Int) -> Bool {
   middle = (before + center) / 2
-  (start, end) = picture.run_at(is_steep, along - interval / 2, (middle - 1) >> 1)
+  (start, end) = picture.run_at(scan.is_steep, scan.along - interval / 2, (middle - 1) >> 1)
   start < end and (start + end - 1 - middle).abs() <= 2
 }
 
 const no_seed = Seed { along: 0, center: 0, width: 0, shift: 0, is_steep: false }
+
+// Starts a chain.
+inline fn Trace.new(run: Run) -> Trace {
+  Trace { center: run.center(), shift: 0, width: run.width(), count: 1, held: no_seed }
+}
+
+// Where a chain turns sharply, its count starts again from its last two runs.
+inline fn Trace.extended(self, run: Run) -> Trace {
+  shift = run.center() - @center
+  is_smooth = @count >= 2 and (shift - @shift).abs() <= max_bend
+  count = if is_smooth { @count + 1 } else { 2 }
+  Trace { center: run.center(), shift, width: run.width(), count, held: @held }
+}
+
+// A chain gives a seed at its third run, and at every fourth.
+inline fn Trace.gives_seed(self) -> Bool { @count == 3 or @count & 3 == 0 }
+
+// The seed is at the last run, whose shift is known on both sides, unless that run was hidden.
+inline fn seed_between(last: Trace, trace: Trace, scan: Scan) -> Seed {
+  Seed {
+    along: u32(if last.is_hidden { scan.along } else { scan.along - interval }),
+    center: u32(if last.is_hidden { trace.center } else { last.center }),
+    width: u8(last.width),
+    shift: i8(trace.shift + last.shift),
+    is_steep: scan.is_steep,
+  }
+}
 
 // A seed from the middle of a chain is the best, so each time that a chain doubles in length, it
 // gives up the one that it held from the time before.
