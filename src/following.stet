@@ -18,6 +18,9 @@ const min_length = 10.0
 
 const max_rounds = 40
 
+// A seed that gives fewer points than this in its first round isn't on a stroke.
+const min_points = 4.0
+
 // More edges than this add little to a single stroke's fit.
 const max_edges = 4000
 
@@ -163,63 +166,92 @@ inline fn line_through(seed: Seed) -> Curve {
   }
 }
 
+// Walks on and fits again in rounds. It stops once it's stuck and has no second guess left, or the
+// fit is no stroke at all.
 inline fn grow(picture: Bitmap, taken: Taken, start: Curve) -> Stretch? {
-  var moments = Moments(start), curve = start
-  var ends = [Reach { distance: 0.0, point: start.origin }; 2], is_open = [true; 2]
-  var leaning = Leaning.neither
-  moments.add(start.origin, start.half_width)
+  var growth = Growth(start)
   for _ in 0..max_rounds {
-    // A fit can be trusted for a distance that's in proportion to what it has seen, and a long
-    // stroke needn't be seen at every row.
-    length = ends[0].distance + ends[1].distance
-    steps = if length < 16.0 { 2 } else if length < 60.0 { 3 } else { 5 }
-    around = if curve.is_straight() { F64.infinity() } else { tau * curve.radius() }
+    progress = growth.walk_on(picture, taken)
+    if growth.moments.count < min_points { return none }
 
-    // An end that has stopped is tried again once the other has, as the fit is better by then.
-    is_last_try = not is_open[0] and not is_open[1]
-    seen = moments.count
-    for side in 0..2 {
-      if not is_open[side] and not is_last_try { continue }
-      var reach = ends[side]
-      (enough, limit) = (reach.distance + 1.25 * length + 6.0, around - ends[1 - side].distance)
-      is_open[side] = paper.walk(
-        picture,
-        curve,
-        edit reach,
-        (2 * side - 1) * steps,
-        enough,
-        limit,
-        (point, half_width) => {
-          if taken.has(point) { return false }
-          moments.add(point, half_width)
-          true
-        },
-      )
-      ends[side] = reach
+    leaning = match progress {
+      :going => Leaning.neither
+      :stuck => growth.second_guess() else break
     }
 
-    if moments.count < 4.0 { return none }
-
-    is_stuck = is_last_try and moments.count == seen
-    leaning = if is_stuck and leaning == :neither { second_guess(curve, length) } else { :neither }
-    if is_stuck and leaning == :neither { break }
-    curve = moments.fit(leaning)
-    if not is_drawable(curve) { break }
+    growth.refit(leaning)
+    if not is_drawable(growth.curve) { break }
   }
 
-  stretch = Stretch { curve: moments.fit(:neither), behind: ends[0], ahead: ends[1] }
+  [behind, ahead] = growth.ends
+  stretch = Stretch { curve: growth.moments.fit(:neither), behind, ahead }
   if is_drawable(stretch.curve) and stretch.length() >= min_length { stretch } else { none }
+}
+
+// A stroke as far as it has been followed. The end behind comes first, and an end is open until a
+// walk from it stops short.
+type Growth {
+  moments: Moments,
+  curve: Curve,
+  is_second_guess: Bool = false,
+  ends: [Reach; 2],
+  is_open: [Bool; 2] = [true; 2],
+}
+
+inline fn Growth.new(start: Curve) -> Growth {
+  var moments = Moments(start)
+  moments.add(start.origin, start.half_width)
+  Growth { moments, curve: start, ends: [Reach { distance: 0.0, point: start.origin }; 2] }
+}
+
+inline fn Growth.length(self) -> F64 { @ends[0].distance + @ends[1].distance }
+
+inline fn Growth.refit(edit self, leaning: Leaning) {
+  (@curve, @is_second_guess) = (@moments.fit(leaning), leaning != :neither)
+}
+
+// A stroke is stuck if both ends had stopped, and trying them again found nothing.
+type Progress = going | stuck
+
+// Walks on from each open end. One that has stopped is tried again once the other has too, as the
+// fit is better by then.
+inline fn Growth.walk_on(edit self, picture: Bitmap, taken: Taken) -> Progress {
+  (had_stopped, seen, length) = (not @is_open[0] and not @is_open[1], @moments.count, @length())
+  for side in 0..2 {
+    if @is_open[side] or had_stopped { @walk_from(side, length, picture, taken) }
+  }
+
+  if had_stopped and @moments.count == seen { :stuck } else { :going }
+}
+
+// `length` is what the curve was fitted to. A fit can be trusted for a distance that's in
+// proportion to that, and a long stroke needn't be seen at every row.
+inline fn Growth.walk_from(edit self, side: Int, length: F64, picture: Bitmap, taken: Taken) {
+  var reach = @ends[side]
+  steps = (2 * side - 1) * if length < 16.0 { 2 } else if length < 60.0 { 3 } else { 5 }
+  around = if @curve.is_straight() { F64.infinity() } else { tau * @curve.radius() }
+  (enough, limit) = (reach.distance + 1.25 * length + 6.0, around - @ends[1 - side].distance)
+  @is_open[side] = paper.walk(picture, @curve, edit reach, steps, enough, limit, (point, half) => {
+    if taken.has(point) { return false }
+    @moments.add(point, half)
+    true
+  })
+
+  @ends[side] = reach
 }
 
 // A short part of a circle passes for a line, and a line with one stair for an arc that bulges by
 // under a pixel. Either then strays from its stroke, so before it's given up it's tried as the
-// other.
-inline fn second_guess(curve: Curve, length: F64) -> Leaning {
-  if curve.is_straight() {
-    return if length <= 200.0 { :to_arc } else { :neither }
+// other, unless it's that guess which is stuck.
+inline fn Growth.second_guess(self) -> Leaning? {
+  if @is_second_guess { return none }
+
+  length = @length()
+  if @curve.is_straight() {
+    return if length <= 200.0 { :to_arc } else { none }
   }
 
-  if curve.bend.abs() * length * length / 4.0 < 1.0 { :to_line } else { :neither }
+  if @curve.bend.abs() * length * length / 4.0 < 1.0 { :to_line } else { none }
 }
 
 // Visits a stretch's edges, or about `count` of them if it has more.

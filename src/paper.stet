@@ -18,15 +18,17 @@ pub inline fn pixel(place: F64) -> Int {
   (place + 0.5).floor().to_int(-(1 << 32), 1 << 32) else -(1 << 32)
 }
 
-// Moves along a curve in equal strides, which saves projecting onto it at each.
-data Walker { point: Point, normal: Point, stride: F64, cosine: F64, sine: F64 }
+// Moves along a curve in equal strides, which saves projecting onto it at each. A stride is `steps`
+// rows or columns.
+data Walker { point: Point, normal: Point, steps: Int, stride: F64, cosine: F64, sine: F64 }
 
-// A negative stride goes backward.
-inline fn Walker.new(curve: Curve, from: Point, stride: F64) -> Walker {
+// Negative steps go backward.
+inline fn Walker.new(curve: Curve, from: Point, steps: Int) -> Walker {
   (point, normal) = curve.project(from)
+  stride = stride_for(curve, steps)
   half_turn = curve.bend * stride
   scale = 1.0 / (1.0 + half_turn * half_turn)
-  Walker { point, normal, stride, cosine: 2.0 * scale - 1.0, sine: 2.0 * half_turn * scale }
+  Walker { point, normal, steps, stride, cosine: 2.0 * scale - 1.0, sine: 2.0 * half_turn * scale }
 }
 
 inline fn Walker.advance(edit self) {
@@ -108,8 +110,8 @@ pub inline fn walk(
   limit: F64,
   accept: fn(Point, F64) -> Bool,
 ) -> Bool {
-  var walker = Walker(curve, reach.point, stride_for(curve, steps))
-  var distance = reach.distance, clear_steps = 1, misses = 0, crossings = 0, pace = steps
+  var walker = Walker(curve, reach.point, steps)
+  var distance = reach.distance, clear_steps = 1, misses = 0, crossings = 0
   while misses < max_misses {
     walker.advance()
     distance += walker.stride.abs()
@@ -118,13 +120,10 @@ pub inline fn walk(
     section = walker.section(picture, curve.half_width)
     if section.is_missed() {
       // A long stride that lands on blank paper may have crossed the gap after a dash.
-      (clear_steps, misses) = (0, misses + if section.is_blank() { pace.abs() } else { 1 })
+      (clear_steps, misses) = (0, misses + if section.is_blank() { walker.steps.abs() } else { 1 })
     } else if section.is_hidden() {
       (clear_steps, crossings) = (0, crossings + Int(clear_steps > 0))
-      if crossings == max_crossings {
-        pace = steps.sign()
-        walker = Walker(curve, walker.point, stride_for(curve, pace))
-      }
+      if crossings == max_crossings { walker = Walker(curve, walker.point, steps.sign()) }
     } else {
       clear_steps += 1
       middle = section.point_at((section.first + section.last) / 2.0)
@@ -141,7 +140,7 @@ pub inline fn walk(
 
 // Visits points along a curve, for some distance from one, so many rows or columns apart.
 pub inline fn each_point(curve: Curve, from: Point, length: F64, steps: Int, visit: fn(Point)) {
-  var walker = Walker(curve, from, stride_for(curve, steps))
+  var walker = Walker(curve, from, steps)
   for _ in 0..=pixel(length / walker.stride) {
     visit(walker.point)
     walker.advance()
@@ -158,7 +157,7 @@ pub inline fn each_edge(
   steps: Int,
   visit: fn(Edge),
 ) {
-  var walker = Walker(curve, from, stride_for(curve, steps))
+  var walker = Walker(curve, from, steps)
   for _ in 0..=pixel(length / walker.stride) {
     section = walker.section(picture, curve.half_width)
     if not (section.is_missed() or section.is_hidden()) {
@@ -175,7 +174,7 @@ pub inline fn each_edge(
 // `heading` is 1 or -1. That's the last place where it's all inside the ink, since what's left of a
 // rounded end is then one small mark. If it runs into another stroke, it ends well inside that.
 pub simd fn tip(picture: Bitmap, curve: Curve, from: Point, heading: Int) -> Point {
-  var walker = Walker(curve, from, stride_for(curve, heading))
+  var walker = Walker(curve, from, heading)
   var last_clear = walker.point, last_inked = walker.point
   for _ in 0..pixel(4.0 * curve.half_width) + 24 {
     walker.advance()
