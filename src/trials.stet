@@ -40,12 +40,22 @@ inline fn redrawn_run(piece: Piece, step: Int) -> (Int, Int) {
   (pixel_after(min(a, b)), pixel_after(max(a, b)))
 }
 
-// Returns the run that's really there, and how far it goes past each end of the redrawn one.
-inline fn real_run(picture: Bitmap, piece: Piece, step: Int) -> ((Int, Int), (Int, Int)) {
+// The ink that's really there at a step, from `start` to before `end`. `before` and `after` are how
+// far it goes past each end of the redrawn run, and are negative where it falls short.
+data RealRun { start: Int, end: Int, before: Int, after: Int }
+
+inline fn RealRun.new(picture: Bitmap, piece: Piece, step: Int) -> RealRun {
   (low, high) = redrawn_run(piece, step)
   (start, end) = picture.run_at(piece.is_steep, step, (low + high - 2) >> 1)
-  ((start, end), (low - start, end - high))
+  RealRun { start, end, before: low - start, after: end - high }
 }
+
+inline fn RealRun.is_blank(self) -> Bool { @start == @end }
+
+inline fn RealRun.is_missed(self) -> Bool { @is_blank() or min(@before, @after) < -1 }
+
+// Whether other ink runs into the stroke here.
+inline fn RealRun.is_hidden(self) -> Bool { max(@before, @after) > 1 }
 
 // Returns what a piece saves, apart from its ends.
 pub simd fn saving(picture: Bitmap, piece: Piece) -> Int {
@@ -55,30 +65,32 @@ pub simd fn saving(picture: Bitmap, piece: Piece) -> Int {
   for part in 0..parts {
     first = piece.from + max((2 * part + 1) * length / (2 * parts) - part_size / 2, 0)
     var left = Chain(0), right = Chain(0), clear_steps = 0
-    var surprises = 0, errors = 0, repeats = 0, crossings = 0, absences = 0, last = (0, 0)
+    var surprises = 0, errors = 0, repeats = 0, crossings = 0, absences = 0
+    var last = RealRun { start: 0, end: 0, before: 0, after: 0 }
     for step in first..min(first + part_size, piece.to) {
-      ((start, end), (before, after)) = real_run(picture, piece, step)
-      if start == end or min(before, after) < -1 {
+      run = RealRun(picture, piece, step)
+      if run.is_missed() {
         (absences, clear_steps) = (absences + 1, 0)
-      } else if max(before, after) > 1 {
+      } else if run.is_hidden() {
         (crossings, clear_steps) = (crossings + Int(clear_steps > 2 and length > letter_size), 0)
       } else if clear_steps == 0 {
-        (left, right, clear_steps) = (Chain(start), Chain(end), 1)
+        (left, right, clear_steps) = (Chain(run.start), Chain(run.end), 1)
       } else {
         // A new outline is expected to be surprised at first, which `crossing` allows for.
         if clear_steps >= 3 {
-          surprises += Int(left.x + left.expected() != start)
-            + Int(right.x + right.expected() != end)
-          errors += before.abs() + after.abs()
-          repeats += Int(before * last.0 > 0) + Int(after * last.1 > 0)
+          surprises += Int(left.x + left.expected() != run.start)
+            + Int(right.x + right.expected() != run.end)
+          errors += run.before.abs() + run.after.abs()
+          repeats += Int(run.before * last.before > 0) + Int(run.after * last.after > 0)
         } else {
           tried -= 1
         }
 
-        (left, right, clear_steps) = (left.moved_to(start), right.moved_to(end), clear_steps + 1)
+        (left, right) = (left.moved_to(run.start), right.moved_to(run.end))
+        clear_steps += 1
       }
 
-      (tried, last) = (tried + 1, (before, after))
+      (tried, last) = (tried + 1, run)
     }
 
     total += outline_miss * F64(surprises) + crossing * F64(crossings)
@@ -102,9 +114,9 @@ fn unseen_cost(piece: Piece) -> F64 {
 // Returns what the two ends of a straight piece save.
 pub simd fn end_saving(picture: Bitmap, piece: Piece) -> Int {
   [(piece.from, piece.from - 1), (piece.to - 1, piece.to)].sum(((step, beyond)) => {
-    (_, (before, after)) = real_run(picture, piece, step)
-    if max(before, after) > 1 { return hidden_end }
-    ((start, end), _) = real_run(picture, piece, beyond)
-    if before == 0 and after == 0 and start == end { square_end } else { bare_end }
+    run = RealRun(picture, piece, step)
+    if run.is_hidden() { return hidden_end }
+    is_square = run.before == 0 and run.after == 0 and RealRun(picture, piece, beyond).is_blank()
+    if is_square { square_end } else { bare_end }
   })
 }
