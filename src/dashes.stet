@@ -1,7 +1,7 @@
 // Lists the rules of dashed shading so that they take little room. A description predicts each
 // rule's ends from the line before, but in shading the dashes that match are often some lines
 // apart.
-import ./rounding
+import ./ribbons
 import ./savings
 import ./strokes { FinePlace, Hatch, Rule, Spacing, Stroke, fine, slope_bits }
 
@@ -44,7 +44,7 @@ fn interleaved(hatch: Hatch, period: Int) -> List<Stroke>? {
       ..hatch,
       offset: try FinePlace.of(hatch.offset + ((phase * hatch.spacing * fine) >> slope_bits)),
       spacing: try Spacing.of(period * hatch.spacing),
-      rules: rounding.in_ribbons(rules, 0),
+      rules: ribbons.arrange(rules, 0),
     }))
   }
 

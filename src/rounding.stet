@@ -5,6 +5,7 @@ import ./curves { Curve, Point }
 import ./following { Stretch }
 import ./hatching { Family }
 import ./paper
+import ./ribbons
 import ./strokes {
   Arc, FinePlace, Hatch, Length, Line, Pen, Place, Radius, Rule, RuleIndex, Slope, Spacing, Stroke,
   fine, max_slope, slope_bits,
@@ -47,36 +48,8 @@ pub fn to_hatch(picture: Bitmap, family: Family) -> Stroke? {
     slope: try Slope.of(try in_steps(slope, 1 << slope_bits)),
     spacing: try Spacing.of(try in_steps(spacing, 1 << slope_bits)),
     pen: try to_pen(line.half_width),
-    rules: in_ribbons(rules, try in_steps(spacing.abs(), 1)),
+    rules: ribbons.arrange(rules, try in_steps(spacing.abs(), 1)),
   })
-}
-
-// Reorders rules that are sorted by index and start. Where a hole splits a hatch, each side is then
-// listed by itself, so that every rule follows the one beside it, and its ends can be predicted.
-pub fn in_ribbons(rules: [Rule], slack: Int) -> List<Rule> {
-  var ribbons = List<List<Rule>>(), open = List<Int>()
-  for pieces in rules.chunks_by(rule => rule.index) {
-    var extended = List<Int>(), next = 0
-    for rule in pieces {
-      var ribbon = Int(ribbons.size)
-      while next < open.size and ribbons[open[next]].last() is some(beside) {
-        if beside.start > rule.start + rule.length + slack { break }
-        next += 1
-        if beside.start + beside.length + slack >= rule.start {
-          ribbon = open[next - 1]
-          break
-        }
-      }
-
-      if ribbon == ribbons.size { ribbons.push([]) }
-      ribbons[ribbon].push(rule)
-      extended.push(ribbon)
-    }
-
-    open = extended
-  }
-
-  ribbons.flatten()
 }
 
 fn to_line(curve: Curve, first: Point, last: Point) -> Line? {
@@ -125,11 +98,4 @@ fn to_pen(half_width: F64) -> Pen? { Pen.of(try in_steps(half_width, fine)) }
 
 fn in_steps(pixels: F64, steps_per_pixel: Int) -> Int? {
   (pixels * F64(steps_per_pixel)).round().to_int()
-}
-
-test "the rules on each side of a hole are listed together" {
-  rules = [(0, 0, 90), (1, 0, 30), (1, 60, 30), (2, 0, 25), (2, 65, 25)].map(
-    ((index, start, length)) => Rule { index, start, length }
-  )
-  expect in_ribbons(rules, 5) == [rules[0], rules[1], rules[3], rules[2], rules[4]]
 }
