@@ -206,9 +206,9 @@ fn packed_drawing(text: Str) -> List<u8> { packing.pack(pbm.parse(text)) }
 fn write_three_pages(path: Str, second: [u8]) {
   (first, last) = (packed_drawing("P4 8 1\nz"), packed_drawing(raw))
   write_file(path, pages.bind([
-    Page { tags: Tags { resolution: resolution((600, 2), (1, 3), :inch) }, drawing: first },
-    Page { tags: Tags { orientation: 6 }, drawing: second },
-    Page { tags: Tags { resolution: resolution((2, 1), (1, 1), :relative) }, drawing: last },
+    PackedPage { tags: Tags { resolution: resolution((600, 2), (1, 3), :inch) }, drawing: first },
+    PackedPage { tags: Tags { orientation: 6 }, drawing: second },
+    PackedPage { tags: Tags { resolution: resolution((2, 1), (1, 1), :relative) }, drawing: last },
   ]))
 }
 
@@ -428,7 +428,7 @@ test "a page is appended again, and only it goes without strokes" with scenarios
 }
 
 test "nothing is appended to a file that isn't packed, or is damaged" with scenarios {
-  several = pages.bind([Page { tags: Tags {}, drawing: second_format }])
+  several = pages.bind([PackedPage { tags: Tags {}, drawing: second_format }])
   (content, message) = each(
     (copy three_pages, "it isn't a packed drawing"),
     (copy "Figures 1 to 4 are due.\n".bytes, "it isn't a packed drawing"),

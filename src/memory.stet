@@ -8,7 +8,7 @@ import runtime
 import tasks
 import ./archive { Archive }
 import ./bitmap { Side }
-import ./pages { Page }
+import ./pages { PackedPage }
 
 // The shares below are taken of `total`. A trial counts `spent` as if the work had asked for it.
 data Budget { total: Int, spent: Size = 0 }
@@ -55,21 +55,25 @@ pub fn find_too_large(file: [u8]) -> Int? {
   none
 }
 
-pub fn rehearse_unpacking(all: [Page], file_size: Size) {
+pub fn rehearse_unpacking(all: [PackedPage], file_size: Size) {
   rehearse(all, file_size, packed => packed.write_rows(_ => {}, is_frugal: true))
 }
 
-pub fn rehearse_redrawing(all: [Page], file_size: Size) {
+pub fn rehearse_redrawing(all: [PackedPage], file_size: Size) {
   rehearse(all, file_size, packed => packed.each_redrawn_row(_ => {}))
 }
 
 // Even a drawing's strokes may not fit in memory.
-pub fn rehearse_opening(all: [Page], file_size: Size) {
+pub fn rehearse_opening(all: [PackedPage], file_size: Size) {
   rehearse(all, file_size, _ => {})
 }
 
 // Work that writes can't be stopped halfway, so its trial is a rehearsal that writes nothing.
-fn rehearse(all: [Page], file_size: Size, work: concurrent fn(Archive) fails archive.Problem) {
+fn rehearse(
+  all: [PackedPage],
+  file_size: Size,
+  work: concurrent fn(Archive) fails archive.Problem,
+) {
   budget = unpacking_budget(file_size) else return
   for i, page in all {
     if not might_not_fit(page) { continue }
@@ -84,7 +88,7 @@ fn rehearse(all: [Page], file_size: Size, work: concurrent fn(Archive) fails arc
 }
 
 // Such a page is rehearsed, and then has to be unpacked as frugally as it was there.
-pub fn might_not_fit(page: Page) -> Bool {
+pub fn might_not_fit(page: PackedPage) -> Bool {
   available() is some(total) and Budget { total }.needs_trial(archive.most_memory(page.drawing))
 }
 

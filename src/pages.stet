@@ -22,10 +22,10 @@ const head_size = tags_size + 8
 const checksum_size = 4
 
 // `drawing` is what the page would pack to as a PBM, in the format that it was packed in.
-pub data Page { tags: Tags, drawing: [u8] }
+pub data PackedPage { tags: Tags, drawing: [u8] }
 
 // The original may be thrown away, so the file is read back before it's returned.
-pub fn bind(pages: [Page]) -> List<u8> {
+pub fn bind(pages: [PackedPage]) -> List<u8> {
   require pages.size > 0
   claim reads_as(result, pages)
 
@@ -51,12 +51,12 @@ pub fn join(earlier: [u8], later: [u8]) -> List<u8> fails Problem {
   bind(open(earlier) + open(later))
 }
 
-fn reads_as(file: [u8], pages: [Page]) -> Bool {
+fn reads_as(file: [u8], pages: [PackedPage]) -> Bool {
   found = open(file) catch _ { return false }
   found == pages
 }
 
-fn encode(pages: [Page]) -> List<u8> {
+fn encode(pages: [PackedPage]) -> List<u8> {
   var file = copy signature.bytes
   file.reserve(pages.sum(page => head_size + page.drawing.size) + checksum_size)
   for page in pages {
@@ -87,20 +87,20 @@ pub fn is_bound(file: [u8]) -> Bool { file.starts_with(signature) }
 pub fn has_signature(file: [u8]) -> Bool { is_bound(file) or archive.has_signature(file) }
 
 // Returns the pages of any packed file, without opening their drawings. A packed PBM is one page.
-pub fn open(file: [u8]) -> List<Page> fails Problem {
+pub fn open(file: [u8]) -> List<PackedPage> fails Problem {
   claim never panics
   claim if succeeds { result.size > 0 and has_right_checksum(file) }
 
   if not is_bound(file) {
     archive.check(file)
-    return [Page { tags: Tags {}, drawing: file }]
+    return [PackedPage { tags: Tags {}, drawing: file }]
   }
 
   if file.size <= signature.size + checksum_size { fail :damaged }
   content = file[..file.size - checksum_size]
   if crc.crc32c(0, content) != file.load_le32(content.size) { fail :damaged }
 
-  var pages = List<Page>(), rest = content[signature.size..]
+  var pages = List<PackedPage>(), rest = content[signature.size..]
   while not rest.is_empty() {
     page = first_page(rest) else fail :damaged
     pages.push(page)
@@ -117,7 +117,7 @@ spec fn has_right_checksum(file: [u8]) -> Bool {
     == if file.starts_with("RDCP") { crc.crc32c(0, content) } else { crc.crc32(0, content) }
 }
 
-fn first_page(bytes: [u8]) -> Page? {
+fn first_page(bytes: [u8]) -> PackedPage? {
   size = try Size.of(try bytes.le64(tags_size))
   drawing = try bytes.slice(head_size, head_size + size)
   resolution = if bytes[2] == 0 {
@@ -130,5 +130,5 @@ fn first_page(bytes: [u8]) -> Page? {
     })
   }
 
-  Page { tags: Tags { orientation: bytes.load_le16(0), resolution }, drawing }
+  PackedPage { tags: Tags { orientation: bytes.load_le16(0), resolution }, drawing }
 }

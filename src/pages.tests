@@ -6,7 +6,7 @@ test "every page comes back in order, with its tags" (
   others: List<(Tags, List<u8>)>,
 ) {
   all = [first] + others
-  given = all.map(each => Page { tags: each.0, drawing: each.1 })
+  given = all.map(each => PackedPage { tags: each.0, drawing: each.1 })
   file = bind(given)
   expect open(file) == given
   expect file.size <= given.sum(page => page.drawing.size + 40)
@@ -14,14 +14,17 @@ test "every page comes back in order, with its tags" (
 
 test "a packed PBM is one page with no resolution, if its checksum is right" {
   file = archive.encode(Bitmap.blank(9, 2), [])
-  expect open(file) == [Page { tags: Tags {}, drawing: file }]
+  expect open(file) == [PackedPage { tags: Tags {}, drawing: file }]
   expect open(file[..file.size - 1]) fails :damaged
   expect open("P4 8 1\na") fails :not_packed
 }
 
 fn two_pages(first: [u8], second: [u8]) -> List<u8> {
   sideways = Tags { orientation: 6, resolution: resolution((300, 1), (237, 2), :centimeter) }
-  bind([Page { tags: sideways, drawing: first }, Page { tags: Tags {}, drawing: second }])
+  bind([
+    PackedPage { tags: sideways, drawing: first },
+    PackedPage { tags: Tags {}, drawing: second },
+  ])
 }
 
 test "a file is refused if any bit is flipped, or if it's cut short or added to" {
@@ -60,8 +63,10 @@ test "a right checksum doesn't excuse no pages, a part of one, or a meaningless 
 }
 
 test "the check rejects another order, and other tags" {
-  (a, b) =
-    (Page { tags: Tags {}, drawing: "a" }, Page { tags: Tags { orientation: 3 }, drawing: "a" })
+  (a, b) = (
+    PackedPage { tags: Tags {}, drawing: "a" },
+    PackedPage { tags: Tags { orientation: 3 }, drawing: "a" },
+  )
   file = bind([a, b])
   expect not reads_as(file, [b, a]) and not reads_as(file, [a, a]) and not reads_as(file, [a])
 }
@@ -73,7 +78,7 @@ test "a joined file has the pages of one file, and then those of the other" (
   place: u8,
 ) {
   all = [first] + others + [last]
-  given = all.map(each => Page { tags: each.0, drawing: each.1 })
+  given = all.map(each => PackedPage { tags: each.0, drawing: each.1 })
   cut = 1 + Int(place) % (given.size - 1)
   file = join(bind(given[..cut]), bind(given[cut..]))
   expect open(file) == given
@@ -82,7 +87,7 @@ test "a joined file has the pages of one file, and then those of the other" (
 
 test "a packed PBM is joined at either end, and takes no tags from the other pages" {
   (single, several) = (archive.encode(Bitmap.blank(9, 2), []), two_pages("one", "two"))
-  page = Page { tags: Tags {}, drawing: single }
+  page = PackedPage { tags: Tags {}, drawing: single }
   expect open(join(single, several)) == [page] + open(several)
   expect open(join(several, single)) == open(several) + [page]
   expect open(join(single, single)) == [page, page]

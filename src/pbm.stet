@@ -47,13 +47,13 @@ pub fn parse(input: [u8]) -> Original fails Problem {
 }
 
 // A raw picture's rows begin at `start`.
-pub data Layout { width: Side, height: Side, start: Size }
+pub data RawLayout { width: Side, height: Side, start: Size }
 
 // Returns the number of bytes in its rows.
-pub fn Layout.size(self) -> Int { bitmap.row_size(@width) * @height }
+pub fn RawLayout.size(self) -> Int { bitmap.row_size(@width) * @height }
 
 // Returns the layout of a raw picture from its first bytes, if they have all of a valid header.
-pub fn raw_layout(head: [u8]) -> Layout? {
+pub fn raw_layout(head: [u8]) -> RawLayout? {
   if not head.starts_with("P4") { return none }
   parse_layout(head) catch _ { none }
 }
@@ -85,7 +85,7 @@ fn parse_sides(input: [u8]) -> (Side, Side, [u8]) fails Problem {
   (width, height, rest)
 }
 
-fn parse_layout(input: [u8]) -> Layout fails Problem {
+fn parse_layout(input: [u8]) -> RawLayout fails Problem {
   require input.size >= 2
 
   // Just one whitespace character ends the header, as the first pixels may look like another.
@@ -93,7 +93,7 @@ fn parse_layout(input: [u8]) -> Layout fails Problem {
   rest = skip_comment(after_sides)
   separator = rest.first() else fail :truncated
   if not whitespace.has(separator) { fail :bad_size }
-  Layout { width, height, start: input.size - rest.size + 1 }
+  RawLayout { width, height, start: input.size - rest.size + 1 }
 }
 
 fn parse_plain(input: [u8], width: Side, height: Side) -> Original fails Problem {

@@ -20,7 +20,7 @@ pub table Compression | number: u16 {
 }
 
 // A page whose strips haven't been looked at yet.
-pub data Page {
+pub data TiffPage {
   file: [u8],
   width: Side,
   height: Side,
@@ -34,20 +34,20 @@ pub data Page {
   sizes: Values,
 }
 
-pub fn Page.strip(self, number: u32) -> [u8] fails Problem {
+pub fn TiffPage.strip(self, number: u32) -> [u8] fails Problem {
   (start, size) = @place_of_strip(number)
   @file.slice(start, start + size) else fail :outside_file
 }
 
 // Returns where a strip is said to start, and its size.
-pub fn Page.place_of_strip(self, number: u32) -> (Int, Int) fails Problem {
+pub fn TiffPage.place_of_strip(self, number: u32) -> (Int, Int) fails Problem {
   if number >= @listed_strips() { fail :too_few_rows }
   (Int(@offsets.integer(number)), Int(@sizes.integer(number)))
 }
 
 // A page may list more strips than its rows need.
-pub fn Page.listed_strips(self) -> u32 { min(@offsets.count, @sizes.count) }
-pub fn Page.needed_strips(self) -> Int { @height.ceil_div(@rows_per_strip) }
+pub fn TiffPage.listed_strips(self) -> u32 { min(@offsets.count, @sizes.count) }
+pub fn TiffPage.needed_strips(self) -> Int { @height.ceil_div(@rows_per_strip) }
 
 pub fn is_tiff(head: [u8]) -> Bool {
   head.starts_with("II*\u{0}") or head.starts_with("MM\u{0}*") or is_big_tiff(head)
@@ -57,7 +57,7 @@ pub fn is_big_tiff(head: [u8]) -> Bool {
   head.starts_with("II+\u{0}") or head.starts_with("MM\u{0}+")
 }
 
-pub fn pages(bytes: [u8]) -> List<Page> fails Refusal {
+pub fn pages(bytes: [u8]) -> List<TiffPage> fails Refusal {
   claim never panics
   claim terminates
   claim if succeeds { result.size > 0 }
@@ -69,7 +69,7 @@ pub fn pages(bytes: [u8]) -> List<Page> fails Refusal {
 
   // Directories that take more room than the file has must overlap. Reading those could take a time
   // that grows with the square of its size.
-  var all = List<Page>(), seen = Set<u32>(), room = Int(bytes.size)
+  var all = List<TiffPage>(), seen = Set<u32>(), room = Int(bytes.size)
   var end: Size = 0
   while at != 0 {
     decreases room
@@ -93,7 +93,7 @@ pub fn pages(bytes: [u8]) -> List<Page> fails Refusal {
   all
 }
 
-fn page_of(file: [u8], directory: Directory) -> Page fails Problem {
+fn page_of(file: [u8], directory: Directory) -> TiffPage fails Problem {
   if not is_bilevel(directory) { fail :gray_or_color }
   if directory.has(:tile_width) or directory.has(:tile_offsets) { fail :tiles }
   method = directory.integer_or(:compression, 1)
@@ -104,7 +104,7 @@ fn page_of(file: [u8], directory: Directory) -> Page fails Problem {
   if width == 0 or height == 0 { fail :zero_side }
   fill_order = directory.integer_or(:fill_order, 1)
   if fill_order is not 1 | 2 { fail :bad_field }
-  Page {
+  TiffPage {
     file,
     width: Side.of(width) else fail :long_side,
     height: Side.of(height) else fail :long_side,

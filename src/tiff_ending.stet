@@ -1,13 +1,13 @@
 // Finds where a TIFF ends, and whether another drawing follows it. A TIFF doesn't give its own size
 // and may have unused bytes, so its end is the last byte that any of its parts uses.
 import ./pbm
-import ./tiff { Page }
+import ./tiff { TiffPage }
 
 // This may lie between one drawing and the next.
 const padding = ascii_set_where(byte => byte == 0 or pbm.whitespace.has(byte))
 
 // `end_of_directories` is the furthest of their ends, each of which counts its values too.
-pub fn has_drawing_after(file: [u8], end_of_directories: Size, all: [Page]) -> Bool {
+pub fn has_drawing_after(file: [u8], end_of_directories: Size, all: [TiffPage]) -> Bool {
   require end_of_directories <= file.size
 
   rest = file[max(end_of_directories, end_of_strips(all, file.size))..]
@@ -16,7 +16,7 @@ pub fn has_drawing_after(file: [u8], end_of_directories: Size, all: [Page]) -> B
 }
 
 // Returns the place after the last byte of any strip that's wholly in the file.
-fn end_of_strips(all: [Page], file_size: Size) -> Size {
+fn end_of_strips(all: [TiffPage], file_size: Size) -> Size {
   var end: Size = 0, listed_so_far = i128(0)
   for page in all {
     // Lists that take more room than the file has must overlap. Past that, the strips that a page

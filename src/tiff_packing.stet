@@ -5,13 +5,13 @@ import ./memory
 import ./packing
 import ./pages
 import ./tags { Tags }
-import ./tiff { Page, Refusal }
+import ./tiff { Refusal, TiffPage }
 import ./tiff_fields { Problem }
 import ./tiff_strips
 
 pub fn pack(take file: List<u8>, no_strokes: Bool) -> List<u8> {
   packed = pack_pages(file, no_strokes)
-  pages.bind(packed.map(page => pages.Page { tags: page.0, drawing: page.1 }))
+  pages.bind(packed.map(page => pages.PackedPage { tags: page.0, drawing: page.1 }))
 }
 
 // The TIFF is gone once this returns, so it's never in memory with two copies of the result.
@@ -43,7 +43,7 @@ fn pack_pages(take file: List<u8>, no_strokes: Bool) -> List<(Tags, List<u8>)> {
 }
 
 // `held` is the memory that the files take.
-fn pack_page(page: Page, no_strokes: Bool, held: Int) -> List<u8> {
+fn pack_page(page: TiffPage, no_strokes: Bool, held: Int) -> List<u8> {
   if memory.is_too_large_to_try(page.width, page.height) { fail Problem.too_large }
 
   memory.pack_within_limit(most_to_decode(page.width, page.height), held, () => {

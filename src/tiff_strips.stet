@@ -3,11 +3,11 @@ import ./bitmap { Bitmap, Shelf, tile_side }
 import ./checksums
 import ./group4
 import ./pbm { Original }
-import ./tiff { Page }
+import ./tiff { TiffPage }
 import ./tiff_fields { Problem }
 
 // Only a shelf's worth of rows is ever in memory, besides the tiles that have ink.
-pub fn decode(page: Page) -> Original fails Problem {
+pub fn decode(page: TiffPage) -> Original fails Problem {
   claim never panics
   claim terminates
   claim if succeeds {
@@ -16,14 +16,14 @@ pub fn decode(page: Page) -> Original fails Problem {
 
   (width, height, step) = (page.width, page.height, bitmap.row_size(page.width))
   var rows = List.filled(min(tile_side, height) * step + bitmap.slack, u8(0))
-  var above = List.filled(step, u8(0)), strip = Strip(page, 0)
+  var above = List.filled(step, u8(0)), strip = StripReader(page, 0)
   var shelves = List<Shelf>(), checksum = u64(0)
   for i in 0..height.ceil_div(tile_side) {
     count = min(tile_side, height - i * tile_side)
     for k in 0..count {
       y = i * tile_side + k
       if y % page.rows_per_strip == 0 {
-        strip = Strip(page, u32(y / page.rows_per_strip))
+        strip = StripReader(page, u32(y / page.rows_per_strip))
         above.fill(0)
       }
 
@@ -42,9 +42,9 @@ pub fn decode(page: Page) -> Original fails Problem {
 }
 
 // What's left of a strip.
-type Strip = uncompressed([u8]) | pack_bits([u8]) | group4(group4.Decoder)
+type StripReader = uncompressed([u8]) | pack_bits([u8]) | group4(group4.Decoder)
 
-fn Strip.new(page: Page, number: u32) -> Strip fails Problem {
+fn StripReader.new(page: TiffPage, number: u32) -> StripReader fails Problem {
   bytes = page.strip(number)
   match page.compression {
     :uncompressed => :uncompressed(bytes)
@@ -54,7 +54,7 @@ fn Strip.new(page: Page, number: u32) -> Strip fails Problem {
 }
 
 // Group 4 keeps the row that it read last in `above`.
-fn Strip.read_row(edit self, page: Page, edit above: [u8], edit row: [u8]) fails Problem {
+fn StripReader.read_row(edit self, page: TiffPage, edit above: [u8], edit row: [u8]) fails Problem {
   require above.size == row.size == bitmap.row_size(page.width)
 
   match edit self {

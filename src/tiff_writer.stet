@@ -11,10 +11,15 @@ import ./tiff_fields { Field, Kind, entry_size, header_size }
 pub type TooLarge {}
 
 // `size` is that of the file so far, and `room` is how many more bytes of strips may be kept.
-pub type Layout { pages: List<Page> = [], size: u32 = header_size, room: Int, max_size: u32 }
+pub type TiffLayout {
+  pages: List<PlacedPage> = [],
+  size: u32 = header_size,
+  room: Int,
+  max_size: u32,
+}
 
 // Its directory is at `start`.
-data Page {
+data PlacedPage {
   width: Side,
   height: Side,
   tags: Tags,
@@ -24,12 +29,12 @@ data Page {
   strip: List<u8>?,
 } where start + head_size(tags) == strip_start
 
-pub fn Layout.new(room: Int, max_size: u32 = u32.max_value()) -> Layout {
-  Layout { room, max_size }
+pub fn TiffLayout.new(room: Int, max_size: u32 = u32.max_value()) -> TiffLayout {
+  TiffLayout { room, max_size }
 }
 
 // `code` passes on the page's strip, a piece at a time.
-pub fn Layout.add_page<E>(
+pub fn TiffLayout.add_page<E>(
   edit self,
   width: Side,
   height: Side,
@@ -53,17 +58,20 @@ pub fn Layout.add_page<E>(
   }
 
   strip = if is_kept { some(kept) } else { none }
-  @pages.push(Page { width, height, tags, start, strip_start, strip_size, strip })
+  @pages.push(PlacedPage { width, height, tags, start, strip_start, strip_size, strip })
 }
 
-fn Layout.offset(self, at: Size) -> u32 fails TooLarge {
+fn TiffLayout.offset(self, at: Size) -> u32 fails TooLarge {
   if at > @max_size { fail TooLarge {} }
   u32(at)
 }
 
 // `code_again` has to pass on the same strip as before, for the page with that index.
-pub fn Layout.write<E>(self, add: fn([u8]) fails E, code_again: fn(Int, fn([u8]) fails E) fails E)
-    fails E {
+pub fn TiffLayout.write<E>(
+  self,
+  add: fn([u8]) fails E,
+  code_again: fn(Int, fn([u8]) fails E) fails E,
+) fails E {
   add(concat(["II*\u{0}", u32(header_size).le_bytes()]))
   for i, page in @pages {
     next = @pages.get(i + 1)?.start else 0
@@ -87,7 +95,7 @@ fn head_size(tags: Tags) -> Size {
 }
 
 // Returns its directory, and then any fractions.
-fn Page.head(self, next: u32) -> List<u8> {
+fn PlacedPage.head(self, next: u32) -> List<u8> {
   claim result.size == head_size(@tags)
 
   var head = List<u8>()

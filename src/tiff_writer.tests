@@ -1,7 +1,7 @@
 data Given { width: Side, height: Side, tags: Tags, strip: List<u8> }
 
 fn file_of(all: [Given], room: Size, max_size: u32 = u32.max_value()) -> List<u8> {
-  var layout = Layout(room, max_size)
+  var layout = TiffLayout(room, max_size)
   for page in all {
     layout.add_page(page.width, page.height, page.tags, add => {
       for piece in page.strip.chunks(3) { add(piece) }
@@ -42,7 +42,7 @@ test "a file is refused just if it would pass the limit" (first: Given, others: 
 
 test "the limit is what a TIFF's offsets can reach" {
   megabyte = List.filled(1 << 20, u8(0))
-  var layout = Layout(0)
+  var layout = TiffLayout(0)
   layout.add_page(1, 1, Tags {}, add => for _ in 0..4095 { add(megabyte) })
   expect layout.add_page(1, 1, Tags {}, add => add(megabyte)) fails TooLarge {}
 }

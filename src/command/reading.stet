@@ -48,7 +48,7 @@ const head_size = 1024
 // Each core reads about this many bytes at a turn.
 const turn_size = 1 << 18
 
-fn read_raw(file: io.File, size: Size, layout: pbm.Layout) -> Original {
+fn read_raw(file: io.File, size: Size, layout: pbm.RawLayout) -> Original {
   claim never panics
 
   if size - layout.start < layout.size() { fail pbm.Problem.truncated }
@@ -80,7 +80,7 @@ fn read_raw(file: io.File, size: Size, layout: pbm.Layout) -> Original {
 }
 
 // Returns the shelves from `first` to before `end`, and their share of the checksum.
-fn read_part(file: io.File, layout: pbm.Layout, first: Int, end: Int) -> (List<Shelf>, u64) {
+fn read_part(file: io.File, layout: pbm.RawLayout, first: Int, end: Int) -> (List<Shelf>, u64) {
   require 0 <= first <= end <= layout.height.ceil_div(tile_side), Size.of(layout.size()) is not none
   claim if succeeds {
     result.0.size == end - first and result.0.all(shelf => shelf.fits(layout.width))

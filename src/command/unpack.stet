@@ -3,7 +3,7 @@ part of main
 
 import ../archive { Archive }
 import ../group4
-import ../pages { Page }
+import ../pages { PackedPage }
 
 type NoSuchPage { number: Int, count: Size }
 type SeveralPages { count: Size }
@@ -25,7 +25,7 @@ fn write_pages(view: View, from: Path?, to: Path?, wanted: Int?, is_tiff: Bool) 
   if is_tiff { write_tiff(view, chosen, to) } else { write_pbm(view, chosen[0], to) }
 }
 
-fn choose(take all: List<Page>, wanted: Int?) -> List<Page> {
+fn choose(take all: List<PackedPage>, wanted: Int?) -> List<PackedPage> {
   claim succeeds == (wanted is not some(number) or 1 <= number <= (old all).size)
   claim if succeeds {
     result == if wanted is some(number) { [(old all)[number - 1]] } else { old all }
@@ -36,7 +36,7 @@ fn choose(take all: List<Page>, wanted: Int?) -> List<Page> {
   [all[number - 1]]
 }
 
-fn write_pbm(view: View, page: Page, to: Path?) {
+fn write_pbm(view: View, page: PackedPage, to: Path?) {
   packed = archive.open(page.drawing)
   io.save_or_print(to, add => {
     add(pbm.header(packed.width, packed.height))
@@ -44,8 +44,8 @@ fn write_pbm(view: View, page: Page, to: Path?) {
   })
 }
 
-fn write_tiff(view: View, chosen: [Page], to: Path?) {
-  var layout = tiff_writer.Layout(memory.room_for_strips())
+fn write_tiff(view: View, chosen: [PackedPage], to: Path?) {
+  var layout = tiff_writer.TiffLayout(memory.room_for_strips())
   for page in chosen {
     packed = archive.open(page.drawing)
     layout.add_page(
@@ -61,13 +61,13 @@ fn write_tiff(view: View, chosen: [Page], to: Path?) {
   }))
 }
 
-fn write_strip<E>(view: View, page: Page, packed: Archive, add: fn([u8]) fails E) {
+fn write_strip<E>(view: View, page: PackedPage, packed: Archive, add: fn([u8]) fails E) {
   var encoder = group4.Encoder(packed.width)
   write_rows(view, page, packed, rows => encoder.add_rows(rows, add))
   add(encoder.finish())
 }
 
-fn write_rows<E>(view: View, page: Page, packed: Archive, add: fn([u8]) fails E) {
+fn write_rows<E>(view: View, page: PackedPage, packed: Archive, add: fn([u8]) fails E) {
   match view {
     :pixels => packed.write_rows(add, is_frugal: memory.might_not_fit(page))
     :strokes => packed.each_redrawn_row(add)
