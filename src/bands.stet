@@ -1,16 +1,16 @@
 // Codes a picture in bands of rows, which don't depend on each other, so that each core can take
-// one. For each strip of a band, the strokes are redrawn, the pixels along their edges and at their
-// tips are coded, and then the outlines of whatever is still wrong. In a band of fine texture,
-// that's coded pixel by pixel. Some bands are smaller by another method, and then use that.
+// one. For each strip of a band, the strokes are redrawn, the pixels along their borders and at
+// their tips are coded, and then the outlines of whatever is still wrong. In a band of fine
+// texture, that's coded pixel by pixel. Some bands are smaller by another method, and use that.
 import ./bitmap { Bitmap, Shelf, Side, tile_side }
-import ./borders { BorderCoder }
-import ./edges { EdgeCoder }
 import ./outlines { OutlineCoder }
 import ./pieces { Piece, Redrawing }
 import ./pixels { RowCoder }
 import ./range_coder { Channel, certain }
+import ./second_format_borders { SecondBorderCoder }
 import ./strip { Row, Strip, max_rows }
 import ./strokes { Stroke }
+import ./third_format_borders { ThirdBorderCoder }
 import ./tips { TipCoder }
 import ./wide_coder { Reader, Writer }
 
@@ -150,13 +150,13 @@ fn RestCoder.new(width: Side, band: Band, is_fine: Bool, shading: [Stroke]) -> R
   if is_fine { :pixels(RowCoder(width, shading, band.top)) } else { :outlines(OutlineCoder()) }
 }
 
-// Redraws the strokes, and corrects their edges and their tips.
-type Guide { redrawing: Redrawing, edges: EdgeCoder, tips: TipCoder }
+// Redraws the strokes, and corrects their borders and their tips.
+type Guide { redrawing: Redrawing, borders: ThirdBorderCoder, tips: TipCoder }
 
 fn Guide.new(all: [Piece], band: Band) -> Guide {
   Guide {
     redrawing: Redrawing(all, band.top, band.bottom, tips.reach),
-    edges: EdgeCoder(),
+    borders: ThirdBorderCoder(),
     tips: TipCoder(),
   }
 }
@@ -215,7 +215,7 @@ fn StripWriter.write(edit self, picture: Bitmap, band: Band, number: Size) {
   if edit @guided is some((guide, guess)) {
     guess.move_to(@strip.top, band.bottom)
     guide.redrawing.draw(edit guess)
-    guide.edges.write(edit @writer, edit guess, @strip, guide.redrawing.active)
+    guide.borders.write(edit @writer, edit guess, @strip, guide.redrawing.active)
     guide.tips.write(edit @writer, edit guess, @strip, guide.redrawing.active)
     @strip.flip_by(guess)
     @redrawn += guess.count_near(guess)
@@ -247,7 +247,7 @@ pub fn unpack(body: [u8], format: Format, width: Side, band: Band, sketch: Sketc
   rows = if method != :guided {
     from_strips(width, band, (edit strip) => rest.read(edit reader, edit strip))
   } else if format == :second {
-    var redrawing = Redrawing(sketch.pieces, band.top, band.bottom), borders = BorderCoder()
+    var redrawing = Redrawing(sketch.pieces, band.top, band.bottom), borders = SecondBorderCoder()
     from_strips(width, band, (edit strip) => {
       redrawing.draw(edit strip)
       borders.read(edit reader, edit strip, redrawing.active)
@@ -257,7 +257,7 @@ pub fn unpack(body: [u8], format: Format, width: Side, band: Band, sketch: Sketc
     var guide = Guide(sketch.pieces, band)
     from_strips(width, band, (edit strip) => {
       guide.redrawing.draw(edit strip)
-      guide.edges.read(edit reader, edit strip, guide.redrawing.active)
+      guide.borders.read(edit reader, edit strip, guide.redrawing.active)
       guide.tips.read(edit reader, edit strip, guide.redrawing.active)
       rest.read(edit reader, edit strip)
     })

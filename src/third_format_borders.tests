@@ -5,7 +5,7 @@ import ./strokes { Arc, Hatch, Line, Rule, Stroke, fine }
 
 // Returns the number of pixels that are still wrong once the edges are coded, and of bytes.
 fn left_over(picture: Bitmap, strokes: [Stroke]) -> (Int, Int) {
-  var writing = EdgeCoder(), reading = EdgeCoder()
+  var writing = ThirdBorderCoder(), reading = ThirdBorderCoder()
   samples.correct(
     picture,
     strokes,

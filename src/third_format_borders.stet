@@ -32,21 +32,21 @@ const slot_bits = 14
 
 data Slot { tag: u32, track: Track }
 
-pub type EdgeCoder {
+pub type ThirdBorderCoder {
   slots: Box<[Slot; 1 << slot_bits]>,
   counters: [Counter; context_count],
   mixer: Mixer<3>,
 }
 
-pub fn EdgeCoder.new() -> EdgeCoder {
-  EdgeCoder {
+pub fn ThirdBorderCoder.new() -> ThirdBorderCoder {
+  ThirdBorderCoder {
     slots: Box.of([Slot { tag: 0, track: Track() }; 1 << slot_bits]),
     counters: [Counter(); context_count],
     mixer: Mixer<3>.new(),
   }
 }
 
-pub simd fn EdgeCoder.write(
+pub simd fn ThirdBorderCoder.write(
   edit self,
   edit out: Writer,
   edit guess: Strip,
@@ -58,14 +58,19 @@ pub simd fn EdgeCoder.write(
   @code(edit out, edit guess, all, (strip, at) => strip.pixel(at) != real.pixel(at))
 }
 
-pub simd fn EdgeCoder.read(edit self, edit input: Reader, edit guess: Strip, all: [read Piece]) {
+pub simd fn ThirdBorderCoder.read(
+  edit self,
+  edit input: Reader,
+  edit guess: Strip,
+  all: [read Piece],
+) {
   claim never panics
 
   @code(edit input, edit guess, all, (_, _) => false)
 }
 
 // Only a writer knows which pixels are wrong.
-inline fn EdgeCoder.code(
+inline fn ThirdBorderCoder.code(
   edit self,
   edit channel: any Channel,
   edit guess: Strip,
@@ -113,12 +118,12 @@ inline fn EdgeCoder.code(
   }
 }
 
-inline fn EdgeCoder.recall(self, key: u64) -> Track? {
+inline fn ThirdBorderCoder.recall(self, key: u64) -> Track? {
   slot = @slots[Int(key >> (64 - slot_bits))]
   if slot.tag == u32.wrap(key >> 16) { slot.track } else { none }
 }
 
-inline fn EdgeCoder.remember(edit self, key: u64, track: Track) {
+inline fn ThirdBorderCoder.remember(edit self, key: u64, track: Track) {
   @slots[Int(key >> (64 - slot_bits))] = Slot { tag: u32.wrap(key >> 16), track }
 }
 
@@ -190,7 +195,7 @@ inline fn Step.is_hidden(self) -> Bool {
 inline fn Step.surroundings(self) -> Int { (@setting >> 1) * Int(@setting & 6 != 0) }
 
 // Codes and flips a step's wrong pixels, and returns whether the closer one was.
-inline fn EdgeCoder.code_step(
+inline fn ThirdBorderCoder.code_step(
   edit self,
   edit channel: any Channel,
   edit guess: Strip,

@@ -8,7 +8,7 @@ import ./strokes { Arc, Line, Stroke, fine }
 // writer left over. Returns the number of those, and of bytes.
 fn left_over(picture: Bitmap, strokes: [Stroke]) -> (Int, Int) {
   all = pieces.of_strokes(strokes)
-  var writer = Writer(), coder = BorderCoder(), redrawing = Redrawing(all, 0, picture.height)
+  var writer = Writer(), coder = SecondBorderCoder(), redrawing = Redrawing(all, 0, picture.height)
   var moving = Strip(picture.width, picture.height), written = List<u8>(), read = List<u8>()
   samples.sweep(edit moving, 0, picture.height, (edit strip) => {
     redrawing.draw(edit strip)
@@ -20,7 +20,7 @@ fn left_over(picture: Bitmap, strokes: [Stroke]) -> (Int, Int) {
 
   encoded = writer.finish()
   var reader = Reader(encoded)
-  (coder, redrawing) = (BorderCoder(), Redrawing(all, 0, picture.height))
+  (coder, redrawing) = (SecondBorderCoder(), Redrawing(all, 0, picture.height))
   samples.sweep(edit moving, 0, picture.height, (edit strip) => {
     redrawing.draw(edit strip)
     coder.read(edit reader, edit strip, redrawing.active)

@@ -1,5 +1,6 @@
 // Codes the pixels along the borders of redrawn strokes, which is where a redrawing is least sure.
 // This is for the second format, whose writer is only kept for tests.
+//
 // Each step along a border passes between two pixels. The chance that either is wrong depends on
 // how near the border is to the closer one, and on whether the step before had a wrong one.
 //
@@ -30,7 +31,7 @@ inline fn grade_at(position: i32) -> Int {
   grades[(Int(position) >> (slope_bits - unit_bits)) & (unit - 1)]
 }
 
-pub type BorderCoder {
+pub type SecondBorderCoder {
   block_flags: [Counter; 32] = [Counter(); 32],
 
   // By a step's grade, whether it's on the same side as the last, and whether that was wrong.
@@ -41,21 +42,31 @@ pub type BorderCoder {
   recent_blocks: u8 = 0,  // A bit for each, which is set if it had a wrong pixel.
 }
 
-pub fn BorderCoder.new() -> BorderCoder { BorderCoder {} }
+pub fn SecondBorderCoder.new() -> SecondBorderCoder { SecondBorderCoder {} }
 
-pub simd fn BorderCoder.write(edit self, edit out: Writer, edit strip: Strip, all: [read Piece]) {
+pub simd fn SecondBorderCoder.write(
+  edit self,
+  edit out: Writer,
+  edit strip: Strip,
+  all: [read Piece],
+) {
   claim out.size() >= (old out).size()
 
   @code(edit out, true, edit strip, all)
 }
 
-pub simd fn BorderCoder.read(edit self, edit input: Reader, edit strip: Strip, all: [read Piece]) {
+pub simd fn SecondBorderCoder.read(
+  edit self,
+  edit input: Reader,
+  edit strip: Strip,
+  all: [read Piece],
+) {
   claim never panics
 
   @code(edit input, false, edit strip, all)
 }
 
-inline fn BorderCoder.code(
+inline fn SecondBorderCoder.code(
   edit self,
   edit channel: any Channel,
   is_writing: Bool,
@@ -137,7 +148,7 @@ simd fn code_steps(
 }
 
 // Codes which pixel is wrong at each step that has one, or that both are, and flips them.
-inline fn BorderCoder.flip_wrong(
+inline fn SecondBorderCoder.flip_wrong(
   edit self,
   edit channel: any Channel,
   edit strip: Strip,
