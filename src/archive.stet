@@ -10,16 +10,16 @@
 //
 // A section is a varint and that many bytes. The second format began with "RDC2", and coded a band
 // another way. The first began with "RDC1", and between its height and its checksum had one
-// range-coded stream, of the strokes and then the pixels. Both are still read, but no longer
-// written.
+// range-coded stream, of the strokes and then the pixels. formats.stet lists all three.
 import crc
 import leb128
 import parallel
-import ./bands { Band, Format, Sketch }
+import ./bands { Band, Sketch }
 import ./bitmap { Bitmap, Side, tile_side }
 import ./canvas { Canvas }
 import ./checksums
 import ./description
+import ./formats { BandedFormat, Format, signature_size }
 import ./pieces { Redrawing }
 import ./pixels { RowCoder }
 import ./range_coder { Decoder, Encoder }
@@ -27,9 +27,6 @@ import ./strip { Strip, max_rows }
 import ./strokes { Stroke }
 import ./wide_coder
 
-const signature = "RDC3"
-const second_signature = "RDC2"
-const first_signature = "RDC1"
 const checksum_size = 4
 
 // This many bands are decoded at a time.
@@ -53,7 +50,7 @@ pub fn encode(picture: Bitmap, strokes: [Stroke]) -> List<u8> {
     if i < plan.size { bands.encode(picture, plan[i], sketch) } else { describe(strokes) }
   })
 
-  seal(signature, picture.width, picture.height, join(plan, sections))
+  seal(formats.current, picture.width, picture.height, join(plan, sections))
 }
 
 // `sections` has one for each band, and then the strokes.
@@ -103,8 +100,8 @@ fn put_section(edit body: List<u8>, section: [u8]) {
   body.extend(section)
 }
 
-fn seal(format: Str, width: Side, height: Side, body: [u8]) -> List<u8> {
-  var file = copy format.bytes
+fn seal(format: Format, width: Side, height: Side, body: [u8]) -> List<u8> {
+  var file = copy format.signature.bytes
   leb128.put(edit file, u64(width))
   leb128.put(edit file, u64(height))
   file.extend(body)
@@ -114,26 +111,26 @@ fn seal(format: Str, width: Side, height: Side, body: [u8]) -> List<u8> {
 
 // A packed drawing whose checksum is right, and which has been read as far as its pixels.
 pub type Archive {
+  format: Format,
   pub readonly width: Side,
   pub readonly height: Side,
   pub readonly strokes: List<Stroke>,
-  pixels: Pixels,
+  pixels: CodedPixels,
 }
 
-type Pixels = in_bands(List<CodedBand>) | in_first_format(Decoder)
+// What's still to be decoded. A stream's decoder has just read the strokes.
+type CodedPixels = in_bands(List<CodedBand>) | in_one_stream(Decoder)
 
-data CodedBand { format: Format, band: Band, body: [u8] }
-
-pub fn has_signature(file: [u8]) -> Bool {
-  file.starts_with(first_signature) or format_of(file) is not none
-}
+// A band, with all that a core needs to know of its bytes to decode them.
+data CodedBand { format: BandedFormat, band: Band, body: [u8] }
 
 // Checks a file's signature and checksum, and reads nothing else.
-pub fn check(file: [u8]) fails Problem {
-  if not has_signature(file) { fail :not_packed }
-  if file.size < signature.size + checksum_size { fail :damaged }
+pub fn check(file: [u8]) -> Format fails Problem {
+  format = formats.of_drawing(file) else fail :not_packed
+  if file.size < signature_size + checksum_size { fail :damaged }
   content = file[..file.size - checksum_size]
   if crc.crc32(0, content) != file.load_le32(content.size) { fail :damaged }
+  format
 }
 
 pub fn open(file: [u8]) -> Archive fails Problem {
@@ -142,44 +139,44 @@ pub fn open(file: [u8]) -> Archive fails Problem {
     file.size >= 8 and file.le32(file.size - 4) == crc.crc32(0, file[..file.size - 4])
   }
 
-  check(file)
+  format = check(file)
   content = file[..file.size - checksum_size]
-  var at = Int(signature.size)
+  var at = signature_size
   width = read_side(content, edit at) else fail :damaged
   height = read_side(content, edit at) else fail :damaged
-  format = format_of(file) else {
+  if format == :first {
     var decoder = Decoder(content[at..])
     strokes = description.read(edit decoder) else fail :damaged
-    return Archive { width, height, strokes, pixels: :in_first_format(decoder) }
+    return Archive { format, width, height, strokes, pixels: :in_one_stream(decoder) }
   }
 
   section = read_section(content, edit at) else fail :damaged
   strokes = read_strokes(section) else fail :damaged
   coded = read_bands(content, format, at, width, height) else fail :damaged
-  Archive { width, height, strokes, pixels: :in_bands(coded) }
+  Archive { format, width, height, strokes, pixels: :in_bands(coded) }
 }
 
 // Returns more bytes than it could take to unpack or redraw a file, whatever follows its header.
 pub fn most_memory(file: [u8]) -> Int {
   claim never panics
 
-  var at = Int(signature.size)
+  // A forged page may have no signature. All of it may then be strokes, as in the first format.
+  format = formats.of_drawing(file) else :first
+  var at = signature_size
   width = read_side(file, edit at) else return 0
   height = read_side(file, edit at) else return 0
-  strokes = if format_of(file) is not none { read_section(file, edit at) else file } else { file }
+  strokes = if format == :first { file } else { read_section(file, edit at) else file }
 
-  // In each band of a batch, every pixel of a row may be an edge, and every tile may have ink. A
-  // byte has room for at most 20 of a hatch's rules, and in the third format each band may have a
-  // shape for each.
+  // In each band of a batch, every pixel of a row may be an edge, and every tile may have ink.
   bands = 1024 * width + 64 * height + min(width * height / 2, 1 << 28)
-  per_byte = if file.starts_with(signature) { 32_768 } else { 8192 }
-  (1 << 25) + bands + per_byte * min(strokes.size, 1 << 40)
+  (1 << 25) + bands + most_per_byte_of_strokes(format) * min(strokes.size, 1 << 40)
 }
 
-// Returns a file's format, if it's one that has bands.
-fn format_of(file: [u8]) -> Format? {
-  if file.starts_with(signature) { return :third }
-  if file.starts_with(second_signature) { :second } else { none }
+// A byte has room for at most 20 of a hatch's rules, and in the third format each band may have a
+// shape for each.
+table most_per_byte_of_strokes(format: Format) -> u16 {
+  :first or :second => 8192
+  :third            => 32_768
 }
 
 fn read_side(content: [u8], edit at: Int) -> Side? { Side.of(try leb128.read(content, edit at)) }
@@ -200,7 +197,7 @@ fn read_strokes(section: [u8]) -> List<Stroke>? {
 
 fn read_bands(
   content: [u8],
-  format: Format,
+  format: BandedFormat,
   start: Int,
   width: Side,
   height: Side,
@@ -226,7 +223,7 @@ pub fn Archive.write_rows<E>(self, add: fn([u8]) fails E, is_frugal: Bool = fals
   claim never panics
 
   match @pixels {
-    :in_first_format(start) => {
+    :in_one_stream(start) => {
       var decoder = start, coder = RowCoder(@width, @strokes)
       unknown = List.filled(bitmap.stride(@width), u8(0))
       for _ in 0..@height {
@@ -271,7 +268,7 @@ fn unpack_batch(batch: [CodedBand], width: Side, sketch: Sketch) -> List<Bitmap?
 pub fn Archive.each_redrawn_row<E>(self, visit: fn([u8]) fails E) fails E {
   claim never panics
 
-  if @pixels is :in_first_format(_) {
+  if @format == :first {
     var canvas = Canvas(@width, @strokes)
     for _ in 0..@height {
       canvas.draw_row()

@@ -7,7 +7,7 @@ fn first_encode(picture: Bitmap, strokes: [Stroke]) -> List<u8> {
   var encoder = Encoder(), coder = RowCoder(picture.width, strokes)
   description.write(edit encoder, strokes)
   for y in 0..picture.height { coder.code_row(edit encoder, picture.row(y)) }
-  seal(first_signature, picture.width, picture.height, encoder.finish())
+  seal(:first, picture.width, picture.height, encoder.finish())
 }
 
 test "every pixel and stroke comes back" (
@@ -41,7 +41,7 @@ test "a right checksum doesn't excuse a body of the wrong length" {
   picture = samples.noise(20, 8, :half, 1)
   file =
     each(encode(picture, samples.stray_strokes(1)), first_encode(picture, samples.stray_strokes(1)))
-  (format, body) = (file[..4].utf8_lossy(), file[6..file.size - checksum_size])
+  (format, body) = (check(file), file[6..file.size - checksum_size])
   expect unpack(seal(format, 20, 8, body)) == picture
   expect unpack(seal(format, 20, 8, body[..body.size - 1])) fails :damaged
   expect unpack(seal(format, 20, 8, concat([body, [0]]))) fails :damaged
@@ -51,7 +51,7 @@ test "a right checksum doesn't excuse a body of the wrong length" {
 fn with_band(width: Side, height: Side, strips: u8, pixels: [u8]) -> List<u8> {
   var body: List<u8> = [0, strips]
   put_section(edit body, pixels)
-  seal(signature, width, height, body)
+  seal(:third, width, height, body)
 }
 
 test "nor does it excuse a band of the wrong length or height" {
@@ -67,9 +67,9 @@ test "nor does it excuse a band of the wrong length or height" {
 
 test "no forged body crashes the reader" (width: SmallWidth, height: SmallHeight, body: List<u8>) {
   for file in [
-    seal(first_signature, width, height, body),
-    seal(second_signature, width, height, body),
-    seal(signature, width, height, body),
+    seal(:first, width, height, body),
+    seal(:second, width, height, body),
+    seal(:third, width, height, body),
     with_band(width, height, 1, body),
   ] {
     _ = unpack(file) catch problem { expect problem == :damaged }
@@ -115,7 +115,11 @@ test "the first version's scan comes back from the third format, and is nearly a
   expect unpack(file) == picture and 100 * file.size < 115 * wheel.size
 }
 
-test "a forged band with real strokes doesn't crash the reader" (format: Format, at: u8, byte: u8) {
+test "a forged band with real strokes doesn't crash the reader" (
+  format: BandedFormat,
+  at: u8,
+  byte: u8,
+) {
   packed = open(figures)
   :in_bands([first, ..]) = packed.pixels else panic("it has bands")
   var body = copy first.body
@@ -126,7 +130,7 @@ test "a forged band with real strokes doesn't crash the reader" (format: Format,
 test "a forged file with real strokes doesn't crash the reader" (at: u8, byte: u8) {
   var body = copy wheel[8..wheel.size - checksum_size]
   body[at] = byte
-  _ = unpack(seal(first_signature, 200, 100, body)) catch problem { expect problem == :damaged }
+  _ = unpack(seal(:first, 200, 100, body)) catch problem { expect problem == :damaged }
 }
 
 test "even the most extreme strokes lose no pixels" (strokes: List<Stroke>, seed: u32) {
@@ -154,9 +158,10 @@ test "an office's sheets are known to fit in memory" {
 
 test "the memory that a byte of strokes may take depends on the format" {
   // The body has a section of three bytes, and the whole file has fourteen.
-  (format, strokes) =
+  (signature, strokes) =
     each(("RDC3", 3 * 32_768), ("RDC2", 3 * 8192), ("RDC1", 14 * 8192), ("JUNK", 14 * 8192))
-  expect most_memory(seal(format, 2, 1, [3, 0, 0, 0])) == (1 << 25) + 2 * 1024 + 64 + 1 + strokes
+  file = concat([signature, seal(:third, 2, 1, [3, 0, 0, 0])[signature_size..]])
+  expect most_memory(file) == (1 << 25) + 2 * 1024 + 64 + 1 + strokes
 }
 
 test "even the cheapest rules take more than a twentieth of a byte" {

@@ -3,6 +3,7 @@
 // their tips are coded, and then the outlines of whatever is still wrong. In a band of fine
 // texture, that's coded pixel by pixel. Some bands are smaller by another method, and use that.
 import ./bitmap { Bitmap, Shelf, Side, tile_side }
+import ./formats { BandedFormat }
 import ./outlines { OutlineCoder }
 import ./pieces { Piece, Redrawing }
 import ./pixels { RowCoder }
@@ -175,7 +176,7 @@ type StripWriter {
 fn StripWriter.new(picture: Bitmap, band: Band, sketch: Sketch, method: Method) -> StripWriter {
   var writer = Writer()
   is_fine = writer.code(texture_chance, method == :shaded or is_texture(picture, band))
-  _ = code_method(edit writer, :third, sketch, is_fine, method)
+  _ = code_method(edit writer, formats.current, sketch, is_fine, method)
   StripWriter {
     writer,
     guided: if method == :guided {
@@ -196,7 +197,7 @@ fn StripWriter.new(picture: Bitmap, band: Band, sketch: Sketch, method: Method) 
 // Codes a band's method, where there's a choice, and returns it. A reader ignores `method`.
 inline fn code_method(
   edit channel: any Channel,
-  format: Format,
+  format: BandedFormat,
   sketch: Sketch,
   is_fine: Bool,
   method: Method,
@@ -230,12 +231,14 @@ fn StripWriter.write(edit self, picture: Bitmap, band: Band, number: Size) {
   }
 }
 
-// The formats that have bands. The second codes borders another way, has no tips, and never uses
-// strokes in a texture.
-pub type Format = second | third
-
 // Returns a band's rows, or none if its bytes are damaged.
-pub fn unpack(body: [u8], format: Format, width: Side, band: Band, sketch: Sketch) -> Bitmap? {
+pub fn unpack(
+  body: [u8],
+  format: BandedFormat,
+  width: Side,
+  band: Band,
+  sketch: Sketch,
+) -> Bitmap? {
   claim never panics
 
   if body.is_empty() { return Bitmap.blank(width, band.bottom - band.top) }

@@ -14,6 +14,7 @@
 // drawing of the same size in its place.
 import crc
 import ./archive { Problem }
+import ./formats
 import ./tags { Resolution, Tags, Unit }
 
 const signature = "RDCP"
@@ -84,7 +85,7 @@ fn put_tags(edit file: List<u8>, kept: Tags) {
 pub fn is_bound(file: [u8]) -> Bool { file.starts_with(signature) }
 
 // Whether a file's first bytes are those of a packed file, in any format.
-pub fn has_signature(file: [u8]) -> Bool { is_bound(file) or archive.has_signature(file) }
+pub fn has_signature(file: [u8]) -> Bool { is_bound(file) or formats.of_drawing(file) is not none }
 
 // Returns the pages of any packed file, without opening their drawings. A packed PBM is one page.
 pub fn open(file: [u8]) -> List<PackedPage> fails Problem {
@@ -92,7 +93,7 @@ pub fn open(file: [u8]) -> List<PackedPage> fails Problem {
   claim if succeeds { result.size > 0 and has_right_checksum(file) }
 
   if not is_bound(file) {
-    archive.check(file)
+    _ = archive.check(file)
     return [PackedPage { tags: Tags {}, drawing: file }]
   }
 
